@@ -1,0 +1,115 @@
+// Which characters text recognition mixes up, and how to match text in spite of that.
+
+// The digit that a character is, or may have been before it was misread.
+pub table as_digit(character: u8) -> u8? {
+  '0' or 'O' or 'o' or 'Q'               => '0'
+  '1' or 'l' or 'I' or 'i' or '|' or '!' => '1'
+  '2' or 'Z' or 'z'                      => '2'
+  '3'                                    => '3'
+  '4'                                    => '4'
+  '5' or 'S' or 's'                      => '5'
+  '6' or 'G' or 'b'                      => '6'
+  '7'                                    => '7'
+  '8' or 'B'                             => '8'
+  '9' or 'g' or 'q'                      => '9'
+  else                                   => none
+}
+
+pub fn is_digit_like(character: u8) -> Bool { as_digit(character) is not none }
+
+// Reads a whole number, such as "l2" for 12.
+pub fn read_number(text: [u8]) -> Int? {
+  if not text.all(is_digit_like) { return none }
+  text.filter_map(as_digit).parse_digits(10)
+}
+
+table is_confusable_pair(low: u8, high: u8) -> Bool {
+  '0'        | '6' or '8' or '9' => true
+  '1'        | '7'               => true
+  '3' or '6' | '8'               => true
+  '5'        | '6' or '8'        => true
+  '8'        | '9'               => true
+  _          | _                 => false
+}
+
+// Whether a smudge or a faint stroke can turn one of these digits into the other.
+pub fn are_confusable_digits(a: u8, b: u8) -> Bool { is_confusable_pair(min(a, b), max(a, b)) }
+
+// Whether two texts differ in just one digit, which could have been misread.
+pub fn differ_by_a_misread_digit(a: [u8], b: [u8]) -> Bool {
+  if a.size != b.size { return false }
+  at = common_prefix_size(a, b)
+  at < a.size and are_confusable_digits(a[at], b[at]) and a[at + 1..] == b[at + 1..]
+}
+
+pub fn common_prefix_size(a: [u8], b: [u8]) -> Size {
+  var size = 0
+  while size < a.size and size < b.size and a[size] == b[size] { size += 1 }
+  size
+}
+
+// Characters that look alike inside a word have the same shape.
+fn shape(character: u8) -> u8 {
+  match character.lower_ascii() {
+    '0' => 'o'
+    '1' | 'i' | '|' | '!' => 'l'
+    '5' | '$' => 's'
+    '8' => 'b'
+    '9' | 'q' => 'g'
+    'c' => 'e'
+    else => character.lower_ascii()
+  }
+}
+
+// In a phrase shorter than this, one wrong letter too often makes another word.
+const min_size_for_a_typo = 7
+
+// Returns where `phrase` ends, if the text begins with it and no letter follows. It ignores case,
+// lookalikes and lost spaces, and in a long phrase one letter that's wrong, lost or added.
+pub fn match_phrase(text: [u8], phrase: [u8]) -> Size? {
+  match_from(text, 0, phrase, allows_typo: phrase.size >= min_size_for_a_typo)
+}
+
+const word_gap = ascii_set(" .-")
+
+fn match_from(text: [u8], start: Size, phrase: [u8], allows_typo: Bool) -> Size? {
+  var at = start
+  for index, wanted in phrase {
+    if wanted == ' ' {
+      at = text.skip(at, word_gap)
+    } else if at < text.size and shape(text[at]) == shape(wanted) {
+      at += 1
+    } else if wanted == 'm' and text[at..].starts_with("rn") {
+      at += 2
+    } else {
+      return if allows_typo { match_past_typo(text, at, phrase[index..]) } else { none }
+    }
+  }
+
+  if at < text.size and text[at].is_letter() { none } else { at }
+}
+
+// Tries the character at `at` as a wrong one and as an added one, and then a letter as lost.
+fn match_past_typo(text: [u8], at: Size, phrase: [u8]) -> Size? {
+  if at < text.size {
+    if match_from(text, at + 1, phrase[1..], allows_typo: false) is some(end) { return end }
+    if match_from(text, at + 1, phrase, allows_typo: false) is some(end) { return end }
+  }
+
+  match_from(text, at, phrase[1..], allows_typo: false)
+}
+
+// Whether two names are the same but for misreads, or one is a shortened form of the other. That's
+// so if the longer has three quarters of the shorter's pairs of neighboring letters.
+pub fn are_similar_names(a: Str, b: Str) -> Bool {
+  (first, second) = (letter_pairs(a), letter_pairs(b))
+  shared = first.count(pair => second.has(pair))
+  a == b or (shared > 0 and shared * 4 >= min(first.size, second.size) * 3)
+}
+
+fn letter_pairs(name: Str) -> Set<(u8, u8)> {
+  shapes = name.replace("rn", "m").bytes.map(shape).filter(byte => byte.is_letter() or byte > 127)
+  var pairs = Set<(u8, u8)>()
+  for at in 1..shapes.size { pairs.add((shapes[at - 1], shapes[at])) }
+  pairs
+}
