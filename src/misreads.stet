@@ -61,13 +61,16 @@ fn shape(character: u8) -> u8 {
   }
 }
 
-// In a phrase shorter than this, one wrong letter too often makes another word.
-const min_size_for_a_typo = 7
+// In a short word, one wrong letter too often makes another word, as "Page 10" does of "page no".
+fn is_in_long_word(phrase: [u8], at: Size) -> Bool {
+  start = (phrase[..at].find_last(' ') else -1) + 1
+  phrase[start..].find_or_end(' ') >= 6
+}
 
 // Returns where `phrase` ends, if the text begins with it and no letter follows. It ignores case,
-// lookalikes and lost spaces, and in a long phrase one letter that's wrong, lost or added.
+// lookalikes and lost spaces, and in a long word one letter that's wrong, lost or added.
 pub fn match_phrase(text: [u8], phrase: [u8]) -> Size? {
-  match_from(text, 0, phrase, allows_typo: phrase.size >= min_size_for_a_typo)
+  match_from(text, 0, phrase, allows_typo: true)
 }
 
 const word_gap = ascii_set(" .-")
@@ -81,8 +84,10 @@ fn match_from(text: [u8], start: Size, phrase: [u8], allows_typo: Bool) -> Size?
       at += 1
     } else if wanted == 'm' and text[at..].starts_with("rn") {
       at += 2
+    } else if allows_typo and is_in_long_word(phrase, index) {
+      return match_past_typo(text, at, phrase[index..])
     } else {
-      return if allows_typo { match_past_typo(text, at, phrase[index..]) } else { none }
+      return none
     }
   }
 

@@ -1,0 +1,77 @@
+// Page counters, such as "Page 2 of 5".
+import ./lines { Line }
+import ./misreads
+
+// A longer number after "Page" is a reference or a misread.
+pub type PageNumber = Int where 1 <= it <= 9999
+
+pub data Counter { number: PageNumber, total: PageNumber? = none }
+
+pub fn Counter.is_last(self) -> Bool { @total == @number }
+
+pub fn Counter.promises_more(self) -> Bool { @total is some(total) and @number < total }
+
+// Whether both counters could have been printed with the same total.
+pub fn Counter.may_share_total(self, other: Counter) -> Bool {
+  (some(a), some(b)) = (@total, other.total) else return true
+  a == b or misreads.differ_by_a_misread_digit("{a}", "{b}")
+}
+
+// Whether this is the counter to expect `distance` pages after an earlier one.
+pub fn Counter.follows(self, earlier: Counter, distance: Int) -> Bool {
+  @number - earlier.number == distance and @may_share_total(earlier)
+}
+
+// Finds a page's own counter among the lines at its top and bottom. One with a total is preferred.
+pub fn find(margins: [Line]) -> Counter? {
+  counters = margins.filter_map(read)
+  counters.first_where(counter => counter.total is not none) else counters.first()
+}
+
+const labels: List<Text> = ["page no", "page", "sheet number", "sheet no", "sheet", "pg"]
+
+// After one of these, "page 3" is some other page, and "sheet 2025" no page at all.
+const referring_words: List<Text> = ["on", "see", "from", "to", "at", "in", "of", "and", "balance"]
+
+fn read(line: Line) -> Counter? {
+  for found in line.find(labels) {
+    if found.follows(referring_words) { continue }
+    (counter, rest) = read_prefix(found.value()) else continue
+    is_in_sentence = rest.size > 1 and rest[0] == ' ' and rest[1] is 'a'..='z'
+    if counter.total is not none or not is_in_sentence { return counter }
+  }
+
+  // With no label, it has to stand alone as "2 of 5", "2/5" or "- 2 -". A lone "1" may be a speck.
+  (counter, rest) = try read_prefix(line.plain.trim_chars(ascii_set(" -()[]")))
+  is_framed = line.plain.starts_with("-") and line.plain.ends_with("-")
+  has_digit = line.plain.bytes.any(byte => byte.is_digit())
+  is_month = line.plain.starts_with("0") or (counter.total is some(year) and year >= 1900)
+  if not rest.is_empty() or not has_digit or is_month { return none }
+  if counter.total is not none or is_framed { counter } else { none }
+}
+
+// Reads "2", "2 of 5" or "2/5", and returns the rest of the text too.
+fn read_prefix(text: Str) -> (Counter, Str)? {
+  (number, rest) = try read_page_number(text)
+  spaced = rest.trim_start()
+  is_of = spaced.size >= 2 and spaced[0] is 'o' | 'O' | '0' and spaced[1] is 'f' | 'F' | 't'
+  if not is_of and not spaced.starts_with("/") { return (Counter { number }, rest) }
+
+  (total, tail) = read_page_number(spaced[if is_of { 2 } else { 1 }..].trim_start())
+    else return (Counter { number }, "")
+
+  // In "8 of 3", there's no telling which number was misread.
+  if number <= total { (Counter { number, total }, tail) } else { none }
+}
+
+fn read_page_number(text: Str) -> (PageNumber, Str)? {
+  var end = 0
+  while end < text.size and misreads.is_digit_like(text[end]) { end += 1 }
+  if end > 0 and text.get(end) is some('f' | 'F') {
+    end -= 1  // That was the o of "2of5".
+  } else if end < text.size and text[end].is_letter() {
+    return none
+  }
+
+  (try PageNumber.of(try misreads.read_number(text[..end])), text[end..])
+}

@@ -1,0 +1,40 @@
+test "the usual ways to print a counter" {
+  text =
+    each("Page 2 of 5", "PAGE 2/5", "Acme Ltd   Page: 2 of 5", "2 of 5", "(2/5)", "Sheet 2 of 5")
+  expect read(Line(text)) == Counter { number: 2, total: 5 }
+  expect read(Line(each("Page 2", "– 2 –", "Pg. 2", "Page 2   4 May 2026")))
+    == Counter { number: 2 }
+}
+
+test "a misread counter" {
+  text = each("Paqe l of S", "Page1of5", "Pagc I 0f 5", "Page 1 ot 5")
+  expect read(Line(text)) == Counter { number: 1, total: 5 }
+  expect read(Line("Page 2 of ~")) == Counter { number: 2 }
+}
+
+test "what isn't this page's counter" {
+  text = each(
+    "Continued on page 3",
+    "see page 2",
+    "Page 2 shows your fees",
+    "Page is blank",
+    "1",
+    "- l -",
+    "03/04/2026",
+    "Page 8 of 3",
+    "Page 0",
+    "2 of 5 boxes arrived",
+    "Balance sheet 2025",
+    "03/2026",
+  )
+  expect read(Line(text)) is none
+}
+
+test "any counter reads back" (a: PageNumber, b: PageNumber) {
+  (number, total) = (min(a, b), max(a, b))
+  expect find([Line("Page 7"), Line("Page {number} of {total}")]) == Counter { number, total }
+}
+
+test "10 isn't a misreading of the word no" {
+  expect read(Line("Page 10 of 10")) == Counter { number: 10, total: 10 }
+}

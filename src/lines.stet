@@ -1,0 +1,97 @@
+// A line of recognized text, and the search for labels in it.
+import text_search
+import ./misreads
+
+pub data Line {
+  text: Text,   // as it was printed, with ordinary spaces
+  plain: Text,  // the same in ASCII, with one byte for each character
+}
+
+// What stands on each side of a label that was found in a line.
+pub data Found { before: Str, after: Str }
+
+// Returns the lines of a page that have something on them.
+pub fn read(page: [u8]) -> List<Line> {
+  page.utf8_lossy().lines().map(text => Line(text)).filter(line => not line.text.is_empty())
+}
+
+pub fn Line.new(printed: Str) -> Line {
+  var text = "", plain = ""
+  for character in printed.chars {
+    if character == '\t' {
+      // A tab separates columns, as two spaces do.
+      text.add("  ")
+      plain.add("  ")
+    } else if is_spacing(character) {
+      text.push(' ')
+      plain.push(' ')
+    } else {
+      text.push_char(character)
+      plain.push_char(nearest_ascii(character))
+    }
+  }
+
+  Line { text: text.trim(), plain: plain.trim() }
+}
+
+fn is_spacing(character: Char) -> Bool {
+  character is '\u{a0}' | '\u{2000}'..='\u{200b}' | '\u{202f}' | '\u{feff}'
+    or character.is_unsafe_to_print()
+}
+
+fn nearest_ascii(character: Char) -> Char {
+  match character {
+    ' '..='~' => character
+    '\u{2010}'..='\u{2015}' | '−' => '-'
+    '•' | '●' | '·' | '×' | '…' => '*'
+    '£' | '€' | '¥' | '₹' => '$'
+    '№' => '#'
+    else => {
+      folded = text_search.fold("{character}")
+      if folded.size == 1 { Char(folded[0]) } else { '?' }
+    }
+  }
+}
+
+// Returns each place where one of the labels begins a word. Where several fit, the first wins.
+pub fn Line.find(self, labels: [Text]) -> List<Found> {
+  var places = List<Found>()
+  for at in 0..@plain.size {
+    if @plain[at] == ' ' or (at > 0 and is_alphanumeric(@plain[at - 1])) { continue }
+    if strip_label(@plain[at..], labels) is some(after) {
+      places.push(Found { before: @plain[..at], after })
+    }
+  }
+
+  places
+}
+
+pub fn Line.has(self, labels: [Text]) -> Bool { not @find(labels).is_empty() }
+
+pub fn Line.starts_with(self, labels: [Text]) -> Bool { strip_label(@plain, labels) is not none }
+
+// Returns the rest of a text that begins with one of the labels.
+pub fn strip_label(text: Str, labels: [Text]) -> Str? {
+  for label in labels {
+    if misreads.match_phrase(text, label) is some(end) { return text[end..] }
+  }
+
+  none
+}
+
+// What follows the label and its punctuation.
+pub fn Found.value(self) -> Str { skip_punctuation(@after) }
+
+const label_punctuation = ascii_set(" .:;#-_")
+
+pub fn skip_punctuation(text: Str) -> Str { text[text.skip(0, label_punctuation)..] }
+
+// Whether one of these words comes just before the label, in the same column.
+pub fn Found.follows(self, words: [Text]) -> Bool {
+  before = @before.trim_suffix(" ")
+  var start = before.size
+  while start > 0 and is_alphanumeric(before[start - 1]) { start -= 1 }
+  strip_label(before[start..], words) is not none
+}
+
+pub fn is_alphanumeric(byte: u8) -> Bool { byte.is_letter() or byte.is_digit() }
