@@ -1,0 +1,141 @@
+// The date that a heading gives its document.
+import time { Date }
+import ./lines { Line }
+import ./misreads
+
+// How to read a date such as 03/04/2026, which is valid both ways.
+pub type Order = day_first | month_first
+
+const date_labels: List<Text> = [
+  "date of issue", "date issued", "date", "issued on", "issued", "as of", "as at",
+]
+
+const period_labels: List<Text> = ["period"]
+
+// These make it the date of something other than the document.
+const other_events: List<Text> = [
+  "due", "payment", "delivery", "ship", "order", "start", "opening", "expiry", "renewal", "birth",
+  "value", "balance", "to", "was", "were",
+]
+
+// Prefers a labeled date, then the end of a period, and then a date in a column of its own.
+pub fn find(heading: [Line], order: Order) -> Date? {
+  labeled_date(heading, order) else period_end(heading, order) else lone_date(heading, order)
+}
+
+fn labeled_date(heading: [Line], order: Order) -> Date? {
+  for line in heading {
+    for found in line.find(date_labels) {
+      if found.follows(other_events) { continue }
+      if read_prefix(found.value(), order) is some((date, _)) { return date }
+    }
+  }
+
+  none
+}
+
+fn period_end(heading: [Line], order: Order) -> Date? {
+  for line in heading {
+    for found in line.find(period_labels) {
+      period = lines.strip_label(found.value(), ["from", "ending", "ended"]) else found.value()
+      if read_range_end(lines.skip_punctuation(period), order) is some((date, _)) { return date }
+    }
+  }
+
+  none
+}
+
+fn lone_date(heading: [Line], order: Order) -> Date? {
+  for line in heading {
+    columns = line.plain.split_text("  ")
+      .map(column => column.trim())
+      .filter(column => not column.is_empty())
+    for at, column in columns {
+      if at > 0 and lines.strip_label(columns[at - 1], other_events) is not none { continue }
+      if read_range_end(column, order) is some((date, "")) { return date }
+    }
+  }
+
+  none
+}
+
+// Reads a date, or a range such as "1 May 2026 to 31 May 2026" and gives its end.
+fn read_range_end(text: Str, order: Order) -> (Date, Str)? {
+  (first, rest) = try read_prefix(text, order)
+  link = rest.trim_start()
+  end = link.strip_prefix("-")
+    else lines.strip_label(link, ["to", "through"])
+    else return (first, rest)
+  read_prefix(end.trim_start(), order)
+}
+
+// Reads 2026-03-31, 31/03/2026, 3/31/26, 31st March 2026 or Mar 31, 2026, and returns the rest too.
+pub fn read_prefix(text: Str, order: Order) -> (Date, Str)? {
+  (first, after_first) = take_part(text)
+  (second, after_second) = take_part(after_first[after_first.skip(0, separators)..])
+  (third, rest) = take_part(after_second[after_second.skip(0, separators)..])
+  if read_month_name(second) is some(month) {
+    return (try Date.of(try read_year(third), month, try read_day(first)), rest)
+  }
+
+  if read_month_name(first) is some(month) {
+    return (try Date.of(try read_year(third), month, try read_day(second)), rest)
+  }
+
+  // Numbers with spaces between them, or three pairs with hyphens, are likelier a bank's codes.
+  separator = try after_first.get(0)
+  if separator is not '/' | '.' | '-' or after_second.get(0) != separator { return none }
+  if separator == '-' and first.size != 4 and third.size != 4 { return none }
+  (try read_numeric(first, second, third, order), rest)
+}
+
+fn read_numeric(first: Str, second: Str, third: Str, order: Order) -> Date? {
+  middle = try read_day(second)
+  if first.size == 4 {
+    return Date.of(try read_year(first), middle, try read_day(third))
+  }
+
+  (leading, year) = (try read_day(first), try read_year(third))
+  match order {
+    :day_first => Date.of(year, middle, leading) else Date.of(year, leading, middle)
+    :month_first => Date.of(year, leading, middle) else Date.of(year, middle, leading)
+  }
+}
+
+const separators = ascii_set(" ,./-")
+const part_bytes = ascii_set_where(lines.is_alphanumeric)
+
+fn take_part(text: Str) -> (Str, Str) {
+  end = text.skip(0, part_bytes)
+  (text[..end], text[end..])
+}
+
+fn read_day(part: Str) -> Int? {
+  is_ordinal = part.last_bytes(2).lower_ascii() is "st" | "nd" | "rd" | "th"
+  digits = if is_ordinal { part[..part.size - 2] } else { part }
+  if digits.size <= 2 { misreads.read_number(digits) } else { none }
+}
+
+fn read_year(part: Str) -> Int? {
+  year = try misreads.read_number(part)
+  if part.size == 2 {
+    return year + if year < 70 { 2000 } else { 1900 }
+  }
+
+  if part.size == 4 and 1900 <= year < 2100 { year } else { none }
+}
+
+const month_names: List<Text> = [
+  "january", "february", "march", "april", "may", "june", "july", "august", "september", "october",
+  "november", "december",
+]
+
+fn read_month_name(part: Str) -> Int? {
+  if not part.bytes.any(byte => byte.is_letter()) { return none }
+  index = try month_names.find_where(name => {
+    spelling = if part.size <= 4 { name.first_bytes(max(part.size, 3)) } else { name[..] }
+    misreads.match_phrase(part, spelling) == part.size
+  })
+
+  index + 1
+}

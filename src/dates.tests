@@ -1,0 +1,41 @@
+fn date_in(heading: Str, order: Order = :day_first) -> Text {
+  find(lines.read(heading), order).map(date => "{date}") else "none"
+}
+
+test "the usual ways to print a date, misread or not" {
+  text = each(
+    "2026-03-31",
+    "31/03/2026",
+    "3/31/26",
+    "31.03.2026",
+    "31st March 2026",
+    "Mar. 31, 2026",
+    "31-MAR-26",
+    "3l Mareh 2O26",
+  )
+  expect date_in(text) == "2026-03-31"
+  expect date_in("Statement date: {text} Page 1") == "2026-03-31"
+}
+
+test "every month, in full and in short" {
+  month = each(1..=12)
+  name = month_names[month - 1]
+  expect date_in("5 {name.first_bytes(each(3, 9))} 2026") == "2026-{month.zero_pad(2)}-05"
+}
+
+test "a date that's valid both ways follows the order given" {
+  expect date_in("03/04/2026") == "2026-04-03"
+  expect date_in("03/04/2026", :month_first) == "2026-03-04"
+}
+
+test "the document's own date is chosen" {
+  expect date_in("Due date: 1 June 2026   Invoice date: 2 May 2026") == "2026-05-02"
+  expect date_in("Period: 1 May 2026 to 31 May 2026") == "2026-05-31"
+  expect date_in("Acme   05/01/2026 - 05/31/2026") == "2026-05-31"
+}
+
+test "what isn't the document's date" {
+  expect date_in(
+    each("We met on 4 May 2026", "Due date:   1 June 2026", "31/02/2026", "20-11-05", "12 10 2026")
+  ) == "none"
+}
