@@ -1,0 +1,73 @@
+fn account(heading: Str) -> Identifier? { find_account(lines.read(heading)) }
+
+fn likeness(a: Str, b: Str) -> Likeness {
+  compare(read(a) else panic("unreadable"), read(b) else panic("unreadable"))
+}
+
+test "the usual ways to print an account number, misread or not" {
+  heading = each(
+    "Account number: 20417733",
+    "Sort code 20-11-05   Account No.20417733   Page 1",
+    "Acct # 2041-7733",
+    "A/C 2041 7733 GBP",
+    "Statement for account 20417733 31 March 2026",
+    "Account 20417733 1,200.00",
+    "Acc0unt nurnber; 2O4l7733",
+    "Acount no 20417733.",
+    "Account 20417733 12 High Street",
+    "Account 20417733*",
+    "Remit to: Acme    Account: 20417733",
+    "Customer no 5555\nAccount: 20417733",
+  )
+  expect account(heading) == Identifier { characters: "20417733" }
+}
+
+test "letters, IBANs and masks" {
+  expect account("Account: KT-4410-A") == Identifier { characters: "KT4410A" }
+  expect account("IBAN GB29 NWBK 6016 1320 4177 33")
+    == Identifier { characters: "GB29NWBK60161320417733" }
+  heading = each(
+    "Account ****7733",
+    "Card 4111 **** **** 7733",
+    "Card number XXXX-XXXX-XXXX-7733",
+    "Account ending in 7733",
+    "Account •••• 7733",
+  )
+  expect account(heading) == Identifier { characters: "7733", is_masked: true }
+}
+
+test "what isn't the page's account" {
+  heading = each(
+    "Transfer to account 99887766",
+    "Transfer to savings account 99887766",
+    "Account summary",
+    "Statement of account 31/03/2026",
+    "Pay to: Account 99887766",
+  )
+  expect account(heading) is none
+}
+
+test "invoice numbers" {
+  expect find_reference(lines.read(each("Invoice No: A-17", "INVOICE #A17")))
+    == Identifier { characters: "A17" }
+  expect find_reference(lines.read(each("Invoice date 1 May 2026", "Thanks for your invoice 17")))
+    is none
+}
+
+test "which readings may be of one number" {
+  expect likeness(
+    "20417733",
+    each("2O4l7733", "0020417733", "****7733", "GB29 NWBK 6016 1320 4177 33"),
+  ) == :same
+  expect likeness("20417733", each("20417738", "28417738", "2041733", "204?7733", "**7738"))
+    == :maybe_misread
+  expect likeness(
+    "20417733",
+    each("20417734", "20147733", "28477738", "7733", "****7744", "99887766"),
+  ) == :clearly_different
+}
+
+test "a comparison is the same both ways round" (a: Identifier, b: Identifier) {
+  expect compare(a, b) == compare(b, a)
+  expect compare(a, a) == :same
+}
