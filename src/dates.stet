@@ -47,9 +47,7 @@ fn period_end(heading: [Line], order: Order) -> Date? {
 
 fn lone_date(heading: [Line], order: Order) -> Date? {
   for line in heading {
-    columns = line.plain.split_text("  ")
-      .map(column => column.trim())
-      .filter(column => not column.is_empty())
+    columns = line.columns().map(column => column.plain)
     for at, column in columns {
       if at > 0 and lines.strip_label(columns[at - 1], other_events) is not none { continue }
       if read_range_end(column, order) is some((date, "")) { return date }
@@ -87,6 +85,17 @@ pub fn read_prefix(text: Str, order: Order) -> (Date, Str)? {
   if separator is not '/' | '.' | '-' or after_second.get(0) != separator { return none }
   if separator == '-' and first.size != 4 and third.size != 4 { return none }
   (try read_numeric(first, second, third, order), rest)
+}
+
+// Whether a text begins with a date that may lack its year, such as "4 May" or "04/05".
+pub fn starts_with_day(text: Str) -> Bool {
+  (first, rest) = take_part(text)
+  (second, _) = take_part(rest[rest.skip(0, separators)..])
+  if read_month_name(second) is not none { return read_day(first) is not none }
+  if read_day(second) is none { return false }
+  read_month_name(first) is not none
+    or (read_day(first) is not none and rest[0] is '/' | '.')
+    or read_prefix(text, :day_first) is not none
 }
 
 fn read_numeric(first: Str, second: Str, third: Str, order: Order) -> Date? {

@@ -53,6 +53,11 @@ fn nearest_ascii(character: Char) -> Char {
   }
 }
 
+// Splits a line wherever it has two spaces or more.
+pub fn Line.columns(self) -> List<Line> {
+  @text.split_text("  ").filter(column => not column.is_blank()).map(column => Line(column))
+}
+
 // Returns each place where one of the labels begins a word. Where several fit, the first wins.
 pub fn Line.find(self, labels: [Text]) -> List<Found> {
   var places = List<Found>()

@@ -1,0 +1,161 @@
+// What the top of a page says about its document.
+import text_search
+import time { Date }
+import unicode
+import ./amounts
+import ./dates
+import ./identifiers { Identifier }
+import ./lines { Line }
+import ./misreads
+
+pub table Kind | title: Str {
+  statement    | "statement"
+  invoice      | "invoice"
+  credit_note  | "credit note"
+  receipt      | "receipt"
+  letter       | "letter"
+}
+
+pub data Heading {
+  sender: Text? = none,
+  kind: Kind? = none,
+  date: Date? = none,
+  account: Identifier? = none,
+  reference: Identifier? = none,  // such as an invoice number
+}
+
+// Fills in what this heading lacks from a later page's.
+pub fn Heading.completed_by(self, later: Heading) -> Heading {
+  Heading {
+    sender: @sender else later.sender,
+    kind: @kind else later.kind,
+    date: @date else later.date,
+    account: @account else later.account,
+    reference: @reference else later.reference,
+  }
+}
+
+pub fn are_same_sender(a: Str, b: Str) -> Bool {
+  misreads.are_similar_names(text_search.fold(a), text_search.fold(b))
+}
+
+// This leaves room for a letterhead and two addresses.
+const max_heading_lines = 25
+const max_letterhead_lines = 3
+
+pub fn read(page: [Line], order: dates.Order) -> Heading {
+  top = page.first_items(max_heading_lines)
+  heading = top[..(top.find_where(is_transaction) else top.size)]
+  greeting = heading.find_where(is_greeting)
+
+  // A letter's subject line comes just below its greeting. The rest is its body.
+  above_body = heading.first_items(greeting.map(at => at + 2) else heading.size)
+  above_greeting = heading[..(greeting else heading.size)]
+  fields = with_stacked_fields(above_greeting)
+  Heading {
+    sender: find_letterhead(above_greeting),
+    kind: above_greeting.filter_map(read_title).first() else greeting.map(_ => Kind.letter),
+    date: dates.find(fields, order),
+    account: identifiers.find_account(with_stacked_fields(above_body)),
+    reference: identifiers.find_reference(fields),
+  }
+}
+
+// A row of a statement starts with a date and has an amount. It may name other people's accounts.
+fn is_transaction(line: Line) -> Bool {
+  dates.starts_with_day(line.plain) and amounts.first_in(line.plain) is not none
+}
+
+const greetings: List<Text> = ["dear", "to whom it may concern"]
+
+pub fn is_greeting(line: Line) -> Bool { line.starts_with(greetings) }
+
+const sign_offs: List<Text> = [
+  "yours sincerely", "yours faithfully", "yours truly", "sincerely", "regards", "kind regards",
+  "best regards", "best wishes",
+]
+
+pub fn is_sign_off(line: Line) -> Bool {
+  lines.strip_label(line.plain, sign_offs) is some(rest) and not is_prose(rest)
+}
+
+const label_endings: List<Text> = ["number", "no", "date", "period"]
+
+// Adds a line "label: value" for each label whose value is printed below it.
+fn with_stacked_fields(heading: [Line]) -> List<Line> {
+  var fields = copy heading
+  for at in 1..heading.size {
+    (labels, values) = (heading[at - 1].columns(), heading[at].columns())
+    if labels.size != values.size { continue }
+    for column, label in labels {
+      is_label = label.plain.last_bytes(1) is ":" | "#"
+        or label.find(label_endings).any(found => found.value().is_empty())
+      if is_label { fields.push(Line("{label.text}: {values[column].text}")) }
+    }
+  }
+
+  fields
+}
+
+fn read_title(line: Line) -> Kind? {
+  for column in line.columns() {
+    for kind in Kind.all {
+      found = column.find([kind.title]).first() else continue
+      words = found.before.words().list()
+      is_capitalized = column.plain[found.before.size] is not 'a'..='z' or not words.is_empty()
+      is_short = words.size <= 2 and words.all(word => word[0] is 'A'..='Z')
+      if is_capitalized and is_short and not is_prose(found.after) { return kind }
+    }
+  }
+
+  none
+}
+
+fn is_prose(text: Str) -> Bool { text.words().list().count(word => word[0] is 'a'..='z') >= 3 }
+
+// Words that begin a field, a title or a table's header. A name ends where one of them starts.
+const field_words: List<Text> = [
+  "account", "acct", "a/c", "iban", "sort code", "statement", "tax invoice", "invoice",
+  "credit note", "receipt", "page", "date", "period", "description", "details", "item", "qty",
+  "amount", "balance", "opening", "closing", "previous", "brought", "carried", "total", "subtotal",
+  "continued", "terms", "important", "transactions", "summary", "bill to", "customer", "your",
+  "thank you",
+]
+
+fn find_letterhead(heading: [Line]) -> Text? {
+  for line in heading.first_items(max_letterhead_lines) {
+    if amounts.first_in(line.plain) is not none or is_sign_off(line) { break }
+    if read_letterhead(line) is some(name) { return name }
+    if is_prose(line.plain) { break }
+  }
+
+  none
+}
+
+// A letterhead is a short name in capitals or title case, in a line's first column.
+fn read_letterhead(line: Line) -> Text? {
+  column = try line.columns().first()
+  size = column.find(field_words).first()?.before.size else column.plain.size
+  if column.plain.get(size) is some('a'..='z') { return none }
+  var printed = ""
+  for character in column.text.char_list()[..size] { printed.push_char(character) }
+
+  name = unicode.trim_where(
+    printed,
+    character => not unicode.is_letter(character) and not character.is_digit(),
+  )
+  words = name.words().list()
+  characters = name.char_list()
+  letters = characters.count(unicode.is_letter)
+  is_name = letters >= 3
+    and letters > 2 * characters.count(unicode.is_digit)
+    and words.size <= 8
+    and not starts_in_lower_case(name)
+    and words.count(starts_in_lower_case) * 2 <= words.size
+    and not name.has(':')
+  if is_name { name } else { none }
+}
+
+fn starts_in_lower_case(word: Str) -> Bool {
+  word.decode_char(0) is some((first, _)) and unicode.is_lower(first)
+}

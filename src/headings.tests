@@ -1,0 +1,36 @@
+fn heading(page: Str) -> Heading { read(lines.read(page), :day_first) }
+
+test "a statement's heading" {
+  page = each(
+    "Northgate Bank\nStatement of account\nStatement date: 31 March 2026\nAccount no 20417733",
+    "Page 1\nNorthgate Bank Statement\nAccount number   Date\n20417733   31/03/2026",
+  )
+  expect heading(page) == Heading {
+    sender: "Northgate Bank",
+    kind: :statement,
+    date: Date.of(2026, 3, 31),
+    account: Identifier { characters: "20417733" },
+  }
+}
+
+test "a letter's subject line is in its heading, and its body isn't" {
+  top = "Müller & Söhne\n4 May 2026\nDear Ms Okafor,\n"
+  expect heading("{top}Re: account 55501234").account == Identifier { characters: "55501234" }
+  expect heading("{top}Thanks for writing.\nInvoice 17 was paid by account 55501234.")
+    == Heading { sender: "Müller & Söhne", kind: :letter, date: Date.of(2026, 5, 4) }
+}
+
+test "a continuation page has no heading" {
+  page = each(
+    "Date   Description   Amount\n04 May  Standing order account 99887766  50.00",
+    "and we enclose a statement of what is owed.\nThe invoice will follow next week.\nYours sincerely,",
+    "Terms and Conditions\nGoods remain ours until they are paid for.",
+    "Yours sincerely,\nJane Smith",
+    "Copy Paper   12.00",
+  )
+  expect heading(page) == Heading {}
+}
+
+test "an address beside a balance doesn't end the heading" {
+  expect heading("12 High Street   Opening balance 100.00\nAccount 20417733").account is not none
+}
