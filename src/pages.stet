@@ -1,0 +1,126 @@
+// A scanned page, and all the clues that can be read from it alone.
+import unicode
+import ./amounts { Balances }
+import ./counters { Counter }
+import ./dates
+import ./headings { Heading }
+import ./identifiers { Identifier }
+import ./lines { Line }
+
+pub data Page {
+  position: Size,   // in the scan, counting from 1
+  bytes: List<u8>,  // exactly as they came in
+  content: Content,
+}
+
+// A page that's "intentionally left blank" may have a counter.
+pub type Content = blank(Counter?) | printed(Clues)
+
+pub data Clues {
+  heading: Heading = Heading {},
+  counter: Counter? = none,
+  balances: Balances = Balances {},
+  has_opening: Bool = false,      // a greeting or an opening balance
+  has_ending: Bool = false,       // a sign-off, a final total or a closing balance
+  is_continuation: Bool = false,  // its top says "continued"
+  is_continued: Bool = false,     // its bottom does
+  is_filler: Bool = false,        // it has a heading, but says that it's left blank
+}
+
+pub fn Page.is_blank(self) -> Bool { @content is :blank(_) }
+
+pub fn Page.account(self) -> Identifier? {
+  if @content is :printed(clues) { clues.heading.account } else { none }
+}
+
+pub fn Page.counter(self) -> Counter? {
+  match @content {
+    :blank(counter) => counter
+    :printed(clues) => clues.counter
+  }
+}
+
+// A first page's counter is often down among the fields of its heading.
+const top_margin_lines = 15
+const bottom_margin_lines = 6
+
+pub fn read(position: Size, take bytes: List<u8>, order: dates.Order) -> Page {
+  claim result.position == position and result.bytes == old bytes
+
+  content = read_content(lines.read(bytes), order)
+  Page { position, bytes, content }
+}
+
+const blank_notices: List<Text> = [
+  "intentionally left blank",
+  "intentionally blank",
+  "left blank intentionally",
+  "deliberately left blank",
+  "blank page",
+]
+
+const opening_labels: List<Text> = ["opening balance", "previous balance", "beginning balance"]
+
+const ending_labels: List<Text> = [
+  "closing balance", "ending balance", "total due", "amount due", "balance due", "grand total",
+  "total payable",
+]
+
+const continuation_words: List<Text> = ["continued", "cont'd", "please turn over"]
+
+fn read_content(page: [Line], order: dates.Order) -> Content {
+  bottom = page.last_items(bottom_margin_lines)
+  counter = counters.find(page.first_items(top_margin_lines) + bottom)
+  heading = headings.read(page, order)
+  has_amount = page.any(line => amounts.first_in(line.plain) is not none)
+  says_blank = page.size <= 8 and not has_amount and page.any(line => line.has(blank_notices))
+  has_fields = heading.account is not none or heading.kind is not none
+  if not has_fields and not has_amount {
+    if says_blank or (counter is none and is_only_specks(page)) { return :blank(counter) }
+  }
+
+  middle = page.size.ceil_div(2)
+  :printed(Clues {
+    heading,
+    counter,
+    balances: amounts.find_balances(page),
+    has_opening: page.any(line => headings.is_greeting(line) or has_sum(line, opening_labels)),
+    has_ending: page.any(headings.is_sign_off) or bottom.any(line => has_sum(line, ending_labels)),
+    is_continuation: page[..middle].first_items(top_margin_lines).any(says_continued),
+    is_continued: page[middle..].last_items(bottom_margin_lines).any(says_continued),
+    is_filler: says_blank,
+  })
+}
+
+fn has_sum(line: Line, labels: [Text]) -> Bool {
+  amounts.first_in(line.plain) is not none and line.has(labels)
+}
+
+const directions: List<Text> = ["on", "from", "overleaf", "over"]
+
+// "Thank you for your continued custom" doesn't count.
+fn says_continued(line: Line) -> Bool {
+  line.find(continuation_words).any(found => {
+    next = found.after.trim_prefix(" ")
+    next.get(0) is not some('a'..='z' | 'A'..='Z')
+      or lines.strip_label(next, directions) is not none
+  })
+}
+
+// Dust, punch holes and show-through are read as scraps that seldom make a word. A stamp such as
+// "PAID" on a back is too little to be a page, too.
+fn is_only_specks(page: [Line]) -> Bool {
+  var in_words = 0
+  for line in page {
+    for run in unicode.split_where(
+      line.text,
+      character => not unicode.is_letter(character) and not character.is_digit(),
+    ) {
+      characters = run.char_list()
+      if characters.size >= 4 and Set.of(characters).size >= 3 { in_words += characters.size }
+      if in_words >= 12 { return false }
+    }
+  }
+
+  true
+}
