@@ -32,6 +32,10 @@ pub fn first_in(text: Str) -> Amount? {
   none
 }
 
+pub fn may_be_same(a: Amount, b: Amount) -> Bool {
+  a == b or misreads.differ_by_a_misread_digit(a.text(), b.text())
+}
+
 pub data Balances { brought_forward: Amount? = none, carried_forward: Amount? = none }
 
 // A closing balance isn't one of these. It matches the opening balance of the next month's

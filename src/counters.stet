@@ -7,8 +7,6 @@ pub type PageNumber = Int where 1 <= it <= 9999
 
 pub data Counter { number: PageNumber, total: PageNumber? = none }
 
-pub fn Counter.is_last(self) -> Bool { @total == @number }
-
 pub fn Counter.promises_more(self) -> Bool { @total is some(total) and @number < total }
 
 // Whether both counters could have been printed with the same total.
