@@ -46,6 +46,7 @@ pub table Sign          | weight: Int | wording: Str {
 // What the pages of a document have shown so far.
 pub type Trail {
   pub readonly heading: Heading = Heading {},
+  pub readonly has_print: Bool = false,
   latest: Clues = Clues {},
   counter: Counter? = none,
   pages_since_counter: Size = 0,
@@ -61,6 +62,7 @@ pub fn Trail.add(edit self, content: Content) {
     :printed(clues) => {
       @count_page(clues.counter)
       @heading = @heading.completed_by(clues.heading)
+      @has_print = true
       @latest = clues
 
       // A balance stays pending across an insert, such as terms that are printed on a back.

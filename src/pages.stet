@@ -29,6 +29,10 @@ pub data Clues {
 
 pub fn Page.is_blank(self) -> Bool { @content is :blank(_) }
 
+pub fn Page.clues(self) -> Clues? {
+  if @content is :printed(clues) { clues } else { none }
+}
+
 pub fn Page.account(self) -> Identifier? {
   if @content is :printed(clues) { clues.heading.account } else { none }
 }

@@ -1,0 +1,85 @@
+// A run of pages that belong together.
+import ./decisions { Decision }
+import ./evidence { Trail }
+import ./headings { Heading }
+import ./identifiers { Identifier }
+import ./pages { Page }
+
+pub type Document {
+  pub readonly number: Size,  // counting from 1
+  pub readonly pages: List<Page>,
+  pub readonly start: Decision?,  // none at the start of the scan
+  pub readonly end: Decision? = none,
+  pub readonly weak_joins: List<Decision> = [],
+  pub readonly trail: Trail,
+
+  // Each reading of the account number, once, so that a new page needn't be compared with every
+  // page.
+  pub readonly accounts: List<Identifier>,
+}
+  claim @pages.size > 0
+
+  // A blank back never starts a document. Only the scan itself can begin with a blank page.
+  claim if @number != 1 {
+    not @pages[0].is_blank() and @start is some(cut) and cut.is_cut
+  }
+
+  // Pages with clearly different account numbers are never joined, however far apart they are.
+  claim every later in 0..@pages.size {
+    every earlier in 0..later { not accounts_clash(@pages[earlier], @pages[later]) }
+  }
+  claim every page in @pages {
+    if page.account() is some(account) { @accounts.has(account) }
+  }
+
+spec fn accounts_clash(a: Page, b: Page) -> Bool {
+  a.account() is some(first)
+    and b.account() is some(second)
+    and identifiers.compare(first, second) is :clearly_different
+}
+
+pub fn Document.first(take page: Page) -> Document {
+  claim result.pages == [old page] and result.number == 1
+
+  begin(1, page, none)
+}
+
+// Ends this document at a cut, and returns the next one, which begins with `page`.
+pub fn Document.cut(edit self, take page: Page, decision: Decision) -> Document {
+  proved require not page.is_blank() and decision.is_cut
+  claim @pages == old @pages and @number == old @number and @end == decision
+  claim result.pages == [old page] and result.number == @number + 1 and result.start == decision
+
+  @end = decision
+  begin(@number + 1, page, decision)
+}
+
+fn begin(number: Size, take page: Page, take start: Decision?) -> Document {
+  proved require if number != 1 { not page.is_blank() and start is some(cut) and cut.is_cut }
+
+  var trail = Trail()
+  trail.add(page.content)
+  accounts: List<Identifier> = if page.account() is some(account) { [account] } else { [] }
+  Document { number, pages: [page], start, trail, accounts }
+}
+
+// Whether the page's account number, if it has one, may be the same as on every page so far.
+pub fn Document.admits(self, page: Page) -> Bool {
+  account = page.account() else return true
+  @accounts.all(known => identifiers.compare(known, account) is not :clearly_different)
+}
+
+pub fn Document.add(edit self, take page: Page) {
+  proved require @admits(page)
+  claim @pages == old @pages + [old page] and @number == old @number
+
+  if page.account() is some(account) and not @accounts.has(account) { @accounts.push(account) }
+  @trail.add(page.content)
+  @pages.push(page)
+}
+
+pub fn Document.record_join(edit self, take decision: Decision) {
+  if decision.is_weak() { @weak_joins.push(decision) }
+}
+
+pub fn Document.heading(self) -> read Heading { @trail.heading }

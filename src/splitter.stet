@@ -1,0 +1,111 @@
+// Takes pages one at a time, and hands back each document as soon as its end is known.
+import ./decisions { Decision }
+import ./documents { Document }
+import ./evidence
+import ./pages { Clues, Page }
+
+// How many printed pages are read beyond the one that's being placed.
+const lookahead = 3
+
+pub type Splitter {
+  open: Document,
+  waiting: List<Page> = [],  // read, but not yet placed
+}
+  // A blank back is placed along with the page before it.
+  claim if @waiting.size > 0 { not @waiting[0].is_blank() }
+
+// The pages that have been taken and not yet handed back, in order.
+pub spec fn Splitter.held(self) -> [Page] { @open.pages + @waiting }
+
+pub spec fn pages_of(document: Document?) -> [Page] {
+  if document is some(finished) { finished.pages } else { [] }
+}
+
+pub fn Splitter.new(take first: Page) -> Splitter {
+  claim result.held() == [old first]
+
+  Splitter { open: Document.first(first) }
+}
+
+pub fn Splitter.push(edit self, take page: Page) -> Document? {
+  // No page is lost, repeated, changed or moved.
+  claim pages_of(result) + @held() == old @held() + [old page]
+
+  if page.is_blank() {
+    if @waiting.is_empty() { @open.add(page) } else { @waiting.push(page) }
+    return none
+  }
+
+  @waiting.push(page)
+  if @waiting.count(waiting => not waiting.is_blank()) > lookahead { @place_next() } else { none }
+}
+
+// Returns the documents that are left at the end of the scan.
+pub fn Splitter.finish(take self) -> List<Document> {
+  claim result.flat_map(document => document.pages) == old @held()
+
+  var finished = List<Document>()
+  while not @waiting.is_empty() {
+    invariant finished.flat_map(document => document.pages) + @held() == old @held()
+
+    if @place_next() is some(document) { finished.push(document) }
+  }
+
+  finished.push(@open)
+  finished
+}
+
+// Places the first waiting page and its blank backs. Returns the document that this ended, if any.
+fn Splitter.place_next(edit self) -> Document? {
+  require @waiting.size > 0
+  claim pages_of(result) + @held() == old @held()
+
+  decision = judge(@open, @waiting)
+  page = @waiting.remove(0)
+  var finished: Document? = none
+  if decision is some(cut) and cut.is_cut {
+    next = @open.cut(page, cut)
+    finished = replace(edit @open, next)
+  } else {
+    @open.add(page)
+    if decision is some(join) { @open.record_join(join) }
+  }
+
+  move_blank_backs(edit @waiting, edit @open)
+  finished
+}
+
+// Decides about the first waiting page. There's nothing to decide for the scan's first printed
+// page.
+fn judge(open: Document, waiting: [Page]) -> Decision? {
+  require waiting.size > 0 and not waiting[0].is_blank()
+  claim open.admits(waiting[0]) or (result is some(decision) and decision.is_cut)
+
+  is_forced = not open.admits(waiting[0])
+  if not is_forced and not open.trail.has_print { return none }
+  printed = waiting.filter_map(page => page.clues())
+  var signs = evidence.gather(open.trail, printed[0], printed[1..])
+
+  // The signs only compare with the first reading of the account, and a later one may clash.
+  if is_forced and not signs.has(:account_changes) {
+    signs.retain(sign => sign is not :same_account | :account_nearly_same)
+    signs.push(:account_changes)
+  }
+
+  decisions.decide(waiting[0].position, signs, is_forced)
+}
+
+fn move_blank_backs(edit waiting: List<Page>, edit document: Document) {
+  claim document.pages + waiting == old document.pages + old waiting
+  claim if waiting.size > 0 { not waiting[0].is_blank() }
+
+  var count = 0
+  while count < waiting.size and waiting[count].is_blank() {
+    invariant 0 <= count <= waiting.size and document.pages == old document.pages + waiting[..count]
+
+    document.add(waiting[count])
+    count += 1
+  }
+
+  waiting.remove_range(0, count)
+}

@@ -1,0 +1,62 @@
+import ./piles { split }
+
+fn positions(texts: [Text]) -> Text {
+  "{split(texts).map(document => document.pages.map(page => page.position))}"
+}
+
+test "counters divide a pile, and blank backs stay with their fronts" {
+  expect positions(["Page 1 of 2", "", "Page 2 of 2", " . ", "Page 1 of 1", ""])
+    == "[[1, 2, 3, 4], [5, 6]]"
+}
+
+test "blank pages at the start of the scan join the first document" {
+  expect positions(["", "", "Page 1 of 1", "Page 1 of 1"]) == "[[1, 2, 3], [4]]"
+  expect positions(["", ""]) == "[[1, 2]]"
+}
+
+test "another account is cut off against all other signs, and that's a weak cut" {
+  [first, second] = split(["A/C 1111  Page 1 of 2\nc/f 5.00", "A/C 2222  Page 2 of 2\nb/f 5.00"])
+    else panic("expected two documents")
+  expect first.end == second.start and second.start is some(cut) and cut.is_weak()
+}
+
+test "a reading that fits two accounts doesn't join them" {
+  pile: List<Text> = [
+    "A/C ****7733  Page 1",
+    "A/C 20417733  Page 2",
+    "Page 3",
+    "A/C 99227733  Page 4",
+  ]
+  expect positions(pile) == "[[1, 2, 3], [4]]"
+}
+
+test "a page that's left blank under a heading starts nothing" {
+  expect positions(["Page 1 of 1", "Acme Statement\nPage 1\nintentionally left blank"])
+    == "[[1, 2]]"
+}
+
+table Sample | text: Str                                 | account: Int {
+  blank      | ""                                        | 0
+  specks     | " ,. ~ l"                                 | 0
+  prose      | "and so we remain at your service"        | 0
+  letter     | "Acme Ltd\n4 May 2026\nDear Sir"          | 0
+  first      | "Account 20417733  Page 1 of 3\nc/f 5.00" | 1
+  second     | "Page 2 of 3\nb/f 5.00"                   | 0
+  masked     | "Account ****7733"                        | 0
+  third      | "Account 2O417738  Page 3 of 3"           | 1
+  other      | "Account 99227733  Page 3 of 3"           | 2
+}
+
+test "the rules hold for any pile" (pile: List<Sample>) {
+  found = split(pile.map(sample => "{sample.text}"))
+  expect found.flat_map(document => document.pages.map(page => page.bytes))
+    == pile.map(sample => copy sample.text.bytes)
+  for at, document in found {
+    samples = document.pages.map(page => pile[page.position - 1])
+    expect document.number == at + 1
+    expect at == 0 or samples[0] is not :blank | :specks
+    expect found.size == 1 or samples.any(sample => sample is not :blank | :specks)
+    expect not (samples.any(sample => sample.account == 1)
+      and samples.any(sample => sample.account == 2))
+  }
+}
