@@ -1,0 +1,41 @@
+fn numbering(texts: [Text]) -> Numbering {
+  work_out(List.filled_by(texts.size, at => pages.read(at + 1, texts[at].bytes, :day_first)))
+}
+
+const prose = "this sheet has lost its counter"
+
+test "exactly the pages that were left out are missing" (kept: List<Bool>, is_reversed: Bool) {
+  var texts = List<Text>(), left_out = List<Int>()
+  for at, is_kept in kept {
+    if is_kept { texts += ["Page {at + 1} of {kept.size}", ""] } else { left_out.push(at + 1) }
+  }
+
+  if is_reversed { texts.reverse() }
+  if not texts.is_empty() { expect numbering(texts).missing() == left_out }
+}
+
+test "with no total, only earlier pages can be missed" {
+  expect numbering(["Page 2", "Page 4"]).missing() == [1, 3]
+  expect numbering([prose, prose]).missing() == []
+}
+
+test "a lost or misread counter isn't a missing page" {
+  expect numbering(["Page 1 of 3", prose, "Page 3 of 3"])
+    == Numbering { present: [1, 2, 3], guesses: [Guess { position: 2, number: 2 }], total: 3 }
+  expect numbering(["Page 1", "Page 2", "Page 8", "Page 4"]).missing() == []
+  expect numbering(["Page 1 of 8", "Page 2 of 3", "Page 3 of 3"]).missing() == []
+}
+
+test "a blank back doesn't stand in for a page, unless it's numbered" {
+  expect numbering(["Page 1 of 2", ""]).missing() == [2]
+  expect numbering(["Page 1 of 2", "Intentionally blank\nPage 2 of 2"]).missing() == []
+}
+
+test "a page that was scanned twice doesn't hide a missing one" {
+  found = numbering(["Page 1 of 3", "Page 1 of 3", "Page 3 of 3"])
+  expect found.repeated() == [1] and found.missing() == [2]
+}
+
+test "a page out of order isn't taken for a misread last page" {
+  expect numbering(["Page 7 of 8", "Page 5 of 8"]).missing() == [1, 2, 3, 4, 6, 8]
+}
