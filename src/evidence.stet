@@ -51,6 +51,7 @@ pub type Trail {
   counter: Counter? = none,
   pages_since_counter: Size = 0,
   page_count: Size = 0,  // without blank backs
+  lacks_first_page: Bool = false,
   carried: Amount? = none,
 }
 
@@ -72,6 +73,10 @@ pub fn Trail.add(edit self, content: Content) {
 }
 
 fn Trail.count_page(edit self, counter: Counter?) {
+  if counter is some(Counter { number, .. }) and (@page_count == 0 or number == 1) {
+    @lacks_first_page = number > 1
+  }
+
   @page_count += 1
   @pages_since_counter = if counter is none { @pages_since_counter + 1 } else { 0 }
   @counter = counter else @counter
@@ -131,7 +136,7 @@ fn unexpected_counter_sign(trail: Trail, counter: Counter, heading: Heading) -> 
   latest = trail.counter else return if counter.number == 1 { :first_page } else { :counter_skips }
   if counter == latest and counter.promises_more() and not conflict(trail.heading, heading) {
     :counter_repeats
-  } else if counter.number == 1 {
+  } else if counter.number == 1 and not trail.awaits_first_page(counter, heading) {
     :first_page
   } else if not counter.may_share_total(latest) {
     :total_changes
@@ -144,6 +149,16 @@ fn unexpected_counter_sign(trail: Trail, counter: Counter, heading: Heading) -> 
   } else {
     :counter_skips
   }
+}
+
+// Whether a page 1 may be this document's own, scanned late.
+fn Trail.awaits_first_page(self, counter: Counter, heading: Heading) -> Bool {
+  signs = heading_signs(@heading, heading)
+  @lacks_first_page
+    and counter.promises_more()
+    and @counter?.total == counter.total
+    and (signs.has(:same_reference) or signs.has(:same_date))
+    and not conflict(@heading, heading)
 }
 
 // The nearest counter on a later page.

@@ -1,0 +1,53 @@
+import ./piles
+
+// Returns each note, after the number of its document.
+fn messages(texts: [Text]) -> List<Text> {
+  piles.split(texts)
+    .flat_map(document => about(document).map(note => "{document.number}: {note.message()}"))
+}
+
+test "complete documents need no notes" {
+  expect messages([
+    "Page 1 of 2\nb/f 1.00\nc/f 5.00",
+    "",
+    "Page 2 of 2\nb/f 5.00\nc/f 7.00",
+    "Page 1 of 1",
+  ]) == []
+}
+
+test "a weak cut is marked on both sides, with its reasons" {
+  expect messages(["Acme Stationery", "Harbor Energy"]) == [
+    "1: scan page 2 may belong to this document (for splitting: the letterhead changes)",
+    "2: scan page 2 may belong to the previous document (for splitting: the letterhead changes)",
+  ]
+}
+
+test "a weak join is marked" {
+  expect messages(["Harbor Energy", "Harbor Energy"])
+    == ["1: scan page 2 may start another document (for joining: the letterhead is the same)"]
+}
+
+test "missing, repeated and shuffled pages" {
+  expect messages(["Page 1 of 7", "Page 5 of 7", "Page 6 of 7"]) == ["1: pages 2-4, 7 are missing"]
+  expect messages(["Page 1 of 2", "Page 1 of 2", "Page 2 of 2"])
+    == ["1: page 1 is here more than once"]
+  expect messages(["Invoice 14  Page 2 of 2", "Invoice 14  Page 1 of 2"])
+    .has("1: the pages were scanned out of order")
+}
+
+test "balances show missing pages where there are no counters" {
+  expect messages([
+    "A/C 1234  4 May 2026\nb/f 1.00\nc/f 2.00",
+    "A/C 1234 (continued)\nb/f 3.00\nc/f 4.00",
+  ])
+    == [
+      "1: it starts partway through, so earlier pages may be missing",
+      "1: it stops partway through, so later pages may be missing",
+      "1: pages may be missing before scan page 2: 2.00 was carried forward, but 3.00 is brought forward",
+    ]
+}
+
+test "account numbers that differ a little are never joined silently" {
+  expect messages(["A/C 20417733  Page 1", "A/C 20417738  Page 2"])
+    == ["1: the account number was read as 20417733 and as 20417738"]
+}
