@@ -1,0 +1,23 @@
+import ./piles
+
+fn names(texts: [Text]) -> List<Text> { piles.split(texts).map(document => Report(document).name) }
+
+test "a name says what's known of its document" {
+  expect names([
+    "Northgate Bank\nStatement\nDate: 31 March 2026\nAccount 20417733\nPage 1 of 2",
+    "Müller & Söhne\nCredit note CN-17\nPage 1 of 1",
+  ])
+    == [
+      "0001_2026-03-31_northgate-bank_statement_acct-7733_INCOMPLETE",
+      "0002_muller-sohne_credit-note_cn17",
+    ]
+  expect names(["Acme Stationery", "Harbor Energy"])
+    == ["0001_acme-stationery_document_REVIEW", "0002_harbor-energy_document_REVIEW"]
+  expect names([""]) == ["0001_blank"]
+}
+
+test "scanned text can't put a path or a control character in a name" (text: Text) {
+  made = slug("../{text}\u{1b}")
+  expect made.size <= 40
+  expect made.bytes.all(byte => byte is 'a'..='z' | '0'..='9' | '-' or byte > 127)
+}
