@@ -2,6 +2,7 @@
 import cli
 import io
 import ./dates
+import ./filing
 import ./pages { Page }
 import ./reports { Report }
 import ./splitter { Splitter }
@@ -9,10 +10,11 @@ import ./splitter { Splitter }
 // Splits the text of a scanning run into documents. A form feed ends each page.
 data Options {
   file: cli.FileOrDash?,  // the recognized text, or else standard input
-  month_first: Bool,      // read 03/04/2026 as March 4
+  out: cli.File?,  // save each document in this new or empty folder, and print only names and notes
+  month_first: Bool,  // read 03/04/2026 as March 4
 }
 
-Options is cli.Cli { file as "FILE" }
+Options is cli.Cli { file as "FILE", out as "-o --out FOLDER" }
 
 type Failure = read_failed(io.Error) | write_failed(io.Error)
 
@@ -33,16 +35,22 @@ fn split(take scan: Scan, write: fn(Report) fails io.Error) {
   for document in splitter.finish() { write(Report(document)) }
 }
 
+fn write_documents(take scan: Scan, out: Path?) {
+  if out is some(folder) {
+    _lock = filing.reserve(folder)
+    split(scan, report => {
+      filing.save(folder, report)
+      io.write_stdout(report.cover())
+    })
+  } else {
+    split(scan, report => io.write_stdout(concat([report.cover(), report.body(), "\n"])))
+  }
+}
+
 fn run(options: Options) {
   input = io.reader_or_stdin(options.file?.path()) catch e { fail Failure.read_failed(e) }
   scan = Scan { input, order: if options.month_first { :month_first } else { :day_first } }
-  split(scan, report => io.write_stdout(concat([
-    report.cover(),
-    report.body(),
-    "\n",
-  ]))) catch io.Error(e) {
-    fail Failure.write_failed(e)
-  }
+  write_documents(scan, options.out?.path()) catch io.Error(e) { fail Failure.write_failed(e) }
 }
 
 fn main() -> u8 {
@@ -51,7 +59,7 @@ fn main() -> u8 {
     return match failure {
       :read_failed(e) => io.report(2, "unpile: {e}")
       :write_failed(io.Error { reason: :closed, .. }) => 141
-      :write_failed(e) => io.report(3, "unpile: the output is incomplete: {e}")
+      :write_failed(e) => io.report(3, "unpile: can't write: {e}")
     }
   }
 

@@ -1,5 +1,8 @@
 // These tests run the real main on a simulated machine.
-import server/scenarios { CommandResult, becomes_true, run_command, start_command }
+import server/scenarios {
+  CommandResult, becomes_true, check_concurrent, main_host, read_file, run_command, start_command,
+  write_file,
+}
 
 const statement = "Northgate Bank\nStatement date 03/04/2026\nPage 1 of 2\n\u{c}\u{c}"
 const invoice = "Acme Ltd\nInvoice 17\nPage 1 of 1\n\u{c}"
@@ -50,5 +53,42 @@ test "a reader that goes away ends the tool with 141" with scenarios {
     process = start_command("scan")
     process.close_output()
     expect process.wait_for_exit(1m) == 141
+  })
+}
+
+test "--out saves each document, and its notes if it has any" with scenarios {
+  with_tool(() => {
+    expect run_command("scan --out box")
+      == CommandResult { stdout: statement_cover + invoice_cover }
+    expect read_file("box/{statement_name}.txt") == statement
+    expect read_file("box/{statement_name}.notes") == statement_cover
+    expect read_file("box/{invoice_name}.txt") == invoice
+    expect read_file("box/{invoice_name}.notes") is none
+  })
+}
+
+test "a folder that has files in it is left alone" with scenarios {
+  with_tool(() => {
+    write_file("box/{invoice_name}.txt", "mine")
+    result = run_command("scan -o box")
+    expect result == CommandResult {
+      exit_code: 3,
+      stderr: "unpile: can't write: \"box\": the folder isn't empty\n",
+    }
+
+    expect read_file("box/{invoice_name}.txt") == "mine"
+    expect read_file("box/{statement_name}.txt") is none
+  })
+}
+
+test "two runs at once never mix their documents in one folder" with scenarios {
+  with_tool(() => check_concurrent("scan -o box", "-o box", busy: ["busy"], second_input: invoice))
+}
+
+test "a full disk is reported, and no document is listed as saved" with scenarios {
+  with_tool(() => {
+    main_host().edit_disk(disk => disk.free_bytes = 0)
+    result = run_command("scan -o box")
+    expect result.exit_code == 3 and result.stdout == ""
   })
 }
