@@ -244,7 +244,7 @@ fn balance_sign(trail: Trail, page: Clues, ahead: [Clues]) -> Sign? {
       )
       if resumes { :balance_resumes } else { :balance_pending }
     }
-    (none, some(_)) => :balance_pending
+    (none, some(_)) => if trail.latest.has_ending { :balance_differs } else { :balance_pending }
     (none, none) => none
   }
 }

@@ -48,5 +48,6 @@ test "headings" {
 test "balances" {
   expect signs(["c/f 130.00"], each("b/f 130.00", "b/f 180.00")).has(:balance_follows)
   expect signs(["c/f 130.00"], "b/f 140.00").has(:balance_differs)
+  expect signs(["Closing balance 130.00"], "b/f 140.00").has(:balance_differs)
   expect signs(["Closing balance 130.00"], "Opening balance 130.00") == [:opening, :ending]
 }
