@@ -40,6 +40,7 @@ pub table Sign          | weight: Int | wording: Str {
   opening               | 3           | "the page has a greeting or an opening balance"
   ending                | 2           | "the page before has a sign-off or a final total"
   continued             | -4          | "it says that it's continued"
+  small_print           | -8          | "the page has standard terms"
   filler                | -50         | "the page says that it's left blank"
 }
 
@@ -94,6 +95,7 @@ pub fn gather(trail: Trail, page: Clues, ahead: [Clues]) -> List<Sign> {
   if page.has_opening { signs.push(:opening) }
   if trail.latest.has_ending { signs.push(:ending) }
   if trail.latest.is_continued or page.is_continuation { signs.push(:continued) }
+  if page.is_small_print and page.counter is none { signs.push(:small_print) }
   if page.is_filler { signs.push(:filler) }
   signs
 }

@@ -24,6 +24,7 @@ pub data Clues {
   has_ending: Bool = false,       // a sign-off, a final total or a closing balance
   is_continuation: Bool = false,  // its top says "continued"
   is_continued: Bool = false,     // its bottom does
+  is_small_print: Bool = false,   // it has standard terms, as are printed on backs
   is_filler: Bool = false,        // it has a heading, but says that it's left blank
 }
 
@@ -70,6 +71,13 @@ const ending_labels: List<Text> = [
   "total payable",
 ]
 
+const small_print_titles: List<Text> = [
+  "terms and conditions",
+  "terms & conditions",
+  "conditions of sale",
+  "important information",
+]
+
 const continuation_words: List<Text> = ["continued", "cont'd", "please turn over"]
 
 fn read_content(page: [Line], order: dates.Order) -> Content {
@@ -92,6 +100,7 @@ fn read_content(page: [Line], order: dates.Order) -> Content {
     has_ending: page.any(headings.is_sign_off) or bottom.any(line => has_sum(line, ending_labels)),
     is_continuation: page[..middle].first_items(top_margin_lines).any(says_continued),
     is_continued: page[middle..].last_items(bottom_margin_lines).any(says_continued),
+    is_small_print: page.first_items(2).any(line => line.starts_with(small_print_titles)),
     is_filler: says_blank,
   })
 }

@@ -35,6 +35,13 @@ test "a page that's left blank under a heading starts nothing" {
     == "[[1, 2]]"
 }
 
+test "terms on the back of a last page stay with it" {
+  expect positions(["Total due 5.00\nPage 1 of 1", "Terms and Conditions\nGoods remain ours."])
+    == "[[1, 2]]"
+  expect positions(["Total due 5.00\nPage 1 of 1", "Terms and Conditions\nPage 1 of 6"])
+    == "[[1], [2]]"
+}
+
 table Sample | text: Str                                 | account: Int {
   blank      | ""                                        | 0
   specks     | " ,. ~ l"                                 | 0
