@@ -98,6 +98,12 @@ pub fn starts_with_day(text: Str) -> Bool {
     or read_prefix(text, :day_first) is not none
 }
 
+// Whether a text begins as "MAR 2026" does.
+pub fn starts_with_month(text: Str) -> Bool {
+  (first, rest) = take_part(text)
+  read_month_name(first) is not none and rest.starts_with(" ")
+}
+
 fn read_numeric(first: Str, second: Str, third: Str, order: Order) -> Date? {
   middle = try read_day(second)
   if first.size == 4 {

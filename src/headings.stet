@@ -45,7 +45,7 @@ const max_letterhead_lines = 3
 
 pub fn read(page: [Line], order: dates.Order) -> Heading {
   top = page.first_items(max_heading_lines)
-  heading = top[..(top.find_where(is_transaction) else top.size)]
+  heading = top[..heading_size(top)]
   greeting = heading.find_where(is_greeting)
 
   // A letter's subject line comes just below its greeting. The rest is its body.
@@ -61,10 +61,22 @@ pub fn read(page: [Line], order: dates.Order) -> Heading {
   }
 }
 
-// A row of a statement starts with a date and has an amount. It may name other people's accounts.
-fn is_transaction(line: Line) -> Bool {
-  dates.starts_with_day(line.plain) and amounts.first_in(line.plain) is not none
+const total_labels: List<Text> = ["total", "subtotal"]
+
+// Below an invoice's items and total, an account is the one to pay into.
+fn heading_size(top: [Line]) -> Size {
+  var has_items = false
+  for at, line in top {
+    if amounts.first_in(line.plain) is none { continue }
+    if is_transaction(line) or (has_items and line.starts_with(total_labels)) { return at }
+    has_items = true
+  }
+
+  top.size
 }
+
+// A row of a statement starts with a date, and may name other people's accounts.
+fn is_transaction(line: Line) -> Bool { dates.starts_with_day(line.plain) }
 
 const greetings: List<Text> = ["dear", "to whom it may concern"]
 

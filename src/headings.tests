@@ -34,3 +34,8 @@ test "a continuation page has no heading" {
 test "an address beside a balance doesn't end the heading" {
   expect heading("12 High Street   Opening balance 100.00\nAccount 20417733").account is not none
 }
+
+test "bank details at the foot of a short invoice aren't in its heading" {
+  page = "Customer no 4410\nOak boards 70.00\nTotal 70.00\nSort code 20-11-05  Account 99887766"
+  expect heading(page).account == Identifier { characters: "4410" }
+}

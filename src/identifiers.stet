@@ -72,8 +72,8 @@ const payment_phrases: List<Text> = [
 
 // A page belongs to the first account in its heading.
 pub fn find_account(heading: [Line]) -> Identifier? {
-  find(heading, account_labels, other_party_words, min_digits: 4)
-    else find(heading, fallback_labels, other_party_words, min_digits: 4)
+  find(heading, account_labels, other_party_words, min_size: 3)
+    else find(heading, fallback_labels, other_party_words, min_size: 3)
 }
 
 const reference_labels: List<Text> = ["invoice", "credit note", "receipt", "bill"]
@@ -84,15 +84,15 @@ const mentioning_words: List<Text> = [
 
 // Finds the number of the invoice, credit note or receipt that a page is part of.
 pub fn find_reference(heading: [Line]) -> Identifier? {
-  find(heading, reference_labels, mentioning_words, min_digits: 1)
+  find(heading, reference_labels, mentioning_words, min_size: 1)
 }
 
-fn find(heading: [Line], labels: [Text], excluded_after: [Text], min_digits: Int) -> Identifier? {
+fn find(heading: [Line], labels: [Text], excluded_after: [Text], min_size: Int) -> Identifier? {
   for line in heading {
     for found in line.find(labels) {
       if found.follows(excluded_after) or is_about_a_payment(found) { continue }
       identifier = read(found.value()) else continue
-      if identifier.characters.bytes.count(byte => byte.is_digit()) >= min_digits {
+      if identifier.characters.size >= min_size and not is_year_in_title(found, identifier) {
         return identifier
       }
     }
@@ -101,12 +101,20 @@ fn find(heading: [Line], labels: [Text], excluded_after: [Text], min_digits: Int
   none
 }
 
+// As in "Statement of Account 2026".
+fn is_year_in_title(found: lines.Found, identifier: Identifier) -> Bool {
+  found.follows(["of", "privacy"]) and identifier.characters.to_int() is some(1900..=2099)
+}
+
 fn is_about_a_payment(found: lines.Found) -> Bool {
   columns = found.before.last_bytes(40).split_text("  ")
   Line(columns[columns.size - 1]).has(payment_phrases)
 }
 
-const number_words: List<Text> = ["number", "num", "no", "nr", "id", "reference", "ref"]
+const number_words: List<Text> = [
+  "number is", "number", "num", "no", "nr", "id", "reference", "ref",
+]
+
 const ending_words: List<Text> = ["ending in", "ending with", "ending", "ends in"]
 const mask = ascii_set("*xX")
 const masked_number_bytes = ascii_set("*xX -0123456789")
@@ -140,30 +148,49 @@ fn after_mask(text: Str) -> Str? {
 
 // Reads groups of characters that are joined by single spaces, hyphens, dots or slashes.
 fn read_groups(text: Str) -> Text? {
-  var characters = "", kept_size = 0, at = 0
+  var characters = "", at = 0
   while at < text.size {
     end = text.skip(at, group_bytes)
     group = text[at..end].trim_chars("|")
-    has_digit = group.bytes.any(byte => byte.is_digit())
-    is_code = group.size <= 4 and group == group.upper_ascii()
-    if group.is_empty() or not (has_digit or is_code) { break }
     is_spaced = at > 0 and text[at - 1] == ' '
-    if is_spaced and begins_other_field(text[at..]) { break }
+    if (at == 0 or is_spaced) and begins_other_field(text[at..]) { break }
     if is_spaced and is_house_number(before: text[..at - 1], after: text[end..]) { break }
 
-    characters.add(if has_digit { restore_digits(group) } else { group })
+    // After a space, only an IBAN has letters. Others are words, as in "7733 PAGE 2".
+    is_bank_code = characters.size == 4 and characters[0].is_letter() and characters[3].is_digit()
+    if has_digit(group) and not is_misread_word(group) {
+      characters.add(restore_digits(group))
+    } else if is_letter_code(group) and (not is_spaced or is_bank_code) {
+      characters.add(group)
+    } else {
+      break
+    }
 
-    // After a space, letters count only if digits follow, as in an IBAN but not in "7733 GBP".
-    if has_digit or not is_spaced { kept_size = characters.size }
     if text.get(end) is not some(' ' | '-' | '.' | '/') { break }
     at = end + 1
   }
 
-  if kept_size == 0 or begins_other_field(text) { none } else { characters[..kept_size] }
+  if has_digit(characters) { characters } else { none }
+}
+
+fn has_digit(text: Str) -> Bool { text.bytes.any(byte => byte.is_digit()) }
+
+// As in "Account 5tatement": it has real letters, and only lone digits that look like letters.
+fn is_misread_word(group: Str) -> Bool {
+  runs = group.bytes.split_where(byte => not byte.is_digit())
+  group.bytes.any(byte => byte.is_letter() and not misreads.is_digit_like(byte))
+    and runs.all(run => run is [] | ['0' | '1' | '5' | '8' | '9'])
+}
+
+fn is_letter_code(group: Str) -> Bool {
+  is_word = group is "TO" | "OF" | "FOR" | "PAGE" | "DATE" | "TYPE"
+  1 <= group.size <= 4 and group == group.upper_ascii() and not is_word
 }
 
 fn begins_other_field(text: Str) -> Bool {
-  dates.read_prefix(text, :day_first) is not none or amounts.read_prefix(text) is not none
+  dates.read_prefix(text, :day_first) is not none
+    or dates.starts_with_month(text)
+    or amounts.read_prefix(text) is not none
 }
 
 // Columns often run together, as in "20417733 12 High Street".

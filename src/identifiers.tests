@@ -71,3 +71,24 @@ test "a comparison is the same both ways round" (a: Identifier, b: Identifier) {
   expect compare(a, b) == compare(b, a)
   expect compare(a, a) == :same
 }
+
+test "a heading in capitals, with its columns run together" {
+  heading = each("ACCOUNT NO 20417733 PAGE 2 OF 3", "ACCOUNT 20417733 SORT CODE 20-11-05")
+  expect account(heading) == Identifier { characters: "20417733" }
+  expect find_reference(lines.read(each("INVOICE PAGE 1 OF 2", "BILL TO 12 MILL LANE"))) is none
+}
+
+test "a title's month or year doesn't hide the account below it" {
+  title = each("Statement of Account 2026", "STATEMENT OF ACCOUNT: MAR 2026")
+  expect account("{title}\nYour account number is 20417733")
+    == Identifier { characters: "20417733" }
+}
+
+test "a supplier's short codes are accounts too" {
+  code = each("KAF001", "417")
+  expect account("Account: {code}") == Identifier { characters: code }
+}
+
+test "a misread word isn't an account" {
+  expect account(each("Account 5tatement", "ACCOUNT H0LDER", "Account detai1s")) is none
+}
