@@ -16,3 +16,19 @@
 5. I'm told about each page that a document's counters show to be missing, and about none that's there.
 6. I get each document a few pages after it ends, without waiting for the rest of the scan.
 7. No file of mine is overwritten.
+
+## Other rules
+- A heading is a page's first 25 lines of text. It ends early at a transaction, at a total below other
+  amounts, or after the line that follows a greeting.
+- A page's account is the first in its heading, leaving out those that money is paid to or from. Failing
+  that, it's an IBAN or a card, customer or policy number. It has at least three characters.
+- A misread explains letters for digits, one lost character, or one lookalike digit (two in a number of
+  eight or more). A masked number or an IBAN is compared by its end. If pages with slightly different
+  numbers are joined, a note lists the readings.
+- A page is blank if it has no account, title or amount, and either says that it's blank or has no
+  counter and fewer than 12 characters in words. Whitespace after the last form feed is a blank page.
+- A printed page with no counter is taken as the next page if that one is absent, with a note unless
+  it's page 1. A blank page only counts if it has a counter.
+- Counters go up to 9999. Repeated and shuffled pages are noted, and never dropped or reordered.
+- The last page gets a form feed if it lacked one. Empty input gives no documents.
+- If a run fails partway, the documents that it has saved stay. Run it again into another folder.
