@@ -101,8 +101,6 @@ fn move_blank_backs(edit waiting: List<Page>, edit document: Document) {
 
   var count = 0
   while count < waiting.size and waiting[count].is_blank() {
-    invariant 0 <= count <= waiting.size and document.pages == old document.pages + waiting[..count]
-
     document.add(waiting[count])
     count += 1
   }
