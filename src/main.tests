@@ -92,3 +92,55 @@ test "a full disk is reported, and no document is listed as saved" with scenario
     expect result.exit_code == 3 and result.stdout == ""
   })
 }
+
+// Sorts the pages into a folder, and checks the names and notes that are printed.
+fn expect_listing(texts: [Text], listing: [Text]) {
+  with_tool(() => {
+    write_file("scan.txt", texts.map(text => "{text}\u{c}").join(""))
+    expect run_command("scan.txt --out sorted")
+      == CommandResult { stdout: "{listing.join("\n")}\n" }
+  })
+}
+
+fn bank_page(fields: Str, counter: Str) -> Text {
+  "First Bank\nStatement\n{fields}\n{counter}\n01 Mar  Fee  1.00\n"
+}
+
+test "two accounts are kept apart, however the heading prints them" with scenarios {
+  label = each(
+    "Account number: ",
+    "Sort code / Account no: 20-41-77 / ",
+    "Account: Business Current ",
+    "Account number | ",
+    "AccountNumber: ",
+    "Account Name Sortcode Account Number\nOkafor Joinery 40-11-22 ",
+  )
+  reasons = "(for splitting: the account number changes; "
+    + "for joining: the counter runs on, the letterhead is the same)"
+  expect_listing(
+    [bank_page("{label}20417733", "Page 1 of 2"), bank_page("{label}55129046", "Page 2 of 2")],
+    [
+      "=== 0001_first-bank_statement_acct-7733_INCOMPLETE_REVIEW (scan page 1)",
+      "    review: scan page 2 may belong to this document {reasons}",
+      "    note: page 2 is missing",
+      "=== 0002_first-bank_statement_acct-9046_INCOMPLETE_REVIEW (scan page 2)",
+      "    review: scan page 2 may belong to the previous document {reasons}",
+      "    note: page 1 is missing",
+    ],
+  )
+}
+
+test "a statement is named for its account, and not for a phone number" with scenarios {
+  fields: List<Text> = [
+    "Account: Business Current 20417733",
+    "Account number | 55129046",
+    "AccountNumber: 7730l2O4",
+    "Account enquiries: 03457404404",
+  ]
+  expect_listing(fields.map(field => bank_page(field, "Page 1 of 1")), [
+    "=== 0001_first-bank_statement_acct-7733 (scan page 1)",
+    "=== 0002_first-bank_statement_acct-9046 (scan page 2)",
+    "=== 0003_first-bank_statement_acct-1204 (scan page 3)",
+    "=== 0004_first-bank_statement (scan page 4)",
+  ])
+}
