@@ -1,3 +1,5 @@
+import random
+
 fn heading(page: Str) -> Heading { read(lines.read(page), :day_first) }
 
 test "a statement's heading" {
@@ -38,4 +40,41 @@ test "an address beside a balance doesn't end the heading" {
 test "bank details at the foot of a short invoice aren't in its heading" {
   page = "Customer no 4410\nOak boards 70.00\nTotal 70.00\nSort code 20-11-05  Account 99887766"
   expect heading(page).account == Identifier { characters: "4410" }
+}
+
+// Each way to print an account. # is its number, _ a gap between columns, and % a product's name.
+table Form        | layout: Str {
+  plain           | "Account number:_#"
+  after_sort_code | "Sort code / Account no:_20-41-77 / #"
+  tight_sort_code | "Sortcode/Account number_204177/#"
+  product         | "Account:_%_#"
+  bar             | "Account number_|_#"
+  boxed           | "|_Account no._|_#_|"
+  run_together    | "AccountNumber:_#"
+  last_in_row     | "Account Name_Sortcode_Account Number\nOkafor Joinery and Sons Ltd_40-11-22_#"
+  first_in_row    | "Account no._Sort code_Account name\n#_40-11-22_Okafor Joinery"
+  boxed_row       | "|_Sort code_|_Account number_|_Balance_|\n|_40-11-22_|_#_|_123456.00_|"
+}
+
+const products: List<Text> = ["Savings", "ISA", "Business Current", "BUSINESS RESERVE PLUS"]
+
+type AccountNumber = Int where 100_000 <= it < 1_000_000_000_000
+
+test "a heading gives the account that's printed in it" (number: AccountNumber, seed: u64) {
+  var rng = random.new(seed), page = "Statement\n"
+  form = each(Form.all)
+  fields = form.layout.replace("#", "{number}").replace("%", products[rng.below(products.size)])
+  (originals, lookalikes, misread_at) = ("01oeS", "Ol0c5", rng.below(fields.size))
+  for at, byte in fields.bytes {
+    if byte == '_' {
+      page.add(" ".repeat(1 + rng.below(3)))
+    } else if at == misread_at and originals.find(byte) is some(index) {
+      page.push(lookalikes[index])
+    } else {
+      page.push(byte)
+    }
+  }
+
+  expect heading(page)
+    == Heading { kind: :statement, account: Identifier { characters: "{number}" } }
 }
