@@ -132,7 +132,7 @@ const field_words: List<Text> = [
   "amount", "balance", "opening", "closing", "previous", "brought", "carried", "total", "subtotal",
   "continued", "terms", "important", "transactions", "summary", "bill to", "customer", "your",
   "thank you",
-]
+] + identifiers.account_number_labels
 
 fn find_letterhead(heading: [Line]) -> Text? {
   for line in heading.first_items(max_letterhead_lines) {

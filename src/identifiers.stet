@@ -1,7 +1,7 @@
 // Account numbers and invoice numbers: finding them in a heading, and comparing two readings.
 import ./amounts
 import ./dates
-import ./lines { Line }
+import ./lines { Found, Line }
 import ./misreads
 
 pub data Identifier {
@@ -60,7 +60,13 @@ fn Identifier.shapes(self) -> List<u8> {
   @characters.bytes.map(character => misreads.as_digit(character) else character)
 }
 
-const account_labels: List<Text> = ["account", "acct", "acc", "a/c"]
+// Unlike "account" alone, these also match with their space lost, as in "AccountNumber".
+pub const account_number_labels: List<Text> = [
+  "account number", "account no", "acct number", "acct no", "acc number", "acc no", "a/c number",
+  "a/c no",
+]
+
+const account_labels: List<Text> = ["account", "acct", "acc", "a/c"] + account_number_labels
 const fallback_labels: List<Text> = ["iban", "card", "customer", "policy"]
 
 // After one of these, or in a column about a payment, the account is somebody else's.
@@ -70,10 +76,17 @@ const payment_phrases: List<Text> = [
   "transfer to", "transfer from", "payment to", "pay to", "payable to", "remit to",
 ]
 
+const min_account_size = 3
+
 // A page belongs to the first account in its heading.
 pub fn find_account(heading: [Line]) -> Identifier? {
-  find(heading, account_labels, other_party_words, min_size: 3)
-    else find(heading, fallback_labels, other_party_words, min_size: 3)
+  find(heading, account_labels, other_party_words, min_account_size, read_account) else find(
+    heading,
+    fallback_labels,
+    other_party_words,
+    min_account_size,
+    found => read(found.value()),
+  )
 }
 
 const reference_labels: List<Text> = ["invoice", "credit note", "receipt", "bill"]
@@ -84,14 +97,20 @@ const mentioning_words: List<Text> = [
 
 // Finds the number of the invoice, credit note or receipt that a page is part of.
 pub fn find_reference(heading: [Line]) -> Identifier? {
-  find(heading, reference_labels, mentioning_words, min_size: 1)
+  find(heading, reference_labels, mentioning_words, min_size: 1, found => read(found.value()))
 }
 
-fn find(heading: [Line], labels: [Text], excluded_after: [Text], min_size: Int) -> Identifier? {
+fn find(
+  heading: [Line],
+  labels: [Text],
+  excluded_after: [Text],
+  min_size: Int,
+  read_value: fn(Found) -> Identifier?,
+) -> Identifier? {
   for line in heading {
     for found in line.find(labels) {
       if found.follows(excluded_after) or is_about_a_payment(found) { continue }
-      identifier = read(found.value()) else continue
+      identifier = read_value(found) else continue
       if identifier.characters.size >= min_size and not is_year_in_title(found, identifier) {
         return identifier
       }
@@ -102,13 +121,119 @@ fn find(heading: [Line], labels: [Text], excluded_after: [Text], min_size: Int) 
 }
 
 // As in "Statement of Account 2026".
-fn is_year_in_title(found: lines.Found, identifier: Identifier) -> Bool {
+fn is_year_in_title(found: Found, identifier: Identifier) -> Bool {
   found.follows(["of", "privacy"]) and identifier.characters.to_int() is some(1900..=2099)
 }
 
-fn is_about_a_payment(found: lines.Found) -> Bool {
-  columns = found.before.last_bytes(40).split_text("  ")
+// Words that are further than this before a label don't change its meaning.
+const max_context_bytes = 40
+
+fn is_about_a_payment(found: Found) -> Bool {
+  columns = found.before.last_bytes(max_context_bytes).split_text("  ")
   Line(columns[columns.size - 1]).has(payment_phrases)
+}
+
+// A table's bar, a sort code or a product's name may stand between the label and the number.
+fn read_account(found: Found) -> Identifier? {
+  value = after_bar(found) else skip_number_word(found.value())
+  before = Line(found.before.last_bytes(max_context_bytes))
+  if before.find(["sort code"]).last() is some(sort_code)
+      and joins_labels(sort_code.after.trim(), value) {
+    if sort_code.follows(other_party_words) or is_about_a_payment(sort_code) { return none }
+    return read_number(after_sort_code(value) else value)
+  }
+
+  as_printed = read_number(value)
+  if as_printed?.is_masked == true { as_printed } else { read_after_product(found) else as_printed }
+}
+
+const cell_edges = ascii_set(" |")
+
+// Bars also divide a letterhead, as in "Business Account | 0345 740 4404".
+fn after_bar(found: Found) -> Str? {
+  cell = lines.skip_punctuation(try skip_number_word(found.value()).strip_prefix("|"))
+  if lines.ends_with_word(found.before.trim_chars(cell_edges), other_party_words) { return none }
+  is_named = Line(found.label + found.after.cut('|').0).starts_with(account_number_labels)
+  if is_named or read_unbroken(cell.cut(' ').0) is not none { cell } else { none }
+}
+
+// Whether two labels share a value, as "Sort code / Account no" do. Their slash may have been lost.
+fn joins_labels(gap: Str, value: Str) -> Bool {
+  is_slash(gap) or (gap.is_empty() and value.has('/'))
+}
+
+fn is_slash(word: Str) -> Bool {
+  word == "/" or (word.size == 1 and misreads.as_digit(word[0]) == '1')
+}
+
+// A sort code has six digits, and a misread may lose one or add one.
+const min_sort_code_size = 5
+const max_sort_code_size = 7
+const sort_code_gaps = ascii_set(" -./")
+
+// Returns the text from the second number of "20-41-77 / 20417733" on.
+fn after_sort_code(text: Str) -> Str? {
+  var end = 0, size = 0
+  while size < min_sort_code_size {
+    start = text.skip(end, sort_code_gaps)
+    end = text.skip(start, group_bytes)
+    if end == start { return none }
+    size += end - start
+  }
+
+  if size > max_sort_code_size or end == text.size { return none }
+  rest = text[text.skip(end, sort_code_gaps)..]
+  if rest.cut(' ') is (word, some(tail)) and is_slash(word) { tail.trim_start() } else { rest }
+}
+
+const max_product_words = 3
+
+// Reads the number in "Account: Business Current 20417733".
+fn read_after_product(found: Found) -> Identifier? {
+  has_colon = found.after.trim_start().get(0) is some(':' | ';')
+  if not has_colon or lines.strip_label(found.label, ["account"]) != "" { return none }
+  value = found.value()
+  var name_size = 0
+  for _ in 0..max_product_words {
+    start = value.skip(name_size, " ")
+    name_size = start + value[start..].find_or_end(' ')
+    if read_unbroken(value[name_size..].trim_start().cut(' ').0) is some(number) {
+      return if is_product_name(value[..name_size]) { number } else { none }
+    }
+  }
+
+  none
+}
+
+fn is_product_name(name: Str) -> Bool {
+  line = Line(name)
+  is_prefix = name.size <= 2 and is_letter_code(name)                 // as in "KT 441099"
+  is_first_group = name.words().last()?.parse_digits(10) is not none  // as in "20 417733"
+  is_account = read(name) is some(code)
+    and code.characters.size >= min_account_size
+    and not is_misread_word(code.characters)
+  runs_into_a_field = name.has(':') or name.contains("  ") or line.has(["sort code"])
+  is_payment = line.has(payment_phrases)
+    or line.starts_with(other_party_words)
+    or lines.ends_with_word(name, other_party_words)
+    or names_other_account(line)
+  not (is_prefix or is_first_group or is_account or runs_into_a_field or is_payment)
+}
+
+fn names_other_account(line: Line) -> Bool {
+  line.find(account_labels).any(found => found.follows(other_party_words))
+}
+
+const min_unbroken_size = 6
+const word_edges = ascii_set(".,;:#*|()")
+
+// Reads a word that's a number of six digits or more, with no hyphen, point or slash in it.
+fn read_unbroken(word: Str) -> Identifier? {
+  digits = word.trim_chars(word_edges)
+  is_number = has_digit(digits)
+    and digits.bytes.all(byte => misreads.is_digit_like(byte) or byte is '?' | '~')
+  if not is_number or digits.size < min_unbroken_size { return none }
+  Identifier { characters: restore_digits(digits) }
 }
 
 const number_words: List<Text> = [
@@ -121,8 +246,13 @@ const masked_number_bytes = ascii_set("*xX -0123456789")
 const group_bytes = ascii_set_where(byte => lines.is_alphanumeric(byte) or byte is '?' | '~' | '|')
 
 // Reads what follows a label, such as "No. 2041 7733" or "ending in 7733".
-fn read(value: Str) -> Identifier? {
-  text = lines.skip_punctuation(lines.strip_label(value, number_words) else value)
+fn read(value: Str) -> Identifier? { read_number(skip_number_word(value)) }
+
+fn skip_number_word(value: Str) -> Str {
+  lines.skip_punctuation(lines.strip_label(value, number_words) else value)
+}
+
+fn read_number(text: Str) -> Identifier? {
   if lines.strip_label(text, ending_words) is some(ending) {
     return Identifier {
       characters: try read_groups(lines.skip_punctuation(ending)),

@@ -92,3 +92,63 @@ test "a supplier's short codes are accounts too" {
 test "a misread word isn't an account" {
   expect account(each("Account 5tatement", "ACCOUNT H0LDER", "Account detai1s")) is none
 }
+
+test "a sort code, a product's name or a bar may come before the number" {
+  heading = each(
+    "Sort code / Account no: 20-41-77 / 20417733",
+    "S0rt code/Account number 20 41 77/2041 7733",
+    "Sort code l Account no: 20-4-77 l 2O4l7733",
+    "Sort code  Account no: 20-41-77 / 20417733",
+    "Sort code / Account no | 20-41-77 / 20417733",
+    "Sort code / Account no: 20417733 Page 1",
+    "Sort code: 20-41-77 / Account no: 20417733",
+    "Acc0unt; Business Current Plus   2O4l7733   Page 1",
+    "Account: G0LD 20417733",
+    "Account: 30 Day Notice 20417733",
+    "Account: Help to Save 20417733",
+    "Account: Current Sort code 204177 Account no 20417733",
+    "Account: 20417733 Tel 03457404404",
+    "Account number: | 2041 7733 | 12 High Street",
+    "Account | 20417733",
+    "AcctNo.20417733",
+  )
+  expect account(heading) == Identifier { characters: "20417733" }
+}
+
+test "a product's name has up to three words, between Account: and an unbroken number" {
+  heading = each(
+    "Account enquiries: 03457404404",
+    "Account Business Current 20417733",
+    "Acct: Business Current 20417733",
+    "Account name: Okafor Joinery 20417733",
+    "AccountNumber: Business Current 20417733",
+    "Account: Small Business Current Plus 20417733",
+    "Account: Business Current 20417",
+    "Account: Business Current 2041 7733",
+    "Account: Business Current 20 417733",
+    "Account: Business Current 204177.33",
+    "Account: Current Tel: 03457404404",
+    "Account: Current     Tel 03457404404",
+    "Business Account | 0345 740 4404",
+  )
+  expect account(heading) is none
+}
+
+test "a prefix or a mask isn't a product's name" {
+  expect account("Account: KT 441099") == Identifier { characters: "KT441099" }
+  expect account(each("Account: XXXX 417733", "Account: ending in 417733"))
+    == Identifier { characters: "417733", is_masked: true }
+}
+
+test "an account that money is paid to or from is left out in every form" {
+  form = each(
+    "Sort code / Account no: 20-41-77 /",
+    "Account: Business Current",
+    "Account number |",
+    "AccountNumber:",
+  )
+  expect account("{each("Pay to:", "Transfer from", "Payee", "To")} {form} 99887766") is none
+  expect account("Account: {each("Transfer to Bell", "Paid from", "Paid to account")} 99887766")
+    is none
+  expect account("Payee | Account number | 99887766") is none
+}

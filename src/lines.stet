@@ -7,8 +7,8 @@ pub data Line {
   plain: Text,  // the same in ASCII, with one byte for each character
 }
 
-// What stands on each side of a label that was found in a line.
-pub data Found { before: Str, after: Str }
+// A label as it was found in a line, and what stands on each side of it.
+pub data Found { before: Str, label: Str, after: Str }
 
 // Returns the lines of a page that have something on them.
 pub fn read(page: [u8]) -> List<Line> {
@@ -64,7 +64,11 @@ pub fn Line.find(self, labels: [Text]) -> List<Found> {
   for at in 0..@plain.size {
     if @plain[at] == ' ' or (at > 0 and is_alphanumeric(@plain[at - 1])) { continue }
     if strip_label(@plain[at..], labels) is some(after) {
-      places.push(Found { before: @plain[..at], after })
+      places.push(Found {
+        before: @plain[..at],
+        label: @plain[at..@plain.size - after.size],
+        after,
+      })
     }
   }
 
@@ -93,10 +97,13 @@ pub fn skip_punctuation(text: Str) -> Str { text[text.skip(0, label_punctuation)
 
 // Whether one of these words comes just before the label, in the same column.
 pub fn Found.follows(self, words: [Text]) -> Bool {
-  before = @before.trim_suffix(" ")
-  var start = before.size
-  while start > 0 and is_alphanumeric(before[start - 1]) { start -= 1 }
-  strip_label(before[start..], words) is not none
+  ends_with_word(@before.trim_suffix(" "), words)
+}
+
+pub fn ends_with_word(text: Str, words: [Text]) -> Bool {
+  var start = text.size
+  while start > 0 and is_alphanumeric(text[start - 1]) { start -= 1 }
+  strip_label(text[start..], words) is not none
 }
 
 pub fn is_alphanumeric(byte: u8) -> Bool { byte.is_letter() or byte.is_digit() }
