@@ -7,6 +7,10 @@
 - **When are two account numbers "clearly" different?** Here, when misreading can't explain the
   difference. So 20417733 and 20417734 are, and 20417733 and 20417738 aren't, since a 3 looks like an 8.
 - **How are pages told apart in the input?** By form feeds, which is what Tesseract and pdftotext write.
+- **Is `KT` in `Account: KT 441099` a product's name?** One or two capitals are taken as part of the
+  number. Three or more, such as `ISA`, are a name, and are left out of it.
+- **What if the only unbroken number below a row of labels is under another label,** as with the sort
+  code in `401122 2041 7733`? It's taken as the account all the same.
 
 ## Rules that must always hold
 1. Every page that I scanned is in exactly one document, unchanged and in scanning order.
@@ -22,6 +26,10 @@
   amounts, or after the line that follows a greeting.
 - A page's account is the first in its heading, leaving out those that money is paid to or from. Failing
   that, it's an IBAN or a card, customer or policy number. It has at least three characters.
+- A product's name stays in one column, and has no colon, sort code label or account number in it. Its
+  last word isn't a number.
+- A row of labels names the account with "number" or "no", gives it no value, and isn't a sentence. It
+  gives no account if it, or the line above or below, speaks of a payee or a payment.
 - A misread explains letters for digits, one lost character, or one lookalike digit (two in a number of
   eight or more). A masked number or an IBAN is compared by its end. If pages with slightly different
   numbers are joined, a note lists the readings.

@@ -93,9 +93,24 @@ pub fn is_sign_off(line: Line) -> Bool {
 
 const label_endings: List<Text> = ["number", "no", "date", "period"]
 
+// The account on one of a heading's lines, if the line above is a row of labels that asks for it.
+fn account_in_table(heading: [Line], at: Size) -> Identifier? {
+  account = try identifiers.find_account_below(try heading.get(at - 1), heading[at])
+  if at >= 2 and identifiers.introduces_a_payee(heading[at - 2]) { none } else { account }
+}
+
 // Adds a line "label: value" for each label whose value is printed below it.
 fn with_stacked_fields(heading: [Line]) -> List<Line> {
-  var fields = copy heading
+  var fields = List<Line>()
+  for at, line in heading {
+    // It keeps its place, since a page belongs to the first account in its heading.
+    if account_in_table(heading, at) is some(account) {
+      fields.push(Line("Account number: {account.characters}"))
+    }
+
+    fields.push(line)
+  }
+
   for at in 1..heading.size {
     (labels, values) = (heading[at - 1].columns(), heading[at].columns())
     if labels.size != values.size { continue }
@@ -134,9 +149,13 @@ const field_words: List<Text> = [
   "thank you",
 ] + identifiers.account_number_labels
 
+// Below one of these, a name is the account's and not the sender's.
+const name_labels: List<Text> = ["name", "holder", "type"]
+
 fn find_letterhead(heading: [Line]) -> Text? {
-  for line in heading.first_items(max_letterhead_lines) {
+  for at, line in heading.first_items(max_letterhead_lines) {
     if amounts.first_in(line.plain) is not none or is_sign_off(line) { break }
+    if account_in_table(heading, at) is not none and heading[at - 1].has(name_labels) { continue }
     if read_letterhead(line) is some(name) { return name }
     if is_prose(line.plain) { break }
   }

@@ -78,3 +78,42 @@ test "a heading gives the account that's printed in it" (number: AccountNumber, 
   expect heading(page)
     == Heading { kind: :statement, account: Identifier { characters: "{number}" } }
 }
+
+test "below a row of labels, the account is the only unbroken number" {
+  page = each(
+    "Account Name   Sortcode Account Number\nOkafor Joinery 40-11-22   2O4l7733",
+    "Sortcode Account name   Account Number\n40-11-22 Okafor 20417733   GBP",
+    "Account name Sort code Account number Date of issue\nOkafor 40-11-22 20417733 31/03/2026",
+    "account name sortcode acc0unt nurnber\nOkafor Joinery 40-11-22 20417733",
+    "Name: Sortcode: AccountNumber:\nOkafor Joinery 40-11-22 20417733",
+    "Name|Sortcode|Account No\nOkafor Joinery|40-11-22|20417733",
+    "Sortcode Account Number      Page 1 of 2\n40-11-22 20417733",
+    "Name Account Number\nOkafor 20417733\nLinked savings account 99887766",
+    "Account 20417733\nName Account Number\nOkafor 99887766",
+    "Account number   20417733\nTel 03457404404",
+  )
+  expect heading(page).account == Identifier { characters: "20417733" }
+}
+
+test "with no unbroken number or several, only matching columns give an account" {
+  (code, number) = each(("401122", "20417733"), ("40-11-22", "2041 7733"))
+  expect heading("Name   Sortcode   Account Number\nOkafor   {code}   {number}").account
+    == Identifier { characters: "20417733" }
+  expect heading("Name Sortcode Account Number\nOkafor {code} {number}").account is none
+}
+
+test "a number below a sentence, a blank field or a payee's labels isn't the account" {
+  above = each(
+    "Account enquiries",
+    "PLEASE QUOTE YOUR ACCOUNT NUMBER",
+    "Have your account number ready and ring",
+    "Invoice no: 1041   Account no:",
+    "Account number: pending",
+    "Payee Name Sortcode Account Number",
+    "Pay to Sortcode Account Number",
+    "Account Number To Account",
+    "Please make payment to:\nName Sortcode Account Number",
+  )
+  expect heading("{above}\nFirst Bank 03457404404").account is none
+  expect heading("Sortcode Account Number\nTransfer to account 99887766").account is none
+}

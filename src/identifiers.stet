@@ -1,6 +1,7 @@
 // Account numbers and invoice numbers: finding them in a heading, and comparing two readings.
 import ./amounts
 import ./dates
+import ./label_rows
 import ./lines { Found, Line }
 import ./misreads
 
@@ -66,11 +67,16 @@ pub const account_number_labels: List<Text> = [
   "a/c no",
 ]
 
-const account_labels: List<Text> = ["account", "acct", "acc", "a/c"] + account_number_labels
+// The full words come first, since "acc" also matches the start of "Acc0untNumber".
+const account_labels: List<Text> =
+  ["account", "account number", "account no", "acct", "acc", "a/c"] + account_number_labels
+
 const fallback_labels: List<Text> = ["iban", "card", "customer", "policy"]
 
+const payee_words: List<Text> = ["payee", "beneficiary"]
+
 // After one of these, or in a column about a payment, the account is somebody else's.
-const other_party_words: List<Text> = ["to", "from", "into", "our", "payee", "beneficiary"]
+const other_party_words: List<Text> = ["to", "from", "into", "our"] + payee_words
 
 const payment_phrases: List<Text> = [
   "transfer to", "transfer from", "payment to", "pay to", "payable to", "remit to",
@@ -87,6 +93,25 @@ pub fn find_account(heading: [Line]) -> Identifier? {
     min_account_size,
     found => read(found.value()),
   )
+}
+
+// Below a row of labels that includes the account number's, the account is the only unbroken
+// number.
+pub fn find_account_below(labels: Line, values: Line) -> Identifier? {
+  words = values.plain.words().list()
+  cells = words.flat_map(word => if read_unbroken(word) is none {
+    word.split('|').list()
+  } else {
+    [word]
+  })
+
+  [number] = cells.filter_map(read_unbroken) else return none
+  found = try label_rows.find(labels, account_number_labels)
+  is_payment = labels.has(payment_phrases + payee_words)
+    or names_other_account(labels)
+    or values.has(payment_phrases)
+    or names_other_account(values)
+  if is_payment or read_account(found) is not none { none } else { number }
 }
 
 const reference_labels: List<Text> = ["invoice", "credit note", "receipt", "bill"]
@@ -131,6 +156,11 @@ const max_context_bytes = 40
 fn is_about_a_payment(found: Found) -> Bool {
   columns = found.before.last_bytes(max_context_bytes).split_text("  ")
   Line(columns[columns.size - 1]).has(payment_phrases)
+}
+
+// As "Please make payment to:" does, above a table of bank details.
+pub fn introduces_a_payee(line: Line) -> Bool {
+  line.find(payment_phrases + payee_words).any(found => found.value().is_empty())
 }
 
 // A table's bar, a sort code or a product's name may stand between the label and the number.

@@ -111,6 +111,7 @@ test "a sort code, a product's name or a bar may come before the number" {
     "Account number: | 2041 7733 | 12 High Street",
     "Account | 20417733",
     "AcctNo.20417733",
+    "Acc0untNumber: 20417733",
   )
   expect account(heading) == Identifier { characters: "20417733" }
 }

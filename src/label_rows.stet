@@ -1,0 +1,42 @@
+// Rows of labels, such as "Account Name Sortcode Account Number", whose values are on the next
+// line. Recognition often closes the gaps between columns, so a row is told by its words.
+import ./lines { Found, Line }
+
+// Finds one of the labels in a line, if the line is such a row.
+pub fn find(line: Line, labels: [Text]) -> Found? {
+  found = try line.find(labels).first()
+  columns = line.columns()
+
+  // An address or a counter may be printed beside the row, but a blank field in a form is no row.
+  has_value = if found.after.trim_start().starts_with(":") {
+    has_number(line) or not line.plain.ends_with(":")
+  } else {
+    columns.any(column => column.has(labels) and has_number(column))
+  }
+
+  if has_value or columns.any(is_sentence) { none } else { found }
+}
+
+// A lone digit may be a misread letter.
+fn has_number(line: Line) -> Bool {
+  line.plain.bytes.split_where(byte => not byte.is_digit()).any(digits => digits.size >= 2)
+}
+
+const request_words: List<Text> = ["please", "quote", "call", "enquiries", "you", "we"]
+
+const label_words: List<Text> = [
+  "account", "number", "no", "name", "holder", "type", "sort code", "sort", "code", "branch",
+  "statement", "date", "period", "balance", "sheet", "page", "your", "of",
+]
+
+// A label starts with a capital, and has few other words than the usual ones after it.
+fn is_sentence(column: Line) -> Bool {
+  words = column.plain.words().list()
+  column.has(request_words)
+    or words
+      .split_where(word => word[0] is not 'a'..='z')
+      .any(
+        run => run.size >= 3
+          and run.count(word => lines.strip_label(word, label_words) is none) >= 2
+      )
+}
