@@ -144,3 +144,26 @@ test "a statement is named for its account, and not for a phone number" with sce
     "=== 0004_first-bank_statement (scan page 4)",
   ])
 }
+
+fn dated_page(date: Str, counter: Str) -> Text {
+  bank_page("Account number 20417733\nStatement date: {date}", counter)
+}
+
+test "two months are two statements, each with a page missing" with scenarios {
+  expect_listing(
+    [dated_page("31 March 2026", "Page 1 of 2"), "", dated_page("30 April 2026", "Page 2 of 2")],
+    [
+      "=== 0001_2026-03-31_first-bank_statement_acct-7733_INCOMPLETE (scan pages 1-2, 1 blank)",
+      "    note: page 2 is missing",
+      "=== 0002_2026-04-30_first-bank_statement_acct-7733_INCOMPLETE (scan page 3)",
+      "    note: page 1 is missing",
+    ],
+  )
+}
+
+test "a statement date that may be misread splits nothing" with scenarios {
+  expect_listing(
+    [dated_page("23 March 2026", "Page 1 of 2"), dated_page("28 March 2026", "Page 2 of 2")],
+    ["=== 0001_2026-03-23_first-bank_statement_acct-7733 (scan pages 1-2)"],
+  )
+}
