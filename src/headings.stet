@@ -5,8 +5,10 @@ import unicode
 import ./amounts
 import ./dates
 import ./identifiers { Identifier }
+import ./label_rows
 import ./lines { Line }
 import ./misreads
+import ./statement_dates { StatementDate }
 
 pub table Kind | title: Str {
   statement    | "statement"
@@ -20,16 +22,18 @@ pub data Heading {
   sender: Text? = none,
   kind: Kind? = none,
   date: Date? = none,
+  statement_date: StatementDate? = none,
   account: Identifier? = none,
   reference: Identifier? = none,  // such as an invoice number
 }
 
 // Fills in what this heading lacks from a later page's.
-pub fn Heading.completed_by(self, later: Heading) -> Heading {
+pub fn Heading.completed_by(take self, later: Heading) -> Heading {
   Heading {
     sender: @sender else later.sender,
     kind: @kind else later.kind,
     date: @date else later.date,
+    statement_date: @statement_date else later.statement_date,
     account: @account else later.account,
     reference: @reference else later.reference,
   }
@@ -56,6 +60,7 @@ pub fn read(page: [Line], order: dates.Order) -> Heading {
     sender: find_letterhead(above_greeting),
     kind: above_greeting.filter_map(read_title).first() else greeting.map(_ => Kind.letter),
     date: dates.find(fields, order),
+    statement_date: statement_dates.find(above_body, order),
     account: identifiers.find_account(with_stacked_fields(above_body)),
     reference: identifiers.find_reference(fields),
   }
@@ -68,15 +73,25 @@ fn heading_size(top: [Line]) -> Size {
   var has_items = false
   for at, line in top {
     if amounts.first_in(line.plain) is none { continue }
-    if is_transaction(line) or (has_items and line.starts_with(total_labels)) { return at }
+    is_total = has_items and line.starts_with(total_labels)
+    if is_total or is_transaction(top, at) { return at }
     has_items = true
   }
 
   top.size
 }
 
-// A row of a statement starts with a date, and may name other people's accounts.
-fn is_transaction(line: Line) -> Bool { dates.starts_with_day(line.plain) }
+const summary_labels: List<Text> = ["account", "balance"]
+
+// A row of a statement starts with a date, and may name other people's accounts. The values below
+// "Statement date  Account number  Balance" only look like one.
+fn is_transaction(top: [Line], at: Size) -> Bool {
+  is_summary = top.get(at - 1) is some(above)
+    and above.starts_with(statement_dates.labels)
+    and above.has(summary_labels)
+    and not label_rows.has_number(above)
+  dates.starts_with_day(top[at].plain) and not is_summary
+}
 
 const greetings: List<Text> = ["dear", "to whom it may concern"]
 

@@ -7,7 +7,10 @@ test "a statement's heading" {
     "Northgate Bank\nStatement of account\nStatement date: 31 March 2026\nAccount no 20417733",
     "Page 1\nNorthgate Bank Statement\nAccount number   Date\n20417733   31/03/2026",
   )
-  expect heading(page) == Heading {
+  found = heading(page)
+  expect found.statement_date?.day
+    == if page.contains("Statement date") { found.date } else { none }
+  expect Heading { ..found, statement_date: none } == Heading {
     sender: "Northgate Bank",
     kind: :statement,
     date: Date.of(2026, 3, 31),
@@ -116,4 +119,31 @@ test "a number below a sentence, a blank field or a payee's labels isn't the acc
   )
   expect heading("{above}\nFirst Bank 03457404404").account is none
   expect heading("Sortcode Account Number\nTransfer to account 99887766").account is none
+}
+
+test "the ways to print a statement date" {
+  page = each(
+    "Staternent Datc: 3l Mareh 2O26",
+    "Date: 2 April 2026\nStatementDate 31/03/26",
+    "Previous statement date: 28 February 2026\nStatement date | 31 March 2026",
+    "Due date   Statement date\n25 April 2026   31 March 2026",
+    "Period   Statement date\n1 Mar 2026 to 30 Mar 2026   31 March 2026",
+    "Due Date Account Number Statement Date\n25 April 2026 20417733 31 March 2026",
+    "Dear Ms Okafor,\nStatement date: 31 March 2026",
+  )
+  expect heading(page).statement_date?.day == Date.of(2026, 3, 31)
+}
+
+test "other dates aren't the statement date" {
+  label =
+    each("Date:", "Invoice date:", "Statement\nDate:", "Next statement date:", "Statement dated")
+  expect heading("{label} 31 March 2026").statement_date is none
+  expect heading("Statement date\n03 March 2026  Fee  5.00").statement_date is none
+  expect heading("Statement date:\nDue date: 25 April 2026").statement_date is none
+}
+
+test "a summary that starts with the statement date isn't a transaction" {
+  found = heading("Statement date Account number Balance\n31 March 2026 20417733 1,200.00")
+  expect found.statement_date?.day == Date.of(2026, 3, 31)
+  expect found.account == Identifier { characters: "20417733" }
 }

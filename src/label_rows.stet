@@ -18,7 +18,7 @@ pub fn find(line: Line, labels: [Text]) -> Found? {
 }
 
 // A lone digit may be a misread letter.
-fn has_number(line: Line) -> Bool {
+pub fn has_number(line: Line) -> Bool {
   line.plain.bytes.split_where(byte => not byte.is_digit()).any(digits => digits.size >= 2)
 }
 

@@ -35,6 +35,12 @@ table is_confusable_pair(low: u8, high: u8) -> Bool {
 // Whether a smudge or a faint stroke can turn one of these digits into the other.
 pub fn are_confusable_digits(a: u8, b: u8) -> Bool { is_confusable_pair(min(a, b), max(a, b)) }
 
+// The other digits that may have been printed where this character was read.
+pub fn lookalike_digits(character: u8) -> List<u8> {
+  digit = as_digit(character) else return []
+  "0123456789".bytes.filter(other => are_confusable_digits(digit, other))
+}
+
 // Whether two texts differ in just one digit, which could have been misread.
 pub fn differ_by_a_misread_digit(a: [u8], b: [u8]) -> Bool {
   if a.size != b.size { return false }
