@@ -4,6 +4,7 @@ import ./evidence { Trail }
 import ./headings { Heading }
 import ./identifiers { Identifier }
 import ./pages { Page }
+import ./statement_dates
 
 pub type Document {
   pub readonly number: Size,  // counting from 1
@@ -32,10 +33,21 @@ pub type Document {
     if page.account() is some(account) { @accounts.has(account) }
   }
 
+  // Nor are pages with clearly different statement dates.
+  claim every later in 0..@pages.size {
+    every earlier in 0..later { not dates_clash(@pages[earlier], @pages[later]) }
+  }
+
 spec fn accounts_clash(a: Page, b: Page) -> Bool {
   a.account() is some(first)
     and b.account() is some(second)
     and identifiers.compare(first, second) is :clearly_different
+}
+
+spec fn dates_clash(a: Page, b: Page) -> Bool {
+  a.statement_date() is some(first)
+    and b.statement_date() is some(second)
+    and statement_dates.are_clearly_different(first, second)
 }
 
 pub fn Document.first(take page: Page) -> Document {

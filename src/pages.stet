@@ -6,6 +6,7 @@ import ./dates
 import ./headings { Heading }
 import ./identifiers { Identifier }
 import ./lines { Line }
+import ./statement_dates { StatementDate }
 
 pub data Page {
   position: Size,   // in the scan, counting from 1
@@ -36,6 +37,10 @@ pub fn Page.clues(self) -> Clues? {
 
 pub fn Page.account(self) -> Identifier? {
   if @content is :printed(clues) { clues.heading.account } else { none }
+}
+
+pub fn Page.statement_date(self) -> StatementDate? {
+  if @content is :printed(clues) { clues.heading.statement_date } else { none }
 }
 
 pub fn Page.counter(self) -> Counter? {

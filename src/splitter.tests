@@ -67,3 +67,32 @@ test "the rules hold for any pile" (pile: List<Sample>) {
       and samples.any(sample => sample.account == 2))
   }
 }
+
+// Dates are clearly different if their ranks are two or more apart. A 28 may be a 23 or a 29.
+table Dated | field: Str                      | rank: Int? {
+  undated   | ""                              | none
+  march_23  | "Statement date: 23 March 2026" | 1
+  march_28  | "Statement date: 28/03/2026"    | 2
+  march_29  | "Statement date: 29 Mareh 2O26" | 3
+  may       | "Statement date: 15 May 2026"   | 5
+  june      | "Statement date\n15 June 2026"  | 7
+}
+
+test "pages that agree in all else are split just where statement dates clash, and surely" (
+  pile: List<Dated>,
+) {
+  var texts = List<Text>(), starts = List<Int>(), ranks = List<Int>()
+  for at, page in pile {
+    texts.push("A/C 20417733\nDate: 1 July 2026\n{page.field}\nPage {at + 1}\nb/f 5.00\nc/f 5.00")
+    if at == 0 or (page.rank is some(rank) and ranks.any(other => (other - rank).abs() >= 2)) {
+      starts.push(at + 1)
+      ranks.clear()
+    }
+
+    if page.rank is some(rank) { ranks.push(rank) }
+  }
+
+  found = split(texts)
+  expect found.map(document => Int(document.pages[0].position)) == starts
+  expect not found.any(document => document.start is some(cut) and cut.is_weak())
+}
