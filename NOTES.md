@@ -14,9 +14,11 @@
 
 ## Rules that must always hold
 1. Every page that I scanned is in exactly one document, unchanged and in scanning order.
-2. No document has two pages whose headings show clearly different account numbers.
+2. No document has two pages whose headings show clearly different account numbers, or clearly
+   different statement dates.
 3. A blank back never starts a document.
-4. If a boundary was a close call, I'm told to review it.
+4. If a boundary was a close call, I'm told to review it. A split at a clearly different statement date
+   is never a close call.
 5. I'm told about each page that a document's counters show to be missing, and about none that's there.
 6. I get each document a few pages after it ends, without waiting for the rest of the scan.
 7. No file of mine is overwritten.
@@ -33,8 +35,13 @@
 - A misread explains letters for digits, one lost character, or one lookalike digit (two in a number of
   eight or more). A masked number or an IBAN is compared by its end. If pages with slightly different
   numbers are joined, a note lists the readings.
-- A page is blank if it has no account, title or amount, and either says that it's blank or has no
-  counter and fewer than 12 characters in words. Whitespace after the last form feed is a blank page.
+- A statement date is the full date after the label "Statement date", or below it. A previous, last or
+  next statement's date doesn't count, nor does one that's misread into no date at all. It's compared
+  with every one in the document so far, and one lookalike digit in either printing may explain a
+  difference.
+- A page is blank if it has no account, statement date, title or amount, and either says that it's
+  blank or has no counter and fewer than 12 characters in words. Whitespace after the last form feed is
+  a blank page.
 - A printed page with no counter is taken as the next page if that one is absent, with a note unless
   it's page 1. A blank page only counts if it has a counter.
 - Counters go up to 9999. Repeated and shuffled pages are noted, and never dropped or reordered.

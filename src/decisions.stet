@@ -1,30 +1,44 @@
 // Whether to cut the pile before a page, and how sure that is.
 import ./evidence { Sign }
 
-pub data Decision { position: Size, signs: List<Sign>, is_cut: Bool }
+// Some rules settle whether a decision needs a review, however its signs add up.
+pub type Certainty = by_signs | sure
+
+pub data Decision { position: Size, signs: List<Sign>, is_cut: Bool, certainty: Certainty }
 
 // A decision is sure if its signs outweigh those against it by this much.
 const sure_margin = 4
 
 // `is_forced` says that the page can't join the document, whatever the signs.
-pub fn decide(position: Size, take signs: List<Sign>, is_forced: Bool) -> Decision {
+pub fn decide(
+  position: Size,
+  take signs: List<Sign>,
+  is_forced: Bool,
+  certainty: Certainty = :by_signs,
+) -> Decision {
   claim if is_forced { result.is_cut }
 
   is_cut = is_forced or score(signs) > 0
-  Decision { position, signs, is_cut }
+  Decision { position, signs, is_cut, certainty }
 }
 
 fn score(signs: [Sign]) -> Int { signs.sum(sign => sign.weight) }
 
 pub fn Decision.is_weak(self) -> Bool {
-  claim if @is_cut { result == (@signs.sum(sign => sign.weight) < 4) }
-  claim if not @is_cut { result == (@signs.sum(sign => sign.weight) > -4) }
+  claim result == match @certainty {
+    :by_signs if @is_cut => @signs.sum(sign => sign.weight) < 4
+    :by_signs => @signs.sum(sign => sign.weight) > -4
+    :sure => false
+  }
 
-  // A cut that nothing speaks for is never passed off as sure.
-  claim if @is_cut and @signs.all(sign => sign.weight <= 0) { result }
+  // A cut that no sign or rule speaks for is never passed off as sure.
+  claim if @is_cut and @certainty is not :sure and @signs.all(sign => sign.weight <= 0) { result }
 
   margin = if @is_cut { score(@signs) } else { -score(@signs) }
-  margin < sure_margin
+  match @certainty {
+    :by_signs => margin < sure_margin
+    :sure => false
+  }
 }
 
 test "a close call is weak, whichever way it goes" {

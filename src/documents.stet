@@ -4,7 +4,7 @@ import ./evidence { Trail }
 import ./headings { Heading }
 import ./identifiers { Identifier }
 import ./pages { Page }
-import ./statement_dates
+import ./statement_dates { StatementDate }
 
 pub type Document {
   pub readonly number: Size,  // counting from 1
@@ -14,9 +14,10 @@ pub type Document {
   pub readonly weak_joins: List<Decision> = [],
   pub readonly trail: Trail,
 
-  // Each reading of the account number, once, so that a new page needn't be compared with every
-  // page.
+  // Each reading of the account number and the statement date, once, so that a new page needn't be
+  // compared with every page.
   pub readonly accounts: List<Identifier>,
+  dates: List<StatementDate>,
 }
   claim @pages.size > 0
 
@@ -37,6 +38,9 @@ pub type Document {
   claim every later in 0..@pages.size {
     every earlier in 0..later { not dates_clash(@pages[earlier], @pages[later]) }
   }
+  claim every page in @pages {
+    if page.statement_date() is some(date) { @dates.has(date) }
+  }
 
 spec fn accounts_clash(a: Page, b: Page) -> Bool {
   a.account() is some(first)
@@ -44,7 +48,7 @@ spec fn accounts_clash(a: Page, b: Page) -> Bool {
     and identifiers.compare(first, second) is :clearly_different
 }
 
-spec fn dates_clash(a: Page, b: Page) -> Bool {
+pub spec fn dates_clash(a: Page, b: Page) -> Bool {
   a.statement_date() is some(first)
     and b.statement_date() is some(second)
     and statement_dates.are_clearly_different(first, second)
@@ -72,13 +76,21 @@ fn begin(number: Size, take page: Page, take start: Decision?) -> Document {
   var trail = Trail()
   trail.add(page.content)
   accounts: List<Identifier> = if page.account() is some(account) { [account] } else { [] }
-  Document { number, pages: [page], start, trail, accounts }
+  dates: List<StatementDate> = if page.statement_date() is some(date) { [date] } else { [] }
+  Document { number, pages: [page], start, trail, accounts, dates }
 }
 
+pub fn Document.admits(self, page: Page) -> Bool { @admits_account(page) and @admits_date(page) }
+
 // Whether the page's account number, if it has one, may be the same as on every page so far.
-pub fn Document.admits(self, page: Page) -> Bool {
+pub fn Document.admits_account(self, page: Page) -> Bool {
   account = page.account() else return true
   @accounts.all(known => identifiers.compare(known, account) is not :clearly_different)
+}
+
+pub fn Document.admits_date(self, page: Page) -> Bool {
+  date = page.statement_date() else return true
+  @dates.all(known => not statement_dates.are_clearly_different(known, date))
 }
 
 pub fn Document.add(edit self, take page: Page) {
@@ -86,6 +98,7 @@ pub fn Document.add(edit self, take page: Page) {
   claim @pages == old @pages + [old page] and @number == old @number
 
   if page.account() is some(account) and not @accounts.has(account) { @accounts.push(account) }
+  if page.statement_date() is some(date) { @dates.push_unique(date) }
   @trail.add(page.content)
   @pages.push(page)
 }

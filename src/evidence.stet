@@ -5,6 +5,7 @@ import ./headings { Heading }
 import ./identifiers
 import ./misreads
 import ./pages { Clues, Content }
+import ./statement_dates
 
 // A positive weight speaks for a new document, and a negative one for the same document.
 pub table Sign          | weight: Int | wording: Str {
@@ -192,6 +193,10 @@ fn is_implied_first(page: Clues, ahead: [Clues]) -> Bool {
 }
 
 fn conflict(a: Heading, b: Heading) -> Bool {
+  if a.statement_date is some(first) and b.statement_date is some(second) {
+    if statement_dates.are_clearly_different(first, second) { return true }
+  }
+
   heading_signs(a, b).any(sign => sign is :account_changes | :reference_changes | :date_changes)
 }
 

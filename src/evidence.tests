@@ -35,6 +35,13 @@ test "a later page of another account settles nothing" {
   expect not signs(["A/C 1111  Page 1"], prose, ["A/C 2222  Page 3"]).has(:counter_resumes)
 }
 
+test "a later page of another month's statement settles nothing" {
+  found = signs(["Statement date: 15 May 2026  Page 1 of 2\nc/f 5.00"], prose, [
+    "Statement date: 15 June 2026  Page 2 of 2\nb/f 5.00",
+  ])
+  expect not found.has(:counter_resumes) and not found.has(:balance_resumes)
+}
+
 test "headings" {
   march = "Northgate Bank\nStatement\nAccount 20417733\n31 March 2026"
   expect signs([march], march) == [:same_account, :same_letterhead, :same_date]

@@ -1,5 +1,5 @@
 // Takes pages one at a time, and hands back each document as soon as its end is known.
-import ./decisions { Decision }
+import ./decisions { Certainty, Decision }
 import ./documents { Document }
 import ./evidence
 import ./pages { Clues, Page }
@@ -81,18 +81,26 @@ fn judge(open: Document, waiting: [Page]) -> Decision? {
   require waiting.size > 0 and not waiting[0].is_blank()
   claim open.admits(waiting[0]) or (result is some(decision) and decision.is_cut)
 
+  // Another statement date makes a sure cut, and nothing else is spared a review by rule.
+  claim if open.pages.any(page => documents.dates_clash(page, waiting[0])) {
+    result is some(decision) and decision.is_cut and not decision.is_weak()
+  }
+
+  claim if result?.certainty == :sure { not open.admits_date(waiting[0]) }
+
   is_forced = not open.admits(waiting[0])
   if not is_forced and not open.trail.has_print { return none }
   printed = waiting.filter_map(page => page.clues())
   var signs = evidence.gather(open.trail, printed[0], printed[1..])
 
   // The signs only compare with the first reading of the account, and a later one may clash.
-  if is_forced and not signs.has(:account_changes) {
+  if not open.admits_account(waiting[0]) and not signs.has(:account_changes) {
     signs.retain(sign => sign is not :same_account | :account_nearly_same)
     signs.push(:account_changes)
   }
 
-  decisions.decide(waiting[0].position, signs, is_forced)
+  certainty: Certainty = if open.admits_date(waiting[0]) { :by_signs } else { :sure }
+  decisions.decide(waiting[0].position, signs, is_forced, certainty)
 }
 
 fn move_blank_backs(edit waiting: List<Page>, edit document: Document) {

@@ -96,3 +96,12 @@ test "pages that agree in all else are split just where statement dates clash, a
   expect found.map(document => Int(document.pages[0].position)) == starts
   expect not found.any(document => document.start is some(cut) and cut.is_weak())
 }
+
+test "another statement date is a sure cut, even with another account or on a page left blank" {
+  rest = each("A/C 2222  Page 2 of 2", "intentionally left blank")
+  [_, second] = split([
+    "A/C 1111  Statement date: 15 May 2026  Page 1 of 2",
+    "statement date: 15 June 2026\n{rest}",
+  ]) else panic("expected two documents")
+  expect second.start is some(cut) and not cut.is_weak()
+}
