@@ -167,3 +167,32 @@ test "a statement date that may be misread splits nothing" with scenarios {
     ["=== 0001_2026-03-23_first-bank_statement_acct-7733 (scan pages 1-2)"],
   )
 }
+
+fn sheet(number: Int, month: Str, brought: Int, carried: Int) -> Text {
+  "Humber Bank\nStatement\nStatement date: 15 {month} 2026\nAccount number 20417733\n"
+    + "Sheet {number}\nBalance brought forward   {brought}.00\n"
+    + "03 {month.first_bytes(3)}  Paid in  {carried - brought}.00\n"
+    + "Balance carried forward   {carried}.00\n"
+}
+
+test "statements on sheets that are numbered on are whole" with scenarios {
+  expect_listing(
+    [sheet(41, "April", 100, 220), sheet(42, "May", 220, 340), sheet(43, "June", 340, 410)],
+    [
+      "=== 0001_2026-04-15_humber-bank_statement_acct-7733 (scan page 1)",
+      "=== 0002_2026-05-15_humber-bank_statement_acct-7733 (scan page 2)",
+      "=== 0003_2026-06-15_humber-bank_statement_acct-7733 (scan page 3)",
+    ],
+  )
+}
+
+test "a gap between a statement's sheets is noted" with scenarios {
+  expect_listing(
+    [sheet(41, "April", 100, 220), sheet(43, "April", 340, 410)],
+    [
+      "=== 0001_2026-04-15_humber-bank_statement_acct-7733_INCOMPLETE (scan pages 1-2)",
+      "    note: page 42 is missing",
+      "    note: pages may be missing before scan page 2: 220.00 was carried forward, but 340.00 is brought forward",
+    ],
+  )
+}
