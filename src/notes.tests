@@ -51,3 +51,28 @@ test "account numbers that differ a little are never joined silently" {
   expect messages(["A/C 20417733  Page 1", "A/C 20417738  Page 2"])
     == ["1: the account number was read as 20417733 and as 20417738"]
 }
+
+type FirstSheet = Int where 1 <= it <= 9000
+type Kept = List<Bool> where it.size <= 12
+
+test "just the sheets that were lost between others are missed" (first: FirstSheet, kept: Kept) {
+  label = each("Sheet", "SHEET NO.", "Shcet number:")
+  var texts = List<Text>(), expected_gaps = List<Note>(), lost = List<Int>(), previous: Int? = none
+  for at, is_kept in kept {
+    if not is_kept { continue }
+    number = first + at
+    (brought, carried) = (Amount.units(number * 101), Amount.units((number + 1) * 101))
+    texts.push(
+      "A/C 1234  Statement date: 4 May 2026\n{label} {number}\nb/f {brought}\nc/f {carried}"
+    )
+    if previous is some(before) and before + 1 < number {
+      for absent in before + 1..number { lost.push(absent) }
+      expected_gaps.push(:balance_gap(texts.size, Amount.units((before + 1) * 101), brought))
+    }
+
+    previous = number
+  }
+
+  missing: List<Note> = if lost.is_empty() { [] } else { [:missing_pages(lost)] }
+  expect piles.split(texts).flat_map(about) == missing + expected_gaps
+}
