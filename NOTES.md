@@ -11,6 +11,8 @@
   number. Three or more, such as `ISA`, are a name, and are left out of it.
 - **What if the only unbroken number below a row of labels is under another label,** as with the sort
   code in `401122 2041 7733`? It's taken as the account all the same.
+- **What about sheets that are numbered on, but dated only by a period or a plain "Date"?** Those dates
+  are just weighed, so months whose sheets and balances run on are joined, and with no note.
 
 ## Rules that must always hold
 1. Every page that I scanned is in exactly one document, unchanged and in scanning order.
@@ -43,7 +45,9 @@
   blank or has no counter and fewer than 12 characters in words. Whitespace after the last form feed is
   a blank page.
 - A printed page with no counter is taken as the next page if that one is absent, with a note unless
-  it's page 1. A blank page only counts if it has a counter.
+  it's page 1. A blank page only counts if it has a counter. Where sheets are numbered on, a page before
+  the first counter is given no number.
+- "Sheet 2 of" has a total even if the total can't be read, so its document counts from 1.
 - Counters go up to 9999. Repeated and shuffled pages are noted, and never dropped or reordered.
 - The last page gets a form feed if it lacked one. Empty input gives no documents.
 - If a run fails partway, the documents that it has saved stay. Run it again into another folder.

@@ -5,7 +5,11 @@ import ./misreads
 // A longer number after "Page" is a reference or a misread.
 pub type PageNumber = Int where 1 <= it <= 9999
 
-pub data Counter { number: PageNumber, total: PageNumber? = none }
+pub data Counter {
+  number: PageNumber,
+  total: PageNumber? = none,
+  is_running: Bool = false,  // it may go on from one statement to the next, as "Sheet 41" does
+}
 
 pub fn Counter.promises_more(self) -> Bool { @total is some(total) and @number < total }
 
@@ -26,7 +30,8 @@ pub fn find(margins: [Line]) -> Counter? {
   counters.first_where(counter => counter.total is not none) else counters.first()
 }
 
-const labels: List<Text> = ["page no", "page", "sheet number", "sheet no", "sheet", "pg"]
+const sheet_labels: List<Text> = ["sheet number", "sheet no", "sheet"]
+const labels: List<Text> = ["page no", "page", "pg"] + sheet_labels
 
 // After one of these, "page 3" is some other page, and "sheet 2025" no page at all.
 const referring_words: List<Text> = ["on", "see", "from", "to", "at", "in", "of", "and", "balance"]
@@ -36,7 +41,10 @@ fn read(line: Line) -> Counter? {
     if found.follows(referring_words) { continue }
     (counter, rest) = read_prefix(found.value()) else continue
     is_in_sentence = rest.size > 1 and rest[0] == ' ' and rest[1] is 'a'..='z'
-    if counter.total is not none or not is_in_sentence { return counter }
+    if counter.total is not none { return counter }
+    if not is_in_sentence {
+      return Counter { ..counter, is_running: is_running_sheet(found) }
+    }
   }
 
   // With no label, it has to stand alone as "2 of 5", "2/5" or "- 2 -". A lone "1" may be a speck.
@@ -46,6 +54,13 @@ fn read(line: Line) -> Counter? {
   is_month = line.plain.starts_with("0") or (counter.total is some(year) and year >= 1900)
   if not rest.is_empty() or not has_digit or is_month { return none }
   if counter.total is not none or is_framed { counter } else { none }
+}
+
+// "Sheet 2 of ~" has a total, though it can't be read.
+fn is_running_sheet(found: lines.Found) -> Bool {
+  next_word = found.value().words().get(1) else ""
+  lines.strip_label(found.label, sheet_labels) is not none
+    and lines.strip_label(next_word, ["of"]) is none
 }
 
 // Reads "2", "2 of 5" or "2/5", and returns the rest of the text too.

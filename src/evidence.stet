@@ -131,7 +131,7 @@ fn Trail.expects(self, counter: Counter, distance: Int) -> Bool {
 }
 
 fn Trail.count_signs(self) -> List<Sign> {
-  Counter { number, total: some(total) } = (@counter else return []) else return []
+  Counter { number, total: some(total), .. } = (@counter else return []) else return []
   [if number + @pages_since_counter >= total { :count_complete } else { :count_unfinished }]
 }
 

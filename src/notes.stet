@@ -62,7 +62,8 @@ fn loose_ends(pages: [Page], numbers: Numbering) -> List<Note> {
   first = pages.first_where(page => not page.is_blank())?.clues() else return notes
   last = pages.last_where(page => not page.is_blank())?.clues() else return notes
   starts_midway = first.is_continuation or first.balances.brought_forward is not none
-  ends_midway = last.is_continued or last.balances.carried_forward is not none
+  ends_midway =
+    last.is_continued or (last.balances.carried_forward is not none and not numbers.is_running)
   if starts_midway and numbers.present.is_empty() { notes.push(:missing_start) }
   if ends_midway and numbers.total is none { notes.push(:missing_end) }
   notes

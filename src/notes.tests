@@ -76,3 +76,24 @@ test "just the sheets that were lost between others are missed" (first: FirstShe
   missing: List<Note> = if lost.is_empty() { [] } else { [:missing_pages(lost)] }
   expect piles.split(texts).flat_map(about) == missing + expected_gaps
 }
+
+test "pages, and sheets with a total, still count from 1" {
+  stops = "1: it stops partway through, so later pages may be missing"
+  expect messages(["{each("Page 3", "Sheet 3 of ~")}\nc/f 5.00"])
+    == ["1: pages 1-2 are missing", stops]
+  expect messages(["Sheet 3", "{each("Page 4", "- 4 -")}\nc/f 5.00"])
+    == ["1: pages 1-2 are missing", stops]
+  expect messages(["Sheet 3", "Sheet 4 of 5"]) == ["1: pages 1-2, 5 are missing"]
+}
+
+test "a last sheet that says it's continued still stops partway" {
+  expect messages(["Sheet 41\nContinued overleaf"])
+    == ["1: it stops partway through, so later pages may be missing"]
+}
+
+test "a sheet whose number was lost or misread isn't counted from 1" {
+  top = "A/C 1234  Statement date: 4 May 2026"
+  expect messages([top, "{top}\nSheet 42"]) == []
+  expect messages(["{top}\nSheet 47", "{top}\n{each("", "Sheet 43")}", "{top}\nSheet 49"])
+    == ["1: scan page 2 has no clear counter, and is taken as page 48"]
+}

@@ -10,19 +10,24 @@ pub data Numbering {
   present: List<Int>,  // in scanning order
   guesses: List<Guess>,
   total: Int?,  // if the counters give one
+  // the numbers go on from an earlier document, so they needn't start at 1
+  is_running: Bool = false,
 }
 
 pub fn work_out(pages: [Page]) -> Numbering {
   printed_counters = pages.filter_map(page => page.counter())
   printed = Set.of(printed_counters.map(counter => Int(counter.number)))
   total = likeliest_total(printed_counters)
+  is_running =
+    not printed_counters.is_empty() and printed_counters.all(counter => counter.is_running)
   highest = total else printed.keys().max() else 0
   counted = pages.filter(page => not page.is_blank() or page.counter() is not none)
 
   var present = List<Int>(), guesses = List<Guess>()
   for at, page in counted {
     expected = (present.last() else 0) + 1
-    is_vacant = expected <= highest and not printed.has(expected)
+    is_before_count = is_running and present.is_empty()
+    is_vacant = not is_before_count and expected <= highest and not printed.has(expected)
     is_guess = match page.counter() {
       none => is_vacant
       some(counter) => {
@@ -43,7 +48,7 @@ pub fn work_out(pages: [Page]) -> Numbering {
     }
   }
 
-  Numbering { present, guesses, total }
+  Numbering { present, guesses, total, is_running }
 }
 
 // The commonest total, unless there's a higher one that can't be a misreading of it.
@@ -61,22 +66,25 @@ fn likeliest_total(printed: [Counter]) -> Int? {
 
 pub fn Numbering.missing(self) -> List<Int> {
   // A page is reported exactly if it's absent, and the total or a later page shows that it exists.
+  // Where the numbers run on, an earlier page also has to show that it's this document's.
   claim every number: Int {
     result.has(number)
       == (number >= 1
         and not @present.has(number)
+        and (not @is_running or @present.any(earlier => earlier < number))
         and ((@total is some(total) and number <= total) or @present.any(later => later > number)))
   }
 
   last = max(@total else 0, @present.max() else 0)
+  first = if @is_running { @present.min() else return [] } else { 1 }
   present = Set.of(@present)
   var absent = List<Int>()
   for before in 0..last {
     invariant every number: Int {
-      absent.has(number) == (1 <= number <= before and not @present.has(number))
+      absent.has(number) == (1 <= number <= before and number >= first and not @present.has(number))
     }
 
-    if not present.has(before + 1) { absent.push(before + 1) }
+    if before + 1 >= first and not present.has(before + 1) { absent.push(before + 1) }
   }
 
   absent
