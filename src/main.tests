@@ -196,3 +196,18 @@ test "a gap between a statement's sheets is noted" with scenarios {
     ],
   )
 }
+
+test "a receipt between a statement's pages is marked for review" with scenarios {
+  receipt = "HILL GARAGE\n12 High St\nDiesel   40.00\nTOTAL   40.00\nThank you\n"
+  expect_listing(
+    [
+      dated_page("31 March 2026", "Page 1 of 2"),
+      receipt,
+      dated_page("31 March 2026", "Page 2 of 2"),
+    ],
+    [
+      "=== 0001_2026-03-31_first-bank_statement_acct-7733_REVIEW (scan pages 1-3)",
+      "    review: scan page 2 may start another document (for splitting: the letterhead changes; for joining: the counter runs on at a later page)",
+    ],
+  )
+}
