@@ -97,3 +97,26 @@ test "a sheet whose number was lost or misread isn't counted from 1" {
   expect messages(["{top}\nSheet 47", "{top}\n{each("", "Sheet 43")}", "{top}\nSheet 49"])
     == ["1: scan page 2 has no clear counter, and is taken as page 48"]
 }
+
+table Paper | text: Str                               | is_foreign: Bool {
+  first     | "First Bank\nA/C 1234\nPage 1 of 2"     | false
+  second    | "First Bank\nA/C 1234\nPage 2 of 2"     | false
+  uncounted | "First Bank\nb/f 5.00\nc/f 5.00\nContinued overleaf" | false
+  blank     | ""                                      | false
+  receipt   | "HILL GARAGE\nDiesel 40.00"             | true
+  slip      | "Corner Cafe\nA/C 1234\nb/f 5.00"       | true
+  leaflet   | "Harbor Energy\nOur prices (continued)" | true
+}
+
+test "another sender's page is never filed in a bank's document without a review" (
+  pile: List<Paper>,
+) {
+  for document in piles.split(pile.map(paper => "{paper.text}")) {
+    if document.heading().sender != "First Bank" { continue }
+    found = about(document)
+    for page in document.pages {
+      if not pile[page.position - 1].is_foreign { continue }
+      expect found.any(note => note is :weak_join(join) and join.position == page.position)
+    }
+  }
+}
