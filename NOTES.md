@@ -13,6 +13,8 @@
   code in `401122 2041 7733`? It's taken as the account all the same.
 - **What about sheets that are numbered on, but dated only by a period or a plain "Date"?** Those dates
   are just weighed, so months whose sheets and balances run on are joined, and with no note.
+- **Is a letterhead "other than its document's" if the document has none so far?** No. It becomes the
+  document's own, and the join is only marked if its signs are close.
 
 ## Rules that must always hold
 1. Every page that I scanned is in exactly one document, unchanged and in scanning order.
@@ -20,7 +22,8 @@
    different statement dates.
 3. A blank back never starts a document.
 4. If a boundary was a close call, I'm told to review it. A split at a clearly different statement date
-   is never a close call.
+   is never a close call. Joining a page that has another letterhead and no counter always is, unless it
+   has standard terms or says that it's left blank.
 5. I'm told about each page that a document's counters show to be missing, and about none that's there.
 6. I get each document a few pages after it ends, without waiting for the rest of the scan.
 7. No file of mine is overwritten.

@@ -2,7 +2,7 @@
 import ./evidence { Sign }
 
 // Some rules settle whether a decision needs a review, however its signs add up.
-pub type Certainty = by_signs | sure
+pub type Certainty = by_signs | sure | doubtful_if_joined
 
 pub data Decision { position: Size, signs: List<Sign>, is_cut: Bool, certainty: Certainty }
 
@@ -26,9 +26,10 @@ fn score(signs: [Sign]) -> Int { signs.sum(sign => sign.weight) }
 
 pub fn Decision.is_weak(self) -> Bool {
   claim result == match @certainty {
-    :by_signs if @is_cut => @signs.sum(sign => sign.weight) < 4
-    :by_signs => @signs.sum(sign => sign.weight) > -4
     :sure => false
+    :by_signs | :doubtful_if_joined if @is_cut => @signs.sum(sign => sign.weight) < 4
+    :by_signs => @signs.sum(sign => sign.weight) > -4
+    :doubtful_if_joined => true
   }
 
   // A cut that no sign or rule speaks for is never passed off as sure.
@@ -38,6 +39,7 @@ pub fn Decision.is_weak(self) -> Bool {
   match @certainty {
     :by_signs => margin < sure_margin
     :sure => false
+    :doubtful_if_joined => not @is_cut or margin < sure_margin
   }
 }
 

@@ -93,6 +93,15 @@ pub fn Document.admits_date(self, page: Page) -> Bool {
   @dates.all(known => not statement_dates.are_clearly_different(known, date))
 }
 
+// Whether the page has another sender's letterhead, and no counter to show that it belongs here.
+pub fn Document.is_foreign(self, page: Page) -> Bool {
+  :printed(clues) = page.content else return false
+  if clues.counter is not none or clues.is_small_print or clues.is_filler { return false }
+  @heading().sender is some(own)
+    and clues.heading.sender is some(other)
+    and not headings.are_same_sender(own, other)
+}
+
 pub fn Document.add(edit self, take page: Page) {
   proved require @admits(page)
   claim @pages == old @pages + [old page] and @number == old @number

@@ -29,6 +29,7 @@ pub fn about(document: Document) -> List<Note> {
   // A weak cut is marked in the documents on both sides of it.
   claim if document.start is some(cut) and cut.is_weak() { result.has(:weak_start(cut)) }
   claim if document.end is some(cut) and cut.is_weak() { result.has(:weak_end(cut)) }
+  claim every join in document.weak_joins { result.has(:weak_join(join)) }
 
   var reviews = List<Note>()
   if document.start is some(cut) and cut.is_weak() { reviews.push(:weak_start(cut)) }

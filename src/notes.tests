@@ -120,3 +120,13 @@ test "another sender's page is never filed in a bank's document without a review
     }
   }
 }
+
+test "another letterhead needs no review on a counted page, on terms or on a page left blank" {
+  rest = each("Page 2 of 3", "Terms and Conditions", "A/C 1234\nintentionally left blank")
+  [document] = piles.split([
+    "First Bank\nPage 1 of 3",
+    "Harbor Group\n{rest}",
+    "First Bank\nPage 3 of 3",
+  ]) else panic("expected one document")
+  expect not about(document).any(note => note.asks_for_review())
+}

@@ -88,6 +88,11 @@ fn judge(open: Document, waiting: [Page]) -> Decision? {
 
   claim if result?.certainty == :sure { not open.admits_date(waiting[0]) }
 
+  // Another sender's page is never joined as if that were sure.
+  claim if open.is_foreign(waiting[0]) and result is some(decision) {
+    decision.is_cut or decision.is_weak()
+  }
+
   is_forced = not open.admits(waiting[0])
   if not is_forced and not open.trail.has_print { return none }
   printed = waiting.filter_map(page => page.clues())
@@ -99,8 +104,12 @@ fn judge(open: Document, waiting: [Page]) -> Decision? {
     signs.push(:account_changes)
   }
 
-  certainty: Certainty = if open.admits_date(waiting[0]) { :by_signs } else { :sure }
-  decisions.decide(waiting[0].position, signs, is_forced, certainty)
+  decisions.decide(waiting[0].position, signs, is_forced, certainty_of(open, waiting[0]))
+}
+
+fn certainty_of(open: Document, page: Page) -> Certainty {
+  if not open.admits_date(page) { return :sure }
+  if open.is_foreign(page) { :doubtful_if_joined } else { :by_signs }
 }
 
 fn move_blank_backs(edit waiting: List<Page>, edit document: Document) {
