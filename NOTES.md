@@ -33,10 +33,10 @@
   amounts, or after the line that follows a greeting.
 - A page's account is the first in its heading, leaving out those that money is paid to or from. Failing
   that, it's an IBAN or a card, customer or policy number. It has at least three characters.
-- A product's name stays in one column, and has no colon, sort code label or account number in it. Its
+- A product's name has no colon, gap of three spaces, sort code label or account number in it. Its
   last word isn't a number.
-- A row of labels names the account with "number" or "no", gives it no value, and isn't a sentence. It
-  gives no account if it, or the line above or below, speaks of a payee or a payment.
+- A row of labels names the account with "number", "no" or "#", gives it no value, and isn't a sentence.
+  It gives no account if it, or the line above or below, speaks of a payee or a payment.
 - A misread explains letters for digits, one lost character, or one lookalike digit (two in a number of
   eight or more). A masked number or an IBAN is compared by its end. If pages with slightly different
   numbers are joined, a note lists the readings.

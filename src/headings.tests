@@ -88,6 +88,8 @@ test "below a row of labels, the account is the only unbroken number" {
     "Sortcode Account name   Account Number\n40-11-22 Okafor 20417733   GBP",
     "Account name Sort code Account number Date of issue\nOkafor 40-11-22 20417733 31/03/2026",
     "account name sortcode acc0unt nurnber\nOkafor Joinery 40-11-22 20417733",
+    "ACCOUNT NUMBER S0RT CODE\n20417733 40-11-22",
+    "Name Sortcode Account #\nGi1lis Joinery 40-11-22 20417733",
     "Name: Sortcode: AccountNumber:\nOkafor Joinery 40-11-22 20417733",
     "Name|Sortcode|Account No\nOkafor Joinery|40-11-22|20417733",
     "Sortcode Account Number      Page 1 of 2\n40-11-22 20417733",

@@ -61,15 +61,17 @@ fn Identifier.shapes(self) -> List<u8> {
   @characters.bytes.map(character => misreads.as_digit(character) else character)
 }
 
-// Unlike "account" alone, these also match with their space lost, as in "AccountNumber".
 pub const account_number_labels: List<Text> = [
-  "account number", "account no", "acct number", "acct no", "acc number", "acc no", "a/c number",
-  "a/c no",
+  "account number", "account no", "account #", "acct number", "acct no", "acct #", "acc number",
+  "acc no", "a/c number", "a/c no",
 ]
 
-// The full words come first, since "acc" also matches the start of "Acc0untNumber".
-const account_labels: List<Text> =
-  ["account", "account number", "account no", "acct", "acc", "a/c"] + account_number_labels
+// Those of two words match where the space is lost. They come before "acc", which also matches the
+// start of "Acc0untNumber".
+const account_labels: List<Text> = [
+  "account", "acct", "a/c", "account number", "account no", "acct number", "acct no", "a/c no",
+  "acc",
+]
 
 const fallback_labels: List<Text> = ["iban", "card", "customer", "policy"]
 
@@ -81,6 +83,10 @@ const other_party_words: List<Text> = ["to", "from", "into", "our"] + payee_word
 const payment_phrases: List<Text> = [
   "transfer to", "transfer from", "payment to", "pay to", "payable to", "remit to",
 ]
+
+// Where a number is some way from its label, these show a payment too.
+const all_payment_phrases: List<Text> =
+  payment_phrases + ["paid to", "paid into", "paid from", "pay into", "pay from", "payment from"]
 
 const min_account_size = 3
 
@@ -107,11 +113,12 @@ pub fn find_account_below(labels: Line, values: Line) -> Identifier? {
 
   [number] = cells.filter_map(read_unbroken) else return none
   found = try label_rows.find(labels, account_number_labels)
-  is_payment = labels.has(payment_phrases + payee_words)
+  is_payment = labels.has(all_payment_phrases + payee_words)
     or names_other_account(labels)
-    or values.has(payment_phrases)
+    or values.has(all_payment_phrases)
     or names_other_account(values)
-  if is_payment or read_account(found) is not none { none } else { number }
+  has_own_value = read_account(found) is some(own) and not is_misread_word(own.characters)
+  if is_payment or has_own_value { none } else { number }
 }
 
 const reference_labels: List<Text> = ["invoice", "credit note", "receipt", "bill"]
@@ -160,7 +167,7 @@ fn is_about_a_payment(found: Found) -> Bool {
 
 // As "Please make payment to:" does, above a table of bank details.
 pub fn introduces_a_payee(line: Line) -> Bool {
-  line.find(payment_phrases + payee_words).any(found => found.value().is_empty())
+  line.find(all_payment_phrases + payee_words).any(found => found.value().is_empty())
 }
 
 // A table's bar, a sort code or a product's name may stand between the label and the number.
@@ -242,8 +249,8 @@ fn is_product_name(name: Str) -> Bool {
   is_account = read(name) is some(code)
     and code.characters.size >= min_account_size
     and not is_misread_word(code.characters)
-  runs_into_a_field = name.has(':') or name.contains("  ") or line.has(["sort code"])
-  is_payment = line.has(payment_phrases)
+  runs_into_a_field = name.has(':') or name.contains("   ") or line.has(["sort code"])
+  is_payment = line.has(all_payment_phrases)
     or line.starts_with(other_party_words)
     or lines.ends_with_word(name, other_party_words)
     or names_other_account(line)
@@ -260,7 +267,9 @@ const word_edges = ascii_set(".,;:#*|()")
 // Reads a word that's a number of six digits or more, with no hyphen, point or slash in it.
 fn read_unbroken(word: Str) -> Identifier? {
   digits = word.trim_chars(word_edges)
-  is_number = has_digit(digits)
+
+  // One real digit may be a misread letter, as in "Gi1lis".
+  is_number = digits.bytes.count(byte => byte.is_digit()) >= 2
     and digits.bytes.all(byte => misreads.is_digit_like(byte) or byte is '?' | '~')
   if not is_number or digits.size < min_unbroken_size { return none }
   Identifier { characters: restore_digits(digits) }

@@ -103,6 +103,7 @@ test "a sort code, a product's name or a bar may come before the number" {
     "Sort code / Account no: 20417733 Page 1",
     "Sort code: 20-41-77 / Account no: 20417733",
     "Acc0unt; Business Current Plus   2O4l7733   Page 1",
+    "Account: Business  Current 20417733",
     "Account: G0LD 20417733",
     "Account: 30 Day Notice 20417733",
     "Account: Help to Save 20417733",
@@ -149,7 +150,8 @@ test "an account that money is paid to or from is left out in every form" {
     "AccountNumber:",
   )
   expect account("{each("Pay to:", "Transfer from", "Payee", "To")} {form} 99887766") is none
-  expect account("Account: {each("Transfer to Bell", "Paid from", "Paid to account")} 99887766")
-    is none
+  expect account(
+    "Account: {each("Transfer to Bell", "Paid from", "Paid to Bell", "Paid to account")} 99887766"
+  ) is none
   expect account("Payee | Account number | 99887766") is none
 }
