@@ -21,14 +21,15 @@ const other_statements: List<Text> = ["previous", "prev", "prior", "last", "next
 
 pub fn find(heading: [Line], order: Order) -> StatementDate? {
   for at, line in heading {
-    for found in line.find(labels) {
-      if found.follows(other_statements) { continue }
-      value = found.value().trim_prefix("|").trim_start()
-      if read(value, order) is some(date) { return date }
-      below = heading.get(at + 1) else continue
-      stacked = read_in_column(line, below, order) else read_in_row(line, found, below, order)
-      if stacked is not none { return stacked }
+    places = line.find(labels).filter(found => not found.follows(other_statements))
+    for found in places {
+      if read(found.value().trim_prefix("|").trim_start(), order) is some(date) { return date }
     }
+
+    label = places.first() else continue
+    below = heading.get(at + 1) else continue
+    stacked = read_in_column(line, below, order) else read_in_row(line, label, below, order)
+    if stacked is not none { return stacked }
   }
 
   none
