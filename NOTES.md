@@ -25,12 +25,14 @@
    is never a close call. Joining a page that has another letterhead and no counter always is, unless it
    has standard terms or says that it's left blank.
 5. I'm told about each page that a document's counters show to be missing, and about none that's there.
+   Sheets that are numbered on show only the gaps between them.
 6. I get each document a few pages after it ends, without waiting for the rest of the scan.
 7. No file of mine is overwritten.
 
 ## Other rules
 - A heading is a page's first 25 lines of text. It ends early at a transaction, at a total below other
-  amounts, or after the line that follows a greeting.
+  amounts, or after the line that follows a greeting. The values below "Statement date  Account number
+  Balance" aren't a transaction.
 - A page's account is the first in its heading, leaving out those that money is paid to or from. Failing
   that, it's an IBAN or a card, customer or policy number. It has at least three characters.
 - A product's name has no colon, gap of three spaces, sort code label or account number in it. Its
