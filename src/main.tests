@@ -106,6 +106,23 @@ fn bank_page(fields: Str, counter: Str) -> Text {
   "First Bank\nStatement\n{fields}\n{counter}\n01 Mar  Fee  1.00\n"
 }
 
+// Expects two statements, of accounts that end in 7733 and 9046, though the counter runs on.
+fn expect_two_accounts(first: Str, second: Str) {
+  reasons = "(for splitting: the account number changes; "
+    + "for joining: the counter runs on, the letterhead is the same)"
+  expect_listing(
+    [bank_page(first, "Page 1 of 2"), bank_page(second, "Page 2 of 2")],
+    [
+      "=== 0001_first-bank_statement_acct-7733_INCOMPLETE_REVIEW (scan page 1)",
+      "    review: scan page 2 may belong to this document {reasons}",
+      "    note: page 2 is missing",
+      "=== 0002_first-bank_statement_acct-9046_INCOMPLETE_REVIEW (scan page 2)",
+      "    review: scan page 2 may belong to the previous document {reasons}",
+      "    note: page 1 is missing",
+    ],
+  )
+}
+
 test "two accounts are kept apart, however the heading prints them" with scenarios {
   label = each(
     "Account number: ",
@@ -115,17 +132,25 @@ test "two accounts are kept apart, however the heading prints them" with scenari
     "AccountNumber: ",
     "Account Name Sortcode Account Number\nOkafor Joinery 40-11-22 ",
   )
-  reasons = "(for splitting: the account number changes; "
-    + "for joining: the counter runs on, the letterhead is the same)"
+  expect_two_accounts("{label}20417733", "{label}55129046")
+}
+
+test "two accounts with one routing number are kept apart" with scenarios {
+  row = "Routing number   Account number\n021000021        "
+  expect_two_accounts("{row}XXXX7733", "{row}XXXX9046")
+}
+
+test "an invoice number or a sort code in the next column isn't the account" with scenarios {
   expect_listing(
-    [bank_page("{label}20417733", "Page 1 of 2"), bank_page("{label}55129046", "Page 2 of 2")],
     [
-      "=== 0001_first-bank_statement_acct-7733_INCOMPLETE_REVIEW (scan page 1)",
-      "    review: scan page 2 may belong to this document {reasons}",
-      "    note: page 2 is missing",
-      "=== 0002_first-bank_statement_acct-9046_INCOMPLETE_REVIEW (scan page 2)",
-      "    review: scan page 2 may belong to the previous document {reasons}",
-      "    note: page 1 is missing",
+      "Harbour Timber Ltd\nINVOICE\nInvoice No   Account No   Date\n"
+        + "100245       OKA001       02/04/2026\nOak  12.00\nPage 1 of 2\n",
+      "Harbour Timber Ltd\nInvoice No: 100245\nAccount No: OKA001\nTotal  12.00\nPage 2 of 2\n",
+      bank_page("Sort code   Account number\n401122      2041 7733", "Page 1 of 1"),
+    ],
+    [
+      "=== 0001_2026-04-02_harbour-timber-ltd_invoice_100245_acct-a001 (scan pages 1-2)",
+      "=== 0002_first-bank_statement_acct-7733 (scan page 3)",
     ],
   )
 }
