@@ -82,6 +82,51 @@ test "a heading gives the account that's printed in it" (number: AccountNumber, 
     == Heading { kind: :statement, account: Identifier { characters: "{number}" } }
 }
 
+table Printing | text: Str        | characters: Str | is_masked: Bool {
+  unbroken     | "20417733"       | "20417733"      | false
+  in_groups    | "2041 7733"      | "20417733"      | false
+  long_group   | "2041 773301"    | "2041773301"    | false
+  misread      | "2O4l-7733"      | "20417733"      | false
+  code         | "OKA001"         | "OKA001"        | false
+  hyphenated   | "KT-4410-A"      | "KT4410A"       | false
+  prefixed     | "KT 441099"      | "KT441099"      | false
+  product      | "ISA 20417733"   | "20417733"      | false
+  starred      | "****7733"       | "7733"          | true
+  crossed      | "XXXX 417733"    | "417733"        | true
+  ending       | "ending in 7733" | "7733"          | true
+}
+
+table Neighbor | label: Str       | value: Str {
+  routing      | "Routing number" | "021000021"
+  invoice      | "Invoice No"     | "100245"
+  branch       | "Sortcode"       | "401122"
+  sort_code    | "Sort code"      | "40-11-22"
+  holder       | "Account name"   | "Okafor Joinery"
+  date         | "Date"           | "02/04/2026"
+}
+
+type Neighbors = List<Neighbor> where it.size <= 3
+
+const own_labels: List<Text> = [
+  "Account number", "ACCOUNT NO.", "Acc0untNurnber:", "Acct #", "A/C no",
+]
+
+const column_gaps: List<Text> = ["  ", "      ", "\t", "  |  ", " | "]
+
+test "the account is the one under its label, whatever is beside it" (
+  others: Neighbors,
+  seed: u64,
+) {
+  var rng = random.new(seed)
+  var labels = others.map(other => "{other.label}"), values = others.map(other => "{other.value}")
+  (account, at) = (each(Printing.all), rng.below(others.size + 1))
+  labels.insert(at, own_labels[rng.below(own_labels.size)])
+  values.insert(at, account.text)
+  gap = column_gaps[rng.below(column_gaps.size)]
+  expect heading("{labels.join(gap)}\n{values.join(gap)}\nLinked account 99887766").account
+    == Identifier { characters: account.characters, is_masked: account.is_masked }
+}
+
 test "below a row of labels, the account is the only unbroken number" {
   page = each(
     "Account Name   Sortcode Account Number\nOkafor Joinery 40-11-22   2O4l7733",
