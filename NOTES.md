@@ -9,8 +9,9 @@
 - **How are pages told apart in the input?** By form feeds, which is what Tesseract and pdftotext write.
 - **Is `KT` in `Account: KT 441099` a product's name?** One or two capitals are taken as part of the
   number. Three or more, such as `ISA`, are a name, and are left out of it.
-- **What if the only unbroken number below a row of labels is under another label,** as with the sort
-  code in `401122 2041 7733`? It's taken as the account all the same.
+- **Do bars divide a row into columns?** For the account they do, if the row of labels has one.
+- **Is a column headed just "Account" the account's own?** No, since it often holds a name or a ledger
+  code. Such a row gives no account.
 - **What about sheets that are numbered on, but dated only by a period or a plain "Date"?** Those dates
   are just weighed, so months whose sheets and balances run on are joined, and with no note.
 - **Is a letterhead "other than its document's" if the document has none so far?** No. It becomes the
@@ -38,8 +39,11 @@
 - A product's name has no colon, gap of three spaces, sort code label or account number in it. Its
   last word isn't a number.
 - A row of labels names the account with "number", "no" or "#", gives it no value, and isn't a sentence.
-  It gives no account if it, or the line above or below, speaks of a payee or a payment.
-- A misread explains letters for digits, one lost character, or one lookalike digit (two in a number of
+  It gives no account if it, or the line above or below, speaks of a payee or a payment. With "ID" or
+  "ref", only a number right under the label is read.
+- An unbroken number under the account's label is taken by itself if a sort code shares its column, or if
+  other words come before the label.
+ letters for digits, one lost character, or one lookalike digit (two in a number of
   eight or more). A masked number or an IBAN is compared by its end. If pages with slightly different
   numbers are joined, a note lists the readings.
 - A statement date is the full date after the label "Statement date", or below it. A previous, last or

@@ -109,9 +109,9 @@ pub fn is_sign_off(line: Line) -> Bool {
 const label_endings: List<Text> = ["number", "no", "date", "period"]
 
 // The account on one of a heading's lines, if the line above is a row of labels that asks for it.
-fn account_in_table(heading: [Line], at: Size) -> Identifier? {
-  account = try identifiers.find_account_below(try heading.get(at - 1), try heading.get(at))
-  if at >= 2 and identifiers.introduces_a_payee(heading[at - 2]) { none } else { account }
+fn account_in_table(heading: [Line], at: Size) -> Line? {
+  field = try identifiers.account_field_below(try heading.get(at - 1), try heading.get(at))
+  if at >= 2 and identifiers.introduces_a_payee(heading[at - 2]) { none } else { field }
 }
 
 // Adds a line "label: value" for each label whose value is printed below it.
@@ -119,10 +119,7 @@ fn with_stacked_fields(heading: [Line]) -> List<Line> {
   var fields = List<Line>()
   for at, line in heading {
     // It goes ahead of its labels, since a page belongs to the first account in its heading.
-    if account_in_table(heading, at + 1) is some(account) {
-      fields.push(Line("Account number: {account.characters}"))
-    }
-
+    if account_in_table(heading, at + 1) is some(field) { fields.push(field) }
     fields.push(line)
   }
 

@@ -108,7 +108,7 @@ table Neighbor | label: Str       | value: Str {
 type Neighbors = List<Neighbor> where it.size <= 3
 
 const own_labels: List<Text> = [
-  "Account number", "ACCOUNT NO.", "Acc0untNurnber:", "Acct #", "A/C no",
+  "Account number", "ACCOUNT NO.", "Acc0untNurnber:", "Acct #", "A/C no", "Account ID", "Acc ref",
 ]
 
 const column_gaps: List<Text> = ["  ", "      ", "\t", "  |  ", " | "]
@@ -127,7 +127,23 @@ test "the account is the one under its label, whatever is beside it" (
     == Identifier { characters: account.characters, is_masked: account.is_masked }
 }
 
-test "below a row of labels, the account is the only unbroken number" {
+test "a colon after just one label in a row doesn't hide the account" {
+  expect heading(
+    "Account no:  Routing number\n2041 7733  021000021\nLinked account 99887766"
+  ).account == Identifier { characters: "20417733" }
+}
+
+test "a label with other words before it comes after a plain one, and before other columns" {
+  page = each(
+    "Invoice No   Your account no\n100245   2041 7733",
+    "Linked account no   Account no\n9988 7766   20417733",
+    "Linked account no   Account no\n99887766   2041 7733",
+    "Card number Account number   Date\n****1234 20417733   02/04/2026",
+  )
+  expect heading(page).account == Identifier { characters: "20417733" }
+}
+
+test "where columns don't settle it, the account below a row is the only unbroken number" {
   page = each(
     "Account Name   Sortcode Account Number\nOkafor Joinery 40-11-22   2O4l7733",
     "Sortcode Account name   Account Number\n40-11-22 Okafor 20417733   GBP",

@@ -1,7 +1,7 @@
 // Account numbers and invoice numbers: finding them in a heading, and comparing two readings.
 import ./amounts
 import ./dates
-import ./label_rows
+import ./label_rows { Cell }
 import ./lines { Found, Line }
 import ./misreads
 
@@ -101,24 +101,67 @@ pub fn find_account(heading: [Line]) -> Identifier? {
   )
 }
 
-// Below a row of labels that includes the account number's, the account is the only unbroken
-// number.
-pub fn find_account_below(labels: Line, values: Line) -> Identifier? {
+const column_labels: List<Text> = account_number_labels + [
+  "acc #", "a/c #", "account id", "acct id", "acc id", "a/c id", "account ref", "acct ref",
+  "acc ref", "a/c ref", "account reference",
+]
+
+// Rewrites the account below a row of labels as a line "label: value". It's the number under its
+// own label, or else the only unbroken number.
+pub fn account_field_below(labels: Line, values: Line) -> Line? {
+  if not has_digit(values.plain) { return none }
+  places = labels.find(column_labels)
+  has_own_value =
+    read_account(try places.first()) is some(own) and not is_misread_word(own.characters)
+  if has_own_value or is_payment_row(labels, values) { return none }
+
+  // A line that may be a form's blank field only gives what's right under its label.
+  is_row = label_rows.find(labels, account_number_labels) is not none
+  if not is_row and label_rows.has_number(labels) { return none }
+  unbroken = if is_row { only_unbroken(values) } else { none }
+  for cell in label_rows.cells(labels, values) {
+    // With other words before it, the label may be a linked account's, or two that ran together.
+    // Then its value is only better than a number from a column that's no account's.
+    is_better = places.size == 1 and unbroken is not none and only_unbroken(cell.value) is none
+    if not cell.label.starts_with(column_labels) and not is_better { continue }
+    if account_field_in(cell) is some(field) { return field }
+  }
+
+  unbroken.map(number => Line("Account: {number.characters}"))
+}
+
+fn is_payment_row(labels: Line, values: Line) -> Bool {
+  labels.has(all_payment_phrases + payee_words)
+    or names_other_account(labels)
+    or values.has(all_payment_phrases)
+    or names_other_account(values)
+}
+
+fn account_field_in(cell: Cell) -> Line? {
+  found = try cell.label.find(column_labels).first()
+  if not found.value().is_empty() { return none }
+  field = Line("Account: {cell.value.text}")
+  account = try read_account(try field.find(account_labels).first())
+
+  // Values may have run together, and left as many columns as there are labels by chance.
+  if only_unbroken(cell.value) is some(number) and adds_a_sort_code(account, number) { return none }
+  if account.characters.size >= min_account_size { field } else { none }
+}
+
+fn adds_a_sort_code(whole: Identifier, part: Identifier) -> Bool {
+  extra = whole.characters.size - part.characters.size
+  whole.characters.contains(part.characters) and min_sort_code_size <= extra <= max_sort_code_size
+}
+
+fn only_unbroken(values: Line) -> Identifier? {
   words = values.plain.words().list()
-  cells = words.flat_map(word => if read_unbroken(word) is none {
+  parts = words.flat_map(word => if read_unbroken(word) is none {
     word.split('|').list()
   } else {
     [word]
   })
 
-  [number] = cells.filter_map(read_unbroken) else return none
-  found = try label_rows.find(labels, account_number_labels)
-  is_payment = labels.has(all_payment_phrases + payee_words)
-    or names_other_account(labels)
-    or values.has(all_payment_phrases)
-    or names_other_account(values)
-  has_own_value = read_account(found) is some(own) and not is_misread_word(own.characters)
-  if is_payment or has_own_value { none } else { number }
+  if parts.filter_map(read_unbroken) is [number] { number } else { none }
 }
 
 const reference_labels: List<Text> = ["invoice", "credit note", "receipt", "bill"]

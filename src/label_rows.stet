@@ -17,6 +17,23 @@ pub fn find(line: Line, labels: [Text]) -> Found? {
   if has_value or columns.any(is_sentence) { none } else { found }
 }
 
+pub data Cell { label: Line, value: Line }
+
+// Pairs each label with the value under it, provided that both lines have as many columns. Below a
+// row with no bars, a bar is likelier a misread 1 than the edge of a column.
+pub fn cells(labels: Line, values: Line) -> List<Cell> {
+  (above, below) = if labels.plain.has('|') {
+    (boxed_columns(labels), boxed_columns(values))
+  } else {
+    (labels.columns(), values.columns())
+  }
+
+  if above.size != below.size { return [] }
+  List.filled_by(above.size, at => Cell { label: above[at], value: below[at] })
+}
+
+fn boxed_columns(line: Line) -> List<Line> { Line(line.text.replace("|", "  ")).columns() }
+
 // A lone digit may be a misread letter.
 pub fn has_number(line: Line) -> Bool {
   line.plain.bytes.split_where(byte => not byte.is_digit()).any(digits => digits.size >= 2)
