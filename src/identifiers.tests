@@ -54,6 +54,13 @@ test "invoice numbers" {
     is none
 }
 
+test "digits that look like the word Bill aren't a label" {
+  number = each("811100000000", "81l14410", "2041 8111 7733")
+  expect find_reference(lines.read("Account number: {number}")) is none
+  expect find_reference(lines.read("{each("Bill", "8ill", "Bi11", "1nv0ice")} no 17"))
+    == Identifier { characters: "17" }
+}
+
 test "which readings may be of one number" {
   expect likeness(
     "20417733",
