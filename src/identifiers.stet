@@ -184,6 +184,7 @@ fn find(
 ) -> Identifier? {
   for line in heading {
     for found in line.find(labels) {
+      if is_part_of_a_number(found.label) { continue }
       if found.follows(excluded_after) or is_about_a_payment(found) { continue }
       identifier = read_value(found) else continue
       if identifier.characters.size >= min_size and not is_year_in_title(found, identifier) {
@@ -193,6 +194,11 @@ fn find(
   }
 
   none
+}
+
+// "8111" has the shape of "Bill".
+fn is_part_of_a_number(label: Str) -> Bool {
+  label.bytes.count(byte => byte.is_digit()) * 2 > label.size
 }
 
 // As in "Statement of Account 2026".
