@@ -140,6 +140,11 @@ test "two accounts with one routing number are kept apart" with scenarios {
   expect_two_accounts("{row}XXXX7733", "{row}XXXX9046")
 }
 
+test "two accounts that come before their sort code are kept apart" with scenarios {
+  (label, code) = ("Account no / Sort code:", each("20-41-77", "204177"))
+  expect_two_accounts("{label} 20417733 / {code}", "{label} 55129046 / {code}")
+}
+
 test "an invoice number or a sort code in the next column isn't the account" with scenarios {
   expect_listing(
     [
