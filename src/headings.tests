@@ -127,6 +127,21 @@ test "the account is the one under its label, whatever is beside it" (
     == Identifier { characters: account.characters, is_masked: account.is_masked }
 }
 
+test "an account shares its label with a sort code in either order" (seed: u64) {
+  var rng = random.new(seed)
+  account = each(Printing.all.filter(printing => printing is not :product))
+  code = ["20", "41", "77"].join(["-", " ", ""][rng.below(3)])
+  var labels: List<Text> = ["Account no", "Sort code"], values: List<Text> = [account.text, code]
+  if rng.below(2) == 0 {
+    labels.reverse()
+    values.reverse()
+  }
+
+  (slash, link) = ([" / ", "/"][rng.below(2)], [": ", " ", " | ", "\n"][rng.below(4)])
+  expect heading("{labels.join(slash)}{link}{values.join(slash)}").account
+    == Identifier { characters: account.characters, is_masked: account.is_masked }
+}
+
 test "a colon after just one label in a row doesn't hide the account" {
   expect heading(
     "Account no:  Routing number\n2041 7733  021000021\nLinked account 99887766"
