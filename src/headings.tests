@@ -167,6 +167,7 @@ test "where columns don't settle it, the account below a row is the only unbroke
     "ACCOUNT NUMBER S0RT CODE\n20417733 40-11-22",
     "Name Sortcode Account #\nGi1lis Joinery 40-11-22 20417733",
     "Name: Sortcode: AccountNumber:\nOkafor Joinery 40-11-22 20417733",
+    "Name Sort code / Account no\nOkafor 40-11-22 / 20417733",
     "Name|Sortcode|Account No\nOkafor Joinery|40-11-22|20417733",
     "Sortcode Account Number      Page 1 of 2\n40-11-22 20417733",
     "Name Account Number\nOkafor 20417733\nLinked savings account 99887766",

@@ -66,6 +66,14 @@ pub const account_number_labels: List<Text> = [
   "acc no", "a/c number", "a/c no",
 ]
 
+// Each label that says more than just "Account".
+const full_account_labels: List<Text> = account_number_labels + [
+  "acc #", "a/c #", "account id", "acct id", "acc id", "a/c id", "account ref", "acct ref",
+  "acc ref", "a/c ref", "account reference",
+]
+
+const sort_code_labels: List<Text> = ["sort code"]
+
 // Those of two words match where the space is lost. They come before "acc", which also matches the
 // start of "Acc0untNumber".
 const account_labels: List<Text> = [
@@ -101,16 +109,11 @@ pub fn find_account(heading: [Line]) -> Identifier? {
   )
 }
 
-const column_labels: List<Text> = account_number_labels + [
-  "acc #", "a/c #", "account id", "acct id", "acc id", "a/c id", "account ref", "acct ref",
-  "acc ref", "a/c ref", "account reference",
-]
-
 // Rewrites the account below a row of labels as a line "label: value". It's the number under its
 // own label, or else the only unbroken number.
 pub fn account_field_below(labels: Line, values: Line) -> Line? {
   if not has_digit(values.plain) { return none }
-  places = labels.find(column_labels)
+  places = labels.find(full_account_labels)
   has_own_value =
     read_account(try places.first()) is some(own) and not is_misread_word(own.characters)
   if has_own_value or is_payment_row(labels, values) { return none }
@@ -123,8 +126,8 @@ pub fn account_field_below(labels: Line, values: Line) -> Line? {
     // With other words before it, the label may be a linked account's, or two that ran together.
     // Then its value is only better than a number from a column that's no account's.
     is_better = places.size == 1 and unbroken is not none and only_unbroken(cell.value) is none
-    if not cell.label.starts_with(column_labels) and not is_better { continue }
-    if account_field_in(cell) is some(field) { return field }
+    is_own = cell.label.starts_with(full_account_labels) or is_shared_label(cell.label)
+    if (is_own or is_better) and account_field_in(cell) is some(field) { return field }
   }
 
   unbroken.map(number => Line("Account: {number.characters}"))
@@ -137,10 +140,19 @@ fn is_payment_row(labels: Line, values: Line) -> Bool {
     or names_other_account(values)
 }
 
+// Whether it's just "Sort code / Account no", in either order.
+fn is_shared_label(label: Line) -> Bool {
+  halves = label.plain.split('/').map(half => Line(half))
+  halves.size == 2
+    and halves.any(half => half.is_label(sort_code_labels))
+    and halves.any(half => half.is_label(full_account_labels))
+}
+
 fn account_field_in(cell: Cell) -> Line? {
-  found = try cell.label.find(column_labels).first()
-  if not found.value().is_empty() { return none }
-  field = Line("Account: {cell.value.text}")
+  found = try cell.label.find(full_account_labels).first()
+  is_shared = is_shared_label(cell.label)
+  if not is_shared and not found.value().is_empty() { return none }
+  field = Line("{if is_shared { cell.label.text } else { "Account" }}: {cell.value.text}")
   account = try read_account(try field.find(account_labels).first())
 
   // Values may have run together, and left as many columns as there are labels by chance.
@@ -223,11 +235,13 @@ pub fn introduces_a_payee(line: Line) -> Bool {
 fn read_account(found: Found) -> Identifier? {
   value = after_bar(found) else skip_number_word(found.value())
   before = Line(found.before.last_bytes(max_context_bytes))
-  if before.find(["sort code"]).last() is some(sort_code)
+  if before.find(sort_code_labels).last() is some(sort_code)
       and joins_labels(sort_code.after.trim(), value) {
     if sort_code.follows(other_party_words) or is_about_a_payment(sort_code) { return none }
     return read_number(after_sort_code(value) else value)
   }
+
+  if after_sort_code_label(found) is some(numbers) { return read_number(before_sort_code(numbers)) }
 
   as_printed = read_number(value)
   if as_printed?.is_masked == true { as_printed } else { read_after_product(found) else as_printed }
@@ -272,6 +286,41 @@ fn after_sort_code(text: Str) -> Str? {
   if rest.cut(' ') is (word, some(tail)) and is_slash(word) { tail.trim_start() } else { rest }
 }
 
+// Returns the value of "Account no / Sort code". In "Current Account / Sort code: 20-41-77", the
+// first half is no label.
+fn after_sort_code_label(found: Found) -> Str? {
+  rest = skip_number_word(found.value())
+  gap = if is_slash(rest.first_bytes(1)) { rest.first_bytes(1) } else { "" }
+  value =
+    lines.skip_punctuation(try lines.strip_label(rest[gap.size..].trim_start(), sort_code_labels))
+  own = Line(found.label + found.after[..found.after.size - rest.size])
+  is_label = own.starts_with(full_account_labels) or (found.before.is_empty() and gap == "/")
+  if not is_label or own.plain.has(':') or not joins_labels(gap, value) { return none }
+  value.trim_prefix("|").trim_start()
+}
+
+// This leaves room for an IBAN in groups, and a sort code.
+const max_shared_value_bytes = 60
+
+// Returns the first number of "20417733 / 20-41-77". The slash may be misread or lost, and the
+// account may have one of its own.
+fn before_sort_code(value: Str) -> Text {
+  words = value.first_bytes(max_shared_value_bytes).split(' ').list()
+  text = words.map(word => if is_slash(word) { "/" } else { word }).join(" ")
+  for gap in "/ ".bytes {
+    for at, byte in text.bytes {
+      if byte == gap and starts_with_sort_code(text[at + 1..]) { return text[..at] }
+    }
+  }
+
+  text.cut('/').0
+}
+
+fn starts_with_sort_code(text: Str) -> Bool {
+  read_groups(text.trim_start().cut('/').0) is some(code)
+    and min_sort_code_size <= code.size <= max_sort_code_size
+}
+
 const max_product_words = 3
 
 // Reads the number in "Account: Business Current 20417733".
@@ -298,7 +347,7 @@ fn is_product_name(name: Str) -> Bool {
   is_account = read(name) is some(code)
     and code.characters.size >= min_account_size
     and not is_misread_word(code.characters)
-  runs_into_a_field = name.has(':') or name.contains("   ") or line.has(["sort code"])
+  runs_into_a_field = name.has(':') or name.contains("   ") or line.has(sort_code_labels)
   is_payment = line.has(all_payment_phrases)
     or line.starts_with(other_party_words)
     or lines.ends_with_word(name, other_party_words)

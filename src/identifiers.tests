@@ -124,6 +124,26 @@ test "a sort code, a product's name or a bar may come before the number" {
   expect account(heading) == Identifier { characters: "20417733" }
 }
 
+test "a sort code may come after the number" {
+  heading = each(
+    "Acc0unt no l S0rt code: 2O4l7733 l 20-4-77",
+    "Account no. Sort code: 20417733 / 20-41-77",
+    "Account no / Sort code: 2041 7733 20-41-77",
+    "Account no / Sort code: 20417733 204177   Date 01/03/2026",
+    "Account no / Sort code: 20417733 Page 1/2",
+    "AccountNumber/Sortcode 20417733/20.11.05",
+    "Acct # / Sort code: 20417733 / 204177",
+    "A/C / Sort code: 20417733 / 204177",
+    "Business Account | Sort code: 20-41-77 | Account no: 20417733",
+    "Current Account / Sort code 204177 / Account no 20417733",
+    "Current Account   Sort code / Account no: 20-41-77 / 20417733",
+  )
+  expect account(heading) == Identifier { characters: "20417733" }
+  expect account("Account no / Sort code: KT/4410/22 / 20-41-77")
+    == Identifier { characters: "KT441022" }
+  expect account("Account no:   Sort code: 20-41-77   Date 01/03/2026") is none
+}
+
 test "a product's name has up to three words, between Account: and an unbroken number" {
   heading = each(
     "Account enquiries: 03457404404",
@@ -152,6 +172,7 @@ test "a prefix or a mask isn't a product's name" {
 test "an account that money is paid to or from is left out in every form" {
   form = each(
     "Sort code / Account no: 20-41-77 /",
+    "Account no / Sort code:",
     "Account: Business Current",
     "Account number |",
     "AccountNumber:",

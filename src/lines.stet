@@ -79,6 +79,11 @@ pub fn Line.has(self, labels: [Text]) -> Bool { not @find(labels).is_empty() }
 
 pub fn Line.starts_with(self, labels: [Text]) -> Bool { strip_label(@plain, labels) is not none }
 
+// Whether the line has one of the labels, and nothing else but its punctuation.
+pub fn Line.is_label(self, labels: [Text]) -> Bool {
+  strip_label(@plain, labels) is some(rest) and skip_punctuation(rest).is_empty()
+}
+
 // Returns the rest of a text that begins with one of the labels.
 pub fn strip_label(text: Str, labels: [Text]) -> Str? {
   for label in labels {
