@@ -241,3 +241,11 @@ test "a receipt between a statement's pages is marked for review" with scenarios
     ],
   )
 }
+
+test "a range whose start has no year names its statement" with scenarios {
+  range = "{each("", "Period: ", "Statement period: ")}1 March {each("to", "-")} 31 March 2026"
+  expect_listing(
+    [bank_page(range, "Page 1 of 1")],
+    ["=== 0001_2026-03-31_first-bank_statement (scan page 1)"],
+  )
+}
