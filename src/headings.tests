@@ -226,3 +226,57 @@ test "a summary that starts with the statement date isn't a transaction" {
   expect found.statement_date?.day == Date.of(2026, 3, 31)
   expect found.account == Identifier { characters: "20417733" }
 }
+
+// Each way to print a day, and what its year adds. @ is the day, % the month's name, & its short
+// name, and # its number.
+table DayForm | layout: Str | before_year: Str {
+  spelled     | "@ %"       | " "
+  month_first | "&. @"      | ", "
+  hyphenated  | "@-&"       | "-"
+  numeric     | "@/#"       | "/"
+}
+
+const months: List<Text> = [
+  "January", "February", "March", "April", "May", "June", "July", "August", "September", "October",
+  "November", "December",
+]
+
+fn DayForm.without_year(self, date: Date) -> Text {
+  month = months[date.month - 1]
+  @layout
+    .replace("@", "{date.day}")
+    .replace("%", month)
+    .replace("&", month.first_bytes(3))
+    .replace("#", "{date.month}")
+}
+
+fn DayForm.in_full(self, date: Date) -> Text { "{@without_year(date)}{@before_year}{date.year}" }
+
+// From 2019 to 2027.
+fn any_day(edit rng: random.Rng) -> Date { Date.from_day_number(18_000 + rng.below(3000)) }
+
+const range_labels: List<Text> = [
+  "",
+  "Period: ",
+  "Period from ",
+  "Statement period: ",
+  "Statement period\n",
+  "Date: ",
+  "Statement date: ",
+  "Statement of account ",
+  "Invoice ",
+]
+
+test "a range gives the same heading whether or not its start has a year" (seed: u64) {
+  var rng = random.new(seed)
+  start = any_day(edit rng)
+  end = Date.from_day_number(start.day_number() + rng.below(365))
+  (form, label) = (each(DayForm.all), range_labels[rng.below(range_labels.size)])
+  rest = "{[" to ", " - ", " – ", " through "][rng.below(4)]}{form.in_full(end)}"
+  short = heading("{label}{form.without_year(start)}{rest}")
+  long = heading("{label}{form.in_full(start)}{rest}")
+
+  // A year that isn't printed can't be misread, so the lookalikes differ.
+  expect short.statement_date?.day == long.statement_date?.day
+  expect Heading { ..short, statement_date: none } == Heading { ..long, statement_date: none }
+}
