@@ -50,6 +50,8 @@
   next statement's date doesn't count, nor does one that's misread into no date at all. It's compared
   with every one in the document so far, and one lookalike digit in either printing may explain a
   difference.
+- A range whose start has no year is read as if it had the one that puts it at most a year before the end.
+  `1 to 31 March 2026` and `March 1 - 31, 2026` are ranges too. A range is never a letterhead.
 - A page is blank if it has no account, statement date, title or amount, and either says that it's
   blank or has no counter and fewer than 12 characters in words. Whitespace after the last form feed is
   a blank page.

@@ -58,17 +58,67 @@ fn lone_date(heading: [Line], order: Order) -> Date? {
 }
 
 // Reads a date, or a range such as "1 May 2026 to 31 May 2026" and gives its end.
-fn read_range_end(text: Str, order: Order) -> (Date, Str)? {
-  (first, rest) = try read_prefix(text, order)
-  link = rest.trim_start()
-  end = link.strip_prefix("-")
-    else lines.strip_label(link, ["to", "through"])
-    else return (first, rest)
-  read_prefix(end.trim_start(), order)
+fn read_range_end(text: Str, order: Order) -> (Date, Text)? {
+  end = skip_range_start(text, order) else text
+  (date, rest) = try read_prefix(end, order)
+  (date, rest)
 }
 
-// Reads 2026-03-31, 31/03/2026, 3/31/26, 31st March 2026 or Mar 31, 2026, and returns the rest too.
+// If a text begins with a range, returns it from the last day on.
+pub fn skip_range_start(text: Str, order: Order) -> Text? {
+  if split_short_range(text, order) is some(range) { return range.end }
+  if read_full(text, order) is some((_, rest)) { return after_link(rest) }
+
+  // As in "1 to 31 May 2026".
+  (day, rest) = take_part(text)
+  end = try after_link(rest)
+  if read_day(day) is not none and read_day(take_part(end).0) is not none { end } else { none }
+}
+
+const link_words: List<Text> = ["to", "through"]
+
+fn after_link(text: Str) -> Str? {
+  link = text.trim_start()
+  (try (link.strip_prefix("-") else lines.strip_label(link, link_words))).trim_start()
+}
+
+// A range whose start has no year, as in "1 May to 31 May 2026".
+data ShortRange { start: Str, separator: Str, rest: Str, end: Text }
+
+fn split_short_range(text: Str, order: Order) -> ShortRange? {
+  (first, after_first) = take_part(text)
+  (second, after_second) = take_part(after_first[after_first.skip(0, separators)..])
+  separator = after_first.first_bytes(1)
+
+  // In 31-May-26, the second hyphen leads to the year.
+  if separator == "-" and after_second.starts_with("-") { return none }
+  rest = after_second.trim_prefix(".")
+  tail = try after_link(rest)
+  start = text[..text.size - after_second.size]
+  if read_day(first) is none and read_day(second) is none { return none }
+  if read_full(tail, order) is not none { return ShortRange { start, separator, rest, end: tail } }
+
+  // In "May 1 - 31, 2026", the end has the start's month.
+  end = "{first} {tail}"
+  if read_month_name(first) is none or read_full(end, order) is none { return none }
+  ShortRange { start, separator, rest, end }
+}
+
+// Reads the date that a text begins with, and returns the rest too. A range's start that has no
+// year is the last such day up to its end.
 pub fn read_prefix(text: Str, order: Order) -> (Date, Str)? {
+  range = split_short_range(text, order) else return read_full(text, order)
+  (end, _) = try read_full(range.end, order)
+  for year in [end.year, end.year - 1] {
+    (start, _) = read_full("{range.start}{range.separator}{year}", order) else continue
+    if start <= end { return (start, range.rest) }
+  }
+
+  none
+}
+
+// Reads 2026-03-31, 31/03/2026, 3/31/26, 31st March 2026 or Mar 31, 2026.
+fn read_full(text: Str, order: Order) -> (Date, Str)? {
   (first, after_first) = take_part(text)
   (second, after_second) = take_part(after_first[after_first.skip(0, separators)..])
   (third, rest) = take_part(after_second[after_second.skip(0, separators)..])
@@ -96,6 +146,10 @@ pub fn starts_with_day(text: Str) -> Bool {
   read_month_name(first) is not none
     or (read_day(first) is not none and rest[0] is '/' | '.')
     or read_prefix(text, :day_first) is not none
+}
+
+pub fn is_range(text: Str) -> Bool {
+  skip_range_start(text, :day_first) is some(end) and read_full(end, :day_first) is some((_, ""))
 }
 
 // Whether a text begins as "MAR 2026" does.

@@ -34,6 +34,22 @@ test "the document's own date is chosen" {
   expect date_in("Acme   05/01/2026 - 05/31/2026") == "2026-05-31"
 }
 
+test "a range's start may leave out what its end says" {
+  range = each(
+    "1 March to 31 March 2026",
+    "1 Mar.-31 Mar. 26",
+    "l Mareh t0 3l Mareh 2O26",
+    "1st April to 31st March 2026",
+    "03/01-03/31/2026",
+    "1 to 31 March 2026",
+    "1-31 March 2026",
+    "March 1 - 31, 2026",
+    "01-Mar-26 - 31-Mar-26",
+    "Mar-01-26 - Mar-31-26",
+  )
+  expect date_in("{each("", "Period: ")}{range}") == "2026-03-31"
+}
+
 test "what isn't the document's date" {
   expect date_in(
     each("We met on 4 May 2026", "Due date:   1 June 2026", "31/02/2026", "20-11-05", "12 10 2026")

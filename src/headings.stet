@@ -90,7 +90,9 @@ fn is_transaction(top: [Line], at: Size) -> Bool {
     and above.starts_with(statement_dates.labels)
     and above.has(summary_labels)
     and not label_rows.has_number(above)
-  dates.starts_with_day(top[at].plain) and not is_summary
+
+  // The start of "01.03 - 31.03.2026" only looks like an amount.
+  dates.starts_with_day(top[at].plain) and not is_summary and not dates.is_range(top[at].plain)
 }
 
 const greetings: List<Text> = ["dear", "to whom it may concern"]
@@ -196,6 +198,7 @@ fn read_letterhead(line: Line) -> Text? {
     and not starts_in_lower_case(name)
     and words.count(starts_in_lower_case) * 2 <= words.size
     and not name.has(':')
+    and not dates.is_range(Line(name).plain)
   if is_name { name } else { none }
 }
 

@@ -280,3 +280,7 @@ test "a range gives the same heading whether or not its start has a year" (seed:
   expect short.statement_date?.day == long.statement_date?.day
   expect Heading { ..short, statement_date: none } == Heading { ..long, statement_date: none }
 }
+
+test "a range with points isn't a transaction" {
+  expect heading("{each("01.03", "01.03.")} - 31.03.2026").date == Date.of(2026, 3, 31)
+}

@@ -60,13 +60,16 @@ fn read_in_row(row: Line, found: lines.Found, values: Line, order: Order) -> Sta
   if printed.size == earlier + 1 + later { printed[earlier] } else { none }
 }
 
+const max_range_end_bytes = 40
+
 fn read(text: Str, order: Order) -> StatementDate? {
   (day, rest) = try dates.read_prefix(text, order)
   printed = text[..text.size - rest.size]
+  range_end = rest.first_bytes(max_range_end_bytes)  // The year may only be printed there.
   var lookalikes = List<Date>()
   for at, byte in printed.bytes {
     for digit in misreads.lookalike_digits(byte) {
-      other = "{printed[..at]}{Char(digit)}{printed[at + 1..]}"
+      other = "{printed[..at]}{Char(digit)}{printed[at + 1..]}{range_end}"
       if dates.read_prefix(other, order) is some((date, _)) { lookalikes.push(date) }
     }
   }

@@ -7,6 +7,7 @@ test "the same day, or one lookalike digit, is no clear difference" {
   (a, b) = each(
     ("15 May 2026", "2026-05-15"),
     ("23 March 2026", "2B March 2026"),
+    ("3 May to 2 June 2026", "8 May to 2 June 2026"),
     ("1st May 2026", "07 May 26"),
     ("15 May 2026", "15 May 2028"),
     ("15/05/2026", "15/06/2026"),
