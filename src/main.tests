@@ -249,3 +249,52 @@ test "a range whose start has no year names its statement" with scenarios {
     ["=== 0001_2026-03-31_first-bank_statement (scan page 1)"],
   )
 }
+
+fn period_page(period: Str, counter: Str) -> Text {
+  bank_page("Account number 20417733\nStatement period: {period}", counter)
+}
+
+test "two periods are two statements, each with a page missing" with scenarios {
+  expect_listing(
+    [
+      period_page("1 March 2026 to 31 March 2026", "Page 1 of 2"),
+      "",
+      period_page("1 April 2026 to 30 April 2026", "Page 2 of 2"),
+    ],
+    [
+      "=== 0001_2026-03-31_first-bank_statement_acct-7733_INCOMPLETE (scan pages 1-2, 1 blank)",
+      "    note: page 2 is missing",
+      "=== 0002_2026-04-30_first-bank_statement_acct-7733_INCOMPLETE (scan page 3)",
+      "    note: page 1 is missing",
+    ],
+  )
+}
+
+// Gives each field a sheet, whose number and balance run on from the one before.
+fn running_sheets(fields: [Text]) -> List<Text> {
+  List.filled_by(fields.size, at => {
+    "Humber Bank\nStatement\n{fields[at]}\nAccount number 20417733\nSheet {41 + at}\n"
+      + "Balance brought forward   {100 + at * 120}.00\nPaid in  120.00\n"
+      + "Balance carried forward   {220 + at * 120}.00\n"
+  })
+}
+
+test "periods divide sheets that are numbered on" with scenarios {
+  periods = ["16 March to 15 April", "16 April to 15 May", "16 May to 15 June"]
+  expect_listing(running_sheets(periods.map(period => "Statement period: {period} 2026")), [
+    "=== 0001_2026-04-15_humber-bank_statement_acct-7733 (scan page 1)",
+    "=== 0002_2026-05-15_humber-bank_statement_acct-7733 (scan page 2)",
+    "=== 0003_2026-06-15_humber-bank_statement_acct-7733 (scan page 3)",
+  ])
+}
+
+test "a statement may be dated after its period" with scenarios {
+  march = "1 March 2026 to 31 March 2026"
+  expect_listing(
+    [
+      dated_page("2 April 2026\nStatement period: {march}", "Page 1 of 2"),
+      period_page(march, "Page 2 of 2"),
+    ],
+    ["=== 0001_2026-04-02_first-bank_statement_acct-7733 (scan pages 1-2)"],
+  )
+}
