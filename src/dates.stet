@@ -75,7 +75,7 @@ pub fn skip_range_start(text: Str, order: Order) -> Text? {
   if read_day(day) is not none and read_day(take_part(end).0) is not none { end } else { none }
 }
 
-const link_words: List<Text> = ["to", "through"]
+pub const link_words: List<Text> = ["to", "through"]
 
 fn after_link(text: Str) -> Str? {
   link = text.trim_start()

@@ -23,6 +23,7 @@ pub data Heading {
   kind: Kind? = none,
   date: Date? = none,
   statement_date: StatementDate? = none,
+  period_end: StatementDate? = none,  // the last day of its statement period
   account: Identifier? = none,
   reference: Identifier? = none,  // such as an invoice number
 }
@@ -34,6 +35,7 @@ pub fn Heading.completed_by(take self, later: Heading) -> Heading {
     kind: @kind else later.kind,
     date: @date else later.date,
     statement_date: @statement_date else later.statement_date,
+    period_end: @period_end else later.period_end,
     account: @account else later.account,
     reference: @reference else later.reference,
   }
@@ -60,7 +62,8 @@ pub fn read(page: [Line], order: dates.Order) -> Heading {
     sender: find_letterhead(above_greeting),
     kind: above_greeting.filter_map(read_title).first() else greeting.map(_ => Kind.letter),
     date: dates.find(fields, order),
-    statement_date: statement_dates.find(above_body, order),
+    statement_date: statement_dates.find(:date, above_body, order),
+    period_end: statement_dates.find(:period_end, above_body, order),
     account: identifiers.find_account(with_stacked_fields(above_body)),
     reference: identifiers.find_reference(fields),
   }

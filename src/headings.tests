@@ -284,3 +284,50 @@ test "a range gives the same heading whether or not its start has a year" (seed:
 test "a range with points isn't a transaction" {
   expect heading("{each("01.03", "01.03.")} - 31.03.2026").date == Date.of(2026, 3, 31)
 }
+
+// Each way to print a statement period. # is its range, and % an earlier one.
+const period_layouts: List<Text> = [
+  "Statement period: #",
+  "Staternent Peri0d from # Page 1 of 2",
+  "Previous statement period: %\nStatementPeriod | #",
+  "Statement period\n#",
+  "Last statement period   Statement period\n%   #",
+  "Previous Period Account Number Statement Period Due Date\n% 20417733 # 5 May 2026",
+  "| Statement period | Balance |\n| # | 1,200.00 |",
+  "Statement period   Balance\n#   1,200.00",
+]
+
+test "a heading gives the last day of its statement period" (seed: u64) {
+  var rng = random.new(seed)
+  start = any_day(edit rng)
+  end = Date.from_day_number(start.day_number() + rng.below(365))
+  form = DayForm.all[rng.below(DayForm.all.size)]
+  first = if rng.below(2) == 0 { form.in_full(start) } else { form.without_year(start) }
+  range = "{first}{[" to ", " - ", " through "][rng.below(3)]}{form.in_full(end)}"
+  found = heading(each(period_layouts).replace("#", range).replace("%", "1 May to 31 May 2015"))
+  expect found.period_end?.day == end and found.statement_date is none
+}
+
+test "a period's last day is read without a whole range" {
+  value = each(
+    " ending 31 March 2026 - Page 1",
+    " ended\n31 March 2026",
+    ": 31 March 2026   Due 25 April 2026",
+    " to 31 March 2026",
+    ": 81 January 2026 to 31 March 2026",
+    ": 1 March 2026 fo 31 March 2026",
+    ": 1 March 2026   31 March 2026",
+    ": 1 March 2026 until 31 March 2026",
+    "   From: 1 March 2026   To: 31 March 2026",
+    ": 1 March 2026\nto 31 March 2026",
+  )
+  expect heading("Statement period{value}").period_end?.day == Date.of(2026, 3, 31)
+}
+
+test "other periods, and a period's first day, aren't the statement period's end" {
+  label = each("Period:", "Interest period:", "Next statement period:", "Prior statement period\n")
+  expect heading("{label} 1 March to 31 March 2026").period_end is none
+  value = each("from 1 March 2026", "1 March 2026 to 81 March 2026", "changes to 31 March 2026")
+  expect heading("Statement period {value}").period_end is none
+  expect heading("Statement period\n03 March 2026  Fee  5.00").period_end is none
+}

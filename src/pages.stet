@@ -43,6 +43,10 @@ pub fn Page.statement_date(self) -> StatementDate? {
   if @content is :printed(clues) { clues.heading.statement_date } else { none }
 }
 
+pub fn Page.period_end(self) -> StatementDate? {
+  if @content is :printed(clues) { clues.heading.period_end } else { none }
+}
+
 pub fn Page.counter(self) -> Counter? {
   match @content {
     :blank(counter) => counter
@@ -91,8 +95,10 @@ fn read_content(page: [Line], order: dates.Order) -> Content {
   heading = headings.read(page, order)
   has_amount = page.any(line => amounts.first_in(line.plain) is not none)
   says_blank = page.size <= 8 and not has_amount and page.any(line => line.has(blank_notices))
-  has_fields =
-    heading.account is not none or heading.statement_date is not none or heading.kind is not none
+  has_fields = heading.account is not none
+    or heading.statement_date is not none
+    or heading.period_end is not none
+    or heading.kind is not none
   if not has_fields and not has_amount {
     if says_blank or (counter is none and is_only_specks(page)) { return :blank(counter) }
   }

@@ -1,4 +1,5 @@
-// The date that a heading labels "Statement date": finding it, and comparing two readings.
+// A heading's "Statement date", and the last day of its "Statement period": finding them, and
+// comparing two readings.
 import time { Date }
 import ./dates { Order }
 import ./label_rows
@@ -15,57 +16,143 @@ pub fn are_clearly_different(a: StatementDate, b: StatementDate) -> Bool {
   a.day != b.day and not a.lookalikes.has(b.day) and not b.lookalikes.has(a.day)
 }
 
-pub const labels: List<Text> = ["statement date"]
+pub table Field | label: Str {
+  date          | "statement date"
+  period_end    | "statement period"
+}
+
+pub const labels: List<Text> = Field.all.map(field => "{field.label}")
 
 const other_statements: List<Text> = ["previous", "prev", "prior", "last", "next"]
 
-pub fn find(heading: [Line], order: Order) -> StatementDate? {
+pub fn find(field: Field, heading: [Line], order: Order) -> StatementDate? {
   for at, line in heading {
-    places = line.find(labels).filter(found => not found.follows(other_statements))
+    places = line.find([field.label]).filter(found => not found.follows(other_statements))
+    label = places.first() else continue
+    below = heading.get(at + 1) else Line("")
     for found in places {
-      if read(found.value().trim_prefix("|").trim_start(), order) is some(date) { return date }
+      value = found.value().trim_prefix("|").trim_start()
+      date = match field {
+        :date => read(value, order)
+        :period_end => read_period_end(value, next_line: below.plain, order)
+      }
+
+      if date is not none { return date }
     }
 
-    label = places.first() else continue
-    below = heading.get(at + 1) else continue
-    stacked = read_in_column(line, below, order) else read_in_row(line, label, below, order)
+    stacked =
+      read_in_column(field, line, below, order) else read_in_row(field, line, label, below, order)
     if stacked is not none { return stacked }
   }
 
   none
 }
 
-fn read_in_column(row: Line, values: Line, order: Order) -> StatementDate? {
+fn read_in_column(field: Field, row: Line, values: Line, order: Order) -> StatementDate? {
   (above, below) = (row.columns(), values.columns())
-  at = try above.find_where(column => {
-    lines.strip_label(column.plain, labels) is some(rest)
-      and lines.skip_punctuation(rest).is_empty()
-  })
-
-  if above.size == below.size { read(below[at].plain, order) } else { none }
+  if above.size != below.size { return none }
+  match field {
+    :date =>
+      read(below[try above.find_where(column => column.is_label([field.label]))].plain, order)
+    :period_end => {
+      at = try above.find_where(column => column.is_label(period_labels))
+      read_period_end(below[at].plain, next_line: "", order)
+    }
+  }
 }
 
-// If there's a date for each label that asks for one, they're in the same order. A line with labels
-// of its own doesn't hold the row's values.
-fn read_in_row(row: Line, found: lines.Found, values: Line, order: Order) -> StatementDate? {
-  if label_rows.find(row, labels) is none { return none }
+// If there's a value for each label that asks for one, they're in the same order. A line with
+// labels of its own doesn't hold the row's values.
+fn read_in_row(
+  field: Field,
+  row: Line,
+  found: lines.Found,
+  values: Line,
+  order: Order,
+) -> StatementDate? {
+  if label_rows.find(row, [field.label]) is none { return none }
   if values.plain.has(':') or values.has(["date", "due", "period"]) { return none }
-  var printed = List<StatementDate>()
-  for at in 0..values.plain.size {
-    starts_word = at == 0 or values.plain[at - 1] is ' ' | '|'
-    if starts_word and read(values.plain[at..], order) is some(date) { printed.push(date) }
+  (word, printed) = match field {
+    :date => ("date", word_tails(values.plain).filter_map(text => read(text, order)))
+    :period_end => ("period", range_ends(values.plain, order))
   }
 
-  (earlier, later) = (Line(found.before).find(["date"]).size, Line(found.after).find(["date"]).size)
+  (earlier, later) = (Line(found.before).find([word]).size, Line(found.after).find([word]).size)
   if printed.size == earlier + 1 + later { printed[earlier] } else { none }
 }
 
-const max_range_end_bytes = 40
+// The text from each of its words on.
+fn word_tails(text: Str) -> List<Str> {
+  var tails = List<Str>()
+  for at in 0..text.size {
+    if at == 0 or text[at - 1] is ' ' | '|' { tails.push(text[at..]) }
+  }
+
+  tails
+}
+
+// "1 May 26 to 31 May 26" is found again at its second and third words.
+fn range_ends(text: Str, order: Order) -> List<StatementDate> {
+  var ends = word_tails(text).filter_map(tail => read_range_end(tail, order))
+  ends.dedup()
+  ends
+}
+
+fn read_range_end(text: Str, order: Order) -> StatementDate? {
+  read(try dates.skip_range_start(text.first_bytes(max_range_bytes), order), order)
+}
+
+const ending_words: List<Text> = ["ending on", "ending", "ended", "end date", "end"]
+
+const period_labels: List<Text> =
+  ending_words.map(word => "statement period {word}") + ["statement period"]
+
+// A range may go on in the next line.
+fn read_period_end(value: Str, next_line: Str, order: Order) -> StatementDate? {
+  if lines.strip_label(value, ending_words) is some(end) {
+    return read(lines.skip_punctuation(end), order)
+  }
+
+  after_from = lines.strip_label(value, ["from"])
+  text = lines.skip_punctuation(after_from else value).first_bytes(max_range_bytes)
+  if text.is_empty() { return none }
+  if read_range_end("{text} {next_line.first_bytes(max_range_bytes)}", order) is some(end) {
+    return end
+  }
+
+  (_, rest) = dates.read_prefix(text, order) else return read_after_lost_start(text, order)
+  if read_after_other_link(rest.trim_start(), order) is some(end) { return end }
+
+  // Where the end was lost, the start mustn't stand in for it.
+  is_start = after_from is not none or dates.skip_range_start(text, order) is not none
+  if is_start { none } else { read(text, order) }
+}
+
+const other_links: List<Text> = ["to:", "until", "till", "thru"]
+
+// Reads a date after one of those, or after a link that was misread or lost.
+fn read_after_other_link(text: Str, order: Order) -> StatementDate? {
+  if read(text, order) is some(end) { return end }
+  (word, rest) = text.cut(' ')
+  is_link = word.size <= 2 or lines.strip_label(word, other_links) is not none
+  if is_link { read((try rest).trim_start(), order) } else { none }
+}
+
+// Reads the end of "81 May 2026 to 30 June 2026", but not of "changes to 30 June 2026".
+fn read_after_lost_start(text: Str, order: Order) -> StatementDate? {
+  column = Line(text.cut_text("  ").0)
+  link = try column.find(dates.link_words + ["-"]).first()
+  is_start = link.before.is_empty() or text[0].is_digit() or dates.starts_with_month(text)
+  if is_start and link.before.words().count() <= 3 { read(link.value(), order) } else { none }
+}
+
+// This keeps the work for each word of a long line small.
+const max_range_bytes = 100
 
 fn read(text: Str, order: Order) -> StatementDate? {
   (day, rest) = try dates.read_prefix(text, order)
   printed = text[..text.size - rest.size]
-  range_end = rest.first_bytes(max_range_end_bytes)  // The year may only be printed there.
+  range_end = rest.first_bytes(max_range_bytes)  // The year may only be printed there.
   var lookalikes = List<Date>()
   for at, byte in printed.bytes {
     for digit in misreads.lookalike_digits(byte) {
