@@ -34,7 +34,7 @@ pub type Document {
     if page.account() is some(account) { @accounts.has(account) }
   }
 
-  // Nor are pages with clearly different statement dates.
+  // Nor are pages with clearly different statement dates, or ends of statement periods.
   claim every later in 0..@pages.size {
     every earlier in 0..later { not dates_clash(@pages[earlier], @pages[later]) }
   }
@@ -48,10 +48,13 @@ spec fn accounts_clash(a: Page, b: Page) -> Bool {
     and identifiers.compare(first, second) is :clearly_different
 }
 
+// A period is only compared with periods, since a statement for March may be dated 2 April.
 pub spec fn dates_clash(a: Page, b: Page) -> Bool {
-  a.statement_date() is some(first)
-    and b.statement_date() is some(second)
-    and statement_dates.are_clearly_different(first, second)
+  days_clash(a.statement_date(), b.statement_date()) or days_clash(a.period_end(), b.period_end())
+}
+
+spec fn days_clash(a: StatementDate?, b: StatementDate?) -> Bool {
+  a is some(first) and b is some(second) and statement_dates.are_clearly_different(first, second)
 }
 
 pub fn Document.first(take page: Page) -> Document {

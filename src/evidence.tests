@@ -36,8 +36,9 @@ test "a later page of another account settles nothing" {
 }
 
 test "a later page of another month's statement settles nothing" {
-  found = signs(["Statement date: 15 May 2026  Page 1 of 2\nc/f 5.00"], prose, [
-    "Statement date: 15 June 2026  Page 2 of 2\nb/f 5.00",
+  label = each("Statement date:", "Statement period: 1 May to")
+  found = signs(["{label} 15 May 2026  Page 1 of 2\nc/f 5.00"], prose, [
+    "{label} 15 June 2026  Page 2 of 2\nb/f 5.00",
   ])
   expect not found.has(:counter_resumes) and not found.has(:balance_resumes)
 }

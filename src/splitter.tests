@@ -105,3 +105,28 @@ test "another statement date is a sure cut, even with another account or on a pa
   ]) else panic("expected two documents")
   expect second.start is some(cut) and not cut.is_weak()
 }
+
+test "periods split pages as statement dates do, and are only compared with periods" (
+  pile: List<(Dated, Dated)>,
+) {
+  var texts = List<Text>(), starts = List<Int>()
+  for at, (date, end) in pile {
+    period =
+      end.field.replace("date: ", "period: 1 March to ").replace("date\n", "period\n1 March to ")
+    texts.push(
+      "A/C 20417733\nDate: 1 July 2026\n{date.field}\n{period}\nPage {at + 1}\nb/f 5.00\nc/f 5.00"
+    )
+    so_far = pile[(starts.last() else 1) - 1..at]
+    if at == 0 or so_far.any(earlier => earlier.0.clashes(date) or earlier.1.clashes(end)) {
+      starts.push(at + 1)
+    }
+  }
+
+  found = split(texts)
+  expect found.map(document => Int(document.pages[0].position)) == starts
+  expect not found.any(document => document.start is some(cut) and cut.is_weak())
+}
+
+fn Dated.clashes(self, other: Dated) -> Bool {
+  @rank is some(a) and other.rank is some(b) and (a - b).abs() >= 2
+}
