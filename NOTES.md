@@ -12,19 +12,21 @@
 - **Do bars divide a row into columns?** For the account they do, if the row of labels has one.
 - **Is a column headed just "Account" the account's own?** No, since it often holds a name or a ledger
   code. Such a row gives no account.
-- **What about sheets that are numbered on, but dated only by a period or a plain "Date"?** Those dates
+- **What about sheets that are numbered on, but dated only by a plain "Date"?** Those dates
   are just weighed, so months whose sheets and balances run on are joined, and with no note.
+- **Does `Statement period: March 2026` have a last day?** It prints no day, so it gives no date. Months
+  that are dated only like that can be joined with no note.
 - **Is a letterhead "other than its document's" if the document has none so far?** No. It becomes the
   document's own, and the join is only marked if its signs are close.
 
 ## Rules that must always hold
 1. Every page that I scanned is in exactly one document, unchanged and in scanning order.
-2. No document has two pages whose headings show clearly different account numbers, or clearly
-   different statement dates.
+2. No document has two pages whose headings show clearly different account numbers, statement dates or
+   ends of statement periods.
 3. A blank back never starts a document.
 4. If a boundary was a close call, I'm told to review it. A split at a clearly different statement date
-   is never a close call. Joining a page that has another letterhead and no counter always is, unless it
-   has standard terms or says that it's left blank.
+   or period is never a close call. Joining a page that has another letterhead and no counter always is,
+   unless it has standard terms or says that it's left blank.
 5. I'm told about each page that a document's counters show to be missing, and about none that's there.
    Sheets that are numbered on show only the gaps between them.
 6. I get each document a few pages after it ends, without waiting for the rest of the scan.
@@ -52,9 +54,11 @@
   difference.
 - A range whose start has no year is read as if it had the one that puts it at most a year before the end.
   `1 to 31 March 2026` and `March 1 - 31, 2026` are ranges too. A range is never a letterhead.
-- A page is blank if it has no account, statement date, title or amount, and either says that it's
-  blank or has no counter and fewer than 12 characters in words. Whitespace after the last form feed is
-  a blank page.
+- A statement period's last day is the end of its range, even if the start is misread or the range goes
+  on in the next line. A single date is the last day too, unless it comes after "from" or before "to".
+- A page is blank if it has no account, statement date or period, title or amount, and either says that
+  it's blank or has no counter and fewer than 12 characters in words. Whitespace after the last form feed
+  is a blank page.
 - A printed page with no counter is taken as the next page if that one is absent, with a note unless
   it's page 1. A blank page only counts if it has a counter. Where sheets are numbered on, a page before
   the first counter is given no number.

@@ -14,10 +14,11 @@ pub type Document {
   pub readonly weak_joins: List<Decision> = [],
   pub readonly trail: Trail,
 
-  // Each reading of the account number and the statement date, once, so that a new page needn't be
-  // compared with every page.
+  // Each reading of the account number, the statement date and the period's end, once, so that a
+  // new page needn't be compared with every page.
   pub readonly accounts: List<Identifier>,
   dates: List<StatementDate>,
+  period_ends: List<StatementDate>,
 }
   claim @pages.size > 0
 
@@ -40,6 +41,9 @@ pub type Document {
   }
   claim every page in @pages {
     if page.statement_date() is some(date) { @dates.has(date) }
+  }
+  claim every page in @pages {
+    if page.period_end() is some(end) { @period_ends.has(end) }
   }
 
 spec fn accounts_clash(a: Page, b: Page) -> Bool {
@@ -80,7 +84,8 @@ fn begin(number: Size, take page: Page, take start: Decision?) -> Document {
   trail.add(page.content)
   accounts: List<Identifier> = if page.account() is some(account) { [account] } else { [] }
   dates: List<StatementDate> = if page.statement_date() is some(date) { [date] } else { [] }
-  Document { number, pages: [page], start, trail, accounts, dates }
+  period_ends: List<StatementDate> = if page.period_end() is some(end) { [end] } else { [] }
+  Document { number, pages: [page], start, trail, accounts, dates, period_ends }
 }
 
 pub fn Document.admits(self, page: Page) -> Bool { @admits_account(page) and @admits_date(page) }
@@ -92,8 +97,12 @@ pub fn Document.admits_account(self, page: Page) -> Bool {
 }
 
 pub fn Document.admits_date(self, page: Page) -> Bool {
-  date = page.statement_date() else return true
-  @dates.all(known => not statement_dates.are_clearly_different(known, date))
+  fits_all(@dates, page.statement_date()) and fits_all(@period_ends, page.period_end())
+}
+
+fn fits_all(readings: [StatementDate], reading: StatementDate?) -> Bool {
+  date = reading else return true
+  readings.all(known => not statement_dates.are_clearly_different(known, date))
 }
 
 // Whether the page has another sender's letterhead, and no counter to show that it belongs here.
@@ -111,6 +120,7 @@ pub fn Document.add(edit self, take page: Page) {
 
   if page.account() is some(account) and not @accounts.has(account) { @accounts.push(account) }
   if page.statement_date() is some(date) { @dates.push_unique(date) }
+  if page.period_end() is some(end) { @period_ends.push_unique(end) }
   @trail.add(page.content)
   @pages.push(page)
 }

@@ -5,7 +5,7 @@ import ./headings { Heading }
 import ./identifiers
 import ./misreads
 import ./pages { Clues, Content }
-import ./statement_dates
+import ./statement_dates { StatementDate }
 
 // A positive weight speaks for a new document, and a negative one for the same document.
 pub table Sign          | weight: Int | wording: Str {
@@ -193,11 +193,14 @@ fn is_implied_first(page: Clues, ahead: [Clues]) -> Bool {
 }
 
 fn conflict(a: Heading, b: Heading) -> Bool {
-  if a.statement_date is some(first) and b.statement_date is some(second) {
-    if statement_dates.are_clearly_different(first, second) { return true }
-  }
+  dates_conflict(a.statement_date, b.statement_date)
+    or dates_conflict(a.period_end, b.period_end)
+    or heading_signs(a, b)
+      .any(sign => sign is :account_changes | :reference_changes | :date_changes)
+}
 
-  heading_signs(a, b).any(sign => sign is :account_changes | :reference_changes | :date_changes)
+fn dates_conflict(a: StatementDate?, b: StatementDate?) -> Bool {
+  a is some(first) and b is some(second) and statement_dates.are_clearly_different(first, second)
 }
 
 fn heading_signs(before: Heading, heading: Heading) -> List<Sign> {

@@ -81,7 +81,7 @@ fn judge(open: Document, waiting: [Page]) -> Decision? {
   require waiting.size > 0 and not waiting[0].is_blank()
   claim open.admits(waiting[0]) or (result is some(decision) and decision.is_cut)
 
-  // Another statement date makes a sure cut, and nothing else is spared a review by rule.
+  // Another statement date or period makes a sure cut, and nothing else is spared a review by rule.
   claim if open.pages.any(page => documents.dates_clash(page, waiting[0])) {
     result is some(decision) and decision.is_cut and not decision.is_weak()
   }
