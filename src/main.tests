@@ -298,3 +298,24 @@ test "a statement may be dated after its period" with scenarios {
     ["=== 0001_2026-04-02_first-bank_statement_acct-7733 (scan pages 1-2)"],
   )
 }
+
+test "June isn't filed inside May without a review" with scenarios {
+  label = each("Statement date:", "Date:")
+  expect_listing(running_sheets(["{label} 15/05/2026", "{label} 15/06/2026"]), [
+    "=== 0001_2026-05-15_humber-bank_statement_acct-7733_REVIEW (scan pages 1-2)",
+    "    review: scan page 2 may start another document (for splitting: the date differs slightly; for joining: the counter runs on, the account number is the same, the letterhead is the same, the balance carries over)",
+  ])
+}
+
+test "another month's range with no label is joined, and marked" with scenarios {
+  expect_listing(
+    [
+      bank_page("Account number 20417733\n1 March to 31 March 2026", "Page 1 of 2"),
+      bank_page("Account number 20417733\n1 April to 30 April 2026", "Page 2 of 2"),
+    ],
+    [
+      "=== 0001_2026-03-31_first-bank_statement_acct-7733_REVIEW (scan pages 1-2)",
+      "    review: scan page 2 may start another document (for splitting: the date changes; for joining: the counter runs on, the account number is the same, the letterhead is the same)",
+    ],
+  )
+}
