@@ -1,4 +1,5 @@
 // A run of pages that belong together.
+import time { Date }
 import ./decisions { Decision }
 import ./evidence { Trail }
 import ./headings { Heading }
@@ -45,6 +46,30 @@ pub type Document {
   claim every page in @pages {
     if page.period_end() is some(end) { @period_ends.has(end) }
   }
+
+  // A page from another month is never joined without a review.
+  claim every at in 0..@pages.size {
+    if is_from_another_month(@pages[at], @trail.heading.date, earlier: @pages[..at]) {
+      @weak_joins.any(join => join.position == @pages[at].position)
+    }
+  }
+
+// Standard terms and pages that are left blank don't count, nor does one whose period ends on the
+// same day as the first on the earlier pages.
+spec fn is_from_another_month(page: Page, document_date: Date?, earlier: [Page]) -> Bool {
+  page.content is :printed(clues)
+    and clues.heading.date is some(date)
+    and document_date is some(named)
+    and (date.month != named.month or date.year != named.year)
+    and not clues.is_small_print
+    and not clues.is_filler
+    and not (clues.heading.period_end is some(end) and first_period_end(earlier) == end.day)
+}
+
+spec fn first_period_end(pages: [Page]) -> Date? {
+  last = try pages.last()
+  first_period_end(pages[..pages.size - 1]) else last.period_end()?.day
+}
 
 spec fn accounts_clash(a: Page, b: Page) -> Bool {
   a.account() is some(first)

@@ -130,3 +130,41 @@ test "another letterhead needs no review on a counted page, on terms or on a pag
   ]) else panic("expected one document")
   expect not about(document).any(note => note.asks_for_review())
 }
+
+// Months are counted from January 2026.
+table Sheet | text: Str                                     | month: Int?   | period: Int? {
+  undated   | "Statement"                                   | none          | none
+  may       | "Statement date: 15/05/2026"                  | 5             | none
+  late_may  | "Date: 29 May 2026"                           | 5             | none
+  june      | "Statement date: 15/06/2026"                  | 6             | none
+  next_may  | "Date: 15 May 2027"                           | 17            | none
+  range     | "1 April to 23 April 2026"                    | 4             | none
+  april_23  | "Statement period: 1 April to 23 April 2026"  | 4             | 23
+  april_28  | "Statement period: 1 April to 28 April 2026"  | 4             | 28
+  both      | "Date: 2 May 2026\nStatement period ending 23 April 2026" | 5 | 23
+  terms     | "Terms and Conditions\nDate: 1 January 2026"  | 1             | none
+  filler    | "Date: 1 July 2026\nintentionally left blank" | 7             | none
+}
+
+test "of pages that agree in all else, just those from another month are marked" (
+  pile: List<Sheet>,
+) {
+  texts = List.filled_by(pile.size, at => "{pile[at].text}\nA/C 20417733\nPage {at + 1}")
+  for document in piles.split(texts) {
+    var month: Int? = none, period: Int? = none, expected = List<Size>()
+    for page in document.pages {
+      sheet = pile[page.position - 1]
+      month = month else sheet.month
+      is_excepted = sheet is :terms | :filler or (period is not none and sheet.period == period)
+      if sheet.month is some(own) and own != month and not is_excepted {
+        expected.push(page.position)
+      }
+
+      period = period else sheet.period
+    }
+
+    marked = about(document)
+      .filter_map(note => if note is :weak_join(join) { join.position } else { none })
+    expect marked == expected
+  }
+}
