@@ -12,8 +12,6 @@
 - **Do bars divide a row into columns?** For the account they do, if the row of labels has one.
 - **Is a column headed just "Account" the account's own?** No, since it often holds a name or a ledger
   code. Such a row gives no account.
-- **What about sheets that are numbered on, but dated only by a plain "Date"?** Those dates
-  are just weighed, so months whose sheets and balances run on are joined, and with no note.
 - **Does `Statement period: March 2026` have a last day?** It prints no day, so it gives no date. Months
   that are dated only like that can be joined with no note.
 - **Is a letterhead "other than its document's" if the document has none so far?** No. It becomes the
@@ -26,7 +24,9 @@
 3. A blank back never starts a document.
 4. If a boundary was a close call, I'm told to review it. A split at a clearly different statement date
    or period is never a close call. Joining a page that has another letterhead and no counter always is,
-   unless it has standard terms or says that it's left blank.
+   and so is joining one that's dated in another month or year than its document, unless the page has
+   standard terms or says that it's left blank. Another month needs no review if the page's statement
+   period ends on the same day as the first one on the document's earlier pages.
 5. I'm told about each page that a document's counters show to be missing, and about none that's there.
    Sheets that are numbered on show only the gaps between them.
 6. I get each document a few pages after it ends, without waiting for the rest of the scan.

@@ -54,6 +54,13 @@ pub type Document {
     }
   }
 
+  // The document goes by the first date and the first period on its pages.
+  claim every page in @pages {
+    if page.clues()?.heading.date is not none { @trail.heading.date is not none }
+  }
+  claim @trail.heading.date == first_date(@pages)
+  claim @trail.heading.period_end?.day == first_period_end(@pages)
+
 // Standard terms and pages that are left blank don't count, nor does one whose period ends on the
 // same day as the first on the earlier pages.
 spec fn is_from_another_month(page: Page, document_date: Date?, earlier: [Page]) -> Bool {
@@ -64,6 +71,11 @@ spec fn is_from_another_month(page: Page, document_date: Date?, earlier: [Page])
     and not clues.is_small_print
     and not clues.is_filler
     and not (clues.heading.period_end is some(end) and first_period_end(earlier) == end.day)
+}
+
+spec fn first_date(pages: [Page]) -> Date? {
+  last = try pages.last()
+  first_date(pages[..pages.size - 1]) else last.clues()?.heading.date
 }
 
 spec fn first_period_end(pages: [Page]) -> Date? {
@@ -139,8 +151,22 @@ pub fn Document.is_foreign(self, page: Page) -> Bool {
     and not headings.are_same_sender(own, other)
 }
 
+// Whether the page is dated in another month than this document, and nothing explains that.
+pub fn Document.is_other_month(self, page: Page) -> Bool {
+  :printed(clues) = page.content else return false
+  has_same_period = clues.heading.period_end is some(end) and @heading().period_end?.day == end.day
+  if has_same_period or clues.is_small_print or clues.is_filler { return false }
+  @heading().date is some(own)
+    and clues.heading.date is some(other)
+    and own.year_month() != other.year_month()
+}
+
 pub fn Document.add(edit self, take page: Page) {
   proved require @admits(page)
+  proved require if @is_other_month(page) {
+    @weak_joins.any(join => join.position == page.position)
+  }
+
   claim @pages == old @pages + [old page] and @number == old @number
 
   if page.account() is some(account) and not @accounts.has(account) { @accounts.push(account) }

@@ -67,8 +67,8 @@ fn Splitter.place_next(edit self) -> Document? {
     next = @open.cut(page, cut)
     finished = replace(edit @open, next)
   } else {
-    @open.add(page)
     if decision is some(join) { @open.record_join(join) }
+    @open.add(page)
   }
 
   move_blank_backs(edit @waiting, edit @open)
@@ -93,6 +93,13 @@ fn judge(open: Document, waiting: [Page]) -> Decision? {
     decision.is_cut or decision.is_weak()
   }
 
+  // Nor is a page from another month.
+  claim if open.is_other_month(waiting[0]) {
+    result is some(decision)
+      and decision.position == waiting[0].position
+      and (decision.is_cut or decision.is_weak())
+  }
+
   is_forced = not open.admits(waiting[0])
   if not is_forced and not open.trail.has_print { return none }
   printed = waiting.filter_map(page => page.clues())
@@ -109,7 +116,7 @@ fn judge(open: Document, waiting: [Page]) -> Decision? {
 
 fn certainty_of(open: Document, page: Page) -> Certainty {
   if not open.admits_date(page) { return :sure }
-  if open.is_foreign(page) { :doubtful_if_joined } else { :by_signs }
+  if open.is_foreign(page) or open.is_other_month(page) { :doubtful_if_joined } else { :by_signs }
 }
 
 fn move_blank_backs(edit waiting: List<Page>, edit document: Document) {
