@@ -12,6 +12,8 @@
 - **Do bars divide a row into columns?** For the account they do, if the row of labels has one.
 - **Is a column headed just "Account" the account's own?** No, since it often holds a name or a ledger
   code. Such a row gives no account.
+- **Is a payee's account left out if its row has as many columns as the line below?** Only if the heading
+  has another account. Otherwise the number under "Account no" is taken as the page's.
 - **Does `Statement period: March 2026` have a last day?** It prints no day, so it gives no date. Months
   that are dated only like that can be joined with no note.
 - **Is a letterhead "other than its document's" if the document has none so far?** No. It becomes the
@@ -41,8 +43,8 @@
 - A product's name has no colon, gap of three spaces, sort code label or account number in it. Its
   last word isn't a number.
 - A row of labels names the account with "number", "no" or "#", gives it no value, and isn't a sentence.
-  It gives no account if it, or the line above or below, speaks of a payee or a payment. With "ID" or
-  "ref", only a number right under the label is read.
+  It gives no account if it, or the line above or below, speaks of a payee or a payment (but see the
+  question above). With "ID" or "ref", only a number right under the label is read.
 - An unbroken number under the account's label is taken by itself if a sort code shares its column, or if
   other words come before the label.
  letters for digits, one lost character, or one lookalike digit (two in a number of

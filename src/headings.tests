@@ -131,7 +131,8 @@ test "an account shares its label with a sort code in either order" (seed: u64) 
   var rng = random.new(seed)
   account = each(Printing.all.filter(printing => printing is not :product))
   code = ["20", "41", "77"].join(["-", " ", ""][rng.below(3)])
-  var labels: List<Text> = ["Account no", "Sort code"], values: List<Text> = [account.text, code]
+  own = ["Account no", "Acct number", "A/C No."][rng.below(3)]
+  var labels: List<Text> = [own, "Sort code"], values: List<Text> = [account.text, code]
   if rng.below(2) == 0 {
     labels.reverse()
     values.reverse()
@@ -146,6 +147,11 @@ test "a colon after just one label in a row doesn't hide the account" {
   expect heading(
     "Account no:  Routing number\n2041 7733  021000021\nLinked account 99887766"
   ).account == Identifier { characters: "20417733" }
+}
+
+test "an address below a blank field doesn't hide the account" {
+  expect heading("Account number:\n123 High Street\nAccount no 20417733").account
+    == Identifier { characters: "20417733" }
 }
 
 test "a label with other words before it comes after a plain one, and before other columns" {

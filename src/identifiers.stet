@@ -142,10 +142,13 @@ fn is_payment_row(labels: Line, values: Line) -> Bool {
 
 // Whether it's just "Sort code / Account no", in either order.
 fn is_shared_label(label: Line) -> Bool {
-  halves = label.plain.split('/').map(half => Line(half))
-  halves.size == 2
-    and halves.any(half => half.is_label(sort_code_labels))
-    and halves.any(half => half.is_label(full_account_labels))
+  is_label_pair(label, sort_code_labels, full_account_labels)
+    or is_label_pair(label, full_account_labels, sort_code_labels)
+}
+
+fn is_label_pair(label: Line, first: [Text], second: [Text]) -> Bool {
+  rest = lines.skip_punctuation(lines.strip_label(label.plain, first) else return false)
+  is_slash(rest.first_bytes(1)) and Line(rest[1..]).is_label(second)
 }
 
 fn account_field_in(cell: Cell) -> Line? {
@@ -157,7 +160,13 @@ fn account_field_in(cell: Cell) -> Line? {
 
   // Values may have run together, and left as many columns as there are labels by chance.
   if only_unbroken(cell.value) is some(number) and adds_a_sort_code(account, number) { return none }
-  if account.characters.size >= min_account_size { field } else { none }
+
+  // Below a form's blank field, there may be "123 High Street".
+  is_address = account.characters.size < min_unbroken_size
+    and cell.value.plain.cut_last(' ').1 is some(word)
+    and word.size > 1
+    and not has_digit(word)
+  if is_address or account.characters.size < min_account_size { none } else { field }
 }
 
 fn adds_a_sort_code(whole: Identifier, part: Identifier) -> Bool {

@@ -39,7 +39,7 @@ test "openings, endings and continuations" {
   expect not clues("Rent 5.00\nThanks for your continued custom").is_continued
 }
 
-const scraps = "Page,of,Account,no,Invoice,Date,period,May,to,Dear,c/f,ending,1,2026,5.00,st,"
+const scraps = "Statement,Sort code,Page,of,Account,no,Invoice,Date,period,May,to,Dear,c/f,ending,1,2026,5.00,st,"
   + " ,  ,\n,\t,/,-,:,.,*,X,|,é,ß,語,\u{a0},\u{301},\u{3000}"
 
 test "any jumble of labels can be read" (picks: List<u8>, noise: List<u8>) {
