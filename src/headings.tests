@@ -337,3 +337,9 @@ test "other periods, and a period's first day, aren't the statement period's end
   expect heading("Statement period {value}").period_end is none
   expect heading("Statement period\n03 March 2026  Fee  5.00").period_end is none
 }
+
+test "a sheet's number isn't a letterhead" {
+  expect heading("A/C 1234\n{each("Sheet 88", "SHEET NO. 90", "Sheet 2 of 3")}").sender is none
+  name = each("Sheet Metal Works", "Acme Sheet Glass")
+  expect heading("Sheet 88\n{name}").sender == name
+}

@@ -77,6 +77,11 @@ test "just the sheets that were lost between others are missed" (first: FirstShe
   expect piles.split(texts).flat_map(about) == missing + expected_gaps
 }
 
+test "sheets 88 and 90 don't have different letterheads" {
+  top = "A/C 1234  Statement date: 4 May 2026"
+  expect messages(["{top}\nSheet 88", "{top}\nSheet 90"]) == ["1: page 89 is missing"]
+}
+
 test "pages, and sheets with a total, still count from 1" {
   stops = "1: it stops partway through, so later pages may be missing"
   expect messages(["{each("Page 3", "Sheet 3 of ~")}\nc/f 5.00"])
