@@ -33,6 +33,10 @@ pub fn find(margins: [Line]) -> Counter? {
 const sheet_labels: List<Text> = ["sheet number", "sheet no", "sheet"]
 const labels: List<Text> = ["page no", "page", "pg"] + sheet_labels
 
+pub fn starts_with_sheet_number(line: Line) -> Bool {
+  line.starts_with(sheet_labels) and read(line) is not none
+}
+
 // After one of these, "page 3" is some other page, and "sheet 2025" no page at all.
 const referring_words: List<Text> = ["on", "see", "from", "to", "at", "in", "of", "and", "balance"]
 

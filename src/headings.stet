@@ -3,6 +3,7 @@ import text_search
 import time { Date }
 import unicode
 import ./amounts
+import ./counters
 import ./dates
 import ./identifiers { Identifier }
 import ./label_rows
@@ -183,6 +184,7 @@ fn find_letterhead(heading: [Line]) -> Text? {
 // A letterhead is a short name in capitals or title case, in a line's first column.
 fn read_letterhead(line: Line) -> Text? {
   column = try line.columns().first()
+  if counters.starts_with_sheet_number(column) { return none }
   size = column.find(field_words).first()?.before.size else column.plain.size
   if column.plain.get(size) is some('a'..='z') { return none }
   var printed = ""
