@@ -96,12 +96,17 @@ fn split_short_range(text: Str, order: Order) -> ShortRange? {
   tail = try after_link(rest)
   start = text[..text.size - after_second.size]
   if read_day(first) is none and read_day(second) is none { return none }
-  if read_full(tail, order) is not none { return ShortRange { start, separator, rest, end: tail } }
+
+  // Even if the end was misread into no date, its day isn't the start's year.
+  after_day = take_part(tail).1
+  (next, _) = take_part(after_day[after_day.skip(0, separators)..])
+  if read_month_name(next) is not none or read_full(tail, order) is not none {
+    return ShortRange { start, separator, rest, end: tail }
+  }
 
   // In "May 1 - 31, 2026", the end has the start's month.
-  end = "{first} {tail}"
-  if read_month_name(first) is none or read_full(end, order) is none { return none }
-  ShortRange { start, separator, rest, end }
+  if read_month_name(first) is none or read_year(next) is none { return none }
+  ShortRange { start, separator, rest, end: "{first} {tail}" }
 }
 
 // Reads the date that a text begins with, and returns the rest too. A range's start that has no

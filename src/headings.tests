@@ -333,7 +333,13 @@ test "a period's last day is read without a whole range" {
 test "other periods, and a period's first day, aren't the statement period's end" {
   label = each("Period:", "Interest period:", "Next statement period:", "Prior statement period\n")
   expect heading("{label} 1 March to 31 March 2026").period_end is none
-  value = each("from 1 March 2026", "1 March 2026 to 81 March 2026", "changes to 31 March 2026")
+  value = each(
+    "from 1 March 2026",
+    "1 March 2026 to 81 March 2026",
+    "1 March - 81 March 2026",
+    "March 1 - 81, 2026",
+    "changes to 31 March 2026",
+  )
   expect heading("Statement period {value}").period_end is none
   expect heading("Statement period\n03 March 2026  Fee  5.00").period_end is none
 }
