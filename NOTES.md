@@ -37,7 +37,7 @@
 ## Other rules
 - A heading is a page's first 25 lines of text. It ends early at a transaction, at a total below other
   amounts, or after the line that follows a greeting. The values below "Statement date  Account number
-  Balance" aren't a transaction.
+  Balance" aren't a transaction, nor are those below such a row that starts with "Statement period".
 - A page's account is the first in its heading, leaving out those that money is paid to or from. Failing
   that, it's an IBAN or a card, customer or policy number. It has at least three characters.
 - A product's name has no colon, gap of three spaces, sort code label or account number in it. Its
@@ -47,7 +47,7 @@
   question above). With "ID" or "ref", only a number right under the label is read.
 - An unbroken number under the account's label is taken by itself if a sort code shares its column, or if
   other words come before the label.
- letters for digits, one lost character, or one lookalike digit (two in a number of
+- A misread explains letters for digits, one lost character, or one lookalike digit (two in a number of
   eight or more). A masked number or an IBAN is compared by its end. If pages with slightly different
   numbers are joined, a note lists the readings.
 - A statement date is the full date after the label "Statement date", or below it. A previous, last or
