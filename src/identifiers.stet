@@ -31,14 +31,22 @@ fn compare_with_longer(shorter: Identifier, longer: Identifier) -> Likeness {
   is_ending = shorter.is_masked
     or long[..extra].all(digit => digit == '0')
     or (short.size >= min_local_number_size and extra >= 6)
-  if extra > 0 and not is_ending {
-    at = misreads.common_prefix_size(short, long)
-    return if short[at..] == long[at + 1..] { :maybe_misread } else { :clearly_different }
+  by_end: Likeness = if is_ending {
+    compare_shapes(short, long[extra..])
+  } else {
+    :clearly_different
   }
 
+  if by_end is not :clearly_different or shorter.is_masked { return by_end }
+  if lacks_one(short, long) { :maybe_misread } else { :clearly_different }
+}
+
+fn compare_shapes(a: [u8], b: [u8]) -> Likeness {
+  require a.size == b.size
+
   var misread_count = 0
-  for at, one in short {
-    other = long[at + extra]
+  for at, one in a {
+    other = b[at]
     if one == other { continue }
     if one != '?' and other != '?' and not misreads.are_confusable_digits(one, other) {
       return :clearly_different
@@ -47,7 +55,7 @@ fn compare_with_longer(shorter: Identifier, longer: Identifier) -> Likeness {
     misread_count += 1
   }
 
-  allowed = if short.size >= 8 { 2 } else { 1 }
+  allowed = if a.size >= 8 { 2 } else { 1 }
   if misread_count == 0 {
     :same
   } else if misread_count <= allowed {
@@ -55,6 +63,12 @@ fn compare_with_longer(shorter: Identifier, longer: Identifier) -> Likeness {
   } else {
     :clearly_different
   }
+}
+
+fn lacks_one(short: [u8], long: [u8]) -> Bool {
+  if long.size != short.size + 1 { return false }
+  at = misreads.common_prefix_size(short, long)
+  short[at..] == long[at + 1..]
 }
 
 fn Identifier.shapes(self) -> List<u8> {

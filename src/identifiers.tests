@@ -74,6 +74,11 @@ test "which readings may be of one number" {
   ) == :clearly_different
 }
 
+test "one lost character is a misread, even in a number that starts with 0" {
+  expect likeness("01234567", each("0123467", "0123456")) == :maybe_misread
+  expect likeness("01234567", each("012347", "0123469", "**0123456")) == :clearly_different
+}
+
 test "a comparison is the same both ways round" (a: Identifier, b: Identifier) {
   expect compare(a, b) == compare(b, a)
   expect compare(a, a) == :same
