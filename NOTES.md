@@ -50,6 +50,9 @@
 - A misread explains letters for digits, one lost character, or one lookalike digit (two in a number of
   eight or more). A masked number or an IBAN is compared by its end. If pages with slightly different
   numbers are joined, a note lists the readings.
+- The lookalike digits are 0 and 6, 0 and 9, 1 and 7, 5 and 6, and 8 and any of 0, 3, 5, 6 and 9.
+- Zeros in front of a number make no difference. A number of seven characters or more is compared with
+  the end of one that's at least six longer, which is taken for its IBAN.
 - A statement date is the full date after the label "Statement date", or below it. A previous, last or
   next statement's date doesn't count, nor does one that's misread into no date at all. It's compared
   with every one in the document so far, and one lookalike digit in either printing may explain a

@@ -18,11 +18,60 @@ const min_local_number_size = 7
 // Two readings are clearly different unless a misread explains the difference: one lost character,
 // or one unreadable or lookalike digit, or two of those in a number of eight or more.
 pub fn compare(a: Identifier, b: Identifier) -> Likeness {
+  claim (result is :clearly_different) == not (may_be_reading_of(a, b) or may_be_reading_of(b, a))
+
+  // One digit that no smudge explains keeps two accounts apart, such as 20417733 and 20417734.
+  claim every at, digit in a.characters.bytes {
+    if a.characters.size == b.characters.size and are_unlike_digits(digit, b.characters[at]) {
+      result is :clearly_different
+    }
+  }
+
+  // A statement is never split over a number that was read the same way twice.
+  claim if a.characters == b.characters { result is :same }
+
   if a.characters.size <= b.characters.size {
     compare_with_longer(a, b)
   } else {
     compare_with_longer(b, a)
   }
+}
+
+spec fn may_be_reading_of(part: Identifier, whole: Identifier) -> Bool {
+  (short, long) = (shapes_of(part), shapes_of(whole))
+  extra = long.size - short.size
+  if extra < 0 { return false }
+  may_be_end = part.is_masked
+    or (short.size >= 7 and extra >= 6)
+    or every at in 0..extra { long[at] == '0' }
+  (may_be_end and is_smudged(short, long[extra..]))
+    or (not part.is_masked and has_lost_one(short, long))
+}
+
+spec fn shapes_of(identifier: Identifier) -> [u8] {
+  identifier.characters.bytes.map(character => misreads.as_digit(character) else character)
+}
+
+spec fn is_smudged(a: [u8], b: [u8]) -> Bool {
+  a.size == b.size
+    and (every at in 0..a.size { may_be_one_character(a[at], b[at]) })
+    and differences(a, b, a.size) <= if a.size >= 8 { 2 } else { 1 }
+}
+
+spec fn may_be_one_character(a: u8, b: u8) -> Bool {
+  a == b or a == '?' or b == '?' or misreads.are_confusable_digits(a, b)
+}
+
+spec fn differences(a: [u8], b: [u8], end: Int) -> Int {
+  range_list(0, end).count(at => a.get(at) != b.get(at))
+}
+
+spec fn has_lost_one(short: [u8], long: [u8]) -> Bool {
+  any at in 0..long.size { long.without(at) == short }
+}
+
+spec fn are_unlike_digits(a: u8, b: u8) -> Bool {
+  a.is_digit() and b.is_digit() and a != b and not misreads.are_confusable_digits(a, b)
 }
 
 fn compare_with_longer(shorter: Identifier, longer: Identifier) -> Likeness {
@@ -43,9 +92,15 @@ fn compare_with_longer(shorter: Identifier, longer: Identifier) -> Likeness {
 
 fn compare_shapes(a: [u8], b: [u8]) -> Likeness {
   require a.size == b.size
+  claim (result is :clearly_different) == not is_smudged(a, b)
+  claim (result is :same) == (a == b)
 
   var misread_count = 0
   for at, one in a {
+    invariant misread_count == differences(a, b, at)
+    invariant (misread_count == 0) == (a[..at] == b[..at])
+    invariant every before in 0..at { may_be_one_character(a[before], b[before]) }
+
     other = b[at]
     if one == other { continue }
     if one != '?' and other != '?' and not misreads.are_confusable_digits(one, other) {
@@ -66,8 +121,11 @@ fn compare_shapes(a: [u8], b: [u8]) -> Likeness {
 }
 
 fn lacks_one(short: [u8], long: [u8]) -> Bool {
+  claim result == has_lost_one(short, long)
+
   if long.size != short.size + 1 { return false }
   at = misreads.common_prefix_size(short, long)
+  prove if short[at..] == long[at + 1..] { long.without(at) == short }
   short[at..] == long[at + 1..]
 }
 

@@ -15,6 +15,11 @@ pub table as_digit(character: u8) -> u8? {
   else                                   => none
 }
 
+// No digit is ever taken for another one here.
+claim every character: u8 {
+  if character.is_digit() { as_digit(character) == character }
+}
+
 pub fn is_digit_like(character: u8) -> Bool { as_digit(character) is not none }
 
 // Reads a whole number, such as "l2" for 12.
@@ -33,7 +38,22 @@ table is_confusable_pair(low: u8, high: u8) -> Bool {
 }
 
 // Whether a smudge or a faint stroke can turn one of these digits into the other.
-pub fn are_confusable_digits(a: u8, b: u8) -> Bool { is_confusable_pair(min(a, b), max(a, b)) }
+pub fn are_confusable_digits(a: u8, b: u8) -> Bool {
+  // Each pair lets more accounts and dates be joined, so there are just those in NOTES.md.
+  claim result == match a {
+    '0' => b is '6' | '8' | '9'
+    '1' => b is '7'
+    '3' => b is '8'
+    '5' => b is '6' | '8'
+    '6' => b is '0' | '5' | '8'
+    '7' => b is '1'
+    '8' => b is '0' | '3' | '5' | '6' | '9'
+    '9' => b is '0' | '8'
+    else => false
+  }
+
+  is_confusable_pair(min(a, b), max(a, b))
+}
 
 // The other digits that may have been printed where this character was read.
 pub fn lookalike_digits(character: u8) -> List<u8> {
@@ -49,6 +69,9 @@ pub fn differ_by_a_misread_digit(a: [u8], b: [u8]) -> Bool {
 }
 
 pub fn common_prefix_size(a: [u8], b: [u8]) -> Size {
+  claim result <= a.size and result <= b.size and a[..result] == b[..result]
+  claim result == a.size or result == b.size or a[result] != b[result]
+
   var size = 0
   while size < a.size and size < b.size and a[size] == b[size] { size += 1 }
   size
