@@ -55,8 +55,14 @@ pub fn are_confusable_digits(a: u8, b: u8) -> Bool {
   is_confusable_pair(min(a, b), max(a, b))
 }
 
+pub spec fn may_be_misread(character: u8, printed: u8) -> Bool {
+  as_digit(character) is some(digit) and are_confusable_digits(digit, printed)
+}
+
 // The other digits that may have been printed where this character was read.
 pub fn lookalike_digits(character: u8) -> List<u8> {
+  claim every digit: u8 { result.has(digit) == may_be_misread(character, digit) }
+
   digit = as_digit(character) else return []
   "0123456789".bytes.filter(other => are_confusable_digits(digit, other))
 }

@@ -7,12 +7,16 @@ import ./lines { Line }
 import ./misreads
 
 // The lookalikes depend on how it was printed: 15/05/2026 may be in June, but 15 May 2026 can't be.
-pub data StatementDate {
-  day: Date,
+pub type StatementDate {
+  pub readonly day: Date,
   lookalikes: List<Date>,  // what it would be if one of its digits was misread
 }
 
+spec fn StatementDate.may_be(self, day: Date) -> Bool { @day == day or @lookalikes.has(day) }
+
 pub fn are_clearly_different(a: StatementDate, b: StatementDate) -> Bool {
+  claim result == not (a.may_be(b.day) or b.may_be(a.day))
+
   a.day != b.day and not a.lookalikes.has(b.day) and not b.lookalikes.has(a.day)
 }
 
@@ -150,16 +154,50 @@ fn read_after_lost_start(text: Str, order: Order) -> StatementDate? {
 const max_range_bytes = 100
 
 fn read(text: Str, order: Order) -> StatementDate? {
+  claim match dates.read_prefix(text, order) {
+    none => result is none
+    some((day, rest)) => result is some(date)
+      and date.day == day
+      and date.lookalikes == lookalikes_of(text, rest, order)
+  }
+
   (day, rest) = try dates.read_prefix(text, order)
-  printed = text[..text.size - rest.size]
-  range_end = rest.first_bytes(max_range_bytes)  // The year may only be printed there.
-  var lookalikes = List<Date>()
-  for at, byte in printed.bytes {
-    for digit in misreads.lookalike_digits(byte) {
-      other = "{printed[..at]}{Char(digit)}{printed[at + 1..]}{range_end}"
-      if dates.read_prefix(other, order) is some((date, _)) { lookalikes.push(date) }
+  StatementDate { day, lookalikes: lookalikes_of(text, rest, order) }
+}
+
+// `rest` is the part of the text that comes after its date.
+fn lookalikes_of(text: Str, rest: Str, order: Order) -> List<Date> {
+  // They're just the days that are read if one of the date's digits is swapped for its lookalike.
+  claim every day: Date {
+    result.has(day) == any at in 0..text.size - rest.size {
+      any digit: u8 {
+        misreads.may_be_misread(text[at], digit) and read_with(digit, at, text, rest, order) == day
+      }
     }
   }
 
-  StatementDate { day, lookalikes }
+  var lookalikes = List<Date>()
+  for at in 0..text.size - rest.size {
+    invariant every day: Date {
+      lookalikes.has(day) == any before in 0..at {
+        any digit: u8 {
+          misreads.may_be_misread(text[before], digit)
+            and read_with(digit, before, text, rest, order) == day
+        }
+      }
+    }
+
+    lookalikes += misreads.lookalike_digits(text[at])
+      .filter_map(digit => read_with(digit, at, text, rest, order))
+  }
+
+  lookalikes
+}
+
+// Reads a text's date as if it had this digit at `at`.
+fn read_with(digit: u8, at: Size, text: Str, rest: Str, order: Order) -> Date? {
+  printed = text[..text.size - rest.size]
+  range_end = rest.first_bytes(max_range_bytes)  // The year may only be printed there.
+  other = "{printed[..at]}{Char(digit)}{printed[at + 1..]}{range_end}"
+  (try dates.read_prefix(other, order)).0
 }

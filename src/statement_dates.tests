@@ -30,3 +30,13 @@ test "any other difference is clear" {
   )
   expect differ(a, b) and differ(b, a)
 }
+
+test "no misread digit explains another month's name" {
+  months = "Jan Feb Mar Apr May Jun Jul Aug Sep Oct Nov Dec".words().list()
+  layout = each("8 % 2026", "% 28, 2026", "15-%-26")
+  for a in months {
+    for b in months {
+      expect differ(layout.replace("%", a), layout.replace("%", b)) == (a != b)
+    }
+  }
+}
