@@ -98,17 +98,36 @@ spec fn days_clash(a: StatementDate?, b: StatementDate?) -> Bool {
   a is some(first) and b is some(second) and statement_dates.are_clearly_different(first, second)
 }
 
+// Both documents record the cut between them, which is at this one's first page.
+pub spec fn Document.follows(self, previous: Document) -> Bool {
+  @number == previous.number + 1
+    and @start == previous.end
+    and @start is some(cut)
+    and cut.is_cut
+    and cut.position == @pages.first()?.position
+}
+
+// It's the same document, which may have gained pages and joins since, and has lost none.
+pub spec fn Document.grew_from(self, earlier: Document) -> Bool {
+  @number == earlier.number
+    and @start == earlier.start
+    and earlier.pages.is_prefix_of(@pages)
+    and earlier.weak_joins.is_prefix_of(@weak_joins)
+}
+
 pub fn Document.first(take page: Page) -> Document {
   claim result.pages == [old page] and result.number == 1
+  claim result.start is none and result.end is none and result.weak_joins == []
 
   begin(1, page, none)
 }
 
 // Ends this document at a cut, and returns the next one, which begins with `page`.
 pub fn Document.cut(edit self, take page: Page, decision: Decision) -> Document {
-  proved require not page.is_blank() and decision.is_cut
-  claim @pages == old @pages and @number == old @number and @end == decision
+  proved require not page.is_blank() and decision.is_cut and decision.position == page.position
+  claim self == Document { ..old self, end: decision }
   claim result.pages == [old page] and result.number == @number + 1 and result.start == decision
+  claim result.end is none and result.weak_joins == []
 
   @end = decision
   begin(@number + 1, page, decision)
@@ -161,14 +180,21 @@ pub fn Document.is_other_month(self, page: Page) -> Bool {
     and own.year_month() != other.year_month()
 }
 
-pub fn Document.add(edit self, take page: Page) {
+// Only a blank page, or the scan's first printed one, is added with no decision.
+pub fn Document.add(edit self, take page: Page, take decision: Decision? = none) {
   proved require @admits(page)
-  proved require if @is_other_month(page) {
-    @weak_joins.any(join => join.position == page.position)
+  proved require match decision {
+    none => page.is_blank() or not @trail.has_print
+    some(join) => not join.is_cut and join.position == page.position
   }
 
-  claim @pages == old @pages + [old page] and @number == old @number
+  proved require if @is_other_month(page) { decision is some(join) and join.is_weak() }
 
+  claim @pages == old @pages + [old page]
+  claim @weak_joins == old @weak_joins + if_weak(old decision)
+  claim @number == old @number and @start == old @start and @end == old @end
+
+  if take decision is some(join) and join.is_weak() { @weak_joins.push(join) }
   if page.account() is some(account) and not @accounts.has(account) { @accounts.push(account) }
   if page.statement_date() is some(date) { @dates.push_unique(date) }
   if page.period_end() is some(end) { @period_ends.push_unique(end) }
@@ -176,8 +202,8 @@ pub fn Document.add(edit self, take page: Page) {
   @pages.push(page)
 }
 
-pub fn Document.record_join(edit self, take decision: Decision) {
-  if decision.is_weak() { @weak_joins.push(decision) }
+pub spec fn if_weak(decision: Decision?) -> [Decision] {
+  if decision is some(join) and join.is_weak() { [join] } else { [] }
 }
 
 pub fn Document.heading(self) -> read Heading { @trail.heading }

@@ -13,6 +13,10 @@ pub type Splitter {
 }
   // A blank back is placed along with the page before it.
   claim if @waiting.size > 0 { not @waiting[0].is_blank() }
+  claim @open.end is none
+
+// The document that will be handed back next, as far as it's known.
+pub spec fn Splitter.next(self) -> Document { @open }
 
 // The pages that have been taken and not yet handed back, in order.
 pub spec fn Splitter.held(self) -> [Page] { @open.pages + @waiting }
@@ -21,8 +25,30 @@ pub spec fn pages_of(document: Document?) -> [Page] {
   if document is some(finished) { finished.pages } else { [] }
 }
 
+// Nothing that the open document had recorded is forgotten, and a cut is recorded on both sides.
+pub spec fn is_step(before: Document, finished: Document?, after: Document) -> Bool {
+  match finished {
+    none => after.grew_from(before)
+    some(document) => document.grew_from(before) and after.follows(document)
+  }
+}
+
+spec fn is_recorded(decision: Decision?, document: Document) -> Bool {
+  made = decision else return true
+  if made.is_cut {
+    document.start == made
+  } else {
+    not made.is_weak() or document.weak_joins.has(made)
+  }
+}
+
+pub spec fn is_chain(found: [Document]) -> Bool {
+  every at in 1..found.size { found[at].follows(found[at - 1]) }
+}
+
 pub fn Splitter.new(take first: Page) -> Splitter {
   claim result.held() == [old first]
+  claim result.next().number == 1 and result.next().start is none
 
   Splitter { open: Document.first(first) }
 }
@@ -30,6 +56,8 @@ pub fn Splitter.new(take first: Page) -> Splitter {
 pub fn Splitter.push(edit self, take page: Page) -> Document? {
   // No page is lost, repeated, changed or moved.
   claim pages_of(result) + @held() == old @held() + [old page]
+  claim is_step(old @open, result, @open)
+  claim every judge returned decision { is_recorded(decision, @open) }
 
   if page.is_blank() {
     if @waiting.is_empty() { @open.add(page) } else { @waiting.push(page) }
@@ -43,10 +71,19 @@ pub fn Splitter.push(edit self, take page: Page) -> Document? {
 // Returns the documents that are left at the end of the scan.
 pub fn Splitter.finish(take self) -> List<Document> {
   claim result.flat_map(document => document.pages) == old @held()
+  claim result.size > 0 and result[0].grew_from(old @open) and result[result.size - 1].end is none
+  claim is_chain(result)
+  claim every judge returned decision {
+    any document in result { is_recorded(decision, document) }
+  }
 
   var finished = List<Document>()
   while not @waiting.is_empty() {
     invariant finished.flat_map(document => document.pages) + @held() == old @held()
+    invariant (finished + [@open])[0].grew_from(old @open) and is_chain(finished + [@open])
+    invariant every judge returned decision {
+      is_recorded(decision, @open) or any document in finished { is_recorded(decision, document) }
+    }
 
     if @place_next() is some(document) { finished.push(document) }
   }
@@ -59,6 +96,19 @@ pub fn Splitter.finish(take self) -> List<Document> {
 fn Splitter.place_next(edit self) -> Document? {
   require @waiting.size > 0
   claim pages_of(result) + @held() == old @held()
+  claim is_step(old @open, result, @open)
+  claim every judge returned decision { is_recorded(decision, @open) }
+
+  // The page goes where it was judged to belong, and a join is recorded exactly if it's weak.
+  spec judged = judge(old @open, old @waiting)
+  claim if judged is some(cut) and cut.is_cut {
+    result is some(ended)
+      and ended.end == cut
+      and ended.weak_joins == old @open.weak_joins
+      and @open.weak_joins == []
+  } else {
+    result is none and @open.weak_joins == old @open.weak_joins + documents.if_weak(judged)
+  }
 
   decision = judge(@open, @waiting)
   page = @waiting.remove(0)
@@ -67,8 +117,7 @@ fn Splitter.place_next(edit self) -> Document? {
     next = @open.cut(page, cut)
     finished = replace(edit @open, next)
   } else {
-    if decision is some(join) { @open.record_join(join) }
-    @open.add(page)
+    @open.add(page, decision)
   }
 
   move_blank_backs(edit @waiting, edit @open)
@@ -80,6 +129,8 @@ fn Splitter.place_next(edit self) -> Document? {
 fn judge(open: Document, waiting: [Page]) -> Decision? {
   require waiting.size > 0 and not waiting[0].is_blank()
   claim open.admits(waiting[0]) or (result is some(decision) and decision.is_cut)
+  claim if open.trail.has_print { result is not none }
+  claim if result is some(decision) { decision.position == waiting[0].position }
 
   // Another statement date or period makes a sure cut, and nothing else is spared a review by rule.
   claim if open.pages.any(page => documents.dates_clash(page, waiting[0])) {
@@ -95,9 +146,7 @@ fn judge(open: Document, waiting: [Page]) -> Decision? {
 
   // Nor is a page from another month.
   claim if open.is_other_month(waiting[0]) {
-    result is some(decision)
-      and decision.position == waiting[0].position
-      and (decision.is_cut or decision.is_weak())
+    result is some(decision) and (decision.is_cut or decision.is_weak())
   }
 
   is_forced = not open.admits(waiting[0])
@@ -122,6 +171,8 @@ fn certainty_of(open: Document, page: Page) -> Certainty {
 fn move_blank_backs(edit waiting: List<Page>, edit document: Document) {
   claim document.pages + waiting == old document.pages + old waiting
   claim if waiting.size > 0 { not waiting[0].is_blank() }
+  claim document.grew_from(old document)
+  claim document.weak_joins == old document.weak_joins and document.end == old document.end
 
   var count = 0
   while count < waiting.size and waiting[count].is_blank() {
