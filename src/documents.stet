@@ -47,6 +47,18 @@ pub type Document {
     if page.period_end() is some(end) { @period_ends.has(end) }
   }
 
+  // Each reading is some page's, so a page is only turned away if it clashes with one.
+  claim every account in @accounts { @pages.any(page => page.account() == account) }
+  claim every date in @dates { @pages.any(page => page.statement_date() == date) }
+  claim every end in @period_ends { @pages.any(page => page.period_end() == end) }
+
+  // Another sender's page is never joined without a review.
+  claim every page in @pages {
+    if is_from_another_sender(page, @trail.heading.sender) {
+      @weak_joins.any(join => join.position == page.position)
+    }
+  }
+
   // A page from another month is never joined without a review.
   claim every at in 0..@pages.size {
     if is_from_another_month(@pages[at], @trail.heading.date, earlier: @pages[..at]) {
@@ -54,12 +66,29 @@ pub type Document {
     }
   }
 
-  // The document goes by the first date and the first period on its pages.
+  // The document goes by the first letterhead, the first date and the first period on its pages.
+  claim @trail.has_print == @pages.any(page => not page.is_blank())
+  claim every page in @pages {
+    if page.clues()?.heading.sender is not none { @trail.heading.sender is not none }
+  }
+  claim @trail.heading.sender == first_sender(@pages)
   claim every page in @pages {
     if page.clues()?.heading.date is not none { @trail.heading.date is not none }
   }
   claim @trail.heading.date == first_date(@pages)
   claim @trail.heading.period_end?.day == first_period_end(@pages)
+
+pub spec fn is_from_another_sender(page: Page, document_sender: Text?) -> Bool {
+  page.content is :printed(clues)
+    and clues.counter is none
+    and not clues.is_small_print
+    and not clues.is_filler
+    and clues.heading.sender is some(sender)
+    and document_sender is some(named)
+    and sender != named
+    and headings.are_same_sender(named, sender) returns _
+    and not headings.are_same_sender(named, sender)
+}
 
 // Standard terms and pages that are left blank don't count, nor does one whose period ends on the
 // same day as the first on the earlier pages.
@@ -73,6 +102,11 @@ spec fn is_from_another_month(page: Page, document_date: Date?, earlier: [Page])
     and not (clues.heading.period_end is some(end) and first_period_end(earlier) == end.day)
 }
 
+spec fn first_sender(pages: [Page]) -> Text? {
+  last = try pages.last()
+  first_sender(pages[..pages.size - 1]) else last.clues()?.heading.sender
+}
+
 spec fn first_date(pages: [Page]) -> Date? {
   last = try pages.last()
   first_date(pages[..pages.size - 1]) else last.clues()?.heading.date
@@ -83,7 +117,7 @@ spec fn first_period_end(pages: [Page]) -> Date? {
   first_period_end(pages[..pages.size - 1]) else last.period_end()?.day
 }
 
-spec fn accounts_clash(a: Page, b: Page) -> Bool {
+pub spec fn accounts_clash(a: Page, b: Page) -> Bool {
   a.account() is some(first)
     and b.account() is some(second)
     and identifiers.compare(first, second) is :clearly_different
@@ -188,7 +222,9 @@ pub fn Document.add(edit self, take page: Page, take decision: Decision? = none)
     some(join) => not join.is_cut and join.position == page.position
   }
 
-  proved require if @is_other_month(page) { decision is some(join) and join.is_weak() }
+  proved require if is_from_another_sender(page, @trail.heading.sender) or @is_other_month(page) {
+    decision is some(join) and join.is_weak()
+  }
 
   claim @pages == old @pages + [old page]
   claim @weak_joins == old @weak_joins + if_weak(old decision)

@@ -137,11 +137,23 @@ fn judge(open: Document, waiting: [Page]) -> Decision? {
     result is some(decision) and decision.is_cut and not decision.is_weak()
   }
 
-  claim if result?.certainty == :sure { not open.admits_date(waiting[0]) }
+  claim if result?.certainty == :sure {
+    open.pages.any(page => documents.dates_clash(page, waiting[0]))
+  }
+
+  // A page that clashes with none in the document goes where its signs point.
+  claim if result is some(decision) {
+    decision.is_cut
+      == (decision.signs.sum(sign => sign.weight) > 0
+        or open.pages.any(
+          page => documents.accounts_clash(page, waiting[0])
+            or documents.dates_clash(page, waiting[0])
+        ))
+  }
 
   // Another sender's page is never joined as if that were sure.
-  claim if open.is_foreign(waiting[0]) and result is some(decision) {
-    decision.is_cut or decision.is_weak()
+  claim if documents.is_from_another_sender(waiting[0], open.heading().sender) {
+    result is some(decision) and (decision.is_cut or decision.is_weak())
   }
 
   // Nor is a page from another month.
