@@ -13,7 +13,11 @@ pub type Splitter {
 }
   // A blank back is placed along with the page before it.
   claim if @waiting.size > 0 { not @waiting[0].is_blank() }
-  claim @open.end is none
+
+  // A document is handed back as soon as it ends, and at most three printed pages wait for a place.
+  claim @open.end is none and count_printed(@waiting) <= 3
+
+pub spec fn count_printed(pages: [Page]) -> Int { pages.count(page => not page.is_blank()) }
 
 // The document that will be handed back next, as far as it's known.
 pub spec fn Splitter.next(self) -> Document { @open }
@@ -59,13 +63,20 @@ pub fn Splitter.push(edit self, take page: Page) -> Document? {
   claim is_step(old @open, result, @open)
   claim every judge returned decision { is_recorded(decision, @open) }
 
+  // Until the scan ends, a page is only judged once the next three printed ones are known.
+  claim before judge(_, waiting) { count_printed(waiting) == 4 }
+
   if page.is_blank() {
     if @waiting.is_empty() { @open.add(page) } else { @waiting.push(page) }
     return none
   }
 
   @waiting.push(page)
-  if @waiting.count(waiting => not waiting.is_blank()) > lookahead { @place_next() } else { none }
+  if @waiting.count(waiting => not waiting.is_blank()) > lookahead {
+    place_next(edit @open, edit @waiting)
+  } else {
+    none
+  }
 }
 
 // Returns the documents that are left at the end of the scan.
@@ -85,7 +96,7 @@ pub fn Splitter.finish(take self) -> List<Document> {
       is_recorded(decision, @open) or any document in finished { is_recorded(decision, document) }
     }
 
-    if @place_next() is some(document) { finished.push(document) }
+    if place_next(edit @open, edit @waiting) is some(document) { finished.push(document) }
   }
 
   finished.push(@open)
@@ -93,34 +104,37 @@ pub fn Splitter.finish(take self) -> List<Document> {
 }
 
 // Places the first waiting page and its blank backs. Returns the document that this ended, if any.
-fn Splitter.place_next(edit self) -> Document? {
-  require @waiting.size > 0
-  claim pages_of(result) + @held() == old @held()
-  claim is_step(old @open, result, @open)
-  claim every judge returned decision { is_recorded(decision, @open) }
+fn place_next(edit open: Document, edit waiting: List<Page>) -> Document? {
+  require waiting.size > 0 and not waiting[0].is_blank()
+  claim if waiting.size > 0 { not waiting[0].is_blank() }
+  claim count_printed(waiting) == count_printed(old waiting) - 1
+  claim if old open.end is none { open.end is none }
+  claim pages_of(result) + open.pages + waiting == old open.pages + old waiting
+  claim is_step(old open, result, open)
+  claim every judge returned decision { is_recorded(decision, open) }
 
   // The page goes where it was judged to belong, and a join is recorded exactly if it's weak.
-  spec judged = judge(old @open, old @waiting)
+  spec judged = judge(old open, old waiting)
   claim if judged is some(cut) and cut.is_cut {
     result is some(ended)
       and ended.end == cut
-      and ended.weak_joins == old @open.weak_joins
-      and @open.weak_joins == []
+      and ended.weak_joins == old open.weak_joins
+      and open.weak_joins == []
   } else {
-    result is none and @open.weak_joins == old @open.weak_joins + documents.if_weak(judged)
+    result is none and open.weak_joins == old open.weak_joins + documents.if_weak(judged)
   }
 
-  decision = judge(@open, @waiting)
-  page = @waiting.remove(0)
+  decision = judge(open, waiting)
+  page = waiting.remove(0)
   var finished: Document? = none
   if decision is some(cut) and cut.is_cut {
-    next = @open.cut(page, cut)
-    finished = replace(edit @open, next)
+    next = open.cut(page, cut)
+    finished = replace(edit open, next)
   } else {
-    @open.add(page, decision)
+    open.add(page, decision)
   }
 
-  move_blank_backs(edit @waiting, edit @open)
+  move_blank_backs(edit waiting, edit open)
   finished
 }
 
@@ -183,6 +197,7 @@ fn certainty_of(open: Document, page: Page) -> Certainty {
 fn move_blank_backs(edit waiting: List<Page>, edit document: Document) {
   claim document.pages + waiting == old document.pages + old waiting
   claim if waiting.size > 0 { not waiting[0].is_blank() }
+  claim count_printed(waiting) == count_printed(old waiting)
   claim document.grew_from(old document)
   claim document.weak_joins == old document.weak_joins and document.end == old document.end
 
