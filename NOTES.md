@@ -67,6 +67,8 @@
 - A printed page with no counter is taken as the next page if that one is absent, with a note unless
   it's page 1. A blank page only counts if it has a counter. Where sheets are numbered on, a page before
   the first counter is given no number.
+- A document's total is the commonest on its counters, and the lowest of those that tie. A higher one
+  wins unless a lookalike digit explains it, which it can't on a page beyond the commonest total.
 - "Sheet 2 of" has a total even if the total can't be read, so its document counts from 1.
 - Counters go up to 9999. Repeated and shuffled pages are noted, and never dropped or reordered.
 - The last page gets a form feed if it lacked one. Empty input gives no documents.

@@ -59,9 +59,18 @@ fn likeliest_total(printed: [Counter]) -> Int? {
   }
 
   commonest = (try votes.entry_list().min_by(entry => (-entry.value, entry.key))).key
-  votes.keys()
-    .filter(total => not misreads.differ_by_a_misread_digit("{total}", "{commonest}"))
+  printed
+    .filter(counter => not may_misread_total(counter, commonest))
+    .filter_map(counter => counter.total)
     .max()
+}
+
+// "2 of 8" may be a misreading of "2 of 3", but "4 of 8" can't be one of "4 of 3".
+fn may_misread_total(counter: Counter, total: Int) -> Bool {
+  counter.total is some(own)
+    and counter.number <= total
+    and own != total
+    and misreads.differ_by_a_misread_digit("{own}", "{total}")
 }
 
 pub fn Numbering.missing(self) -> List<Int> {

@@ -39,3 +39,9 @@ test "a page that was scanned twice doesn't hide a missing one" {
 test "a page out of order isn't taken for a misread last page" {
   expect numbering(["Page 7 of 8", "Page 5 of 8"]).missing() == [1, 2, 3, 4, 6, 8]
 }
+
+test "a total isn't taken for a misreading of one that its own page is beyond" {
+  expect numbering(["Page 1 of 3", "Page 4 of 8"]).missing() == [2, 3, 5, 6, 7, 8]
+  expect numbering(["Page 1 of 3", "Page 2 of 3", "Page 3 of 8", "Page 4 of 8"]).missing()
+    == [5, 6, 7, 8]
+}
