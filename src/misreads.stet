@@ -69,6 +69,11 @@ pub fn lookalike_digits(character: u8) -> List<u8> {
 
 // Whether two texts differ in just one digit, which could have been misread.
 pub fn differ_by_a_misread_digit(a: [u8], b: [u8]) -> Bool {
+  claim result
+    == (a.size == b.size and any at in 0..a.size {
+      are_confusable_digits(a[at], b[at]) and a.with_item_at(at, b[at]) == b
+    })
+
   if a.size != b.size { return false }
   at = common_prefix_size(a, b)
   at < a.size and are_confusable_digits(a[at], b[at]) and a[at + 1..] == b[at + 1..]
