@@ -1,4 +1,6 @@
 // What the person who files a document should know about it.
+part missing_pages
+
 import ./amounts { Amount }
 import ./decisions { Decision }
 import ./documents { Document }
@@ -25,11 +27,31 @@ pub fn Note.is_about_missing_pages(self) -> Bool {
   self is :missing_pages(_) | :missing_start | :missing_end | :balance_gap(_, _, _)
 }
 
+pub spec fn has_close_call(document: Document) -> Bool {
+  (document.start is some(start) and start.is_weak())
+    or (document.end is some(end) and end.is_weak())
+    or document.weak_joins.size > 0
+}
+
+pub spec fn says_missing(notes: [Note], number: Int) -> Bool {
+  any note in notes { note is :missing_pages(numbers) and numbers.has(number) }
+}
+
+// The notes list just the missing numbers, and each guess but that of a first page.
+pub spec fn tell_of(notes: [Note], numbers: Numbering) -> Bool {
+  (every number: Int { says_missing(notes, number) == numbers.lacks(number) })
+    and every guess in numbers.guesses {
+      if guess.number > 1 { notes.has(:guessed_number(guess)) }
+    }
+}
+
 pub fn about(document: Document) -> List<Note> {
   // A weak cut is marked in the documents on both sides of it.
   claim if document.start is some(cut) and cut.is_weak() { result.has(:weak_start(cut)) }
   claim if document.end is some(cut) and cut.is_weak() { result.has(:weak_end(cut)) }
   claim every join in document.weak_joins { result.has(:weak_join(join)) }
+  claim result.any(note => note.asks_for_review()) == has_close_call(document)
+  claim tell_of(result, numbering.work_out(document.pages))
 
   var reviews = List<Note>()
   if document.start is some(cut) and cut.is_weak() { reviews.push(:weak_start(cut)) }
@@ -39,6 +61,9 @@ pub fn about(document: Document) -> List<Note> {
 }
 
 fn content_notes(document: Document) -> List<Note> {
+  claim tell_of(result, numbering.work_out(document.pages))
+  claim every note in result { not note.asks_for_review() }
+
   numbers = numbering.work_out(document.pages)
   counter_notes(numbers)
     + loose_ends(document.pages, numbers)
@@ -47,6 +72,9 @@ fn content_notes(document: Document) -> List<Note> {
 }
 
 fn counter_notes(numbers: Numbering) -> List<Note> {
+  claim tell_of(result, numbers)
+  claim every note in result { not note.asks_for_review() }
+
   var notes = List<Note>()
   (missing, repeated) = (numbers.missing(), numbers.repeated())
   if not missing.is_empty() { notes.push(:missing_pages(missing)) }
@@ -59,6 +87,8 @@ fn counter_notes(numbers: Numbering) -> List<Note> {
 
 // Some banks bring a balance into each statement and carry one out, so counters overrule these.
 fn loose_ends(pages: [Page], numbers: Numbering) -> List<Note> {
+  claim every note in result { note is :missing_start | :missing_end }
+
   var notes = List<Note>()
   first = pages.first_where(page => not page.is_blank())?.clues() else return notes
   last = pages.last_where(page => not page.is_blank())?.clues() else return notes
@@ -71,6 +101,8 @@ fn loose_ends(pages: [Page], numbers: Numbering) -> List<Note> {
 }
 
 fn balance_gaps(pages: [Page]) -> List<Note> {
+  claim every note in result { note is :balance_gap(_, _, _) }
+
   var notes = List<Note>(), previous = amounts.Balances {}
   for page in pages {
     balances = page.clues()?.balances else continue

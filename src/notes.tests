@@ -35,6 +35,19 @@ test "missing, repeated and shuffled pages" {
     .has("1: the pages were scanned out of order")
 }
 
+test "a list of pages reads back as its numbers" {
+  chosen = each(1..256)
+  numbers = List.filled_by(8, at => at + 1).filter(number => ((chosen >> (number - 1)) & 1) == 1)
+  var listed = List<Int>()
+  for word in pages_are(numbers).replace(",", "").words() {
+    (from, to) = word.cut('-')
+    first = from.to_int() else continue
+    for number in first..=(to?.to_int() else first) { listed.push(number) }
+  }
+
+  expect listed == numbers
+}
+
 test "balances show missing pages where there are no counters" {
   expect messages([
     "A/C 1234  4 May 2026\nb/f 1.00\nc/f 2.00",

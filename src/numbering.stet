@@ -181,16 +181,17 @@ fn may_misread_total(counter: Counter, total: Int) -> Bool {
 
 fn look_alike(a: Int, b: Int) -> Bool { misreads.differ_by_a_misread_digit("{a}", "{b}") }
 
+// A page is missing if it's absent, and the total or a later page shows that it exists. Where the
+// numbers run on, an earlier page also has to show that it's this document's.
+pub spec fn Numbering.lacks(self, number: Int) -> Bool {
+  number >= 1
+    and not @present.has(number)
+    and (not @is_running or @present.any(earlier => earlier < number))
+    and ((@total is some(total) and number <= total) or @present.any(later => later > number))
+}
+
 pub fn Numbering.missing(self) -> List<Int> {
-  // A page is reported exactly if it's absent, and the total or a later page shows that it exists.
-  // Where the numbers run on, an earlier page also has to show that it's this document's.
-  claim every number: Int {
-    result.has(number)
-      == (number >= 1
-        and not @present.has(number)
-        and (not @is_running or @present.any(earlier => earlier < number))
-        and ((@total is some(total) and number <= total) or @present.any(later => later > number)))
-  }
+  claim every number: Int { result.has(number) == @lacks(number) }
 
   last = max(@total else 0, @present.max() else 0)
   first = if @is_running { @present.min() else return [] } else { 1 }
