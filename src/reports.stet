@@ -6,16 +6,47 @@ import ./notes { Note }
 
 pub const form_feed: u8 = 0x0c
 
-pub data Report { document: Document, name: Text, notes: List<Note> }
+pub type Report {
+  pub readonly document: Document,
+  pub readonly name: Text,
+  pub readonly notes: List<Note>,
+}
+  claim @notes == notes.about(@document)
+
+  // A close call or a missing page shows in the name.
+  claim if notes.has_close_call(@document) { @name.ends_with("_REVIEW") }
+  claim every number: Int {
+    if notes.says_missing(@notes, number) {
+      @name.ends_with("_INCOMPLETE") or @name.ends_with("_INCOMPLETE_REVIEW")
+    }
+  }
 
 pub fn Report.new(take document: Document) -> Report {
+  claim result.document == old document
+  claim result.name == description(old document) + marks(result.notes)
+
   found = notes.about(document)
-  name = name_of(document, found)
+  name = description(document) + marks(found)
   Report { document, name, notes: found }
 }
 
+fn marks(found: [Note]) -> Str {
+  claim (result is "_REVIEW" | "_INCOMPLETE_REVIEW") == found.any(note => note.asks_for_review())
+  claim (result is "_INCOMPLETE" | "_INCOMPLETE_REVIEW") == found.any(note => {
+    note is :missing_pages(_) | :missing_start | :missing_end | :balance_gap(_, _, _)
+  })
+
+  is_incomplete = found.any(note => note.is_about_missing_pages())
+  match (is_incomplete, found.any(note => note.asks_for_review())) {
+    (true, true) => "_INCOMPLETE_REVIEW"
+    (true, false) => "_INCOMPLETE"
+    (false, true) => "_REVIEW"
+    (false, false) => ""
+  }
+}
+
 // The number in front keeps names distinct, and in scanning order.
-fn name_of(document: Document, found: [Note]) -> Text {
+fn description(document: Document) -> Text {
   heading = document.heading()
   var parts: List<Text> = [document.number.zero_pad(4)]
   if heading.date is some(date) { parts.push("{date}") }
@@ -28,8 +59,6 @@ fn name_of(document: Document, found: [Note]) -> Text {
     parts.push(slug("acct {account.characters.last_bytes(4)}"))
   }
 
-  if found.any(note => note.is_about_missing_pages()) { parts.push("INCOMPLETE") }
-  if found.any(note => note.asks_for_review()) { parts.push("REVIEW") }
   parts.join("_")
 }
 
@@ -50,15 +79,34 @@ fn Report.last_position(self) -> Size { @document.pages[@document.pages.size - 1
 
 // A line with the document's name and place in the scan, and then a line for each note.
 pub fn Report.cover(self) -> Text {
-  (first, last) = (@first_position(), @last_position())
-  span = if first == last { "scan page {first}" } else { "scan pages {first}-{last}" }
-  blanks = @document.pages.count(page => page.is_blank())
-  var cover = "=== {@name} ({span}{if blanks > 0 { ", {blanks} blank" } else { "" }})\n"
-  for note in @notes {
-    cover.add("    {if note.asks_for_review() { "review" } else { "note" }}: {note.message()}\n")
+  claim result.bytes == @title_line().bytes + @notes.flat_map(note => note_line(note).bytes)
+
+  var cover = @title_line()
+  for at, note in @notes {
+    // The proof takes a long search without this.
+    invariant cover.bytes
+      == @title_line().bytes + @notes[..at].flat_map(done => note_line(done).bytes)
+
+    cover.add(note_line(note))
   }
 
   cover
+}
+
+fn Report.title_line(self) -> Text {
+  claim result.starts_with("=== {@name} (")
+
+  (first, last) = (@first_position(), @last_position())
+  span = if first == last { "scan page {first}" } else { "scan pages {first}-{last}" }
+  blanks = @document.pages.count(page => page.is_blank())
+  "=== {@name} ({span}{if blanks > 0 { ", {blanks} blank" } else { "" }})\n"
+}
+
+fn note_line(note: Note) -> Text {
+  claim result.ends_with(": {note.message()}\n")
+  claim result.starts_with("    review: ") == note.asks_for_review()
+
+  "    {if note.asks_for_review() { "review" } else { "note" }}: {note.message()}\n"
 }
 
 // The pages as they were scanned, each with a form feed after it.
