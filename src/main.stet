@@ -2,6 +2,7 @@
 import cli
 import io
 import ./dates
+import ./documents { Document }
 import ./filing
 import ./pages { Page }
 import ./reports { Report }
@@ -18,33 +19,113 @@ Options is cli.Cli { file as "FILE", out as "-o --out FOLDER" }
 
 type Failure = read_failed(io.Error) | write_failed(io.Error)
 
-type Scan { input: io.Reader, order: dates.Order, page_count: Size = 0 }
+type Scan {
+  input: io.Reader,
+  order: dates.Order,
+  page_count: Size = 0,
+  pages_read: ProofOnly<List<Page>> = proof_only([]),
+}
+  claim @page_count == @pages_read.size
+  claim every at, page in @pages_read { page.position == at + 1 }
 
 fn Scan.next_page(edit self) -> Page? {
-  bytes = try (@input.read_until(reports.form_feed) catch e { fail Failure.read_failed(e) })
-  @page_count += 1
-  pages.read(@page_count, bytes, @order)
-}
-
-fn split(take scan: Scan, write: fn(Report) fails io.Error) {
-  var splitter = Splitter(scan.next_page() else return)
-  while scan.next_page() is some(page) {
-    if splitter.push(page) is some(document) { write(Report(document)) }
+  // A page is just what the input has before its next form feed.
+  claim io.Reader.read_until.calls.size == 1
+  claim before io.Reader.read_until(_, delimiter) { delimiter == 0x0c }
+  claim if succeeds {
+    any io.Reader.read_until returned bytes { bytes == result?.bytes }
   }
 
-  for document in splitter.finish() { write(Report(document)) }
+  claim if succeeds {
+    @pages_read == old @pages_read + if result is some(page) { [page] } else { [] }
+  }
+
+  bytes = try (@input.read_until(reports.form_feed) catch e { fail Failure.read_failed(e) })
+  @page_count += 1
+  page = pages.read(@page_count, bytes, @order)
+  @pages_read = proof_only(@pages_read + [page])
+  page
+}
+
+type Output { folder: Path?, written: ProofOnly<List<Document>> = proof_only([]) }
+
+spec fn Output.pages(self) -> [Page] { @written.flat_map(document => document.pages) }
+
+fn Output.write(edit self, report: Report) {
+  claim @folder == old @folder
+  claim if succeeds { @written == old @written + [report.document] }
+  claim if succeeds {
+    match @folder {
+      some(folder) =>
+        filing.save(folder, report) returned _ and io.printed() == report.cover().bytes
+      none => io.printed() == report.cover().bytes + report.body() + ['\n']
+    }
+  }
+
+  // A document is only listed once it's been saved.
+  claim before io.write_stdout(_) { old @folder is none or filing.save returned _ }
+
+  if @folder is some(folder) {
+    filing.save(folder, report)
+    io.write_stdout(report.cover())
+  } else {
+    io.write_stdout(concat([report.cover(), report.body(), "\n"]))
+  }
+
+  @written = proof_only(@written + [report.document])
+}
+
+fn split(edit scan: Scan, edit output: Output) {
+  proved require scan.pages_read == [] and output.written == []
+
+  // The scan is read to its end, and each page is written once, unchanged and in order.
+  claim if succeeds {
+    last Scan.next_page returned none and output.pages() == scan.pages_read
+  }
+
+  // The documents count from 1, and each cut is recorded on both sides.
+  claim if succeeds { splitter.is_chain(output.written) }
+  claim if succeeds and output.written.first() is some(first) { first.number == 1 }
+
+  // A document that has ended never waits for more input.
+  claim before Scan.next_page(_) {
+    every Splitter.push returned finished {
+      if finished is some(document) {
+        any Output.write(_, report) returned _ { report.document == document }
+      }
+    }
+  }
+
+  var pile = Splitter(scan.next_page() else return)
+  while scan.next_page() is some(page) {
+    invariant output.pages() + pile.held() == scan.pages_read
+    invariant splitter.is_chain(output.written + [pile.next()])
+    invariant (output.written + [pile.next()])[0].number == 1
+    invariant every Splitter.push returned finished {
+      if finished is some(document) {
+        any Output.write(_, report) returned _ { report.document == document }
+      }
+    }
+
+    if pile.push(page) is some(document) { output.write(Report(document)) }
+  }
+
+  rest = pile.finish()
+  spec earlier = output.written
+  spec all = rest
+  for at, document in take rest {
+    invariant output.written == earlier + all[..at]
+
+    output.write(Report(document))
+  }
 }
 
 fn write_documents(take scan: Scan, out: Path?) {
-  if out is some(folder) {
-    _lock = filing.reserve(folder)
-    split(scan, report => {
-      filing.save(folder, report)
-      io.write_stdout(report.cover())
-    })
-  } else {
-    split(scan, report => io.write_stdout(concat([report.cover(), report.body(), "\n"])))
-  }
+  proved require scan.pages_read == []
+
+  _lock: io.Lock? = if out is some(folder) { filing.reserve(folder) } else { none }
+  var output = Output { folder: out }
+  split(edit scan, edit output)
 }
 
 fn run(options: Options) {
@@ -54,6 +135,9 @@ fn run(options: Options) {
 }
 
 fn main() -> u8 {
+  // A run that stopped partway never looks like a success.
+  claim if result == 0 { split returned _ or cli.report called }
+
   options = cli.read<Options>("unpile") catch e { return cli.report(e) }
   run(options) catch failure {
     return match failure {
