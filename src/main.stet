@@ -17,6 +17,14 @@ data Options {
 
 Options is cli.Cli { file as "FILE", out as "-o --out FOLDER" }
 
+// No file is overwritten or removed, since `save_new` fails if its name is taken.
+claim never uses files except [files.read, io.make_folders, io.lock, io.save_new]
+
+// Nothing else takes pages from the scan, or saves or prints a document.
+claim never uses io.Reader.read_until except [Scan.next_page]
+claim never uses io.save_new except [Output.write]
+claim never uses io.write_stdout except [Output.write, cli.report]
+
 type Failure = read_failed(io.Error) | write_failed(io.Error)
 
 type Scan {
@@ -122,6 +130,8 @@ fn split(edit scan: Scan, edit output: Output) {
 
 fn write_documents(take scan: Scan, out: Path?) {
   proved require scan.pages_read == []
+  claim before split(_, output) { output.folder == out }
+  claim before filing.save(folder, _) { filing.reserve(folder) returned _ }
 
   _lock: io.Lock? = if out is some(folder) { filing.reserve(folder) } else { none }
   var output = Output { folder: out }

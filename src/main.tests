@@ -93,6 +93,31 @@ test "a full disk is reported, and no document is listed as saved" with scenario
   })
 }
 
+test "whatever fails, a saved document is whole and has its notes, and a listed one is saved"
+    with scenarios {
+  with_tool(() => {
+    var result = CommandResult {}
+    simulate(() => { result = run_command("scan -o box") })
+    (first, second) = (read_file("box/{statement_name}.txt"), read_file("box/{invoice_name}.txt"))
+    if first is not none or result.stdout.contains(statement_name) {
+      expect first == statement and read_file("box/{statement_name}.notes") == statement_cover
+    }
+
+    if second is not none or result.stdout.contains(invoice_name) {
+      expect first == statement and second == invoice
+    }
+
+    if result.exit_code == 0 { expect result.stdout == statement_cover + invoice_cover }
+    expect read_file("scan") == statement + invoice
+  })
+}
+
+test "a wrong option exits with 2" with scenarios {
+  with_tool(() => {
+    expect run_command("scan --day-last") is CommandResult { exit_code: 2, stdout: "", .. }
+  })
+}
+
 // Sorts the pages into a folder, and checks the names and notes that are printed.
 fn expect_listing(texts: [Text], listing: [Text]) {
   with_tool(() => {

@@ -27,5 +27,9 @@ diff expected out
 expect_exit 2 "$PROGRAM" missing
 expect_text err 'no such file or folder'
 
+# Input that opens but can't be read isn't taken for an empty scan.
+expect_exit 2 "$PROGRAM" < .
+expect_text err 'unpile: '
+
 expect_exit 0 "$PROGRAM" --help
 expect_text out usage
