@@ -334,7 +334,7 @@ const cell_edges = ascii_set(" |")
 fn after_bar(found: Found) -> Str? {
   cell = lines.skip_punctuation(try skip_number_word(found.value()).strip_prefix("|"))
   if lines.ends_with_word(found.before.trim_chars(cell_edges), other_party_words) { return none }
-  is_named = Line(found.label + found.after.cut('|').0).starts_with(account_number_labels)
+  is_named = Line(found.label + found.after.cut('|').0).starts_with(full_account_labels)
   if is_named or read_unbroken(cell.cut(' ').0) is not none { cell } else { none }
 }
 

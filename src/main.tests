@@ -170,6 +170,11 @@ test "two accounts that come before their sort code are kept apart" with scenari
   expect_two_accounts("{label} 20417733 / {code}", "{label} 55129046 / {code}")
 }
 
+test "two accounts in groups after a bar are kept apart, with any full label" with scenarios {
+  label = each("Account ID", "Acc ref", "A/C #")
+  expect_two_accounts("| {label} | 2041 7733 |", "| {label} | 5512 9046 |")
+}
+
 test "an invoice number or a sort code in the next column isn't the account" with scenarios {
   expect_listing(
     [
