@@ -57,6 +57,7 @@
   next statement's date doesn't count, nor does one that's misread into no date at all. It's compared
   with every one in the document so far, and one lookalike digit in either printing may explain a
   difference.
+- A page with no other date and no greeting is dated by its statement date, or else its period's end.
 - A range whose start has no year is read as if it had the one that puts it at most a year before the end.
   `1 to 31 March 2026` and `March 1 - 31, 2026` are ranges too. A range is never a letterhead.
 - A statement period's last day is the end of its range, even if the start is misread or the range goes

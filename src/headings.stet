@@ -59,12 +59,17 @@ pub fn read(page: [Line], order: dates.Order) -> Heading {
   above_body = heading.first_items(greeting.map(at => at + 2) else heading.size)
   above_greeting = heading[..(greeting else heading.size)]
   fields = with_stacked_fields(above_greeting)
+  statement_date = statement_dates.find(:date, above_body, order)
+  period_end = statement_dates.find(:period_end, above_body, order)
+
+  // These are read in more layouts than other dates, but a letter only mentions them.
+  statement_day = if greeting is none { statement_date?.day else period_end?.day } else { none }
   Heading {
     sender: find_letterhead(above_greeting),
     kind: above_greeting.filter_map(read_title).first() else greeting.map(_ => Kind.letter),
-    date: dates.find(fields, order),
-    statement_date: statement_dates.find(:date, above_body, order),
-    period_end: statement_dates.find(:period_end, above_body, order),
+    date: dates.find(fields, order) else statement_day,
+    statement_date,
+    period_end,
     account: identifiers.find_account(with_stacked_fields(above_body)),
     reference: identifiers.find_reference(fields),
   }

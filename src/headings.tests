@@ -25,6 +25,10 @@ test "a letter's subject line is in its heading, and its body isn't" {
     == Heading { sender: "Müller & Söhne", kind: :letter, date: Date.of(2026, 5, 4) }
 }
 
+test "a letter isn't dated by the statement in its subject line" {
+  expect heading("Dear Ms Okafor,\nStatement date: 31 March 2026").date is none
+}
+
 test "a continuation page has no heading" {
   page = each(
     "Date   Description   Amount\n04 May  Standing order account 99887766  50.00",

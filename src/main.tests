@@ -330,7 +330,13 @@ test "a statement may be dated after its period" with scenarios {
 }
 
 test "June isn't filed inside May without a review" with scenarios {
-  label = each("Statement date:", "Date:")
+  label = each(
+    "Statement date:",
+    "Date:",
+    "Statement date |",
+    "Statement period | 16/04/2026 to",
+    "Branch Statement date\nLeeds",
+  )
   expect_listing(running_sheets(["{label} 15/05/2026", "{label} 15/06/2026"]), [
     "=== 0001_2026-05-15_humber-bank_statement_acct-7733_REVIEW (scan pages 1-2)",
     "    review: scan page 2 may start another document (for splitting: the date differs slightly; for joining: the counter runs on, the account number is the same, the letterhead is the same, the balance carries over)",
