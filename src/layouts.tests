@@ -1,0 +1,92 @@
+// Layouts that are read today, and have to stay that way. Every combination is tried on each run,
+// and the whole heading is compared, so a rule for one field can't quietly change another.
+import time { Date }
+import ./headings { Heading }
+import ./identifiers { Identifier }
+import ./lines
+
+// How two fields are set out. @1 and @2 are their labels, and =1 and =2 their values.
+const layouts: List<Text> = [
+  "@1: =1\n@2: =2",
+  "@1 =1\n@2 =2",
+  "@1    =1\n@2    =2",
+  "@1: =1   @2: =2",
+  "@1: =1 @2: =2",
+  "@1 =1 @2 =2",
+  "@1: =1 | @2: =2",
+  "@1\n=1\n@2\n=2",
+  "@1   @2\n=1   =2",
+  "@1:\t@2:\n=1\t=2",
+]
+
+// An invoice number or a plain date isn't read in these.
+const boxed_layouts: List<Text> = ["| @1 | =1 |\n| @2 | =2 |", "@1 | @2\n=1 | =2"]
+
+table Field      | label: Str         | value: Str {
+  routing        | "Routing number"   | "021000021"
+  branch         | "Sortcode"         | "401122"
+  sort_code      | "Sort code"        | "40-11-22"
+  iban           | "IBAN"             | "GB29 NWBK 6016 1399 8877 66"
+  card           | "Card number"      | "****1234"
+  customer       | "Customer no"      | "556677"
+  phone          | "Phone"            | "03457404404"
+  tax            | "VAT no"           | "123456789"
+  order          | "Order no"         | "PO-8841"
+  holder         | "Account name"     | "Okafor Joinery"
+  currency       | "Currency"         | "GBP"
+  balance        | "Balance"          | "123456.00"
+  sheet          | "Sheet"            | "41"
+  invoice        | "Invoice No"       | "100245"
+  date           | "Date"             | "31/03/2026"
+  statement_date | "Statement date"   | "31 March 2026"
+  period         | "Statement period" | "1 March to 31 March 2026"
+}
+
+table Account | text: Str   | characters: Str | is_masked: Bool {
+  unbroken    | "20417733"  | "20417733"      | false
+  in_groups   | "2O4l 7733" | "20417733"      | false
+  code        | "OKA001"    | "OKA001"        | false
+  masked      | "XXXX7733"  | "7733"          | true
+}
+
+fn set_out(layout: Str, first: (Str, Str), second: (Str, Str)) -> Text {
+  layout
+    .replace("@1", first.0)
+    .replace("=1", first.1)
+    .replace("@2", second.0)
+    .replace("=2", second.1)
+}
+
+// Tries the account both before and after the other field.
+fn expect_both_read(layout: Str, label: Str, account: Account, field: Field) {
+  own = (label, account.text)
+  other = (field.label, field.value)
+  day = Date.of(2026, 3, 31)
+  for fields in [set_out(layout, own, other), set_out(layout, other, own)] {
+    page = lines.read("First Bank\nStatement\n{fields}\n01 Mar  To account 99887766  1.00")
+    found = headings.read(page, :day_first)
+    expect found.statement_date?.day == if field is :statement_date { day } else { none }
+    expect found.period_end?.day == if field is :period { day } else { none }
+    expect Heading { ..found, statement_date: none, period_end: none } == Heading {
+      sender: "First Bank",
+      kind: :statement,
+      date: if field is :date | :statement_date | :period { day } else { none },
+      account: Identifier { characters: account.characters, is_masked: account.is_masked },
+      reference: if field is :invoice { Identifier { characters: "100245" } } else { none },
+    }
+  }
+}
+
+test "an account and the field beside it are both read, in every layout" {
+  expect_both_read(each(layouts), "Account number", each(Account.all), each(Field.all))
+}
+
+test "an account and the field beside it are both read between bars" {
+  field = each(Field.all.filter(other => other is not :invoice | :date))
+  expect_both_read(each(boxed_layouts), "Account number", each(Account.all), field)
+}
+
+test "each label that README.md lists is read in every layout" {
+  label = "{each("Account", "Acct", "Acc", "A/C")} {each("number", "no.", "#", "ID", "ref")}"
+  expect_both_read(each(layouts + boxed_layouts), label, each(Account.all), :routing)
+}
