@@ -21,6 +21,10 @@ test "balances at the top and the bottom of a page" {
   (top, bottom) = each(
     ("Balance brought forward", "Carried forward ......"),
     ("B/F", "c/f"),
+    ("B/Fwd", "C/Fwd"),
+    ("Brought fwd", "Carried fwd"),
+    ("From previous page", "To next page"),
+    ("Carried over", "Carried over"),
     ("Balance forward", "Balance forward"),
   )
   page = lines.read("{top} £10.00\n4 May  Rent  7.50\n{bottom} 2.50")

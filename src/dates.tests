@@ -55,3 +55,26 @@ test "what isn't the document's date" {
     each("We met on 4 May 2026", "Due date:   1 June 2026", "31/02/2026", "20-11-05", "12 10 2026")
   ) == "none"
 }
+
+test "each label of a document's date" {
+  label = each("Date", "Date of issue", "Date issued", "Issued on", "Issued", "As of", "As at")
+  expect date_in("{label} 4 May 2026") == "2026-05-04"
+}
+
+test "each label of another event's date" {
+  event = each(
+    "Due",
+    "Payment",
+    "Delivery",
+    "Ship",
+    "Order",
+    "Start",
+    "Opening",
+    "Expiry",
+    "Renewal",
+    "Birth",
+    "Value",
+    "Balance",
+  )
+  expect date_in("{event} date: 1 June 2026\nDate: 4 May 2026") == "2026-05-04"
+}

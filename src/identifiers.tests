@@ -188,3 +188,8 @@ test "an account that money is paid to or from is left out in every form" {
   ) is none
   expect account("Payee | Account number | 99887766") is none
 }
+
+test "each number that stands in for an account" {
+  expect account("{each("IBAN", "Card no", "Customer ID", "Policy number")}: 204~7733")
+    == Identifier { characters: "204?7733" }
+}

@@ -47,3 +47,75 @@ test "any jumble of labels can be read" (picks: List<u8>, noise: List<u8>) {
   bytes = concat([picks.map(pick => choices[pick % choices.size]).join(""), noise])
   expect read(1, bytes, :day_first).bytes == bytes
 }
+
+// The wordings are written out again here, so that one can't be dropped from the code unnoticed.
+test "each way to say that a page is blank" {
+  notice = each(
+    "Intentionally blank",
+    "Left blank intentionally",
+    "Deliberately left blank",
+    "This is a blank page, as planned",
+  )
+  expect content(notice) == :blank(none)
+}
+
+test "each opening" {
+  expect clues(
+    each("To whom it may concern", "Previous balance 5.00", "Beginning balance 5.00")
+  ).has_opening
+}
+
+test "each sign-off" {
+  sign_off = each(
+    "Yours sincerely",
+    "Yours truly",
+    "Sincerely",
+    "Regards",
+    "Kind regards",
+    "Best regards",
+    "Best wishes",
+  )
+  expect clues("Rent 5.00\n{sign_off},").has_ending
+}
+
+test "each final total" {
+  label = each(
+    "Closing balance",
+    "Ending balance",
+    "Amount due",
+    "Balance due",
+    "Grand total",
+    "Total payable",
+  )
+  expect clues("{label} 5.00").has_ending
+}
+
+test "each way to say that there's more" {
+  wording = each("Cont'd", "Please turn over", "Continued over", "Continued overleaf")
+  expect clues("Rent 5.00\n{wording}").is_continued
+  expect clues("Continued from page 1\nRent 5.00").is_continuation
+}
+
+test "each title of standard terms, which counts only at the top" {
+  title = each(
+    "Terms and Conditions",
+    "TERMS & CONDITIONS",
+    "Conditions of Sale",
+    "Important information",
+  )
+  expect clues("Acme Ltd\n{title}").is_small_print
+  expect not clues("Acme Ltd\nRent 5.00\n{title}").is_small_print
+}
+
+test "a counter is read in the first 15 lines or the last 6, and an account in the first 25" {
+  above = each(0..40)
+  found =
+    clues("{"some words\n".repeat(above)}A/C 1234  Page 2\n{"some words\n".repeat(39 - above)}")
+  expect (found.counter is not none) == (above < 15 or above >= 34)
+  expect (found.heading.account is not none) == (above < 25)
+}
+
+test "a page with 12 characters in words isn't blank" {
+  expect content("PAID TUESDAY") == :blank(none)
+  expect content("PAID THURSDAY") is :printed(_)
+}

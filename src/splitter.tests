@@ -35,6 +35,11 @@ test "a page that's left blank under a heading starts nothing" {
     == "[[1, 2]]"
 }
 
+test "a blank page with a counter is counted" {
+  [document] = split(["Page 1 of 2", "Intentionally blank\nPage 2 of 2"]) else panic("expected one")
+  expect evidence.gather(document.trail, Clues {}, []).has(:count_complete)
+}
+
 test "terms on the back of a last page stay with it" {
   expect positions(["Total due 5.00\nPage 1 of 1", "Terms and Conditions\nGoods remain ours."])
     == "[[1, 2]]"
