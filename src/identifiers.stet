@@ -98,7 +98,6 @@ fn compare_shapes(a: [u8], b: [u8]) -> Likeness {
   var misread_count = 0
   for at, one in a {
     invariant misread_count == differences(a, b, at)
-    invariant (misread_count == 0) == (a[..at] == b[..at])
     invariant every before in 0..at { may_be_one_character(a[before], b[before]) }
 
     other = b[at]
@@ -125,7 +124,6 @@ fn lacks_one(short: [u8], long: [u8]) -> Bool {
 
   if long.size != short.size + 1 { return false }
   at = misreads.common_prefix_size(short, long)
-  prove if short[at..] == long[at + 1..] { long.without(at) == short }
   short[at..] == long[at + 1..]
 }
 

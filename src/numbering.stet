@@ -94,6 +94,7 @@ pub fn work_out(pages: [Page]) -> Numbering {
   prove highest == 0 or reaches(pages, highest)
   var present = List<Int>(), guesses = List<Guess>()
   for at, page in counted {
+    // Only the first page can be taken as page 1.
     invariant if at > 0 and present.is_empty() { is_running or highest < 1 or printed.has(1) }
     invariant every done in counted[..at] {
       if done.counter() is some(counter) {
@@ -105,6 +106,7 @@ pub fn work_out(pages: [Page]) -> Numbering {
       number >= 1 and (has_number(pages, number) or guesses.any(guess => guess.number == number))
     }
 
+    // Each guess so far fills a gap.
     invariant every guess in guesses {
       present.has(guess.number)
         and not has_number(pages, guess.number)

@@ -90,6 +90,7 @@ pub fn Splitter.finish(take self) -> List<Document> {
 
   var finished = List<Document>()
   while not @waiting.is_empty() {
+    // The claims above hold of the finished documents together with the open one.
     invariant finished.flat_map(document => document.pages) + @held() == old @held()
     invariant (finished + [@open])[0].grew_from(old @open) and is_chain(finished + [@open])
     invariant every judge returned decision {
