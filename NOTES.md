@@ -18,6 +18,13 @@
   that are dated only like that can be joined with no note.
 - **Is a letterhead "other than its document's" if the document has none so far?** No. It becomes the
   document's own, and the join is only marked if its signs are close.
+- **May standard terms or a receipt stand in for a lost page?** Today they do, like any printed page with
+  no counter. "Page 1 of 2" with terms on its back gets a note that they're taken as page 2, but no
+  `_INCOMPLETE`.
+- **Should a plain "Date" or an invoice number be read between bars,** as in `| Date | 15/06/2026 |`?
+  They aren't, so months that are dated only like that can be joined with no note.
+- **Is a date below "Due date" the page's?** It's taken as that if the heading has no other, though one
+  that follows that label on its line isn't.
 
 ## Rules that must always hold
 1. Every page that I scanned is in exactly one document, unchanged and in scanning order.
