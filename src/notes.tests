@@ -186,3 +186,9 @@ test "of pages that agree in all else, just those from another month are marked"
     expect marked == expected
   }
 }
+
+test "a word or an amount after the word page doesn't make pages go missing" {
+  expect messages(["Page 1 of 1", "THIS PAGE IS INTENTIONALLY LEFT BLANK"]) == []
+  expect messages(["Rent 5.00\nTo next page  250.00", "From previous page  250.00"]) == []
+  expect messages(["Invoice 17\nPlywood sheet  12  24.00\nPage 1"]) == []
+}
