@@ -38,3 +38,28 @@ test "any counter reads back" (a: PageNumber, b: PageNumber) {
 test "10 isn't a misreading of the word no" {
   expect read(Line("Page 10 of 10")) == Counter { number: 10, total: 10 }
 }
+
+// # is a number.
+const other_uses: List<Text> = [
+  "THIS PAGE IS LEFT BLANK",
+  "Page Is Blank",
+  "this page is",
+  "Balance carried to next page  #.00",
+  "From previous page #,210.00",
+  "Total this page #",
+  "Page  #.50",
+  "Continued on next page   #",
+  "Plywood sheet  #.00",
+  "Plywood sheet   #   24.00",
+  "Plywood sheet # £24.00",
+  "Time sheet 03/04/2026",
+  "Mr J Page   # High Street",
+]
+
+test "other uses of a counter's label neither give a counter nor hide one" (number: PageNumber) {
+  line = Line(each(other_uses).replace("#", "{number}"))
+  expect find([line]) is none
+  for own in ["Page 2", "Acme Ltd Page 2 Invoice 17", "Statement page   2   Balance 5.00"] {
+    expect find([line, Line(own)]) == Counter { number: 2 }
+  }
+}
