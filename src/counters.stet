@@ -1,4 +1,5 @@
 // Page counters, such as "Page 2 of 5".
+import ./amounts
 import ./lines { Line }
 import ./misreads
 
@@ -44,9 +45,8 @@ fn read(line: Line) -> Counter? {
   for found in line.find(labels) {
     if found.follows(referring_words) { continue }
     (counter, rest) = read_prefix(found.value()) else continue
-    is_in_sentence = rest.size > 1 and rest[0] == ' ' and rest[1] is 'a'..='z'
     if counter.total is not none { return counter }
-    if not is_in_sentence {
+    if not is_mention(found, rest) {
       return Counter { ..counter, is_running: is_running_sheet(found) }
     }
   }
@@ -58,6 +58,22 @@ fn read(line: Line) -> Counter? {
   is_month = line.plain.starts_with("0") or (counter.total is some(year) and year >= 1900)
   if not rest.is_empty() or not has_digit or is_month { return none }
   if counter.total is not none or is_framed { counter } else { none }
+}
+
+const pointing_words: List<Text> = ["this", "next", "previous"]
+
+// Whether a label and a number with no total are just part of other text. `rest` follows the
+// number.
+fn is_mention(found: lines.Found, rest: Str) -> Bool {
+  is_word = found.value().cut(' ').0.equals_no_case_ascii("is")  // It has the shape of 15.
+  next = if rest.starts_with(" ") { rest.get(1) } else { none }
+  if is_word or found.follows(pointing_words) or next is some('a'..='z') { return true }
+
+  // As in "Plywood sheet 2 24.00" and "Mr J Page   12 High Street".
+  ends_a_name = found.before.trim_suffix(" ").bytes.last() is some('a'..='z' | 'A'..='Z')
+  is_quantity = amounts.read_prefix(rest) is not none
+  is_address = found.after.starts_with("  ") and next is some('A'..='Z')
+  ends_a_name and (is_quantity or is_address)
 }
 
 // "Sheet 2 of ~" has a total, though it can't be read.
@@ -77,11 +93,14 @@ fn read_prefix(text: Str) -> (Counter, Str)? {
   (total, tail) = read_page_number(spaced[if is_of { 2 } else { 1 }..].trim_start())
     else return (Counter { number }, "")
 
+  if tail.starts_with("/") { return none }  // It's a date.
+
   // In "8 of 3", there's no telling which number was misread.
   if number <= total { (Counter { number, total }, tail) } else { none }
 }
 
 fn read_page_number(text: Str) -> (PageNumber, Str)? {
+  if amounts.read_prefix(text) is not none { return none }
   var end = 0
   while end < text.size and misreads.is_digit_like(text[end]) { end += 1 }
   if end > 0 and text.get(end) is some('f' | 'F') {
