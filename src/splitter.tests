@@ -135,3 +135,13 @@ test "periods split pages as statement dates do, and are only compared with peri
 fn Dated.clashes(self, other: Dated) -> Bool {
   @rank is some(a) and other.rank is some(b) and (a - b).abs() >= 2
 }
+
+test "a back that says it's blank in two lines, or in other words, starts nothing" {
+  back = each("THIS PAGE INTENTIONALLY\nLEFT BLANK", "This page has been left blank")
+  expect positions(["Page 1 of 1", back]) == "[[1, 2]]"
+}
+
+test "a letter about a blank page isn't filed as a back" {
+  letter = "Bell & Daughters\n9 April 2026\nDear Ms Okafor,\nYour lease has a blank page.\nRegards"
+  expect positions(["First Bank\nPage 1 of 1", letter]) == "[[1], [2]]"
+}
