@@ -119,3 +119,36 @@ test "a page with 12 characters in words isn't blank" {
   expect content("PAID TUESDAY") == :blank(none)
   expect content("PAID THURSDAY") is :printed(_)
 }
+
+const notices: List<Text> = [
+  "This page is intentionally left blank",
+  "This page has been left blank",
+  "This page was left blank",
+  "This page is left blank",
+  "This page left blank",
+  "This page is blank",
+  "This is a blank page",
+  "Left blank deliberately",
+  "Left blank on purpose",
+  "Purposely left blank",
+]
+
+test "a notice makes a page blank wherever its lines break" (breaks: u8, is_upper: Bool) {
+  var text = ""
+  for at, word in each(notices).words().list() {
+    text.add("{word}{if ((breaks >> at) & 1) == 1 { "\n" } else { " " }}")
+  }
+
+  expect content(if is_upper { text.upper_ascii() } else { text }) == :blank(none)
+}
+
+test "a page that only speaks of a blank one isn't blank" {
+  wording = each(notices)
+  text = each(
+    "Dear Sir,\nYour form says:\n{wording}",
+    "Your form says:\n{wording}\nYours faithfully",
+    "Your lease came with a blank page",
+    "The signature box is blank\nPage 2",
+  )
+  expect content(text) is :printed(Clues { is_filler: false, .. })
+}
