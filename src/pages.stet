@@ -70,7 +70,15 @@ const blank_notices: List<Text> = [
   "intentionally blank",
   "left blank intentionally",
   "deliberately left blank",
-  "blank page",
+  "left blank deliberately",
+  "purposely left blank",
+  "left blank on purpose",
+  "page left blank",
+  "page is left blank",
+  "page was left blank",
+  "page has been left blank",
+  "this page is blank",
+  "this is a blank page",
 ]
 
 const opening_labels: List<Text> = ["opening balance", "previous balance", "beginning balance"]
@@ -94,7 +102,7 @@ fn read_content(page: [Line], order: dates.Order) -> Content {
   counter = counters.find(page.first_items(top_margin_lines) + bottom)
   heading = headings.read(page, order)
   has_amount = page.any(line => amounts.first_in(line.plain) is not none)
-  says_blank = page.size <= 8 and not has_amount and page.any(line => line.has(blank_notices))
+  says_blank = not has_amount and has_blank_notice(page)
   has_fields = heading.account is not none
     or heading.statement_date is not none
     or heading.period_end is not none
@@ -115,6 +123,17 @@ fn read_content(page: [Line], order: dates.Order) -> Content {
     is_small_print: page.first_items(2).any(line => line.starts_with(small_print_titles)),
     is_filler: says_blank,
   })
+}
+
+const max_notice_page_lines = 8
+
+fn has_blank_notice(page: [Line]) -> Bool {
+  if page.size > max_notice_page_lines { return false }
+  if page.any(line => headings.is_greeting(line) or headings.is_sign_off(line)) { return false }
+
+  // A notice may run over several lines, but "Page" below "blank" is likelier a counter.
+  Line(page.map(line => line.text).join(" ")).has(blank_notices)
+    or page.any(line => line.find(["blank page"]).any(found => not found.follows(["a", "the"])))
 }
 
 fn has_sum(line: Line, labels: [Text]) -> Bool {
