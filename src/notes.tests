@@ -192,3 +192,10 @@ test "a word or an amount after the word page doesn't make pages go missing" {
   expect messages(["Rent 5.00\nTo next page  250.00", "From previous page  250.00"]) == []
   expect messages(["Invoice 17\nPlywood sheet  12  24.00\nPage 1"]) == []
 }
+
+test "a printed back doesn't hide a lost page" {
+  back = each("Terms and Conditions", "A/C 1234\nintentionally left blank")
+  expect messages(["Page 1 of 3", back, "Page 3 of 3", back]) == ["1: page 2 is missing"]
+  expect messages(["Rent 1.00\nc/f 5.00", back])
+    == ["1: it stops partway through, so later pages may be missing"]
+}
