@@ -36,11 +36,12 @@ pub spec fn is_numbered_on(pages: [Page]) -> Bool {
   }
 }
 
-// A blank back never stands in for a page, and a counter is only overruled by its lookalike.
+// A back never stands in for a page, though terms may be a booklet's first. A counter is only
+// overruled by its lookalike.
 pub spec fn may_stand_for(page: Page, guess: Guess) -> Bool {
   opaque
   page.position == guess.position and match page.counter() {
-    none => not page.is_blank()
+    none => not page.is_back() or (guess.number == 1 and page.clues()?.is_small_print == true)
     some(counter) => guess.number > 1 and look_alike(counter.number, guess.number)
   }
 }

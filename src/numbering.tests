@@ -45,3 +45,21 @@ test "a total isn't taken for a misreading of one that its own page is beyond" {
   expect numbering(["Page 1 of 3", "Page 2 of 3", "Page 3 of 8", "Page 4 of 8"]).missing()
     == [5, 6, 7, 8]
 }
+
+test "backs make no difference to which pages are missing" (kept: List<Bool>) {
+  back = each("Terms and Conditions", "A/C 1234\nintentionally left blank")
+  var fronts = List<Text>(), with_backs = List<Text>()
+  for at, is_kept in kept {
+    if not is_kept { continue }
+    front = "Page {at + 1} of {kept.size}"
+    fronts.push(front)
+    with_backs += [front, back]
+  }
+
+  expect numbering(with_backs).missing() == numbering(fronts).missing()
+}
+
+test "terms may be a booklet's first page, or share a page with a balance" {
+  expect numbering(["Terms and Conditions", "Page 2 of 2"]).missing() == []
+  expect numbering(["Page 1 of 2", "Important information\nb/f 5.00"]).missing() == []
+}

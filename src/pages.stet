@@ -31,6 +31,13 @@ pub data Clues {
 
 pub fn Page.is_blank(self) -> Bool { @content is :blank(_) }
 
+// Whether it's blank, or has only what's printed on backs, and no counter makes it a page.
+pub fn Page.is_back(self) -> Bool {
+  if @counter() is not none { return false }
+  :printed(clues) = @content else return true
+  clues.is_filler or (clues.is_small_print and clues.balances == Balances {})
+}
+
 pub fn Page.clues(self) -> Clues? {
   if @content is :printed(clues) { clues } else { none }
 }
