@@ -92,9 +92,13 @@ fn loose_ends(pages: [Page], numbers: Numbering) -> List<Note> {
   var notes = List<Note>()
   first = pages.first_where(page => not page.is_blank())?.clues() else return notes
   last = pages.last_where(page => not page.is_blank())?.clues() else return notes
+
+  // "Please turn over" may point to the terms on a back, but no balance is carried to them.
+  carried = pages
+    .last_where(page => not page.is_blank() and not page.is_back())
+    ?.clues()?.balances.carried_forward
   starts_midway = first.is_continuation or first.balances.brought_forward is not none
-  ends_midway =
-    last.is_continued or (last.balances.carried_forward is not none and not numbers.is_running)
+  ends_midway = last.is_continued or (carried is not none and not numbers.is_running)
   if starts_midway and numbers.present.is_empty() { notes.push(:missing_start) }
   if ends_midway and numbers.total is none { notes.push(:missing_end) }
   notes

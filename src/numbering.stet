@@ -89,7 +89,7 @@ pub fn work_out(pages: [Page]) -> Numbering {
   is_running =
     not printed_counters.is_empty() and printed_counters.all(counter => counter.is_running)
   highest = total else printed.keys().max() else 0
-  counted = pages.filter(page => not page.is_blank() or page.counter() is not none)
+  counted = pages.filter(page => not page.is_back() or page.clues()?.is_small_print == true)
 
   prove every number: Int { printed.has(number) == has_number(pages, number) }
   prove highest == 0 or reaches(pages, highest)
@@ -119,7 +119,7 @@ pub fn work_out(pages: [Page]) -> Numbering {
     is_before_count = is_running and present.is_empty()
     is_vacant = not is_before_count and expected <= highest and not printed.has(expected)
     is_guess = match page.counter() {
-      none => is_vacant
+      none => is_vacant and (expected == 1 or not page.is_back())
       some(counter) => {
         // It may just be out of order, unless its neighbors pin it down or its number is taken.
         is_pinned = at > 0 and counted.get(at + 1)?.counter()?.number == expected + 1
