@@ -145,3 +145,13 @@ test "a letter about a blank page isn't filed as a back" {
   letter = "Bell & Daughters\n9 April 2026\nDear Ms Okafor,\nYour lease has a blank page.\nRegards"
   expect positions(["First Bank\nPage 1 of 1", letter]) == "[[1], [2]]"
 }
+
+test "a statement that lost its page 2 isn't filed under the receipt before it" {
+  receipt = "HILL GARAGE\nDiesel 40.00"
+  expect positions([receipt, "First Bank\nPage 1 of 3", "First Bank\nPage 3 of 3"])
+    == "[[1], [2, 3]]"
+}
+
+test "a counter doesn't run on past its total" {
+  expect positions(["Acme Ltd\nPage 1 of 1", "Harbor Energy\nPage 2"]) == "[[1], [2]]"
+}
