@@ -80,7 +80,7 @@ pub type Document {
 
 pub spec fn is_from_another_sender(page: Page, document_sender: Text?) -> Bool {
   page.content is :printed(clues)
-    and clues.counter is none
+    and (clues.counter is none or clues.counter?.number == 1)
     and not clues.is_small_print
     and not clues.is_filler
     and clues.heading.sender is some(sender)

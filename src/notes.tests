@@ -123,6 +123,7 @@ table Paper | text: Str                               | is_foreign: Bool {
   blank     | ""                                      | false
   receipt   | "HILL GARAGE\nDiesel 40.00"             | true
   slip      | "Corner Cafe\nA/C 1234\nb/f 5.00"       | true
+  bill      | "Harbor Energy\nA/C 1234\nPage 1 of 2"  | true
   leaflet   | "Harbor Energy\nOur prices (continued)" | true
 }
 

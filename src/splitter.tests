@@ -155,3 +155,18 @@ test "a statement that lost its page 2 isn't filed under the receipt before it" 
 test "a counter doesn't run on past its total" {
   expect positions(["Acme Ltd\nPage 1 of 1", "Harbor Energy\nPage 2"]) == "[[1], [2]]"
 }
+
+test "whichever pages a document has lost, it isn't joined to a whole one before it" {
+  (size, kept) = (each(1..=4), each(1..32))
+  has_first = kept % 2 == 1
+  (is_counted, total) = (not has_first or each(true, false), each("", " of 5"))
+  var texts = List.filled_by(size, at => {
+    if is_counted { "Acme Ltd\nPage {at + 1} of {size}" } else { "Acme Ltd\nOak 5.00" }
+  })
+
+  for number in 1..=5 {
+    if ((kept >> (number - 1)) & 1) == 1 { texts.push("First Bank\nPage {number}{total}") }
+  }
+
+  expect split(texts).map(document => Int(document.pages[0].position)) == [1, size + 1]
+}
