@@ -16,8 +16,12 @@ pub fn Counter.promises_more(self) -> Bool { @total is some(total) and @number <
 
 // Whether both counters could have been printed with the same total.
 pub fn Counter.may_share_total(self, other: Counter) -> Bool {
-  (some(a), some(b)) = (@total, other.total) else return true
-  a == b or misreads.differ_by_a_misread_digit("{a}", "{b}")
+  match (@total, other.total) {
+    (some(a), some(b)) => a == b or misreads.differ_by_a_misread_digit("{a}", "{b}")
+    (some(total), none) => other.number <= total
+    (none, some(total)) => @number <= total
+    (none, none) => true
+  }
 }
 
 // Whether this is the counter to expect `distance` pages after an earlier one.

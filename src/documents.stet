@@ -198,7 +198,8 @@ fn fits_all(readings: [StatementDate], reading: StatementDate?) -> Bool {
 // Whether the page has another sender's letterhead, and no counter to show that it belongs here.
 pub fn Document.is_foreign(self, page: Page) -> Bool {
   :printed(clues) = page.content else return false
-  if clues.counter is not none or clues.is_small_print or clues.is_filler { return false }
+  is_later_page = clues.counter is some(counter) and counter.number > 1
+  if is_later_page or clues.is_small_print or clues.is_filler { return false }
   @heading().sender is some(own)
     and clues.heading.sender is some(other)
     and not headings.are_same_sender(own, other)

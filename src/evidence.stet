@@ -181,12 +181,20 @@ fn counter_ahead(heading: Heading, ahead: [Clues]) -> CounterAhead? {
 // or misread, or the page is an insert.
 fn counter_resumes(trail: Trail, page: Clues, ahead: [Clues]) -> Bool {
   CounterAhead { counter, distance } = counter_ahead(trail.heading, ahead) else return false
-  if trail.expects(counter, distance + 1) { return true }
+  if trail.expects(counter, distance + 1) {
+    return page.counter?.number != 1 or may_be_read_as_one(counter.number - distance)
+  }
+
   latest = trail.counter else return false
   page.counter is none
     and latest.promises_more()
     and counter.total is not none
     and counter.follows(latest, 1)
+}
+
+// It takes a lost digit or a lookalike.
+fn may_be_read_as_one(number: Int) -> Bool {
+  "{number}".has('1') or misreads.differ_by_a_misread_digit("{number}", "1")
 }
 
 fn is_implied_first(page: Clues, ahead: [Clues]) -> Bool {
