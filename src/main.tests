@@ -355,3 +355,15 @@ test "another month's range with no label is joined, and marked" with scenarios 
     ],
   )
 }
+
+test "two accounts are kept apart past a misread point, an aside, a sort code or a title"
+    with scenarios {
+  form = each(
+    "Account No, #",
+    "Account number (GBP): #",
+    "Account number: 20-41-77 / #",
+    "Account: 20-41-77 # Okafor Joinery",
+    "Business Account 0345 740 4404\nAccount no: #",
+  )
+  expect_two_accounts(form.replace("#", "20417733"), form.replace("#", "55129046"))
+}

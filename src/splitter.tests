@@ -170,3 +170,9 @@ test "whichever pages a document has lost, it isn't joined to a whole one before
 
   expect split(texts).map(document => Int(document.pages[0].position)) == [1, size + 1]
 }
+
+test "two accounts whose codes start with a name are kept apart" {
+  (first, second) = each(("ACME1", "BELL5"), ("OKAFOR-01", "BELLS-42"))
+  expect positions(["Account no: {first}\nPage 1 of 2", "Account no: {second}\nPage 2 of 2"])
+    == "[[1], [2]]"
+}
