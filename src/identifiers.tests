@@ -193,3 +193,25 @@ test "each number that stands in for an account" {
   expect account("{each("IBAN", "Card no", "Customer ID", "Policy number")}: 204~7733")
     == Identifier { characters: "204?7733" }
 }
+
+type EightDigits = Int where 10_000_000 <= it <= 99_999_999
+
+test "a labeled number is the account, whatever is around it" (number: EightDigits) {
+  printed = Identifier { characters: "{number}" }
+  for title in ["", "Business Account 0345 740 4404", "Annual Account 2026"] {
+    for link in [": ", ", ", ".,: ", " = ", " (GBP): ", "(s) "] {
+      for code in ["", "20-41-77 ", "20-41-77  ", "2O-41-77 / "] {
+        for rest in ["", " Okafor Joinery", "   Page 1"] {
+          found = account("{title}\nAccount no{link}{code}{number}{rest}")
+          expect found.map(reading => compare(reading, printed)) == :same
+        }
+      }
+    }
+  }
+}
+
+test "a number that only looks like a sort code or a phone number is still an account" {
+  expect account("Account no: 20-41-77   Tel 03457404404") == Identifier { characters: "204177" }
+  expect account("Business Account 0345 740 4404\nCustomer no 5555")
+    == Identifier { characters: "03457404404" }
+}

@@ -46,6 +46,8 @@ table Account | text: Str   | characters: Str | is_masked: Bool {
   unbroken    | "20417733"  | "20417733"      | false
   in_groups   | "2O4l 7733" | "20417733"      | false
   code        | "OKA001"    | "OKA001"        | false
+  name_code   | "ACME1"     | "ACME1"         | false
+  long_name   | "OKAFOR-01" | "OKAFOR01"      | false
   masked      | "XXXX7733"  | "7733"          | true
 }
 
