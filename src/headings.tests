@@ -353,3 +353,8 @@ test "a sheet's number isn't a letterhead" {
   name = each("Sheet Metal Works", "Acme Sheet Glass")
   expect heading("Sheet 88\n{name}").sender == name
 }
+
+test "a misread label beside the account's isn't a code" {
+  expect heading("ACCOUNT NUMBER {each("DETAIL5", "TOTA1")}\n20417733 5.00").account
+    == Identifier { characters: "20417733" }
+}

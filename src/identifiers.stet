@@ -170,22 +170,35 @@ const min_account_size = 3
 
 // A page belongs to the first account in its heading.
 pub fn find_account(heading: [Line]) -> Identifier? {
-  find(heading, account_labels, other_party_words, min_account_size, read_account) else find(
-    heading,
-    fallback_labels,
-    other_party_words,
-    min_account_size,
-    found => read(found.value()),
-  )
+  find_own(heading, account_labels, read_sure_account)
+    else find_own(heading, account_labels, read_account)
+    else find_own(heading, fallback_labels, found => read(found.value()))
 }
+
+fn find_own(heading: [Line], labels: [Text], read_value: fn(Found) -> Identifier?) -> Identifier? {
+  find(heading, labels, other_party_words, min_account_size, read_value)
+}
+
+// A title such as "Business Account" may be followed by a year or the bank's phone number.
+fn read_sure_account(found: Found) -> Identifier? {
+  account = try read_account(found)
+  first_word = found.after.trim_start().cut(' ').0
+  is_after_title = not found.before.is_empty() and misreads.read_number(first_word) is not none
+  digits = account.characters
+  is_phone = digits.starts_with("0") and digits.size >= 10 and first_word.size < digits.size
+  if is_after_title and (is_phone or account.is_year()) { none } else { account }
+}
+
+fn Identifier.is_year(self) -> Bool { @characters.to_int() is some(1900..=2099) }
 
 // Rewrites the account below a row of labels as a line "label: value". It's the number under its
 // own label, or else the only unbroken number.
 pub fn account_field_below(labels: Line, values: Line) -> Line? {
   if not has_digit(values.plain) { return none }
   places = labels.find(full_account_labels)
-  has_own_value =
-    read_account(try places.first()) is some(own) and not is_misread_word(own.characters)
+  first = try places.first()
+  has_own_value = read_account(first) is some(own)
+    and (not is_misread_word(own.characters) or read_name_code(first, own.characters) is not none)
   if has_own_value or is_payment_row(labels, values) { return none }
 
   // A line that may be a form's blank field only gives what's right under its label.
@@ -225,7 +238,10 @@ fn account_field_in(cell: Cell) -> Line? {
   found = try cell.label.find(full_account_labels).first()
   is_shared = is_shared_label(cell.label)
   if not is_shared and not found.value().is_empty() { return none }
-  field = Line("{if is_shared { cell.label.text } else { "Account" }}: {cell.value.text}")
+
+  // A bare "Account:" allows a product's name, but only a full label allows a code like "ACME1".
+  needs_label = is_shared or read_name_code(found, cell.value.plain) is not none
+  field = Line("{if needs_label { cell.label.text } else { "Account" }}: {cell.value.text}")
   account = try read_account(try field.find(account_labels).first())
 
   // Values may have run together, and left as many columns as there are labels by chance.
@@ -294,7 +310,7 @@ fn is_part_of_a_number(label: Str) -> Bool {
 
 // As in "Statement of Account 2026".
 fn is_year_in_title(found: Found, identifier: Identifier) -> Bool {
-  found.follows(["of", "privacy"]) and identifier.characters.to_int() is some(1900..=2099)
+  found.follows(["of", "privacy"]) and identifier.is_year()
 }
 
 // Words that are further than this before a label don't change its meaning.
@@ -322,8 +338,36 @@ fn read_account(found: Found) -> Identifier? {
 
   if after_sort_code_label(found) is some(numbers) { return read_number(before_sort_code(numbers)) }
 
-  as_printed = read_number(value)
+  as_printed = read_with_sort_code(value) else read_number(value) else read_name_code(found, value)
   if as_printed?.is_masked == true { as_printed } else { read_after_product(found) else as_printed }
+}
+
+// Where the label doesn't mention a sort code, all of "20-41-77 / 20417733" is the account.
+fn read_with_sort_code(value: Str) -> Identifier? {
+  (code, rest) = value.first_bytes(max_shared_value_bytes).cut(' ')
+  pairs = code.split('-').list()
+  if pairs.size != 3 or pairs.any(pair => pair.size != 2) or not has_digit(code) { return none }
+  number = try read_unbroken((try rest).trim_chars(sort_code_gaps).cut(' ').0)
+  Identifier { characters: restore_digits(pairs.join("")) + number.characters }
+}
+
+const capitals = ascii_set_where(byte => byte is 'A'..='Z')
+
+// These look like codes if their last letter is misread.
+const column_titles: List<Text> = [
+  "address", "charges", "details", "payments", "savings", "status", "terms", "total",
+]
+
+// Reads a code such as "ACME1" or "OKAFOR-01". After a bare "Account", it may be a misread word.
+fn read_name_code(found: Found, value: Str) -> Identifier? {
+  label = Line(found.label + found.after.first_bytes(max_context_bytes))
+  if not label.starts_with(full_account_labels) { return none }
+  code = value.first_bytes(max_context_bytes).cut(' ').0.trim_chars(word_edges)
+  name = code[..code.skip(0, capitals)]
+  digits = code[name.size..].trim_prefix("-").trim_prefix("/")
+  if name.is_empty() or digits.parse_digits(10) is none { return none }
+  if lines.strip_label(code, column_titles) == "" { return none }
+  Identifier { characters: name + digits }
 }
 
 const cell_edges = ascii_set(" |")
@@ -464,8 +508,18 @@ const group_bytes = ascii_set_where(byte => lines.is_alphanumeric(byte) or byte 
 // Reads what follows a label, such as "No. 2041 7733" or "ending in 7733".
 fn read(value: Str) -> Identifier? { read_number(skip_number_word(value)) }
 
+// A comma there is a misread point.
+const number_word_punctuation = ascii_set(" .,:=")
+
+// Also skips an aside, as in "number (GBP):".
 fn skip_number_word(value: Str) -> Str {
-  lines.skip_punctuation(lines.strip_label(value, number_words) else value)
+  var rest = lines.strip_label(value, number_words) else return lines.skip_punctuation(value)
+  if rest.trim_start().starts_with("(")
+      and rest.first_bytes(max_context_bytes).find(')') is some(end) {
+    if not has_digit(rest[..end]) { rest = rest[end + 1..] }
+  }
+
+  lines.skip_punctuation(rest[rest.skip(0, number_word_punctuation)..])
 }
 
 fn read_number(text: Str) -> Identifier? {
