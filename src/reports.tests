@@ -21,3 +21,10 @@ test "scanned text can't put a path or a control character in a name" (text: Tex
   expect made.size <= 40
   expect made.bytes.all(byte => byte is 'a'..='z' | '0'..='9' | '-' or byte > 127)
 }
+
+test "a document isn't named for its due date, or for another statement's" {
+  expect names([
+    "First Bank\nPrevious statement date: 28 February 2026\nStatement date: 31 March 2026",
+  ]) == ["0001_2026-03-31_first-bank_statement"]
+  expect names(["Acme Ltd\nInvoice 17\nDue date\n1 June 2026"]) == ["0001_acme-ltd_invoice_17"]
+}
