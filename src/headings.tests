@@ -358,3 +358,29 @@ test "a misread label beside the account's isn't a code" {
   expect heading("ACCOUNT NUMBER {each("DETAIL5", "TOTA1")}\n20417733 5.00").account
     == Identifier { characters: "20417733" }
 }
+
+const other_date_labels: List<Text> = [
+  "Due date",
+  "Date due",
+  "Payment due date",
+  "Delivery date",
+  "Date of birth",
+  "Previous statement date",
+  "Next statement date",
+  "Last invoice date",
+  "Prior statement period",
+  "Previous period",
+]
+
+test "another date neither dates a page nor hides its own, in any layout" {
+  layout = each("@: #", "@ #", "@   #", "@\n#", "@:\n#", "Branch   @\nLeeds   #")
+  other = layout.replace("@", each(other_date_labels)).replace("#", "1 June 2026")
+  expect heading(other).date is none
+  for own in ["Date: ", "Statement period: 1 May to ", ""] {
+    expect heading("{other}\n{own}31 May 2026").date == Date.of(2026, 5, 31)
+  }
+}
+
+test "a title above a date isn't another date's label" {
+  expect heading("{each("Payment Advice", "Next plc")}\n31 May 2026").date == Date.of(2026, 5, 31)
+}
