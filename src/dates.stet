@@ -1,6 +1,7 @@
 // The date that a heading gives its document.
 import time { Date }
-import ./lines { Line }
+import ./label_rows
+import ./lines { Found, Line }
 import ./misreads
 
 // How to read a date such as 03/04/2026, which is valid both ways.
@@ -18,6 +19,21 @@ const other_events: List<Text> = [
   "value", "balance", "to", "was", "were",
 ]
 
+pub const other_times: List<Text> = ["previous", "prev", "prior", "last", "next"]
+
+// As in "Previous period" and "Next statement date".
+fn is_of_another_time(found: Found) -> Bool {
+  found.follows(other_times)
+    or (found.follows(["statement", "invoice", "bill"])
+      and lines.ends_with_word(found.before.trim_end().cut_last(' ').0, other_times))
+}
+
+// Whether a column holds just the label of some other date, such as "Date due".
+fn is_other_label(column: Line) -> Bool {
+  found = column.find(["date", "period"]).first() else return false
+  not label_rows.has_number(column) and (column.has(other_events) or is_of_another_time(found))
+}
+
 // Prefers a labeled date, then the end of a period, and then a date in a column of its own.
 pub fn find(heading: [Line], order: Order) -> Date? {
   labeled_date(heading, order) else period_end(heading, order) else lone_date(heading, order)
@@ -26,7 +42,7 @@ pub fn find(heading: [Line], order: Order) -> Date? {
 fn labeled_date(heading: [Line], order: Order) -> Date? {
   for line in heading {
     for found in line.find(date_labels) {
-      if found.follows(other_events) { continue }
+      if found.follows(other_events) or is_of_another_time(found) { continue }
       if read_prefix(found.value(), order) is some((date, _)) { return date }
     }
   }
@@ -37,6 +53,7 @@ fn labeled_date(heading: [Line], order: Order) -> Date? {
 fn period_end(heading: [Line], order: Order) -> Date? {
   for line in heading {
     for found in line.find(period_labels) {
+      if is_of_another_time(found) { continue }
       period = lines.strip_label(found.value(), ["from", "ending", "ended"]) else found.value()
       if read_range_end(lines.skip_punctuation(period), order) is some((date, _)) { return date }
     }
@@ -46,11 +63,16 @@ fn period_end(heading: [Line], order: Order) -> Date? {
 }
 
 fn lone_date(heading: [Line], order: Order) -> Date? {
-  for line in heading {
-    columns = line.columns().map(column => column.plain)
+  rows = heading.map(line => line.columns())
+  for row, columns in rows {
     for at, column in columns {
-      if at > 0 and lines.strip_label(columns[at - 1], other_events) is not none { continue }
-      if read_range_end(column, order) is some((date, "")) { return date }
+      some((date, "")) = read_range_end(column.plain, order) else continue
+      is_beside_other = columns.get(at - 1) is some(left)
+        and (left.starts_with(other_events) or is_other_label(left))
+      is_below_other = rows.get(row - 1) is some(above)
+        and above.size == columns.size
+        and is_other_label(above[at])
+      if not is_beside_other and not is_below_other { return date }
     }
   }
 

@@ -27,11 +27,9 @@ pub table Field | label: Str {
 
 pub const labels: List<Text> = Field.all.map(field => "{field.label}")
 
-const other_statements: List<Text> = ["previous", "prev", "prior", "last", "next"]
-
 pub fn find(field: Field, heading: [Line], order: Order) -> StatementDate? {
   for at, line in heading {
-    places = line.find([field.label]).filter(found => not found.follows(other_statements))
+    places = line.find([field.label]).filter(found => not found.follows(dates.other_times))
     label = places.first() else continue
     below = heading.get(at + 1) else Line("")
     for found in places {
