@@ -176,3 +176,18 @@ test "two accounts whose codes start with a name are kept apart" {
   expect positions(["Account no: {first}\nPage 1 of 2", "Account no: {second}\nPage 2 of 2"])
     == "[[1], [2]]"
 }
+
+test "two accounts are kept apart where a date and an amount due share their row" {
+  top = "Date   Account No   Amount due\n02/04/2026"
+  expect positions(["{top}   OKA001   84.00\nPage 1 of 2", "{top}   BEL442   84.00\nPage 2 of 2"])
+    == "[[1], [2]]"
+}
+
+test "a statement isn't split by the accounts and invoices in its rows" {
+  labels = "A/C 1234\nInvoice No   Date   Amount"
+  expect positions([
+    "{labels}\n1041   02/03/2026   7.00\n1042   03/03/2026   9.00\nPage 1 of 3",
+    "{labels}\n2252   14/03/2026   7.00\n2253   15/03/2026   9.00\nPage 2 of 3",
+    "| 24 Mar | Standing order account 99887766 | 50.00 |\nPage 3 of 3",
+  ]) == "[[1, 2, 3]]"
+}
