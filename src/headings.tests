@@ -384,3 +384,33 @@ test "another date neither dates a page nor hides its own, in any layout" {
 test "a title above a date isn't another date's label" {
   expect heading("{each("Payment Advice", "Next plc")}\n31 May 2026").date == Date.of(2026, 5, 31)
 }
+
+// Each has a row of labels and a row of values. # is a day, and _ a gap between columns.
+const tables: List<Text> = [
+  "Date_Details_Amount\n# Mar_Standing order account 99887766_5.00",
+  "Date_Details_Amount\n#MAR26_Standing order account 99887766_5.00",
+  "Date_Details_Account no_Balance\n#/03/2026_Rent_99887766_5.00",
+  "Date_Account no_Amount\n#/03/2026_99887766_5.00",
+  "Invoice No_Date_Amount\n10#_#/03/2026_5.00",
+  "Type_Invoice date_Details_Amount\nSale_# March 2026_Invoice 10#_5.00",
+]
+
+// The edge of a row, and the gap between its columns.
+const rulings: List<(Text, Text)> = [("", "   "), ("", "\t"), ("", " | "), ("| ", " | ")]
+
+fn ruled(rows: [Text], ruling: (Text, Text)) -> Text {
+  rows.map(row => "{ruling.0}{row.replace("_", ruling.1)} {ruling.0}").join("\n")
+}
+
+test "a table of transactions gives no account, invoice number or date" {
+  (labels, some(row)) = each(tables).cut('\n') else panic("no row")
+  found = heading(ruled([labels, row.replace("#", "12"), row.replace("#", "24")], each(rulings)))
+  expect found is Heading { account: none, reference: none, date: none, .. }
+}
+
+test "a summary's account is read, whatever its date and its sum are called" {
+  date = each("Date", "Invoice date", "Statement date", "Due date")
+  labels = "{date}_Account no_{each("Amount due", "Total", "Closing balance")}"
+  expect heading(ruled([labels, "02/04/2026_OKA001_84.00"], each(rulings))).account
+    == Identifier { characters: "OKA001" }
+}
