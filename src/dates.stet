@@ -164,9 +164,13 @@ fn read_full(text: Str, order: Order) -> (Date, Str)? {
   (try read_numeric(first, second, third, order), rest)
 }
 
-// Whether a text begins with a date that may lack its year, such as "4 May" or "04/05".
+// Whether a text begins with a date that may lack its year, such as "4 May", "04/05" or "04MAY26".
 pub fn starts_with_day(text: Str) -> Bool {
   (first, rest) = take_part(text)
+  if first.size is 5 | 7 | 9 and first[..2].parse_digits(10) is not none {
+    return read_month_name(first[2..5]) is not none
+  }
+
   (second, _) = take_part(rest[rest.skip(0, separators)..])
   if read_month_name(second) is not none { return read_day(first) is not none }
   if read_day(second) is none { return false }

@@ -90,18 +90,39 @@ fn heading_size(top: [Line]) -> Size {
   top.size
 }
 
-const summary_labels: List<Text> = ["account", "balance"]
-
-// A row of a statement starts with a date, and may name other people's accounts. The values below
-// "Statement date  Account number  Balance" only look like one.
+// A row of a statement has a date, and may name other people's accounts and invoices.
 fn is_transaction(top: [Line], at: Size) -> Bool {
-  is_summary = top.get(at - 1) is some(above)
-    and above.starts_with(statement_dates.labels)
-    and above.has(summary_labels)
-    and not label_rows.has_number(above)
+  row = top[at].without_edge()
+  if top.get(at - 1) is some(labels) and not label_rows.has_number(labels) {
+    if top.get(at + 1) is some(next)
+        and has_dated_row(labels, row)
+        and has_dated_row(labels, next) {
+      return true
+    }
+
+    if is_above_summary(labels.without_edge()) { return false }
+  }
 
   // The start of "01.03 - 31.03.2026" only looks like an amount.
-  dates.starts_with_day(top[at].plain) and not is_summary and not dates.is_range(top[at].plain)
+  dates.starts_with_day(row.plain) and not dates.is_range(row.plain)
+}
+
+// Whether the row has a date under a label that asks for one, after its first column.
+fn has_dated_row(labels: Line, row: Line) -> Bool {
+  cells = label_rows.cells(labels, row)
+  cells.find_where(cell => cell.label.has(["date"])) is some(at)
+    and at > 0
+    and dates.starts_with_day(cells[at].value.plain)
+    and amounts.first_in(cells[at].value.plain) is none
+}
+
+// The values below "Statement date  Balance" or "Date  Account no  Amount due" only look like a
+// transaction.
+fn is_above_summary(labels: Line) -> Bool {
+  if labels.starts_with(statement_dates.labels) { return labels.has(["account", "balance"]) }
+  labels.has(identifiers.account_number_labels)
+    and labels.has(["balance", "total", "due"])
+    and not labels.has(["description", "details"])
 }
 
 const greetings: List<Text> = ["dear", "to whom it may concern"]

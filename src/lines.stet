@@ -58,6 +58,9 @@ pub fn Line.columns(self) -> List<Line> {
   @text.split_text("  ").filter(column => not column.is_blank()).map(column => Line(column))
 }
 
+// Drops the bar that a table's row starts with.
+pub fn Line.without_edge(self) -> Line { Line(@text.trim_prefix("| ")) }
+
 // Returns each place where one of the labels begins a word. Where several fit, the first wins.
 pub fn Line.find(self, labels: [Text]) -> List<Found> {
   var places = List<Found>()
