@@ -334,6 +334,7 @@ test "June isn't filed inside May without a review" with scenarios {
     "Statement date:",
     "Date:",
     "Statement date |",
+    "| Date |",
     "Statement period | 16/04/2026 to",
     "Branch Statement date\nLeeds",
   )

@@ -191,3 +191,11 @@ test "a statement isn't split by the accounts and invoices in its rows" {
     "| 24 Mar | Standing order account 99887766 | 50.00 |\nPage 3 of 3",
   ]) == "[[1, 2, 3]]"
 }
+
+test "two invoices whose numbers are between bars are kept apart" {
+  rest = "| Account No | OKA001 |\nDate: 2 May 2026\nOak 12.00"
+  expect positions([
+    "Acme Ltd\n| Invoice No | 1041 |\n{rest}",
+    "Acme Ltd\n| Invoice No | 2252 |\n{rest}",
+  ]) == "[[1], [2]]"
+}
