@@ -373,7 +373,16 @@ const other_date_labels: List<Text> = [
 ]
 
 test "another date neither dates a page nor hides its own, in any layout" {
-  layout = each("@: #", "@ #", "@   #", "@\n#", "@:\n#", "Branch   @\nLeeds   #")
+  layout = each(
+    "@: #",
+    "@ #",
+    "@   #",
+    "@\n#",
+    "@:\n#",
+    "Branch   @\nLeeds   #",
+    "| @ | # |",
+    "Branch | @\nLeeds | #",
+  )
   other = layout.replace("@", each(other_date_labels)).replace("#", "1 June 2026")
   expect heading(other).date is none
   for own in ["Date: ", "Statement period: 1 May to ", ""] {
@@ -413,4 +422,8 @@ test "a summary's account is read, whatever its date and its sum are called" {
   labels = "{date}_Account no_{each("Amount due", "Total", "Closing balance")}"
   expect heading(ruled([labels, "02/04/2026_OKA001_84.00"], each(rulings))).account
     == Identifier { characters: "OKA001" }
+}
+
+test "a bar in a letterhead doesn't lead to an invoice number" {
+  expect heading("Acme | Invoice | 12 High Street").reference is none
 }

@@ -19,7 +19,6 @@ const layouts: List<Text> = [
   "@1:\t@2:\n=1\t=2",
 ]
 
-// An invoice number or a plain date isn't read in these.
 const boxed_layouts: List<Text> = ["| @1 | =1 |\n| @2 | =2 |", "@1 | @2\n=1 | =2"]
 
 table Field      | label: Str         | value: Str {
@@ -84,8 +83,7 @@ test "an account and the field beside it are both read, in every layout" {
 }
 
 test "an account and the field beside it are both read between bars" {
-  field = each(Field.all.filter(other => other is not :invoice | :date))
-  expect_both_read(each(boxed_layouts), "Account number", each(Account.all), field)
+  expect_both_read(each(boxed_layouts), "Account number", each(Account.all), each(Field.all))
 }
 
 test "each label that README.md lists is read in every layout" {
