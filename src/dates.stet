@@ -43,7 +43,10 @@ fn labeled_date(heading: [Line], order: Order) -> Date? {
   for line in heading {
     for found in line.find(date_labels) {
       if found.follows(other_events) or is_of_another_time(found) { continue }
-      if read_prefix(found.value(), order) is some((date, _)) { return date }
+      if (read_prefix(found.value(), order) else read_prefix(found.cell_value(), order))
+          is some((date, _)) {
+        return date
+      }
     }
   }
 
@@ -63,7 +66,7 @@ fn period_end(heading: [Line], order: Order) -> Date? {
 }
 
 fn lone_date(heading: [Line], order: Order) -> Date? {
-  rows = heading.map(line => line.columns())
+  rows = heading.map(label_rows.split)
   for row, columns in rows {
     for at, column in columns {
       some((date, "")) = read_range_end(column.plain, order) else continue

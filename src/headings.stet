@@ -58,7 +58,7 @@ pub fn read(page: [Line], order: dates.Order) -> Heading {
   // A letter's subject line comes just below its greeting. The rest is its body.
   above_body = heading.first_items(greeting.map(at => at + 2) else heading.size)
   above_greeting = heading[..(greeting else heading.size)]
-  fields = with_stacked_fields(above_greeting)
+  fields = with_stacked_fields(above_greeting, label_rows.split)
   statement_date = statement_dates.find(:date, above_body, order)
   period_end = statement_dates.find(:period_end, above_body, order)
 
@@ -70,7 +70,7 @@ pub fn read(page: [Line], order: dates.Order) -> Heading {
     date: dates.find(fields, order) else statement_day,
     statement_date,
     period_end,
-    account: identifiers.find_account(with_stacked_fields(above_body)),
+    account: identifiers.find_account(with_stacked_fields(above_body, line => line.columns())),
     reference: identifiers.find_reference(fields),
   }
 }
@@ -147,7 +147,7 @@ fn account_in_table(heading: [Line], at: Size) -> Line? {
 }
 
 // Adds a line "label: value" for each label whose value is printed below it.
-fn with_stacked_fields(heading: [Line]) -> List<Line> {
+fn with_stacked_fields(heading: [Line], split: fn(Line) -> List<Line>) -> List<Line> {
   var fields = List<Line>()
   for at, line in heading {
     // It goes ahead of its labels, since a page belongs to the first account in its heading.
@@ -156,7 +156,7 @@ fn with_stacked_fields(heading: [Line]) -> List<Line> {
   }
 
   for at in 1..heading.size {
-    (labels, values) = (heading[at - 1].columns(), heading[at].columns())
+    (labels, values) = (split(heading[at - 1]), split(heading[at]))
     if labels.size != values.size { continue }
     for column, label in labels {
       is_label = label.plain.last_bytes(1) is ":" | "#"

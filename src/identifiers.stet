@@ -279,7 +279,14 @@ const mentioning_words: List<Text> = [
 
 // Finds the number of the invoice, credit note or receipt that a page is part of.
 pub fn find_reference(heading: [Line]) -> Identifier? {
-  find(heading, reference_labels, mentioning_words, min_size: 1, found => read(found.value()))
+  find(heading, reference_labels, mentioning_words, min_size: 1, read_reference)
+}
+
+// After a bare "Invoice", a bar may just divide a letterhead.
+fn read_reference(found: Found) -> Identifier? {
+  value = skip_number_word(found.value())
+  is_bare = found.after.trim_start().starts_with("|")
+  read_number(if is_bare { value } else { value.trim_prefix("| ").trim_start() })
 }
 
 fn find(

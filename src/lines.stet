@@ -99,6 +99,9 @@ pub fn strip_label(text: Str, labels: [Text]) -> Str? {
 // What follows the label and its punctuation.
 pub fn Found.value(self) -> Str { skip_punctuation(@after) }
 
+// The same, where a table's bar may come first.
+pub fn Found.cell_value(self) -> Str { @value().trim_prefix("|").trim_start() }
+
 const label_punctuation = ascii_set(" .:;#-_")
 
 pub fn skip_punctuation(text: Str) -> Str { text[text.skip(0, label_punctuation)..] }

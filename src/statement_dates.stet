@@ -33,7 +33,7 @@ pub fn find(field: Field, heading: [Line], order: Order) -> StatementDate? {
     label = places.first() else continue
     below = heading.get(at + 1) else Line("")
     for found in places {
-      value = found.value().trim_prefix("|").trim_start()
+      value = found.cell_value()
       date = match field {
         :date => read(value, order)
         :period_end => read_period_end(value, next_line: below.plain, order)
