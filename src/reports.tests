@@ -28,3 +28,10 @@ test "a document isn't named for its due date, or for another statement's" {
   ]) == ["0001_2026-03-31_first-bank_statement"]
   expect names(["Acme Ltd\nInvoice 17\nDue date\n1 June 2026"]) == ["0001_acme-ltd_invoice_17"]
 }
+
+test "April isn't filed inside March without a review where a period is just a month" {
+  expect names([
+    "First Bank\nStatement period: March 2026\nPage 1 of 2",
+    "First Bank\nStatement period: April 2026\nPage 2 of 2",
+  ]) == ["0001_2026-03-31_first-bank_statement_REVIEW"]
+}
