@@ -427,3 +427,18 @@ test "a summary's account is read, whatever its date and its sum are called" {
 test "a bar in a letterhead doesn't lead to an invoice number" {
   expect heading("Acme | Invoice | 12 High Street").reference is none
 }
+
+test "a period of whole months dates a page by its last day" (seed: u64) {
+  var rng = random.new(seed)
+  day = any_day(edit rng)
+  (label, start) = (
+    each("Period ", "Statement period: ", "Statement period\n", "| Period | "),
+    each("", "January to ", "Jan 2019 - "),
+  )
+  found = heading("{label}{start}{months[day.month - 1]} {day.year}")
+  expect found.date == day.year_month().last_day() and found.period_end is none
+}
+
+test "a period whose end was lost isn't dated by its first month" {
+  expect heading("Period: {each("March 2026 to", "from March 2026", "March 20")}").date is none
+}
