@@ -34,9 +34,13 @@ fn is_other_label(column: Line) -> Bool {
   not label_rows.has_number(column) and (column.has(other_events) or is_of_another_time(found))
 }
 
-// Prefers a labeled date, then the end of a period, and then a date in a column of its own.
+// Prefers a labeled date, then the end of a period, and then a date in a column of its own. A
+// period that prints no day comes last.
 pub fn find(heading: [Line], order: Order) -> Date? {
-  labeled_date(heading, order) else period_end(heading, order) else lone_date(heading, order)
+  labeled_date(heading, order)
+    else period_end(heading, order)
+    else lone_date(heading, order)
+    else month_end(heading)
 }
 
 fn labeled_date(heading: [Line], order: Order) -> Date? {
@@ -63,6 +67,28 @@ fn period_end(heading: [Line], order: Order) -> Date? {
   }
 
   none
+}
+
+fn month_end(heading: [Line]) -> Date? {
+  for line in heading {
+    for found in line.find(period_labels) {
+      if is_of_another_time(found) { continue }
+      if read_month_end(found.cell_value()) is some(date) { return date }
+    }
+  }
+
+  none
+}
+
+// Reads the last day of "March 2026" or "January to March 2026".
+fn read_month_end(text: Str) -> Date? {
+  (name, after_name) = take_part(text)
+  if read_month_name(name) is none { return none }
+  end = after_link(after_name) else after_link(take_part(after_name.trim_start()).1) else text
+  (month, rest) = take_part(end)
+  (year, _) = take_part(rest[rest.skip(0, separators)..])
+  if year.size != 4 { return none }
+  (try Date.of(try read_year(year), try read_month_name(month), 1)).year_month().last_day()
 }
 
 fn lone_date(heading: [Line], order: Order) -> Date? {
