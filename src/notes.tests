@@ -200,3 +200,11 @@ test "a printed back doesn't hide a lost page" {
   expect messages(["Rent 1.00\nc/f 5.00", back])
     == ["1: it stops partway through, so later pages may be missing"]
 }
+
+test "June isn't filed inside May without a review because both have another date too" {
+  label = each("Statement date:", "Statement period: 16/04/2026 to")
+  top = "A/C 1234\nPrint date: 01/07/2026\n{label}"
+  [note] = messages(["{top} 15/05/2026\nSheet 45", "{top} 15/06/2026\nSheet 46"])
+    else panic("expected one note")
+  expect note.starts_with("1: scan page 2 may start another document")
+}
