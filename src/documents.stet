@@ -66,7 +66,7 @@ pub type Document {
     }
   }
 
-  // The document goes by the first letterhead, the first date and the first period on its pages.
+  // The document goes by the first letterhead, the first dates and the first period on its pages.
   claim @trail.has_print == @pages.any(page => not page.is_blank())
   claim every page in @pages {
     if page.clues()?.heading.sender is not none { @trail.heading.sender is not none }
@@ -76,6 +76,7 @@ pub type Document {
     if page.clues()?.heading.date is not none { @trail.heading.date is not none }
   }
   claim @trail.heading.date == first_date(@pages)
+  claim @trail.heading.statement_date?.day == first_statement_date(@pages)
   claim @trail.heading.period_end?.day == first_period_end(@pages)
 
 pub spec fn is_from_another_sender(page: Page, document_sender: Text?) -> Bool {
@@ -94,12 +95,18 @@ pub spec fn is_from_another_sender(page: Page, document_sender: Text?) -> Bool {
 // same day as the first on the earlier pages.
 spec fn is_from_another_month(page: Page, document_date: Date?, earlier: [Page]) -> Bool {
   page.content is :printed(clues)
-    and clues.heading.date is some(date)
-    and document_date is some(named)
-    and (date.month != named.month or date.year != named.year)
+    and (months_differ(clues.heading.date, document_date)
+      or months_differ(page.statement_date()?.day, first_statement_date(earlier))
+      or months_differ(page.period_end()?.day, first_period_end(earlier)))
     and not clues.is_small_print
     and not clues.is_filler
     and not (clues.heading.period_end is some(end) and first_period_end(earlier) == end.day)
+}
+
+spec fn months_differ(a: Date?, b: Date?) -> Bool {
+  a is some(first)
+    and b is some(second)
+    and (first.month != second.month or first.year != second.year)
 }
 
 spec fn first_sender(pages: [Page]) -> Text? {
@@ -110,6 +117,11 @@ spec fn first_sender(pages: [Page]) -> Text? {
 spec fn first_date(pages: [Page]) -> Date? {
   last = try pages.last()
   first_date(pages[..pages.size - 1]) else last.clues()?.heading.date
+}
+
+spec fn first_statement_date(pages: [Page]) -> Date? {
+  last = try pages.last()
+  first_statement_date(pages[..pages.size - 1]) else last.statement_date()?.day
 }
 
 spec fn first_period_end(pages: [Page]) -> Date? {

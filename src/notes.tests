@@ -171,11 +171,16 @@ test "of pages that agree in all else, just those from another month are marked"
   texts = List.filled_by(pile.size, at => "{pile[at].text}\nA/C 20417733\nPage {at + 1}")
   for document in piles.split(texts) {
     var month: Int? = none, period: Int? = none, expected = List<Size>()
+    var stated: Int? = none
     for page in document.pages {
       sheet = pile[page.position - 1]
       month = month else sheet.month
       is_excepted = sheet is :terms | :filler or (period is not none and sheet.period == period)
-      if sheet.month is some(own) and own != month and not is_excepted {
+      has_statement_date = sheet is :may | :june
+      if has_statement_date { stated = stated else sheet.month }
+      if sheet.month is some(own)
+          and (own != month or (has_statement_date and own != stated))
+          and not is_excepted {
         expected.push(page.position)
       }
 
