@@ -222,9 +222,13 @@ pub fn Document.is_other_month(self, page: Page) -> Bool {
   :printed(clues) = page.content else return false
   has_same_period = clues.heading.period_end is some(end) and @heading().period_end?.day == end.day
   if has_same_period or clues.is_small_print or clues.is_filler { return false }
-  @heading().date is some(own)
-    and clues.heading.date is some(other)
-    and own.year_month() != other.year_month()
+  are_in_other_months(@heading().date, clues.heading.date)
+    or are_in_other_months(@heading().statement_date?.day, clues.heading.statement_date?.day)
+    or are_in_other_months(@heading().period_end?.day, clues.heading.period_end?.day)
+}
+
+fn are_in_other_months(a: Date?, b: Date?) -> Bool {
+  a is some(own) and b is some(other) and own.year_month() != other.year_month()
 }
 
 // Only a blank page, or the scan's first printed one, is added with no decision.

@@ -56,7 +56,7 @@ pub type Trail {
   lacks_first_page: Bool = false,
   carried: Amount? = none,
 }
-  claim @has_print or (@heading.date is none and @heading.sender is none)
+  claim @has_print or @heading == Heading {}
 
 pub fn Trail.new() -> Trail { Trail {} }
 
