@@ -74,7 +74,7 @@ fn is_mention(found: lines.Found, rest: Str) -> Bool {
   if is_word or found.follows(pointing_words) or next is some('a'..='z') { return true }
 
   // As in "Plywood sheet 2 24.00" and "Mr J Page   12 High Street".
-  ends_a_name = found.before.trim_suffix(" ").bytes.last() is some('a'..='z' | 'A'..='Z')
+  ends_a_name = found.follows_a_word() and not found.follows(["statement", "invoice"])
   is_quantity = amounts.read_prefix(rest) is not none
   is_address = found.after.starts_with("  ") and next is some('A'..='Z')
   ends_a_name and (is_quantity or is_address)
@@ -97,7 +97,7 @@ fn read_prefix(text: Str) -> (Counter, Str)? {
   (total, tail) = read_page_number(spaced[if is_of { 2 } else { 1 }..].trim_start())
     else return (Counter { number }, "")
 
-  if tail.starts_with("/") { return none }  // It's a date.
+  if not is_of and tail.starts_with("/") { return none }  // It's a date.
 
   // In "8 of 3", there's no telling which number was misread.
   if number <= total { (Counter { number, total }, tail) } else { none }

@@ -63,3 +63,8 @@ test "other uses of a counter's label neither give a counter nor hide one" (numb
     expect find([line, Line(own)]) == Counter { number: 2 }
   }
 }
+
+test "other fields may run into a counter" {
+  expect read(Line("Page 1 of 2/Ref 7")) == Counter { number: 1, total: 2 }
+  expect read(Line("Statement Page   2 Account 5566")) == Counter { number: 2 }
+}

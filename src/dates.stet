@@ -31,7 +31,11 @@ fn is_of_another_time(found: Found) -> Bool {
 // Whether a column holds just the label of some other date, such as "Date due".
 fn is_other_label(column: Line) -> Bool {
   found = column.find(["date", "period"]).first() else return false
-  not label_rows.has_number(column) and (column.has(other_events) or is_of_another_time(found))
+  if label_rows.has_number(column) { return false }
+  event = Line(lines.strip_label(found.value(), ["of"]) else found.value())
+  found.follows(other_events)
+    or is_of_another_time(found)
+    or (event.is_label(other_events) and not event.is_label(link_words))
 }
 
 // Prefers a labeled date, then the end of a period, and then a date in a column of its own. A

@@ -93,14 +93,11 @@ fn heading_size(top: [Line]) -> Size {
 // A row of a statement has a date, and may name other people's accounts and invoices.
 fn is_transaction(top: [Line], at: Size) -> Bool {
   row = top[at].without_edge()
-  if top.get(at - 1) is some(labels) and not label_rows.has_number(labels) {
-    if top.get(at + 1) is some(next)
-        and has_dated_row(labels, row)
-        and has_dated_row(labels, next) {
-      return true
-    }
-
-    if is_above_summary(labels.without_edge()) { return false }
+  if top.get(at - 1) is some(above) and not label_rows.has_number(above) {
+    (labels, next) = (above.without_edge(), top.get(at + 1)?.without_edge() else Line(""))
+    is_list = has_dated_row(labels, row) and has_dated_row(labels, next)
+    if is_list and not labels.has(identifiers.account_number_labels) { return true }
+    if is_summary(labels, next) { return false }
   }
 
   // The start of "01.03 - 31.03.2026" only looks like an amount.
@@ -117,13 +114,22 @@ fn has_dated_row(labels: Line, row: Line) -> Bool {
 }
 
 // The values below "Statement date  Balance" or "Date  Account no  Amount due" only look like a
-// transaction.
-fn is_above_summary(labels: Line) -> Bool {
+// transaction. `next` is the line below the values.
+fn is_summary(labels: Line, next: Line) -> Bool {
   if labels.starts_with(statement_dates.labels) { return labels.has(["account", "balance"]) }
-  labels.has(identifiers.account_number_labels)
-    and labels.has(["balance", "total", "due"])
-    and not labels.has(["description", "details"])
+  if not labels.has(["date"]) or labels.has(transaction_labels) { return false }
+  (has_account, has_total) =
+    (labels.has(identifiers.account_number_labels), labels.has(["total", "due"]))
+  if dates.starts_with_day(next.plain) {
+    has_account and has_total
+  } else {
+    has_account or has_total
+  }
 }
+
+const transaction_labels: List<Text> = [
+  "description", "details", "particulars", "payee", "transaction",
+]
 
 const greetings: List<Text> = ["dear", "to whom it may concern"]
 

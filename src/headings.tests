@@ -355,7 +355,7 @@ test "a sheet's number isn't a letterhead" {
 }
 
 test "a misread label beside the account's isn't a code" {
-  expect heading("ACCOUNT NUMBER {each("DETAIL5", "TOTA1")}\n20417733 5.00").account
+  expect heading("ACCOUNT NUMBER {each("DETAIL5", "TOTA1", "PAGE1")}\n20417733 5.00").account
     == Identifier { characters: "20417733" }
 }
 
@@ -441,4 +441,20 @@ test "a period of whole months dates a page by its last day" (seed: u64) {
 
 test "a period whose end was lost isn't dated by its first month" {
   expect heading("Period: {each("March 2026 to", "from March 2026", "March 20")}").date is none
+}
+
+test "a summary doesn't hide the account in it or below it" {
+  rows = each(
+    "Date_Invoice No_Total\n02/04/2026_1041_84.00\nAccount no: OKA001",
+    "Payment due date_New balance\n02/04/2026_84.00\nAccount no: OKA001",
+    "Date_Account no_Amount\n02/04/2026_OKA001_84.00",
+    "Account no_Date_Balance\nOKA001_02/04/2026_84.00\nOKA002_02/04/2026_5.00",
+  )
+  expect heading(ruled(rows.lines().map(row => "{row}"), each(rulings))).account
+    == Identifier { characters: "OKA001" }
+}
+
+test "a label that only has another event's word in it still dates the page" {
+  label = each("Statement period to", "Invoice Date Due Date", "Date Order No")
+  expect heading("{label}\n31 May 2026").date == Date.of(2026, 5, 31)
 }

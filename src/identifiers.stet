@@ -183,7 +183,9 @@ fn find_own(heading: [Line], labels: [Text], read_value: fn(Found) -> Identifier
 fn read_sure_account(found: Found) -> Identifier? {
   account = try read_account(found)
   first_word = found.after.trim_start().cut(' ').0
-  is_after_title = not found.before.is_empty() and misreads.read_number(first_word) is not none
+  is_after_title = found.follows_a_word()
+    and not found.follows(["your", "for"])
+    and misreads.read_number(first_word) is not none
   digits = account.characters
   is_phone = digits.starts_with("0") and digits.size >= 10 and first_word.size < digits.size
   if is_after_title and (is_phone or account.is_year()) { none } else { account }
@@ -373,7 +375,7 @@ fn read_name_code(found: Found, value: Str) -> Identifier? {
   name = code[..code.skip(0, capitals)]
   digits = code[name.size..].trim_prefix("-").trim_prefix("/")
   if name.is_empty() or digits.parse_digits(10) is none { return none }
-  if lines.strip_label(code, column_titles) == "" { return none }
+  if name is "PAGE" | "SHEET" or lines.strip_label(code, column_titles) == "" { return none }
   Identifier { characters: name + digits }
 }
 

@@ -215,3 +215,8 @@ test "a number that only looks like a sort code or a phone number is still an ac
   expect account("Business Account 0345 740 4404\nCustomer no 5555")
     == Identifier { characters: "03457404404" }
 }
+
+test "only a title's number gives way to a later account" {
+  expect account("{each("Your account", "First Bank   A/C")} 1950\nLinked account 99887766")
+    == Identifier { characters: "1950" }
+}

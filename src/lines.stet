@@ -111,6 +111,10 @@ pub fn Found.follows(self, words: [Text]) -> Bool {
   ends_with_word(@before.trim_suffix(" "), words)
 }
 
+pub fn Found.follows_a_word(self) -> Bool {
+  @before.trim_suffix(" ").bytes.last() is some(byte) and byte.is_letter()
+}
+
 pub fn ends_with_word(text: Str, words: [Text]) -> Bool {
   var start = text.size
   while start > 0 and is_alphanumeric(text[start - 1]) { start -= 1 }
