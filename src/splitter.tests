@@ -199,3 +199,10 @@ test "two invoices whose numbers are between bars are kept apart" {
     "Acme Ltd\n| Invoice No | 2252 |\n{rest}",
   ]) == "[[1], [2]]"
 }
+
+test "a 1 that's read as a bar doesn't split a statement" {
+  expect positions([
+    "Statement date: 15 June 2026\nPage 1 of 2",
+    "Statement date: |5 June 2026\nPage 2 of 2",
+  ]) == "[[1, 2]]"
+}
