@@ -458,3 +458,11 @@ test "a label that only has another event's word in it still dates the page" {
   label = each("Statement period to", "Invoice Date Due Date", "Date Order No")
   expect heading("{label}\n31 May 2026").date == Date.of(2026, 5, 31)
 }
+
+test "a misread 1 never gives another day" {
+  (label, one, day) =
+    (each("Date: ", "Statement date: ", "Statement date | "), each("l", "I", "|", "!"), each(0..=9))
+  found = heading("{label}{one}{day} June 2026")
+  expect found.date is none or found.date == Date.of(2026, 6, 10 + day)
+  expect heading("Date |1{day} June 2026").date == Date.of(2026, 6, 10 + day)
+}
