@@ -51,10 +51,7 @@ fn labeled_date(heading: [Line], order: Order) -> Date? {
   for line in heading {
     for found in line.find(date_labels) {
       if found.follows(other_events) or is_of_another_time(found) { continue }
-      if (read_prefix(found.value(), order) else read_prefix(found.cell_value(), order))
-          is some((date, _)) {
-        return date
-      }
+      if read_prefix(found.cell_value(), order) is some((date, _)) { return date }
     }
   }
 

@@ -34,10 +34,8 @@ pub fn cells(labels: Line, values: Line) -> List<Cell> {
 
 fn boxed_columns(line: Line) -> List<Line> { Line(line.text.replace("|", "  ")).columns() }
 
-// Splits a line at its bars too, if one stands clear and so isn't a misread 1.
-pub fn split(line: Line) -> List<Line> {
-  if line.plain.contains(" | ") { boxed_columns(line) } else { line.columns() }
-}
+// Splits a line into columns, also at each bar that stands clear and so isn't a misread 1.
+pub fn split(line: Line) -> List<Line> { Line(" {line.text} ".replace(" | ", "   ")).columns() }
 
 // A lone digit may be a misread letter.
 pub fn has_number(line: Line) -> Bool {

@@ -99,8 +99,12 @@ pub fn strip_label(text: Str, labels: [Text]) -> Str? {
 // What follows the label and its punctuation.
 pub fn Found.value(self) -> Str { skip_punctuation(@after) }
 
-// The same, where a table's bar may come first.
-pub fn Found.cell_value(self) -> Str { @value().trim_prefix("|").trim_start() }
+// The same, where a table's bar may come first. In "Date: |5 June", it may be a misread 1.
+pub fn Found.cell_value(self) -> Str {
+  cell = @value().strip_prefix("|") else return @value()
+  has_lone_digit = cell.get(0) is some('0'..='9') and cell.get(1) is not some('0'..='9')
+  if has_lone_digit and not @after.starts_with("|") { @value() } else { cell.trim_start() }
+}
 
 const label_punctuation = ascii_set(" .:;#-_")
 
