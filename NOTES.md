@@ -14,17 +14,27 @@
   code. Such a row gives no account.
 - **Is a payee's account left out if its row has as many columns as the line below?** Only if the heading
   has another account. Otherwise the number under "Account no" is taken as the page's.
-- **Does `Statement period: March 2026` have a last day?** It prints no day, so it gives no date. Months
-  that are dated only like that can be joined with no note.
+- **Should `Statement period: March 2026` split statements as a printed last day does?** It doesn't, since
+  that statement may end on the 15th. Such months can be joined, with a review note.
 - **Is a letterhead "other than its document's" if the document has none so far?** No. It becomes the
   document's own, and the join is only marked if its signs are close.
-- **May standard terms or a receipt stand in for a lost page?** Today they do, like any printed page with
-  no counter. "Page 1 of 2" with terms on its back gets a note that they're taken as page 2, but no
-  `_INCOMPLETE`.
-- **Should a plain "Date" or an invoice number be read between bars,** as in `| Date | 15/06/2026 |`?
-  They aren't, so months that are dated only like that can be joined with no note.
-- **Is a date below "Due date" the page's?** It's taken as that if the heading has no other, though one
-  that follows that label on its line isn't.
+- **Should another sender's "Page 2 of 2" be reviewed after a "Page 1 of 2"?** If no account, invoice number
+  or date tells them apart, they're joined with no note. A review would also mark each page whose running
+  title is taken for a letterhead.
+- **Are `4111 **** **** 7733` and `5500 **** **** 7733` clearly different?** Only the ends are compared, so
+  they can be joined with no note. The first digits could be compared too.
+- **Which other forms of an account are worth reading?** Each could also be a date, an amount or other
+  text. None is read in `123.456.78`, `2041-07-12`, `MAR 001`, `OKAFOR 01`, `Account (20417733)` or
+  `Invoice to Account no: 20417733`, or below a line like `31 March 2026  Balance 1,200.00`. The end of
+  `KT4410 A`, `4410-a` and `001 - 20417733` is dropped. Two such accounts can be joined with no note.
+- **Should a customer number be compared with an account number?** It is, so a page that prints only the
+  first is cut off from one that prints both. They could be compared only with their own kind.
+- **Is a back blank if it has a scanner's footer, or a speck like `l.0o` that reads as an amount?** No, so
+  it can start a document.
+- **May a receipt stand in for a lost page?** It does, like most printed pages with no counter. There's a
+  review note if it has another letterhead, but no `_INCOMPLETE`.
+- **Are unnumbered terms after "Page 1 of 2" its page 2?** No, they're taken for a back, and page 2 is
+  called missing. But "Continued" before them is taken to point to them.
 
 ## Rules that must always hold
 1. Every page that I scanned is in exactly one document, unchanged and in scanning order.
@@ -32,10 +42,11 @@
    ends of statement periods.
 3. A blank back never starts a document.
 4. If a boundary was a close call, I'm told to review it. A split at a clearly different statement date
-   or period is never a close call. Joining a page that has another letterhead and no counter always is,
-   and so is joining one that's dated in another month or year than its document, unless the page has
-   standard terms or says that it's left blank. Another month needs no review if the page's statement
-   period ends on the same day as the first one on the document's earlier pages.
+   or period is never a close call. Joining a page that has another letterhead always is, if it's page 1
+   or has no counter. So is joining one whose date, statement date or period's end is in another month or
+   year than its document's. Neither applies to standard terms or a page that says it's left blank.
+   Another month needs no review if the page's statement period ends on the same day as the first one on
+   the document's earlier pages.
 5. I'm told about each page that a document's counters show to be missing, and about none that's there.
    Sheets that are numbered on show only the gaps between them.
 6. I get each document a few pages after it ends, without waiting for the rest of the scan.
@@ -45,6 +56,12 @@
 - A heading is a page's first 25 lines of text. It ends early at a transaction, at a total below other
   amounts, or after the line that follows a greeting. The values below "Statement date  Account number
   Balance" aren't a transaction, nor are those below such a row that starts with "Statement period".
+- A transaction has an amount and starts with a date, perhaps after a bar. Its date may be in a later column
+  if the next row's is too, and no column is an account number's.
+- A row below "Date" and an account's label, "Total" or "Due" is a summary and no transaction, unless
+  there's a column like "Details". If the next line starts with a date, it needs the account and one other.
+- A year or a phone number after a title, as in "Business Account 0345 740 4404", is only the account if
+  the heading has no other. After an account's label, a sort code and an unbroken number are one account.
 - A page's account is the first in its heading, leaving out those that money is paid to or from. Failing
   that, it's an IBAN or a card, customer or policy number. It has at least three characters.
 - A product's name has no colon, gap of three spaces, sort code label or account number in it. Its
@@ -64,6 +81,8 @@
   next statement's date doesn't count, nor does one that's misread into no date at all. It's compared
   with every one in the document so far, and one lookalike digit in either printing may explain a
   difference.
+- A due date, another event's, or a previous or next statement's doesn't date a page, whether it's after
+  its label or below it. Nor does `|5 June 2026`, where the bar may be a table's or a misread 1.
 - A page with no other date and no greeting is dated by its statement date, or else its period's end.
 - A range whose start has no year is read as if it had the one that puts it at most a year before the end.
   `1 to 31 March 2026` and `March 1 - 31, 2026` are ranges too. A range is never a letterhead.
@@ -71,10 +90,13 @@
   on in the next line. A single date is the last day too, unless it comes after "from" or before "to".
 - A page is blank if it has no account, statement date or period, title or amount, and either says that
   it's blank or has no counter and fewer than 12 characters in words. Whitespace after the last form feed
-  is a blank page.
+  is a blank page. A notice that it's blank may run over lines, and doesn't count beside a greeting or a
+  sign-off.
 - A printed page with no counter is taken as the next page if that one is absent, with a note unless
-  it's page 1. A blank page only counts if it has a counter. Where sheets are numbered on, a page before
-  the first counter is given no number.
+  it's page 1. A page that's blank or says so only counts if it has a counter, and terms with no counter or
+  balance can only be page 1. Where sheets are numbered on, a page before the first counter has no number.
+- An amount or a date after "Page" or "Sheet" is no counter. With no total, nor is a quantity, a house
+  number, or a number after "this page", "next page" or "previous page".
 - A document's total is the commonest on its counters, and the lowest of those that tie. A higher one
   wins unless a lookalike digit explains it, which it can't on a page beyond the commonest total.
 - "Sheet 2 of" has a total even if the total can't be read, so its document counts from 1.
