@@ -368,3 +368,21 @@ test "two accounts are kept apart past a misread point, an aside, a sort code or
   )
   expect_two_accounts(form.replace("#", "20417733"), form.replace("#", "55129046"))
 }
+
+test "a back with a scanner's footer or a speck starts no document" with scenarios {
+  texts: List<Text> = [
+    dated_page("31 March 2026", "Page 1 of 3"),
+    "",
+    dated_page("31 March 2026", "Page 3 of 3"),
+    "",
+    "Harbour Timber Ltd\nINVOICE\nInvoice No: 1041\nDate: 02/04/2026\nOak boards   120.00\n"
+      + "Total due   120.00\nPage 1 of 1\n",
+    " . ,\n l.0o ~\n",
+  ]
+  footer = each("Scanned with CamScanner\n", "")
+  expect_listing(texts.map(text => text + footer), [
+    "=== 0001_2026-03-31_first-bank_statement_acct-7733_INCOMPLETE (scan pages 1-4, 2 blank)",
+    "    note: page 2 is missing",
+    "=== 0002_2026-04-02_harbour-timber-ltd_invoice_1041 (scan pages 5-6, 1 blank)",
+  ])
+}
