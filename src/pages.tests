@@ -152,3 +152,40 @@ test "a page that only speaks of a blank one isn't blank" {
   )
   expect content(text) is :printed(Clues { is_filler: false, .. })
 }
+
+const footers: List<Text> = [
+  "Scanned with CamScanner",
+  "SCANNED BY TAPSCANNER",
+  "5canned by J Smith, 4 May 2026, page 7 of 90",
+  "Scanned with Invoice Reader 2.10",
+]
+
+test "a scanner's footer changes nothing that's read from a page" (picks: List<u8>) {
+  choices = scraps.split(',').list()
+  jumble = picks.map(pick => choices[pick % choices.size]).join("")
+  filling = "some words\n"
+
+  // The third has its counter as far from the bottom as one is read.
+  for page in ["", " . ,", "{filling.repeat(20)}Page 2 of 3\n{filling.repeat(5)}", jumble] {
+    for footer in footers { expect content("{page}\n{footer}\n\n") == content(page) }
+  }
+}
+
+test "only a last line that begins like a footer is ignored" {
+  text = each(
+    "Scanned with CamScanner\nThanks",
+    "Your lease was scanned by us",
+    "Scanned without a signature",
+    "Scanned by Bell & Daughters\nScanned with CamScanner",
+  )
+  expect content(text) is :printed(_)
+}
+
+test "a speck in the shape of an amount is only print if it has two real digits" {
+  characters = "l0oS5".bytes.map(byte => Char(byte))
+  speck = "{each(characters)}{each(".", ",")}{each(characters)}{each(characters)}"
+  is_speck = speck.bytes.count(byte => byte.is_digit()) < 2
+  for rest in ["", "~ l.0o", "This page is blank"] {
+    expect (content("{rest} {speck}") == :blank(none)) == is_speck
+  }
+}
