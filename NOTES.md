@@ -29,8 +29,6 @@
   `KT4410 A`, `4410-a` and `001 - 20417733` is dropped. Two such accounts can be joined with no note.
 - **Should a customer number be compared with an account number?** It is, so a page that prints only the
   first is cut off from one that prints both. They could be compared only with their own kind.
-- **Is a back blank if it has a scanner's footer, or a speck like `l.0o` that reads as an amount?** No, so
-  it can start a document.
 - **May a receipt stand in for a lost page?** It does, like most printed pages with no counter. There's a
   review note if it has another letterhead, but no `_INCOMPLETE`.
 - **Are unnumbered terms after "Page 1 of 2" its page 2?** No, they're taken for a back, and page 2 is
@@ -91,7 +89,7 @@
 - A page is blank if it has no account, statement date or period, title or amount, and either says that
   it's blank or has no counter and fewer than 12 characters in words. Whitespace after the last form feed
   is a blank page. A notice that it's blank may run over lines, and doesn't count beside a greeting or a
-  sign-off.
+  sign-off. Here an amount needs two real digits, so `l.0o` is a speck.
 - A printed page with no counter is taken as the next page if that one is absent, with a note unless
   it's page 1. A page that's blank or says so only counts if it has a counter, and terms with no counter or
   balance can only be page 1. Where sheets are numbered on, a page before the first counter has no number.

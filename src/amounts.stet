@@ -13,8 +13,7 @@ const amount_bytes =
 // Reads 1,234.50 or 1.234,50. Since points and commas get mixed up, either can come before the
 // cents.
 pub fn read_prefix(text: Str) -> Amount? {
-  start = text.skip(0, leaders)
-  written = text[start..text.skip(start, amount_bytes)].trim_chars(ascii_set(".,|"))
+  written = take_figures(text)
   if written.size < 4 or written[written.size - 3] is not '.' | ',' { return none }
 
   // This rules out a date such as 31.03.26, and a word such as "is.so".
@@ -22,6 +21,16 @@ pub fn read_prefix(text: Str) -> Amount? {
   if not written.bytes.any(byte => byte.is_digit()) { return none }
 
   Amount.units(try written.bytes.filter_map(misreads.as_digit).parse_digits(10))
+}
+
+fn take_figures(text: Str) -> Str {
+  start = text.skip(0, leaders)
+  text[start..text.skip(start, amount_bytes)].trim_chars(ascii_set(".,|"))
+}
+
+// Whether a word is an amount with two real digits. With one, it may be a speck such as "l.0o".
+pub fn is_legible(word: Str) -> Bool {
+  read_prefix(word) is not none and take_figures(word).bytes.count(byte => byte.is_digit()) >= 2
 }
 
 pub fn first_in(text: Str) -> Amount? {

@@ -68,8 +68,16 @@ const bottom_margin_lines = 6
 pub fn read(position: Size, take bytes: List<u8>, order: dates.Order) -> Page {
   claim result.position == position and result.bytes == old bytes
 
-  content = read_content(lines.read(bytes), order)
+  content = read_content(without_footer(lines.read(bytes)), order)
   Page { position, bytes, content }
+}
+
+const scanner_footers: List<Text> = ["scanned with", "scanned by"]
+
+// A scanner adds its footer to fronts and backs alike, so it says nothing about the paper.
+fn without_footer(page: [Line]) -> [Line] {
+  has_footer = page.last() is some(line) and line.starts_with(scanner_footers)
+  if has_footer { page[..page.size - 1] } else { page }
 }
 
 const blank_notices: List<Text> = [
@@ -108,7 +116,7 @@ fn read_content(page: [Line], order: dates.Order) -> Content {
   bottom = page.last_items(bottom_margin_lines)
   counter = counters.find(page.first_items(top_margin_lines) + bottom)
   heading = headings.read(page, order)
-  has_amount = page.any(line => amounts.first_in(line.plain) is not none)
+  has_amount = page.any(line => line.plain.words().any(amounts.is_legible))
   says_blank = not has_amount and has_blank_notice(page)
   has_fields = heading.account is not none
     or heading.statement_date is not none
