@@ -131,18 +131,19 @@ fn bank_page(fields: Str, counter: Str) -> Text {
   "First Bank\nStatement\n{fields}\n{counter}\n01 Mar  Fee  1.00\n"
 }
 
+const account_reasons = "(for splitting: the account number changes; "
+  + "for joining: the counter runs on, the letterhead is the same)"
+
 // Expects two statements, of accounts that end in 7733 and 9046, though the counter runs on.
 fn expect_two_accounts(first: Str, second: Str) {
-  reasons = "(for splitting: the account number changes; "
-    + "for joining: the counter runs on, the letterhead is the same)"
   expect_listing(
     [bank_page(first, "Page 1 of 2"), bank_page(second, "Page 2 of 2")],
     [
       "=== 0001_first-bank_statement_acct-7733_INCOMPLETE_REVIEW (scan page 1)",
-      "    review: scan page 2 may belong to this document {reasons}",
+      "    review: scan page 2 may belong to this document {account_reasons}",
       "    note: page 2 is missing",
       "=== 0002_first-bank_statement_acct-9046_INCOMPLETE_REVIEW (scan page 2)",
-      "    review: scan page 2 may belong to the previous document {reasons}",
+      "    review: scan page 2 may belong to the previous document {account_reasons}",
       "    note: page 1 is missing",
     ],
   )
@@ -384,5 +385,36 @@ test "a back with a scanner's footer or a speck starts no document" with scenari
     "=== 0001_2026-03-31_first-bank_statement_acct-7733_INCOMPLETE (scan pages 1-4, 2 blank)",
     "    note: page 2 is missing",
     "=== 0002_2026-04-02_harbour-timber-ltd_invoice_1041 (scan pages 5-6, 1 blank)",
+  ])
+}
+
+test "accounts with points, a name, a suffix or brackets are told apart" with scenarios {
+  fields: List<Text> = [
+    "Account no: MAR 001",
+    "Account no: OKAFOR 01",
+    "Account no: KT4410 A",
+    "Account no: 5512-c",
+    "Account no: 001 - 20417733",
+    "Account (55129046)",
+    "Invoice to Account no: 77301204",
+  ]
+  dotted: List<Text> = [
+    bank_page("Account number: 123.456.78", "Page 1 of 2"),
+    bank_page("Account number: 551.290.46", "Page 2 of 2"),
+  ]
+  expect_listing(dotted + fields.map(field => bank_page(field, "Page 1 of 1")), [
+    "=== 0001_first-bank_statement_acct-5678_INCOMPLETE_REVIEW (scan page 1)",
+    "    review: scan page 2 may belong to this document {account_reasons}",
+    "    note: page 2 is missing",
+    "=== 0002_first-bank_statement_acct-9046_INCOMPLETE_REVIEW (scan page 2)",
+    "    review: scan page 2 may belong to the previous document {account_reasons}",
+    "    note: page 1 is missing",
+    "=== 0003_first-bank_statement_acct-r001 (scan page 3)",
+    "=== 0004_first-bank_statement_acct-or01 (scan page 4)",
+    "=== 0005_first-bank_statement_acct-410a (scan page 5)",
+    "=== 0006_first-bank_statement_acct-512c (scan page 6)",
+    "=== 0007_first-bank_statement_acct-7733 (scan page 7)",
+    "=== 0008_first-bank_statement_acct-9046 (scan page 8)",
+    "=== 0009_first-bank_statement_acct-1204 (scan page 9)",
   ])
 }
