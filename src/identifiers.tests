@@ -220,3 +220,59 @@ test "only a title's number gives way to a later account" {
   expect account("{each("Your account", "First Bank   A/C")} 1950\nLinked account 99887766")
     == Identifier { characters: "1950" }
 }
+
+test "a date, an amount or another field after the label is no loose form" {
+  value = each(
+    "2041-07-12",
+    "31.03.26",
+    "MAR 2026",
+    "MARCH 2026",
+    "31 MAR",
+    "123.45",
+    "1,234.56",
+    "PAGE 2",
+    "SHEET 41",
+    "INVOICE 1041",
+    "SORTCODE 204177",
+    "Suite 100",
+    "OKAFOR 01 closed",
+    "N/A",
+  )
+  expect account("Account no: {value}") is none
+  expect account("{each("Account:", "Account ref:")} {each("123.456.78", "MAR 001")}") is none
+}
+
+test "what follows a number isn't taken for its end" {
+  rest = each(
+    " GBP",
+    " CR",
+    " A Smith",
+    "  A",
+    " | A",
+    " - Page 1",
+    " - 31/03/2026",
+    " - 120.00",
+    " - 20-41-77",
+    " 1.234.50",
+    " -",
+    " e",
+    "-current",
+  )
+  expect account("Account no: 20417733{rest}") == Identifier { characters: "20417733" }
+}
+
+test "brackets hold an account, but not a year, a count or a phone number" {
+  expect account("Account ({each("20417733", "2O4l 7733", " 2041-7733 ")})")
+    == Identifier { characters: "20417733" }
+  expect account("Account (****7733)") == Identifier { characters: "7733", is_masked: true }
+  aside = each("2026", "2025/26", "2025-2026", "1 of 2", "31/03/2026", "1200.00", "0345 740 4404")
+  expect account("Statement of Account ({aside})") is none
+  expect account("Transfer to account (99887766)") is none
+}
+
+test "an addressee's label doesn't make the account beside it a payee's" {
+  field = each("Account no: 20417733", "| Account no | 20417733")
+  expect account("{each("Invoice to", "lnvoice To", "Acme Ltd   BILL TO", "| Invoice to")} {field}")
+    == Identifier { characters: "20417733" }
+  expect account("{each("Please pay this invoice to", "Pay this\ninvoice to")} {field}") is none
+}

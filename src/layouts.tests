@@ -41,13 +41,33 @@ table Field      | label: Str         | value: Str {
   period         | "Statement period" | "1 March to 31 March 2026"
 }
 
-table Account | text: Str   | characters: Str | is_masked: Bool {
-  unbroken    | "20417733"  | "20417733"      | false
-  in_groups   | "2O4l 7733" | "20417733"      | false
-  code        | "OKA001"    | "OKA001"        | false
-  name_code   | "ACME1"     | "ACME1"         | false
-  long_name   | "OKAFOR-01" | "OKAFOR01"      | false
-  masked      | "XXXX7733"  | "7733"          | true
+table Account | text: Str    | characters: Str | is_masked: Bool {
+  unbroken    | "20417733"   | "20417733"      | false
+  in_groups   | "2O4l 7733"  | "20417733"      | false
+  code        | "OKA001"     | "OKA001"        | false
+  name_code   | "ACME1"      | "ACME1"         | false
+  long_name   | "OKAFOR-01"  | "OKAFOR01"      | false
+  masked      | "XXXX7733"   | "7733"          | true
+  bracketed   | "(20417733)" | "20417733"      | false
+}
+
+// These are only read after "number" or "no", where they end their column.
+const loose_forms: List<(Text, Text)> = [
+  ("123.456.78", "12345678"),
+  ("l.23O.456.78", "123045678"),
+  ("MAR 001", "MAR001"),
+  ("OKAFOR 01", "OKAFOR01"),
+  ("0KAFOR O1", "0KAFOR01"),
+  ("KT4410 A", "KT4410A"),
+  ("2041 7733 AB", "20417733AB"),
+  ("4410-a", "4410A"),
+  ("001 - 20417733", "00120417733"),
+  ("01 – 20417733", "0120417733"),
+  ("40112 - 20417733", "4011220417733"),
+]
+
+fn Account.identifier(self) -> Identifier {
+  Identifier { characters: @characters, is_masked: @is_masked }
 }
 
 fn set_out(layout: Str, first: (Str, Str), second: (Str, Str)) -> Text {
@@ -60,7 +80,10 @@ fn set_out(layout: Str, first: (Str, Str), second: (Str, Str)) -> Text {
 
 // Tries the account both before and after the other field.
 fn expect_both_read(layout: Str, label: Str, account: Account, field: Field) {
-  own = (label, account.text)
+  expect_read_beside(layout, (label, account.text), account.identifier(), field)
+}
+
+fn expect_read_beside(layout: Str, own: (Str, Str), account: Identifier, field: Field) {
   other = (field.label, field.value)
   day = Date.of(2026, 3, 31)
   for fields in [set_out(layout, own, other), set_out(layout, other, own)] {
@@ -72,7 +95,7 @@ fn expect_both_read(layout: Str, label: Str, account: Account, field: Field) {
       sender: "First Bank",
       kind: :statement,
       date: if field is :date | :statement_date | :period { day } else { none },
-      account: Identifier { characters: account.characters, is_masked: account.is_masked },
+      account,
       reference: if field is :invoice { Identifier { characters: "100245" } } else { none },
     }
   }
@@ -89,4 +112,26 @@ test "an account and the field beside it are both read between bars" {
 test "each label that README.md lists is read in every layout" {
   label = "{each("Account", "Acct", "Acc", "A/C")} {each("number", "no.", "#", "ID", "ref")}"
   expect_both_read(each(layouts + boxed_layouts), label, each(Account.all), :routing)
+}
+
+test "a loose form is read whole in each layout where it ends its column" {
+  layout = each((layouts + boxed_layouts).filter(other => not other.contains("=1 @2")))
+  (text, characters) = each(loose_forms)
+  for field in Field.all {
+    expect_read_beside(layout, ("Account number", text), Identifier { characters }, field)
+  }
+
+  for label in ["Account no.", "Acct number", "A/C No", "Acc0untNurnber"] {
+    expect_read_beside(layout, (label, text), Identifier { characters }, :routing)
+  }
+}
+
+test "a loose form may share its label with a sort code" {
+  (text, characters) = each(loose_forms)
+  link = each(": ", "\n")
+  field = each(
+    "Sort code / Account no{link}20-41-77 / {text}",
+    "Account no / Sort code{link}{text} / 20-41-77",
+  )
+  expect headings.read(lines.read(field), :day_first).account == Identifier { characters }
 }

@@ -189,3 +189,7 @@ test "a speck in the shape of an amount is only print if it has two real digits"
     expect (content("{rest} {speck}") == :blank(none)) == is_speck
   }
 }
+
+test "an account that's printed like an amount doesn't hide a notice that a page is blank" {
+  expect clues("Account no: 123.456.78\nThis page intentionally left blank").is_filler
+}
