@@ -23,10 +23,6 @@
   title is taken for a letterhead.
 - **Are `4111 **** **** 7733` and `5500 **** **** 7733` clearly different?** Only the ends are compared, so
   they can be joined with no note. The first digits could be compared too.
-- **Which other forms of an account are worth reading?** Each could also be a date, an amount or other
-  text. None is read in `123.456.78`, `2041-07-12`, `MAR 001`, `OKAFOR 01`, `Account (20417733)` or
-  `Invoice to Account no: 20417733`, or below a line like `31 March 2026  Balance 1,200.00`. The end of
-  `KT4410 A`, `4410-a` and `001 - 20417733` is dropped. Two such accounts can be joined with no note.
 - **Should a customer number be compared with an account number?** It is, so a page that prints only the
   first is cut off from one that prints both. They could be compared only with their own kind.
 - **May a receipt stand in for a lost page?** It does, like most printed pages with no counter. There's a
@@ -62,6 +58,10 @@
   the heading has no other. After an account's label, a sort code and an unbroken number are one account.
 - A page's account is the first in its heading, leaving out those that money is paid to or from. Failing
   that, it's an IBAN or a card, customer or policy number. It has at least three characters.
+- In a form like `OKAFOR 01` or `KT4410 A`, the name is one word in capitals that's no field's label, and a
+  suffix after a space is one or two capitals other than CR or DR. `MAR 2026` is a month and no account.
+- An account in brackets is masked or has six characters or more, and isn't a phone number or two years.
+- `Bill to` before an account's label is read like `Invoice to`. Each has to start its column.
 - A product's name has no colon, gap of three spaces, sort code label or account number in it. Its
   last word isn't a number.
 - A row of labels names the account with "number", "no" or "#", gives it no value, and isn't a sentence.

@@ -82,7 +82,7 @@ fn month_end(heading: [Line]) -> Date? {
 }
 
 // Reads the last day of "March 2026" or "January to March 2026".
-fn read_month_end(text: Str) -> Date? {
+pub fn read_month_end(text: Str) -> Date? {
   (name, after_name) = take_part(text)
   if read_month_name(name) is none { return none }
   end = after_link(after_name) else after_link(take_part(after_name.trim_start()).1) else text

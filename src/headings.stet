@@ -81,13 +81,21 @@ const total_labels: List<Text> = ["total", "subtotal"]
 fn heading_size(top: [Line]) -> Size {
   var has_items = false
   for at, line in top {
-    if amounts.first_in(line.plain) is none { continue }
+    if not has_amount(top, at) { continue }
     is_total = has_items and line.starts_with(total_labels)
     if is_total or is_transaction(top, at) { return at }
     has_items = true
   }
 
   top.size
+}
+
+// The account under its label may only look like one.
+fn has_amount(top: [Line], at: Size) -> Bool {
+  sums = top[at].plain.words().filter(word => amounts.read_prefix(word) is not none)
+  [only] = sums else return not sums.is_empty()
+  field = account_in_table(top, at) else return true
+  not identifiers.is_dotted_form(only, identifiers.find_account([field]))
 }
 
 // A row of a statement has a date, and may name other people's accounts and invoices.

@@ -1,4 +1,6 @@
 // Account numbers and invoice numbers: finding them in a heading, and comparing two readings.
+part loose_forms
+
 import ./amounts
 import ./dates
 import ./label_rows { Cell }
@@ -176,7 +178,19 @@ pub fn find_account(heading: [Line]) -> Identifier? {
 }
 
 fn find_own(heading: [Line], labels: [Text], read_value: fn(Found) -> Identifier?) -> Identifier? {
-  find(heading, labels, other_party_words, min_account_size, read_value)
+  find(heading, labels, is_other_party, min_account_size, read_value)
+}
+
+fn is_other_party(found: Found) -> Bool { ends_with_other_party(found.before.trim_suffix(" ")) }
+
+const addressee_labels: List<Text> = ["invoice to", "bill to"]
+
+// "Invoice to" is just the label of an address, unless it's part of a sentence.
+fn ends_with_other_party(text: Str) -> Bool {
+  lines.ends_with_word(text, other_party_words)
+    and not (label_rows.split(Line(text.last_bytes(max_context_bytes))).last() is some(column)
+      and column.is_label(addressee_labels)
+      and column.plain[0] is not 'i' | 'b')
 }
 
 // A title such as "Business Account" may be followed by a year or the bank's phone number.
@@ -186,9 +200,13 @@ fn read_sure_account(found: Found) -> Identifier? {
   is_after_title = found.follows_a_word()
     and not found.follows(["your", "for"])
     and misreads.read_number(first_word) is not none
-  digits = account.characters
-  is_phone = digits.starts_with("0") and digits.size >= 10 and first_word.size < digits.size
-  if is_after_title and (is_phone or account.is_year()) { none } else { account }
+  is_doubtful = is_phone_number(account, first_word) or account.is_year()
+  if is_after_title and is_doubtful { none } else { account }
+}
+
+fn is_phone_number(number: Identifier, first_word: Str) -> Bool {
+  digits = number.characters
+  digits.starts_with("0") and digits.size >= 10 and first_word.size < digits.size
 }
 
 fn Identifier.is_year(self) -> Bool { @characters.to_int() is some(1900..=2099) }
@@ -242,12 +260,19 @@ fn account_field_in(cell: Cell) -> Line? {
   if not is_shared and not found.value().is_empty() { return none }
 
   // A bare "Account:" allows a product's name, but only a full label allows a code like "ACME1".
-  needs_label = is_shared or read_name_code(found, cell.value.plain) is not none
+  value = cell.value.plain
+  has_product = value.words().list() is [name, number]
+    and not has_digit(name)
+    and read_unbroken(number) is not none
+  is_loose = not has_product and read_loose_form(found, value) is not none
+  needs_label = is_shared or is_loose or read_name_code(found, value) is not none
   field = Line("{if needs_label { cell.label.text } else { "Account" }}: {cell.value.text}")
   account = try read_account(try field.find(account_labels).first())
 
   // Values may have run together, and left as many columns as there are labels by chance.
-  if only_unbroken(cell.value) is some(number) and adds_a_sort_code(account, number) { return none }
+  if only_unbroken(cell.value) is some(number) and adds_a_sort_code(account, number) {
+    if not value.contains(" - ") { return none }
+  }
 
   // Below a form's blank field, there may be "123 High Street".
   is_address = account.characters.size < min_unbroken_size
@@ -281,8 +306,10 @@ const mentioning_words: List<Text> = [
 
 // Finds the number of the invoice, credit note or receipt that a page is part of.
 pub fn find_reference(heading: [Line]) -> Identifier? {
-  find(heading, reference_labels, mentioning_words, min_size: 1, read_reference)
+  find(heading, reference_labels, is_mentioned, min_size: 1, read_reference)
 }
+
+fn is_mentioned(found: Found) -> Bool { found.follows(mentioning_words) }
 
 // After a bare "Invoice", a bar may just divide a letterhead.
 fn read_reference(found: Found) -> Identifier? {
@@ -294,14 +321,14 @@ fn read_reference(found: Found) -> Identifier? {
 fn find(
   heading: [Line],
   labels: [Text],
-  excluded_after: [Text],
+  is_excluded: fn(Found) -> Bool,
   min_size: Int,
   read_value: fn(Found) -> Identifier?,
 ) -> Identifier? {
   for line in heading {
     for found in line.find(labels) {
       if is_part_of_a_number(found.label) { continue }
-      if found.follows(excluded_after) or is_about_a_payment(found) { continue }
+      if is_excluded(found) or is_about_a_payment(found) { continue }
       identifier = read_value(found) else continue
       if identifier.characters.size >= min_size and not is_year_in_title(found, identifier) {
         return identifier
@@ -341,23 +368,35 @@ fn read_account(found: Found) -> Identifier? {
   before = Line(found.before.last_bytes(max_context_bytes))
   if before.find(sort_code_labels).last() is some(sort_code)
       and joins_labels(sort_code.after.trim(), value) {
-    if sort_code.follows(other_party_words) or is_about_a_payment(sort_code) { return none }
-    return read_number(after_sort_code(value) else value)
+    if is_other_party(sort_code) or is_about_a_payment(sort_code) { return none }
+    return read_labeled(found, after_sort_code(value) else value)
   }
 
-  if after_sort_code_label(found) is some(numbers) { return read_number(before_sort_code(numbers)) }
+  if after_sort_code_label(found) is some(numbers) {
+    return read_labeled(found, before_sort_code(numbers))
+  }
 
-  as_printed = read_with_sort_code(value) else read_number(value) else read_name_code(found, value)
+  as_printed =
+    read_with_sort_code(value) else read_labeled(found, value) else read_name_code(found, value)
   if as_printed?.is_masked == true { as_printed } else { read_after_product(found) else as_printed }
 }
 
 // Where the label doesn't mention a sort code, all of "20-41-77 / 20417733" is the account.
 fn read_with_sort_code(value: Str) -> Identifier? {
   (code, rest) = value.first_bytes(max_shared_value_bytes).cut(' ')
-  pairs = code.split('-').list()
-  if pairs.size != 3 or pairs.any(pair => pair.size != 2) or not has_digit(code) { return none }
+  if not is_sort_code(code) { return none }
   number = try read_unbroken((try rest).trim_chars(sort_code_gaps).cut(' ').0)
-  Identifier { characters: restore_digits(pairs.join("")) + number.characters }
+  Identifier { characters: restore_digits(code.replace("-", "")) + number.characters }
+}
+
+fn is_sort_code(word: Str) -> Bool {
+  pairs = word.split('-').list()
+  pairs.size == 3 and pairs.all(pair => pair.size == 2) and has_digit(word)
+}
+
+// Whether what was found is the start of one of these labels, as "Account" is of "Account no".
+fn has_label(found: Found, labels: [Text]) -> Bool {
+  Line(found.label + found.after.first_bytes(max_context_bytes)).starts_with(labels)
 }
 
 const capitals = ascii_set_where(byte => byte is 'A'..='Z')
@@ -369,8 +408,7 @@ const column_titles: List<Text> = [
 
 // Reads a code such as "ACME1" or "OKAFOR-01". After a bare "Account", it may be a misread word.
 fn read_name_code(found: Found, value: Str) -> Identifier? {
-  label = Line(found.label + found.after.first_bytes(max_context_bytes))
-  if not label.starts_with(full_account_labels) { return none }
+  if not has_label(found, full_account_labels) { return none }
   code = value.first_bytes(max_context_bytes).cut(' ').0.trim_chars(word_edges)
   name = code[..code.skip(0, capitals)]
   digits = code[name.size..].trim_prefix("-").trim_prefix("/")
@@ -384,7 +422,7 @@ const cell_edges = ascii_set(" |")
 // Bars also divide a letterhead, as in "Business Account | 0345 740 4404".
 fn after_bar(found: Found) -> Str? {
   cell = lines.skip_punctuation(try skip_number_word(found.value()).strip_prefix("|"))
-  if lines.ends_with_word(found.before.trim_chars(cell_edges), other_party_words) { return none }
+  if ends_with_other_party(found.before.trim_chars(cell_edges)) { return none }
   is_named = Line(found.label + found.after.cut('|').0).starts_with(full_account_labels)
   if is_named or read_unbroken(cell.cut(' ').0) is not none { cell } else { none }
 }
@@ -487,9 +525,7 @@ fn is_product_name(name: Str) -> Bool {
   not (is_prefix or is_first_group or is_account or runs_into_a_field or is_payment)
 }
 
-fn names_other_account(line: Line) -> Bool {
-  line.find(account_labels).any(found => found.follows(other_party_words))
-}
+fn names_other_account(line: Line) -> Bool { line.find(account_labels).any(is_other_party) }
 
 const min_unbroken_size = 6
 const word_edges = ascii_set(".,;:#*|()")

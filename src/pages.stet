@@ -116,7 +116,7 @@ fn read_content(page: [Line], order: dates.Order) -> Content {
   bottom = page.last_items(bottom_margin_lines)
   counter = counters.find(page.first_items(top_margin_lines) + bottom)
   heading = headings.read(page, order)
-  has_amount = page.any(line => line.plain.words().any(amounts.is_legible))
+  has_amount = page.any(line => line.plain.words().any(word => is_money(word, heading)))
   says_blank = not has_amount and has_blank_notice(page)
   has_fields = heading.account is not none
     or heading.statement_date is not none
@@ -138,6 +138,10 @@ fn read_content(page: [Line], order: dates.Order) -> Content {
     is_small_print: page.first_items(2).any(line => line.starts_with(small_print_titles)),
     is_filler: says_blank,
   })
+}
+
+fn is_money(word: Str, heading: Heading) -> Bool {
+  amounts.is_legible(word) and not identifiers.is_dotted_form(word, heading.account)
 }
 
 const max_notice_page_lines = 8
