@@ -418,3 +418,23 @@ test "accounts with points, a name, a suffix or brackets are told apart" with sc
     "=== 0009_first-bank_statement_acct-1204 (scan page 9)",
   ])
 }
+
+test "two cards that differ only before the mask are kept apart" with scenarios {
+  expect_listing(
+    [
+      bank_page("Card number: 4111 **** **** 7733", "Page 1 of 2"),
+      bank_page("Card number: 5500 **** **** 7733", "Page 2 of 2"),
+      bank_page("Card number: 4929 **** **** 1204", "Page 1 of 2"),
+      bank_page("Card number: **** **** **** 1204", "Page 2 of 2"),
+    ],
+    [
+      "=== 0001_first-bank_statement_acct-7733_INCOMPLETE_REVIEW (scan page 1)",
+      "    review: scan page 2 may belong to this document {account_reasons}",
+      "    note: page 2 is missing",
+      "=== 0002_first-bank_statement_acct-7733_INCOMPLETE_REVIEW (scan page 2)",
+      "    review: scan page 2 may belong to the previous document {account_reasons}",
+      "    note: page 1 is missing",
+      "=== 0003_first-bank_statement_acct-1204 (scan pages 3-4)",
+    ],
+  )
+}
