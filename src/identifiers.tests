@@ -276,3 +276,31 @@ test "an addressee's label doesn't make the account beside it a payee's" {
     == Identifier { characters: "20417733" }
   expect account("{each("Please pay this invoice to", "Pay this\ninvoice to")} {field}") is none
 }
+
+type Place = Int where 0 <= it < 8
+type Digit = Int where 0 <= it <= 9
+
+test "a digit that two cards both print counts the same before the mask as after it" (
+  number: EightDigits,
+  at: Place,
+  digit: Digit,
+) {
+  digits = "{number}"
+  other = "{digits[..at]}{digit}{digits[at + 1..]}"
+  for stars in [" **** ", "-XXXX-", "** "] {
+    for size in 1..=8 {
+      expect likeness("{digits}{stars}7733", "{other[..size]}{stars}7733")
+        == likeness("****{digits[..size]}", "****{other[..size]}")
+    }
+  }
+}
+
+test "a card's first digits may be misread, or not be printed" {
+  card = "4100 **** **** 7733"
+  expect likeness(card, each("4l0O **** **** 7733", "**** 7733", "ending 7733", "4100 12** 733"))
+    == :same
+  expect likeness(card, each("4700 **** 7733", "41?0 **** 7733", "4700 **** 7738"))
+    == :maybe_misread
+  expect likeness(card, each("4780 **** 7733", "55OO **** 7733", "4100 **** 7734"))
+    == :clearly_different
+}

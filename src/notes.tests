@@ -213,3 +213,13 @@ test "June isn't filed inside May without a review because both have another dat
     else panic("expected one note")
   expect note.starts_with("1: scan page 2 may start another document")
 }
+
+test "a note on a card's readings has its first digits if they differ" {
+  expect messages(["Card 4111 **** 7733  Page 1", "Card 4711 **** 7733  Page 2"])
+    == ["1: the account number was read as 4111****7733 and as 4711****7733"]
+  expect messages([
+    "Card 4111 **** 7733  Page 1",
+    "Card **** 7733  Page 2",
+    "Card 4111 **** 7738  Page 3",
+  ]) == ["1: the account number was read as 7733 and as 7738"]
+}
