@@ -21,8 +21,6 @@
 - **Should another sender's "Page 2 of 2" be reviewed after a "Page 1 of 2"?** If no account, invoice number
   or date tells them apart, they're joined with no note. A review would also mark each page whose running
   title is taken for a letterhead.
-- **Are `4111 **** **** 7733` and `5500 **** **** 7733` clearly different?** Only the ends are compared, so
-  they can be joined with no note. The first digits could be compared too.
 - **Should a customer number be compared with an account number?** It is, so a page that prints only the
   first is cut off from one that prints both. They could be compared only with their own kind.
 - **May a receipt stand in for a lost page?** It does, like most printed pages with no counter. There's a
@@ -72,6 +70,8 @@
 - A misread explains letters for digits, one lost character, or one lookalike digit (two in a number of
   eight or more). A masked number or an IBAN is compared by its end. If pages with slightly different
   numbers are joined, a note lists the readings.
+- Where both numbers have digits before a mask, as many of those as both print are compared as the ends
+  are, with their own allowance for misreads. If they differ, the note shows them, as in `4111****7733`.
 - The lookalike digits are 0 and 6, 0 and 9, 1 and 7, 5 and 6, and 8 and any of 0, 3, 5, 6 and 9.
 - Zeros in front of a number make no difference. A number of seven characters or more is compared with
   the end of one that's at least six longer, which is taken for its IBAN.

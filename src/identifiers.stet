@@ -10,6 +10,7 @@ import ./misreads
 pub data Identifier {
   characters: Text,         // digits and capitals, with ? for one that couldn't be read
   is_masked: Bool = false,  // only its end was printed, as in "****4417"
+  before_mask: Text = "",   // but for these first digits, as in "5500 **** 4417"
 }
 
 pub type Likeness = same | maybe_misread | clearly_different
@@ -18,9 +19,11 @@ pub type Likeness = same | maybe_misread | clearly_different
 const min_local_number_size = 7
 
 // Two readings are clearly different unless a misread explains the difference: one lost character,
-// or one unreadable or lookalike digit, or two of those in a number of eight or more.
+// or one unreadable or lookalike digit, or two of those in a number of eight or more. The digits
+// that both have before a mask are compared in the same way, by themselves.
 pub fn compare(a: Identifier, b: Identifier) -> Likeness {
-  claim (result is :clearly_different) == not (may_be_reading_of(a, b) or may_be_reading_of(b, a))
+  claim (result is :clearly_different)
+    == not ((may_be_reading_of(a, b) or may_be_reading_of(b, a)) and may_start_alike(a, b))
 
   // One digit that no smudge explains keeps two accounts apart, such as 20417733 and 20417734.
   claim every at, digit in a.characters.bytes {
@@ -29,18 +32,45 @@ pub fn compare(a: Identifier, b: Identifier) -> Likeness {
     }
   }
 
-  // A statement is never split over a number that was read the same way twice.
-  claim if a.characters == b.characters { result is :same }
+  // So does one that both print before a mask.
+  claim every at, digit in a.before_mask.bytes {
+    if at < b.before_mask.size and are_unlike_digits(digit, b.before_mask[at]) {
+      result is :clearly_different
+    }
+  }
 
-  if a.characters.size <= b.characters.size {
+  // A statement is never split over a number that was read the same way twice, even if only one
+  // page prints its first digits.
+  claim if a.characters == b.characters and a.before_mask.bytes.is_prefix_of(b.before_mask.bytes) {
+    result is :same
+  }
+
+  by_end = if a.characters.size <= b.characters.size {
     compare_with_longer(a, b)
   } else {
     compare_with_longer(b, a)
   }
+
+  match (compare_starts(a, b), by_end) {
+    (:clearly_different, _) | (_, :clearly_different) => :clearly_different
+    (:same, :same) => :same
+    else => :maybe_misread
+  }
+}
+
+// Compares as many digits as both have before a mask.
+pub fn compare_starts(a: Identifier, b: Identifier) -> Likeness {
+  size = min(a.before_mask.size, b.before_mask.size)
+  compare_shapes(shapes(a.before_mask)[..size], shapes(b.before_mask)[..size])
+}
+
+spec fn may_start_alike(a: Identifier, b: Identifier) -> Bool {
+  size = min(a.before_mask.size, b.before_mask.size)
+  is_smudged(shapes_of(a.before_mask)[..size], shapes_of(b.before_mask)[..size])
 }
 
 spec fn may_be_reading_of(part: Identifier, whole: Identifier) -> Bool {
-  (short, long) = (shapes_of(part), shapes_of(whole))
+  (short, long) = (shapes_of(part.characters), shapes_of(whole.characters))
   extra = long.size - short.size
   if extra < 0 { return false }
   may_be_end = part.is_masked
@@ -50,8 +80,8 @@ spec fn may_be_reading_of(part: Identifier, whole: Identifier) -> Bool {
     or (not part.is_masked and has_lost_one(short, long))
 }
 
-spec fn shapes_of(identifier: Identifier) -> [u8] {
-  identifier.characters.bytes.map(character => misreads.as_digit(character) else character)
+spec fn shapes_of(characters: Str) -> [u8] {
+  characters.bytes.map(character => misreads.as_digit(character) else character)
 }
 
 spec fn is_smudged(a: [u8], b: [u8]) -> Bool {
@@ -77,7 +107,7 @@ spec fn are_unlike_digits(a: u8, b: u8) -> Bool {
 }
 
 fn compare_with_longer(shorter: Identifier, longer: Identifier) -> Likeness {
-  (short, long) = (shorter.shapes(), longer.shapes())
+  (short, long) = (shapes(shorter.characters), shapes(longer.characters))
   extra = long.size - short.size
   is_ending = shorter.is_masked
     or long[..extra].all(digit => digit == '0')
@@ -129,8 +159,8 @@ fn lacks_one(short: [u8], long: [u8]) -> Bool {
   short[at..] == long[at + 1..]
 }
 
-fn Identifier.shapes(self) -> List<u8> {
-  @characters.bytes.map(character => misreads.as_digit(character) else character)
+fn shapes(characters: Str) -> List<u8> {
+  characters.bytes.map(character => misreads.as_digit(character) else character)
 }
 
 pub const account_number_labels: List<Text> = [
@@ -548,6 +578,11 @@ const number_words: List<Text> = [
 const ending_words: List<Text> = ["ending in", "ending with", "ending", "ends in"]
 const mask = ascii_set("*xX")
 const masked_number_bytes = ascii_set("*xX -0123456789")
+
+const unmasked_bytes = ascii_set_where(byte => {
+  (misreads.is_digit_like(byte) and byte != '|') or byte is ' ' | '-' | '?' | '~'
+})
+
 const group_bytes = ascii_set_where(byte => lines.is_alphanumeric(byte) or byte is '?' | '~' | '|')
 
 // Reads what follows a label, such as "No. 2041 7733" or "ending in 7733".
@@ -575,20 +610,23 @@ fn read_number(text: Str) -> Identifier? {
     }
   }
 
-  if after_mask(text) is some(ending) {
-    return Identifier { characters: try read_groups(ending), is_masked: true }
+  if split_at_mask(text) is some((start, ending)) {
+    before_mask = restore_digits(start.replace(" ", "").replace("-", ""))
+    return Identifier { characters: try read_groups(ending), is_masked: true, before_mask }
   }
 
   Identifier { characters: try read_groups(text) }
 }
 
-// Returns the text from the last digits of "****7733" or "4111 XXXX XXXX 7733" on.
-fn after_mask(text: Str) -> Str? {
-  (number, _) = text[..text.skip(0, masked_number_bytes)].cut_text("  ")
+// Returns what's before the mask in "4111 XXXX XXXX 7733", and the text from the last digits on.
+fn split_at_mask(text: Str) -> (Str, Str)? {
+  lead = text[..text.skip(0, unmasked_bytes)]
+  if not lead.words().all(word => has_digit(word) or word == "-") { return none }
+  (number, _) = text[..text.skip(lead.size, masked_number_bytes)].cut_text("  ")
   last = try number.bytes.find_last_where(byte => mask.has(byte))
   if number[last] != '*' and number.bytes.count(byte => mask.has(byte)) < 2 { return none }
   start = number.skip(last + 1, ascii_set(" -"))
-  if start < number.size { text[start..] } else { none }
+  if start < number.size { (lead, text[start..]) } else { none }
 }
 
 // Reads groups of characters that are joined by single spaces, hyphens, dots or slashes.

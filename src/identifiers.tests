@@ -28,12 +28,13 @@ test "letters, IBANs and masks" {
     == Identifier { characters: "GB29NWBK60161320417733" }
   heading = each(
     "Account ****7733",
-    "Card 4111 **** **** 7733",
     "Card number XXXX-XXXX-XXXX-7733",
     "Account ending in 7733",
     "Account •••• 7733",
   )
   expect account(heading) == Identifier { characters: "7733", is_masked: true }
+  expect account("Card 4111 **** **** 7733")
+    == Identifier { characters: "7733", is_masked: true, before_mask: "4111" }
 }
 
 test "what isn't the page's account" {

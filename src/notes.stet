@@ -128,7 +128,17 @@ fn balance_gaps(pages: [Page]) -> List<Note> {
 fn account_notes(document: Document) -> List<Note> {
   readings = document.accounts
   if readings.all(a => readings.all(b => identifiers.compare(a, b) is :same)) { return [] }
-  [:account_readings(readings.map(reading => reading.characters))]
+  starts_differ =
+    readings.any(a => readings.any(b => identifiers.compare_starts(a, b) is not :same))
+  var texts = List<Text>()
+  for reading in readings {
+    shows_start = starts_differ and not reading.before_mask.is_empty()
+    texts.push_unique(
+      if shows_start { "{reading.before_mask}****{reading.characters}" } else { reading.characters }
+    )
+  }
+
+  [:account_readings(texts)]
 }
 
 pub fn Note.message(self) -> Text {
