@@ -438,3 +438,23 @@ test "two cards that differ only before the mask are kept apart" with scenarios 
     ],
   )
 }
+
+test "a customer number is only compared with customer numbers" with scenarios {
+  expect_listing(
+    [
+      "City Power\nStatement\nCustomer number: 7710245\nAccount number: 20417733\nPage 1 of 2\n",
+      "City Power\nCustomer number: 7710245\nTotal due  80.00\nPage 2 of 2\n",
+      bank_page("Customer number: 3312470\nAccount number: 55129046", "Page 1 of 2"),
+      bank_page("Customer number: 4452190", "Page 2 of 2"),
+    ],
+    [
+      "=== 0001_city-power_statement_acct-7733 (scan pages 1-2)",
+      "=== 0002_first-bank_statement_acct-9046_INCOMPLETE_REVIEW (scan page 3)",
+      "    review: scan page 4 may belong to this document {account_reasons}",
+      "    note: page 2 is missing",
+      "=== 0003_first-bank_statement_acct-2190_INCOMPLETE_REVIEW (scan page 4)",
+      "    review: scan page 4 may belong to the previous document {account_reasons}",
+      "    note: page 1 is missing",
+    ],
+  )
+}
