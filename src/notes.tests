@@ -223,3 +223,10 @@ test "a note on a card's readings has its first digits if they differ" {
     "Card 4111 **** 7738  Page 3",
   ]) == ["1: the account number was read as 7733 and as 7738"]
 }
+
+test "customer numbers that differ a little are noted where they're compared" {
+  first = "A/C 1234\nCustomer no 7710245  Page 1"
+  expect messages([first, "Customer no 7110245  Page 2"])
+    == ["1: the account number was read as 7710245 and as 7110245"]
+  expect messages([first, "A/C 1234\nCustomer no 7110245  Page 2"]) == []
+}

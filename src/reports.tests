@@ -35,3 +35,10 @@ test "April isn't filed inside March without a review where a period is just a m
     "First Bank\nStatement period: April 2026\nPage 2 of 2",
   ]) == ["0001_2026-03-31_first-bank_statement_REVIEW"]
 }
+
+test "a name has the account, or else the first number that stands in for it" {
+  (customer, card) = ("Customer no 4410\n", "Card ****7733\n")
+  expect names(["{customer}{each("", card)}"]) == ["0001_document_acct-4410"]
+  expect names([each("{card}{customer}", "{customer}A/C 7733")]) == ["0001_document_acct-7733"]
+  expect names(["{customer}Page 1", "{customer}A/C 7733  Page 2"]) == ["0001_document_acct-7733"]
+}

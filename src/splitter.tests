@@ -206,3 +206,40 @@ test "a 1 that's read as a bar doesn't split a statement" {
     "Statement date: |5 June 2026\nPage 2 of 2",
   ]) == "[[1, 2]]"
 }
+
+// Which of two numbers a page prints, if any.
+type Printed = absent | one | other
+
+fn Printed.field(self, label: Str) -> Text {
+  match self {
+    :absent => ""
+    :one => "{label}: 20417733\n"
+    :other => "{label}: 55129046\n"
+  }
+}
+
+fn Printed.differs_from(self, other: Printed) -> Bool {
+  self != other and self is not :absent and other is not :absent
+}
+
+data Bill { account: Printed, customer: Printed }
+
+fn Bill.clashes(self, other: Bill) -> Bool {
+  compares_customers = @account is :absent or other.account is :absent
+  @account.differs_from(other.account)
+    or (compares_customers and @customer.differs_from(other.customer))
+}
+
+test "pages that agree in all else are split just where numbers of one kind clash" (
+  pile: List<Bill>,
+) {
+  label = each("Account no", "Card no", "Policy no", "IBAN")
+  var texts = List<Text>(), starts = List<Int>()
+  for at, bill in pile {
+    texts.push("{bill.customer.field("Customer no")}{bill.account.field(label)}Page {at + 1}")
+    so_far = pile[(starts.last() else 1) - 1..at]
+    if at == 0 or so_far.any(earlier => earlier.clashes(bill)) { starts.push(at + 1) }
+  }
+
+  expect split(texts).map(document => Int(document.pages[0].position)) == starts
+}
