@@ -21,8 +21,6 @@
 - **Should another sender's "Page 2 of 2" be reviewed after a "Page 1 of 2"?** If no account, invoice number
   or date tells them apart, they're joined with no note. A review would also mark each page whose running
   title is taken for a letterhead.
-- **Should a customer number be compared with an account number?** It is, so a page that prints only the
-  first is cut off from one that prints both. They could be compared only with their own kind.
 - **May a receipt stand in for a lost page?** It does, like most printed pages with no counter. There's a
   review note if it has another letterhead, but no `_INCOMPLETE`.
 - **Are unnumbered terms after "Page 1 of 2" its page 2?** No, they're taken for a back, and page 2 is
@@ -31,7 +29,8 @@
 ## Rules that must always hold
 1. Every page that I scanned is in exactly one document, unchanged and in scanning order.
 2. No document has two pages whose headings show clearly different account numbers, statement dates or
-   ends of statement periods.
+   ends of statement periods. Customer numbers count as accounts where either page has no other, and are
+   only compared with each other.
 3. A blank back never starts a document.
 4. If a boundary was a close call, I'm told to review it. A split at a clearly different statement date
    or period is never a close call. Joining a page that has another letterhead always is, if it's page 1
@@ -55,7 +54,9 @@
 - A year or a phone number after a title, as in "Business Account 0345 740 4404", is only the account if
   the heading has no other. After an account's label, a sort code and an unbroken number are one account.
 - A page's account is the first in its heading, leaving out those that money is paid to or from. Failing
-  that, it's an IBAN or a card, customer or policy number. It has at least three characters.
+  that, it's an IBAN or a card or policy number. It has at least three characters, as a customer number does.
+- A name has the customer number if the document has no other account, or only an IBAN, card or policy
+  number that comes after it.
 - In a form like `OKAFOR 01` or `KT4410 A`, the name is one word in capitals that's no field's label, and a
   suffix after a space is one or two capitals other than CR or DR. `MAR 2026` is a month and no account.
 - An account in brackets is masked or has six characters or more, and isn't a phone number or two years.

@@ -15,9 +15,11 @@ pub type Document {
   pub readonly weak_joins: List<Decision> = [],
   pub readonly trail: Trail,
 
-  // Each reading of the account number, the statement date and the period's end, once, so that a
-  // new page needn't be compared with every page.
+  // Each reading of the account and customer numbers, the statement date and the period's end,
+  // once, so that a new page needn't be compared with every page.
   pub readonly accounts: List<Identifier>,
+  pub readonly customers: List<Identifier>,
+  pub readonly lone_customers: List<Identifier>,  // those on a page with no other account
   dates: List<StatementDate>,
   period_ends: List<StatementDate>,
 }
@@ -35,6 +37,12 @@ pub type Document {
   claim every page in @pages {
     if page.account() is some(account) { @accounts.has(account) }
   }
+  claim every page in @pages {
+    if page.customer() is some(customer) { @customers.has(customer) }
+  }
+  claim every page in @pages {
+    if lone_customer(page) is some(customer) { @lone_customers.has(customer) }
+  }
 
   // Nor are pages with clearly different statement dates, or ends of statement periods.
   claim every later in 0..@pages.size {
@@ -49,6 +57,8 @@ pub type Document {
 
   // Each reading is some page's, so a page is only turned away if it clashes with one.
   claim every account in @accounts { @pages.any(page => page.account() == account) }
+  claim every customer in @customers { @pages.any(page => page.customer() == customer) }
+  claim every customer in @lone_customers { @pages.any(page => lone_customer(page) == customer) }
   claim every date in @dates { @pages.any(page => page.statement_date() == date) }
   claim every end in @period_ends { @pages.any(page => page.period_end() == end) }
 
@@ -129,9 +139,15 @@ spec fn first_period_end(pages: [Page]) -> Date? {
   first_period_end(pages[..pages.size - 1]) else last.period_end()?.day
 }
 
+// A customer number is only compared with customer numbers, where either page has no other account.
 pub spec fn accounts_clash(a: Page, b: Page) -> Bool {
-  a.account() is some(first)
-    and b.account() is some(second)
+  numbers_clash(a.account(), b.account())
+    or ((a.account() is none or b.account() is none) and numbers_clash(a.customer(), b.customer()))
+}
+
+spec fn numbers_clash(a: Identifier?, b: Identifier?) -> Bool {
+  a is some(first)
+    and b is some(second)
     and identifiers.compare(first, second) is :clearly_different
 }
 
@@ -184,18 +200,40 @@ fn begin(number: Size, take page: Page, take start: Decision?) -> Document {
 
   var trail = Trail()
   trail.add(page.content)
-  accounts: List<Identifier> = if page.account() is some(account) { [account] } else { [] }
-  dates: List<StatementDate> = if page.statement_date() is some(date) { [date] } else { [] }
-  period_ends: List<StatementDate> = if page.period_end() is some(end) { [end] } else { [] }
-  Document { number, pages: [page], start, trail, accounts, dates, period_ends }
+  Document {
+    number,
+    start,
+    trail,
+    accounts: list_of(page.account()),
+    customers: list_of(page.customer()),
+    lone_customers: list_of(lone_customer(page)),
+    dates: list_of(page.statement_date()),
+    period_ends: list_of(page.period_end()),
+    pages: [page],
+  }
+}
+
+fn list_of<T>(take reading: T?) -> List<T> {
+  if take reading is some(value) { [value] } else { [] }
+}
+
+fn lone_customer(page: Page) -> Identifier? {
+  if page.account() is none { page.customer() } else { none }
 }
 
 pub fn Document.admits(self, page: Page) -> Bool { @admits_account(page) and @admits_date(page) }
 
-// Whether the page's account number, if it has one, may be the same as on every page so far.
+// Whether the page's account and customer numbers may be the same as all that they're compared
+// with.
 pub fn Document.admits_account(self, page: Page) -> Bool {
-  account = page.account() else return true
-  @accounts.all(known => identifiers.compare(known, account) is not :clearly_different)
+  may_be_all(@accounts, page.account())
+    and may_be_all(@customers, lone_customer(page))
+    and may_be_all(@lone_customers, page.customer())
+}
+
+fn may_be_all(readings: [Identifier], reading: Identifier?) -> Bool {
+  number = reading else return true
+  readings.all(known => identifiers.compare(known, number) is not :clearly_different)
 }
 
 pub fn Document.admits_date(self, page: Page) -> Bool {
@@ -249,6 +287,8 @@ pub fn Document.add(edit self, take page: Page, take decision: Decision? = none)
 
   if take decision is some(join) and join.is_weak() { @weak_joins.push(join) }
   if page.account() is some(account) and not @accounts.has(account) { @accounts.push(account) }
+  if page.customer() is some(customer) { @customers.push_unique(customer) }
+  if lone_customer(page) is some(customer) { @lone_customers.push_unique(customer) }
   if page.statement_date() is some(date) { @dates.push_unique(date) }
   if page.period_end() is some(end) { @period_ends.push_unique(end) }
   @trail.add(page.content)

@@ -2,7 +2,7 @@
 import ./amounts { Amount }
 import ./counters { Counter }
 import ./headings { Heading }
-import ./identifiers
+import ./identifiers { Identifier }
 import ./misreads
 import ./pages { Clues, Content }
 import ./statement_dates { StatementDate }
@@ -212,9 +212,17 @@ fn dates_conflict(a: StatementDate?, b: StatementDate?) -> Bool {
   a is some(first) and b is some(second) and statement_dates.are_clearly_different(first, second)
 }
 
+fn numbers_to_compare(a: Heading, b: Heading) -> (Identifier?, Identifier?) {
+  if a.account is none or b.account is none {
+    (a.customer, b.customer)
+  } else {
+    (a.account, b.account)
+  }
+}
+
 fn heading_signs(before: Heading, heading: Heading) -> List<Sign> {
   var signs = List<Sign>()
-  if before.account is some(a) and heading.account is some(b) {
+  if numbers_to_compare(before, heading) is (some(a), some(b)) {
     signs.push(match identifiers.compare(a, b) {
       :same => :same_account
       :maybe_misread => :account_nearly_same

@@ -26,7 +26,14 @@ pub data Heading {
   statement_date: StatementDate? = none,
   period_end: StatementDate? = none,  // the last day of its statement period
   account: Identifier? = none,
-  reference: Identifier? = none,  // such as an invoice number
+  customer: Identifier? = none,
+  has_customer_first: Bool = false,  // it's named for that, and not for an IBAN, card or policy
+  reference: Identifier? = none,     // such as an invoice number
+}
+
+// The number that a document is filed under.
+pub fn Heading.filing_number(self) -> Identifier? {
+  if @has_customer_first { @customer } else { @account else @customer }
 }
 
 // Fills in what this heading lacks from a later page's.
@@ -37,7 +44,13 @@ pub fn Heading.completed_by(take self, later: Heading) -> Heading {
     date: @date else later.date,
     statement_date: @statement_date else later.statement_date,
     period_end: @period_end else later.period_end,
+    has_customer_first: if @account is none {
+      later.has_customer_first
+    } else {
+      @has_customer_first
+    },
     account: @account else later.account,
+    customer: @customer else later.customer,
     reference: @reference else later.reference,
   }
 }
@@ -59,6 +72,9 @@ pub fn read(page: [Line], order: dates.Order) -> Heading {
   above_body = heading.first_items(greeting.map(at => at + 2) else heading.size)
   above_greeting = heading[..(greeting else heading.size)]
   fields = with_stacked_fields(above_greeting, label_rows.split)
+  account_fields = with_stacked_fields(above_body, line => line.columns())
+  customer = identifiers.find_customer(fields)
+    else identifiers.find_customer(above_body[above_greeting.size..])
   statement_date = statement_dates.find(:date, above_body, order)
   period_end = statement_dates.find(:period_end, above_body, order)
 
@@ -70,7 +86,9 @@ pub fn read(page: [Line], order: dates.Order) -> Heading {
     date: dates.find(fields, order) else statement_day,
     statement_date,
     period_end,
-    account: identifiers.find_account(with_stacked_fields(above_body, line => line.columns())),
+    account: identifiers.find_account(account_fields),
+    customer,
+    has_customer_first: customer is not none and identifiers.has_customer_first(account_fields),
     reference: identifiers.find_reference(fields),
   }
 }

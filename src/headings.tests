@@ -46,7 +46,8 @@ test "an address beside a balance doesn't end the heading" {
 
 test "bank details at the foot of a short invoice aren't in its heading" {
   page = "Customer no 4410\nOak boards 70.00\nTotal 70.00\nSort code 20-11-05  Account 99887766"
-  expect heading(page).account == Identifier { characters: "4410" }
+  expect heading(page).account is none
+  expect heading(page).customer == Identifier { characters: "4410" }
 }
 
 // Each way to print an account. # is its number, _ a gap between columns, and % a product's name.

@@ -183,7 +183,8 @@ const account_labels: List<Text> = [
   "acc",
 ]
 
-const fallback_labels: List<Text> = ["iban", "card", "customer", "policy"]
+const fallback_labels: List<Text> = ["iban", "card", "policy"]
+const customer_labels: List<Text> = ["customer"]
 
 const payee_words: List<Text> = ["payee", "beneficiary"]
 
@@ -202,9 +203,29 @@ const min_account_size = 3
 
 // A page belongs to the first account in its heading.
 pub fn find_account(heading: [Line]) -> Identifier? {
+  find_labeled_account(heading) else find_fallback(heading, fallback_labels)
+}
+
+fn find_labeled_account(heading: [Line]) -> Identifier? {
   find_own(heading, account_labels, read_sure_account)
     else find_own(heading, account_labels, read_account)
-    else find_own(heading, fallback_labels, found => read(found.value()))
+}
+
+fn find_fallback(heading: [Line], labels: [Text]) -> Identifier? {
+  find_own(heading, labels, found => read(found.value()))
+}
+
+pub fn find_customer(heading: [Line]) -> Identifier? {
+  find_own(heading, customer_labels, found => {
+    read_number(after_bar(found) else skip_number_word(found.value()))
+  })
+}
+
+// Whether the account is just an IBAN, or a card or policy number, below a customer number.
+pub fn has_customer_first(heading: [Line]) -> Bool {
+  fallback = find_fallback(heading, fallback_labels) else return false
+  find_labeled_account(heading) is none
+    and find_fallback(heading, fallback_labels + customer_labels) != fallback
 }
 
 fn find_own(heading: [Line], labels: [Text], read_value: fn(Found) -> Identifier?) -> Identifier? {

@@ -191,8 +191,9 @@ test "an account that money is paid to or from is left out in every form" {
 }
 
 test "each number that stands in for an account" {
-  expect account("{each("IBAN", "Card no", "Customer ID", "Policy number")}: 204~7733")
+  expect account("{each("IBAN", "Card no", "Policy number")}: 204~7733")
     == Identifier { characters: "204?7733" }
+  expect find_customer(lines.read("Customer ID: 204~7733")) == Identifier { characters: "204?7733" }
 }
 
 type EightDigits = Int where 10_000_000 <= it <= 99_999_999

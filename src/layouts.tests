@@ -96,6 +96,7 @@ fn expect_read_beside(layout: Str, own: (Str, Str), account: Identifier, field: 
       kind: :statement,
       date: if field is :date | :statement_date | :period { day } else { none },
       account,
+      customer: if field is :customer { Identifier { characters: "556677" } } else { none },
       reference: if field is :invoice { Identifier { characters: "100245" } } else { none },
     }
   }

@@ -4,7 +4,7 @@ part missing_pages
 import ./amounts { Amount }
 import ./decisions { Decision }
 import ./documents { Document }
-import ./identifiers
+import ./identifiers { Identifier }
 import ./numbering { Guess, Numbering }
 import ./pages { Page }
 
@@ -126,8 +126,14 @@ fn balance_gaps(pages: [Page]) -> List<Note> {
 }
 
 fn account_notes(document: Document) -> List<Note> {
-  readings = document.accounts
-  if readings.all(a => readings.all(b => identifiers.compare(a, b) is :same)) { return [] }
+  claim every note in result { note is :account_readings(_) }
+
+  reading_notes(document.accounts, compared_with: document.accounts)
+    + reading_notes(document.customers, compared_with: document.lone_customers)
+}
+
+fn reading_notes(readings: [Identifier], compared_with: [Identifier]) -> List<Note> {
+  if readings.all(a => compared_with.all(b => identifiers.compare(a, b) is :same)) { return [] }
   starts_differ =
     readings.any(a => readings.any(b => identifiers.compare_starts(a, b) is not :same))
   var texts = List<Text>()

@@ -46,6 +46,10 @@ pub fn Page.account(self) -> Identifier? {
   if @content is :printed(clues) { clues.heading.account } else { none }
 }
 
+pub fn Page.customer(self) -> Identifier? {
+  if @content is :printed(clues) { clues.heading.customer } else { none }
+}
+
 pub fn Page.statement_date(self) -> StatementDate? {
   if @content is :printed(clues) { clues.heading.statement_date } else { none }
 }
@@ -119,6 +123,7 @@ fn read_content(page: [Line], order: dates.Order) -> Content {
   has_amount = page.any(line => line.plain.words().any(word => is_money(word, heading)))
   says_blank = not has_amount and has_blank_notice(page)
   has_fields = heading.account is not none
+    or heading.customer is not none
     or heading.statement_date is not none
     or heading.period_end is not none
     or heading.kind is not none

@@ -55,7 +55,7 @@ fn description(document: Document) -> Text {
     slug(heading.kind?.title else if document.trail.has_print { "document" } else { "blank" })
   )
   if heading.reference is some(reference) { parts.push(slug(reference.characters)) }
-  if heading.account is some(account) {
+  if heading.filing_number() is some(account) {
     parts.push(slug("acct {account.characters.last_bytes(4)}"))
   }
 
