@@ -458,3 +458,20 @@ test "a customer number is only compared with customer numbers" with scenarios {
     ],
   )
 }
+
+test "an invoice isn't cut off from a page with its payee's account" with scenarios {
+  expect_listing(
+    [
+      "Harbour Timber Ltd\nINVOICE\nInvoice No: 1045\nAccount no: OKA001\nOak  12.00\nPage 1 of 2\n",
+      "Invoice No: 1045\nPage 2 of 2\nPlease pay to\nSort code: 20-41-77\nAccount No: 55129046\n",
+      "Quill Office Supplies\nINVOICE\nInvoice No   Account No   Date\n"
+        + "100245       N/A          02/04/2026\nPens  4.00\nPage 1 of 2\n",
+      "Invoice No: 100245\nPage 2 of 2\nPlease pay to\nBank         Sort code   Account No\n"
+        + "First Bank   40-11-22    77301204\n",
+    ],
+    [
+      "=== 0001_harbour-timber-ltd_invoice_1045_acct-a001 (scan pages 1-2)",
+      "=== 0002_2026-04-02_quill-office-supplies_invoice_100245 (scan pages 3-4)",
+    ],
+  )
+}
