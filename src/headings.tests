@@ -467,3 +467,67 @@ test "a misread 1 never gives another day" {
   expect found.date is none or found.date == Date.of(2026, 6, 10 + day)
   expect heading("Date |1{day} June 2026").date == Date.of(2026, 6, 10 + day)
 }
+
+const payee_lines: List<Text> = [
+  "Please pay to",
+  "PLEASE MAKE PAYMENT TO:",
+  "Remit to: Harbour Timber Ltd",
+  "Please pay to      Page 2 of 2",
+]
+
+const bank_details: List<Text> = [
+  "Sort code: 20-41-77\nAccount No: 55129046",
+  "Account number 55129046\nS0rt code 204177",
+  "Sort code 20-41-77   A/C 55129046",
+  "Sort code / Account no: 20-41-77 / 55129046",
+  "20-41-77 Account 55129046",
+  "Bank   Sort code   Account No\nFirst Bank   20-41-77   55129046",
+  "Payee   Sort code   Account No\nHarbour   20-41-77   55129046",
+  "Name Sortcode Account Number\nHarbour Timber 20-41-77 55129046",
+  "| Sort code | Account No |\n| 20-41-77 | 55129046 |",
+  "Sort code 20-41-77\nAccount No\n55129046",
+  "Sort code 20-41-77\nIBAN GB29 NWBK 2041 7755 1290 46\nAccount No: 55129046",
+]
+
+test "bank details within three lines below a request to pay are never the page's account" {
+  (request, details) = (each(payee_lines), each(bank_details))
+  own = Identifier { characters: "OKA001" }
+  for gap in 0..=3 - details.lines().size {
+    block = "{request}\n{"First Bank\n".repeat(gap)}{details}"
+    expect heading("{block}\n{each("", "IBAN GB29 NWBK 2041 7755 1290 46")}").account is none
+    expect heading("Account no: OKA001\n{block}").account == own
+    expect heading("{block}\nAccount no: OKA001").account == own
+  }
+}
+
+test "an account further down, or with no sort code or request to pay, is the page's own" {
+  above = each(
+    "Please pay to\nHarbour Timber\nFirst Bank\nSort code: 20-41-77",
+    "Please pay to\nHarbour Timber",
+    "Sort code: 20-41-77\nPlease pay to",
+    "Please pay promptly\nSort code: 20-41-77",
+    "Payment to Bell 50.00\nSort code: 20-41-77",
+  )
+  expect heading("{above}\nAccount No: 55129046").account == Identifier { characters: "55129046" }
+}
+
+test "the client's account is kept where it's printed among a payee's details" {
+  details = each(
+    "Harbour Timber   Account no: OKA001\nSort code 20-41-77   Account 55129046",
+    "Sort code 20-41-77\nYour account no: OKA001\nAccount 55129046",
+  )
+  expect heading("Please pay to\n{details}").account == Identifier { characters: "OKA001" }
+}
+
+test "the number under an invoice's label is never the account" (others: Neighbors, seed: u64) {
+  var rng = random.new(seed)
+  var columns = others.map(other => ("{other.label}", "{other.value}"))
+  label = each("Invoice No", "INVOICE NUMBER:", "Tax Invoice #", "Inv No.")
+  columns.insert(rng.below(columns.size + 1), (label, "100245"))
+  columns.insert(rng.below(columns.size + 1), ("Account No", each("N/A", "-", "None")))
+  rows: List<Text> = [
+    columns.map(column => column.0).join("_"),
+    columns.map(column => column.1).join("_"),
+  ]
+  expect heading(ruled(rows, each(rulings))).account is none
+}
