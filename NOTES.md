@@ -13,7 +13,7 @@
 - **Is a column headed just "Account" the account's own?** No, since it often holds a name or a ledger
   code. Such a row gives no account.
 - **Is a payee's account left out if its row has as many columns as the line below?** Only if the heading
-  has another account. Otherwise the number under "Account no" is taken as the page's.
+  has another account, or it's with a sort code below a request to pay. Otherwise the number under "Account no" is taken as the page's.
 - **Should `Statement period: March 2026` split statements as a printed last day does?** It doesn't, since
   that statement may end on the 15th. Such months can be joined, with a review note.
 - **Is a letterhead "other than its document's" if the document has none so far?** No. It becomes the
@@ -61,6 +61,9 @@
   suffix after a space is one or two capitals other than CR or DR. `MAR 2026` is a month and no account.
 - An account in brackets is masked or has six characters or more, and isn't a phone number or two years.
 - `Bill to` before an account's label is read like `Invoice to`. Each has to start its column.
+- A request to pay ends in words like "pay to" or "payee", or has "pay to", "payable to" or the like in a
+  column with no number. The payee's account is the one nearest to the sort code, or both if two are as
+  near, but never one labeled "Your account". It's left out further down too, even as an IBAN.
 - A product's name has no colon, gap of three spaces, sort code label or account number in it. Its
   last word isn't a number.
 - A row of labels names the account with "number", "no" or "#", gives it no value, and isn't a sentence.

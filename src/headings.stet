@@ -72,7 +72,7 @@ pub fn read(page: [Line], order: dates.Order) -> Heading {
   above_body = heading.first_items(greeting.map(at => at + 2) else heading.size)
   above_greeting = heading[..(greeting else heading.size)]
   fields = with_stacked_fields(above_greeting, label_rows.split)
-  account_fields = with_stacked_fields(above_body, line => line.columns())
+  account_fields = with_stacked_fields(without_payees(above_body), line => line.columns())
   customer = identifiers.find_customer(fields)
     else identifiers.find_customer(above_body[above_greeting.size..])
   statement_date = statement_dates.find(:date, above_body, order)
@@ -178,6 +178,55 @@ fn account_in_table(heading: [Line], at: Size) -> Line? {
   if at >= 2 and identifiers.introduces_a_payee(heading[at - 2]) { none } else { field }
 }
 
+const max_payee_lines = 3
+
+// Empties the lines that have a payee's account. That's the one nearest to a sort code, where both
+// are just below a request to pay. It may be printed again further down, as an IBAN.
+fn without_payees(heading: [Line]) -> List<Line> {
+  var kept = copy heading
+  for request, line in heading {
+    below = heading[request + 1..]
+    details = below.first_items(max_payee_lines)
+    if not details.any(identifiers.has_sort_code) or not identifiers.asks_for_payment(line) {
+      continue
+    }
+
+    accounts = List.filled_by(below.size, at => bank_account_at(below, at))
+    for code_at, detail in details {
+      if not identifiers.has_sort_code(detail) { continue }
+      for payee in nearest(accounts[..details.size], code_at) {
+        for at, account in accounts {
+          if account is some(other)
+              and identifiers.compare(payee, other) is not :clearly_different {
+            kept[request + 1 + at] = Line("")
+          }
+        }
+      }
+    }
+  }
+
+  kept
+}
+
+// The account whose number is on this line, unless it's called the client's.
+fn bank_account_at(details: [Line], at: Size) -> Identifier? {
+  // The line above may have its label, unless that has an account of its own.
+  has_label_above = at > 0 and identifiers.find_bank_account(details[at - 1..at]) is none
+  place = details[if has_label_above { at - 1 } else { at }..at + 1]
+  if place.any(line => line.has(["your account"])) { return none }
+  identifiers.find_bank_account(with_stacked_fields(place, line => line.columns()))
+}
+
+// There may be one on each side.
+fn nearest(accounts: [Identifier?], at: Size) -> List<Identifier> {
+  for distance in 0..accounts.size {
+    found = [at - distance, at + distance].filter_map(other => try accounts.get(other))
+    if not found.is_empty() { return found }
+  }
+
+  []
+}
+
 // Adds a line "label: value" for each label whose value is printed below it.
 fn with_stacked_fields(heading: [Line], split: fn(Line) -> List<Line>) -> List<Line> {
   var fields = List<Line>()
@@ -191,6 +240,8 @@ fn with_stacked_fields(heading: [Line], split: fn(Line) -> List<Line>) -> List<L
     (labels, values) = (split(heading[at - 1]), split(heading[at]))
     if labels.size != values.size { continue }
     for column, label in labels {
+      // Where bars divide both further, the last label isn't the first value's.
+      if label.plain.contains(" | ") and values[column].plain.contains(" | ") { continue }
       is_label = label.plain.last_bytes(1) is ":" | "#"
         or label.find(label_endings).any(found => found.value().is_empty())
       if is_label { fields.push(Line("{label.text}: {values[column].text}")) }

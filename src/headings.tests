@@ -496,7 +496,7 @@ test "bank details within three lines below a request to pay are never the page'
     block = "{request}\n{"First Bank\n".repeat(gap)}{details}"
     expect heading("{block}\n{each("", "IBAN GB29 NWBK 2041 7755 1290 46")}").account is none
     expect heading("Account no: OKA001\n{block}").account == own
-    expect heading("{block}\nAccount no: OKA001").account == own
+    expect heading("{block}\nThank you\nAccount no: OKA001").account == own
   }
 }
 
@@ -514,9 +514,16 @@ test "an account further down, or with no sort code or request to pay, is the pa
 test "the client's account is kept where it's printed among a payee's details" {
   details = each(
     "Harbour Timber   Account no: OKA001\nSort code 20-41-77   Account 55129046",
+    "Sort code 20-41-77\nAccount 55129046\nAccount no: OKA001",
+    "Account 55129046\nSort code 20-41-77\nYour account no: OKA001",
     "Sort code 20-41-77\nYour account no: OKA001\nAccount 55129046",
   )
   expect heading("Please pay to\n{details}").account == Identifier { characters: "OKA001" }
+}
+
+test "neither of two accounts is read where either may be the payee's" {
+  expect heading("Please pay to\nAccount 55129046\nSort code 20-41-77\nAccount OKA001").account
+    is none
 }
 
 test "the number under an invoice's label is never the account" (others: Neighbors, seed: u64) {

@@ -206,6 +206,11 @@ pub fn find_account(heading: [Line]) -> Identifier? {
   find_labeled_account(heading) else find_fallback(heading, fallback_labels)
 }
 
+// The same, leaving out card and policy numbers.
+pub fn find_bank_account(heading: [Line]) -> Identifier? {
+  find_labeled_account(heading) else find_fallback(heading, ["iban"])
+}
+
 fn find_labeled_account(heading: [Line]) -> Identifier? {
   find_own(heading, account_labels, read_sure_account)
     else find_own(heading, account_labels, read_account)
@@ -276,7 +281,8 @@ pub fn account_field_below(labels: Line, values: Line) -> Line? {
   is_row = label_rows.find(labels, account_number_labels) is not none
   if not is_row and label_rows.has_number(labels) { return none }
   unbroken = if is_row { only_unbroken(values) } else { none }
-  for cell in label_rows.cells(labels, values) {
+  cells = label_rows.cells(labels, values)
+  for cell in cells {
     // With other words before it, the label may be a linked account's, or two that ran together.
     // Then its value is only better than a number from a column that's no account's.
     is_better = places.size == 1 and unbroken is not none and only_unbroken(cell.value) is none
@@ -284,7 +290,16 @@ pub fn account_field_below(labels: Line, values: Line) -> Line? {
     if (is_own or is_better) and account_field_in(cell) is some(field) { return field }
   }
 
-  unbroken.map(number => Line("Account: {number.characters}"))
+  number = try unbroken
+  is_reference =
+    cells.any(cell => is_reference_label(cell.label) and only_unbroken(cell.value) == number)
+  if is_reference { none } else { Line("Account: {number.characters}") }
+}
+
+// As "Invoice No" is, unless the account's label ran into it.
+fn is_reference_label(label: Line) -> Bool {
+  label.find(reference_labels + ["inv"]).any(found => skip_number_word(found.value()).is_empty())
+    and not label.has(full_account_labels)
 }
 
 fn is_payment_row(labels: Line, values: Line) -> Bool {
@@ -411,6 +426,19 @@ fn is_about_a_payment(found: Found) -> Bool {
 // As "Please make payment to:" does, above a table of bank details.
 pub fn introduces_a_payee(line: Line) -> Bool {
   line.find(all_payment_phrases + payee_words).any(found => found.value().is_empty())
+}
+
+const requests_to_pay: List<Text> = ["pay to", "pay into", "payment to", "payable to", "remit to"]
+
+// The same, where a name or another column may follow. With a number, it's a payment that was made.
+pub fn asks_for_payment(line: Line) -> Bool {
+  introduces_a_payee(line)
+    or label_rows.split(line)
+      .any(column => column.has(requests_to_pay) and not label_rows.has_number(column))
+}
+
+pub fn has_sort_code(line: Line) -> Bool {
+  line.has(sort_code_labels) or line.plain.words().any(is_sort_code)
 }
 
 // A table's bar, a sort code or a product's name may stand between the label and the number.
