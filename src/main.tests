@@ -475,3 +475,35 @@ test "an invoice isn't cut off from a page with its payee's account" with scenar
     ],
   )
 }
+
+test "another sender's page 2 is marked for review, unless something ties it" with scenarios {
+  expect_listing(
+    [
+      "Acme Stationery Ltd\nINVOICE\nInvoice No: 1041\nDate: 2 April 2026\nPens   4.00\nPage 1 of 2\n",
+      "Harbour Timber Ltd\nOak boards   120.00\nTotal due   120.00\nPage 2 of 2\n",
+      dated_page("31 March 2026", "Page 1 of 2"),
+      "Okafor Joinery\nAccount number 20417733\nPage 2 of 2\n04 Mar  Fee  5.00\n",
+    ],
+    [
+      "=== 0001_2026-04-02_acme-stationery-ltd_invoice_1041_REVIEW (scan pages 1-2)",
+      "    review: scan page 2 may start another document (for splitting: the letterhead changes; for joining: the counter runs on)",
+      "=== 0002_2026-03-31_first-bank_statement_acct-7733 (scan pages 3-4)",
+    ],
+  )
+}
+
+test "a receipt isn't taken for a statement's lost page" with scenarios {
+  receipt = "HILL GARAGE\n12 High St\nDiesel   40.00\nTOTAL   40.00\nThank you\n"
+  expect_listing(
+    [
+      dated_page("31 March 2026", "Page 1 of 3"),
+      receipt,
+      dated_page("31 March 2026", "Page 3 of 3"),
+    ],
+    [
+      "=== 0001_2026-03-31_first-bank_statement_acct-7733_INCOMPLETE_REVIEW (scan pages 1-3)",
+      "    review: scan page 2 may start another document (for splitting: the letterhead changes; for joining: the counter runs on at a later page)",
+      "    note: page 2 is missing",
+    ],
+  )
+}
