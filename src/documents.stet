@@ -1,5 +1,6 @@
 // A run of pages that belong together.
 import time { Date }
+import ./amounts { Amount }
 import ./decisions { Decision }
 import ./evidence { Trail }
 import ./headings { Heading }
@@ -69,6 +70,13 @@ pub type Document {
     }
   }
 
+  // Nor is a stranger, whatever its counter.
+  claim every at in 0..@pages.size {
+    if is_stranger_to(@pages[at], @trail.heading.sender, earlier: @pages[..at]) {
+      @weak_joins.any(join => join.position == @pages[at].position)
+    }
+  }
+
   // A page from another month is never joined without a review.
   claim every at in 0..@pages.size {
     if is_from_another_month(@pages[at], @trail.heading.date, earlier: @pages[..at]) {
@@ -99,6 +107,42 @@ pub spec fn is_from_another_sender(page: Page, document_sender: Text?) -> Bool {
     and sender != named
     and headings.are_same_sender(named, sender) returns _
     and not headings.are_same_sender(named, sender)
+}
+
+// It has another letterhead than its document's, and nothing ties it to the earlier pages.
+pub spec fn is_stranger_to(page: Page, document_sender: Text?, earlier: [Page]) -> Bool {
+  page.content is :printed(clues)
+    and not clues.is_small_print
+    and not clues.is_filler
+    and clues.heading.sender is some(sender)
+    and document_sender is some(named)
+    and sender != named
+    and headings.are_same_sender(named, sender) returns _
+    and not headings.are_same_sender(named, sender)
+    and not earlier.any(other => share_a_number(other, page))
+    and not (last_carried(earlier) is some(carried)
+      and clues.balances.brought_forward is some(brought)
+      and amounts.may_be_same(carried, brought))
+}
+
+spec fn share_a_number(a: Page, b: Page) -> Bool {
+  numbers_match(a.account(), b.account())
+    or numbers_match(a.customer(), b.customer())
+    or numbers_match(a.reference(), b.reference())
+}
+
+spec fn numbers_match(a: Identifier?, b: Identifier?) -> Bool {
+  a is not none and b is not none and not numbers_clash(a, b)
+}
+
+// What the last page that has any balance carries forward.
+spec fn last_carried(pages: [Page]) -> Amount? {
+  last = try pages.last()
+  if last.clues() is some(clues) and clues.balances != amounts.Balances {} {
+    clues.balances.carried_forward
+  } else {
+    last_carried(pages[..pages.size - 1])
+  }
 }
 
 // Standard terms and pages that are left blank don't count, nor does one whose period ends on the

@@ -230,3 +230,58 @@ test "customer numbers that differ a little are noted where they're compared" {
     == ["1: the account number was read as 7710245 and as 7110245"]
   expect messages([first, "A/C 1234\nCustomer no 7110245  Page 2"]) == []
 }
+
+// What a page with another letterhead may have below it, and whether it's a stranger then.
+table Insert    | text: Str                | is_stranger: Bool {
+  bare          | "Diesel 40.00"           | true
+  other_balance | "b/f 640.00"             | true
+  other_invoice | "Invoice no 2252"        | true
+  account       | "Account no 2O417738"    | false
+  customer      | "Customer no 7110245"    | false
+  invoice       | "Invoice no 1047"        | false
+  balance       | "b/f 180.00\nc/f 130.00" | false
+}
+
+test "a stranger is marked whatever its counter, and with none it fills no gap" {
+  (insert, counter) = (each(Insert.all), each("Page 3 of 4", ""))
+
+  // What ties it may be on any earlier page.
+  ties = "Account no 20417733\nCustomer no 7710245\nInvoice no 1041\nc/f 130.00"
+  (first, second) = each((ties, ""), ("", ties))
+  [document] = piles.split([
+    "First Bank\nPage 1 of 4\n{first}",
+    "First Bank\nPage 2 of 4\n{second}",
+    "HILL GARAGE\n{counter}\n{insert.text}",
+    "First Bank\nPage 4 of 4",
+  ]) else panic("expected one document")
+  found = about(document)
+  expect found.any(note => note is :weak_join(join) and join.position == 3)
+    == (insert.is_stranger or counter == "")
+  expect found.has(:missing_pages([3])) == (insert.is_stranger and counter == "")
+}
+
+test "strangers make no difference to which pages are missing" (kept: Kept) {
+  var own = List<Text>(), mixed = List<Text>()
+  for at, is_kept in kept {
+    page = "First Bank\nPage {at + 1} of {kept.size}\nContinued overleaf"
+    if is_kept { own.push(page) }
+    if not own.is_empty() {
+      mixed.push(if is_kept { page } else { "HILL GARAGE\nDiesel 40.00" })
+    }
+  }
+
+  for document in piles.split(mixed) {
+    fronts = document.pages.map(page => mixed[page.position - 1]).filter(text => own.has(text))
+    if document.heading().sender != "First Bank" { continue }
+    expect about(document).filter(note => note.is_about_missing_pages())
+      == piles.split(fronts).flat_map(about).filter(note => note.is_about_missing_pages())
+  }
+}
+
+test "a stranger doesn't hide that a document stops partway" {
+  stops = "1: it stops partway through, so later pages may be missing"
+  expect messages(["First Bank\nRent 1.00\nContinued overleaf", "HILL GARAGE\nDiesel 40.00"])
+    .has(stops)
+  expect messages(["First Bank\nRent 1.00", "Rents And Fees\n(continued)\nRent 1.00\nc/f 5.00"])
+    .has(stops)
+}

@@ -50,6 +50,10 @@ pub fn Page.customer(self) -> Identifier? {
   if @content is :printed(clues) { clues.heading.customer } else { none }
 }
 
+pub fn Page.reference(self) -> Identifier? {
+  if @content is :printed(clues) { clues.heading.reference } else { none }
+}
+
 pub fn Page.statement_date(self) -> StatementDate? {
   if @content is :printed(clues) { clues.heading.statement_date } else { none }
 }
