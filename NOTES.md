@@ -18,11 +18,6 @@
   that statement may end on the 15th. Such months can be joined, with a review note.
 - **Is a letterhead "other than its document's" if the document has none so far?** No. It becomes the
   document's own, and the join is only marked if its signs are close.
-- **Should another sender's "Page 2 of 2" be reviewed after a "Page 1 of 2"?** If no account, invoice number
-  or date tells them apart, they're joined with no note. A review would also mark each page whose running
-  title is taken for a letterhead.
-- **May a receipt stand in for a lost page?** It does, like most printed pages with no counter. There's a
-  review note if it has another letterhead, but no `_INCOMPLETE`.
 - **Are unnumbered terms after "Page 1 of 2" its page 2?** No, they're taken for a back, and page 2 is
   called missing. But "Continued" before them is taken to point to them.
 
@@ -34,12 +29,14 @@
 3. A blank back never starts a document.
 4. If a boundary was a close call, I'm told to review it. A split at a clearly different statement date
    or period is never a close call. Joining a page that has another letterhead always is, if it's page 1
-   or has no counter. So is joining one whose date, statement date or period's end is in another month or
+   or has no counter, or if no number or balance ties it to the earlier pages, which makes it a stranger.
+   So is joining one whose date, statement date or period's end is in another month or
    year than its document's. Neither applies to standard terms or a page that says it's left blank.
    Another month needs no review if the page's statement period ends on the same day as the first one on
    the document's earlier pages.
 5. I'm told about each page that a document's counters show to be missing, and about none that's there.
-   Sheets that are numbered on show only the gaps between them.
+   Sheets that are numbered on show only the gaps between them. A stranger with no counter is never taken
+   for a missing page.
 6. I get each document a few pages after it ends, without waiting for the rest of the scan.
 7. No file of mine is overwritten.
 
@@ -97,6 +94,10 @@
 - A printed page with no counter is taken as the next page if that one is absent, with a note unless
   it's page 1. A page that's blank or says so only counts if it has a counter, and terms with no counter or
   balance can only be page 1. Where sheets are numbered on, a page before the first counter has no number.
+- A number on any earlier page of the document ties a page to it, if it's of the same kind. A balance
+  only does if it's from the last page that has any.
+- A stranger with no counter doesn't answer a "Continued" or a balance carried forward, so its document
+  still stops partway.
 - An amount or a date after "Page" or "Sheet" is no counter. With no total, nor is a quantity, a house
   number, or a number after "this page", "next page" or "previous page".
 - A document's total is the commonest on its counters, and the lowest of those that tie. A higher one

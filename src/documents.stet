@@ -1,6 +1,6 @@
 // A run of pages that belong together.
 import time { Date }
-import ./amounts { Amount }
+import ./amounts { Balances }
 import ./decisions { Decision }
 import ./evidence { Trail }
 import ./headings { Heading }
@@ -15,12 +15,14 @@ pub type Document {
   pub readonly end: Decision? = none,
   pub readonly weak_joins: List<Decision> = [],
   pub readonly trail: Trail,
+  strangers: Set<Size> = Set(),  // by their positions
 
-  // Each reading of the account and customer numbers, the statement date and the period's end,
-  // once, so that a new page needn't be compared with every page.
+  // Each reading of the account, customer and invoice numbers, the statement date and the period's
+  // end, once, so that a new page needn't be compared with every page.
   pub readonly accounts: List<Identifier>,
   pub readonly customers: List<Identifier>,
   pub readonly lone_customers: List<Identifier>,  // those on a page with no other account
+  references: List<Identifier>,
   dates: List<StatementDate>,
   period_ends: List<StatementDate>,
 }
@@ -77,6 +79,26 @@ pub type Document {
     }
   }
 
+  // Each stranger is recorded as one, and no other page is.
+  claim every at in 0..@pages.size {
+    if is_stranger_to(@pages[at], @trail.heading.sender, earlier: @pages[..at]) {
+      @strangers.has(@pages[at].position)
+    }
+  }
+  claim every position in @strangers {
+    any at in 0..@pages.size {
+      @pages[at].position == position
+        and is_stranger_to(@pages[at], @trail.heading.sender, earlier: @pages[..at])
+    }
+  }
+
+  // What may tie a page to the earlier ones is just what they show.
+  claim every page in @pages {
+    if page.reference() is some(reference) { @references.has(reference) }
+  }
+  claim every reference in @references { @pages.any(page => page.reference() == reference) }
+  claim @trail.carried == last_balances(@pages)?.carried_forward
+
   // A page from another month is never joined without a review.
   claim every at in 0..@pages.size {
     if is_from_another_month(@pages[at], @trail.heading.date, earlier: @pages[..at]) {
@@ -120,7 +142,7 @@ pub spec fn is_stranger_to(page: Page, document_sender: Text?, earlier: [Page]) 
     and headings.are_same_sender(named, sender) returns _
     and not headings.are_same_sender(named, sender)
     and not earlier.any(other => share_a_number(other, page))
-    and not (last_carried(earlier) is some(carried)
+    and not (last_balances(earlier)?.carried_forward is some(carried)
       and clues.balances.brought_forward is some(brought)
       and amounts.may_be_same(carried, brought))
 }
@@ -135,13 +157,13 @@ spec fn numbers_match(a: Identifier?, b: Identifier?) -> Bool {
   a is not none and b is not none and not numbers_clash(a, b)
 }
 
-// What the last page that has any balance carries forward.
-spec fn last_carried(pages: [Page]) -> Amount? {
+// Those of the last page that has any.
+spec fn last_balances(pages: [Page]) -> Balances? {
   last = try pages.last()
-  if last.clues() is some(clues) and clues.balances != amounts.Balances {} {
-    clues.balances.carried_forward
+  if last.clues() is some(clues) and clues.balances != Balances {} {
+    clues.balances
   } else {
-    last_carried(pages[..pages.size - 1])
+    last_balances(pages[..pages.size - 1])
   }
 }
 
@@ -251,6 +273,7 @@ fn begin(number: Size, take page: Page, take start: Decision?) -> Document {
     accounts: list_of(page.account()),
     customers: list_of(page.customer()),
     lone_customers: list_of(lone_customer(page)),
+    references: list_of(page.reference()),
     dates: list_of(page.statement_date()),
     period_ends: list_of(page.period_end()),
     pages: [page],
@@ -291,12 +314,55 @@ fn fits_all(readings: [StatementDate], reading: StatementDate?) -> Bool {
 
 // Whether the page has another sender's letterhead, and no counter to show that it belongs here.
 pub fn Document.is_foreign(self, page: Page) -> Bool {
+  is_later_page = page.counter() is some(counter) and counter.number > 1
+  not is_later_page and @has_other_letterhead(page)
+}
+
+// Whether the page has another sender's letterhead, and nothing ties it to the pages so far.
+pub fn Document.is_stranger(self, page: Page) -> Bool {
+  claim result == is_stranger_to(page, @trail.heading.sender, earlier: @pages)
+
+  @has_other_letterhead(page) and not @is_tied_to(page)
+}
+
+fn Document.has_other_letterhead(self, page: Page) -> Bool {
   :printed(clues) = page.content else return false
-  is_later_page = clues.counter is some(counter) and counter.number > 1
-  if is_later_page or clues.is_small_print or clues.is_filler { return false }
+  if clues.is_small_print or clues.is_filler { return false }
   @heading().sender is some(own)
     and clues.heading.sender is some(other)
     and not headings.are_same_sender(own, other)
+}
+
+fn Document.is_tied_to(self, page: Page) -> Bool {
+  may_be_any(@accounts, page.account())
+    or may_be_any(@customers, page.customer())
+    or may_be_any(@references, page.reference())
+    or (@trail.carried is some(carried)
+      and page.clues()?.balances.brought_forward is some(brought)
+      and amounts.may_be_same(carried, brought))
+}
+
+fn may_be_any(readings: [Identifier], reading: Identifier?) -> Bool {
+  number = reading else return false
+  readings.any(known => identifiers.compare(known, number) is not :clearly_different)
+}
+
+// The pages that may be its own. A stranger with no counter is never taken for a missing one.
+pub fn Document.own_pages(self) -> List<Page> {
+  claim every at in 0..@pages.size {
+    if @pages[at].counter() is none
+        and is_stranger_to(@pages[at], @trail.heading.sender, earlier: @pages[..at]) {
+      not result.has(@pages[at])
+    }
+  }
+
+  claim every page in @pages {
+    result.has(page) or (page.counter() is none and @strangers.has(page.position))
+  }
+
+  claim every page in result { @pages.has(page) }
+
+  @pages.filter(page => page.counter() is not none or not @strangers.has(page.position))
 }
 
 // Whether the page is dated in another month than this document, and nothing explains that.
@@ -325,14 +391,18 @@ pub fn Document.add(edit self, take page: Page, take decision: Decision? = none)
     decision is some(join) and join.is_weak()
   }
 
+  proved require if @is_stranger(page) { decision is some(join) and join.is_weak() }
+
   claim @pages == old @pages + [old page]
   claim @weak_joins == old @weak_joins + if_weak(old decision)
   claim @number == old @number and @start == old @start and @end == old @end
 
+  if @is_stranger(page) { @strangers.add(page.position) }
   if take decision is some(join) and join.is_weak() { @weak_joins.push(join) }
   if page.account() is some(account) and not @accounts.has(account) { @accounts.push(account) }
   if page.customer() is some(customer) { @customers.push_unique(customer) }
   if lone_customer(page) is some(customer) { @lone_customers.push_unique(customer) }
+  if page.reference() is some(reference) { @references.push_unique(reference) }
   if page.statement_date() is some(date) { @dates.push_unique(date) }
   if page.period_end() is some(end) { @period_ends.push_unique(end) }
   @trail.add(page.content)

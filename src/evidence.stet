@@ -54,7 +54,7 @@ pub type Trail {
   pages_since_counter: Size = 0,
   page_count: Size = 0,  // without blank backs
   lacks_first_page: Bool = false,
-  carried: Amount? = none,
+  pub readonly carried: Amount? = none,
 }
   claim @has_print or @heading == Heading {}
 

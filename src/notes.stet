@@ -51,7 +51,7 @@ pub fn about(document: Document) -> List<Note> {
   claim if document.end is some(cut) and cut.is_weak() { result.has(:weak_end(cut)) }
   claim every join in document.weak_joins { result.has(:weak_join(join)) }
   claim result.any(note => note.asks_for_review()) == has_close_call(document)
-  claim tell_of(result, numbering.work_out(document.pages))
+  claim tell_of(result, numbering.work_out(document.own_pages()))
 
   var reviews = List<Note>()
   if document.start is some(cut) and cut.is_weak() { reviews.push(:weak_start(cut)) }
@@ -61,12 +61,13 @@ pub fn about(document: Document) -> List<Note> {
 }
 
 fn content_notes(document: Document) -> List<Note> {
-  claim tell_of(result, numbering.work_out(document.pages))
+  claim tell_of(result, numbering.work_out(document.own_pages()))
   claim every note in result { not note.asks_for_review() }
 
-  numbers = numbering.work_out(document.pages)
+  own_pages = document.own_pages()
+  numbers = numbering.work_out(own_pages)
   counter_notes(numbers)
-    + loose_ends(document.pages, numbers)
+    + loose_ends(document.pages, own_pages, numbers)
     + balance_gaps(document.pages)
     + account_notes(document)
 }
@@ -86,22 +87,28 @@ fn counter_notes(numbers: Numbering) -> List<Note> {
 }
 
 // Some banks bring a balance into each statement and carry one out, so counters overrule these.
-fn loose_ends(pages: [Page], numbers: Numbering) -> List<Note> {
+fn loose_ends(pages: [Page], own_pages: [Page], numbers: Numbering) -> List<Note> {
   claim every note in result { note is :missing_start | :missing_end }
 
   var notes = List<Note>()
   first = pages.first_where(page => not page.is_blank())?.clues() else return notes
-  last = pages.last_where(page => not page.is_blank())?.clues() else return notes
+  starts_midway = first.is_continuation or first.balances.brought_forward is not none
+
+  // A stranger doesn't finish a document, but it may be a page of its own that promises another.
+  is_unfinished = ends_midway(own_pages, numbers) or ends_midway(pages, numbers)
+  if starts_midway and numbers.present.is_empty() { notes.push(:missing_start) }
+  if is_unfinished and numbers.total is none { notes.push(:missing_end) }
+  notes
+}
+
+fn ends_midway(pages: [Page], numbers: Numbering) -> Bool {
+  last = pages.last_where(page => not page.is_blank())?.clues() else return false
 
   // "Please turn over" may point to the terms on a back, but no balance is carried to them.
   carried = pages
     .last_where(page => not page.is_blank() and not page.is_back())
     ?.clues()?.balances.carried_forward
-  starts_midway = first.is_continuation or first.balances.brought_forward is not none
-  ends_midway = last.is_continued or (carried is not none and not numbers.is_running)
-  if starts_midway and numbers.present.is_empty() { notes.push(:missing_start) }
-  if ends_midway and numbers.total is none { notes.push(:missing_end) }
-  notes
+  last.is_continued or (carried is not none and not numbers.is_running)
 }
 
 fn balance_gaps(pages: [Page]) -> List<Note> {

@@ -140,10 +140,10 @@ test "another sender's page is never filed in a bank's document without a review
   }
 }
 
-test "another letterhead needs no review on a counted page, on terms or on a page left blank" {
-  rest = each("Page 2 of 3", "Terms and Conditions", "A/C 1234\nintentionally left blank")
+test "another letterhead needs no review on a tied page 2, on terms or on a page left blank" {
+  rest = each("b/f 5.00\nPage 2 of 3", "Terms and Conditions", "A/C 1234\nintentionally left blank")
   [document] = piles.split([
-    "First Bank\nPage 1 of 3",
+    "First Bank\nPage 1 of 3\nc/f 5.00",
     "Harbor Group\n{rest}",
     "First Bank\nPage 3 of 3",
   ]) else panic("expected one document")

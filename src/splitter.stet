@@ -171,8 +171,8 @@ fn judge(open: Document, waiting: [Page]) -> Decision? {
     result is some(decision) and (decision.is_cut or decision.is_weak())
   }
 
-  // Nor is a page from another month.
-  claim if open.is_other_month(waiting[0]) {
+  // Nor is a stranger, or a page from another month.
+  claim if open.is_stranger(waiting[0]) or open.is_other_month(waiting[0]) {
     result is some(decision) and (decision.is_cut or decision.is_weak())
   }
 
@@ -192,7 +192,8 @@ fn judge(open: Document, waiting: [Page]) -> Decision? {
 
 fn certainty_of(open: Document, page: Page) -> Certainty {
   if not open.admits_date(page) { return :sure }
-  if open.is_foreign(page) or open.is_other_month(page) { :doubtful_if_joined } else { :by_signs }
+  is_doubtful = open.is_foreign(page) or open.is_stranger(page) or open.is_other_month(page)
+  if is_doubtful { :doubtful_if_joined } else { :by_signs }
 }
 
 fn move_blank_backs(edit waiting: List<Page>, edit document: Document) {
