@@ -507,3 +507,13 @@ test "a receipt isn't taken for a statement's lost page" with scenarios {
     ],
   )
 }
+
+test "April isn't filed inside March without a review where each is a statement for its month"
+    with scenarios {
+  sheets = running_sheets(["Statement for March 2026", "Statement for April 2026"])
+    .map(text => text.replace("Humber Bank\nStatement\n", "First Bank\n"))
+  expect_listing(sheets, [
+    "=== 0001_2026-03-31_first-bank_statement_acct-7733_REVIEW (scan pages 1-2)",
+    "    review: scan page 2 may start another document (for splitting: the date changes; for joining: the counter runs on, the account number is the same, the letterhead is the same, the balance carries over)",
+  ])
+}
