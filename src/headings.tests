@@ -538,3 +538,31 @@ test "the number under an invoice's label is never the account" (others: Neighbo
   ]
   expect heading(ruled(rows, each(rulings))).account is none
 }
+
+test "a statement for a month has the heading of one with that period" (seed: u64) {
+  var rng = random.new(seed)
+  day = any_day(edit rng)
+  month = "{each("", "Jan 2019 to ")}{months[day.month - 1]} {day.year}"
+  for layout in ["@ #", "@: #   Page 1", "@\n#", "| @ | # |", "Previous @ #", "@ #\n4 May 2026"] {
+    page = "First Bank\n{layout.replace("#", month)}"
+    for title in [
+      "Statement for",
+      "STATEMENT FOR",
+      "Staternent f0r",
+      "Statement for the month of",
+    ] {
+      expect heading(page.replace("@", title)) == heading(page.replace("@", "Statement period"))
+    }
+  }
+}
+
+test "a month's statement dates a page in a title, but not in a sentence" {
+  title = each("Your statement", "First Bank Business Account Statement", "Statement of account")
+  expect heading("{title} for March 2026").date == Date.of(2026, 3, 31)
+  sentence = each(
+    "We have enclosed the statement for March 2026",
+    "your statement for March 2026.",
+    "Statement for March 2026 was sent to you",
+  )
+  expect heading(sentence).date is none
+}
