@@ -83,6 +83,8 @@
 - A due date, another event's, or a previous or next statement's doesn't date a page, whether it's after
   its label or below it. Nor does `|5 June 2026`, where the bar may be a table's or a misread 1.
 - A page with no other date and no greeting is dated by its statement date, or else its period's end.
+- `Statement for March 2026` only dates a page as a title, and not in a sentence. It may also say "of
+  account" or "the month of".
 - A range whose start has no year is read as if it had the one that puts it at most a year before the end.
   `1 to 31 March 2026` and `March 1 - 31, 2026` are ranges too. A range is never a letterhead.
 - A statement period's last day is the end of its range, even if the start is misread or the range goes

@@ -70,9 +70,27 @@ fn period_end(heading: [Line], order: Order) -> Date? {
   none
 }
 
+pub const month_titles: List<Text> = [
+  "statement for the month of",
+  "statement for",
+  "statement of account for the month of",
+  "statement of account for",
+]
+
+// "Statement for March 2026" may also be part of a sentence.
+fn is_title(found: Found) -> Bool {
+  column = found.before.last_bytes(max_title_bytes)
+  before = column.cut_last_text("  ").1 else column
+  starts_well = found.label[0] is not 'a'..='z'
+    or (before.words().count() <= 2 and before.get(0) is not some('a'..='z'))
+  starts_well and not lines.is_prose(found.after.first_bytes(max_title_bytes).cut_text("  ").0)
+}
+
+const max_title_bytes = 60
+
 fn month_end(heading: [Line]) -> Date? {
   for line in heading {
-    for found in line.find(period_labels) {
+    for found in line.find(period_labels) + line.find(month_titles).filter(is_title) {
       if is_of_another_time(found) { continue }
       if read_month_end(found.cell_value()) is some(date) { return date }
     }

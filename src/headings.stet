@@ -7,7 +7,7 @@ import ./counters
 import ./dates
 import ./identifiers { Identifier }
 import ./label_rows
-import ./lines { Line }
+import ./lines { Line, is_prose }
 import ./misreads
 import ./statement_dates { StatementDate }
 
@@ -170,7 +170,7 @@ pub fn is_sign_off(line: Line) -> Bool {
   lines.strip_label(line.plain, sign_offs) is some(rest) and not is_prose(rest)
 }
 
-const label_endings: List<Text> = ["number", "no", "date", "period"]
+const label_endings: List<Text> = ["number", "no", "date", "period"] + dates.month_titles
 
 // The account on one of a heading's lines, if the line above is a row of labels that asks for it.
 fn account_in_table(heading: [Line], at: Size) -> Line? {
@@ -264,8 +264,6 @@ fn read_title(line: Line) -> Kind? {
 
   none
 }
-
-fn is_prose(text: Str) -> Bool { text.words().list().count(word => word[0] is 'a'..='z') >= 3 }
 
 // Words that begin a field, a title or a table's header. A name ends where one of them starts.
 const field_words: List<Text> = [

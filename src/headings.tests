@@ -545,12 +545,7 @@ test "a statement for a month has the heading of one with that period" (seed: u6
   month = "{each("", "Jan 2019 to ")}{months[day.month - 1]} {day.year}"
   for layout in ["@ #", "@: #   Page 1", "@\n#", "| @ | # |", "Previous @ #", "@ #\n4 May 2026"] {
     page = "First Bank\n{layout.replace("#", month)}"
-    for title in [
-      "Statement for",
-      "STATEMENT FOR",
-      "Staternent f0r",
-      "Statement for the month of",
-    ] {
+    for title in ["Statement for", "STATEMENT FOR", "Staternent f0r"] {
       expect heading(page.replace("@", title)) == heading(page.replace("@", "Statement period"))
     }
   }
@@ -558,7 +553,7 @@ test "a statement for a month has the heading of one with that period" (seed: u6
 
 test "a month's statement dates a page in a title, but not in a sentence" {
   title = each("Your statement", "First Bank Business Account Statement", "Statement of account")
-  expect heading("{title} for March 2026").date == Date.of(2026, 3, 31)
+  expect heading("{title} for {each("", "the month of ")}March 2026").date == Date.of(2026, 3, 31)
   sentence = each(
     "We have enclosed the statement for March 2026",
     "your statement for March 2026.",

@@ -126,3 +126,5 @@ pub fn ends_with_word(text: Str, words: [Text]) -> Bool {
 }
 
 pub fn is_alphanumeric(byte: u8) -> Bool { byte.is_letter() or byte.is_digit() }
+
+pub fn is_prose(text: Str) -> Bool { text.words().list().count(word => word[0] is 'a'..='z') >= 3 }
