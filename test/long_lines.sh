@@ -1,0 +1,13 @@
+#!/bin/sh
+# Runs very long lines through the built program, $PROGRAM, in an empty folder.
+set -eu
+
+# Reads a 200 KB line that repeats $1. That takes under a second, and the limit leaves room for a
+# slow machine.
+expect_quick() {
+  awk -v unit="$1" 'BEGIN { for (size = 0; size < 200000; size += length(unit)) printf "%s", unit }' > scan
+  timeout 5 "$PROGRAM" scan > out || { echo "a long line of '$1' failed or took over 5 s"; exit 1; }
+  test "$(grep -c '^=== ' out)" -eq 1
+}
+
+expect_quick CARD-
