@@ -10,4 +10,9 @@ expect_quick() {
   test "$(grep -c '^=== ' out)" -eq 1
 }
 
-expect_quick CARD-
+# Each label that a value is read after, with each mark that may join a value's parts.
+for label in CARD IBAN ACC A/C 'Account no' Customer BILL Page Date 'Statement for'; do
+  for link in - . / '|' '?' '|0|' ' '; do
+    expect_quick "$label$link"
+  done
+done
