@@ -651,7 +651,11 @@ fn skip_number_word(value: Str) -> Str {
   lines.skip_punctuation(rest[rest.skip(0, number_word_punctuation)..])
 }
 
-fn read_number(text: Str) -> Identifier? {
+// This is over twice an IBAN in groups. It keeps the work for each label in a long line small.
+const max_number_bytes = 100
+
+fn read_number(value: Str) -> Identifier? {
+  text = value.first_bytes(max_number_bytes)
   if lines.strip_label(text, ending_words) is some(ending) {
     return Identifier {
       characters: try read_groups(lines.skip_punctuation(ending)),
