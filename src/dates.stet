@@ -70,7 +70,7 @@ fn period_end(heading: [Line], order: Order) -> Date? {
   none
 }
 
-pub const month_titles: List<Text> = [
+const month_titles: List<Text> = [
   "statement for the month of",
   "statement for",
   "statement of account for the month of",

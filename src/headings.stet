@@ -170,7 +170,7 @@ pub fn is_sign_off(line: Line) -> Bool {
   lines.strip_label(line.plain, sign_offs) is some(rest) and not is_prose(rest)
 }
 
-const label_endings: List<Text> = ["number", "no", "date", "period"] + dates.month_titles
+const label_endings: List<Text> = ["number", "no", "date", "period", "statement for"]
 
 // The account on one of a heading's lines, if the line above is a row of labels that asks for it.
 fn account_in_table(heading: [Line], at: Size) -> Line? {
@@ -183,24 +183,26 @@ const max_payee_lines = 3
 // Empties the lines that have a payee's account. That's the one nearest to a sort code, where both
 // are just below a request to pay. It may be printed again further down, as an IBAN.
 fn without_payees(heading: [Line]) -> List<Line> {
-  var kept = copy heading
-  for request, line in heading {
-    below = heading[request + 1..]
-    details = below.first_items(max_payee_lines)
-    if not details.any(identifiers.has_sort_code) or not identifiers.asks_for_payment(line) {
-      continue
-    }
+  places = List.filled_by(heading.size, at => at)
+  codes = places.filter(at => identifiers.has_sort_code(heading[at]))
+  requests = places.filter(at => {
+    codes.any(code => at < code <= at + max_payee_lines)
+      and identifiers.asks_for_payment(heading[at])
+  })
 
-    accounts = List.filled_by(below.size, at => bank_account_at(below, at))
-    for code_at, detail in details {
-      if not identifiers.has_sort_code(detail) { continue }
-      for payee in nearest(accounts[..details.size], code_at) {
-        for at, account in accounts {
-          if account is some(other)
-              and identifiers.compare(payee, other) is not :clearly_different {
-            kept[request + 1 + at] = Line("")
-          }
-        }
+  var kept = copy heading
+  if requests.is_empty() { return kept }
+  accounts = List.filled_by(heading.size, at => bank_account_at(heading, at))
+  for request in requests {
+    start = request + 1
+    details = accounts[start..].first_items(max_payee_lines)
+    payees = codes
+      .filter(code => start <= code < start + details.size)
+      .flat_map(code => nearest(details, code - start))
+    for at in start..heading.size {
+      account = accounts[at] else continue
+      if payees.any(payee => identifiers.compare(payee, account) is not :clearly_different) {
+        kept[at] = Line("")
       }
     }
   }
@@ -209,10 +211,10 @@ fn without_payees(heading: [Line]) -> List<Line> {
 }
 
 // The account whose number is on this line, unless it's called the client's.
-fn bank_account_at(details: [Line], at: Size) -> Identifier? {
+fn bank_account_at(heading: [Line], at: Size) -> Identifier? {
   // The line above may have its label, unless that has an account of its own.
-  has_label_above = at > 0 and identifiers.find_bank_account(details[at - 1..at]) is none
-  place = details[if has_label_above { at - 1 } else { at }..at + 1]
+  has_label_above = at > 0 and identifiers.find_bank_account(heading[at - 1..at]) is none
+  place = heading[if has_label_above { at - 1 } else { at }..at + 1]
   if place.any(line => line.has(["your account"])) { return none }
   identifiers.find_bank_account(with_stacked_fields(place, line => line.columns()))
 }

@@ -103,8 +103,9 @@ fn shape(character: u8) -> u8 {
 
 // In a short word, one wrong letter too often makes another word, as "Page 10" does of "page no".
 fn is_in_long_word(phrase: [u8], at: Size) -> Bool {
-  start = (phrase[..at].find_last(' ') else -1) + 1
-  phrase[start..].find_or_end(' ') >= 6
+  var start = at
+  while start > 0 and phrase[start - 1] != ' ' { start -= 1 }
+  phrase.size - start >= 6 and phrase[start..start + 6].all(byte => byte != ' ')
 }
 
 // Returns where `phrase` ends, if the text begins with it and no letter follows. It ignores case,

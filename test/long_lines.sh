@@ -2,7 +2,7 @@
 # Runs very long lines through the built program, $PROGRAM, in an empty folder.
 set -eu
 
-# Reads a 200 KB line that repeats $1. That takes under a second, and the limit leaves room for a
+# Reads 200 KB of text that repeats $1. That takes under a second, and the limit leaves room for a
 # slow machine.
 expect_quick() {
   awk -v unit="$1" 'BEGIN { for (size = 0; size < 200000; size += length(unit)) printf "%s", unit }' > scan
@@ -16,3 +16,6 @@ for label in CARD IBAN ACC A/C 'Account no' Customer BILL Page Date 'Statement f
     expect_quick "$label$link"
   done
 done
+
+# A heading of long lines, each of which asks for a payment.
+expect_quick "Sort code  pay to  $(printf 'Account %.0s' $(seq 1000))\\n"
