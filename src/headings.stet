@@ -86,7 +86,7 @@ pub fn read(page: [Line], order: dates.Order) -> Heading {
     date: dates.find(fields, order) else statement_day,
     statement_date,
     period_end,
-    account: identifiers.find_account(account_fields),
+    account: identifiers.find_account(account_fields) else identifiers.find_card_or_policy(fields),
     customer,
     has_customer_first: customer is not none and identifiers.has_customer_first(account_fields),
     reference: identifiers.find_reference(fields),
@@ -212,8 +212,10 @@ fn without_payees(heading: [Line]) -> List<Line> {
 
 // The account whose number is on this line, unless it's called the client's.
 fn bank_account_at(heading: [Line], at: Size) -> Identifier? {
-  // The line above may have its label, unless that has an account of its own.
-  has_label_above = at > 0 and identifiers.find_bank_account(heading[at - 1..at]) is none
+  // The line above may have its label, unless that's the request or has an account of its own.
+  has_label_above = at > 0
+    and not identifiers.asks_for_payment(heading[at - 1])
+    and identifiers.find_bank_account(heading[at - 1..at]) is none
   place = heading[if has_label_above { at - 1 } else { at }..at + 1]
   if place.any(line => line.has(["your account"])) { return none }
   identifiers.find_bank_account(with_stacked_fields(place, line => line.columns()))

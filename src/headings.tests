@@ -561,3 +561,18 @@ test "a month's statement dates a page in a title, but not in a sentence" {
   )
   expect heading(sentence).date is none
 }
+
+test "a card's number is the one under its label, in a row with any ruling" {
+  rows: List<Text> = each(
+    ["Card number_Customer no", "****7733_556677"],
+    ["Customer no_Card number", "556677_****7733"],
+  )
+  found = heading(ruled(rows, each(rulings)))
+  expect found.account == Identifier { characters: "7733", is_masked: true }
+  expect found.customer == Identifier { characters: "556677" }
+}
+
+test "a column for the payee doesn't make its own row a payee's details" {
+  expect heading("Account no   Sort code   Payee\n20417733   20-41-77   Bell").account
+    == Identifier { characters: "20417733" }
+}

@@ -183,7 +183,8 @@ const account_labels: List<Text> = [
   "acc",
 ]
 
-const fallback_labels: List<Text> = ["iban", "card", "policy"]
+const card_labels: List<Text> = ["card", "policy"]
+const fallback_labels: List<Text> = ["iban"] + card_labels
 const customer_labels: List<Text> = ["customer"]
 
 const payee_words: List<Text> = ["payee", "beneficiary"]
@@ -210,6 +211,8 @@ pub fn find_account(heading: [Line]) -> Identifier? {
 pub fn find_bank_account(heading: [Line]) -> Identifier? {
   find_labeled_account(heading) else find_fallback(heading, ["iban"])
 }
+
+pub fn find_card_or_policy(heading: [Line]) -> Identifier? { find_fallback(heading, card_labels) }
 
 fn find_labeled_account(heading: [Line]) -> Identifier? {
   find_own(heading, account_labels, read_sure_account)
