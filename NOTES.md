@@ -1,25 +1,16 @@
 # Notes
 
 ## Open questions
-- **What if the scan begins with blank pages?** They have to land somewhere, in order, and yet may
-  not start a document. They're put in front of the first printed page, in its document. A scan with
-  nothing but blank pages gives one document.
-- **When are two account numbers "clearly" different?** Here, when misreading can't explain the
-  difference. So 20417733 and 20417734 are, and 20417733 and 20417738 aren't, since a 3 looks like an 8.
-- **How are pages told apart in the input?** By form feeds, which is what Tesseract and pdftotext write.
-- **Is `KT` in `Account: KT 441099` a product's name?** One or two capitals are taken as part of the
-  number. Three or more, such as `ISA`, are a name, and are left out of it.
-- **Do bars divide a row into columns?** For the account they do, if the row of labels has one.
-- **Is a column headed just "Account" the account's own?** No, since it often holds a name or a ledger
-  code. Such a row gives no account.
-- **Is a payee's account left out if its row has as many columns as the line below?** Only if the heading
-  has another account, or it's with a sort code below a request to pay. Otherwise the number under "Account no" is taken as the page's.
-- **Should `Statement period: March 2026` split statements as a printed last day does?** It doesn't, since
-  that statement may end on the 15th. Such months can be joined, with a review note.
-- **Is a letterhead "other than its document's" if the document has none so far?** No. It becomes the
-  document's own, and the join is only marked if its signs are close.
-- **Are unnumbered terms after "Page 1 of 2" its page 2?** No, they're taken for a back, and page 2 is
-  called missing. But "Continued" before them is taken to point to them.
+- **Is an IBAN, or a card or policy number, an "other account" beside a customer number?** Here it is. So two
+  pages with the same one aren't split by their customer numbers, even if the IBAN is a supplier's.
+- **Should a masked card's first digits be compared with a number that has no mask?** They aren't, so
+  `5500 **** **** 7733` can be joined to `4111 1111 1111 7733` with no note.
+- **Should `MAR 001` and the like be read after `Account #`, `ID` or `ref`?** They aren't, and nor are they
+  where more follows in their column. Two such accounts can be joined with no note.
+- **Should `Statement for 1 March to 31 March 2026` date its page?** Only whole months are read after
+  "Statement for", so such statements can be joined with no note.
+- **Is a scanner's footer still the last line if there's a speck below it?** No, so that back can start a
+  document.
 
 ## Rules that must always hold
 1. Every page that I scanned is in exactly one document, unchanged and in scanning order.
@@ -30,8 +21,8 @@
 4. If a boundary was a close call, I'm told to review it. A split at a clearly different statement date
    or period is never a close call. Joining a page that has another letterhead always is, if it's page 1
    or has no counter, or if no number or balance ties it to the earlier pages, which makes it a stranger.
-   So is joining one whose date, statement date or period's end is in another month or
-   year than its document's. Neither applies to standard terms or a page that says it's left blank.
+   So is joining one whose date, statement date or period's end is in another month or year than its
+   document's. Neither applies to standard terms or a page that says it's left blank.
    Another month needs no review if the page's statement period ends on the same day as the first one on
    the document's earlier pages.
 5. I'm told about each page that a document's counters show to be missing, and about none that's there.
@@ -41,6 +32,10 @@
 7. No file of mine is overwritten.
 
 ## Other rules
+- Blank pages at the start of the scan go in front of the first printed page, in its document. A scan with
+  nothing but blank pages gives one document.
+- Two account numbers are clearly different when misreading can't explain the difference. So 20417733 and
+  20417734 are, and 20417733 and 20417738 aren't, since a 3 looks like an 8.
 - A heading is a page's first 25 lines of text. It ends early at a transaction, at a total below other
   amounts, or after the line that follows a greeting. The values below "Statement date  Account number
   Balance" aren't a transaction, nor are those below such a row that starts with "Statement period".
@@ -51,7 +46,8 @@
 - A year or a phone number after a title, as in "Business Account 0345 740 4404", is only the account if
   the heading has no other. After an account's label, a sort code and an unbroken number are one account.
 - A page's account is the first in its heading, leaving out those that money is paid to or from. Failing
-  that, it's an IBAN or a card or policy number. It has at least three characters, as a customer number does.
+  that, it's an IBAN or a card or policy number. It has at least three characters, as a customer number does,
+  and only a number's first 100 characters are read.
 - A name has the customer number if the document has no other account, or only an IBAN, card or policy
   number that comes after it.
 - In a form like `OKAFOR 01` or `KT4410 A`, the name is one word in capitals that's no field's label, and a
@@ -61,11 +57,16 @@
 - A request to pay ends in words like "pay to" or "payee", or has "pay to", "payable to" or the like in a
   column with no number. The payee's account is the one nearest to the sort code, or both if two are as
   near, but never one labeled "Your account". It's left out further down too, even as an IBAN.
+- One or two capitals before a number, as in `Account: KT 441099`, are part of it. Three or more, such as
+  `ISA`, are a product's name there, and are left out.
 - A product's name has no colon, gap of three spaces, sort code label or account number in it. Its
   last word isn't a number.
 - A row of labels names the account with "number", "no" or "#", gives it no value, and isn't a sentence.
-  It gives no account if it, or the line above or below, speaks of a payee or a payment (but see the
-  question above). With "ID" or "ref", only a number right under the label is read.
+  It gives no account if it, or the line above or below, speaks of a payee or a payment. But if it has as
+  many columns as the line below, and no bars, the number under "Account no" is still taken where the
+  heading has no other, unless it's with a sort code below a request to pay.
+- With "ID" or "ref", only a number right under the label is read. A column headed just "Account" gives no
+  account, since it often holds a name or a ledger code.
 - An unbroken number under the account's label is taken by itself if a sort code shares its column, or if
   other words come before the label.
 - A misread explains letters for digits, one lost character, or one lookalike digit (two in a number of
@@ -93,9 +94,14 @@
   it's blank or has no counter and fewer than 12 characters in words. Whitespace after the last form feed
   is a blank page. A notice that it's blank may run over lines, and doesn't count beside a greeting or a
   sign-off. Here an amount needs two real digits, so `l.0o` is a speck.
-- A printed page with no counter is taken as the next page if that one is absent, with a note unless
-  it's page 1. A page that's blank or says so only counts if it has a counter, and terms with no counter or
-  balance can only be page 1. Where sheets are numbered on, a page before the first counter has no number.
+- A printed page with no counter, other than a stranger, is taken as the next page if that one is absent,
+  with a note unless it's page 1. A page that's blank or says so only counts if it has a counter, and
+  terms with no counter or balance can only be page 1. Where sheets are numbered on, a page before the
+  first counter has no number.
+- Unnumbered terms after "Page 1 of 2" are taken for a back, and page 2 is called missing. But "Continued"
+  before them is taken to point to them.
+- If a document has no letterhead so far, a page's becomes its own, and the join is only marked if its signs
+  are close.
 - A number on any earlier page of the document ties a page to it, if it's of the same kind. A balance
   only does if it's from the last page that has any.
 - A stranger with no counter doesn't answer a "Continued" or a balance carried forward, so its document
