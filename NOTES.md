@@ -9,8 +9,6 @@
   where more follows in their column. Two such accounts can be joined with no note.
 - **Should `Statement for 1 March to 31 March 2026` date its page?** Only whole months are read after
   "Statement for", so such statements can be joined with no note.
-- **Is a scanner's footer still the last line if there's a speck below it?** No, so that back can start a
-  document.
 
 ## Rules that must always hold
 1. Every page that I scanned is in exactly one document, unchanged and in scanning order.
@@ -94,6 +92,7 @@
   it's blank or has no counter and fewer than 12 characters in words. Whitespace after the last form feed
   is a blank page. A notice that it's blank may run over lines, and doesn't count beside a greeting or a
   sign-off. Here an amount needs two real digits, so `l.0o` is a speck.
+- A scanner's footer is still the last line of text if nothing below it has four letters or digits in a row.
 - A printed page with no counter, other than a stranger, is taken as the next page if that one is absent,
   with a note unless it's page 1. A page that's blank or says so only counts if it has a counter, and
   terms with no counter or balance can only be page 1. Where sheets are numbered on, a page before the

@@ -82,10 +82,18 @@ pub fn read(position: Size, take bytes: List<u8>, order: dates.Order) -> Page {
 
 const scanner_footers: List<Text> = ["scanned with", "scanned by"]
 
-// A scanner adds its footer to fronts and backs alike, so it says nothing about the paper.
-fn without_footer(page: [Line]) -> [Line] {
-  has_footer = page.last() is some(line) and line.starts_with(scanner_footers)
-  if has_footer { page[..page.size - 1] } else { page }
+// A scanner adds its footer to fronts and backs alike, so it says nothing about the paper. There
+// may be specks below it.
+fn without_footer(take page: List<Line>) -> List<Line> {
+  if page.find_last_where(has_word) is some(last) and page[last].starts_with(scanner_footers) {
+    _ = page.remove(last)
+  }
+
+  page
+}
+
+fn has_word(line: Line) -> Bool {
+  line.plain.bytes.split_where(byte => not lines.is_alphanumeric(byte)).any(run => run.size >= 4)
 }
 
 const blank_notices: List<Text> = [

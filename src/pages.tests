@@ -171,6 +171,10 @@ test "a scanner's footer changes nothing that's read from a page" (picks: List<u
   }
 }
 
+test "specks below a footer don't make a back a page" {
+  expect content("Scanned with CamScanner\n{each(" . ,", "l.0o ~", "eee  |\n1")}") == :blank(none)
+}
+
 test "only a last line that begins like a footer is ignored" {
   text = each(
     "Scanned with CamScanner\nThanks",
