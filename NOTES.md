@@ -1,14 +1,12 @@
 # Notes
 
 ## Open questions
-- **Is an IBAN, or a card or policy number, an "other account" beside a customer number?** Here it is. So two
-  pages with the same one aren't split by their customer numbers, even if the IBAN is a supplier's.
-- **Should a masked card's first digits be compared with a number that has no mask?** They aren't, so
-  `5500 **** **** 7733` can be joined to `4111 1111 1111 7733` with no note.
-- **Should `MAR 001` and the like be read after `Account #`, `ID` or `ref`?** They aren't, and nor are they
-  where more follows in their column. Two such accounts can be joined with no note.
-- **Should `Statement for 1 March to 31 March 2026` date its page?** Only whole months are read after
-  "Statement for", so such statements can be joined with no note.
+- **Does "leaving out backs and strangers" apply to labeled balances too?** Here a label on one counts only if
+  the other pages have none for that balance, since a running title can make a statement's own page a stranger.
+- **Is `Statement period: March 2026` or `Statement for March 2026` a statement's period in the check?** Here
+  it is, so with `Statement date: 2 April 2026` it covers March and not April.
+- **Is a plain `Period:` one?** Here it isn't. Like a range with no label, it only counts where it gives the
+  date in the name. So beside a statement date, months inside it can be called missing.
 
 ## Rules that must always hold
 1. Every page that I scanned is in exactly one document, unchanged and in scanning order.
@@ -28,6 +26,9 @@
    for a missing page.
 6. I get each document a few pages after it ends, without waiting for the rest of the scan.
 7. No file of mine is overwritten.
+8. With `--check`, a checked month is called missing exactly if none of the account's statements covers it.
+9. Every statement is under exactly one account, or `not checked`.
+10. Statements with clearly different numbers never share an account.
 
 ## Other rules
 - Blank pages at the start of the scan go in front of the first printed page, in its document. A scan with
@@ -46,8 +47,12 @@
 - A page's account is the first in its heading, leaving out those that money is paid to or from. Failing
   that, it's an IBAN or a card or policy number. It has at least three characters, as a customer number does,
   and only a number's first 100 characters are read.
+- An IBAN, or a card or policy number, is an "other account" beside a customer number. So two pages with the
+  same one aren't split by their customer numbers.
 - A name has the customer number if the document has no other account, or only an IBAN, card or policy
   number that comes after it.
+- Forms like `MAR 001` are read after a label with `number`, `no`, `#`, `ID` or `ref`, but not where more
+  follows in their column.
 - In a form like `OKAFOR 01` or `KT4410 A`, the name is one word in capitals that's no field's label, and a
   suffix after a space is one or two capitals other than CR or DR. `MAR 2026` is a month and no account.
 - An account in brackets is masked or has six characters or more, and isn't a phone number or two years.
@@ -72,6 +77,8 @@
   numbers are joined, a note lists the readings.
 - Where both numbers have digits before a mask, as many of those as both print are compared as the ends
   are, with their own allowance for misreads. If they differ, the note shows them, as in `4111****7733`.
+- Digits before a mask are compared like that with the start of an unmasked number of 15 or 16 digits, some
+  of which may be unreadable or read as letters.
 - The lookalike digits are 0 and 6, 0 and 9, 1 and 7, 5 and 6, and 8 and any of 0, 3, 5, 6 and 9.
 - Zeros in front of a number make no difference. A number of seven characters or more is compared with
   the end of one that's at least six longer, which is taken for its IBAN.
@@ -83,7 +90,8 @@
   its label or below it. Nor does `|5 June 2026`, where the bar may be a table's or a misread 1.
 - A page with no other date and no greeting is dated by its statement date, or else its period's end.
 - `Statement for March 2026` only dates a page as a title, and not in a sentence. It may also say "of
-  account" or "the month of".
+  account" or "the month of". With a range of days, as in `Statement for 1 March to 31 March 2026`, such a
+  title gives a statement period. With a single day, it gives none.
 - A range whose start has no year is read as if it had the one that puts it at most a year before the end.
   `1 to 31 March 2026` and `March 1 - 31, 2026` are ranges too. A range is never a letterhead.
 - A statement period's last day is the end of its range, even if the start is misread or the range goes
@@ -113,3 +121,18 @@
 - Counters go up to 9999. Repeated and shuffled pages are noted, and never dropped or reordered.
 - The last page gets a form feed if it lacked one. Empty input gives no documents.
 - If a run fails partway, the documents that it has saved stay. Run it again into another folder.
+
+### In the check
+- A statement's number is compared whether it's an account's or a customer's. A masked one is shown as `7733`,
+  or as `4111****7733` if its first digits were printed. `read as` only has each statement's one number.
+- A statement with no letterhead may join any sender's account. An invoice with no letterhead or no number
+  is never listed.
+- Zeros in front of an invoice number make no difference. An invoice joins the first set with its number in
+  which none has another sender's letterhead.
+- A period or range whose start can't be read adds no months. If its end can only be read one way round, as
+  04/30/2026 can, its start is read that way too. `November to January 2026` starts in 2025.
+- A balance's label with no amount is passed over, and doesn't make a `document` a statement. Of several
+  labeled "New balance", the last counts. A "Pending balance" or "Lending balance" is no misread "Ending balance".
+- An amount is in a label's column if both lines have as many columns, and it's that column's only amount,
+  with at most a currency before it.
+- CHECK.notes is saved before the report is printed. A run that fails earlier gives no report.
