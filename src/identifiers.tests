@@ -240,8 +240,12 @@ test "a date, an amount or another field after the label is no loose form" {
     "OKAFOR 01 closed",
     "N/A",
   )
-  expect account("Account no: {value}") is none
-  expect account("{each("Account:", "Account ref:")} {each("123.456.78", "MAR 001")}") is none
+  expect account("Account {each("no", "#", "ID", "ref")}: {value}") is none
+  expect account("Account: {each("123.456.78", "MAR 001")}") is none
+}
+
+test "a loose form may come right after a number sign" {
+  expect account("{each("Account #", "Acct#")}MAR 001") == Identifier { characters: "MAR001" }
 }
 
 test "what follows a number isn't taken for its end" {

@@ -51,7 +51,7 @@ table Account | text: Str    | characters: Str | is_masked: Bool {
   bracketed   | "(20417733)" | "20417733"      | false
 }
 
-// These are only read after "number" or "no", where they end their column.
+// These are only read after more than a bare "Account", where they end their column.
 const loose_forms: List<(Text, Text)> = [
   ("123.456.78", "12345678"),
   ("l.23O.456.78", "123045678"),
@@ -123,6 +123,14 @@ test "a loose form is read whole in each layout where it ends its column" {
   }
 
   for label in ["Account no.", "Acct number", "A/C No", "Acc0untNurnber"] {
+    expect_read_beside(layout, (label, text), Identifier { characters }, :routing)
+  }
+}
+
+test "a loose form is read after #, ID and ref too" {
+  layout = each((layouts + boxed_layouts).filter(other => not other.contains("=1 @2")))
+  label = "{each("Account", "Acct", "Acc", "A/C")} {each("#", "ID", "ref")}"
+  for (text, characters) in loose_forms {
     expect_read_beside(layout, (label, text), Identifier { characters }, :routing)
   }
 }

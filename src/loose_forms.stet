@@ -7,14 +7,18 @@ fn read_labeled(found: Found, value: Str) -> Identifier? {
   read_loose_form(found, value) else read_number(value) else read_bracketed(value)
 }
 
-const number_labels: List<Text> = account_number_labels.filter(label => not label.ends_with("#"))
+// As in "Account #MAR 001", a letter may come right after a number sign.
+fn has_full_label(found: Found) -> Bool {
+  has_label(found, full_account_labels) or found.after.trim_start().starts_with("#")
+}
+
 const closing_marks = ascii_set(".,;| ")
 
 // Reads "123.456.78", "OKAFOR 01", "KT4410 A", "4410-a" or "001 - 20417733", if it fills the rest
-// of its column after "Account number" or "Account no". It's none if `read_number` is enough.
+// of its column after more than a bare "Account". It's none if `read_number` is enough.
 fn read_loose_form(found: Found, value: Str) -> Identifier? {
   // A bar that's still there is one that `after_bar` refused.
-  if not has_label(found, number_labels) or value.starts_with("|") { return none }
+  if not has_full_label(found) or value.starts_with("|") { return none }
   columns = label_rows.split(Line(value.first_bytes(max_shared_value_bytes)))
   column = (try columns.first()).plain.trim_end_chars(closing_marks)
   if column.size > max_context_bytes or has_other_field(column) { return none }
