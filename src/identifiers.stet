@@ -20,7 +20,7 @@ const min_local_number_size = 7
 
 // Two readings are clearly different unless a misread explains the difference: one lost character,
 // or one unreadable or lookalike digit, or two of those in a number of eight or more. The digits
-// that both have before a mask are compared in the same way, by themselves.
+// before a mask are compared in the same way, by themselves.
 pub fn compare(a: Identifier, b: Identifier) -> Likeness {
   claim (result is :clearly_different)
     == not ((may_be_reading_of(a, b) or may_be_reading_of(b, a)) and may_start_alike(a, b))
@@ -39,10 +39,17 @@ pub fn compare(a: Identifier, b: Identifier) -> Likeness {
     }
   }
 
+  // And one before a mask that a whole card's number doesn't start with.
+  claim every at, digit in a.before_mask.bytes {
+    if is_whole_card(b) and at < b.characters.size and are_unlike_digits(digit, b.characters[at]) {
+      result is :clearly_different
+    }
+  }
+
   // A statement is never split over a number that was read the same way twice, even if only one
-  // page prints its first digits.
+  // page prints its first digits. A whole card's number has no more to print.
   claim if a.characters == b.characters and a.before_mask.bytes.is_prefix_of(b.before_mask.bytes) {
-    result is :same
+    result is :same or (is_whole_card(a) and b.before_mask != "")
   }
 
   by_end = if a.characters.size <= b.characters.size {
@@ -58,15 +65,38 @@ pub fn compare(a: Identifier, b: Identifier) -> Likeness {
   }
 }
 
-// Compares as many digits as both have before a mask.
+// Compares the digits before a mask with as many first digits as the other number shows.
 pub fn compare_starts(a: Identifier, b: Identifier) -> Likeness {
-  size = min(a.before_mask.size, b.before_mask.size)
-  compare_shapes(shapes(a.before_mask)[..size], shapes(b.before_mask)[..size])
+  if a.before_mask.is_empty() and b.before_mask.is_empty() { return :same }
+  (first, second) = (a.first_digits(), b.first_digits())
+  size = min(first.size, second.size)
+  compare_shapes(shapes(first)[..size], shapes(second)[..size])
+}
+
+// An unmasked number of another length than a card's may be just the end of a longer one.
+fn Identifier.first_digits(self) -> Str {
+  is_card = not @is_masked
+    and @characters.size is 15 | 16
+    and @characters.bytes.all(byte => misreads.is_digit_like(byte) or byte == '?')
+  if is_card and @before_mask.is_empty() { @characters } else { @before_mask }
 }
 
 spec fn may_start_alike(a: Identifier, b: Identifier) -> Bool {
-  size = min(a.before_mask.size, b.before_mask.size)
-  is_smudged(shapes_of(a.before_mask)[..size], shapes_of(b.before_mask)[..size])
+  start_alike(a.before_mask, b.before_mask)
+    and (not is_whole_card(a) or start_alike(a.characters, b.before_mask))
+    and (not is_whole_card(b) or start_alike(a.before_mask, b.characters))
+}
+
+spec fn start_alike(a: Str, b: Str) -> Bool {
+  size = min(a.size, b.size)
+  is_smudged(shapes_of(a)[..size], shapes_of(b)[..size])
+}
+
+spec fn is_whole_card(number: Identifier) -> Bool {
+  not number.is_masked
+    and number.before_mask == ""
+    and 15 <= number.characters.size <= 16
+    and every byte in number.characters.bytes { misreads.as_digit(byte) is not none or byte == '?' }
 }
 
 spec fn may_be_reading_of(part: Identifier, whole: Identifier) -> Bool {

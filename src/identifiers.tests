@@ -310,3 +310,17 @@ test "a card's first digits may be misread, or not be printed" {
   expect likeness(card, each("4780 **** 7733", "55OO **** 7733", "4100 **** 7734"))
     == :clearly_different
 }
+
+test "digits before a mask are compared with the start of a number of 15 or 16 digits" {
+  card = each("4111 1111 1111 7733", "4111 111111 17733", "4l11 11?1 11S1 7733")
+  expect likeness(card, each("4111 **** **** 7733", "4111 11** 7733", "**** 7733")) == :same
+  expect likeness(card, "4711 **** **** 7733") == :maybe_misread
+  expect likeness(card, each("5500 **** **** 7733", "4771 **** 7733")) == :clearly_different
+  expect likeness("5500 **** **** 7733", card) == :clearly_different
+}
+
+test "no other unmasked number is compared by its start" {
+  other = each("20417733", "4111 1111 11 7733", "4111 1111 1111 1 7733", "BE68 5390 0754 7733")
+  expect likeness("5500 **** **** 7733", other) == :same
+  expect likeness("4929 1234 5678 7733", "929 1234 5678 7733") == :maybe_misread
+}

@@ -285,3 +285,9 @@ test "a stranger doesn't hide that a document stops partway" {
   expect messages(["First Bank\nRent 1.00", "Rents And Fees\n(continued)\nRent 1.00\nc/f 5.00"])
     .has(stops)
 }
+
+test "a masked card whose first digits may be a whole one's is joined with a note" {
+  expect messages(["Card 4111 1111 1111 7733  Page 1", "Card 4711 **** 7733  Page 2"])
+    == ["1: the account number was read as 4111111111117733 and as 4711****7733"]
+  expect piles.split(["Card 4111 1111 1111 7733  Page 1", "Card 5500 **** 7733  Page 2"]).size == 2
+}
