@@ -65,17 +65,29 @@ fn period_end(heading: [Line], order: Order) -> Date? {
       period = lines.strip_label(found.value(), ["from", "ending", "ended"]) else found.value()
       if read_range_end(lines.skip_punctuation(period), order) is some((date, _)) { return date }
     }
+
+    for period in after_titles(line) {
+      if skip_range_start(period, order) is none { continue }
+      if read_range_end(period, order) is some((date, _)) { return date }
+    }
   }
 
   none
 }
 
-const month_titles: List<Text> = [
+const period_titles: List<Text> = [
   "statement for the month of",
   "statement for",
   "statement of account for the month of",
   "statement of account for",
 ]
+
+// What follows each title such as "Statement for" in a line.
+pub fn after_titles(line: Line) -> List<Str> {
+  titles =
+    line.find(period_titles).filter(found => is_title(found) and not is_of_another_time(found))
+  titles.map(found => found.cell_value())
+}
 
 // "Statement for March 2026" may also be part of a sentence.
 fn is_title(found: Found) -> Bool {
@@ -83,14 +95,18 @@ fn is_title(found: Found) -> Bool {
   before = column.cut_last_text("  ").1 else column
   starts_well = found.label[0] is not 'a'..='z'
     or (before.words().count() <= 2 and before.get(0) is not some('a'..='z'))
-  starts_well and not lines.is_prose(found.after.first_bytes(max_title_bytes).cut_text("  ").0)
+  after = found.after.first_bytes(max_title_bytes).cut_text("  ").0
+
+  // The words of "l March to" don't make a sentence.
+  rest = skip_range_start(lines.skip_punctuation(after), :day_first) else after
+  starts_well and not lines.is_prose(rest)
 }
 
 const max_title_bytes = 60
 
 fn month_end(heading: [Line]) -> Date? {
   for line in heading {
-    for found in line.find(period_labels) + line.find(month_titles).filter(is_title) {
+    for found in line.find(period_labels) + line.find(period_titles).filter(is_title) {
       if is_of_another_time(found) { continue }
       if read_month_end(found.cell_value()) is some(date) { return date }
     }

@@ -77,6 +77,7 @@ pub fn read(page: [Line], order: dates.Order) -> Heading {
     else identifiers.find_customer(above_body[above_greeting.size..])
   statement_date = statement_dates.find(:date, above_body, order)
   period_end = statement_dates.find(:period_end, above_body, order)
+    else statement_dates.find_titled_period_end(fields, order)
 
   // These are read in more layouts than other dates, but a letter only mentions them.
   statement_day = if greeting is none { statement_date?.day else period_end?.day } else { none }

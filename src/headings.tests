@@ -576,3 +576,35 @@ test "a column for the payee doesn't make its own row a payee's details" {
   expect heading("Account no   Sort code   Payee\n20417733   20-41-77   Bell").account
     == Identifier { characters: "20417733" }
 }
+
+test "a statement for a range of days has the heading of one with that period" (seed: u64) {
+  var rng = random.new(seed)
+  start = any_day(edit rng)
+  end = Date.from_day_number(start.day_number() + rng.below(365))
+  form = DayForm.all[rng.below(DayForm.all.size)]
+  first = each(form.in_full(start), form.without_year(start), "81 May")
+  range = "{first}{[" to ", " - ", " through "][rng.below(3)]}{form.in_full(end)}"
+  for layout in ["@ #", "@: #   Page 1", "@\n#", "| @ | # |", "@ #\n4 May 2026"] {
+    page = "First Bank\nStatement\n{layout.replace("#", range)}"
+    found = heading(page.replace("@", "Statement for"))
+    expect found.period_end?.day == end and found == heading(page.replace("@", "Statement period"))
+  }
+}
+
+test "only a range in a title gives a period" {
+  title = each(
+    "Statement of account for 1 March 2026\nto 31 March 2026",
+    "Statement for l March to 3l March 2026 Page 1 of 2",
+    "Your statement for 1 to 31 March 2026",
+  )
+  expect heading(title).period_end?.day == Date.of(2026, 3, 31)
+  other = each(
+    "We have enclosed the statement for 1 March to 31 March 2026",
+    "Statement for 1 March to 31 March 2026 was sent to you",
+    "Previous statement for 1 March to 31 March 2026",
+    "Statement for 31 March 2026",
+    "Statement for 20417733 - 31 March 2026",
+    "Statement for Okafor - 31 March 2026",
+  )
+  expect heading(other) is Heading { date: none, period_end: none, .. }
+}

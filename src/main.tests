@@ -312,7 +312,8 @@ fn running_sheets(fields: [Text]) -> List<Text> {
 
 test "periods divide sheets that are numbered on" with scenarios {
   periods = ["16 March to 15 April", "16 April to 15 May", "16 May to 15 June"]
-  expect_listing(running_sheets(periods.map(period => "Statement period: {period} 2026")), [
+  label = each("Statement period:", "Statement for")
+  expect_listing(running_sheets(periods.map(period => "{label} {period} 2026")), [
     "=== 0001_2026-04-15_humber-bank_statement_acct-7733 (scan page 1)",
     "=== 0002_2026-05-15_humber-bank_statement_acct-7733 (scan page 2)",
     "=== 0003_2026-06-15_humber-bank_statement_acct-7733 (scan page 3)",

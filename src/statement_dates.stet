@@ -50,6 +50,22 @@ pub fn find(field: Field, heading: [Line], order: Order) -> StatementDate? {
   none
 }
 
+// Finds the end of "Statement for 1 March to 31 March 2026". A single date is no period there.
+pub fn find_titled_period_end(heading: [Line], order: Order) -> StatementDate? {
+  for at, line in heading {
+    for period in dates.after_titles(line) {
+      text = period.first_bytes(max_range_bytes)
+
+      // In "Statement for 20417733 - 31 March 2026", the number is no misread start.
+      if text.cut(' ').0.parse_digits(10) is some(number) and number > 99 { continue }
+      below = heading.get(at + 1) else Line("")
+      if read_smudged_range_end(text, next_line: below.plain, order) is some(end) { return end }
+    }
+  }
+
+  none
+}
+
 fn read_in_column(field: Field, row: Line, values: Line, order: Order) -> StatementDate? {
   (above, below) = (row.columns(), values.columns())
   if above.size != below.size { return none }
@@ -109,7 +125,6 @@ const ending_words: List<Text> = ["ending on", "ending", "ended", "end date", "e
 const period_labels: List<Text> =
   ending_words.map(word => "statement period {word}") + ["statement period"]
 
-// A range may go on in the next line.
 fn read_period_end(value: Str, next_line: Str, order: Order) -> StatementDate? {
   if lines.strip_label(value, ending_words) is some(end) {
     return read(lines.skip_punctuation(end), order)
@@ -117,17 +132,22 @@ fn read_period_end(value: Str, next_line: Str, order: Order) -> StatementDate? {
 
   after_from = lines.strip_label(value, ["from"])
   text = lines.skip_punctuation(after_from else value).first_bytes(max_range_bytes)
+  if read_smudged_range_end(text, next_line, order) is some(end) { return end }
+
+  // Where the end was lost, the start mustn't stand in for it.
+  is_start = after_from is not none or dates.skip_range_start(text, order) is not none
+  if is_start { none } else { read(text, order) }
+}
+
+// A range may go on in the next line, and its start or its link may be misread.
+fn read_smudged_range_end(text: Str, next_line: Str, order: Order) -> StatementDate? {
   if text.is_empty() { return none }
   if read_range_end("{text} {next_line.first_bytes(max_range_bytes)}", order) is some(end) {
     return end
   }
 
   (_, rest) = dates.read_prefix(text, order) else return read_after_lost_start(text, order)
-  if read_after_other_link(rest.trim_start(), order) is some(end) { return end }
-
-  // Where the end was lost, the start mustn't stand in for it.
-  is_start = after_from is not none or dates.skip_range_start(text, order) is not none
-  if is_start { none } else { read(text, order) }
+  read_after_other_link(rest.trim_start(), order)
 }
 
 const other_links: List<Text> = ["to:", "until", "till", "thru"]
