@@ -1,11 +1,17 @@
 // The date that a heading gives its document.
-import time { Date }
+import time { Date, YearMonth }
 import ./label_rows
 import ./lines { Found, Line }
 import ./misreads
 
 // How to read a date such as 03/04/2026, which is valid both ways.
 pub type Order = day_first | month_first
+
+// A range of days, with both of its ends.
+pub data Range { first: Date, last: Date }
+
+// A date, and the range that it was taken from, if both of that one's ends could be read.
+pub data Dating { day: Date, range: Range? }
 
 const date_labels: List<Text> = [
   "date of issue", "date issued", "date", "issued on", "issued", "as of", "as at",
@@ -40,25 +46,26 @@ fn is_other_label(column: Line) -> Bool {
 
 // Prefers a labeled date, then the end of a period, and then a date in a column of its own. A
 // period that prints no day comes last.
-pub fn find(heading: [Line], order: Order) -> Date? {
+pub fn find(heading: [Line], order: Order) -> Dating? {
   labeled_date(heading, order)
     else period_end(heading, order)
     else lone_date(heading, order)
-    else month_end(heading)
+    else find_months(heading, period_labels)
 }
 
-fn labeled_date(heading: [Line], order: Order) -> Date? {
+fn labeled_date(heading: [Line], order: Order) -> Dating? {
   for line in heading {
     for found in line.find(date_labels) {
       if found.follows(other_events) or is_of_another_time(found) { continue }
-      if read_prefix(found.cell_value(), order) is some((date, _)) { return date }
+      (day, _) = read_prefix(found.cell_value(), order) else continue
+      return Dating { day, range: read_range(found.cell_value(), order) }
     }
   }
 
   none
 }
 
-fn period_end(heading: [Line], order: Order) -> Date? {
+fn period_end(heading: [Line], order: Order) -> Dating? {
   for line in heading {
     for found in line.find(period_labels) {
       if is_of_another_time(found) { continue }
@@ -104,9 +111,10 @@ fn is_title(found: Found) -> Bool {
 
 const max_title_bytes = 60
 
-fn month_end(heading: [Line]) -> Date? {
+// Finds a period of whole months, after one of the labels or in a title.
+pub fn find_months(heading: [Line], labels: [Text]) -> Dating? {
   for line in heading {
-    for found in line.find(period_labels) + line.find(period_titles).filter(is_title) {
+    for found in line.find(labels) + line.find(period_titles).filter(is_title) {
       if is_of_another_time(found) { continue }
       if read_month_end(found.cell_value()) is some(date) { return date }
     }
@@ -116,17 +124,29 @@ fn month_end(heading: [Line]) -> Date? {
 }
 
 // Reads the last day of "March 2026" or "January to March 2026".
-pub fn read_month_end(text: Str) -> Date? {
+pub fn read_month_end(text: Str) -> Dating? {
   (name, after_name) = take_part(text)
-  if read_month_name(name) is none { return none }
+  first_month = try read_month_name(name)
   end = after_link(after_name) else after_link(take_part(after_name.trim_start()).1) else text
-  (month, rest) = take_part(end)
-  (year, _) = take_part(rest[rest.skip(0, separators)..])
-  if year.size != 4 { return none }
-  (try Date.of(try read_year(year), try read_month_name(month), 1)).year_month().last_day()
+  last = try read_month(end)
+  first = if after_link(after_name) is none {
+    read_month(text)
+  } else {
+    last.plus_months(-(last.month - first_month).floor_mod(12))
+  }
+
+  day = last.last_day()
+  Dating { day, range: first.map(month => Range { first: month.first_day(), last: day }) }
 }
 
-fn lone_date(heading: [Line], order: Order) -> Date? {
+fn read_month(text: Str) -> YearMonth? {
+  (month, rest) = take_part(text)
+  (year, _) = take_part(rest[rest.skip(0, separators)..])
+  if year.size != 4 { return none }
+  (try Date.of(try read_year(year), try read_month_name(month), 1)).year_month()
+}
+
+fn lone_date(heading: [Line], order: Order) -> Dating? {
   rows = heading.map(label_rows.split)
   for row, columns in rows {
     for at, column in columns {
@@ -144,10 +164,32 @@ fn lone_date(heading: [Line], order: Order) -> Date? {
 }
 
 // Reads a date, or a range such as "1 May 2026 to 31 May 2026" and gives its end.
-fn read_range_end(text: Str, order: Order) -> (Date, Text)? {
+fn read_range_end(text: Str, order: Order) -> (Dating, Text)? {
   end = skip_range_start(text, order) else text
-  (date, rest) = try read_prefix(end, order)
-  (date, rest)
+  (day, rest) = try read_prefix(end, order)
+  (Dating { day, range: read_range(text, order) }, rest)
+}
+
+// Reads both ends of the range that a text begins with.
+pub fn read_range(text: Str, order: Order) -> Range? {
+  end = try skip_range_start(text, order)
+  (last, _) = try read_prefix(end, order)
+  (day, after_day) = take_part(text)
+  first = if after_link(after_day) == end {
+    try Date.of(last.year, last.month, try read_day(day))
+  } else {
+    (try read_prefix(text, only_order(end) else order)).0
+  }
+
+  Range { first, last }
+}
+
+// 04/30/2026 can only be read one way round, so a range from 04/01/2026 to it isn't from January.
+fn only_order(date: Str) -> Order? {
+  (first, rest) = take_part(date)
+  (second, _) = take_part(rest[rest.skip(0, separators)..])
+  (leading, middle) = (try read_day(first), try read_day(second))
+  if leading > 12 { :day_first } else if middle > 12 { :month_first } else { none }
 }
 
 // If a text begins with a range, returns it from the last day on.

@@ -1,5 +1,5 @@
 fn date_in(heading: Str, order: Order = :day_first) -> Text {
-  find(lines.read(heading), order).map(date => "{date}") else "none"
+  find(lines.read(heading), order).map(dating => "{dating.day}") else "none"
 }
 
 test "the usual ways to print a date, misread or not" {

@@ -4,7 +4,7 @@ import time { Date }
 import unicode
 import ./amounts
 import ./counters
-import ./dates
+import ./dates { Range }
 import ./identifiers { Identifier }
 import ./label_rows
 import ./lines { Line, is_prose }
@@ -23,8 +23,10 @@ pub data Heading {
   sender: Text? = none,
   kind: Kind? = none,
   date: Date? = none,
+  date_range: Range? = none,  // the range that gives it that date
   statement_date: StatementDate? = none,
   period_end: StatementDate? = none,  // the last day of its statement period
+  period: Range? = none,              // all of that period, or one of whole months
   account: Identifier? = none,
   customer: Identifier? = none,
   has_customer_first: Bool = false,  // it's named for that, and not for an IBAN, card or policy
@@ -42,8 +44,10 @@ pub fn Heading.completed_by(take self, later: Heading) -> Heading {
     sender: @sender else later.sender,
     kind: @kind else later.kind,
     date: @date else later.date,
+    date_range: if @date is none { later.date_range } else { @date_range },
     statement_date: @statement_date else later.statement_date,
     period_end: @period_end else later.period_end,
+    period: @period else later.period,
     has_customer_first: if @account is none {
       later.has_customer_first
     } else {
@@ -81,11 +85,17 @@ pub fn read(page: [Line], order: dates.Order) -> Heading {
 
   // These are read in more layouts than other dates, but a letter only mentions them.
   statement_day = if greeting is none { statement_date?.day else period_end?.day } else { none }
+  dating = dates.find(fields, order)
+
+  // A period of whole months would have dated the page.
+  whole_months = if dating is none { none } else { statement_dates.find_whole_months(fields) }
   Heading {
     sender: find_letterhead(above_greeting),
     kind: above_greeting.filter_map(read_title).first() else greeting.map(_ => Kind.letter),
-    date: dates.find(fields, order) else statement_day,
+    date: dating?.day else statement_day,
+    date_range: dating?.range,
     statement_date,
+    period: period_end?.range else whole_months,
     period_end,
     account: identifiers.find_account(account_fields) else identifiers.find_card_or_policy(fields),
     customer,

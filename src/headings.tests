@@ -287,6 +287,8 @@ test "a range gives the same heading whether or not its start has a year" (seed:
   short = heading("{label}{form.without_year(start)}{rest}")
   long = heading("{label}{form.in_full(start)}{rest}")
 
+  if long.date is not none { expect long.date_range == Range { first: start, last: end } }
+
   // A year that isn't printed can't be misread, so the lookalikes differ.
   expect short.statement_date?.day == long.statement_date?.day
   expect Heading { ..short, statement_date: none } == Heading { ..long, statement_date: none }
@@ -317,6 +319,7 @@ test "a heading gives the last day of its statement period" (seed: u64) {
   range = "{first}{[" to ", " - ", " through "][rng.below(3)]}{form.in_full(end)}"
   found = heading(each(period_layouts).replace("#", range).replace("%", "1 May to 31 May 2015"))
   expect found.period_end?.day == end and found.statement_date is none
+  expect found.period == Range { first: start, last: end }
 }
 
 test "a period's last day is read without a whole range" {
@@ -607,4 +610,35 @@ test "only a range in a title gives a period" {
     "Statement for Okafor - 31 March 2026",
   )
   expect heading(other) is Heading { date: none, period_end: none, .. }
+}
+
+fn ends(range: Range?) -> Text { range.map(days => "{days.first} {days.last}") else "none" }
+
+test "a period's first day is read, however it's linked to the last" {
+  value = each(
+    ": 1 November 2025 fo 31 January 2026",
+    ": 1 November 2025   31 January 2026",
+    "   From: 1 November 2025   To: 31 January 2026",
+    ": 1 November 2025\nto 31 January 2026",
+    ": 11/01/2025 - 01/31/2026",
+    ": 11/01/2025 until 01/31/2026",
+    ": 2025-11-01 to 2026-01-31",
+    ": November to January 2026",
+    "\nNov 2025 - Jan 2026",
+  )
+  found = heading("Statement date: 2 February 2026\nStatement period{value}")
+  expect ends(found.period) == "2025-11-01 2026-01-31" and found.date_range is none
+  march = each("1 to 31 March 2026", "March 1 - 31, 2026", "March 2026")
+  expect ends(heading("Statement period: {march}").period) == "2026-03-01 2026-03-31"
+}
+
+test "a period whose start is lost has no range" {
+  start = each("81 January 2026 to", "31 February to", "to", "ending")
+  expect heading("Statement period {start} 31 March 2026").period is none
+}
+
+test "a range that's no statement period is only kept if it dates the page" {
+  range = each("1 January to 31 March 2026", "Period: 1/1/26 - 31/3/26", "Period Jan - Mar 2026")
+  expect ends(heading(range).date_range) == "2026-01-01 2026-03-31"
+  expect heading("{range}\nDate: 2 April 2026") is Heading { date_range: none, period: none, .. }
 }

@@ -1,6 +1,7 @@
 // Layouts that are read today, and have to stay that way. Every combination is tried on each run,
 // and the whole heading is compared, so a rule for one field can't quietly change another.
 import time { Date }
+import ./dates { Range }
 import ./headings { Heading }
 import ./identifiers { Identifier }
 import ./lines
@@ -86,19 +87,28 @@ fn expect_both_read(layout: Str, label: Str, account: Account, field: Field) {
 fn expect_read_beside(layout: Str, own: (Str, Str), account: Identifier, field: Field) {
   other = (field.label, field.value)
   day = Date.of(2026, 3, 31)
+  period = if field is :period {
+    day.map(last => Range { first: last.with_day(1), last })
+  } else {
+    none
+  }
+
   for fields in [set_out(layout, own, other), set_out(layout, other, own)] {
     page = lines.read("First Bank\nStatement\n{fields}\n01 Mar  To account 99887766  1.00")
     found = headings.read(page, :day_first)
     expect found.statement_date?.day == if field is :statement_date { day } else { none }
     expect found.period_end?.day == if field is :period { day } else { none }
-    expect Heading { ..found, statement_date: none, period_end: none } == Heading {
-      sender: "First Bank",
-      kind: :statement,
-      date: if field is :date | :statement_date | :period { day } else { none },
-      account,
-      customer: if field is :customer { Identifier { characters: "556677" } } else { none },
-      reference: if field is :invoice { Identifier { characters: "100245" } } else { none },
-    }
+    expect found.date_range is none or found.date_range == period
+    expect Heading { ..found, statement_date: none, period_end: none, date_range: none }
+      == Heading {
+        sender: "First Bank",
+        kind: :statement,
+        date: if field is :date | :statement_date | :period { day } else { none },
+        period,
+        account,
+        customer: if field is :customer { Identifier { characters: "556677" } } else { none },
+        reference: if field is :invoice { Identifier { characters: "100245" } } else { none },
+      }
   }
 }
 

@@ -1,7 +1,7 @@
 // A heading's "Statement date", and the last day of its "Statement period": finding them, and
 // comparing two readings.
 import time { Date }
-import ./dates { Order }
+import ./dates { Order, Range }
 import ./label_rows
 import ./lines { Line }
 import ./misreads
@@ -9,7 +9,8 @@ import ./misreads
 // The lookalikes depend on how it was printed: 15/05/2026 may be in June, but 15 May 2026 can't be.
 pub type StatementDate {
   pub readonly day: Date,
-  lookalikes: List<Date>,  // what it would be if one of its digits was misread
+  lookalikes: List<Date>,             // what it would be if one of its digits was misread
+  pub readonly range: Range? = none,  // the period that it ends, if its start could be read
 }
 
 spec fn StatementDate.may_be(self, day: Date) -> Bool { @day == day or @lookalikes.has(day) }
@@ -66,6 +67,11 @@ pub fn find_titled_period_end(heading: [Line], order: Order) -> StatementDate? {
   none
 }
 
+// Finds a statement period that prints no day, such as "January to March 2026".
+pub fn find_whole_months(heading: [Line]) -> Range? {
+  dates.find_months(heading, [Field.period_end.label])?.range
+}
+
 fn read_in_column(field: Field, row: Line, values: Line, order: Order) -> StatementDate? {
   (above, below) = (row.columns(), values.columns())
   if above.size != below.size { return none }
@@ -112,12 +118,14 @@ fn word_tails(text: Str) -> List<Str> {
 // "1 May 26 to 31 May 26" is found again at its second and third words.
 fn range_ends(text: Str, order: Order) -> List<StatementDate> {
   var ends = word_tails(text).filter_map(tail => read_range_end(tail, order))
-  ends.dedup()
+  ends.dedup_by(end => StatementDate { ..end, range: none })
   ends
 }
 
 fn read_range_end(text: Str, order: Order) -> StatementDate? {
-  read(try dates.skip_range_start(text.first_bytes(max_range_bytes), order), order)
+  range = text.first_bytes(max_range_bytes)
+  end = try read(try dates.skip_range_start(range, order), order)
+  StatementDate { ..end, range: dates.read_range(range, order) }
 }
 
 const ending_words: List<Text> = ["ending on", "ending", "ended", "end date", "end"]
@@ -147,17 +155,19 @@ fn read_smudged_range_end(text: Str, next_line: Str, order: Order) -> StatementD
   }
 
   (_, rest) = dates.read_prefix(text, order) else return read_after_lost_start(text, order)
-  read_after_other_link(rest.trim_start(), order)
+  end = try skip_other_link(rest.trim_start(), order)
+  range = dates.read_range("{text[..text.size - rest.size]} to {end}", order)
+  StatementDate { ..try read(end, order), range }
 }
 
 const other_links: List<Text> = ["to:", "until", "till", "thru"]
 
-// Reads a date after one of those, or after a link that was misread or lost.
-fn read_after_other_link(text: Str, order: Order) -> StatementDate? {
-  if read(text, order) is some(end) { return end }
+// Skips one of those, or a link that was misread, unless the link was lost.
+fn skip_other_link(text: Str, order: Order) -> Str? {
+  if dates.read_prefix(text, order) is not none { return text }
   (word, rest) = text.cut(' ')
   is_link = word.size <= 2 or lines.strip_label(word, other_links) is not none
-  if is_link { read((try rest).trim_start(), order) } else { none }
+  if is_link { (try rest).trim_start() } else { none }
 }
 
 // Reads the end of "81 May 2026 to 30 June 2026", but not of "changes to 30 June 2026".
