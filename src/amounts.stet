@@ -45,6 +45,9 @@ pub fn may_be_same(a: Amount, b: Amount) -> Bool {
   a == b or misreads.differ_by_a_misread_digit(a.text(), b.text())
 }
 
+pub const opening_labels: List<Text> = ["opening balance", "previous balance", "beginning balance"]
+pub const closing_labels: List<Text> = ["closing balance", "ending balance"]
+
 pub data Balances { brought_forward: Amount? = none, carried_forward: Amount? = none }
 
 // A closing balance isn't one of these. It matches the opening balance of the next month's

@@ -15,7 +15,7 @@ pub type Document {
   pub readonly end: Decision? = none,
   pub readonly weak_joins: List<Decision> = [],
   pub readonly trail: Trail,
-  strangers: Set<Size> = Set(),  // by their positions
+  pub readonly strangers: Set<Size> = Set(),  // by their positions
 
   // Each reading of the account, customer and invoice numbers, the statement date and the period's
   // end, once, so that a new page needn't be compared with every page.

@@ -112,12 +112,8 @@ const blank_notices: List<Text> = [
   "this is a blank page",
 ]
 
-const opening_labels: List<Text> = ["opening balance", "previous balance", "beginning balance"]
-
-const ending_labels: List<Text> = [
-  "closing balance", "ending balance", "total due", "amount due", "balance due", "grand total",
-  "total payable",
-]
+const ending_labels: List<Text> = amounts.closing_labels
+  + ["total due", "amount due", "balance due", "grand total", "total payable"]
 
 const small_print_titles: List<Text> = [
   "terms and conditions",
@@ -148,7 +144,9 @@ fn read_content(page: [Line], order: dates.Order) -> Content {
     heading,
     counter,
     balances: amounts.find_balances(page),
-    has_opening: page.any(line => headings.is_greeting(line) or has_sum(line, opening_labels)),
+    has_opening: page.any(
+      line => headings.is_greeting(line) or has_sum(line, amounts.opening_labels)
+    ),
     has_ending: page.any(headings.is_sign_off) or bottom.any(line => has_sum(line, ending_labels)),
     is_continuation: page[..middle].first_items(top_margin_lines).any(says_continued),
     is_continued: page[middle..].last_items(bottom_margin_lines).any(says_continued),
