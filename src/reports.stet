@@ -30,6 +30,8 @@ pub fn Report.new(take document: Document) -> Report {
   Report { document, name, notes: found }
 }
 
+pub fn Report.is_marked(self) -> Bool { not marks(@notes).is_empty() }
+
 fn marks(found: [Note]) -> Str {
   claim (result is "_REVIEW" | "_INCOMPLETE_REVIEW") == found.any(note => note.asks_for_review())
   claim (result is "_INCOMPLETE" | "_INCOMPLETE_REVIEW") == found.any(note => {

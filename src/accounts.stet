@@ -1,0 +1,45 @@
+// Sorts a box's statements into accounts.
+import ./headings
+import ./identifiers { Identifier }
+import ./statements { Statement }
+
+pub type Account {
+  pub readonly statements: List<Statement>,  // in scanning order
+
+  // Each reading once, so that a new statement needn't be compared with every statement.
+  pub readonly numbers: List<Identifier>,
+  pub readonly senders: List<Text>,
+}
+
+// Each statement joins the first account that admits it, or else starts one.
+pub fn group(scanned: [Statement]) -> List<Account> {
+  var accounts = List<Account>()
+  for statement in scanned {
+    if accounts.find_where(account => account.admits(statement)) is some(first) {
+      accounts[first].add(statement)
+    } else {
+      accounts.push(Account(statement))
+    }
+  }
+
+  accounts
+}
+
+fn Account.new(first: Statement) -> Account {
+  senders: List<Text> = if first.sender is some(sender) { [sender] } else { [] }
+  Account { statements: [first], numbers: [first.number], senders }
+}
+
+fn Account.admits(self, statement: Statement) -> Bool {
+  @numbers.all(known => identifiers.compare(known, statement.number) is not :clearly_different)
+    and match statement.sender {
+      some(sender) => @senders.all(known => headings.are_same_sender(known, sender))
+      none => true
+    }
+}
+
+fn Account.add(edit self, statement: Statement) {
+  @statements.push(statement)
+  @numbers.push_unique(statement.number)
+  if statement.sender is some(sender) { @senders.push_unique(sender) }
+}

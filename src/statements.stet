@@ -1,0 +1,50 @@
+// What the check of a box keeps of each statement. It has none of the pages' text.
+import time { Date, YearMonth }
+import ./amounts { Amount }
+import ./dates { Range }
+import ./identifiers { Identifier }
+import ./reports { Report }
+import ./statement_balances
+
+pub data Statement {
+  document: Size,  // the number that its name starts with
+  sender: Text? = none,
+  number: Identifier,
+  date: Date,
+  period: Range? = none,
+  date_range: Range? = none,  // the range that gives its name a date
+  opening: Amount? = none,
+  closing: Amount? = none,
+  is_marked: Bool = false,  // as incomplete or for review
+}
+
+pub type Reading = statement(Statement) | unchecked | no_statement
+
+pub fn read(report: Report) -> Reading {
+  heading = report.document.heading()
+  if heading.kind is not none | some(:statement) { return :no_statement }
+  balances = statement_balances.find(report.document)
+  if heading.kind is none and not balances.is_labeled { return :no_statement }
+
+  date = heading.period_end?.day else heading.period?.last else heading.date else return :unchecked
+  number = heading.filing_number() else return :unchecked
+  :statement(Statement {
+    document: report.document.number,
+    sender: heading.sender,
+    number,
+    date,
+    period: heading.period,
+    date_range: heading.date_range,
+    opening: balances.opening,
+    closing: balances.closing,
+    is_marked: report.is_marked(),
+  })
+}
+
+pub fn Statement.covers(self, month: YearMonth) -> Bool {
+  @date.year_month() == month or is_inside(month, @period) or is_inside(month, @date_range)
+}
+
+fn is_inside(month: YearMonth, range: Range?) -> Bool {
+  range is some(days) and days.first <= month.first_day() and month.last_day() <= days.last
+}
