@@ -13,6 +13,10 @@ pub data Identifier {
   before_mask: Text = "",   // but for these first digits, as in "5500 **** 4417"
 }
 
+pub fn Identifier.in_full(self) -> Text {
+  if @before_mask.is_empty() { @characters } else { "{@before_mask}****{@characters}" }
+}
+
 pub type Likeness = same | maybe_misread | clearly_different
 
 // An IBAN or a number with its branch code ends in an account number at least this long.

@@ -1,9 +1,11 @@
 // The command: reads pages as they arrive, and writes each document as soon as it has ended.
 import cli
 import io
+import ./checks { Check }
 import ./dates
 import ./documents { Document }
 import ./filing
+import ./months { Months }
 import ./pages { Page }
 import ./reports { Report }
 import ./splitter { Splitter }
@@ -13,17 +15,20 @@ data Options {
   file: cli.FileOrDash?,  // the recognized text, or else standard input
   out: cli.File?,  // save each document in this new or empty folder, and print only names and notes
   month_first: Bool,  // read 03/04/2026 as March 4
+  check: Months?,  // end with a check that the box covers these months, such as 2026-01..2026-06
 }
 
-Options is cli.Cli { file as "FILE", out as "-o --out FOLDER" }
+Options is cli.Cli {
+  file as "FILE", out as "-o --out FOLDER", check as "--check FIRST..LAST"
+}
 
 // No file is overwritten or removed, since `save_new` fails if its name is taken.
 claim never uses files except [files.read, io.make_folders, io.lock, io.save_new]
 
-// Nothing else takes pages from the scan, or saves or prints a document.
+// Nothing else takes pages from the scan, or saves or prints a document or a check.
 claim never uses io.Reader.read_until except [Scan.next_page]
-claim never uses io.save_new except [Output.write]
-claim never uses io.write_stdout except [Output.write, cli.report]
+claim never uses io.save_new except [Output.write, Output.write_check]
+claim never uses io.write_stdout except [Output.write, Output.write_check, cli.report]
 
 type Failure = read_failed(io.Error) | write_failed(io.Error)
 
@@ -55,7 +60,7 @@ fn Scan.next_page(edit self) -> Page? {
   page
 }
 
-type Output { folder: Path?, written: ProofOnly<List<Document>> = proof_only([]) }
+type Output { folder: Path?, check: Check?, written: ProofOnly<List<Document>> = proof_only([]) }
 
 spec fn Output.pages(self) -> [Page] { @written.flat_map(document => document.pages) }
 
@@ -80,7 +85,14 @@ fn Output.write(edit self, report: Report) {
     io.write_stdout(concat([report.cover(), report.body(), "\n"]))
   }
 
+  if edit @check is some(check) { check.add(report) }
   @written = proof_only(@written + [report.document])
+}
+
+fn Output.write_check(self) {
+  report = (@check else return).report()
+  if @folder is some(folder) { io.save_new("{folder}/CHECK.notes", report) }
+  io.write_stdout(report)
 }
 
 fn split(edit scan: Scan, edit output: Output) {
@@ -128,20 +140,23 @@ fn split(edit scan: Scan, edit output: Output) {
   }
 }
 
-fn write_documents(take scan: Scan, out: Path?) {
+fn write_documents(take scan: Scan, out: Path?, checked: Months?) {
   proved require scan.pages_read == []
   claim before split(_, output) { output.folder == out }
   claim before filing.save(folder, _) { filing.reserve(folder) returned _ }
 
   _lock: io.Lock? = if out is some(folder) { filing.reserve(folder) } else { none }
-  var output = Output { folder: out }
+  var output = Output { folder: out, check: checked.map(range => Check(range)) }
   split(edit scan, edit output)
+  output.write_check()
 }
 
 fn run(options: Options) {
   input = io.reader_or_stdin(options.file?.path()) catch e { fail Failure.read_failed(e) }
   scan = Scan { input, order: if options.month_first { :month_first } else { :day_first } }
-  write_documents(scan, options.out?.path()) catch io.Error(e) { fail Failure.write_failed(e) }
+  write_documents(scan, options.out?.path(), options.check) catch io.Error(e) {
+    fail Failure.write_failed(e)
+  }
 }
 
 fn main() -> u8 {

@@ -39,8 +39,9 @@ test "an empty scan, a missing file and help" with scenarios {
 
 test "a document is written four printed pages after its end, while the scan goes on"
     with scenarios {
+  options = each("", check_option)
   with_tool(() => {
-    process = start_command("")
+    process = start_command(options)
     process.type_text(statement + invoice.repeat(4))
     expect becomes_true(1s, () => process.stdout() == "{statement_cover}{statement}\n")
     process.close_input()
@@ -517,4 +518,67 @@ test "April isn't filed inside March without a review where each is a statement 
     "=== 0001_2026-03-31_first-bank_statement_acct-7733_REVIEW (scan pages 1-2)",
     "    review: scan page 2 may start another document (for splitting: the date changes; for joining: the counter runs on, the account number is the same, the letterhead is the same, the balance carries over)",
   ])
+}
+
+const check_option = "--check 2026-01..2026-06"
+const check_report = "=== check of 2026-01 to 2026-06\nnot checked: 0001\n"
+
+test "the check follows the same documents, and is saved with them" with scenarios {
+  with_tool(() => {
+    expect run_command("scan {check_option}")
+      == CommandResult { stdout: run_command("scan").stdout + check_report }
+    expect run_command("scan -o box {check_option}")
+      == CommandResult { stdout: run_command("scan -o plain").stdout + check_report }
+    expect read_file("box/CHECK.notes") == check_report and read_file("plain/CHECK.notes") is none
+    expect read_file("box/{statement_name}.txt") == statement
+  })
+}
+
+test "an empty scan is checked too, for up to 120 months" with scenarios {
+  with_tool(() => {
+    report = "=== check of 2017-01 to 2026-12\n"
+    expect run_command("--check 2017-01..2026-12") == CommandResult { stdout: report }
+    expect run_command("--check 2017-01..2026-12 -o box") == CommandResult { stdout: report }
+    expect read_file("box/CHECK.notes") == report
+  })
+}
+
+test "a malformed, backward or long range exits with 2 before anything is written" with scenarios {
+  range = each(
+    "2026-06..2026-01",
+    "2026-02..2026-01",
+    "2016-12..2026-12",
+    "2026-01",
+    "2026-01..",
+    "2026-1..2026-6",
+    "26-01..26-06",
+    "2026-00..2026-06",
+    "2026-01..2026-13",
+    "2026-01...2026-06",
+    "+2026-01..2026-06",
+    "2026-01..2026-03..2026-06",
+    "2026-01-01..2026-06-30",
+    "",
+  )
+  with_tool(() => {
+    result = run_command("scan -o box --check {range}")
+    expect result.exit_code == 2 and result.stdout == "" and result.stderr.contains("--check")
+    expect read_file("box/{statement_name}.txt") is none
+  })
+}
+
+test "whatever fails, a check is whole, comes after the documents, and is saved if it's printed"
+    with scenarios {
+  with_tool(() => {
+    var result = CommandResult {}
+    simulate(() => { result = run_command("scan -o box {check_option}") })
+    saved = read_file("box/CHECK.notes")
+    if saved is not none or result.stdout.contains("=== check") {
+      expect saved == check_report and read_file("box/{invoice_name}.txt") == invoice
+    }
+
+    if result.exit_code == 0 {
+      expect result.stdout == statement_cover + invoice_cover + check_report
+    }
+  })
 }

@@ -145,10 +145,7 @@ fn reading_notes(readings: [Identifier], compared_with: [Identifier]) -> List<No
     readings.any(a => readings.any(b => identifiers.compare_starts(a, b) is not :same))
   var texts = List<Text>()
   for reading in readings {
-    shows_start = starts_differ and not reading.before_mask.is_empty()
-    texts.push_unique(
-      if shows_start { "{reading.before_mask}****{reading.characters}" } else { reading.characters }
-    )
+    texts.push_unique(if starts_differ { reading.in_full() } else { reading.characters })
   }
 
   [:account_readings(texts)]

@@ -64,10 +64,15 @@ fn description(document: Document) -> Text {
   parts.join("_")
 }
 
+// Documents by the numbers that their names start with.
+pub fn list_numbers(numbers: [Size]) -> Text {
+  numbers.map(number => number.zero_pad(4)).join(", ")
+}
+
 // This keeps a whole name well inside what file systems allow.
 const max_slug_bytes = 40
 
-fn slug(text: Str) -> Text {
+pub fn slug(text: Str) -> Text {
   folded = text_search.fold(text)
   words = unicode.split_where(
     folded,

@@ -1,0 +1,43 @@
+// The check of a whole box: what's kept of each document, and the report that follows the last.
+import ./accounts { Account }
+import ./findings
+import ./months { Months }
+import ./reports { Report }
+import ./statements { Statement }
+
+pub type Check {
+  checked: Months,
+  statements: List<Statement> = [],
+  unchecked: List<Size> = [],  // statements that lack a date or a number
+}
+
+pub fn Check.new(checked: Months) -> Check { Check { checked } }
+
+pub fn Check.add(edit self, report: Report) {
+  match statements.read(report) {
+    :statement(statement) => @statements.push(statement)
+    :unchecked => @unchecked.push(report.document.number)
+    :no_statement => {}
+  }
+}
+
+pub fn Check.report(self) -> Text {
+  var report = "=== check of {@checked.first} to {@checked.last}\n"
+  for account in accounts.group(@statements) {
+    report.add(account_line(account))
+    for finding in findings.about(account, @checked) { report.add("    {finding.message()}\n") }
+  }
+
+  if not @unchecked.is_empty() {
+    report.add("not checked: {reports.list_numbers(@unchecked)}\n")
+  }
+
+  report
+}
+
+fn account_line(account: Account) -> Text {
+  sender = account.senders.first().map(name => reports.slug(name)) else "unknown"
+  by_date = account.statements.sorted_by(statement => statement.date)
+  documents = reports.list_numbers(by_date.map(statement => statement.document))
+  "{sender} {account.statements[0].number.in_full()}: {documents}\n"
+}

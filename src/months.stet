@@ -1,0 +1,20 @@
+// The months that a box should cover.
+import time { YearMonth }
+
+const max_months = 120
+
+pub data Months { first: YearMonth, last: YearMonth }
+
+pub Months is Shown {
+  fn text(self) -> Text { "{@first}..{@last}" }
+}
+
+pub Months is FromText {
+  misfit = "must be 1 to 120 months, from the first to the last, as in 2026-01..2026-06"
+
+  fn read(text: Str) -> Months? {
+    (start, end) = text.cut_text("..")
+    (first, last) = (try YearMonth.parse(start), try YearMonth.parse(try end))
+    if 0 <= first.months_until(last) < max_months { Months { first, last } } else { none }
+  }
+}
