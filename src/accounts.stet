@@ -43,3 +43,8 @@ fn Account.add(edit self, statement: Statement) {
   @numbers.push_unique(statement.number)
   if statement.sender is some(sender) { @senders.push_unique(sender) }
 }
+
+// Those of one date stay in scanning order.
+pub fn Account.by_date(self) -> List<Statement> {
+  @statements.sorted_by(statement => statement.date)
+}

@@ -37,7 +37,6 @@ pub fn Check.report(self) -> Text {
 
 fn account_line(account: Account) -> Text {
   sender = account.senders.first().map(name => reports.slug(name)) else "unknown"
-  by_date = account.statements.sorted_by(statement => statement.date)
-  documents = reports.list_numbers(by_date.map(statement => statement.document))
+  documents = reports.list_numbers(statements.documents_of(account.by_date()))
   "{sender} {account.statements[0].number.in_full()}: {documents}\n"
 }

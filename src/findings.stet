@@ -1,21 +1,78 @@
 // What the check of a box finds in one account's statements.
 import time { YearMonth }
 import ./accounts { Account }
+import ./amounts { Amount }
 import ./months { Months }
+import ./notes
+import ./reports { list_numbers }
+import ./statements { Statement }
 
-pub type Finding = missing(List<YearMonth>) | complete
+pub type Finding =
+  | missing(List<YearMonth>)
+  | twice(documents: List<Size>)
+  | balance(earlier: Size, closing: Amount, later: Size, opening: Amount)
+  | no_balance(documents: List<Size>)
+  | see_notes(documents: List<Size>)
+  | read_as(List<Text>)
+  | complete
 
 pub fn about(account: Account, checked: Months) -> List<Finding> {
-  var found = List<Finding>()
-  missing = checked.first.through(checked.last)
-    .filter(month => not account.statements.any(statement => statement.covers(month)))
-  if not missing.is_empty() { found.push(:missing(missing)) }
+  found = missing_months(account.statements, checked) + other_findings(account)
   if found.is_empty() { [:complete] } else { found }
+}
+
+fn missing_months(scanned: [Statement], checked: Months) -> List<Finding> {
+  missing = checked.first.through(checked.last)
+    .filter(month => not scanned.any(statement => statement.covers(month)))
+  if missing.is_empty() { [] } else { [:missing(missing)] }
+}
+
+fn other_findings(account: Account) -> List<Finding> {
+  by_date = account.by_date()
+  var found = shared_dates(by_date) + broken_balances(by_date)
+  lacking =
+    account.statements.filter(statement => statement.opening is none or statement.closing is none)
+  if not lacking.is_empty() { found.push(:no_balance(statements.documents_of(lacking))) }
+  marked = account.statements.filter(statement => statement.is_marked)
+  if not marked.is_empty() { found.push(:see_notes(statements.documents_of(marked))) }
+  if notes.differing_readings(account.numbers, compared_with: account.numbers) is some(readings) {
+    found.push(:read_as(readings))
+  }
+
+  found
+}
+
+fn shared_dates(by_date: [Statement]) -> List<Finding> {
+  by_date
+    .chunks_by(statement => statement.date)
+    .filter(copies => copies.size > 1)
+    .map(copies => Finding.twice(statements.documents_of(copies)))
+}
+
+fn broken_balances(by_date: [Statement]) -> List<Finding> {
+  var firsts = copy by_date, found = List<Finding>()
+  firsts.dedup_by(statement => statement.date)
+  for at in 1..firsts.size {
+    (earlier, later) = (firsts[at - 1], firsts[at])
+    (some(closing), some(opening)) = (earlier.closing, later.opening) else continue
+    if not amounts.may_be_same(closing, opening) {
+      found.push(:balance(earlier.document, closing, later.document, opening))
+    }
+  }
+
+  found
 }
 
 pub fn Finding.message(self) -> Text {
   match self {
     :missing(missing) => "missing: {missing.map(month => "{month}").join(", ")}"
+    :twice(documents) => "twice: {list_numbers(documents)}"
+    :balance(earlier, closing, later, opening) =>
+      "balance: {list_numbers([earlier])} closes at {closing}, "
+        + "but {list_numbers([later])} opens at {opening}"
+    :no_balance(documents) => "no balance: {list_numbers(documents)}"
+    :see_notes(documents) => "see notes: {list_numbers(documents)}"
+    :read_as(readings) => "read as: {readings.join(", ")}"
     :complete => "complete"
   }
 }

@@ -120,10 +120,10 @@ test "a wrong option exits with 2" with scenarios {
 }
 
 // Sorts the pages into a folder, and checks the names and notes that are printed.
-fn expect_listing(texts: [Text], listing: [Text]) {
+fn expect_listing(texts: [Text], listing: [Text], options: Str = "") {
   with_tool(() => {
     write_file("scan.txt", texts.map(text => "{text}\u{c}").join(""))
-    expect run_command("scan.txt --out sorted")
+    expect run_command("scan.txt --out sorted {options}")
       == CommandResult { stdout: "{listing.join("\n")}\n" }
   })
 }
@@ -581,4 +581,151 @@ test "whatever fails, a check is whole, comes after the documents, and is saved 
       expect result.stdout == statement_cover + invoice_cover + check_report
     }
   })
+}
+
+const first_bank = "First Bank\nStatement\nAccount number: 20417733"
+const humber_bank = "Humber Bank\nStatement\nAccount number: 55129046"
+
+fn balanced(top: Str, dates: Str, opening: Str, closing: Str) -> Text {
+  "{top}\n{dates}\nPage 1 of 1\nOpening balance   {opening}\nClosing balance   {closing}\n"
+}
+
+fn dated(day: Str) -> Text { "Statement date: {day} 2026" }
+
+test "periods and ranges cover the months that are wholly inside them" with scenarios {
+  late = "{dated("2 April")}\nStatement period: 15 February 2026 to 31 March 2026"
+  texts = [
+    balanced(
+      first_bank,
+      "Statement period: 15 November 2025 to 14 February 2026",
+      "100.00",
+      "240.00",
+    ),
+    balanced(first_bank, late, "240.00", "310.00"),
+    balanced(humber_bank, "1 November 2025 to 31 January 2026", "20.00", "40.00"),
+    balanced(humber_bank, "Statement for 1 February to 30 April 2026", "40.00", "70.00"),
+  ]
+  expect_listing(
+    texts,
+    [
+      "=== 0001_2026-02-14_first-bank_statement_acct-7733 (scan page 1)",
+      "=== 0002_2026-04-02_first-bank_statement_acct-7733 (scan page 2)",
+      "=== 0003_2026-01-31_humber-bank_statement_acct-9046 (scan page 3)",
+      "=== 0004_2026-04-30_humber-bank_statement_acct-9046 (scan page 4)",
+      "=== check of 2025-11 to 2026-04",
+      "first-bank 20417733: 0001, 0002",
+      "    missing: 2025-11, 2026-04",
+      "humber-bank 55129046: 0003, 0004",
+      "    complete",
+    ],
+    "--check 2025-11..2026-04",
+  )
+}
+
+test "balances are compared past signs, a lookalike digit and the checked months" with scenarios {
+  texts = [
+    balanced(first_bank, dated("31 January"), "100.00", "-230.00"),
+    balanced(first_bank, dated("28 February"), "230.00 DR", "1,340.00"),
+    "{first_bank}\n{dated("31 March")}\nPage 1 of 1\n"
+      + "Opening balance   Money in   Money out   Closing balance\n"
+      + "1,840.00   80.00   1,000.00   420.00\n",
+    balanced(first_bank, dated("30 April"), "470.00", "110.00"),
+    balanced(first_bank, dated("31 July"), "250.00", "260.00"),
+  ]
+  expect_listing(
+    texts,
+    [
+      "=== 0001_2026-01-31_first-bank_statement_acct-7733 (scan page 1)",
+      "=== 0002_2026-02-28_first-bank_statement_acct-7733 (scan page 2)",
+      "=== 0003_2026-03-31_first-bank_statement_acct-7733 (scan page 3)",
+      "=== 0004_2026-04-30_first-bank_statement_acct-7733 (scan page 4)",
+      "=== 0005_2026-07-31_first-bank_statement_acct-7733 (scan page 5)",
+      "=== check of 2026-02 to 2026-04",
+      "first-bank 20417733: 0001, 0002, 0003, 0004, 0005",
+      "    balance: 0003 closes at 420.00, but 0004 opens at 470.00",
+      "    balance: 0004 closes at 110.00, but 0005 opens at 250.00",
+    ],
+    "--check 2026-02..2026-04",
+  )
+}
+
+fn humber_sheet(day: Str, number: Int, brought: Str, carried: Str) -> Text {
+  "{humber_bank}\n{dated(day)}\nSheet {number}\n"
+    + "Balance brought forward   {brought}\nBalance carried forward   {carried}\n"
+}
+
+fn card_page(range: Str, balances: Str) -> Text {
+  "Prairie Card Services\nAccount number: 77301204\n{range}\nPage 1 of 1\n{balances}\n"
+}
+
+test "sheets and untitled statements are checked by their own kinds of balance" with scenarios {
+  texts: List<Text> = [
+    humber_sheet("31 January", 41, "100.00", "240.00"),
+    "",
+    humber_sheet("28 February", 42, "240.00", "310.00"),
+    "",
+    humber_sheet("31 March", 44, "470.00", "520.00"),
+    "",
+    card_page(
+      "December 15, 2025 through January 14, 2026",
+      "Previous balance   $10.00\nNew balance   $240.00",
+    ),
+    card_page(
+      "January 15, 2026 through February 14, 2026",
+      "Beginning balance   $240.00\nEnding balance   $75.00",
+    ),
+    card_page(
+      "February 15, 2026 through March 14, 2026",
+      "Previous balance   $75.00\nNew balance   $20.00",
+    ),
+  ]
+  expect_listing(
+    texts,
+    [
+      "=== 0001_2026-01-31_humber-bank_statement_acct-9046 (scan pages 1-2, 1 blank)",
+      "=== 0002_2026-02-28_humber-bank_statement_acct-9046 (scan pages 3-4, 1 blank)",
+      "=== 0003_2026-03-31_humber-bank_statement_acct-9046 (scan pages 5-6, 1 blank)",
+      "=== 0004_2026-01-14_prairie-card-services_document_acct-1204 (scan page 7)",
+      "=== 0005_2026-02-14_prairie-card-services_document_acct-1204 (scan page 8)",
+      "=== 0006_2026-03-14_prairie-card-services_document_acct-1204 (scan page 9)",
+      "=== check of 2026-01 to 2026-03",
+      "humber-bank 55129046: 0001, 0002, 0003",
+      "    balance: 0002 closes at 310.00, but 0003 opens at 470.00",
+      "prairie-card-services 77301204: 0004, 0005, 0006",
+      "    complete",
+    ],
+    "--check 2026-01..2026-03",
+  )
+}
+
+test "a clearly different number or another letterhead starts an account" with scenarios {
+  texts = [
+    balanced(first_bank.replace("7733", "7738"), dated("31 January"), "100.00", "240.00"),
+    balanced(first_bank, dated("28 February"), "240.00", "310.00"),
+    balanced(first_bank.replace("7733", "7735"), dated("31 March"), "310.00", "420.00"),
+    balanced(
+      first_bank.replace("First Bank", "Harbour Timber Ltd"),
+      dated("31 March"),
+      "310.00",
+      "420.00",
+    ),
+  ]
+  expect_listing(
+    texts,
+    [
+      "=== 0001_2026-01-31_first-bank_statement_acct-7738 (scan page 1)",
+      "=== 0002_2026-02-28_first-bank_statement_acct-7733 (scan page 2)",
+      "=== 0003_2026-03-31_first-bank_statement_acct-7735 (scan page 3)",
+      "=== 0004_2026-03-31_harbour-timber-ltd_statement_acct-7733 (scan page 4)",
+      "=== check of 2026-01 to 2026-03",
+      "first-bank 20417738: 0001, 0002",
+      "    missing: 2026-03",
+      "    read as: 20417738, 20417733",
+      "first-bank 20417735: 0003",
+      "    missing: 2026-01, 2026-02",
+      "harbour-timber-ltd 20417733: 0004",
+      "    missing: 2026-01, 2026-02",
+    ],
+    "--check 2026-01..2026-03",
+  )
 }

@@ -140,7 +140,12 @@ fn account_notes(document: Document) -> List<Note> {
 }
 
 fn reading_notes(readings: [Identifier], compared_with: [Identifier]) -> List<Note> {
-  if readings.all(a => compared_with.all(b => identifiers.compare(a, b) is :same)) { return [] }
+  [:account_readings(differing_readings(readings, compared_with) else return [])]
+}
+
+// How to list the readings of a number, unless they're all the same.
+pub fn differing_readings(readings: [Identifier], compared_with: [Identifier]) -> List<Text>? {
+  if readings.all(a => compared_with.all(b => identifiers.compare(a, b) is :same)) { return none }
   starts_differ =
     readings.any(a => readings.any(b => identifiers.compare_starts(a, b) is not :same))
   var texts = List<Text>()
@@ -148,7 +153,7 @@ fn reading_notes(readings: [Identifier], compared_with: [Identifier]) -> List<No
     texts.push_unique(if starts_differ { reading.in_full() } else { reading.characters })
   }
 
-  [:account_readings(texts)]
+  texts
 }
 
 pub fn Note.message(self) -> Text {

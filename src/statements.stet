@@ -48,3 +48,5 @@ pub fn Statement.covers(self, month: YearMonth) -> Bool {
 fn is_inside(month: YearMonth, range: Range?) -> Bool {
   range is some(days) and days.first <= month.first_day() and month.last_day() <= days.last
 }
+
+pub fn documents_of(found: [Statement]) -> List<Size> { found.map(statement => statement.document) }
