@@ -1,6 +1,7 @@
 // The check of a whole box: what's kept of each document, and the report that follows the last.
 import ./accounts { Account }
 import ./findings
+import ./invoices { Invoice }
 import ./months { Months }
 import ./reports { Report }
 import ./statements { Statement }
@@ -9,6 +10,7 @@ pub type Check {
   checked: Months,
   statements: List<Statement> = [],
   unchecked: List<Size> = [],  // statements that lack a date or a number
+  invoices: List<Invoice> = [],
 }
 
 pub fn Check.new(checked: Months) -> Check { Check { checked } }
@@ -17,7 +19,7 @@ pub fn Check.add(edit self, report: Report) {
   match statements.read(report) {
     :statement(statement) => @statements.push(statement)
     :unchecked => @unchecked.push(report.document.number)
-    :no_statement => {}
+    :no_statement => if invoices.read(report.document) is some(invoice) { @invoices.push(invoice) }
   }
 }
 
@@ -26,6 +28,10 @@ pub fn Check.report(self) -> Text {
   for account in accounts.group(@statements) {
     report.add(account_line(account))
     for finding in findings.about(account, @checked) { report.add("    {finding.message()}\n") }
+  }
+
+  for copies in invoices.repeated(@invoices) {
+    report.add("invoice twice: {reports.list_numbers(copies)}\n")
   }
 
   if not @unchecked.is_empty() {

@@ -17,6 +17,12 @@ pub fn Identifier.in_full(self) -> Text {
   if @before_mask.is_empty() { @characters } else { "{@before_mask}****{@characters}" }
 }
 
+// It's the same for two readings if they differ only by letters for digits, and by zeros in front.
+pub fn Identifier.as_digits(self) -> List<u8> {
+  digits = shapes(@characters)
+  digits[digits.skip(0, "0")..]
+}
+
 pub type Likeness = same | maybe_misread | clearly_different
 
 // An IBAN or a number with its branch code ends in an account number at least this long.

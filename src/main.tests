@@ -729,3 +729,80 @@ test "a clearly different number or another letterhead starts an account" with s
     "--check 2026-01..2026-03",
   )
 }
+
+const harbour = "Harbour Timber Ltd\nINVOICE"
+
+fn bill(top: Str, number: Str, day: Int) -> Text {
+  "{top}\nInvoice No: {number}\nDate: {day} April 2026\n"
+    + "Goods   120.00\nTotal due   120.00\nPage 1 of 1\n"
+}
+
+test "only one sender's invoices with one number are copies" with scenarios {
+  texts = [
+    bill(harbour, "1045", 2),
+    bill("Quill Office Supplies\nINVOICE", "1045", 3),
+    bill(harbour, "1046", 14),
+    bill("Quill Office Supplies\nCREDIT NOTE", "1045", 21),
+    bill(harbour, "1O45", 2),
+    "{first_bank}\nPage 1 of 1\nOpening balance   10.00\nClosing balance   20.00\n",
+  ]
+  expect_listing(
+    texts,
+    [
+      "=== 0001_2026-04-02_harbour-timber-ltd_invoice_1045 (scan page 1)",
+      "=== 0002_2026-04-03_quill-office-supplies_invoice_1045 (scan page 2)",
+      "=== 0003_2026-04-14_harbour-timber-ltd_invoice_1046 (scan page 3)",
+      "=== 0004_2026-04-21_quill-office-supplies_credit-note_1045 (scan page 4)",
+      "=== 0005_2026-04-02_harbour-timber-ltd_invoice_1045 (scan page 5)",
+      "=== 0006_first-bank_statement_acct-7733 (scan page 6)",
+      "=== check of 2026-04 to 2026-04",
+      "invoice twice: 0001, 0005",
+      "not checked: 0006",
+    ],
+    "--check 2026-04..2026-04",
+  )
+}
+
+test "a box with each kind of finding" with scenarios {
+  february = balanced(first_bank, dated("28 February"), "900.00", "1,250.00")
+  april = balanced(first_bank, dated("30 April"), "410.00", "720.00")
+  texts = [
+    february,
+    "{first_bank}\n{dated("31 January")}\nPage 1 of 1\nClosing balance   900.00\n",
+    february,
+    april.replace("7733", "7738").replace("1 of 1", "1 of 2"),
+    balanced(humber_bank, "Statement period: 1 January 2026 to 31 March 2026", "100.00", "240.00"),
+    balanced(humber_bank, "Statement period: 1 April 2026 to 30 June 2026", "240.00", "310.00"),
+    bill(harbour, "1041", 2),
+    balanced("Metro Fuel\nStatement", dated("31 May"), "10.00", "20.00"),
+    bill(harbour, "1041", 2),
+  ]
+  expect_listing(
+    texts,
+    [
+      "=== 0001_2026-02-28_first-bank_statement_acct-7733 (scan page 1)",
+      "=== 0002_2026-01-31_first-bank_statement_acct-7733 (scan page 2)",
+      "=== 0003_2026-02-28_first-bank_statement_acct-7733 (scan page 3)",
+      "=== 0004_2026-04-30_first-bank_statement_acct-7738_INCOMPLETE (scan page 4)",
+      "    note: page 2 is missing",
+      "=== 0005_2026-03-31_humber-bank_statement_acct-9046 (scan page 5)",
+      "=== 0006_2026-06-30_humber-bank_statement_acct-9046 (scan page 6)",
+      "=== 0007_2026-04-02_harbour-timber-ltd_invoice_1041 (scan page 7)",
+      "=== 0008_2026-05-31_metro-fuel_statement (scan page 8)",
+      "=== 0009_2026-04-02_harbour-timber-ltd_invoice_1041 (scan page 9)",
+      "=== check of 2026-01 to 2026-06",
+      "first-bank 20417733: 0002, 0001, 0003, 0004",
+      "    missing: 2026-03, 2026-05, 2026-06",
+      "    twice: 0001, 0003",
+      "    balance: 0001 closes at 1250.00, but 0004 opens at 410.00",
+      "    no balance: 0002",
+      "    see notes: 0004",
+      "    read as: 20417733, 20417738",
+      "humber-bank 55129046: 0005, 0006",
+      "    complete",
+      "invoice twice: 0007, 0009",
+      "not checked: 0008",
+    ],
+    check_option,
+  )
+}
