@@ -1,6 +1,7 @@
 // Sorts a box's statements into accounts.
 import ./headings
 import ./identifiers { Identifier }
+import ./number_index { NumberIndex }
 import ./statements { Statement }
 
 pub type Account {
@@ -13,11 +14,13 @@ pub type Account {
 
 // Each statement joins the first account that admits it, or else starts one.
 pub fn group(scanned: [Statement]) -> List<Account> {
-  var accounts = List<Account>()
+  var accounts = List<Account>(), first_numbers = NumberIndex()
   for statement in scanned {
-    if accounts.find_where(account => account.admits(statement)) is some(first) {
+    near = first_numbers.near(statement.number)
+    if near.filter(at => accounts[at].admits(statement)).min() is some(first) {
       accounts[first].add(statement)
     } else {
+      first_numbers.add(statement.number, accounts.size)
       accounts.push(Account(statement))
     }
   }

@@ -199,7 +199,7 @@ fn lacks_one(short: [u8], long: [u8]) -> Bool {
   short[at..] == long[at + 1..]
 }
 
-fn shapes(characters: Str) -> List<u8> {
+pub fn shapes(characters: Str) -> List<u8> {
   characters.bytes.map(character => misreads.as_digit(character) else character)
 }
 
