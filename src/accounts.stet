@@ -1,7 +1,7 @@
 // Sorts a box's statements into accounts.
-import ./headings
 import ./identifiers { Identifier }
 import ./number_index { NumberIndex }
+import ./senders { Sender }
 import ./statements { Statement }
 
 pub type Account {
@@ -9,42 +9,43 @@ pub type Account {
 
   // Each reading once, so that a new statement needn't be compared with every statement.
   pub readonly numbers: List<Identifier>,
-  pub readonly senders: List<Text>,
+  senders: List<Sender>,
 }
 
 // Each statement joins the first account that admits it, or else starts one.
 pub fn group(scanned: [Statement]) -> List<Account> {
   var accounts = List<Account>(), first_numbers = NumberIndex()
   for statement in scanned {
+    sender = statement.sender.map(letterhead => Sender(letterhead))
     near = first_numbers.near(statement.number)
-    if near.filter(at => accounts[at].admits(statement)).min() is some(first) {
-      accounts[first].add(statement)
+    if near.filter(at => accounts[at].admits(statement, sender)).min() is some(first) {
+      accounts[first].add(statement, sender)
     } else {
       first_numbers.add(statement.number, accounts.size)
-      accounts.push(Account(statement))
+      accounts.push(Account(statement, sender))
     }
   }
 
   accounts
 }
 
-fn Account.new(first: Statement) -> Account {
-  senders: List<Text> = if first.sender is some(sender) { [sender] } else { [] }
-  Account { statements: [first], numbers: [first.number], senders }
+fn Account.new(first: Statement, sender: Sender?) -> Account {
+  Account {
+    statements: [first],
+    numbers: [first.number],
+    senders: if sender is some(own) { [own] } else { [] },
+  }
 }
 
-fn Account.admits(self, statement: Statement) -> Bool {
+fn Account.admits(self, statement: Statement, sender: Sender?) -> Bool {
+  if sender is some(own) and not @senders.all(known => known.may_be(own)) { return false }
   @numbers.all(known => identifiers.compare(known, statement.number) is not :clearly_different)
-    and match statement.sender {
-      some(sender) => @senders.all(known => headings.are_same_sender(known, sender))
-      none => true
-    }
 }
 
-fn Account.add(edit self, statement: Statement) {
+fn Account.add(edit self, statement: Statement, sender: Sender?) {
   @statements.push(statement)
   @numbers.push_unique(statement.number)
-  if statement.sender is some(sender) { @senders.push_unique(sender) }
+  if sender is some(own) { @senders.push_unique(own) }
 }
 
 // Those of one date stay in scanning order.

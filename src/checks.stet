@@ -42,7 +42,8 @@ pub fn Check.report(self) -> Text {
 }
 
 fn account_line(account: Account) -> Text {
-  sender = account.senders.first().map(name => reports.slug(name)) else "unknown"
+  letterhead = account.statements.first_where(statement => statement.sender is not none)?.sender
+  sender = letterhead.map(name => reports.slug(name)) else "unknown"
   documents = reports.list_numbers(statements.documents_of(account.by_date()))
   "{sender} {account.statements[0].number.in_full()}: {documents}\n"
 }

@@ -1,5 +1,4 @@
 // What the top of a page says about its document.
-import text_search
 import time { Date }
 import unicode
 import ./amounts
@@ -8,7 +7,7 @@ import ./dates { Range }
 import ./identifiers { Identifier }
 import ./label_rows
 import ./lines { Line, is_prose }
-import ./misreads
+import ./senders { Sender }
 import ./statement_dates { StatementDate }
 
 pub table Kind | title: Str {
@@ -59,9 +58,7 @@ pub fn Heading.completed_by(take self, later: Heading) -> Heading {
   }
 }
 
-pub fn are_same_sender(a: Str, b: Str) -> Bool {
-  misreads.are_similar_names(text_search.fold(a), text_search.fold(b))
-}
+pub fn are_same_sender(a: Str, b: Str) -> Bool { Sender(a).may_be(Sender(b)) }
 
 // This leaves room for a letterhead and two addresses.
 const max_heading_lines = 25

@@ -1,6 +1,6 @@
 // Finds the invoices that are in a box more than once.
 import ./documents { Document }
-import ./headings
+import ./senders { Sender }
 
 pub data Invoice {
   document: Size,
@@ -18,17 +18,16 @@ pub fn read(document: Document) -> Invoice? {
   }
 }
 
-data Copies { senders: List<Text>, documents: List<Size> }
+data Copies { senders: List<Sender>, documents: List<Size> }
 
 // Gives the documents in each set with one sender and one number, all in scanning order.
 pub fn repeated(scanned: [Invoice]) -> List<List<Size>> {
   var by_number = Map<List<u8>, List<Copies>>()
   for invoice in scanned {
     edit sets = by_number.get_or_insert(invoice.number, [])
-    sender = invoice.sender
-    if edit sets.first_where(
-      set => set.senders.all(known => headings.are_same_sender(known, sender))
-    ) is some(copies) {
+    sender = Sender(invoice.sender)
+    if edit sets.first_where(set => set.senders.all(known => known.may_be(sender)))
+        is some(copies) {
       copies.senders.push_unique(sender)
       copies.documents.push(invoice.document)
     } else {

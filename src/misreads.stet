@@ -145,15 +145,8 @@ fn match_past_typo(text: [u8], at: Size, phrase: [u8]) -> Size? {
   match_from(text, at, phrase[1..], allows_typo: false)
 }
 
-// Whether two names are the same but for misreads, or one is a shortened form of the other. That's
-// so if the longer has three quarters of the shorter's pairs of neighboring letters.
-pub fn are_similar_names(a: Str, b: Str) -> Bool {
-  (first, second) = (letter_pairs(a), letter_pairs(b))
-  shared = first.count(pair => second.has(pair))
-  a == b or (shared > 0 and shared * 4 >= min(first.size, second.size) * 3)
-}
-
-fn letter_pairs(name: Str) -> Set<(u8, u8)> {
+// The shapes of each two neighboring letters in a name.
+pub fn letter_pairs(name: Str) -> Set<(u8, u8)> {
   shapes = name.replace("rn", "m").bytes.map(shape).filter(byte => byte.is_letter() or byte > 127)
   var pairs = Set<(u8, u8)>()
   for at in 1..shapes.size { pairs.add((shapes[at - 1], shapes[at])) }

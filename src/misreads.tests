@@ -26,11 +26,3 @@ test "other words aren't taken for a phrase" {
   expect match_phrase(each("Wage", "Pages", "Pag", ""), "page") is none
   expect match_phrase(each("Amount", "Accountant"), "account") is none
 }
-
-test "names match when they're misread or shortened" {
-  expect are_similar_names(
-    "Northgate Bank plc",
-    each("N0RTHGATE BANK", "Northgale Bank plc", "Northgate"),
-  )
-  expect not are_similar_names("Northgate Bank", each("Harbor Bank", "Northern Gas", ""))
-}
