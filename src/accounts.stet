@@ -11,9 +11,28 @@ pub type Account {
   pub readonly numbers: List<Identifier>,
   senders: List<Sender>,
 }
+  claim @statements.size > 0
+
+  // Statements with clearly different numbers never share an account.
+  claim every later in 0..@statements.size {
+    every earlier in 0..later {
+      identifiers.compare(@statements[earlier].number, @statements[later].number)
+        is not :clearly_different
+    }
+  }
+  claim every statement in @statements { @numbers.has(statement.number) }
+
+pub spec fn times_in(listed: [Statement], statement: Statement) -> Int {
+  listed.count(other => other == statement)
+}
 
 // Each statement joins the first account that admits it, or else starts one.
 pub fn group(scanned: [Statement]) -> List<Account> {
+  // No statement is lost, repeated or made up.
+  claim every statement: Statement {
+    result.sum(account => times_in(account.statements, statement)) == times_in(scanned, statement)
+  }
+
   var accounts = List<Account>(), first_numbers = NumberIndex()
   for statement in scanned {
     sender = statement.sender.map(letterhead => Sender(letterhead))
@@ -43,6 +62,10 @@ fn Account.admits(self, statement: Statement, sender: Sender?) -> Bool {
 }
 
 fn Account.add(edit self, statement: Statement, sender: Sender?) {
+  proved require every known in @numbers {
+    identifiers.compare(known, statement.number) is not :clearly_different
+  }
+
   @statements.push(statement)
   @numbers.push_unique(statement.number)
   if sender is some(own) { @senders.push_unique(own) }
@@ -50,5 +73,7 @@ fn Account.add(edit self, statement: Statement, sender: Sender?) {
 
 // Those of one date stay in scanning order.
 pub fn Account.by_date(self) -> List<Statement> {
+  claim is_permutation(result, @statements)
+
   @statements.sorted_by(statement => statement.date)
 }

@@ -16,6 +16,12 @@ pub type Check {
 pub fn Check.new(checked: Months) -> Check { Check { checked } }
 
 pub fn Check.add(edit self, report: Report) {
+  // Each statement is kept once, to go under an account or else under "not checked".
+  spec reading = statements.read(report)
+  claim @statements == old @statements + if reading is :statement(read) { [read] } else { [] }
+  claim @unchecked
+    == old @unchecked + if reading is :unchecked { [report.document.number] } else { [] }
+
   match statements.read(report) {
     :statement(statement) => @statements.push(statement)
     :unchecked => @unchecked.push(report.document.number)

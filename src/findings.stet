@@ -16,14 +16,40 @@ pub type Finding =
   | read_as(List<Text>)
   | complete
 
+spec fn says_missing(found: [Finding], month: YearMonth) -> Bool {
+  any finding in found { finding is :missing(missing) and missing.has(month) }
+}
+
+spec fn is_missing(month: YearMonth, scanned: [Statement], checked: Months) -> Bool {
+  checked.first <= month <= checked.last
+    and every statement in scanned { not statements.is_covered(month, statement) }
+}
+
 pub fn about(account: Account, checked: Months) -> List<Finding> {
+  // A checked month is called missing exactly if none of the account's statements covers it.
+  claim every month: YearMonth {
+    says_missing(result, month) == is_missing(month, account.statements, checked)
+  }
+
+  // Nobody is told that an account is complete if it lacks a month or a balance, or has notes.
+  claim if result.has(:complete) {
+    result.size == 1 and every statement in account.statements {
+      statement.opening is not none and statement.closing is not none and not statement.is_marked
+    }
+  }
+
   found = missing_months(account.statements, checked) + other_findings(account)
   if found.is_empty() { [:complete] } else { found }
 }
 
 fn missing_months(scanned: [Statement], checked: Months) -> List<Finding> {
-  missing = checked.first.through(checked.last)
-    .filter(month => not scanned.any(statement => statement.covers(month)))
+  claim every month: YearMonth {
+    says_missing(result, month) == is_missing(month, scanned, checked)
+  }
+
+  claim not result.has(:complete)
+
+  missing = checked.list().filter(month => not scanned.any(statement => statement.covers(month)))
   if missing.is_empty() { [] } else { [:missing(missing)] }
 }
 

@@ -58,7 +58,7 @@ pub fn Heading.completed_by(take self, later: Heading) -> Heading {
   }
 }
 
-pub fn are_same_sender(a: Str, b: Str) -> Bool { Sender(a).may_be(Sender(b)) }
+pub fn are_same_sender(a: Str, b: Str) -> Bool { a == b or Sender(a).may_be(Sender(b)) }
 
 // This leaves room for a letterhead and two addresses.
 const max_heading_lines = 25

@@ -75,6 +75,11 @@ fn Output.write(edit self, report: Report) {
     }
   }
 
+  // The check, if there is one, is given each document once.
+  claim (@check is none) == (old @check is none)
+  claim if succeeds and @check is not none { Check.add.calls.size == 1 }
+  claim before Check.add(_, added) { added == report }
+
   // A document is only listed once it's been saved.
   claim before io.write_stdout(_) { old @folder is none or filing.save returned _ }
 
@@ -90,6 +95,14 @@ fn Output.write(edit self, report: Report) {
 }
 
 fn Output.write_check(self) {
+  claim if succeeds and @check is some(check) { io.printed() == check.report().bytes }
+  claim if @check is none { io.write_stdout never called and io.save_new never called }
+
+  // With a folder, it's only printed once it's been saved.
+  claim before io.write_stdout(printed) {
+    @folder is none or any io.save_new(_, saved, _) returned _ { saved == printed }
+  }
+
   report = (@check else return).report()
   if @folder is some(folder) { io.save_new("{folder}/CHECK.notes", report) }
   io.write_stdout(report)
@@ -144,6 +157,10 @@ fn write_documents(take scan: Scan, out: Path?, checked: Months?) {
   proved require scan.pages_read == []
   claim before split(_, output) { output.folder == out }
   claim before filing.save(folder, _) { filing.reserve(folder) returned _ }
+
+  // Only a whole scan is reported on.
+  claim before Output.write_check(_) { split returned _ }
+  claim if succeeds { Output.write_check returned _ }
 
   _lock: io.Lock? = if out is some(folder) { filing.reserve(folder) } else { none }
   var output = Output { folder: out, check: checked.map(range => Check(range)) }

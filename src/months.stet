@@ -18,3 +18,20 @@ pub Months is FromText {
     if 0 <= first.months_until(last) < max_months { Months { first, last } } else { none }
   }
 }
+
+// `YearMonth.through` gives the same, but the prover can't tell which months are in that.
+pub fn Months.list(self) -> List<YearMonth> {
+  claim every month: YearMonth { result.has(month) == (@first <= month <= @last) }
+
+  var listed = List<YearMonth>(), next = @first
+  while next < @last {
+    invariant @first <= next and (next == @first or next <= @last)
+    invariant every month: YearMonth { listed.has(month) == (@first <= month < next) }
+
+    listed.push(next)
+    next = next.plus_months(1) else panic("a month before another has a next one")
+  }
+
+  if next == @last { listed.push(next) }
+  listed
+}
