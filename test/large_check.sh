@@ -44,3 +44,11 @@ expect_lines 5000 '^invoice twice: '
 
 check Invoice 5000 1
 expect_lines 5000 '^invoice twice: '
+
+# A 200 KB line of one balance's label is only read once.
+for label in 'Opening balance ' 'Closing balance-' 'New balance  ' 'Ending balance|'; do
+  awk -v unit="$label" 'BEGIN { for (size = 0; size < 200000; size += length(unit)) printf "%s", unit }' > scan
+  echo ' 10.00' >> scan
+  timeout 5 "$PROGRAM" scan --check 2026-01..2026-06 > out
+  expect_lines 1 '^not checked: 0001$'
+done
