@@ -407,6 +407,20 @@ pub fn Document.add(edit self, take page: Page, take decision: Decision? = none)
   if page.period_end() is some(end) { @period_ends.push_unique(end) }
   @trail.add(page.content)
   @pages.push(page)
+
+  // Each page has the same ones before it as it had, so a stranger stays one.
+  prove every at in 0..(old @pages).size {
+    @pages[at] == (old @pages)[at] and @pages[..at] == (old @pages)[..at]
+  }
+
+  // And the new page was judged by all of those before it.
+  prove if (old self).is_stranger(old page) {
+    is_stranger_to(
+      @pages[@pages.size - 1],
+      @trail.heading.sender,
+      earlier: @pages[..@pages.size - 1],
+    )
+  }
 }
 
 pub spec fn if_weak(decision: Decision?) -> [Decision] {
