@@ -1,12 +1,11 @@
 # Notes
 
 ## Open questions
-- **Does "leaving out backs and strangers" apply to labeled balances too?** Here a label on one counts only if
-  the other pages have none for that balance, since a running title can make a statement's own page a stranger.
-- **Is `Statement period: March 2026` or `Statement for March 2026` a statement's period in the check?** Here
-  it is, so with `Statement date: 2 April 2026` it covers March and not April.
-- **Is a plain `Period:` one?** Here it isn't. Like a range with no label, it only counts where it gives the
-  date in the name. So beside a statement date, months inside it can be called missing.
+- **Should an answer overrule rules 2 and 3?** Here it doesn't, since they aren't signs. `--join` is refused at a
+  clearly different account, statement date or period, and `--split` at a blank page, each with its line on
+  standard error. So a bad misread, or a faint page that's judged blank, still has to be mended by hand.
+- **May `--split` part the scan's first printed page from the blank ones before it?** Here it may, since the
+  first document starts with a blank page either way. They become `0001_blank`.
 
 ## Rules that must always hold
 1. Every page that I scanned is in exactly one document, unchanged and in scanning order.
@@ -20,7 +19,7 @@
    So is joining one whose date, statement date or period's end is in another month or year than its
    document's. Neither applies to standard terms or a page that says it's left blank.
    Another month needs no review if the page's statement period ends on the same day as the first one on
-   the document's earlier pages.
+   the document's earlier pages. A boundary that falls as I asked is no close call, whatever its page has.
 5. I'm told about each page that a document's counters show to be missing, and about none that's there.
    Sheets that are numbered on show only the gaps between them. A stranger with no counter is never taken
    for a missing page.
@@ -29,10 +28,12 @@
 8. With `--check`, a checked month is called missing exactly if none of the account's statements covers it.
 9. Every statement is under exactly one account, or `not checked`.
 10. Statements with clearly different numbers never share an account.
+11. A boundary that falls as I asked, by `--split` or `--join`, is never marked for review, on either side.
+12. Each answer of mine is carried out, or I'm told that it wasn't. Only rules 2 and 3 outrank one.
 
 ## Other rules
-- Blank pages at the start of the scan go in front of the first printed page, in its document. A scan with
-  nothing but blank pages gives one document.
+- Blank pages at the start of the scan go in front of the first printed page, in its document, unless
+  `--split` names that page. A scan with nothing but blank pages gives one document.
 - Two account numbers are clearly different when misreading can't explain the difference. So 20417733 and
   20417734 are, and 20417733 and 20417738 aren't, since a 3 looks like an 8.
 - A heading is a page's first 25 lines of text. It ends early at a transaction, at a total below other
@@ -122,7 +123,20 @@
 - The last page gets a form feed if it lacked one. Empty input gives no documents.
 - If a run fails partway, the documents that it has saved stay. Run it again into another folder.
 
+### In answers
+- A list has only digits and single commas between them. Zeros in front make no difference, and a number too
+  large for 64 bits is malformed.
+- A boundary whose answer is refused is judged and marked as if there were none. A `--split` at a blank page
+  isn't moved to the next printed one, and a `--join` at one settles nothing about the page after it.
+- The pages ahead still count as signs for a boundary with no answer, even if they're beyond a `--split`.
+- A stranger that's joined by an answer is still a stranger for missing pages and the check's balances.
+- Answers that aren't carried out are told in page order, each after its page's document is written, and the
+  rest when the scan ends or the run fails partway. A run that can't open its scan or its folder only says that.
+
 ### In the check
+- A labeled balance on a back or a stranger counts only if the other pages have none for that balance.
+- `Statement period: March 2026` and `Statement for March 2026` are a statement's period, so with
+  `Statement date: 2 April 2026` it covers March and not April.
 - A statement's number is compared whether it's an account's or a customer's. A masked one is shown as `7733`,
   or as `4111****7733` if its first digits were printed. `read as` only has each statement's one number.
 - A statement with no letterhead may join any sender's account. An invoice with no letterhead or no number
