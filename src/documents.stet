@@ -65,17 +65,17 @@ pub type Document {
   claim every date in @dates { @pages.any(page => page.statement_date() == date) }
   claim every end in @period_ends { @pages.any(page => page.period_end() == end) }
 
-  // Another sender's page is never joined without a review.
+  // Another sender's page is never joined without a review or an answer.
   claim every page in @pages {
     if is_from_another_sender(page, @trail.heading.sender) {
-      @weak_joins.any(join => join.position == page.position)
+      page.answer == :join or @weak_joins.any(join => join.position == page.position)
     }
   }
 
   // Nor is a stranger, whatever its counter.
   claim every at in 0..@pages.size {
     if is_stranger_to(@pages[at], @trail.heading.sender, earlier: @pages[..at]) {
-      @weak_joins.any(join => join.position == @pages[at].position)
+      @pages[at].answer == :join or @weak_joins.any(join => join.position == @pages[at].position)
     }
   }
 
@@ -99,10 +99,10 @@ pub type Document {
   claim every reference in @references { @pages.any(page => page.reference() == reference) }
   claim @trail.carried == last_balances(@pages)?.carried_forward
 
-  // A page from another month is never joined without a review.
+  // A page from another month is never joined without a review or an answer.
   claim every at in 0..@pages.size {
     if is_from_another_month(@pages[at], @trail.heading.date, earlier: @pages[..at]) {
-      @weak_joins.any(join => join.position == @pages[at].position)
+      @pages[at].answer == :join or @weak_joins.any(join => join.position == @pages[at].position)
     }
   }
 
@@ -388,10 +388,12 @@ pub fn Document.add(edit self, take page: Page, take decision: Decision? = none)
   }
 
   proved require if is_from_another_sender(page, @trail.heading.sender) or @is_other_month(page) {
-    decision is some(join) and join.is_weak()
+    page.answer == :join or (decision is some(join) and join.is_weak())
   }
 
-  proved require if @is_stranger(page) { decision is some(join) and join.is_weak() }
+  proved require if @is_stranger(page) {
+    page.answer == :join or (decision is some(join) and join.is_weak())
+  }
 
   claim @pages == old @pages + [old page]
   claim @weak_joins == old @weak_joins + if_weak(old decision)

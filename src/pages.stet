@@ -1,6 +1,7 @@
 // A scanned page, and all the clues that can be read from it alone.
 import unicode
 import ./amounts { Balances }
+import ./answers { Answer }
 import ./counters { Counter }
 import ./dates
 import ./headings { Heading }
@@ -12,6 +13,7 @@ pub data Page {
   position: Size,   // in the scan, counting from 1
   bytes: List<u8>,  // exactly as they came in
   content: Content,
+  answer: Answer? = none,  // what the user said about the boundary before it
 }
 
 // A page that's "intentionally left blank" may have a counter.
@@ -73,11 +75,16 @@ pub fn Page.counter(self) -> Counter? {
 const top_margin_lines = 15
 const bottom_margin_lines = 6
 
-pub fn read(position: Size, take bytes: List<u8>, order: dates.Order) -> Page {
-  claim result.position == position and result.bytes == old bytes
+pub fn read(
+  position: Size,
+  take bytes: List<u8>,
+  order: dates.Order,
+  answer: Answer? = none,
+) -> Page {
+  claim result.position == position and result.bytes == old bytes and result.answer == answer
 
   content = read_content(without_footer(lines.read(bytes)), order)
-  Page { position, bytes, content }
+  Page { position, bytes, content, answer }
 }
 
 const scanner_footers: List<Text> = ["scanned with", "scanned by"]

@@ -139,44 +139,59 @@ fn place_next(edit open: Document, edit waiting: List<Page>) -> Document? {
   finished
 }
 
+spec fn clashes(open: Document, page: Page) -> Bool {
+  open.pages.any(own => documents.accounts_clash(own, page) or documents.dates_clash(own, page))
+}
+
 // Decides about the first waiting page. There's nothing to decide for the scan's first printed
-// page.
+// page, unless it has an answer.
 fn judge(open: Document, waiting: [Page]) -> Decision? {
   require waiting.size > 0 and not waiting[0].is_blank()
   claim open.admits(waiting[0]) or (result is some(decision) and decision.is_cut)
   claim if open.trail.has_print { result is not none }
   claim if result is some(decision) { decision.position == waiting[0].position }
 
+  // An answer is carried out, with no review, unless it would join pages that clash.
+  spec answer = waiting[0].answer
+  spec is_settled = answer == :split or (answer == :join and not clashes(open, waiting[0]))
+  claim if is_settled {
+    result is some(decision) and decision.is_cut == (answer == :split) and not decision.is_weak()
+  }
+
   // Another statement date or period makes a sure cut, and nothing else is spared a review by rule.
   claim if open.pages.any(page => documents.dates_clash(page, waiting[0])) {
     result is some(decision) and decision.is_cut and not decision.is_weak()
   }
 
-  claim if result?.certainty == :sure {
+  claim if result?.certainty == :sure and not is_settled {
     open.pages.any(page => documents.dates_clash(page, waiting[0]))
   }
 
-  // A page that clashes with none in the document goes where its signs point.
-  claim if result is some(decision) {
-    decision.is_cut
-      == (decision.signs.sum(sign => sign.weight) > 0
-        or open.pages.any(
-          page => documents.accounts_clash(page, waiting[0])
-            or documents.dates_clash(page, waiting[0])
-        ))
+  // Any other page that clashes with none in the document goes where its signs point.
+  claim if result is some(decision) and not is_settled {
+    decision.is_cut == (decision.signs.sum(sign => sign.weight) > 0 or clashes(open, waiting[0]))
   }
 
-  // Another sender's page is never joined as if that were sure.
-  claim if documents.is_from_another_sender(waiting[0], open.heading().sender) {
+  // Another sender's page is never joined as if that were sure, except by an answer.
+  claim if documents.is_from_another_sender(waiting[0], open.heading().sender) and not is_settled {
     result is some(decision) and (decision.is_cut or decision.is_weak())
   }
 
   // Nor is a stranger, or a page from another month.
-  claim if open.is_stranger(waiting[0]) or open.is_other_month(waiting[0]) {
+  claim if (open.is_stranger(waiting[0]) or open.is_other_month(waiting[0])) and not is_settled {
     result is some(decision) and (decision.is_cut or decision.is_weak())
   }
 
   is_forced = not open.admits(waiting[0])
+  if waiting[0].answer is some(given) and (given is :split or not is_forced) {
+    return Decision {
+      position: waiting[0].position,
+      signs: [],
+      is_cut: given is :split,
+      certainty: :sure,
+    }
+  }
+
   if not is_forced and not open.trail.has_print { return none }
   printed = waiting.filter_map(page => page.clues())
   var signs = evidence.gather(open.trail, printed[0], printed[1..])

@@ -1,7 +1,9 @@
+import ./answers { Answer, Answers }
+import ./notes
 import ./piles { split }
 
-fn positions(texts: [Text]) -> Text {
-  "{split(texts).map(document => document.pages.map(page => page.position))}"
+fn positions(texts: [Text], given: Answers = Map()) -> Text {
+  "{split(texts, given).map(document => document.pages.map(page => page.position))}"
 }
 
 test "counters divide a pile, and blank backs stay with their fronts" {
@@ -242,4 +244,83 @@ test "pages that agree in all else are split just where numbers of one kind clas
   }
 
   expect split(texts).map(document => Int(document.pages[0].position)) == starts
+}
+
+fn answer_at(position: Int, answer: Answer) -> Answers { Map.of_pairs([(position, answer)]) }
+
+// The scan pages that review notes name. A cut is named on both sides.
+fn reviewed(found: [Document]) -> List<Int> {
+  found.flat_map(notes.about).filter_map(note => match note {
+    :weak_start(decision) | :weak_join(decision) | :weak_end(decision) => Int(decision.position)
+    else => none
+  })
+}
+
+test "an answer settles a close call either way, even at a stranger or another month" {
+  texts: List<Text> = each(
+    ["CORNER CAFE\nGoods 4.50", "CORNER CAFE\nGoods 7.20"],
+    ["CORNER CAFE\nGoods 4.50", "HILL GARAGE\nDiesel 40.00"],
+    ["First Bank\nPage 1 of 2", "HILL GARAGE\nPage 2 of 2"],
+    ["Date: 4 May 2026\nPage 1 of 2", "Date: 4 June 2026\nPage 2 of 2"],
+  )
+  (answer, expected) = each((Answer.split, "[[1], [2]]"), (Answer.join, "[[1, 2]]"))
+  expect reviewed(split(texts)).has(2)
+  expect positions(texts, answer_at(2, answer)) == expected
+  expect reviewed(split(texts, answer_at(2, answer))) == []
+}
+
+test "an answer overrules signs that were sure" {
+  expect positions(["Page 1 of 2", "Page 2 of 2", ""], answer_at(2, :split)) == "[[1], [2, 3]]"
+  expect positions(["Page 1 of 1", "", "Page 1 of 1"], answer_at(3, :join)) == "[[1, 2, 3]]"
+}
+
+test "no answer joins clearly different accounts, statement dates or periods" {
+  (label, first, second) = each(
+    ("Account no:", "20417733", "55129046"),
+    ("Customer no:", "20417733", "55129046"),
+    ("Statement date:", "15 May 2026", "15 June 2026"),
+    ("Statement period: 1 March to", "15 May 2026", "15 June 2026"),
+  )
+  texts: List<Text> = ["{label} {first}\nPage 1", "Page 2", "{label} {second}\nPage 3"]
+  expect positions(texts, answer_at(3, :join)) == "[[1, 2], [3]]"
+  expect reviewed(split(texts, answer_at(3, :join))) == reviewed(split(texts))
+  expect reviewed(split(texts, answer_at(3, :split))) == []
+}
+
+test "an answer at a blank back changes nothing, there or at the next page" {
+  texts: List<Text> = ["CORNER CAFE\nGoods 4.50", "", "CORNER CAFE\nGoods 7.20"]
+  given = answer_at(2, each(Answer.all))
+  expect positions(texts, given) == "[[1, 2, 3]]" and reviewed(split(texts, given)) == [3]
+}
+
+test "the first printed page can be split from the blank ones before it" {
+  expect positions(["", "", "Page 1 of 1"], answer_at(3, :split)) == "[[1, 2], [3]]"
+  expect positions(["", "", "Page 1 of 1"], answer_at(3, :join)) == "[[1, 2, 3]]"
+  expect positions(["", "", "Page 1 of 1"], answer_at(2, :split)) == "[[1, 2, 3]]"
+}
+
+test "later pages are judged against the document that an answer made" {
+  texts: List<Text> = ["A/C 1111  Page 1", "Page 2", "A/C 2222  Page 3"]
+  expect positions(texts) == "[[1, 2], [3]]"
+  expect positions(texts, answer_at(2, :split)) == "[[1], [2, 3]]"
+}
+
+test "answers that confirm what was chosen only take away their own review notes" (
+  pile: List<(Sample, Bool)>,
+) {
+  texts = pile.map(((sample, _)) => "{sample.text}")
+  found = split(texts)
+  var given: Answers = Map()
+  for document in found {
+    for at, page in document.pages {
+      is_confirmed = pile[page.position - 1].1
+      if is_confirmed {
+        given[page.position] = if at == 0 { :split } else { :join }
+      }
+    }
+  }
+
+  expect positions(texts, given) == positions(texts)
+  expect reviewed(split(texts, given))
+    == reviewed(found).filter(position => not given.has(position))
 }
