@@ -1,6 +1,7 @@
 // The command: reads pages as they arrive, and writes each document as soon as it has ended.
 import cli
 import io
+import ./answers { Answers, PageList }
 import ./checks { Check }
 import ./dates
 import ./documents { Document }
@@ -16,10 +17,16 @@ data Options {
   out: cli.File?,  // save each document in this new or empty folder, and print only names and notes
   month_first: Bool,  // read 03/04/2026 as March 4
   check: Months?,  // end with a check that the box covers these months, such as 2026-01..2026-06
+  splits: List<PageList>,  // start a document at each of these scan pages, such as 3,17
+  joins: List<PageList>,  // put each of these scan pages in the same document as the one before it
 }
 
 Options is cli.Cli {
-  file as "FILE", out as "-o --out FOLDER", check as "--check FIRST..LAST"
+  file as "FILE",
+  out as "-o --out FOLDER",
+  check as "--check FIRST..LAST",
+  splits as "--split PAGES",
+  joins as "--join PAGES"
 }
 
 // No file is overwritten or removed, since `save_new` fails if its name is taken.
@@ -35,6 +42,7 @@ type Failure = read_failed(io.Error) | write_failed(io.Error)
 type Scan {
   input: io.Reader,
   order: dates.Order,
+  given: Answers,
   page_count: Size = 0,
   pages_read: ProofOnly<List<Page>> = proof_only([]),
 }
@@ -55,7 +63,7 @@ fn Scan.next_page(edit self) -> Page? {
 
   bytes = try (@input.read_until(reports.form_feed) catch e { fail Failure.read_failed(e) })
   @page_count += 1
-  page = pages.read(@page_count, bytes, @order)
+  page = pages.read(@page_count, bytes, @order, @given.get(@page_count))
   @pages_read = proof_only(@pages_read + [page])
   page
 }
@@ -168,9 +176,9 @@ fn write_documents(take scan: Scan, out: Path?, checked: Months?) {
   output.write_check()
 }
 
-fn run(options: Options) {
+fn run(options: Options, given: Answers) {
   input = io.reader_or_stdin(options.file?.path()) catch e { fail Failure.read_failed(e) }
-  scan = Scan { input, order: if options.month_first { :month_first } else { :day_first } }
+  scan = Scan { input, order: if options.month_first { :month_first } else { :day_first }, given }
   write_documents(scan, options.out?.path(), options.check) catch io.Error(e) {
     fail Failure.write_failed(e)
   }
@@ -181,7 +189,11 @@ fn main() -> u8 {
   claim if result == 0 { split returned _ or cli.report called }
 
   options = cli.read<Options>("unpile") catch e { return cli.report(e) }
-  run(options) catch failure {
+  given = answers.combine(options.splits, options.joins) catch e {
+    return cli.report(cli.invalid("unpile", "--split and --join both have scan page {e.position}"))
+  }
+
+  run(options, given) catch failure {
     return match failure {
       :read_failed(e) => io.report(2, "unpile: {e}")
       :write_failed(io.Error { reason: :closed, .. }) => 141

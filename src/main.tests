@@ -806,3 +806,136 @@ test "a box with each kind of finding" with scenarios {
     check_option,
   )
 }
+
+fn till_slip(shop: Str, total: Str) -> Text {
+  "{shop}\n12 High St\nGoods   {total}\nTOTAL   {total}\nThank you\n"
+}
+
+const cafe_slips: List<Text> =
+  ["4.50", "7.20", "3.10", "9.40"].map(total => till_slip("CORNER CAFE", total))
+
+const garage_slip: Text = till_slip("HILL GARAGE", "40.00")
+
+test "--split parts two receipts, and each keeps its back" with scenarios {
+  expect_listing(
+    [cafe_slips[0], "", cafe_slips[1], ""],
+    [
+      "=== 0001_corner-cafe_document (scan pages 1-2, 1 blank)",
+      "=== 0002_corner-cafe_document (scan pages 3-4, 1 blank)",
+    ],
+    each("--split 3", "--split 3 --join 2 --join 4"),
+  )
+}
+
+test "order and repeats don't matter, and a boundary with no answer is still marked"
+    with scenarios {
+  expect_listing(
+    cafe_slips,
+    [
+      "=== 0001_corner-cafe_document (scan page 1)",
+      "=== 0002_corner-cafe_document_REVIEW (scan pages 2-3)",
+      "    review: scan page 3 may start another document (for joining: the letterhead is the same)",
+      "=== 0003_corner-cafe_document (scan page 4)",
+    ],
+    each("--split 4,2,4", "--split 2 --split 4", "--split=02,4"),
+  )
+}
+
+test "--join keeps an enclosure with its letter" with scenarios {
+  expect_listing(
+    [
+      "Bell Solicitors\n9 April 2026\nDear Ms Okafor,\nWe enclose the survey.\n"
+        + "Yours sincerely,\nJ Smith\n",
+      "",
+      "Pike Surveyors\n2 March 2026\nDear Mr Smith,\nThe roof and the walls are sound.\n"
+        + "Yours sincerely,\nA Pike\n",
+      "{first_bank}\n{dated("31 March")}\nPage 1 of 1\n",
+    ],
+    [
+      "=== 0001_2026-04-09_bell-solicitors_letter (scan pages 1-3, 1 blank)",
+      "=== 0002_2026-03-31_first-bank_statement_acct-7733 (scan page 4)",
+    ],
+    "--join 3",
+  )
+}
+
+test "a stranger that --join keeps has no review note, and isn't the missing page" with scenarios {
+  top = "{first_bank}\n{dated("31 March")}"
+  expect_listing(
+    ["{top}\nPage 1 of 3\n", garage_slip, "{top}\nPage 3 of 3\n"],
+    [
+      "=== 0001_2026-03-31_first-bank_statement_acct-7733_INCOMPLETE (scan pages 1-3)",
+      "    note: page 2 is missing",
+    ],
+    "--join 2",
+  )
+}
+
+test "the check goes by the documents that the answers make" with scenarios {
+  expect_listing(
+    [
+      "{first_bank}\nStatement date: 15/05/2026\nSheet 41\nBalance brought forward   120.00\n"
+        + "03 May   Fee   5.00\nBalance carried forward   115.00\n",
+      "{first_bank}\nStatement date: 15/06/2026\nSheet 42\nBalance brought forward   115.00\n"
+        + "03 Jun   Fee   5.00\nBalance carried forward   110.00\n",
+    ],
+    [
+      "=== 0001_2026-05-15_first-bank_statement_acct-7733 (scan page 1)",
+      "=== 0002_2026-06-15_first-bank_statement_acct-7733 (scan page 2)",
+      "=== check of 2026-05 to 2026-06",
+      "first-bank 20417733: 0001, 0002",
+      "    complete",
+    ],
+    "--split 2 --check 2026-05..2026-06",
+  )
+}
+
+fn expect_rejected(options: Str, message: Str) {
+  with_tool(() => {
+    result = run_command("scan --out box {options}")
+    expect result.exit_code == 2 and result.stdout == ""
+    expect result.stderr.contains(message)
+    expect read_file("box/{statement_name}.txt") is none
+  })
+}
+
+test "a malformed list or a page below 2 exits with 2, naming the option" with scenarios {
+  option = each("--split", "--join")
+  list = each(
+    "1",
+    "0",
+    "3,1",
+    "-3",
+    "+3",
+    "",
+    ",",
+    "3,",
+    ",3",
+    "2,,3",
+    "2-3",
+    "2.5",
+    "x",
+    "9".repeat(20),
+  )
+  expect_rejected("{option}=2 {option}={list}", "{option} must be scan page numbers")
+}
+
+test "a page in both lists exits with 2, naming both options" with scenarios {
+  expect_rejected(
+    each("--split 2,3 --join 3", "--join 03 --join 2 --split 3"),
+    "--split and --join both have scan page 3",
+  )
+}
+
+test "a document that answers settle is written as promptly as any" with scenarios {
+  with_tool(() => {
+    process = start_command("-o box --join 2 --split 3")
+    process.type_text("{cafe_slips[0]}\u{c}".repeat(6))
+    expect becomes_true(
+      1s,
+      () => process.stdout() == "=== 0001_corner-cafe_document (scan pages 1-2)\n",
+    )
+    process.close_input()
+    expect process.wait_for_exit(1m) == 0
+  })
+}
