@@ -8,6 +8,7 @@ import ./documents { Document }
 import ./filing
 import ./months { Months }
 import ./pages { Page }
+import ./refusals { Refusal }
 import ./reports { Report }
 import ./splitter { Splitter }
 
@@ -68,7 +69,16 @@ fn Scan.next_page(edit self) -> Page? {
   page
 }
 
-type Output { folder: Path?, check: Check?, written: ProofOnly<List<Document>> = proof_only([]) }
+fn tell(refused: [Refusal]) {
+  for refusal in refused { Log.line("unpile: {refusal.message()}") }
+}
+
+type Output {
+  folder: Path?,
+  check: Check?,
+  page_count: Size = 0,
+  written: ProofOnly<List<Document>> = proof_only([]),
+}
 
 spec fn Output.pages(self) -> [Page] { @written.flat_map(document => document.pages) }
 
@@ -98,7 +108,9 @@ fn Output.write(edit self, report: Report) {
     io.write_stdout(concat([report.cover(), report.body(), "\n"]))
   }
 
+  tell(refusals.in_document(report.document))
   if edit @check is some(check) { check.add(report) }
+  @page_count += report.document.pages.size
   @written = proof_only(@written + [report.document])
 }
 
@@ -161,6 +173,18 @@ fn split(edit scan: Scan, edit output: Output) {
   }
 }
 
+// Splits the scan, and then tells of the answers that no document reached.
+fn split_and_tell(edit scan: Scan, edit output: Output) {
+  proved require scan.pages_read == [] and output.written == []
+
+  split(edit scan, edit output) catch e {
+    tell(refusals.beyond(output.page_count, scan.given, :run_stopped))
+    fail e
+  }
+
+  tell(refusals.beyond(output.page_count, scan.given, :scan_ended))
+}
+
 fn write_documents(take scan: Scan, out: Path?, checked: Months?) {
   proved require scan.pages_read == []
   claim before split(_, output) { output.folder == out }
@@ -172,7 +196,7 @@ fn write_documents(take scan: Scan, out: Path?, checked: Months?) {
 
   _lock: io.Lock? = if out is some(folder) { filing.reserve(folder) } else { none }
   var output = Output { folder: out, check: checked.map(range => Check(range)) }
-  split(edit scan, edit output)
+  split_and_tell(edit scan, edit output)
   output.write_check()
 }
 

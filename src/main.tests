@@ -120,11 +120,11 @@ test "a wrong option exits with 2" with scenarios {
 }
 
 // Sorts the pages into a folder, and checks the names and notes that are printed.
-fn expect_listing(texts: [Text], listing: [Text], options: Str = "") {
+fn expect_listing(texts: [Text], listing: [Text], options: Str = "", stderr: Str = "") {
   with_tool(() => {
     write_file("scan.txt", texts.map(text => "{text}\u{c}").join(""))
     expect run_command("scan.txt --out sorted {options}")
-      == CommandResult { stdout: "{listing.join("\n")}\n" }
+      == CommandResult { stdout: "{listing.join("\n")}\n", stderr }
   })
 }
 
@@ -938,4 +938,132 @@ test "a document that answers settle is written as promptly as any" with scenari
     process.close_input()
     expect process.wait_for_exit(1m) == 0
   })
+}
+
+fn refusal(answer: Str, reason: Str) -> Text { "unpile: {answer} wasn't carried out: {reason}\n" }
+
+const scan_ended = "the scan ends before that page"
+const blank_page = "the page is blank, and a blank page never starts a document"
+
+fn differs(field: Str) -> Text {
+  "the page's {field} clearly differs from one in the document before it"
+}
+
+test "an answer beyond the scan's end is told, and the exit code stays 0" with scenarios {
+  expect_listing(
+    [cafe_slips[0], garage_slip],
+    ["=== 0001_corner-cafe_document (scan page 1)", "=== 0002_hill-garage_document (scan page 2)"],
+    "--split 2 --split 40",
+    stderr: refusal("--split 40", scan_ended),
+  )
+}
+
+test "each answer for an empty scan is told once, in page order" with scenarios {
+  with_tool(() => {
+    expect run_command("--split 9,2,9 --join 3") == CommandResult {
+      stderr: ["--split 2", "--join 3", "--split 9"]
+        .map(answer => refusal(answer, scan_ended))
+        .join(""),
+    }
+  })
+}
+
+test "a join of two accounts is refused, and the cut keeps its review notes" with scenarios {
+  expect_listing(
+    [bank_page("Account 20417733", "Page 1"), bank_page("Account 55129046", "Page 2")],
+    [
+      "=== 0001_first-bank_statement_acct-7733_REVIEW (scan page 1)",
+      "    review: scan page 2 may belong to this document {account_reasons}",
+      "=== 0002_first-bank_statement_acct-9046_INCOMPLETE_REVIEW (scan page 2)",
+      "    review: scan page 2 may belong to the previous document {account_reasons}",
+      "    note: page 1 is missing",
+    ],
+    "--join 2",
+    stderr: refusal("--join 2", differs("account or customer number")),
+  )
+}
+
+test "a run that fails partway tells of the answers that it didn't get to" with scenarios {
+  with_tool(() => {
+    process = start_command("-o box --split 2,3 --join 40")
+    process.type_text(statement + invoice.repeat(4))
+    expect becomes_true(1s, () => process.stderr() == refusal("--split 2", blank_page))
+    main_host().edit_disk(disk => disk.free_bytes = 0)
+    process.close_input()
+    expect process.wait_for_exit(1m) == 3 and process.stdout() == statement_cover
+    expect process.stderr().starts_with(
+      refusal("--split 2", blank_page)
+        + refusal("--split 3", "the run stopped early")
+        + refusal("--join 40", "the run stopped early")
+        + "unpile: can't write: "
+    )
+  })
+}
+
+// Papers clash if both have an account, or both a month, and those differ.
+table Paper     | text: Str                                  | account: Int?                   | month: Int? {
+  blank         | ""                                         | none                            | none
+  counted_blank | "Intentionally blank\nPage 2 of 2"         | none                            | none
+  terms         | "Terms and Conditions\nGoods remain ours." | none                            | none
+  receipt       | "HILL GARAGE\nDiesel 40.00"                | none                            | none
+  letter        | "Acme Ltd\nDate: 4 March 2026\nDear Sir"   | none                            | none
+  may           | "First Bank\nAccount 20417733\nStatement date: 15 May 2026\nPage 1 of 2" | 1 | 5
+  june          | "First Bank\nStatement date: 15 June 2026\nPage 2 of 2" | none               | 6
+  other         | "First Bank\nAccount 55129046\nPage 2 of 2" | 2                              | none
+}
+
+fn both_differ(a: Int?, b: Int?) -> Bool { a is not none and b is not none and a != b }
+
+// Why an answer can't be carried out, after these papers in the document before its page.
+fn obstacle(answer: answers.Answer, paper: Paper, earlier: [Paper]) -> Text? {
+  match answer {
+    :split if paper is :blank | :counted_blank => blank_page
+    :join if earlier.any(other => both_differ(other.month, paper.month)) =>
+      differs("statement date or period")
+    :join if earlier.any(other => both_differ(other.account, paper.account)) =>
+      differs("account or customer number")
+    else => none
+  }
+}
+
+test "any answer is carried out with no review note, or else is refused for its true reason" (
+  first: Paper,
+  rest: List<(Paper, answers.Answer?)>,
+) with scenarios {
+  papers = [first] + rest.map(((paper, _)) => paper)
+  var options = "", refused = ""
+  for at, (_, given) in rest {
+    if given is some(answer) { options += " --{answer.name} {at + 2}" }
+  }
+
+  with_tool(() => {
+    result = run_command(
+      "{check_option}{options}",
+      input: papers.map(paper => "{paper.text}\u{c}").join(""),
+    )
+    titles = result.stdout.lines().filter(line => line.starts_with("=== 0"))
+    starts_at = Set.of(titles.map(first_scan_page))
+    var start = 0
+    for at in 1..papers.size {
+      position = at + 1
+      if rest[at - 1].1 is some(answer) {
+        reason = obstacle(answer, papers[at], earlier: papers[start..at])
+        expect (starts_at.has(position) == (answer is :split)) == (reason is none)
+        if reason is some(why) {
+          refused += refusal("--{answer.name} {position}", why)
+        } else {
+          expect not result.stdout.contains("review: scan page {position} ")
+        }
+      }
+
+      if starts_at.has(position) { start = at }
+    }
+
+    expect result.exit_code == 0 and result.stderr == refused
+  })
+}
+
+fn first_scan_page(title: Str) -> Int {
+  span = title.cut('(').1 else panic("a title has its scan pages in brackets")
+  span.split_in(ascii_set(" -,)")).filter_map(word => word.to_int())[0]
 }
