@@ -30,12 +30,38 @@ pub PageList is FromText {
 
 pub data InBothLists { position: Int }
 
+spec fn is_listed(position: Int, lists: [PageList]) -> Bool {
+  any list in lists { list.positions.has(position) }
+}
+
 pub fn combine(splits: [PageList], joins: [PageList]) -> Answers {
+  claim fails == any position: Int { is_listed(position, splits) and is_listed(position, joins) }
+  claim if succeeds {
+    every position: Int {
+      (result.get(position) == :split) == is_listed(position, splits)
+        and (result.get(position) == :join) == is_listed(position, joins)
+    }
+  }
+
+  split_pages = splits.flat_map(list => list.positions)
+  join_pages = joins.flat_map(list => list.positions)
   var given: Answers = Map()
-  for position in splits.flat_map(list => list.positions) { given[position] = :split }
-  for position in joins.flat_map(list => list.positions) {
-    if given.get(position) == :split { fail InBothLists { position } }
-    given[position] = :join
+  for at, page in split_pages {
+    invariant every position: Int {
+      given.get(position) == if split_pages[..at].has(position) { some(Answer.split) } else { none }
+    }
+
+    given[page] = :split
+  }
+
+  for at, page in join_pages {
+    invariant every position: Int {
+      (given.get(position) == :split) == split_pages.has(position)
+        and (given.get(position) == :join) == join_pages[..at].has(position)
+    }
+
+    if given.get(page) == :split { fail InBothLists { position: page } }
+    given[page] = :join
   }
 
   given

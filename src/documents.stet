@@ -1,6 +1,7 @@
 // A run of pages that belong together.
 import time { Date }
 import ./amounts { Balances }
+import ./answers { Answers }
 import ./decisions { Decision }
 import ./evidence { Trail }
 import ./headings { Heading }
@@ -104,6 +105,17 @@ pub type Document {
     if is_from_another_month(@pages[at], @trail.heading.date, earlier: @pages[..at]) {
       @pages[at].answer == :join or @weak_joins.any(join => join.position == @pages[at].position)
     }
+  }
+
+  // A boundary that falls as it was asked to is never a close call.
+  claim if @pages[0].answer == :split and @start is some(cut) { not cut.is_weak() }
+  claim every join in @weak_joins {
+    @pages.any(page => page.position == join.position and page.answer is none)
+  }
+
+  // A split that was asked for is only passed over at a blank page.
+  claim every at in 1..@pages.size {
+    if @pages[at].answer == :split { @pages[at].is_blank() }
   }
 
   // The document goes by the first letterhead, the first dates and the first period on its pages.
@@ -243,6 +255,13 @@ pub spec fn Document.grew_from(self, earlier: Document) -> Bool {
     and earlier.weak_joins.is_prefix_of(@weak_joins)
 }
 
+// Whether it records a weak cut where a split was asked for, or a weak join where a join was.
+pub spec fn Document.doubts_an_answer(self, given: Answers) -> Bool {
+  (@start is some(start) and start.is_weak() and given.get(start.position) == :split)
+    or (@end is some(end) and end.is_weak() and given.get(end.position) == :split)
+    or any join in @weak_joins { given.get(join.position) == :join }
+}
+
 pub fn Document.first(take page: Page) -> Document {
   claim result.pages == [old page] and result.number == 1
   claim result.start is none and result.end is none and result.weak_joins == []
@@ -253,6 +272,7 @@ pub fn Document.first(take page: Page) -> Document {
 // Ends this document at a cut, and returns the next one, which begins with `page`.
 pub fn Document.cut(edit self, take page: Page, decision: Decision) -> Document {
   proved require not page.is_blank() and decision.is_cut and decision.position == page.position
+  proved require if page.answer == :split { not decision.is_weak() }
   claim self == Document { ..old self, end: decision }
   claim result.pages == [old page] and result.number == @number + 1 and result.start == decision
   claim result.end is none and result.weak_joins == []
@@ -263,6 +283,7 @@ pub fn Document.cut(edit self, take page: Page, decision: Decision) -> Document 
 
 fn begin(number: Size, take page: Page, take start: Decision?) -> Document {
   proved require if number != 1 { not page.is_blank() and start is some(cut) and cut.is_cut }
+  proved require if page.answer == :split and start is some(cut) { not cut.is_weak() }
 
   var trail = Trail()
   trail.add(page.content)
@@ -394,6 +415,9 @@ pub fn Document.add(edit self, take page: Page, take decision: Decision? = none)
   proved require if @is_stranger(page) {
     page.answer == :join or (decision is some(join) and join.is_weak())
   }
+
+  proved require if decision is some(join) and join.is_weak() { page.answer is none }
+  proved require if page.answer == :split { page.is_blank() }
 
   claim @pages == old @pages + [old page]
   claim @weak_joins == old @weak_joins + if_weak(old decision)

@@ -49,6 +49,7 @@ type Scan {
 }
   claim @page_count == @pages_read.size
   claim every at, page in @pages_read { page.position == at + 1 }
+  claim every page in @pages_read { page.answer == @given.get(page.position) }
 
 fn Scan.next_page(edit self) -> Page? {
   // A page is just what the input has before its next form feed.
@@ -70,6 +71,8 @@ fn Scan.next_page(edit self) -> Page? {
 }
 
 fn tell(refused: [Refusal]) {
+  claim Log.line.calls.size == refused.size
+
   for refusal in refused { Log.line("unpile: {refusal.message()}") }
 }
 
@@ -79,6 +82,7 @@ type Output {
   page_count: Size = 0,
   written: ProofOnly<List<Document>> = proof_only([]),
 }
+  claim @page_count == @written.flat_map(document => document.pages).size
 
 spec fn Output.pages(self) -> [Page] { @written.flat_map(document => document.pages) }
 
@@ -97,6 +101,9 @@ fn Output.write(edit self, report: Report) {
   claim (@check is none) == (old @check is none)
   claim if succeeds and @check is not none { Check.add.calls.size == 1 }
   claim before Check.add(_, added) { added == report }
+
+  // Its answers that weren't carried out are told.
+  claim if succeeds { tell(refusals.in_document(report.document)) returned _ }
 
   // A document is only listed once it's been saved.
   claim before io.write_stdout(_) { old @folder is none or filing.save returned _ }
@@ -138,7 +145,17 @@ fn split(edit scan: Scan, edit output: Output) {
 
   // The documents count from 1, and each cut is recorded on both sides.
   claim if succeeds { splitter.is_chain(output.written) }
-  claim if succeeds and output.written.first() is some(first) { first.number == 1 }
+  claim if succeeds and output.written.first() is some(first) {
+    first.number == 1 and first.start is none
+  }
+
+  claim if succeeds and output.written.last() is some(last) { last.end is none }
+
+  // The answers stay as they were given, and each document's refusals are told.
+  claim identical(scan.given, old scan.given)
+  claim if succeeds {
+    every document in output.written { tell(refusals.in_document(document)) returned _ }
+  }
 
   // A document that has ended never waits for more input.
   claim before Scan.next_page(_) {
@@ -152,8 +169,10 @@ fn split(edit scan: Scan, edit output: Output) {
   var pile = Splitter(scan.next_page() else return)
   while scan.next_page() is some(page) {
     invariant output.pages() + pile.held() == scan.pages_read
+    invariant every document in output.written { tell(refusals.in_document(document)) returned _ }
     invariant splitter.is_chain(output.written + [pile.next()])
     invariant (output.written + [pile.next()])[0].number == 1
+    invariant (output.written + [pile.next()])[0].start is none
     invariant every Splitter.push returned finished {
       if finished is some(document) {
         any Output.write(_, report) returned _ { report.document == document }
@@ -168,6 +187,7 @@ fn split(edit scan: Scan, edit output: Output) {
   spec all = rest
   for at, document in take rest {
     invariant output.written == earlier + all[..at]
+    invariant every done in output.written { tell(refusals.in_document(done)) returned _ }
 
     output.write(Report(document))
   }
@@ -177,12 +197,33 @@ fn split(edit scan: Scan, edit output: Output) {
 fn split_and_tell(edit scan: Scan, edit output: Output) {
   proved require scan.pages_read == [] and output.written == []
 
+  // No answer is dropped in silence.
+  claim if succeeds {
+    every position, answer in old scan.given {
+      position < 1
+        or (any document in output.written { refusals.is_carried_out(position, answer, document) })
+        or any tell(refused) returned _ { refusals.is_refused(position, answer, refused) }
+    }
+  }
+
+  // No close call is recorded where a boundary falls as it was asked to.
+  claim if succeeds {
+    every document in output.written { not document.doubts_an_answer(old scan.given) }
+  }
+
   split(edit scan, edit output) catch e {
     tell(refusals.beyond(output.page_count, scan.given, :run_stopped))
     fail e
   }
 
   tell(refusals.beyond(output.page_count, scan.given, :scan_ended))
+
+  prove every document in output.written {
+    every page in document.pages { page.answer == scan.given.get(page.position) }
+  }
+
+  proof refusals.each_answer_has_its_page(output.written, scan.pages_read, scan.given)
+  proof splitter.no_answer_is_doubted(output.written, scan.given)
 }
 
 fn write_documents(take scan: Scan, out: Path?, checked: Months?) {

@@ -1,6 +1,7 @@
 // The answers that weren't carried out. They're found from the documents as they were written.
 import ./answers { Answer, Answers }
 import ./documents { Document }
+import ./pages { Page }
 
 pub table Reason | wording: LogLine {
   blank_page     | "the page is blank, and a blank page never starts a document"
@@ -16,7 +17,23 @@ pub fn Refusal.message(self) -> LogLine {
   "--{@answer.name} {@position} wasn't carried out: {@reason.wording}"
 }
 
+pub spec fn is_carried_out(position: Int, answer: Answer, document: Document) -> Bool {
+  any at in 0..document.pages.size {
+    document.pages[at].position == position and (at == 0) == (answer is :split)
+  }
+}
+
+pub spec fn is_refused(position: Int, answer: Answer, refused: [Refusal]) -> Bool {
+  any refusal in refused { refusal.position == position and refusal.answer == answer }
+}
+
 pub fn in_document(document: Document) -> List<Refusal> {
+  claim every page in document.pages {
+    if page.answer is some(answer) {
+      is_carried_out(page.position, answer, document) or is_refused(page.position, answer, result)
+    }
+  }
+
   var found = List<Refusal>()
   for at, page in document.pages {
     if at == 0 and page.answer == :join {
@@ -31,8 +48,36 @@ pub fn in_document(document: Document) -> List<Refusal> {
   found
 }
 
+// So `in_document` sees each answer up to the scan's end.
+pub proof fn each_answer_has_its_page(found: [Document], scanned: [Page], given: Answers) {
+  require found.flat_map(document => document.pages) == scanned
+  require every at, page in scanned {
+    page.position == at + 1 and page.answer == given.get(page.position)
+  }
+
+  claim every position, answer in given {
+    if 1 <= position <= scanned.size {
+      any document in found {
+        any page in document.pages { page.position == position and page.answer == answer }
+      }
+    }
+  }
+
+  prove every position, answer in given {
+    if 1 <= position <= scanned.size {
+      scanned[position - 1].position == position
+        and scanned[position - 1].answer == answer
+        and any document in found { document.pages.has(scanned[position - 1]) }
+    }
+  }
+}
+
 // Refuses each answer beyond the first `page_count` pages.
 pub fn beyond(page_count: Size, given: Answers, reason: Reason) -> List<Refusal> {
+  claim every position, answer in given {
+    is_refused(position, answer, result) == (position > page_count)
+  }
+
   given
     .map((position, answer) => Refusal { position, answer, reason })
     .filter(refusal => refusal.position > page_count)

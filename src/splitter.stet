@@ -1,4 +1,5 @@
 // Takes pages one at a time, and hands back each document as soon as its end is known.
+import ./answers { Answers }
 import ./decisions { Certainty, Decision }
 import ./documents { Document }
 import ./evidence
@@ -48,6 +49,19 @@ spec fn is_recorded(decision: Decision?, document: Document) -> Bool {
 
 pub spec fn is_chain(found: [Document]) -> Bool {
   every at in 1..found.size { found[at].follows(found[at - 1]) }
+}
+
+pub proof fn no_answer_is_doubted(found: [Document], given: Answers) {
+  require is_chain(found)
+  require if found.size > 0 { found[0].start is none and found[found.size - 1].end is none }
+  require every document in found {
+    every page in document.pages { page.answer == given.get(page.position) }
+  }
+
+  claim every document in found { not document.doubts_an_answer(given) }
+
+  // A document's end is the next one's start.
+  prove every at in 0..found.size - 1 { found[at + 1].follows(found[at]) }
 }
 
 pub fn Splitter.new(take first: Page) -> Splitter {
