@@ -169,6 +169,7 @@ fn compare_shapes(a: [u8], b: [u8]) -> Likeness {
 
   var misread_count = 0
   for at, one in a {
+    // Each difference so far has been counted, and may be a misread.
     invariant misread_count == differences(a, b, at)
     invariant every before in 0..at { may_be_one_character(a[before], b[before]) }
 

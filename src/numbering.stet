@@ -130,6 +130,8 @@ pub fn work_out(pages: [Page]) -> Numbering {
 
     if is_guess {
       guess = Guess { position: page.position, number: expected }
+
+      // This page stands for a number that the counters reach, and that no page has.
       prove may_stand_for(page, guess)
       prove pages.any(other => may_stand_for(other, guess))
       prove reaches(pages, expected) and not has_number(pages, expected)
