@@ -218,11 +218,7 @@ fn split_and_tell(edit scan: Scan, edit output: Output) {
 
   tell(refusals.beyond(output.page_count, scan.given, :scan_ended))
 
-  prove every document in output.written {
-    every page in document.pages { page.answer == scan.given.get(page.position) }
-  }
-
-  proof refusals.each_answer_has_its_page(output.written, scan.pages_read, scan.given)
+  proof refusals.pages_carry_the_answers(output.written, scan.pages_read, scan.given)
   proof splitter.no_answer_is_doubted(output.written, scan.given)
 }
 

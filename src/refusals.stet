@@ -49,10 +49,14 @@ pub fn in_document(document: Document) -> List<Refusal> {
 }
 
 // So `in_document` sees each answer up to the scan's end.
-pub proof fn each_answer_has_its_page(found: [Document], scanned: [Page], given: Answers) {
+pub proof fn pages_carry_the_answers(found: [Document], scanned: [Page], given: Answers) {
   require found.flat_map(document => document.pages) == scanned
   require every at, page in scanned {
     page.position == at + 1 and page.answer == given.get(page.position)
+  }
+
+  claim every document in found {
+    every page in document.pages { page.answer == given.get(page.position) }
   }
 
   claim every position, answer in given {
