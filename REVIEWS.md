@@ -100,3 +100,93 @@ Each of these follows the rules as they're written, and could still hurt.
   `2041-07-12`, below `31 March 2026  Balance 1,200.00`, or as `204177 2041 7733` below `Sort code Account number`.
   A lone `Sheet 42` that brings a balance in and carries one out has no note. A plain `Period:` beside a statement
   date leaves its earlier months missing.
+
+## 2027-01-08, second review, at f1b5ef8
+The code is unchanged, so the bugs above still stand, and aren't repeated here. I read it, and tried on made-up pages:
+- Where a counter is printed and what resembles one, titles, stamps, and more forms of accounts, dates and balances.
+- UTF-16, Windows-1252, a byte order mark, a box in reverse order, an empty `--out` and a folder as input.
+- 500,000 pages of the tests' own lines, spliced and damaged, with `--out` and `--check`. No run failed, and the saved
+  documents always added up to the input.
+- 7 MB with no form feed, statements of 9,999 pages and 20,000 masked accounts. None took over 2 s.
+
+Pages are written as above, and every run below exits with 0.
+
+### Bugs, worst first
+**8. A counter in a row of fields isn't read, so a lost page goes unnoticed.** With `--check 2026-03..2026-03`:
+
+    First Bank / Statement / Account number   Statement date   Page / 20417733   31 March 2026   1 of 3 / Opening balance   100.00
+    First Bank / Statement / Account number   Statement date   Page / 20417733   31 March 2026   3 of 3 / Closing balance   90.00
+
+Rule 5 in NOTES.md asks for "page 2 is missing", which `Page 1 of 3` and `Page 3 of 3` get. The account and the date
+are read from this row, but the document has no note, and the account is `complete`. So it is with `Page number: 1 of
+3`, and with a plain `Page 1 of 3` on line 16, below two addresses and above seven transactions.
+
+**9. Two months are joined with no note if the statement date has a weekday, or is printed like `31MAR26`.**
+
+    First Bank / Account number: 20417733 / Statement date: Tuesday 31 March 2026 / Sheet 41
+    First Bank / Account number: 20417733 / Statement date: Thursday 30 April 2026 / Sheet 42
+
+By rule 2 these are two statements, as they are without the weekdays. It gives one, undated and unmarked:
+`0001_first-bank_statement_acct-7733 (scan pages 1-2)`. So it does for `31MAR26`, `31MAR2026`, `31-03-26`, `31st of
+March 2026` and `March 2026`, and for `31 March 2026` after `Date of statement`, `Statement dated` or `Statement ending`.
+
+**10. Two accounts are joined if two spaces part their numbers' groups.**
+
+    First Bank / Statement / Card number: 4929  1234  5678  7733 / Page 1 of 2
+    First Bank / Statement / Card number: 4929  8765  4321  9046 / Page 2 of 2
+
+SPEC.md says that these are never joined, and with single spaces they aren't. It gives `…_acct-4929 (scan pages 1-2)`,
+with no note. With `--check`, one card's January and the other's February, with balances of 0.00, are one `complete`
+account. `Account number: 2041  7733` and `IBAN: GB29  NWBK  6016  …` are cut short too. Two accounts are also joined
+with no note if they're printed like `Account N°: 20417733`, or below `Direct Debit account: 11224455`, though
+README.md says that an account that money is paid from is left out.
+
+**11. A time sheet's number is taken for a page counter, and separate invoices are joined.**
+
+    Acme Ltd / INVOICE / Invoice No: 1041 / Date: 3 March 2026 / Time sheet no: 4412 / TOTAL   84.00
+    Acme Ltd / INVOICE / Invoice No: 1042 / Date: 3 March 2026 / Time sheet no: 4413 / TOTAL   84.00
+
+These are two whole invoices, and without the time sheets they're parted. It gives `…_invoice_1041 (scan pages 1-2)`,
+with no note, so 1042 disappears. `Job sheet no` does the same. Unlike in bug 4, no page was lost, and none has a counter.
+
+**12. A firm's name is taken for the title, and its statements drop out of the check.** With `--check 2026-01..2026-03`:
+
+    Better Energy Ltd / Statement / Account number: 20417733 / Statement date: 31 January 2026 / Opening balance   100.00 / Closing balance   90.00 / Page 1 of 1
+
+February and March are missing, as it says for `First Bank`, and rule 9 puts every statement in the report. This is
+named a `letter`, and the report has nothing below its first line. `Lester Bank` does the same, and a statement from
+`Bibby Invoice Finance Ltd` is an `invoice`. Two copies of an invoice from `Lester Aldridge LLP` aren't `invoice twice`.
+
+**13. A stamp or a title above the letterhead is taken for the sender.** With `--check 2026-03..2026-03`:
+
+    Acme Ltd / INVOICE / Invoice No: 1045 / Date: 3 March 2026 / Total due   84.00 / Page 1 of 1
+    COPY / Acme Ltd / INVOICE / Invoice No: 1045 / Date: 3 March 2026 / Total due   84.00 / Page 1 of 1
+
+One sender and one number make this `invoice twice`. It isn't listed, and the second is named `…_copy_invoice_1045`.
+`DUPLICATE`, `PAID` and `COPY INVOICE` do the same. A statement that's stamped `COPY` starts an account of its own, and
+its month is called missing from the real one. Conversely, two firms that both start with `VAT INVOICE` or `Private &
+Confidential` are one sender, so a stranger's page 2 is joined with no review, against rule 4.
+
+**14. A balance isn't read if something touches it, so a lost page goes unnoticed.**
+
+    First Bank / Statement / Account number: 20417733 / Balance carried forward......1,250.00
+
+With spaces for the dots, this is `_INCOMPLETE`, since it stops partway. Here it has no note. Nor has it with
+`GBP1,250.00`, `US$1,250.00` or the overdrawn `1,250.00OD`.
+
+### For the owner to decide
+Each of these follows the rules as they're written, or has none, and could still hurt.
+- **Text that isn't UTF-8 is misjudged with no warning,** and README.md names no encoding. In UTF-16,
+  samples/receipts.txt is one `0001_blank`. In Windows-1252, `£1,250.00` is no amount, so a broken balance has no note.
+- **The first amount after a balance's label may be another field's.** With the values below `Opening balance
+  Closing balance   Overdraft limit 500.00`, both are read as 500.00, so closing at 250.00 and then opening at 420.00
+  is `complete`. `Closing balance (rate 1.25%)   250.00` closes at 1.25, and `Closing balance 31.01   250.00` at 31.01.
+- **A summary or a greeting above the account hides it.** Two accounts are joined with no note below `Opening balance
+  100.00 / Total paid in 50.00`, or two lines below `Dear Customer`. README.md says that there are just two such limits.
+- **Statements within one month are joined with no note** if their sheets run on and they have a plain `Date`, as for
+  7, 14 and 21 March. So are those with a `Statement date` of 13 and 18 March.
+- **`complete` allows large gaps.** It's said where `1,250.00 DR` is followed by `7,250.00 CR`, and where February's
+  only statement is for 1 to 7 February.
+- **A statement with a long title can be left out of the check,** even from `not checked`. One was headed `Business
+  Current Account Statement`, with a plain `Date` and only balances brought and carried forward.
+- **A field's value on a line by itself can be a counter.** `Tax year / 25/26` gives "pages 1-24, 26 are missing".
