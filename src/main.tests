@@ -1067,3 +1067,40 @@ fn first_scan_page(title: Str) -> Int {
   span = title.cut('(').1 else panic("a title has its scan pages in brackets")
   span.split_in(ascii_set(" -,)")).filter_map(word => word.to_int())[0]
 }
+
+test "two accounts are kept apart past a house number beside their title" with scenarios {
+  top = "First Bank\nStatement of Account     120 High Street"
+  expect_listing(
+    [
+      "{top}\nAccount number: 20417733\nPage 1 of 2\n",
+      "{top}\nAccount number: 55129046\nPage 1 of 2\n",
+      "First Bank\nAccount number: 55129046\nPage 2 of 2\n",
+      "Humber Bank\nStatement of Account 7 Quay Road\nAccount number: 31882450\nPage 1 of 1\n",
+    ],
+    [
+      "=== 0001_first-bank_statement_acct-7733_INCOMPLETE (scan page 1)",
+      "    note: page 2 is missing",
+      "=== 0002_first-bank_statement_acct-9046 (scan pages 2-3)",
+      "=== 0003_humber-bank_statement_acct-2450 (scan page 4)",
+    ],
+  )
+}
+
+test "a house number beside their title doesn't make two invoices copies" with scenarios {
+  top = "Acme Ltd\nINVOICE     14 Mill Lane"
+  expect_listing(
+    [
+      "{top}\nInvoice No: 1045\nDate: 3 March 2026\nTotal due   84.00\nPage 1 of 1\n",
+      "{top}\nInvoice No: 2291\nDate: 3 March 2026\nTotal due   84.00\nPage 1 of 1\n",
+      "Quill Office Supplies\nInvoice 7710 for stationery\nDate: 9 March 2026\n"
+        + "Total due   12.00\nPage 1 of 1\n",
+    ],
+    [
+      "=== 0001_2026-03-03_acme-ltd_invoice_1045 (scan page 1)",
+      "=== 0002_2026-03-03_acme-ltd_invoice_2291 (scan page 2)",
+      "=== 0003_2026-03-09_quill-office-supplies_invoice_7710 (scan page 3)",
+      "=== check of 2026-03 to 2026-03",
+    ],
+    "--check 2026-03..2026-03",
+  )
+}
