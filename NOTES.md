@@ -30,6 +30,7 @@
 10. Statements with clearly different numbers never share an account.
 11. A boundary that falls as I asked, by `--split` or `--join`, is never marked for review, on either side.
 12. Each answer of mine is carried out, or I'm told that it wasn't. Only rules 2 and 3 outrank one.
+13. A house number beside a title never lets pages with clearly different accounts be joined.
 
 ## Other rules
 - Blank pages at the start of the scan go in front of the first printed page, in its document, unless
@@ -45,6 +46,10 @@
   there's a column like "Details". If the next line starts with a date, it needs the account and one other.
 - A year or a phone number after a title, as in "Business Account 0345 740 4404", is only the account if
   the heading has no other. After an account's label, a sort code and an unbroken number are one account.
+- A house number may also be like `14A` or `12-14`, and may follow a dash. After a colon, `#` or `no`, a number
+  is never one. A bare `Account`, `for account` and `your account` with a small a are labels, and no titles.
+- Two spaces after one of those, or after `Card`, `Policy`, `Credit note`, `Receipt` or `Bill`, what
+  may be a house number gives way to a later number with that kind of label, and is otherwise taken.
 - A page's account is the first in its heading, leaving out those that money is paid to or from. Failing
   that, it's an IBAN or a card or policy number. It has at least three characters, as a customer number does,
   and only a number's first 100 characters are read.

@@ -76,6 +76,9 @@ pub fn read(page: [Line], order: dates.Order) -> Heading {
   account_fields = with_stacked_fields(without_payees(above_body), line => line.columns())
   customer = identifiers.find_customer(fields)
     else identifiers.find_customer(above_body[above_greeting.size..])
+  account = identifiers.find_account(account_fields)
+    else identifiers.find_card_or_policy(fields)
+    else if customer is none { identifiers.find_doubtful_account(account_fields) } else { none }
   statement_date = statement_dates.find(:date, above_body, order)
   period_end = statement_dates.find(:period_end, above_body, order)
     else statement_dates.find_titled_period_end(fields, order)
@@ -94,7 +97,7 @@ pub fn read(page: [Line], order: dates.Order) -> Heading {
     statement_date,
     period: period_end?.range else whole_months,
     period_end,
-    account: identifiers.find_account(account_fields) else identifiers.find_card_or_policy(fields),
+    account,
     customer,
     has_customer_first: customer is not none and identifiers.has_customer_first(account_fields),
     reference: identifiers.find_reference(fields),

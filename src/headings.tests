@@ -714,9 +714,13 @@ test "a longer number after a title, or a short one after a label, is no house n
 }
 
 test "an address in the column after any other title gives way to the heading's own number" {
-  title =
-    each("Account", "Credit Card", "Motor Policy", "Customer", "Credit Note", "Receipt", "Bill")
+  title = each("Account", "Credit Card", "Motor Policy", "Credit Note", "Receipt", "Bill")
   field = "{title} no: 556677"
   expect heading("Acme\n{title}   {each("120", "14A", "12-14")} Mill Lane\n{field}")
     == heading("Acme\n{title}\n{field}")
+}
+
+test "a short customer number before a name is no house number" {
+  expect heading("Customer   5566 Okafor\nIBAN GB29 NWBK 6016 1320 4177 33").filing_number()
+    == Identifier { characters: "5566" }
 }

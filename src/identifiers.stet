@@ -1,5 +1,5 @@
 // Account numbers and invoice numbers: finding them in a heading, and comparing two readings.
-part loose_forms
+part house_numbers, loose_forms
 
 import ./amounts
 import ./dates
@@ -248,16 +248,29 @@ pub fn find_account(heading: [Line]) -> Identifier? {
   find_labeled_account(heading) else find_fallback(heading, fallback_labels)
 }
 
-// The same, leaving out card and policy numbers.
+// Finds an account that may be a house number, as in "Current Account 120 High Street".
+pub fn find_doubtful_account(heading: [Line]) -> Identifier? {
+  find_own(heading, ["account"], found => {
+    if is_title_before_address(found) { read_account(found) } else { none }
+  })
+}
+
+// Finds any account but a card or policy number.
 pub fn find_bank_account(heading: [Line]) -> Identifier? {
-  find_labeled_account(heading) else find_fallback(heading, ["iban"])
+  find_labeled_account(heading)
+    else find_fallback(heading, ["iban"])
+    else find_doubtful_account(heading)
 }
 
 pub fn find_card_or_policy(heading: [Line]) -> Identifier? { find_fallback(heading, card_labels) }
 
 fn find_labeled_account(heading: [Line]) -> Identifier? {
   find_own(heading, account_labels, read_sure_account)
-    else find_own(heading, account_labels, read_account)
+    else find_own(heading, account_labels, read_unless_address)
+}
+
+fn read_unless_address(found: Found) -> Identifier? {
+  if is_title_before_address(found) { none } else { read_account(found) }
 }
 
 fn find_fallback(heading: [Line], labels: [Text]) -> Identifier? {
@@ -295,7 +308,7 @@ fn ends_with_other_party(text: Str) -> Bool {
 
 // A title such as "Business Account" may be followed by a year or the bank's phone number.
 fn read_sure_account(found: Found) -> Identifier? {
-  account = try read_account(found)
+  account = try read_unless_address(found)
   first_word = found.after.trim_start().cut(' ').0
   is_after_title = found.follows_a_word()
     and not found.follows(["your", "for"])
@@ -435,18 +448,22 @@ fn find(
   min_size: Int,
   read_value: fn(Found) -> Identifier?,
 ) -> Identifier? {
+  var doubtful: Identifier? = none
   for line in heading {
     for found in line.find(labels) {
       if is_part_of_a_number(found.label) { continue }
       if is_excluded(found) or is_about_a_payment(found) { continue }
       identifier = read_value(found) else continue
-      if identifier.characters.size >= min_size and not is_year_in_title(found, identifier) {
-        return identifier
+      if identifier.characters.size < min_size or is_year_in_title(found, identifier) { continue }
+      match standing(found) {
+        :own => return identifier
+        :doubtful => doubtful = doubtful else identifier
+        :house_number => {}
       }
     }
   }
 
-  none
+  doubtful
 }
 
 // "8111" has the shape of "Bill".

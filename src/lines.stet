@@ -96,6 +96,8 @@ pub fn strip_label(text: Str, labels: [Text]) -> Str? {
   none
 }
 
+pub fn Found.is_one_of(self, labels: [Text]) -> Bool { strip_label(@label, labels) == "" }
+
 // What follows the label and its punctuation.
 pub fn Found.value(self) -> Str { skip_punctuation(@after) }
 

@@ -1,0 +1,54 @@
+// An address may be printed beside a title, as in "Statement of Account   120 High Street". The
+// title's last word then looks like a label, and the house number like its value.
+part of identifiers
+
+// A doubtful number is only taken if the heading has no other.
+type Standing = own | doubtful | house_number
+
+fn standing(found: Found) -> Standing {
+  if not may_lead_to_address(found) { return :own }
+  match (ends_a_title(found), found.after.starts_with("  ")) {
+    (true, true) => :house_number
+    (true, false) | (false, true) => :doubtful
+    (false, false) => :own
+  }
+}
+
+fn is_title_before_address(found: Found) -> Bool {
+  ends_a_title(found) and may_lead_to_address(found)
+}
+
+// Whether it's the "Account" or "Invoice" of a title. By itself, "Account" is likelier a label.
+fn ends_a_title(found: Found) -> Bool {
+  is_in_sentence = found.follows(["for"]) or (found.follows(["your"]) and found.label[0] == 'a')
+  found.is_one_of(["invoice"])
+    or (found.is_one_of(["account"]) and found.follows_a_word() and not is_in_sentence)
+}
+
+const title_endings: List<Text> = card_labels + reference_labels + ["account"]
+const title_gaps = ascii_set(" -")
+
+// Whether a short number comes next, with a word after it in its column. A colon or "no" before the
+// number shows that it's a label's value.
+fn may_lead_to_address(found: Found) -> Bool {
+  rest = found.after[found.after.skip(0, title_gaps)..].first_bytes(max_context_bytes)
+  (number, some(street)) = rest.cut_text("  ").0.cut(' ') else return false
+  found.is_one_of(title_endings) and is_short_number(number) and starts_with_word(street)
+}
+
+const max_house_number_size = 4
+
+// As "120", "14A" and "12-14" are.
+fn is_short_number(word: Str) -> Bool {
+  read_groups(word) is some(number)
+    and number.size <= max_house_number_size
+    and number.bytes[..number.size - 1].all(misreads.is_digit_like)
+}
+
+// A lone letter is a number's suffix, as in "4410 A".
+fn starts_with_word(text: Str) -> Bool {
+  word = text.cut(' ').0
+  text.size > 1
+    and word.bytes.any(byte => byte.is_letter())
+    and (not has_digit(word) or is_misread_word(word))
+}
