@@ -1104,3 +1104,37 @@ test "a house number beside their title doesn't make two invoices copies" with s
     "--check 2026-03..2026-03",
   )
 }
+
+fn quiet_month(top: Str, day: Str, balance: Str) -> Text {
+  "{top}\n{dated(day)}\nOpening balance   {balance}\nClosing balance   {balance}\nPage 1 of 1\n"
+}
+
+test "numbers in groups two spaces apart, after N° or below a Direct Debit's are read whole"
+    with scenarios {
+  card = "First Bank\nStatement\nCard number:"
+  debit = "Humber Bank\nStatement\nDirect Debit account: 11224455"
+  expect_listing(
+    [
+      quiet_month("{card} 4929  1234  5678  7733", "31 January", "0.00"),
+      quiet_month("{card} 4929  8765  4321  9046", "28 February", "0.00"),
+      quiet_month("{card} 4929 1234 5678 7733", "28 February", "0.00"),
+      quiet_month("{debit}\nAccount number: 3188  2450     Branch: Otley", "31 January", "0.00"),
+      quiet_month("Humber Bank\nStatement\nAccount N°: 31882450", "28 February", "0.00"),
+    ],
+    [
+      "=== 0001_2026-01-31_first-bank_statement_acct-7733 (scan page 1)",
+      "=== 0002_2026-02-28_first-bank_statement_acct-9046 (scan page 2)",
+      "=== 0003_2026-02-28_first-bank_statement_acct-7733 (scan page 3)",
+      "=== 0004_2026-01-31_humber-bank_statement_acct-2450 (scan page 4)",
+      "=== 0005_2026-02-28_humber-bank_statement_acct-2450 (scan page 5)",
+      "=== check of 2026-01 to 2026-02",
+      "first-bank 4929123456787733: 0001, 0003",
+      "    complete",
+      "first-bank 4929876543219046: 0002",
+      "    missing: 2026-01",
+      "humber-bank 31882450: 0004, 0005",
+      "    complete",
+    ],
+    "--check 2026-01..2026-02",
+  )
+}
