@@ -724,3 +724,51 @@ test "a short customer number before a name is no house number" {
   expect heading("Customer   5566 Okafor\nIBAN GB29 NWBK 6016 1320 4177 33").filing_number()
     == Identifier { characters: "5566" }
 }
+
+type NumberSize = Int where 5 <= it <= 24
+
+// @ is a label, and # its number.
+const group_layouts: List<Text> = [
+  "@: #",
+  "@  #.",
+  "Sort code 40-11-22   @ #   1234",
+  "@: #     Branch: Otley",
+  "@: # | Branch: Otley",
+  "@\n#",
+  "Sheet     @     Branch\n41     #     Otley",
+]
+
+test "a number is read whole whether its groups are one space apart or two" (
+  size: NumberSize,
+  seed: u64,
+) {
+  var rng = random.new(seed)
+  digits = List.filled_by(size, _ => "{rng.below(10)}")
+  start = each("", "GB29 NWBK ", "4929 **** ", "XXXX XXXX ")
+  number = start + digits.chunks(4).map(group => group.join("")).join(" ")
+  label = ["Account number", "A/C no", "Card number", "Customer no", "Invoice no"][rng.below(5)]
+  for layout in group_layouts {
+    page = "Acme\n{layout.replace("@", label)}"
+    found = heading(page.replace("#", number.replace(" ", "  ")))
+    expect (found.filing_number() else found.reference) is some(whole)
+      and whole.characters.ends_with(digits.join(""))
+    expect found == heading(page.replace("#", number))
+  }
+}
+
+test "the next column isn't a group of the number" {
+  page = each(
+    "Account no: 4410  12 High Street",
+    "Account no: 4410  1200.00",
+    "Account no: 4410  12/03/26",
+    "Account no: 4410  55667",
+    "Account no: 4410   5566",
+    "Account no: 4410  5566  Branch: Otley",
+    "Account no: 4410  12  5566",
+    "Account no: 4410  GBP",
+    "Account no: 4410  Page  2",
+    "Account no  Sheet\n4410  41",
+    "Card no  Sheet\n4410  41",
+  )
+  expect heading(page).account == Identifier { characters: "4410" }
+}

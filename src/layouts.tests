@@ -154,3 +154,29 @@ test "a loose form may share its label with a sort code" {
   )
   expect headings.read(lines.read(field), :day_first).account == Identifier { characters }
 }
+
+fn heading(page: Str) -> Heading { headings.read(lines.read(page), :day_first) }
+
+test "N° is read like No, in every layout" {
+  (layout, name) = (each(layouts + boxed_layouts), each("Account", "Card", "Customer", "Invoice"))
+  for account in Account.all {
+    page = "Acme\n{set_out(layout, ("{name} No", account.text), ("Sortcode", "401122"))}"
+    for sign in ["N°", "n°", "Nº"] { expect heading(page.replace("No", sign)) == heading(page) }
+  }
+}
+
+test "a Direct Debit's account is left out, and hides no other, in every layout" {
+  layout = each(layouts + boxed_layouts)
+  label = each("Direct Debit account", "Direct Debit account no", "D1RECTDEBIT A/C NUMBER")
+  debit = (label, each("11224455", "1122 4455"))
+  for (value, account) in [("20417733", some(Account.unbroken.identifier())), ("N/A", none)] {
+    own = ("Account number", value)
+    expect heading(set_out(layout, debit, own)).account == account
+    expect heading(set_out(layout, own, debit)).account == account
+  }
+}
+
+test "an account beside the way it's paid is still the page's" {
+  before = each("Paid by Direct Debit", "Payment: Direct Debit", "Direct Debit |", "Visa Debit")
+  expect heading("{before} Account number: 20417733").account == Account.unbroken.identifier()
+}
