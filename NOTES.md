@@ -30,7 +30,8 @@
 10. Statements with clearly different numbers never share an account.
 11. A boundary that falls as I asked, by `--split` or `--join`, is never marked for review, on either side.
 12. Each answer of mine is carried out, or I'm told that it wasn't. Only rules 2 and 3 outrank one.
-13. A house number beside a title never lets pages with clearly different accounts be joined.
+13. Neither a house number beside a title, nor groups of four that are two spaces apart, lets pages with clearly
+    different accounts be joined.
 
 ## Other rules
 - Blank pages at the start of the scan go in front of the first printed page, in its document, unless
@@ -50,9 +51,14 @@
   is never one. A bare `Account`, `for account` and `your account` with a small a are labels, and no titles.
 - Two spaces after one of those, or after `Card`, `Policy`, `Credit note`, `Receipt` or `Bill`, what
   may be a house number gives way to a later number with that kind of label, and is otherwise taken.
+- Groups that are two spaces apart are read just as with one, so `2041  7733  GBP` is 20417733. A tab counts as two
+  spaces. A bar, or a point at the line's end, ends them too. Below a label, they're only one number if that gives
+  both lines as many columns.
 - A page's account is the first in its heading, leaving out those that money is paid to or from. Failing
   that, it's an IBAN or a card or policy number. It has at least three characters, as a customer number does,
   and only a number's first 100 characters are read.
+- `N°` is read like `No` after any label. Any number whose label comes right after `Direct Debit` is left out,
+  except where two fields ran together, as in `Paid by Direct Debit Account no: 20417733`.
 - An IBAN, or a card or policy number, is an "other account" beside a customer number. So two pages with the
   same one aren't split by their customer numbers.
 - A name has the customer number if the document has no other account, or only an IBAN, card or policy

@@ -252,7 +252,9 @@ fn with_stacked_fields(heading: [Line], split: fn(Line) -> List<Line>) -> List<L
   }
 
   for at in 1..heading.size {
-    (labels, values) = (split(heading[at - 1]), split(heading[at]))
+    labels = split(heading[at - 1])
+    var values = split(heading[at])
+    if values.size > labels.size { values = split(with_closed_groups(heading[at])) }
     if labels.size != values.size { continue }
     for column, label in labels {
       // Where bars divide both further, the last label isn't the first value's.
@@ -264,6 +266,11 @@ fn with_stacked_fields(heading: [Line], split: fn(Line) -> List<Line>) -> List<L
   }
 
   fields
+}
+
+// The groups of "2041  7733" only look like columns.
+fn with_closed_groups(line: Line) -> Line {
+  Line(line.plain.split_text("   ").map(text => identifiers.close_groups(text.trim())).join("   "))
 }
 
 fn read_title(line: Line) -> Kind? {

@@ -291,7 +291,26 @@ pub fn has_customer_first(heading: [Line]) -> Bool {
 }
 
 fn find_own(heading: [Line], labels: [Text], read_value: fn(Found) -> Identifier?) -> Identifier? {
-  find(heading, labels, is_other_party, min_account_size, read_value)
+  find(heading, labels, is_paid_to_or_from, min_account_size, read_value)
+}
+
+fn is_paid_to_or_from(found: Found) -> Bool { is_other_party(found) or is_debited(found) }
+
+const direct_debit: List<Text> = ["direct debit"]
+
+const payment_methods: List<Text> = [
+  "by direct debit",
+  "method: direct debit",
+  "payment: direct debit",
+  "terms: direct debit",
+]
+
+// As "Direct Debit account" is. In "Paid by Direct Debit Account no", two fields ran together.
+fn is_debited(found: Found) -> Bool {
+  found.follows_phrase(direct_debit)
+    and not (found.follows_phrase(payment_methods)
+      and found.label[0] == 'A'
+      and has_full_label(found))
 }
 
 fn is_other_party(found: Found) -> Bool { ends_with_other_party(found.before.trim_suffix(" ")) }
@@ -329,7 +348,7 @@ fn Identifier.is_year(self) -> Bool { @characters.to_int() is some(1900..=2099) 
 pub fn account_field_below(labels: Line, values: Line) -> Line? {
   if not has_digit(values.plain) { return none }
   places = labels.find(full_account_labels)
-  first = try places.first()
+  first = try places.first_where(found => not is_debited(found))
   has_own_value = read_account(first) is some(own)
     and (not is_misread_word(own.characters) or read_name_code(first, own.characters) is not none)
   if has_own_value or is_payment_row(labels, values) { return none }
@@ -337,7 +356,7 @@ pub fn account_field_below(labels: Line, values: Line) -> Line? {
   // A line that may be a form's blank field only gives what's right under its label.
   is_row = label_rows.find(labels, account_number_labels) is not none
   if not is_row and label_rows.has_number(labels) { return none }
-  unbroken = if is_row { only_unbroken(values) } else { none }
+  unbroken = if is_row and not names_debited_account(values) { only_unbroken(values) } else { none }
   cells = label_rows.cells(labels, values)
   for cell in cells {
     // With other words before it, the label may be a linked account's, or two that ran together.
@@ -348,9 +367,12 @@ pub fn account_field_below(labels: Line, values: Line) -> Line? {
   }
 
   number = try unbroken
-  is_reference =
-    cells.any(cell => is_reference_label(cell.label) and only_unbroken(cell.value) == number)
-  if is_reference { none } else { Line("Account: {number.characters}") }
+  is_other_field = cells.any(cell => {
+    (is_reference_label(cell.label) or names_debited_account(cell.label))
+      and only_unbroken(cell.value) == number
+  })
+
+  if is_other_field { none } else { Line("Account: {number.characters}") }
 }
 
 // As "Invoice No" is, unless the account's label ran into it.
@@ -508,7 +530,7 @@ fn read_account(found: Found) -> Identifier? {
   before = Line(found.before.last_bytes(max_context_bytes))
   if before.find(sort_code_labels).last() is some(sort_code)
       and joins_labels(sort_code.after.trim(), value) {
-    if is_other_party(sort_code) or is_about_a_payment(sort_code) { return none }
+    if is_paid_to_or_from(sort_code) or is_about_a_payment(sort_code) { return none }
     return read_labeled(found, after_sort_code(value) else value)
   }
 
@@ -666,6 +688,7 @@ fn is_product_name(name: Str) -> Bool {
 }
 
 fn names_other_account(line: Line) -> Bool { line.find(account_labels).any(is_other_party) }
+fn names_debited_account(line: Line) -> Bool { line.find(account_labels).any(is_debited) }
 
 const min_unbroken_size = 6
 const word_edges = ascii_set(".,;:#*|()")
@@ -715,8 +738,24 @@ fn skip_number_word(value: Str) -> Str {
 // This is over twice an IBAN in groups. It keeps the work for each label in a long line small.
 const max_number_bytes = 100
 
+const spaced_group_size = 4
+const spaced_group_bytes = ascii_set_where(byte => group_bytes.has(byte) or mask.has(byte))
+
+// Rewrites "2041  7733" with single spaces, if it fills the text up to any wider gap or bar.
+pub fn close_groups(text: Str) -> Text {
+  number = text.cut_text("   ").0.cut_text(" | ").0.trim_end_chars(closing_marks)
+  groups = number.split_text("  ")
+  for at, group in groups {
+    fits =
+      group.size == spaced_group_size or (group.size < spaced_group_size and at == groups.size - 1)
+    if not fits or group.skip(0, spaced_group_bytes) < group.size { return text }
+  }
+
+  groups.join(" ") + text[number.size..]
+}
+
 fn read_number(value: Str) -> Identifier? {
-  text = value.first_bytes(max_number_bytes)
+  text = close_groups(value.first_bytes(max_number_bytes))
   if lines.strip_label(text, ending_words) is some(ending) {
     return Identifier {
       characters: try read_groups(lines.skip_punctuation(ending)),

@@ -27,7 +27,8 @@ pub fn Line.new(printed: Str) -> Line {
       plain.push(' ')
     } else {
       text.push_char(character)
-      plain.push_char(nearest_ascii(character))
+      ends_no = character is '°' | 'º' and plain.last_bytes(1) is "N" | "n"  // as in "Account N°"
+      plain.push_char(if ends_no { 'o' } else { nearest_ascii(character) })
     }
   }
 
@@ -115,6 +116,14 @@ pub fn skip_punctuation(text: Str) -> Str { text[text.skip(0, label_punctuation)
 // Whether one of these words comes just before the label, in the same column.
 pub fn Found.follows(self, words: [Text]) -> Bool {
   ends_with_word(@before.trim_suffix(" "), words)
+}
+
+const max_phrase_bytes = 40
+
+// The same for phrases of several words.
+pub fn Found.follows_phrase(self, phrases: [Text]) -> Bool {
+  before = @before.last_bytes(max_phrase_bytes)
+  Line(before.cut_last_text("  ").1 else before).find(phrases).any(found => found.after.is_empty())
 }
 
 pub fn Found.follows_a_word(self) -> Bool {

@@ -19,7 +19,7 @@ const closing_marks = ascii_set(".,;| ")
 fn read_loose_form(found: Found, value: Str) -> Identifier? {
   // A bar that's still there is one that `after_bar` refused.
   if not has_full_label(found) or value.starts_with("|") { return none }
-  columns = label_rows.split(Line(value.first_bytes(max_shared_value_bytes)))
+  columns = label_rows.split(Line(close_groups(value.first_bytes(max_shared_value_bytes))))
   column = (try columns.first()).plain.trim_end_chars(closing_marks)
   if column.size > max_context_bytes or has_other_field(column) { return none }
 
