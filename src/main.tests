@@ -1138,3 +1138,48 @@ test "numbers in groups two spaces apart, after N° or below a Direct Debit's ar
     "--check 2026-01..2026-02",
   )
 }
+
+test "firms in one trade share neither an account nor an invoice" with scenarios {
+  (trade, account) = ("Building Supplies", "Statement\nAccount number: OKA001")
+  sale = "INVOICE\nInvoice No: 1045\nDate: 3 March 2026\nTotal due   84.00\nPage 1 of 1\n"
+  expect_listing(
+    [
+      quiet_month("Smith {trade} Ltd\n{account}", "31 January", "100.00"),
+      quiet_month("Jones {trade} Ltd\n{account}", "28 February", "100.00"),
+      quiet_month("Srnith {trade}\n{account}", "31 March", "100.00"),
+      "Smith {trade} Ltd\n{sale}",
+      "Jones {trade} Ltd\n{sale}",
+    ],
+    [
+      "=== 0001_2026-01-31_smith-building-supplies-ltd_statement_acct-a001 (scan page 1)",
+      "=== 0002_2026-02-28_jones-building-supplies-ltd_statement_acct-a001 (scan page 2)",
+      "=== 0003_2026-03-31_srnith-building-supplies_statement_acct-a001 (scan page 3)",
+      "=== 0004_2026-03-03_smith-building-supplies-ltd_invoice_1045 (scan page 4)",
+      "=== 0005_2026-03-03_jones-building-supplies-ltd_invoice_1045 (scan page 5)",
+      "=== check of 2026-01 to 2026-03",
+      "smith-building-supplies-ltd OKA001: 0001, 0003",
+      "    missing: 2026-02",
+      "jones-building-supplies-ltd OKA001: 0002",
+      "    missing: 2026-01, 2026-03",
+    ],
+    "--check 2026-01..2026-03",
+  )
+}
+
+test "another bank's page 2 is marked for review, and a misread letterhead isn't" with scenarios {
+  expect_listing(
+    [
+      "TSB Bank plc\nStatement\nAccount number: 20417733\nPage 1 of 2\n",
+      "HSBC Bank plc\n03 Mar   Fee   5.00\nPage 2 of 2\n",
+      "Northgate Bank plc\nStatement\nAccount number: 55129046\nPage 1 of 3\n",
+      "N0RTHGATE BANK\n03 Mar   Fee   5.00\nPage 2 of 3\n",
+      "Northgale Bank plc\n04 Mar   Fee   5.00\nPage 3 of 3\n",
+    ],
+    [
+      "=== 0001_tsb-bank-plc_statement_acct-7733_REVIEW (scan pages 1-2)",
+      "    review: scan page 2 may start another document "
+        + "(for splitting: the letterhead changes; for joining: the counter runs on)",
+      "=== 0002_northgate-bank-plc_statement_acct-9046 (scan pages 3-5)",
+    ],
+  )
+}
