@@ -155,3 +155,39 @@ test "a statement that's only marked for review has its notes pointed to" {
   statement = "First Bank\nStatement\nDate: 4 May 2026\nA/C 20417733\nPage 1 of 2"
   expect report_on([statement, "Hill Garage\nPage 2 of 2"]).ends_with("    see notes: 0001\n")
 }
+
+const founders: List<Text> = [
+  "Smith", "Smithson", "Goldsmith", "Jones", "TSB", "HSBC", "Kent", "Hill", "M&S", "Theobald",
+  "Northgate", "Southgate",
+]
+
+const trades: List<Text> = ["Building Supplies Ltd", "Bank plc", "Plumbing and Heating Merchants"]
+
+// A firm's name may have "The" before it, be in capitals, lose a space and have a lookalike in it.
+fn any_reading(edit rng: Rng, name: Str) -> Text {
+  var reading = pick(edit rng, ["", "The "]) + name
+  if rng.below(3) == 0 { reading = reading.upper_ascii() }
+  slips = [(" ", ""), ("o", "0"), ("O", "0"), ("i", "l"), ("m", "rn"), ("e", "c")]
+  for _ in 0..2 {
+    at = rng.below(reading.size)
+    if slips.first_where(slip => reading[at..].starts_with(slip.0)) is some((_, misread)) {
+      reading = "{reading[..at]}{misread}{reading[at + 1..]}"
+    }
+  }
+
+  reading
+}
+
+test "each firm in a trade has its own account and invoices, though all use the same numbers" (
+  seed: u64,
+) {
+  var rng = random.new(seed), firms = copy founders
+  rng.shuffle(edit firms)
+  trade = pick(edit rng, trades)
+  letterheads = (firms[..3] + firms[..3]).map(firm => any_reading(edit rng, "{firm} {trade}"))
+  fields = each("Statement\nAccount no: OKA001", "INVOICE\nInvoice no: 1045")
+  report = report_on(letterheads.map(top => "{top}\n{fields}\nDate: 4 May 2026\nPage 1 of 1"))
+  sets =
+    report.lines().filter(text => not text.starts_with(" ")).filter_map(text => text.cut(':').1)
+  expect sets == [" 0001, 0004", " 0002, 0005", " 0003, 0006"]
+}
