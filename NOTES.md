@@ -32,6 +32,7 @@
 12. Each answer of mine is carried out, or I'm told that it wasn't. Only rules 2 and 3 outrank one.
 13. Neither a house number beside a title, nor groups of four that are two spaces apart, lets pages with clearly
     different accounts be joined.
+14. In the check, firms whose letterheads are told apart never share an account or a set of invoices.
 
 ## Other rules
 - Blank pages at the start of the scan go in front of the first printed page, in its document, unless

@@ -102,10 +102,13 @@ fn shape(character: u8) -> u8 {
 }
 
 // In a short word, one wrong letter too often makes another word, as "Page 10" does of "page no".
+pub const long_word_size = 6
+
 fn is_in_long_word(phrase: [u8], at: Size) -> Bool {
   var start = at
   while start > 0 and phrase[start - 1] != ' ' { start -= 1 }
-  phrase.size - start >= 6 and phrase[start..start + 6].all(byte => byte != ' ')
+  phrase.size - start >= long_word_size
+    and phrase[start..start + long_word_size].all(byte => byte != ' ')
 }
 
 // Returns where `phrase` ends, if the text begins with it and no letter follows. It ignores case,
@@ -145,10 +148,12 @@ fn match_past_typo(text: [u8], at: Size, phrase: [u8]) -> Size? {
   match_from(text, at, phrase[1..], allows_typo: false)
 }
 
+pub fn shapes(name: Str) -> List<u8> { name.replace("rn", "m").bytes.map(shape) }
+
 // The shapes of each two neighboring letters in a name.
 pub fn letter_pairs(name: Str) -> Set<(u8, u8)> {
-  shapes = name.replace("rn", "m").bytes.map(shape).filter(byte => byte.is_letter() or byte > 127)
+  letters = shapes(name).filter(byte => byte.is_letter() or byte > 127)
   var pairs = Set<(u8, u8)>()
-  for at in 1..shapes.size { pairs.add((shapes[at - 1], shapes[at])) }
+  for at in 1..letters.size { pairs.add((letters[at - 1], letters[at])) }
   pairs
 }
