@@ -1183,3 +1183,47 @@ test "another bank's page 2 is marked for review, and a misread letterhead isn't
     ],
   )
 }
+
+const screws_slip: Text = "B&Q\nScrews   12.00\nTOTAL   12.00\n"
+
+test "a receipt with a short letterhead isn't taken for a statement's lost page" with scenarios {
+  top = "{first_bank}\n{dated("31 March")}"
+  expect_listing(
+    [
+      "{top}\nOpening balance   100.00\nPage 1 of 3\n",
+      screws_slip,
+      "{top}\nClosing balance   90.00\nPage 3 of 3\n",
+    ],
+    [
+      "=== 0001_2026-03-31_first-bank_statement_acct-7733_INCOMPLETE (scan pages 1-3)",
+      "    note: page 2 is missing",
+      "=== check of 2026-03 to 2026-03",
+      "first-bank 20417733: 0001",
+      "    see notes: 0001",
+    ],
+    "--join 2 --check 2026-03..2026-03",
+  )
+}
+
+test "small receipts are documents of their own, and a speck is still a back" with scenarios {
+  expect_listing(
+    [
+      "Acme Ltd\nINVOICE\nInvoice No: 1045\nDate: 3 March 2026\nTotal due   84.00\nPage 1 of 1\n",
+      "CITY TAXI\n12/03/26\n£15\n",
+      "Il\n",
+      "Corner Cafe\nTwo coffees   6.40\nTOTAL   6.40\n",
+      screws_slip,
+    ],
+    [
+      "=== 0001_2026-03-03_acme-ltd_invoice_1045 (scan page 1)",
+      "=== 0002_2026-03-12_city-taxi_document (scan pages 2-3, 1 blank)",
+      "=== 0003_corner-cafe_document_REVIEW (scan page 4)",
+      "    review: scan page 5 may belong to this document "
+        + "(for splitting: the letterhead changes)",
+      "=== 0004_b-q_document_REVIEW (scan page 5)",
+      "    review: scan page 5 may belong to the previous document "
+        + "(for splitting: the letterhead changes)",
+    ],
+    "--split 4",
+  )
+}
