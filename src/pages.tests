@@ -1,3 +1,5 @@
+import random
+
 fn content(text: Str) -> Content { read(1, text.bytes, :day_first).content }
 
 fn clues(text: Str) -> Clues {
@@ -196,4 +198,42 @@ test "a speck in the shape of an amount is only print if it has two real digits"
 
 test "an account that's printed like an amount doesn't hide a notice that a page is blank" {
   expect clues("Account no: 123.456.78\nThis page intentionally left blank").is_filler
+}
+
+test "a short first line with a capital is the letterhead of a printed page with no other" (
+  seed: u64,
+) {
+  var rng = random.new(seed)
+  (capitals, others) = ("BMOQÖ".char_list(), "BPSaeyé023&".char_list())
+  var characters = List.filled_by(each(1..=3), _ => others[rng.below(others.size)])
+  characters.insert(rng.below(characters.size + 1), capitals[rng.below(capitals.size)])
+  name = characters.map(character => "{character}").join("")
+
+  // As in a longer name, an & at either end may be left off.
+  sender = clues("{name}\nScrews   12.00").heading.sender
+  expect sender == name or sender == name.trim_chars("&")
+  expect content(name) == :blank(none)
+}
+
+test "no other scrap is a letterhead, and a short line doesn't hide a longer one" {
+  top = each("B", "ll", "2026", "I.", "B Q", "B&Q&2", "~\nBP")
+  expect clues("{top}\nScrews   12.00").heading.sender is none
+  expect clues("Il\nFirst Bank\nFee   12.00").heading.sender == "First Bank"
+}
+
+type WholeSum = Int where 0 <= it < 1_000_000
+
+test "a date and a whole sum together make a page printed, and neither does alone" (sum: WholeSum) {
+  layout = each("CITY TAXI\n@\n#", "# @", "On:@  Fare:#.", "@\n#\nThis page is blank")
+  for date in ["12/03/26", "2026-03-12", "12 Mar 26"] {
+    for sign in ["£", "$", "€ "] {
+      money = "{sign}{sum.with_commas()}"
+      expect content(layout.replace("@", date).replace("#", money)) is :printed(_)
+      expect content(layout.replace("@", "").replace("#", money)) == :blank(none)
+    }
+  }
+
+  for no_sum in [sum.with_commas(), "£", "$l", "$5x"] {
+    expect content(layout.replace("@", "12/03/26").replace("#", no_sum)) == :blank(none)
+  }
 }
