@@ -112,7 +112,9 @@
 - A page is blank if it has no account, statement date or period, title or amount, and either says that
   it's blank or has no counter and fewer than 12 characters in words. Whitespace after the last form feed
   is a blank page. A notice that it's blank may run over lines, and doesn't count beside a greeting or a
-  sign-off. Here an amount needs two real digits, so `l.0o` is a speck.
+  sign-off. Here an amount needs two real digits, so `l.0o` is a speck. A whole sum needs one, and
+  only counts if there's a full date somewhere on the page. With both, a page that says it's blank is printed, but
+  is still taken for a back.
 - A scanner's footer is still the last line of text if nothing below it has four letters or digits in a row.
 - A printed page with no counter, other than a stranger, is taken as the next page if that one is absent,
   with a note unless it's page 1. A page that's blank or says so only counts if it has a counter, and

@@ -1,4 +1,5 @@
 // Sums of money, and the balances that one page hands on to the next.
+import ./dates
 import ./lines { Line }
 import ./misreads
 
@@ -31,6 +32,22 @@ fn take_figures(text: Str) -> Str {
 // Whether a word is an amount with two real digits. With one, it may be a speck such as "l.0o".
 pub fn is_legible(word: Str) -> Bool {
   read_prefix(word) is not none and take_figures(word).bytes.count(byte => byte.is_digit()) >= 2
+}
+
+const currency_signs: List<Text> = ["£", "$", "€"]
+
+// Whether a line has a sum such as "£15". With no cents, only its sign shows that it's money.
+pub fn has_whole_sum(line: Line) -> Bool {
+  currency_signs.any(sign => {
+    line.text.split_text(sign)[1..].any(after => is_figures(after.trim_start().cut(' ').0))
+  })
+}
+
+fn is_figures(word: Str) -> Bool {
+  end = word.skip(0, amount_bytes)
+  word[..end].bytes.any(byte => byte.is_digit())
+    and (end == word.size or not word[end].is_letter())
+    and dates.read_prefix(word, :day_first) is none
 }
 
 pub fn first_in(text: Str) -> Amount? {

@@ -285,6 +285,16 @@ pub fn starts_with_day(text: Str) -> Bool {
     or read_prefix(text, :day_first) is not none
 }
 
+pub fn has_date(line: Line) -> Bool {
+  text = line.plain
+  for at, byte in text.bytes {
+    if not part_bytes.has(byte) or (at > 0 and part_bytes.has(text[at - 1])) { continue }
+    if read_full(text[at..], :day_first) is not none { return true }
+  }
+
+  false
+}
+
 pub fn is_range(text: Str) -> Bool {
   skip_range_start(text, :day_first) is some(end) and read_full(end, :day_first) is some((_, ""))
 }

@@ -307,7 +307,16 @@ fn find_letterhead(heading: [Line]) -> Text? {
     if is_prose(line.plain) { break }
   }
 
-  none
+  read_short_letterhead(try heading.first())
+}
+
+// Reads "B&Q", "O2" or "eBay". It may be a speck, so it's only used if there's no other letterhead.
+fn read_short_letterhead(line: Line) -> Text? {
+  characters = line.text.char_list()
+  is_name = 2 <= characters.size <= 4
+    and characters.all(character => unicode.is_letter(character) or character is '0'..='9' | '&')
+    and characters.any(unicode.is_upper)
+  if is_name { line.text } else { none }
 }
 
 // A letterhead is a short name in capitals or title case, in a line's first column.

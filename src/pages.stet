@@ -143,7 +143,8 @@ fn read_content(page: [Line], order: dates.Order) -> Content {
     or heading.period_end is not none
     or heading.kind is not none
   if not has_fields and not has_amount {
-    if says_blank or (counter is none and is_only_specks(page)) { return :blank(counter) }
+    looks_blank = says_blank or (counter is none and is_only_specks(page))
+    if looks_blank and not has_dated_sum(page) { return :blank(counter) }
   }
 
   middle = page.size.ceil_div(2)
@@ -164,6 +165,11 @@ fn read_content(page: [Line], order: dates.Order) -> Content {
 
 fn is_money(word: Str, heading: Heading) -> Bool {
   amounts.is_legible(word) and not identifiers.is_dotted_form(word, heading.account)
+}
+
+// A taxi's receipt may have little else.
+fn has_dated_sum(page: [Line]) -> Bool {
+  page.any(amounts.has_whole_sum) and page.any(dates.has_date)
 }
 
 const max_notice_page_lines = 8
