@@ -1227,3 +1227,33 @@ test "small receipts are documents of their own, and a speck is still a back" wi
     "--split 4",
   )
 }
+
+fn twice_dated(other: Str, day: Str, opening: Str, closing: Str) -> Text {
+  "{first_bank}\n{other}\n{dated(day)}\n"
+    + "Opening balance   {opening}\nClosing balance   {closing}\nPage 1 of 1\n"
+}
+
+test "other dates and balances aren't taken for a statement's own" with scenarios {
+  expect_listing(
+    [
+      twice_dated("Print date: 4 May 2026", "31 January", "100.00", "250.00")
+        + "Average closing balance   77.00\n",
+      twice_dated("Next closing date: 31 March 2026", "28 February", "250.00", "420.00")
+        + "Previous closing balance   250.00\n",
+      twice_dated("Maturity date: 4 May 2027", "30 April", "420.00", "90.00"),
+      "{humber_bank}\nNext review date: 9 March 2026\n"
+        + "Opening balance   1.00\nClosing balance   2.00\nPage 1 of 1\n",
+    ],
+    [
+      "=== 0001_2026-01-31_first-bank_statement_acct-7733 (scan page 1)",
+      "=== 0002_2026-02-28_first-bank_statement_acct-7733 (scan page 2)",
+      "=== 0003_2026-04-30_first-bank_statement_acct-7733 (scan page 3)",
+      "=== 0004_humber-bank_statement_acct-9046 (scan page 4)",
+      "=== check of 2026-01 to 2026-04",
+      "first-bank 20417733: 0001, 0002, 0003",
+      "    missing: 2026-03",
+      "not checked: 0004",
+    ],
+    "--check 2026-01..2026-04",
+  )
+}
