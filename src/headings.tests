@@ -374,6 +374,12 @@ const other_date_labels: List<Text> = [
   "Last invoice date",
   "Prior statement period",
   "Previous period",
+  "Next closing date",
+  "Previous closing date",
+  "Maturity date",
+  "Next review date",
+  "NextRevlew Date",
+  "Account open date",
 ]
 
 test "another date neither dates a page nor hides its own, in any layout" {
@@ -771,4 +777,41 @@ test "the next column isn't a group of the number" {
     "Card no  Sheet\n4410  41",
   )
   expect heading(page).account == Identifier { characters: "4410" }
+}
+
+// # is the statement date, and % another day.
+const statement_date_layouts: List<Text> = [
+  "Statement date: #",
+  "StaternentDate #",
+  "Statement date\n#",
+  "Print date: %   Statement date: #",
+  "Print date Statement date\n% #",
+  "Name Account no Statement date\nOkafor 20417733 #",
+  "| Issued | Statement date |\n| % | # |",
+]
+
+test "no other date changes how a page with a statement date is dated" (seed: u64) {
+  var rng = random.new(seed)
+  (day, form) = (any_day(edit rng), DayForm.all[rng.below(DayForm.all.size)])
+  (own, other) = (form.in_full(day), form.in_full(any_day(edit rng)))
+  field = each(statement_date_layouts).replace("#", own).replace("%", other)
+  event = List.filled_by(1 + rng.below(8), _ => "{Char(u8('a' + rng.below(26)))}").join("")
+  for label in ["{event} date: ", "Date\n", "Issued on ", "As at ", "Period: ", ""] {
+    value = if rng.below(2) == 0 { other } else { "{other} to {own}" }
+    for page in ["{label}{value}\n{field}", "{field}\n{label}{value}"] {
+      found = heading(page)
+      expect found.date == day and found.date_range is none
+    }
+  }
+}
+
+test "a letter keeps its own date beside a statement date" {
+  expect heading("Date: 4 May 2026\nStatement date: 31 March 2026\nDear Ms Okafor,").date
+    == Date.of(2026, 5, 4)
+}
+
+test "with no statement date, a closing, review or print date still dates a page" {
+  label =
+    each("Closing date:", "Review date:", "Print date:", "Next   Closing date", "Open Books  ")
+  expect heading("{label} 4 May 2026").date == Date.of(2026, 5, 4)
 }

@@ -237,3 +237,9 @@ test "a date and a whole sum together make a page printed, and neither does alon
     expect content(layout.replace("@", "12/03/26").replace("#", no_sum)) == :blank(none)
   }
 }
+
+test "a previous or average closing balance doesn't end a statement" {
+  other = "{each("Previous", "Average")} closing balance 7.00"
+  expect not clues(other).has_ending
+  expect clues("{other}   Closing balance 2.00").has_ending
+}

@@ -67,3 +67,20 @@ test "a stranger's label only counts if the statement's other pages have none" {
   expect ends([first_sheet, "{second_sheet}\nNew balance 7.00", stranger]) == "1.00 7.00"
   expect ends([first_sheet, second_sheet, stranger]) == "1.00 9.00"
 }
+
+test "a previous or average closing balance changes nothing, wherever it's printed" {
+  label = each("Previous closing balance", "AVERAGE CL0SING BALANCE", "Prior ending balance")
+  own = each("Closing balance", "New balance")
+  layout = each(
+    "> 2.00\n@ 7.00",
+    "@ 7.00\n> 2.00",
+    "> 2.00 @: 7.00",
+    "> 2.00\n@\n7.00",
+    ">   @\n2.00   7.00",
+    "| @ | > |\n| 7.00 | 2.00 |",
+    ">   @ 7.00\n2.00   GBP",
+    "Average   > 2.00",
+  )
+  expect ends([layout.replace(">", own).replace("@", label)]) == "none 2.00"
+  expect not found_in(["{label} 7.00"]).is_labeled
+}
