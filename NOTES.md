@@ -33,6 +33,7 @@
 13. Neither a house number beside a title, nor groups of four that are two spaces apart, lets pages with clearly
     different accounts be joined.
 14. In the check, firms whose letterheads are told apart never share an account or a set of invoices.
+15. No other date on a page with a statement date and no greeting changes how it's dated.
 
 ## Other rules
 - Blank pages at the start of the scan go in front of the first printed page, in its document, unless
@@ -101,7 +102,8 @@
   difference.
 - A due date, another event's, or a previous or next statement's doesn't date a page, whether it's after
   its label or below it. Nor does `|5 June 2026`, where the bar may be a table's or a misread 1.
-- A page with no other date and no greeting is dated by its statement date, or else its period's end.
+- A previous or last closing or review date doesn't date a page either, but a plain `Closing date` does.
+- A page with no other date and no greeting is dated by its period's end.
 - `Statement for March 2026` only dates a page as a title, and not in a sentence. It may also say "of
   account" or "the month of". With a range of days, as in `Statement for 1 March to 31 March 2026`, such a
   title gives a statement period. With a single day, it gives none.
@@ -161,6 +163,8 @@
   04/30/2026 can, its start is read that way too. `November to January 2026` starts in 2025.
 - A balance's label with no amount is passed over, and doesn't make a `document` a statement. Of several
   labeled "New balance", the last counts. A "Pending balance" or "Lending balance" is no misread "Ending balance".
+- "Prev", "Prior" and "Avg" count like "Previous" and "Average" before a closing or ending balance. Such a balance
+  isn't the opening one either, doesn't make a `document` a statement, and is no sign that a document ends.
 - An amount is in a label's column if both lines have as many columns, and it's that column's only amount,
   with at most a currency before it.
 - CHECK.notes is saved before the report is printed. A run that fails earlier gives no report.

@@ -1,6 +1,6 @@
 // Sums of money, and the balances that one page hands on to the next.
 import ./dates
-import ./lines { Line }
+import ./lines { Found, Line }
 import ./misreads
 
 // The size of a sum. Its sign is dropped, since a minus or a "DR" is easily lost in scanning.
@@ -64,6 +64,13 @@ pub fn may_be_same(a: Amount, b: Amount) -> Bool {
 
 pub const opening_labels: List<Text> = ["opening balance", "previous balance", "beginning balance"]
 pub const closing_labels: List<Text> = ["closing balance", "ending balance"]
+
+const other_closing_words: List<Text> = ["previous", "prev", "prior", "average", "avg"]
+
+// Whether a closing balance's label is only the end of another, as in "Average closing balance".
+pub fn is_other_closing(found: Found) -> Bool {
+  found.follows(other_closing_words) and found.is_one_of(closing_labels)
+}
 
 pub data Balances { brought_forward: Amount? = none, carried_forward: Amount? = none }
 

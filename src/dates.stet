@@ -34,12 +34,21 @@ fn is_of_another_time(found: Found) -> Bool {
       and lines.ends_with_word(found.before.trim_end().cut_last(' ').0, other_times))
 }
 
+// A plain "Closing date" or "Review date" may be the document's own.
+const other_event_phrases: List<Text> = ["maturity", "account open"]
+  + other_times.map(which => "{which} closing")
+  + other_times.map(which => "{which} review")
+
+fn is_of_another_event(found: Found) -> Bool {
+  found.follows(other_events) or found.follows_phrase(other_event_phrases)
+}
+
 // Whether a column holds just the label of some other date, such as "Date due".
 fn is_other_label(column: Line) -> Bool {
   found = column.find(["date", "period"]).first() else return false
   if label_rows.has_number(column) { return false }
   event = Line(lines.strip_label(found.value(), ["of"]) else found.value())
-  found.follows(other_events)
+  is_of_another_event(found)
     or is_of_another_time(found)
     or (event.is_label(other_events) and not event.is_label(link_words))
 }
@@ -47,16 +56,16 @@ fn is_other_label(column: Line) -> Bool {
 // Prefers a labeled date, then the end of a period, and then a date in a column of its own. A
 // period that prints no day comes last.
 pub fn find(heading: [Line], order: Order) -> Dating? {
-  labeled_date(heading, order)
+  find_labeled(heading, date_labels, order)
     else period_end(heading, order)
     else lone_date(heading, order)
     else find_months(heading, period_labels)
 }
 
-fn labeled_date(heading: [Line], order: Order) -> Dating? {
+pub fn find_labeled(heading: [Line], labels: [Text], order: Order) -> Dating? {
   for line in heading {
-    for found in line.find(date_labels) {
-      if found.follows(other_events) or is_of_another_time(found) { continue }
+    for found in line.find(labels) {
+      if is_of_another_event(found) or is_of_another_time(found) { continue }
       (day, _) = read_prefix(found.cell_value(), order) else continue
       return Dating { day, range: read_range(found.cell_value(), order) }
     }

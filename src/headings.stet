@@ -83,16 +83,21 @@ pub fn read(page: [Line], order: dates.Order) -> Heading {
   period_end = statement_dates.find(:period_end, above_body, order)
     else statement_dates.find_titled_period_end(fields, order)
 
-  // These are read in more layouts than other dates, but a letter only mentions them.
-  statement_day = if greeting is none { statement_date?.day else period_end?.day } else { none }
-  dating = dates.find(fields, order)
+  // A letter only mentions a statement's dates.
+  (by_statement_date, period_day) = if greeting is none {
+    (statement_dates.dating(statement_date, fields, order), period_end?.day)
+  } else {
+    (none, none)
+  }
+
+  dating = by_statement_date else dates.find(fields, order)
 
   // A period of whole months would have dated the page.
   whole_months = if dating is none { none } else { statement_dates.find_whole_months(fields) }
   Heading {
     sender: find_letterhead(above_greeting),
     kind: above_greeting.filter_map(read_title).first() else greeting.map(_ => Kind.letter),
-    date: dating?.day else statement_day,
+    date: dating?.day else period_day,
     date_range: dating?.range,
     statement_date,
     period: period_end?.range else whole_months,

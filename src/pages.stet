@@ -184,7 +184,7 @@ fn has_blank_notice(page: [Line]) -> Bool {
 }
 
 fn has_sum(line: Line, labels: [Text]) -> Bool {
-  amounts.first_in(line.plain) is not none and line.has(labels)
+  amounts.first_in(line.plain) is not none and not line.find(labels).all(amounts.is_other_closing)
 }
 
 const directions: List<Text> = ["on", "from", "overleaf", "over"]

@@ -35,7 +35,8 @@ pub fn find(document: Document) -> StatementBalances {
 // The first opening balance on some pages, and the last closing and new ones.
 data Labeled { opening: Amount? = none, closing: Amount? = none, new: Amount? = none }
 
-const new_labels: List<Text> = ["new balance"]
+// The closing labels are here too, so that an amount after one isn't taken for the new balance's.
+const new_labels: List<Text> = amounts.closing_labels + ["new balance"]
 
 fn Labeled.add(edit self, page: [Line]) {
   for at in 0..page.size {
@@ -51,6 +52,8 @@ fn labeled_amounts(page: [Line], at: Size, labels: [Text]) -> List<Amount> {
   if places.is_empty() { return [] }
   var on_line = List<Amount>()
   for index, found in places {
+    if amounts.is_other_closing(found) { continue }
+
     // An amount beyond the next label is found from that one, so a long line is only read once.
     beyond = places.get(index + 1)?.after.size else 0
     value = lines.skip_punctuation(found.after[..found.after.size - beyond])
@@ -59,7 +62,7 @@ fn labeled_amounts(page: [Line], at: Size, labels: [Text]) -> List<Amount> {
 
   if not on_line.is_empty() { return on_line }
   label_rows.cells(page[at], page.get(at + 1) else return [])
-    .filter(cell => not find_labels(cell.label, labels).is_empty())
+    .filter(cell => not find_labels(cell.label, labels).all(amounts.is_other_closing))
     .filter_map(cell => lone_amount(cell.value.plain))
 }
 

@@ -1,7 +1,7 @@
 // A heading's "Statement date", and the last day of its "Statement period": finding them, and
 // comparing two readings.
 import time { Date }
-import ./dates { Order, Range }
+import ./dates { Dating, Order, Range }
 import ./label_rows
 import ./lines { Line }
 import ./misreads
@@ -49,6 +49,14 @@ pub fn find(field: Field, heading: [Line], order: Order) -> StatementDate? {
   }
 
   none
+}
+
+// How a statement date dates its page. `found` is what `find` gave, and `fields` has a line
+// "label: value" for each label whose value is below it, which may give a date where that didn't.
+pub fn dating(found: StatementDate?, fields: [Line], order: Order) -> Dating? {
+  labeled = dates.find_labeled(fields, [Field.date.label], order)
+  day = found?.day else return labeled
+  if labeled?.day == day { labeled } else { Dating { day, range: none } }
 }
 
 // Finds the end of "Statement for 1 March to 31 March 2026". A single date is no period there.
