@@ -22,6 +22,18 @@ pub type Account {
   }
   claim every statement in @statements { @numbers.has(statement.number) }
 
+  // Nor do statements with different senders' letterheads.
+  claim every later in 0..@statements.size {
+    every earlier in 0..later {
+      if @statements[earlier].sender is some(a) and @statements[later].sender is some(b) {
+        not senders.are_told_apart(a, b)
+      }
+    }
+  }
+  claim every statement in @statements {
+    if statement.sender is some(name) { senders.is_among(name, @senders) }
+  }
+
 pub spec fn times_in(listed: [Statement], statement: Statement) -> Int {
   listed.count(other => other == statement)
 }
@@ -48,7 +60,17 @@ pub fn group(scanned: [Statement]) -> List<Account> {
   accounts
 }
 
+spec fn is_sender_of(statement: Statement, sender: Sender?) -> Bool {
+  if statement.sender is some(name) {
+    Sender(name) returns _ and sender == Sender(name)
+  } else {
+    true
+  }
+}
+
 fn Account.new(first: Statement, sender: Sender?) -> Account {
+  proved require is_sender_of(first, sender)
+
   Account {
     statements: [first],
     numbers: [first.number],
@@ -64,6 +86,18 @@ fn Account.admits(self, statement: Statement, sender: Sender?) -> Bool {
 fn Account.add(edit self, statement: Statement, sender: Sender?) {
   proved require every known in @numbers {
     identifiers.compare(known, statement.number) is not :clearly_different
+  }
+
+  proved require is_sender_of(statement, sender)
+  proved require if sender is some(own) {
+    every known in @senders { known.may_be(own) }
+  }
+
+  // Each earlier letterhead is among the senders that this one was compared with.
+  prove every earlier in @statements {
+    if earlier.sender is some(a) and statement.sender is some(b) {
+      not senders.are_told_apart(a, b)
+    }
   }
 
   @statements.push(statement)

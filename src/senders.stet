@@ -11,7 +11,7 @@ pub type Sender {
   wordings: List<Wording>,
   pair_count: Size,
   ascii_pairs: [u64; 11],
-  other_pairs: Set<(u8, u8)>,
+  other_pairs: List<(u8, u8)>,  // sorted
 }
 
 pub fn Sender.new(letterhead: Str) -> Sender {
@@ -22,7 +22,7 @@ pub fn Sender.new(letterhead: Str) -> Sender {
     wordings: wordings(name),
     pair_count: pairs.size,
     ascii_pairs: [0; 11],
-    other_pairs: Set(),
+    other_pairs: [],
   }
 
   for (first, second) in pairs {
@@ -30,10 +30,11 @@ pub fn Sender.new(letterhead: Str) -> Sender {
       bit = Int(first - 'a') * letter_count + Int(second - 'a')
       sender.ascii_pairs[bit / 64] |= 1 << (bit % 64)
     } else {
-      sender.other_pairs.add((first, second))
+      sender.other_pairs.push((first, second))
     }
   }
 
+  sender.other_pairs.sort()
   sender
 }
 
@@ -44,12 +45,27 @@ pub fn Sender.may_be(self, other: Sender) -> Bool {
     and @wordings.any(a => other.wordings.any(b => a.has_start_of(b) or b.has_start_of(a)))
 }
 
+pub spec fn are_told_apart(a: Str, b: Str) -> Bool {
+  Sender(a) returns _
+    and Sender(b) returns _
+    and Sender(a).may_be(Sender(b)) returns _
+    and not Sender(a).may_be(Sender(b))
+}
+
+pub spec fn is_among(letterhead: Str, known: [Sender]) -> Bool {
+  Sender(letterhead) returns _ and known.has(Sender(letterhead))
+}
+
 // Whether the longer name has three quarters of the shorter's pairs of neighboring letters.
 fn Sender.shares_pairs_with(self, other: Sender) -> Bool {
   shared = count_shared(@ascii_pairs, other.ascii_pairs)
-    + @other_pairs.count(pair => other.other_pairs.has(pair))
+    + @other_pairs.count(pair => other.has_other_pair(pair))
   if shared == 0 { return @pair_count == 0 and @name == other.name }
   shared * 4 >= min(@pair_count, other.pair_count) * 3
+}
+
+fn Sender.has_other_pair(self, pair: (u8, u8)) -> Bool {
+  @other_pairs.get(@other_pairs.partition_point(own => own < pair)) == pair
 }
 
 fn count_shared(a: [u64], b: [u64]) -> Int {
