@@ -259,7 +259,10 @@ fn with_stacked_fields(heading: [Line], split: fn(Line) -> List<Line>) -> List<L
   for at in 1..heading.size {
     labels = split(heading[at - 1])
     var values = split(heading[at])
-    if values.size > labels.size { values = split(with_closed_groups(heading[at])) }
+    if values.size > labels.size and with_closed_groups(heading[at]) is some(closed) {
+      values = split(closed)
+    }
+
     if labels.size != values.size { continue }
     for column, label in labels {
       // Where bars divide both further, the last label isn't the first value's.
@@ -273,9 +276,11 @@ fn with_stacked_fields(heading: [Line], split: fn(Line) -> List<Line>) -> List<L
   fields
 }
 
-// The groups of "2041  7733" only look like columns.
-fn with_closed_groups(line: Line) -> Line {
-  Line(line.plain.split_text("   ").map(text => identifiers.close_groups(text.trim())).join("   "))
+// The groups of "2041  7733" only look like columns. It's none if the line has no such groups.
+fn with_closed_groups(line: Line) -> Line? {
+  parts = line.plain.split_text("   ").map(text => text.trim())
+  if parts.all(text => identifiers.close_groups(text) == text) { return none }
+  Line(parts.map(identifiers.close_groups).join("   "))
 }
 
 fn read_title(line: Line) -> Kind? {

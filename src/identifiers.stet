@@ -743,6 +743,7 @@ const spaced_group_bytes = ascii_set_where(byte => group_bytes.has(byte) or mask
 
 // Rewrites "2041  7733" with single spaces, if it fills the text up to any wider gap or bar.
 pub fn close_groups(text: Str) -> Text {
+  if text.get(spaced_group_size + 1) != ' ' { return text }
   number = text.cut_text("   ").0.cut_text(" | ").0.trim_end_chars(closing_marks)
   groups = number.split_text("  ")
   for at, group in groups {

@@ -27,8 +27,7 @@ pub fn Line.new(printed: Str) -> Line {
       plain.push(' ')
     } else {
       text.push_char(character)
-      ends_no = character is '°' | 'º' and plain.last_bytes(1) is "N" | "n"  // as in "Account N°"
-      plain.push_char(if ends_no { 'o' } else { nearest_ascii(character) })
+      plain.push_char(nearest_ascii(character, before: plain))
     }
   }
 
@@ -40,13 +39,14 @@ fn is_spacing(character: Char) -> Bool {
     or character.is_unsafe_to_print()
 }
 
-fn nearest_ascii(character: Char) -> Char {
+fn nearest_ascii(character: Char, before: Str) -> Char {
   match character {
     ' '..='~' => character
     '\u{2010}'..='\u{2015}' | '−' => '-'
     '•' | '●' | '·' | '×' | '…' => '*'
     '£' | '€' | '¥' | '₹' => '$'
     '№' => '#'
+    '°' | 'º' if before.last_bytes(1) is "N" | "n" => 'o'  // as in "Account N°"
     else => {
       folded = text_search.fold("{character}")
       if folded.size == 1 { Char(folded[0]) } else { '?' }
