@@ -54,8 +54,8 @@
 - Two spaces after one of those, or after `Card`, `Policy`, `Credit note`, `Receipt` or `Bill`, what
   may be a house number gives way to a later number with that kind of label, and is otherwise taken.
 - Groups that are two spaces apart are read just as with one, so `2041  7733  GBP` is 20417733. A tab counts as two
-  spaces. A bar, or a point at the line's end, ends them too. Below a label, they're only one number if that gives
-  both lines as many columns.
+  spaces, or as a wider gap in a line that has both. A bar, or a point at the line's end, ends the groups too. Below a
+  label, they're only one number if that gives both lines as many columns.
 - A page's account is the first in its heading, leaving out those that money is paid to or from. Failing
   that, it's an IBAN or a card or policy number. It has at least three characters, as a customer number does,
   and only a number's first 100 characters are read.

@@ -739,6 +739,7 @@ const group_layouts: List<Text> = [
   "@  #.",
   "Sort code 40-11-22   @ #   1234",
   "@: #     Branch: Otley",
+  "@: #\tBranch: Otley",
   "@: # | Branch: Otley",
   "@\n#",
   "Sheet     @     Branch\n41     #     Otley",

@@ -16,12 +16,13 @@ pub fn read(page: [u8]) -> List<Line> {
 }
 
 pub fn Line.new(printed: Str) -> Line {
+  // A tab separates columns, as two spaces do. In a line with both, it's the wider gap.
+  tab = if printed.has('\t') and printed.trim().contains("  ") { "   " } else { "  " }
   var text = "", plain = ""
   for character in printed.chars {
     if character == '\t' {
-      // A tab separates columns, as two spaces do.
-      text.add("  ")
-      plain.add("  ")
+      text.add(tab)
+      plain.add(tab)
     } else if is_spacing(character) {
       text.push(' ')
       plain.push(' ')
