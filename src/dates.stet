@@ -158,18 +158,31 @@ fn read_month(text: Str) -> YearMonth? {
 fn lone_date(heading: [Line], order: Order) -> Dating? {
   rows = heading.map(label_rows.split)
   for row, columns in rows {
-    for at, column in columns {
-      some((date, "")) = read_range_end(column.plain, order) else continue
+    printed = columns.map(column => read_range_end(column.plain, order))
+    is_alone = printed.count(reading => reading is not none) == 1
+    for at, reading in printed {
+      some((date, "")) = reading else continue
       is_beside_other = columns.get(at - 1) is some(left)
         and (left.starts_with(other_events) or is_other_label(left))
       is_below_other = rows.get(row - 1) is some(above)
-        and above.size == columns.size
-        and is_other_label(above[at])
+        and if above.size == columns.size {
+          is_other_label(above[at])
+        } else {
+          is_alone and asks_only_for_other_dates(above)
+        }
+
       if not is_beside_other and not is_below_other { return date }
     }
   }
 
   none
+}
+
+// A row with a number in it may have its own values.
+fn asks_only_for_other_dates(labels: [Line]) -> Bool {
+  if labels.any(label_rows.has_number) { return false }
+  asking = labels.filter(label => label.has(date_labels) or label.has(period_labels))
+  not asking.is_empty() and asking.all(is_other_label)
 }
 
 // Reads a date, or a range such as "1 May 2026 to 31 May 2026" and gives its end.

@@ -390,6 +390,8 @@ test "another date neither dates a page nor hides its own, in any layout" {
     "@\n#",
     "@:\n#",
     "Branch   @\nLeeds   #",
+    "Branch @\nLeeds   #",
+    "Branch   @\n#",
     "| @ | # |",
     "Branch | @\nLeeds | #",
   )
