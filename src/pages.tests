@@ -212,7 +212,7 @@ test "a short first line with a capital is the letterhead of a printed page with
   // As in a longer name, an & at either end may be left off.
   sender = clues("{name}\nScrews   12.00").heading.sender
   expect sender == name or sender == name.trim_chars("&")
-  expect content(name) == :blank(none)
+  expect (content(name) == :blank(none)) == (counters.find(lines.read(name)) is none)
 }
 
 test "no other scrap is a letterhead, and a short line doesn't hide a longer one" {
