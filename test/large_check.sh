@@ -3,15 +3,17 @@
 set -eu
 
 # Checks documents that are titled $1, with $2 different letterheads and $3 different numbers. That
-# takes about a second, and the limit leaves room for a slow machine.
+# takes about a second, and the limit leaves room for a slow machine. Each letterhead ends in $4.
 check() {
-  awk -v title="$1" -v senders="$2" -v numbers="$3" 'BEGIN {
+  awk -v title="$1" -v senders="$2" -v numbers="$3" -v trade="${4-}" 'BEGIN {
     seed = 1
     for (at = 0; at < senders; at++) {
       for (size = 0; size < 20; size++) {
         seed = seed * 16807 % 2147483647
         name[at] = name[at] substr("ADEFGHJKLMPQTUVWXYZ", seed % 19 + 1, 1)
       }
+
+      if (trade) name[at] = substr(name[at], 1, 10) " " trade
     }
 
     for (at = 0; at < 10000; at++) {
@@ -38,6 +40,9 @@ expect_lines 10000 '^    missing: '
 
 check Statement 10000 1
 expect_lines 10000 '^    missing: '
+
+check Statement 2000 1 'Plumbing Heating Building Supplies Wholesale Limited'
+expect_lines 2000 '^    missing: '
 
 check Invoice 1 5000
 expect_lines 5000 '^invoice twice: '

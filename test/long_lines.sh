@@ -19,3 +19,8 @@ done
 
 # A heading of long lines, each of which asks for a payment.
 expect_quick "Sort code  pay to  $(printf 'Account %.0s' $(seq 1000))\\n"
+
+# Each kind of value that's passed over, and each that's looked for on a nearly blank page.
+for unit in 'Trade Account  120 High ' 'Card  1234  ' 'Direct Debit account ' 'Maturity date ' '$1 '; do
+  expect_quick "$unit"
+done
