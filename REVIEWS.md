@@ -1,4 +1,6 @@
 # Reviews
+Each review describes the commit that it names. Bugs 1, 2, 3, 5 and 10 have since been fixed, within the limits that
+README.md gives, and so have the short receipt that was judged blank and the `Print date`.
 
 ## 2027-01-08, at 373f206
 I read the code, and ran the built program on made-up pages:
