@@ -31,7 +31,7 @@
 11. A boundary that falls as I asked, by `--split` or `--join`, is never marked for review, on either side.
 12. Each answer of mine is carried out, or I'm told that it wasn't. Only rules 2 and 3 outrank one.
 13. Neither a house number beside a title, nor groups of four that are two spaces apart, lets pages with clearly
-    different accounts be joined.
+    different accounts be joined. README.md says which layouts count as those.
 14. In the check, firms whose letterheads are told apart never share an account or a set of invoices.
 15. No other date on a page with a statement date and no greeting changes how it's dated.
 
