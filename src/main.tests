@@ -69,15 +69,16 @@ test "--out saves each document, and its notes if it has any" with scenarios {
 }
 
 test "a folder that has files in it is left alone" with scenarios {
+  name = each(invoice_name, "mine")
   with_tool(() => {
-    write_file("box/{invoice_name}.txt", "mine")
+    write_file("box/{name}.txt", "mine")
     result = run_command("scan -o box")
     expect result == CommandResult {
       exit_code: 3,
       stderr: "unpile: can't write: \"box\": the folder isn't empty\n",
     }
 
-    expect read_file("box/{invoice_name}.txt") == "mine"
+    expect read_file("box/{name}.txt") == "mine"
     expect read_file("box/{statement_name}.txt") is none
   })
 }
@@ -1253,6 +1254,127 @@ test "other dates and balances aren't taken for a statement's own" with scenario
       "first-bank 20417733: 0001, 0002, 0003",
       "    missing: 2026-03",
       "not checked: 0004",
+    ],
+    "--check 2026-01..2026-04",
+  )
+}
+
+test "--month-first only decides a date that's valid both ways" with scenarios {
+  sale = "Acme Ltd\nINVOICE\nInvoice No: 1045\nDate: 03/04/2026\nTotal due   84.00\n"
+    + "Page 1 of 1\n\u{c}\u{c}"
+  credit = "Quill Office Supplies\nCREDIT NOTE\nCredit note no: CN-22\nDate: 25/04/2026\n"
+    + "Pens   4.00\nPage 1 of 1\n"
+  with_tool(() => {
+    expect run_command("--month-first", input: sale + credit) == CommandResult {
+      stdout: "=== 0001_2026-03-04_acme-ltd_invoice_1045 (scan pages 1-2, 1 blank)\n{sale}\n"
+        + "=== 0002_2026-04-25_quill-office-supplies_credit-note_cn22 (scan page 3)\n"
+        + "{credit}\u{c}\n",
+    }
+  })
+}
+
+fn only_page(fields: Str) -> Text { "First Bank\nStatement\n{fields}\nPage 1 of 1\n" }
+
+test "a page with several numbers is named for the one that's preferred" with scenarios {
+  expect_listing(
+    [
+      only_page("Card number: ****1204\nAccount number: 20417733"),
+      "First Bank\nStatement of Account 120 High Street\nIBAN: GB29 NWBK 6016 1331 9268 19\n"
+        + "Page 1 of 1\n",
+      "First Bank\nStatement of Account 4410 Okafor\nBranch: Otley\nPage 1 of 1\n",
+      only_page("Customer number: 7710245\nCard number: ****9046"),
+      only_page("Policy number: 31882450\nCustomer number: 3342119"),
+      only_page("Business Account 0345 740 4404\nAccount number: 66025511"),
+    ],
+    [
+      "=== 0001_first-bank_statement_acct-7733 (scan page 1)",
+      "=== 0002_first-bank_statement_acct-6819 (scan page 2)",
+      "=== 0003_first-bank_statement_acct-4410 (scan page 3)",
+      "=== 0004_first-bank_statement_acct-0245 (scan page 4)",
+      "=== 0005_first-bank_statement_acct-2450 (scan page 5)",
+      "=== 0006_first-bank_statement_acct-5511 (scan page 6)",
+    ],
+  )
+}
+
+test "a row's number and date are read between bars, tabs or spaces" with scenarios {
+  rows = [
+    "| Sort code | Account number | Statement date |\n| 40-11-22 | 2041 7733 | 31 January 2026 |",
+    "Statement date\tAccount number\n28 February 2026\tKT-4410-A",
+    "Card number | Date\n****9046 | 31/03/2026",
+    "Account number     Branch\n3188  2450     Otley\nMaturity date   Date\n4 May 2027   30 April 2026",
+  ]
+  expect_listing(rows.map(only_page), [
+    "=== 0001_2026-01-31_first-bank_statement_acct-7733 (scan page 1)",
+    "=== 0002_2026-02-28_first-bank_statement_acct-410a (scan page 2)",
+    "=== 0003_2026-03-31_first-bank_statement_acct-9046 (scan page 3)",
+    "=== 0004_2026-04-30_first-bank_statement_acct-2450 (scan page 4)",
+  ])
+}
+
+test "repeated, shuffled and uncounted pages are noted, and so is a loose one" with scenarios {
+  march = [1, 1, 2, 3].map(number => "{first_bank}\n{dated("31 March")}\nPage {number} of 3\n")
+  april = [1, 3, 2].map(number => "{humber_bank}\n{dated("30 April")}\nPage {number} of 3\n")
+  others: List<Text> = [
+    "Acme Ltd\nINVOICE\nInvoice No: 1045\nOak   12.00\nPage 1 of 3\n",
+    "Invoice No: 1045\nAsh   14.00\n",
+    "Invoice No: 1045\nTotal due   26.00\nPage 3 of 3\n",
+    "Terms and Conditions\nGoods remain ours until they are paid for.\n",
+    "Metro Fuel\nStatement\nAccount number: 77301204\nBalance brought forward   100.00\n"
+      + "Balance carried forward   240.00\n",
+  ]
+  expect_listing(march + april + others, [
+    "=== 0001_2026-03-31_first-bank_statement_acct-7733 (scan pages 1-4)",
+    "    note: page 1 is here more than once",
+    "=== 0002_2026-04-30_humber-bank_statement_acct-9046 (scan pages 5-7)",
+    "    note: the pages were scanned out of order",
+    "=== 0003_acme-ltd_invoice_1045 (scan pages 8-11)",
+    "    note: scan page 9 has no clear counter, and is taken as page 2",
+    "=== 0004_metro-fuel_statement_acct-1204_INCOMPLETE (scan page 12)",
+    "    note: it starts partway through, so earlier pages may be missing",
+    "    note: it stops partway through, so later pages may be missing",
+  ])
+}
+
+test "a join of two whole statements of different accounts is refused" with scenarios {
+  expect_listing(
+    [only_page("Account number: 20417733"), only_page("Account number: 55129046")],
+    [
+      "=== 0001_first-bank_statement_acct-7733 (scan page 1)",
+      "=== 0002_first-bank_statement_acct-9046 (scan page 2)",
+    ],
+    "--join 2",
+    stderr: refusal("--join 2", differs("account or customer number")),
+  )
+}
+
+test "--split parts the first printed page from blank ones, but not from its back" with scenarios {
+  expect_listing(
+    ["", "", "{first_bank}\n{dated("31 March")}\nPage 1 of 1\n", ""],
+    [
+      "=== 0001_blank (scan pages 1-2, 2 blank)",
+      "=== 0002_2026-03-31_first-bank_statement_acct-7733 (scan pages 3-4, 1 blank)",
+    ],
+    "--split 3,4",
+    stderr: refusal("--split 4", blank_page),
+  )
+}
+
+test "a masked card with no letterhead is one account, and covers its whole months" with scenarios {
+  expect_listing(
+    [
+      "Statement\nCard number: 4111 **** **** 7733\n{dated("31 January")}\n"
+        + "Previous balance   10.00\nNew balance   240.00\nPage 1 of 1\n",
+      "Statement\nCard number: **** 7733\n{dated("2 April")}\n"
+        + "Statement period: February to March 2026\n"
+        + "Previous balance   240.00\nNew balance   75.00\nPage 1 of 1\n",
+    ],
+    [
+      "=== 0001_2026-01-31_statement_acct-7733 (scan page 1)",
+      "=== 0002_2026-04-02_statement_acct-7733 (scan page 2)",
+      "=== check of 2026-01 to 2026-04",
+      "unknown 4111****7733: 0001, 0002",
+      "    missing: 2026-04",
     ],
     "--check 2026-01..2026-04",
   )
