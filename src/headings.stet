@@ -7,6 +7,7 @@ import ./dates { Range }
 import ./identifiers { Identifier }
 import ./label_rows
 import ./lines { Line, is_prose }
+import ./printed_numbers
 import ./senders { Sender }
 import ./statement_dates { StatementDate }
 
@@ -279,8 +280,8 @@ fn with_stacked_fields(heading: [Line], split: fn(Line) -> List<Line>) -> List<L
 // The groups of "2041  7733" only look like columns. It's none if the line has no such groups.
 fn with_closed_groups(line: Line) -> Line? {
   parts = line.plain.split_text("   ").map(text => text.trim())
-  if parts.all(text => identifiers.close_groups(text) == text) { return none }
-  Line(parts.map(identifiers.close_groups).join("   "))
+  if parts.all(text => printed_numbers.close_groups(text) == text) { return none }
+  Line(parts.map(printed_numbers.close_groups).join("   "))
 }
 
 fn read_title(line: Line) -> Kind? {

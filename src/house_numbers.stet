@@ -40,7 +40,7 @@ const max_house_number_size = 4
 
 // As "120", "14A" and "12-14" are.
 fn is_short_number(word: Str) -> Bool {
-  read_groups(word) is some(number)
+  printed_numbers.read_groups(word) is some(number)
     and number.size <= max_house_number_size
     and number.bytes[..number.size - 1].all(misreads.is_digit_like)
 }
@@ -50,5 +50,12 @@ fn starts_with_word(text: Str) -> Bool {
   word = text.cut(' ').0
   text.size > 1
     and word.bytes.any(byte => byte.is_letter())
-    and (not has_digit(word) or is_misread_word(word))
+    and (not printed_numbers.has_digit(word) or printed_numbers.is_misread_word(word))
+}
+
+// Columns often run together, as in "20417733 12 High Street".
+pub fn is_house_number(before: Str, after: Str) -> Bool {
+  is_word_next =
+    after.size > 2 and after[0] == ' ' and after[1].is_letter() and after[2].is_letter()
+  is_word_next and before.size >= min_local_number_size and not before.has(' ')
 }

@@ -6,6 +6,7 @@ import ./dates
 import ./label_rows { Cell }
 import ./lines { Found, Line }
 import ./misreads
+import ./printed_numbers
 
 pub data Identifier {
   characters: Text,         // digits and capitals, with ? for one that couldn't be read
@@ -279,7 +280,7 @@ fn find_fallback(heading: [Line], labels: [Text]) -> Identifier? {
 
 pub fn find_customer(heading: [Line]) -> Identifier? {
   find_own(heading, customer_labels, found => {
-    read_number(after_bar(found) else skip_number_word(found.value()))
+    printed_numbers.read(after_bar(found) else skip_number_word(found.value()))
   })
 }
 
@@ -332,36 +333,38 @@ fn read_sure_account(found: Found) -> Identifier? {
   is_after_title = found.follows_a_word()
     and not found.follows(["your", "for"])
     and misreads.read_number(first_word) is not none
-  is_doubtful = is_phone_number(account, first_word) or account.is_year()
+  is_doubtful =
+    printed_numbers.is_phone_number(account, first_word) or printed_numbers.is_year(account)
   if is_after_title and is_doubtful { none } else { account }
 }
-
-fn is_phone_number(number: Identifier, first_word: Str) -> Bool {
-  digits = number.characters
-  digits.starts_with("0") and digits.size >= 10 and first_word.size < digits.size
-}
-
-fn Identifier.is_year(self) -> Bool { @characters.to_int() is some(1900..=2099) }
 
 // Rewrites the account below a row of labels as a line "label: value". It's the number under its
 // own label, or else the only unbroken number.
 pub fn account_field_below(labels: Line, values: Line) -> Line? {
-  if not has_digit(values.plain) { return none }
+  if not printed_numbers.has_digit(values.plain) { return none }
   places = labels.find(full_account_labels)
   first = try places.first_where(found => not is_debited(found))
   has_own_value = read_account(first) is some(own)
-    and (not is_misread_word(own.characters) or read_name_code(first, own.characters) is not none)
+    and (not printed_numbers.is_misread_word(own.characters)
+      or read_name_code(first, own.characters) is not none)
   if has_own_value or is_payment_row(labels, values) { return none }
 
   // A line that may be a form's blank field only gives what's right under its label.
   is_row = label_rows.find(labels, account_number_labels) is not none
   if not is_row and label_rows.has_number(labels) { return none }
-  unbroken = if is_row and not names_debited_account(values) { only_unbroken(values) } else { none }
+  unbroken = if is_row and not names_debited_account(values) {
+    printed_numbers.only_unbroken(values)
+  } else {
+    none
+  }
+
   cells = label_rows.cells(labels, values)
   for cell in cells {
     // With other words before it, the label may be a linked account's, or two that ran together.
     // Then its value is only better than a number from a column that's no account's.
-    is_better = places.size == 1 and unbroken is not none and only_unbroken(cell.value) is none
+    is_better = places.size == 1
+      and unbroken is not none
+      and printed_numbers.only_unbroken(cell.value) is none
     is_own = cell.label.starts_with(full_account_labels) or is_shared_label(cell.label)
     if (is_own or is_better) and account_field_in(cell) is some(field) { return field }
   }
@@ -369,7 +372,7 @@ pub fn account_field_below(labels: Line, values: Line) -> Line? {
   number = try unbroken
   is_other_field = cells.any(cell => {
     (is_reference_label(cell.label) or names_debited_account(cell.label))
-      and only_unbroken(cell.value) == number
+      and printed_numbers.only_unbroken(cell.value) == number
   })
 
   if is_other_field { none } else { Line("Account: {number.characters}") }
@@ -407,40 +410,30 @@ fn account_field_in(cell: Cell) -> Line? {
   // A bare "Account:" allows a product's name, but only a full label allows a code like "ACME1".
   value = cell.value.plain
   has_product = value.words().list() is [name, number]
-    and not has_digit(name)
-    and read_unbroken(number) is not none
+    and not printed_numbers.has_digit(name)
+    and printed_numbers.read_unbroken(number) is not none
   is_loose = not has_product and read_loose_form(found, value) is not none
   needs_label = is_shared or is_loose or read_name_code(found, value) is not none
   field = Line("{if needs_label { cell.label.text } else { "Account" }}: {cell.value.text}")
   account = try read_account(try field.find(account_labels).first())
 
   // Values may have run together, and left as many columns as there are labels by chance.
-  if only_unbroken(cell.value) is some(number) and adds_a_sort_code(account, number) {
+  if printed_numbers.only_unbroken(cell.value) is some(number)
+      and adds_a_sort_code(account, number) {
     if not value.contains(" - ") { return none }
   }
 
   // Below a form's blank field, there may be "123 High Street".
-  is_address = account.characters.size < min_unbroken_size
+  is_address = account.characters.size < printed_numbers.min_unbroken_size
     and cell.value.plain.cut_last(' ').1 is some(word)
     and word.size > 1
-    and not has_digit(word)
+    and not printed_numbers.has_digit(word)
   if is_address or account.characters.size < min_account_size { none } else { field }
 }
 
 fn adds_a_sort_code(whole: Identifier, part: Identifier) -> Bool {
   extra = whole.characters.size - part.characters.size
   whole.characters.contains(part.characters) and min_sort_code_size <= extra <= max_sort_code_size
-}
-
-fn only_unbroken(values: Line) -> Identifier? {
-  words = values.plain.words().list()
-  parts = words.flat_map(word => if read_unbroken(word) is none {
-    word.split('|').list()
-  } else {
-    [word]
-  })
-
-  if parts.filter_map(read_unbroken) is [number] { number } else { none }
 }
 
 const reference_labels: List<Text> = ["invoice", "credit note", "receipt", "bill"]
@@ -460,7 +453,7 @@ fn is_mentioned(found: Found) -> Bool { found.follows(mentioning_words) }
 fn read_reference(found: Found) -> Identifier? {
   value = skip_number_word(found.value())
   is_bare = found.after.trim_start().starts_with("|")
-  read_number(if is_bare { value } else { value.trim_prefix("| ").trim_start() })
+  printed_numbers.read(if is_bare { value } else { value.trim_prefix("| ").trim_start() })
 }
 
 fn find(
@@ -495,7 +488,7 @@ fn is_part_of_a_number(label: Str) -> Bool {
 
 // As in "Statement of Account 2026".
 fn is_year_in_title(found: Found, identifier: Identifier) -> Bool {
-  found.follows(["of", "privacy"]) and identifier.is_year()
+  found.follows(["of", "privacy"]) and printed_numbers.is_year(identifier)
 }
 
 // Words that are further than this before a label don't change its meaning.
@@ -547,13 +540,15 @@ fn read_account(found: Found) -> Identifier? {
 fn read_with_sort_code(value: Str) -> Identifier? {
   (code, rest) = value.first_bytes(max_shared_value_bytes).cut(' ')
   if not is_sort_code(code) { return none }
-  number = try read_unbroken((try rest).trim_chars(sort_code_gaps).cut(' ').0)
-  Identifier { characters: restore_digits(code.replace("-", "")) + number.characters }
+  number = try printed_numbers.read_unbroken((try rest).trim_chars(sort_code_gaps).cut(' ').0)
+  Identifier {
+    characters: printed_numbers.restore_digits(code.replace("-", "")) + number.characters,
+  }
 }
 
 fn is_sort_code(word: Str) -> Bool {
   pairs = word.split('-').list()
-  pairs.size == 3 and pairs.all(pair => pair.size == 2) and has_digit(word)
+  pairs.size == 3 and pairs.all(pair => pair.size == 2) and printed_numbers.has_digit(word)
 }
 
 // Whether what was found is the start of one of these labels, as "Account" is of "Account no".
@@ -571,7 +566,7 @@ const column_titles: List<Text> = [
 // Reads a code such as "ACME1" or "OKAFOR-01". After a bare "Account", it may be a misread word.
 fn read_name_code(found: Found, value: Str) -> Identifier? {
   if not has_label(found, full_account_labels) { return none }
-  code = value.first_bytes(max_context_bytes).cut(' ').0.trim_chars(word_edges)
+  code = value.first_bytes(max_context_bytes).cut(' ').0.trim_chars(printed_numbers.word_edges)
   name = code[..code.skip(0, capitals)]
   digits = code[name.size..].trim_prefix("-").trim_prefix("/")
   if name.is_empty() or digits.parse_digits(10) is none { return none }
@@ -586,7 +581,7 @@ fn after_bar(found: Found) -> Str? {
   cell = lines.skip_punctuation(try skip_number_word(found.value()).strip_prefix("|"))
   if ends_with_other_party(found.before.trim_chars(cell_edges)) { return none }
   is_named = Line(found.label + found.after.cut('|').0).starts_with(full_account_labels)
-  if is_named or read_unbroken(cell.cut(' ').0) is not none { cell } else { none }
+  if is_named or printed_numbers.read_unbroken(cell.cut(' ').0) is not none { cell } else { none }
 }
 
 // Whether two labels share a value, as "Sort code / Account no" do. Their slash may have been lost.
@@ -608,7 +603,7 @@ fn after_sort_code(text: Str) -> Str? {
   var end = 0, size = 0
   while size < min_sort_code_size {
     start = text.skip(end, sort_code_gaps)
-    end = text.skip(start, group_bytes)
+    end = text.skip(start, printed_numbers.group_bytes)
     if end == start { return none }
     size += end - start
   }
@@ -649,7 +644,7 @@ fn before_sort_code(value: Str) -> Text {
 }
 
 fn starts_with_sort_code(text: Str) -> Bool {
-  read_groups(text.trim_start().cut('/').0) is some(code)
+  printed_numbers.read_groups(text.trim_start().cut('/').0) is some(code)
     and min_sort_code_size <= code.size <= max_sort_code_size
 }
 
@@ -664,7 +659,7 @@ fn read_after_product(found: Found) -> Identifier? {
   for _ in 0..max_product_words {
     start = value.skip(name_size, " ")
     name_size = start + value[start..].find_or_end(' ')
-    if read_unbroken(value[name_size..].trim_start().cut(' ').0) is some(number) {
+    if printed_numbers.read_unbroken(value[name_size..].trim_start().cut(' ').0) is some(number) {
       return if is_product_name(value[..name_size]) { number } else { none }
     }
   }
@@ -674,11 +669,11 @@ fn read_after_product(found: Found) -> Identifier? {
 
 fn is_product_name(name: Str) -> Bool {
   line = Line(name)
-  is_prefix = name.size <= 2 and is_letter_code(name)                 // as in "KT 441099"
-  is_first_group = name.words().last()?.parse_digits(10) is not none  // as in "20 417733"
+  is_prefix = name.size <= 2 and printed_numbers.is_letter_code(name)  // as in "KT 441099"
+  is_first_group = name.words().last()?.parse_digits(10) is not none   // as in "20 417733"
   is_account = read(name) is some(code)
     and code.characters.size >= min_account_size
-    and not is_misread_word(code.characters)
+    and not printed_numbers.is_misread_word(code.characters)
   runs_into_a_field = name.has(':') or name.contains("   ") or line.has(sort_code_labels)
   is_payment = line.has(all_payment_phrases)
     or line.starts_with(other_party_words)
@@ -690,36 +685,12 @@ fn is_product_name(name: Str) -> Bool {
 fn names_other_account(line: Line) -> Bool { line.find(account_labels).any(is_other_party) }
 fn names_debited_account(line: Line) -> Bool { line.find(account_labels).any(is_debited) }
 
-const min_unbroken_size = 6
-const word_edges = ascii_set(".,;:#*|()")
-
-// Reads a word that's a number of six digits or more, with no hyphen, point or slash in it.
-fn read_unbroken(word: Str) -> Identifier? {
-  digits = word.trim_chars(word_edges)
-
-  // One real digit may be a misread letter, as in "Gi1lis".
-  is_number = digits.bytes.count(byte => byte.is_digit()) >= 2
-    and digits.bytes.all(byte => misreads.is_digit_like(byte) or byte is '?' | '~')
-  if not is_number or digits.size < min_unbroken_size { return none }
-  Identifier { characters: restore_digits(digits) }
-}
-
 const number_words: List<Text> = [
   "number is", "number", "num", "no", "nr", "id", "reference", "ref",
 ]
 
-const ending_words: List<Text> = ["ending in", "ending with", "ending", "ends in"]
-const mask = ascii_set("*xX")
-const masked_number_bytes = ascii_set("*xX -0123456789")
-
-const unmasked_bytes = ascii_set_where(byte => {
-  (misreads.is_digit_like(byte) and byte != '|') or byte is ' ' | '-' | '?' | '~'
-})
-
-const group_bytes = ascii_set_where(byte => lines.is_alphanumeric(byte) or byte is '?' | '~' | '|')
-
 // Reads what follows a label, such as "No. 2041 7733" or "ending in 7733".
-fn read(value: Str) -> Identifier? { read_number(skip_number_word(value)) }
+fn read(value: Str) -> Identifier? { printed_numbers.read(skip_number_word(value)) }
 
 // A comma there is a misread point.
 const number_word_punctuation = ascii_set(" .,:=")
@@ -729,125 +700,8 @@ fn skip_number_word(value: Str) -> Str {
   var rest = lines.strip_label(value, number_words) else return lines.skip_punctuation(value)
   if rest.trim_start().starts_with("(")
       and rest.first_bytes(max_context_bytes).find(')') is some(end) {
-    if not has_digit(rest[..end]) { rest = rest[end + 1..] }
+    if not printed_numbers.has_digit(rest[..end]) { rest = rest[end + 1..] }
   }
 
   lines.skip_punctuation(rest[rest.skip(0, number_word_punctuation)..])
-}
-
-// This is over twice an IBAN in groups. It keeps the work for each label in a long line small.
-const max_number_bytes = 100
-
-const spaced_group_size = 4
-const spaced_group_bytes = ascii_set_where(byte => group_bytes.has(byte) or mask.has(byte))
-
-// Rewrites "2041  7733" with single spaces, if it fills the text up to any wider gap or bar.
-pub fn close_groups(text: Str) -> Text {
-  if text.get(spaced_group_size + 1) != ' ' { return text }
-  number = text.cut_text("   ").0.cut_text(" | ").0.trim_end_chars(closing_marks)
-  groups = number.split_text("  ")
-  for at, group in groups {
-    fits =
-      group.size == spaced_group_size or (group.size < spaced_group_size and at == groups.size - 1)
-    if not fits or group.skip(0, spaced_group_bytes) < group.size { return text }
-  }
-
-  groups.join(" ") + text[number.size..]
-}
-
-fn read_number(value: Str) -> Identifier? {
-  text = close_groups(value.first_bytes(max_number_bytes))
-  if lines.strip_label(text, ending_words) is some(ending) {
-    return Identifier {
-      characters: try read_groups(lines.skip_punctuation(ending)),
-      is_masked: true,
-    }
-  }
-
-  if split_at_mask(text) is some((start, ending)) {
-    before_mask = restore_digits(start.replace(" ", "").replace("-", ""))
-    return Identifier { characters: try read_groups(ending), is_masked: true, before_mask }
-  }
-
-  Identifier { characters: try read_groups(text) }
-}
-
-// Returns what's before the mask in "4111 XXXX XXXX 7733", and the text from the last digits on.
-fn split_at_mask(text: Str) -> (Str, Str)? {
-  lead = text[..text.skip(0, unmasked_bytes)]
-  if not lead.words().all(word => has_digit(word) or word == "-") { return none }
-  (number, _) = text[..text.skip(lead.size, masked_number_bytes)].cut_text("  ")
-  last = try number.bytes.find_last_where(byte => mask.has(byte))
-  if number[last] != '*' and number.bytes.count(byte => mask.has(byte)) < 2 { return none }
-  start = number.skip(last + 1, ascii_set(" -"))
-  if start < number.size { (lead, text[start..]) } else { none }
-}
-
-// Reads groups of characters that are joined by single spaces, hyphens, dots or slashes.
-fn read_groups(text: Str) -> Text? {
-  var characters = "", at = 0
-  while at < text.size {
-    end = text.skip(at, group_bytes)
-    group = text[at..end].trim_chars("|")
-    is_spaced = at > 0 and text[at - 1] == ' '
-    if (at == 0 or is_spaced) and begins_other_field(text[at..]) { break }
-    if is_spaced and is_house_number(before: text[..at - 1], after: text[end..]) { break }
-
-    // After a space, only an IBAN has letters. Others are words, as in "7733 PAGE 2".
-    is_bank_code = characters.size == 4 and characters[0].is_letter() and characters[3].is_digit()
-    if has_digit(group) and not is_misread_word(group) {
-      characters.add(restore_digits(group))
-    } else if is_letter_code(group) and (not is_spaced or is_bank_code) {
-      characters.add(group)
-    } else {
-      break
-    }
-
-    if text.get(end) is not some(' ' | '-' | '.' | '/') { break }
-    at = end + 1
-  }
-
-  if has_digit(characters) { characters } else { none }
-}
-
-fn has_digit(text: Str) -> Bool { text.bytes.any(byte => byte.is_digit()) }
-
-// As in "Account 5tatement": it has real letters, and only lone digits that look like letters.
-fn is_misread_word(group: Str) -> Bool {
-  runs = group.bytes.split_where(byte => not byte.is_digit())
-  group.bytes.any(byte => byte.is_letter() and not misreads.is_digit_like(byte))
-    and runs.all(run => run is [] | ['0' | '1' | '5' | '8' | '9'])
-}
-
-fn is_letter_code(group: Str) -> Bool {
-  is_word = group is "TO" | "OF" | "FOR" | "PAGE" | "DATE" | "TYPE"
-  1 <= group.size <= 4 and group == group.upper_ascii() and not is_word
-}
-
-fn begins_other_field(text: Str) -> Bool {
-  dates.read_prefix(text, :day_first) is not none
-    or dates.starts_with_month(text)
-    or amounts.read_prefix(text) is not none
-}
-
-// Columns often run together, as in "20417733 12 High Street".
-fn is_house_number(before: Str, after: Str) -> Bool {
-  is_word_next =
-    after.size > 2 and after[0] == ' ' and after[1].is_letter() and after[2].is_letter()
-  is_word_next and before.size >= min_local_number_size and not before.has(' ')
-}
-
-// B, G, S and Z are kept, since they may be real. They're compared by their shapes.
-fn restore_digits(group: Str) -> Text {
-  var restored = ""
-  for byte in group.bytes {
-    restored.push_char(Char(match byte {
-      'B' | 'G' | 'S' | 'Z' => byte
-      '~' => '?'
-      'I' | 'O' | 'Q' if not group.bytes.all(misreads.is_digit_like) => byte
-      else => misreads.as_digit(byte) else byte.upper_ascii()
-    }))
-  }
-
-  restored
 }

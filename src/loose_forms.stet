@@ -4,7 +4,7 @@ part of identifiers
 
 // Reads a value that follows an account's label.
 fn read_labeled(found: Found, value: Str) -> Identifier? {
-  read_loose_form(found, value) else read_number(value) else read_bracketed(value)
+  read_loose_form(found, value) else printed_numbers.read(value) else read_bracketed(value)
 }
 
 // As in "Account #MAR 001", a letter may come right after a number sign.
@@ -12,40 +12,49 @@ fn has_full_label(found: Found) -> Bool {
   has_label(found, full_account_labels) or found.after.trim_start().starts_with("#")
 }
 
-const closing_marks = ascii_set(".,;| ")
-
 // Reads "123.456.78", "OKAFOR 01", "KT4410 A", "4410-a" or "001 - 20417733", if it fills the rest
-// of its column after more than a bare "Account". It's none if `read_number` is enough.
+// of its column after more than a bare "Account". It's none if the usual reading is enough.
 fn read_loose_form(found: Found, value: Str) -> Identifier? {
   // A bar that's still there is one that `after_bar` refused.
   if not has_full_label(found) or value.starts_with("|") { return none }
-  columns = label_rows.split(Line(close_groups(value.first_bytes(max_shared_value_bytes))))
-  column = (try columns.first()).plain.trim_end_chars(closing_marks)
+  columns =
+    label_rows.split(Line(printed_numbers.close_groups(value.first_bytes(max_shared_value_bytes))))
+  column = (try columns.first()).plain.trim_end_chars(printed_numbers.closing_marks)
   if column.size > max_context_bytes or has_other_field(column) { return none }
 
   (front, suffix) = split_suffix(column)
   joined = front.replace(" - ", "-")
   (name, number) = split_name(joined)
   groups = number.split_in(ascii_set(" -./"))
-  if not groups.all(is_number_group) or not number.words().all(has_digit) { return none }
-
-  whole = Identifier {
-    characters: restore_digits(name) + groups.map(restore_digits).join("") + suffix,
+  if not groups.all(is_number_group) or not number.words().all(printed_numbers.has_digit) {
+    return none
   }
 
-  if read_number(value) is some(usual) and (usual.is_masked or usual == whole) { return none }
+  whole = Identifier {
+    characters: printed_numbers.restore_digits(name)
+      + groups.map(printed_numbers.restore_digits).join("")
+      + suffix,
+  }
+
+  if printed_numbers.read(value) is some(usual) and (usual.is_masked or usual == whole) {
+    return none
+  }
+
   whole
 }
 
 // Whether a word is this account, printed as 123.456.78 is. Then it only looks like an amount.
 pub fn is_dotted_form(word: Str, account: Identifier?) -> Bool {
   word.count(".") >= 2
-    and account?.characters == restore_digits(word.trim_chars(word_edges).replace(".", ""))
+    and account?.characters == printed_numbers.restore_digits(
+      word.trim_chars(printed_numbers.word_edges).replace(".", "")
+    )
 }
 
 fn is_number_group(group: Str) -> Bool {
-  if group.is_empty() or group.skip(0, group_bytes) < group.size { return false }
-  group.bytes.all(misreads.is_digit_like) or (has_digit(group) and not is_misread_word(group))
+  if group.is_empty() or group.skip(0, printed_numbers.group_bytes) < group.size { return false }
+  group.bytes.all(misreads.is_digit_like)
+    or (printed_numbers.has_digit(group) and not printed_numbers.is_misread_word(group))
 }
 
 // An amount or a month may only come first as it does in "123.456.78" and "MAR 001".
@@ -56,7 +65,7 @@ fn has_other_field(column: Str) -> Bool {
   for at, byte in column.bytes {
     if byte != ' ' { continue }
     rest = column[at + 1..]
-    if begins_other_field(rest) or is_sort_code(rest) { return true }
+    if printed_numbers.begins_other_field(rest) or is_sort_code(rest) { return true }
   }
 
   false
@@ -70,16 +79,22 @@ fn split_suffix(column: Str) -> (Str, Text) {
   front = column.trim_end_chars(letters)
   suffix = column[front.size..]
   if front.ends_with(" ") {
-    is_code = suffix.size <= 2 and is_letter_code(suffix) and suffix is not "CR" | "DR"
+    is_code =
+      suffix.size <= 2 and printed_numbers.is_letter_code(suffix) and suffix is not "CR" | "DR"
     return if is_code { (front.trim_end_chars(ascii_set(" -")), suffix) } else { (column, "") }
   }
 
   is_linked = front.last_bytes(1) is "-" | "/" | "."
-  if not is_linked or not is_letter_code(suffix.upper_ascii()) { return (column, "") }
+  if not is_linked or not printed_numbers.is_letter_code(suffix.upper_ascii()) {
+    return (column, "")
+  }
 
   // As in "4410-Ol".
   is_misread = suffix.has('l') and suffix.bytes.all(misreads.is_digit_like)
-  (front[..front.size - 1], if is_misread { restore_digits(suffix) } else { suffix.upper_ascii() })
+  (
+    front[..front.size - 1],
+    if is_misread { printed_numbers.restore_digits(suffix) } else { suffix.upper_ascii() },
+  )
 }
 
 const name_bytes = ascii_set_where(byte => byte is 'A'..='Z' | '0' | '1' | '5' | '8' | 'l')
@@ -103,9 +118,9 @@ fn read_bracketed(value: Str) -> Identifier? {
   (inside, some(_)) =
     (try value.strip_prefix("(")).first_bytes(max_context_bytes).cut(')') else return none
 
-  account = try read_number(inside.trim())
-  is_number = account.characters.size >= min_unbroken_size
-    and not is_phone_number(account, first_word: inside.trim().cut(' ').0)
+  account = try printed_numbers.read(inside.trim())
+  is_number = account.characters.size >= printed_numbers.min_unbroken_size
+    and not printed_numbers.is_phone_number(account, first_word: inside.trim().cut(' ').0)
     and not is_pair_of_years(inside)
   if account.is_masked or is_number { account } else { none }
 }
