@@ -7,6 +7,7 @@ import ./dates { Range }
 import ./identifiers { Identifier }
 import ./label_rows
 import ./lines { Line, is_prose }
+import ./number_labels
 import ./printed_numbers
 import ./senders { Sender }
 import ./statement_dates { StatementDate }
@@ -139,7 +140,7 @@ fn is_transaction(top: [Line], at: Size) -> Bool {
   if top.get(at - 1) is some(above) and not label_rows.has_number(above) {
     (labels, next) = (above.without_edge(), top.get(at + 1)?.without_edge() else Line(""))
     is_list = has_dated_row(labels, row) and has_dated_row(labels, next)
-    if is_list and not labels.has(identifiers.account_number_labels) { return true }
+    if is_list and not labels.has(number_labels.account_number) { return true }
     if is_summary(labels, next) { return false }
   }
 
@@ -162,7 +163,7 @@ fn is_summary(labels: Line, next: Line) -> Bool {
   if labels.starts_with(statement_dates.labels) { return labels.has(["account", "balance"]) }
   if not labels.has(["date"]) or labels.has(transaction_labels) { return false }
   (has_account, has_total) =
-    (labels.has(identifiers.account_number_labels), labels.has(["total", "due"]))
+    (labels.has(number_labels.account_number), labels.has(["total", "due"]))
   if dates.starts_with_day(next.plain) {
     has_account and has_total
   } else {
@@ -305,7 +306,7 @@ const field_words: List<Text> = [
   "amount", "balance", "opening", "closing", "previous", "brought", "carried", "total", "subtotal",
   "continued", "terms", "important", "transactions", "summary", "bill to", "customer", "your",
   "thank you",
-] + identifiers.account_number_labels
+] + number_labels.account_number
 
 // Below one of these, a name is the account's and not the sender's.
 const name_labels: List<Text> = ["name", "holder", "type"]

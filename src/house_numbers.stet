@@ -25,13 +25,13 @@ fn ends_a_title(found: Found) -> Bool {
     or (found.is_one_of(["account"]) and found.follows_a_word() and not is_in_sentence)
 }
 
-const title_endings: List<Text> = card_labels + reference_labels + ["account"]
+const title_endings: List<Text> = number_labels.card + number_labels.reference + ["account"]
 const title_gaps = ascii_set(" -")
 
 // Whether a short number comes next, with a word after it in its column. A colon or "no" before the
 // number shows that it's a label's value.
 fn may_lead_to_address(found: Found) -> Bool {
-  rest = found.after[found.after.skip(0, title_gaps)..].first_bytes(max_context_bytes)
+  rest = found.after[found.after.skip(0, title_gaps)..].first_bytes(number_labels.max_context_bytes)
   (number, some(street)) = rest.cut_text("  ").0.cut(' ') else return false
   found.is_one_of(title_endings) and is_short_number(number) and starts_with_word(street)
 }

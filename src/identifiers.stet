@@ -6,6 +6,7 @@ import ./dates
 import ./label_rows { Cell }
 import ./lines { Found, Line }
 import ./misreads
+import ./number_labels
 import ./printed_numbers
 
 pub data Identifier {
@@ -205,30 +206,6 @@ pub fn shapes(characters: Str) -> List<u8> {
   characters.bytes.map(character => misreads.as_digit(character) else character)
 }
 
-pub const account_number_labels: List<Text> = [
-  "account number", "account no", "account #", "acct number", "acct no", "acct #", "acc number",
-  "acc no", "a/c number", "a/c no",
-]
-
-// Each label that says more than just "Account".
-const full_account_labels: List<Text> = account_number_labels + [
-  "acc #", "a/c #", "account id", "acct id", "acc id", "a/c id", "account ref", "acct ref",
-  "acc ref", "a/c ref", "account reference",
-]
-
-const sort_code_labels: List<Text> = ["sort code"]
-
-// Those of two words match where the space is lost. They come before "acc", which also matches the
-// start of "Acc0untNumber".
-const account_labels: List<Text> = [
-  "account", "acct", "a/c", "account number", "account no", "acct number", "acct no", "a/c no",
-  "acc",
-]
-
-const card_labels: List<Text> = ["card", "policy"]
-const fallback_labels: List<Text> = ["iban"] + card_labels
-const customer_labels: List<Text> = ["customer"]
-
 const payee_words: List<Text> = ["payee", "beneficiary"]
 
 // After one of these, or in a column about a payment, the account is somebody else's.
@@ -246,7 +223,7 @@ const min_account_size = 3
 
 // A page belongs to the first account in its heading.
 pub fn find_account(heading: [Line]) -> Identifier? {
-  find_labeled_account(heading) else find_fallback(heading, fallback_labels)
+  find_labeled_account(heading) else find_fallback(heading, number_labels.stand_in)
 }
 
 // Finds an account that may be a house number, as in "Current Account 120 High Street".
@@ -263,11 +240,13 @@ pub fn find_bank_account(heading: [Line]) -> Identifier? {
     else find_doubtful_account(heading)
 }
 
-pub fn find_card_or_policy(heading: [Line]) -> Identifier? { find_fallback(heading, card_labels) }
+pub fn find_card_or_policy(heading: [Line]) -> Identifier? {
+  find_fallback(heading, number_labels.card)
+}
 
 fn find_labeled_account(heading: [Line]) -> Identifier? {
-  find_own(heading, account_labels, read_sure_account)
-    else find_own(heading, account_labels, read_unless_address)
+  find_own(heading, number_labels.account, read_sure_account)
+    else find_own(heading, number_labels.account, read_unless_address)
 }
 
 fn read_unless_address(found: Found) -> Identifier? {
@@ -275,20 +254,24 @@ fn read_unless_address(found: Found) -> Identifier? {
 }
 
 fn find_fallback(heading: [Line], labels: [Text]) -> Identifier? {
-  find_own(heading, labels, found => read(found.value()))
+  find_own(
+    heading,
+    labels,
+    found => printed_numbers.read(number_labels.skip_number_word(found.value())),
+  )
 }
 
 pub fn find_customer(heading: [Line]) -> Identifier? {
-  find_own(heading, customer_labels, found => {
-    printed_numbers.read(after_bar(found) else skip_number_word(found.value()))
+  find_own(heading, number_labels.customer, found => {
+    printed_numbers.read(after_bar(found) else number_labels.skip_number_word(found.value()))
   })
 }
 
 // Whether the account is just an IBAN, or a card or policy number, below a customer number.
 pub fn has_customer_first(heading: [Line]) -> Bool {
-  fallback = find_fallback(heading, fallback_labels) else return false
+  fallback = find_fallback(heading, number_labels.stand_in) else return false
   find_labeled_account(heading) is none
-    and find_fallback(heading, fallback_labels + customer_labels) != fallback
+    and find_fallback(heading, number_labels.stand_in + number_labels.customer) != fallback
 }
 
 fn find_own(heading: [Line], labels: [Text], read_value: fn(Found) -> Identifier?) -> Identifier? {
@@ -311,7 +294,7 @@ fn is_debited(found: Found) -> Bool {
   found.follows_phrase(direct_debit)
     and not (found.follows_phrase(payment_methods)
       and found.label[0] == 'A'
-      and has_full_label(found))
+      and number_labels.is_full(found))
 }
 
 fn is_other_party(found: Found) -> Bool { ends_with_other_party(found.before.trim_suffix(" ")) }
@@ -321,7 +304,8 @@ const addressee_labels: List<Text> = ["invoice to", "bill to"]
 // "Invoice to" is just the label of an address, unless it's part of a sentence.
 fn ends_with_other_party(text: Str) -> Bool {
   lines.ends_with_word(text, other_party_words)
-    and not (label_rows.split(Line(text.last_bytes(max_context_bytes))).last() is some(column)
+    and not (label_rows.split(Line(text.last_bytes(number_labels.max_context_bytes))).last()
+        is some(column)
       and column.is_label(addressee_labels)
       and column.plain[0] is not 'i' | 'b')
 }
@@ -342,7 +326,7 @@ fn read_sure_account(found: Found) -> Identifier? {
 // own label, or else the only unbroken number.
 pub fn account_field_below(labels: Line, values: Line) -> Line? {
   if not printed_numbers.has_digit(values.plain) { return none }
-  places = labels.find(full_account_labels)
+  places = labels.find(number_labels.full_account)
   first = try places.first_where(found => not is_debited(found))
   has_own_value = read_account(first) is some(own)
     and (not printed_numbers.is_misread_word(own.characters)
@@ -350,7 +334,7 @@ pub fn account_field_below(labels: Line, values: Line) -> Line? {
   if has_own_value or is_payment_row(labels, values) { return none }
 
   // A line that may be a form's blank field only gives what's right under its label.
-  is_row = label_rows.find(labels, account_number_labels) is not none
+  is_row = label_rows.find(labels, number_labels.account_number) is not none
   if not is_row and label_rows.has_number(labels) { return none }
   unbroken = if is_row and not names_debited_account(values) {
     printed_numbers.only_unbroken(values)
@@ -365,7 +349,7 @@ pub fn account_field_below(labels: Line, values: Line) -> Line? {
     is_better = places.size == 1
       and unbroken is not none
       and printed_numbers.only_unbroken(cell.value) is none
-    is_own = cell.label.starts_with(full_account_labels) or is_shared_label(cell.label)
+    is_own = cell.label.starts_with(number_labels.full_account) or is_shared_label(cell.label)
     if (is_own or is_better) and account_field_in(cell) is some(field) { return field }
   }
 
@@ -380,8 +364,9 @@ pub fn account_field_below(labels: Line, values: Line) -> Line? {
 
 // As "Invoice No" is, unless the account's label ran into it.
 fn is_reference_label(label: Line) -> Bool {
-  label.find(reference_labels + ["inv"]).any(found => skip_number_word(found.value()).is_empty())
-    and not label.has(full_account_labels)
+  label.find(number_labels.reference + ["inv"])
+      .any(found => number_labels.skip_number_word(found.value()).is_empty())
+    and not label.has(number_labels.full_account)
 }
 
 fn is_payment_row(labels: Line, values: Line) -> Bool {
@@ -393,8 +378,8 @@ fn is_payment_row(labels: Line, values: Line) -> Bool {
 
 // Whether it's just "Sort code / Account no", in either order.
 fn is_shared_label(label: Line) -> Bool {
-  is_label_pair(label, sort_code_labels, full_account_labels)
-    or is_label_pair(label, full_account_labels, sort_code_labels)
+  is_label_pair(label, number_labels.sort_code, number_labels.full_account)
+    or is_label_pair(label, number_labels.full_account, number_labels.sort_code)
 }
 
 fn is_label_pair(label: Line, first: [Text], second: [Text]) -> Bool {
@@ -403,7 +388,7 @@ fn is_label_pair(label: Line, first: [Text], second: [Text]) -> Bool {
 }
 
 fn account_field_in(cell: Cell) -> Line? {
-  found = try cell.label.find(full_account_labels).first()
+  found = try cell.label.find(number_labels.full_account).first()
   is_shared = is_shared_label(cell.label)
   if not is_shared and not found.value().is_empty() { return none }
 
@@ -415,7 +400,7 @@ fn account_field_in(cell: Cell) -> Line? {
   is_loose = not has_product and read_loose_form(found, value) is not none
   needs_label = is_shared or is_loose or read_name_code(found, value) is not none
   field = Line("{if needs_label { cell.label.text } else { "Account" }}: {cell.value.text}")
-  account = try read_account(try field.find(account_labels).first())
+  account = try read_account(try field.find(number_labels.account).first())
 
   // Values may have run together, and left as many columns as there are labels by chance.
   if printed_numbers.only_unbroken(cell.value) is some(number)
@@ -436,22 +421,20 @@ fn adds_a_sort_code(whole: Identifier, part: Identifier) -> Bool {
   whole.characters.contains(part.characters) and min_sort_code_size <= extra <= max_sort_code_size
 }
 
-const reference_labels: List<Text> = ["invoice", "credit note", "receipt", "bill"]
-
 const mentioning_words: List<Text> = [
   "our", "your", "the", "of", "for", "to", "on", "previous", "original",
 ]
 
 // Finds the number of the invoice, credit note or receipt that a page is part of.
 pub fn find_reference(heading: [Line]) -> Identifier? {
-  find(heading, reference_labels, is_mentioned, min_size: 1, read_reference)
+  find(heading, number_labels.reference, is_mentioned, min_size: 1, read_reference)
 }
 
 fn is_mentioned(found: Found) -> Bool { found.follows(mentioning_words) }
 
 // After a bare "Invoice", a bar may just divide a letterhead.
 fn read_reference(found: Found) -> Identifier? {
-  value = skip_number_word(found.value())
+  value = number_labels.skip_number_word(found.value())
   is_bare = found.after.trim_start().starts_with("|")
   printed_numbers.read(if is_bare { value } else { value.trim_prefix("| ").trim_start() })
 }
@@ -491,11 +474,8 @@ fn is_year_in_title(found: Found, identifier: Identifier) -> Bool {
   found.follows(["of", "privacy"]) and printed_numbers.is_year(identifier)
 }
 
-// Words that are further than this before a label don't change its meaning.
-const max_context_bytes = 40
-
 fn is_about_a_payment(found: Found) -> Bool {
-  columns = found.before.last_bytes(max_context_bytes).split_text("  ")
+  columns = found.before.last_bytes(number_labels.max_context_bytes).split_text("  ")
   Line(columns[columns.size - 1]).has(payment_phrases)
 }
 
@@ -514,14 +494,14 @@ pub fn asks_for_payment(line: Line) -> Bool {
 }
 
 pub fn has_sort_code(line: Line) -> Bool {
-  line.has(sort_code_labels) or line.plain.words().any(is_sort_code)
+  line.has(number_labels.sort_code) or line.plain.words().any(is_sort_code)
 }
 
 // A table's bar, a sort code or a product's name may stand between the label and the number.
 fn read_account(found: Found) -> Identifier? {
-  value = after_bar(found) else skip_number_word(found.value())
-  before = Line(found.before.last_bytes(max_context_bytes))
-  if before.find(sort_code_labels).last() is some(sort_code)
+  value = after_bar(found) else number_labels.skip_number_word(found.value())
+  before = Line(found.before.last_bytes(number_labels.max_context_bytes))
+  if before.find(number_labels.sort_code).last() is some(sort_code)
       and joins_labels(sort_code.after.trim(), value) {
     if is_paid_to_or_from(sort_code) or is_about_a_payment(sort_code) { return none }
     return read_labeled(found, after_sort_code(value) else value)
@@ -551,11 +531,6 @@ fn is_sort_code(word: Str) -> Bool {
   pairs.size == 3 and pairs.all(pair => pair.size == 2) and printed_numbers.has_digit(word)
 }
 
-// Whether what was found is the start of one of these labels, as "Account" is of "Account no".
-fn has_label(found: Found, labels: [Text]) -> Bool {
-  Line(found.label + found.after.first_bytes(max_context_bytes)).starts_with(labels)
-}
-
 const capitals = ascii_set_where(byte => byte is 'A'..='Z')
 
 // These look like codes if their last letter is misread.
@@ -565,8 +540,10 @@ const column_titles: List<Text> = [
 
 // Reads a code such as "ACME1" or "OKAFOR-01". After a bare "Account", it may be a misread word.
 fn read_name_code(found: Found, value: Str) -> Identifier? {
-  if not has_label(found, full_account_labels) { return none }
-  code = value.first_bytes(max_context_bytes).cut(' ').0.trim_chars(printed_numbers.word_edges)
+  if not number_labels.starts_one_of(found, number_labels.full_account) { return none }
+  code = value.first_bytes(number_labels.max_context_bytes)
+    .cut(' ').0
+    .trim_chars(printed_numbers.word_edges)
   name = code[..code.skip(0, capitals)]
   digits = code[name.size..].trim_prefix("-").trim_prefix("/")
   if name.is_empty() or digits.parse_digits(10) is none { return none }
@@ -578,9 +555,9 @@ const cell_edges = ascii_set(" |")
 
 // Bars also divide a letterhead, as in "Business Account | 0345 740 4404".
 fn after_bar(found: Found) -> Str? {
-  cell = lines.skip_punctuation(try skip_number_word(found.value()).strip_prefix("|"))
+  cell = lines.skip_punctuation(try number_labels.skip_number_word(found.value()).strip_prefix("|"))
   if ends_with_other_party(found.before.trim_chars(cell_edges)) { return none }
-  is_named = Line(found.label + found.after.cut('|').0).starts_with(full_account_labels)
+  is_named = Line(found.label + found.after.cut('|').0).starts_with(number_labels.full_account)
   if is_named or printed_numbers.read_unbroken(cell.cut(' ').0) is not none { cell } else { none }
 }
 
@@ -616,12 +593,13 @@ fn after_sort_code(text: Str) -> Str? {
 // Returns the value of "Account no / Sort code". In "Current Account / Sort code: 20-41-77", the
 // first half is no label.
 fn after_sort_code_label(found: Found) -> Str? {
-  rest = skip_number_word(found.value())
+  rest = number_labels.skip_number_word(found.value())
   gap = if is_slash(rest.first_bytes(1)) { rest.first_bytes(1) } else { "" }
-  value =
-    lines.skip_punctuation(try lines.strip_label(rest[gap.size..].trim_start(), sort_code_labels))
+  value = lines.skip_punctuation(
+    try lines.strip_label(rest[gap.size..].trim_start(), number_labels.sort_code)
+  )
   own = Line(found.label + found.after[..found.after.size - rest.size])
-  is_label = own.starts_with(full_account_labels) or (found.before.is_empty() and gap == "/")
+  is_label = own.starts_with(number_labels.full_account) or (found.before.is_empty() and gap == "/")
   if not is_label or own.plain.has(':') or not joins_labels(gap, value) { return none }
   value.trim_prefix("|").trim_start()
 }
@@ -671,10 +649,10 @@ fn is_product_name(name: Str) -> Bool {
   line = Line(name)
   is_prefix = name.size <= 2 and printed_numbers.is_letter_code(name)  // as in "KT 441099"
   is_first_group = name.words().last()?.parse_digits(10) is not none   // as in "20 417733"
-  is_account = read(name) is some(code)
+  is_account = printed_numbers.read(number_labels.skip_number_word(name)) is some(code)
     and code.characters.size >= min_account_size
     and not printed_numbers.is_misread_word(code.characters)
-  runs_into_a_field = name.has(':') or name.contains("   ") or line.has(sort_code_labels)
+  runs_into_a_field = name.has(':') or name.contains("   ") or line.has(number_labels.sort_code)
   is_payment = line.has(all_payment_phrases)
     or line.starts_with(other_party_words)
     or lines.ends_with_word(name, other_party_words)
@@ -682,26 +660,5 @@ fn is_product_name(name: Str) -> Bool {
   not (is_prefix or is_first_group or is_account or runs_into_a_field or is_payment)
 }
 
-fn names_other_account(line: Line) -> Bool { line.find(account_labels).any(is_other_party) }
-fn names_debited_account(line: Line) -> Bool { line.find(account_labels).any(is_debited) }
-
-const number_words: List<Text> = [
-  "number is", "number", "num", "no", "nr", "id", "reference", "ref",
-]
-
-// Reads what follows a label, such as "No. 2041 7733" or "ending in 7733".
-fn read(value: Str) -> Identifier? { printed_numbers.read(skip_number_word(value)) }
-
-// A comma there is a misread point.
-const number_word_punctuation = ascii_set(" .,:=")
-
-// Also skips an aside, as in "number (GBP):".
-fn skip_number_word(value: Str) -> Str {
-  var rest = lines.strip_label(value, number_words) else return lines.skip_punctuation(value)
-  if rest.trim_start().starts_with("(")
-      and rest.first_bytes(max_context_bytes).find(')') is some(end) {
-    if not printed_numbers.has_digit(rest[..end]) { rest = rest[end + 1..] }
-  }
-
-  lines.skip_punctuation(rest[rest.skip(0, number_word_punctuation)..])
-}
+fn names_other_account(line: Line) -> Bool { line.find(number_labels.account).any(is_other_party) }
+fn names_debited_account(line: Line) -> Bool { line.find(number_labels.account).any(is_debited) }

@@ -1,7 +1,10 @@
 fn account(heading: Str) -> Identifier? { find_account(lines.read(heading)) }
 
 fn likeness(a: Str, b: Str) -> Likeness {
-  compare(read(a) else panic("unreadable"), read(b) else panic("unreadable"))
+  compare(
+    printed_numbers.read(a) else panic("unreadable"),
+    printed_numbers.read(b) else panic("unreadable"),
+  )
 }
 
 test "the usual ways to print an account number, misread or not" {

@@ -7,20 +7,15 @@ fn read_labeled(found: Found, value: Str) -> Identifier? {
   read_loose_form(found, value) else printed_numbers.read(value) else read_bracketed(value)
 }
 
-// As in "Account #MAR 001", a letter may come right after a number sign.
-fn has_full_label(found: Found) -> Bool {
-  has_label(found, full_account_labels) or found.after.trim_start().starts_with("#")
-}
-
 // Reads "123.456.78", "OKAFOR 01", "KT4410 A", "4410-a" or "001 - 20417733", if it fills the rest
 // of its column after more than a bare "Account". It's none if the usual reading is enough.
 fn read_loose_form(found: Found, value: Str) -> Identifier? {
   // A bar that's still there is one that `after_bar` refused.
-  if not has_full_label(found) or value.starts_with("|") { return none }
+  if not number_labels.is_full(found) or value.starts_with("|") { return none }
   columns =
     label_rows.split(Line(printed_numbers.close_groups(value.first_bytes(max_shared_value_bytes))))
   column = (try columns.first()).plain.trim_end_chars(printed_numbers.closing_marks)
-  if column.size > max_context_bytes or has_other_field(column) { return none }
+  if column.size > number_labels.max_context_bytes or has_other_field(column) { return none }
 
   (front, suffix) = split_suffix(column)
   joined = front.replace(" - ", "-")
@@ -100,10 +95,13 @@ fn split_suffix(column: Str) -> (Str, Text) {
 const name_bytes = ascii_set_where(byte => byte is 'A'..='Z' | '0' | '1' | '5' | '8' | 'l')
 
 // After a blank field, one of these with a number is the next field.
-const other_field_names: List<Text> = column_titles + sort_code_labels + reference_labels + [
-  "page", "sheet", "statement", "date", "balance", "order", "phone", "telephone", "customer",
-  "policy",
-]
+const other_field_names: List<Text> = column_titles
+  + number_labels.sort_code
+  + number_labels.reference
+  + [
+    "page", "sheet", "statement", "date", "balance", "order", "phone", "telephone", "customer",
+    "policy",
+  ]
 
 // Takes the name off "OKAFOR 01".
 fn split_name(text: Str) -> (Str, Str) {
@@ -115,8 +113,9 @@ fn split_name(text: Str) -> (Str, Str) {
 
 // Reads "(20417733)". Brackets after a title may also hold a year, a count or a phone number.
 fn read_bracketed(value: Str) -> Identifier? {
-  (inside, some(_)) =
-    (try value.strip_prefix("(")).first_bytes(max_context_bytes).cut(')') else return none
+  (inside, some(_)) = (try value.strip_prefix("(")).first_bytes(number_labels.max_context_bytes)
+      .cut(')')
+    else return none
 
   account = try printed_numbers.read(inside.trim())
   is_number = account.characters.size >= printed_numbers.min_unbroken_size
