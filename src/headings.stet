@@ -8,6 +8,7 @@ import ./identifiers { Identifier }
 import ./label_rows
 import ./lines { Line, is_prose }
 import ./number_labels
+import ./payees
 import ./printed_numbers
 import ./senders { Sender }
 import ./statement_dates { StatementDate }
@@ -193,7 +194,7 @@ const label_endings: List<Text> = ["number", "no", "date", "period", "statement 
 // The account on one of a heading's lines, if the line above is a row of labels that asks for it.
 fn account_in_table(heading: [Line], at: Size) -> Line? {
   field = try identifiers.account_field_below(try heading.get(at - 1), try heading.get(at))
-  if at >= 2 and identifiers.introduces_a_payee(heading[at - 2]) { none } else { field }
+  if at >= 2 and payees.introduces_a_payee(heading[at - 2]) { none } else { field }
 }
 
 const max_payee_lines = 3
@@ -204,8 +205,7 @@ fn without_payees(heading: [Line]) -> List<Line> {
   places = List.filled_by(heading.size, at => at)
   codes = places.filter(at => identifiers.has_sort_code(heading[at]))
   requests = places.filter(at => {
-    codes.any(code => at < code <= at + max_payee_lines)
-      and identifiers.asks_for_payment(heading[at])
+    codes.any(code => at < code <= at + max_payee_lines) and payees.asks_for_payment(heading[at])
   })
 
   var kept = copy heading
@@ -232,7 +232,7 @@ fn without_payees(heading: [Line]) -> List<Line> {
 fn bank_account_at(heading: [Line], at: Size) -> Identifier? {
   // The line above may have its label, unless that's the request or has an account of its own.
   has_label_above = at > 0
-    and not identifiers.asks_for_payment(heading[at - 1])
+    and not payees.asks_for_payment(heading[at - 1])
     and identifiers.find_bank_account(heading[at - 1..at]) is none
   place = heading[if has_label_above { at - 1 } else { at }..at + 1]
   if place.any(line => line.has(["your account"])) { return none }

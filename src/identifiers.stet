@@ -7,6 +7,7 @@ import ./label_rows { Cell }
 import ./lines { Found, Line }
 import ./misreads
 import ./number_labels
+import ./payees
 import ./printed_numbers
 
 pub data Identifier {
@@ -206,19 +207,6 @@ pub fn shapes(characters: Str) -> List<u8> {
   characters.bytes.map(character => misreads.as_digit(character) else character)
 }
 
-const payee_words: List<Text> = ["payee", "beneficiary"]
-
-// After one of these, or in a column about a payment, the account is somebody else's.
-const other_party_words: List<Text> = ["to", "from", "into", "our"] + payee_words
-
-const payment_phrases: List<Text> = [
-  "transfer to", "transfer from", "payment to", "pay to", "payable to", "remit to",
-]
-
-// Where a number is some way from its label, these show a payment too.
-const all_payment_phrases: List<Text> =
-  payment_phrases + ["paid to", "paid into", "paid from", "pay into", "pay from", "payment from"]
-
 const min_account_size = 3
 
 // A page belongs to the first account in its heading.
@@ -275,39 +263,7 @@ pub fn has_customer_first(heading: [Line]) -> Bool {
 }
 
 fn find_own(heading: [Line], labels: [Text], read_value: fn(Found) -> Identifier?) -> Identifier? {
-  find(heading, labels, is_paid_to_or_from, min_account_size, read_value)
-}
-
-fn is_paid_to_or_from(found: Found) -> Bool { is_other_party(found) or is_debited(found) }
-
-const direct_debit: List<Text> = ["direct debit"]
-
-const payment_methods: List<Text> = [
-  "by direct debit",
-  "method: direct debit",
-  "payment: direct debit",
-  "terms: direct debit",
-]
-
-// As "Direct Debit account" is. In "Paid by Direct Debit Account no", two fields ran together.
-fn is_debited(found: Found) -> Bool {
-  found.follows_phrase(direct_debit)
-    and not (found.follows_phrase(payment_methods)
-      and found.label[0] == 'A'
-      and number_labels.is_full(found))
-}
-
-fn is_other_party(found: Found) -> Bool { ends_with_other_party(found.before.trim_suffix(" ")) }
-
-const addressee_labels: List<Text> = ["invoice to", "bill to"]
-
-// "Invoice to" is just the label of an address, unless it's part of a sentence.
-fn ends_with_other_party(text: Str) -> Bool {
-  lines.ends_with_word(text, other_party_words)
-    and not (label_rows.split(Line(text.last_bytes(number_labels.max_context_bytes))).last()
-        is some(column)
-      and column.is_label(addressee_labels)
-      and column.plain[0] is not 'i' | 'b')
+  find(heading, labels, payees.is_paid_to_or_from, min_account_size, read_value)
 }
 
 // A title such as "Business Account" may be followed by a year or the bank's phone number.
@@ -327,16 +283,16 @@ fn read_sure_account(found: Found) -> Identifier? {
 pub fn account_field_below(labels: Line, values: Line) -> Line? {
   if not printed_numbers.has_digit(values.plain) { return none }
   places = labels.find(number_labels.full_account)
-  first = try places.first_where(found => not is_debited(found))
+  first = try places.first_where(found => not payees.is_debited(found))
   has_own_value = read_account(first) is some(own)
     and (not printed_numbers.is_misread_word(own.characters)
       or read_name_code(first, own.characters) is not none)
-  if has_own_value or is_payment_row(labels, values) { return none }
+  if has_own_value or payees.is_payment_row(labels, values) { return none }
 
   // A line that may be a form's blank field only gives what's right under its label.
   is_row = label_rows.find(labels, number_labels.account_number) is not none
   if not is_row and label_rows.has_number(labels) { return none }
-  unbroken = if is_row and not names_debited_account(values) {
+  unbroken = if is_row and not payees.names_debited_account(values) {
     printed_numbers.only_unbroken(values)
   } else {
     none
@@ -355,7 +311,7 @@ pub fn account_field_below(labels: Line, values: Line) -> Line? {
 
   number = try unbroken
   is_other_field = cells.any(cell => {
-    (is_reference_label(cell.label) or names_debited_account(cell.label))
+    (is_reference_label(cell.label) or payees.names_debited_account(cell.label))
       and printed_numbers.only_unbroken(cell.value) == number
   })
 
@@ -367,13 +323,6 @@ fn is_reference_label(label: Line) -> Bool {
   label.find(number_labels.reference + ["inv"])
       .any(found => number_labels.skip_number_word(found.value()).is_empty())
     and not label.has(number_labels.full_account)
-}
-
-fn is_payment_row(labels: Line, values: Line) -> Bool {
-  labels.has(all_payment_phrases + payee_words)
-    or names_other_account(labels)
-    or values.has(all_payment_phrases)
-    or names_other_account(values)
 }
 
 // Whether it's just "Sort code / Account no", in either order.
@@ -450,7 +399,7 @@ fn find(
   for line in heading {
     for found in line.find(labels) {
       if is_part_of_a_number(found.label) { continue }
-      if is_excluded(found) or is_about_a_payment(found) { continue }
+      if is_excluded(found) or payees.is_about_a_payment(found) { continue }
       identifier = read_value(found) else continue
       if identifier.characters.size < min_size or is_year_in_title(found, identifier) { continue }
       match standing(found) {
@@ -474,25 +423,6 @@ fn is_year_in_title(found: Found, identifier: Identifier) -> Bool {
   found.follows(["of", "privacy"]) and printed_numbers.is_year(identifier)
 }
 
-fn is_about_a_payment(found: Found) -> Bool {
-  columns = found.before.last_bytes(number_labels.max_context_bytes).split_text("  ")
-  Line(columns[columns.size - 1]).has(payment_phrases)
-}
-
-// As "Please make payment to:" does, above a table of bank details.
-pub fn introduces_a_payee(line: Line) -> Bool {
-  line.find(all_payment_phrases + payee_words).any(found => found.value().is_empty())
-}
-
-const requests_to_pay: List<Text> = ["pay to", "pay into", "payment to", "payable to", "remit to"]
-
-// The same, where a name or another column may follow. With a number, it's a payment that was made.
-pub fn asks_for_payment(line: Line) -> Bool {
-  introduces_a_payee(line)
-    or label_rows.split(line)
-      .any(column => column.has(requests_to_pay) and not label_rows.has_number(column))
-}
-
 pub fn has_sort_code(line: Line) -> Bool {
   line.has(number_labels.sort_code) or line.plain.words().any(is_sort_code)
 }
@@ -503,7 +433,7 @@ fn read_account(found: Found) -> Identifier? {
   before = Line(found.before.last_bytes(number_labels.max_context_bytes))
   if before.find(number_labels.sort_code).last() is some(sort_code)
       and joins_labels(sort_code.after.trim(), value) {
-    if is_paid_to_or_from(sort_code) or is_about_a_payment(sort_code) { return none }
+    if payees.is_paid_to_or_from(sort_code) or payees.is_about_a_payment(sort_code) { return none }
     return read_labeled(found, after_sort_code(value) else value)
   }
 
@@ -556,7 +486,7 @@ const cell_edges = ascii_set(" |")
 // Bars also divide a letterhead, as in "Business Account | 0345 740 4404".
 fn after_bar(found: Found) -> Str? {
   cell = lines.skip_punctuation(try number_labels.skip_number_word(found.value()).strip_prefix("|"))
-  if ends_with_other_party(found.before.trim_chars(cell_edges)) { return none }
+  if payees.ends_with_other_party(found.before.trim_chars(cell_edges)) { return none }
   is_named = Line(found.label + found.after.cut('|').0).starts_with(number_labels.full_account)
   if is_named or printed_numbers.read_unbroken(cell.cut(' ').0) is not none { cell } else { none }
 }
@@ -653,12 +583,9 @@ fn is_product_name(name: Str) -> Bool {
     and code.characters.size >= min_account_size
     and not printed_numbers.is_misread_word(code.characters)
   runs_into_a_field = name.has(':') or name.contains("   ") or line.has(number_labels.sort_code)
-  is_payment = line.has(all_payment_phrases)
-    or line.starts_with(other_party_words)
-    or lines.ends_with_word(name, other_party_words)
-    or names_other_account(line)
-  not (is_prefix or is_first_group or is_account or runs_into_a_field or is_payment)
+  not (is_prefix
+    or is_first_group
+    or is_account
+    or runs_into_a_field
+    or payees.describes_a_payment(line))
 }
-
-fn names_other_account(line: Line) -> Bool { line.find(number_labels.account).any(is_other_party) }
-fn names_debited_account(line: Line) -> Bool { line.find(number_labels.account).any(is_debited) }
