@@ -11,6 +11,7 @@ import ./number_labels
 import ./payees
 import ./printed_numbers
 import ./senders { Sender }
+import ./sort_codes
 import ./statement_dates { StatementDate }
 
 pub table Kind | title: Str {
@@ -203,7 +204,7 @@ const max_payee_lines = 3
 // are just below a request to pay. It may be printed again further down, as an IBAN.
 fn without_payees(heading: [Line]) -> List<Line> {
   places = List.filled_by(heading.size, at => at)
-  codes = places.filter(at => identifiers.has_sort_code(heading[at]))
+  codes = places.filter(at => sort_codes.has_sort_code(heading[at]))
   requests = places.filter(at => {
     codes.any(code => at < code <= at + max_payee_lines) and payees.asks_for_payment(heading[at])
   })

@@ -9,6 +9,7 @@ import ./misreads
 import ./number_labels
 import ./payees
 import ./printed_numbers
+import ./sort_codes
 
 pub data Identifier {
   characters: Text,         // digits and capitals, with ? for one that couldn't be read
@@ -305,7 +306,8 @@ pub fn account_field_below(labels: Line, values: Line) -> Line? {
     is_better = places.size == 1
       and unbroken is not none
       and printed_numbers.only_unbroken(cell.value) is none
-    is_own = cell.label.starts_with(number_labels.full_account) or is_shared_label(cell.label)
+    is_own =
+      cell.label.starts_with(number_labels.full_account) or sort_codes.is_shared_label(cell.label)
     if (is_own or is_better) and account_field_in(cell) is some(field) { return field }
   }
 
@@ -325,20 +327,9 @@ fn is_reference_label(label: Line) -> Bool {
     and not label.has(number_labels.full_account)
 }
 
-// Whether it's just "Sort code / Account no", in either order.
-fn is_shared_label(label: Line) -> Bool {
-  is_label_pair(label, number_labels.sort_code, number_labels.full_account)
-    or is_label_pair(label, number_labels.full_account, number_labels.sort_code)
-}
-
-fn is_label_pair(label: Line, first: [Text], second: [Text]) -> Bool {
-  rest = lines.skip_punctuation(lines.strip_label(label.plain, first) else return false)
-  is_slash(rest.first_bytes(1)) and Line(rest[1..]).is_label(second)
-}
-
 fn account_field_in(cell: Cell) -> Line? {
   found = try cell.label.find(number_labels.full_account).first()
-  is_shared = is_shared_label(cell.label)
+  is_shared = sort_codes.is_shared_label(cell.label)
   if not is_shared and not found.value().is_empty() { return none }
 
   // A bare "Account:" allows a product's name, but only a full label allows a code like "ACME1".
@@ -353,7 +344,7 @@ fn account_field_in(cell: Cell) -> Line? {
 
   // Values may have run together, and left as many columns as there are labels by chance.
   if printed_numbers.only_unbroken(cell.value) is some(number)
-      and adds_a_sort_code(account, number) {
+      and sort_codes.adds_a_sort_code(account, number) {
     if not value.contains(" - ") { return none }
   }
 
@@ -363,11 +354,6 @@ fn account_field_in(cell: Cell) -> Line? {
     and word.size > 1
     and not printed_numbers.has_digit(word)
   if is_address or account.characters.size < min_account_size { none } else { field }
-}
-
-fn adds_a_sort_code(whole: Identifier, part: Identifier) -> Bool {
-  extra = whole.characters.size - part.characters.size
-  whole.characters.contains(part.characters) and min_sort_code_size <= extra <= max_sort_code_size
 }
 
 const mentioning_words: List<Text> = [
@@ -423,42 +409,24 @@ fn is_year_in_title(found: Found, identifier: Identifier) -> Bool {
   found.follows(["of", "privacy"]) and printed_numbers.is_year(identifier)
 }
 
-pub fn has_sort_code(line: Line) -> Bool {
-  line.has(number_labels.sort_code) or line.plain.words().any(is_sort_code)
-}
-
 // A table's bar, a sort code or a product's name may stand between the label and the number.
 fn read_account(found: Found) -> Identifier? {
   value = after_bar(found) else number_labels.skip_number_word(found.value())
   before = Line(found.before.last_bytes(number_labels.max_context_bytes))
   if before.find(number_labels.sort_code).last() is some(sort_code)
-      and joins_labels(sort_code.after.trim(), value) {
+      and sort_codes.joins_labels(sort_code.after.trim(), value) {
     if payees.is_paid_to_or_from(sort_code) or payees.is_about_a_payment(sort_code) { return none }
-    return read_labeled(found, after_sort_code(value) else value)
+    return read_labeled(found, sort_codes.account_after(value) else value)
   }
 
-  if after_sort_code_label(found) is some(numbers) {
-    return read_labeled(found, before_sort_code(numbers))
+  if sort_codes.after_shared_label(found) is some(numbers) {
+    return read_labeled(found, sort_codes.account_before(numbers))
   }
 
-  as_printed =
-    read_with_sort_code(value) else read_labeled(found, value) else read_name_code(found, value)
+  as_printed = sort_codes.read_with_account(value)
+    else read_labeled(found, value)
+    else read_name_code(found, value)
   if as_printed?.is_masked == true { as_printed } else { read_after_product(found) else as_printed }
-}
-
-// Where the label doesn't mention a sort code, all of "20-41-77 / 20417733" is the account.
-fn read_with_sort_code(value: Str) -> Identifier? {
-  (code, rest) = value.first_bytes(max_shared_value_bytes).cut(' ')
-  if not is_sort_code(code) { return none }
-  number = try printed_numbers.read_unbroken((try rest).trim_chars(sort_code_gaps).cut(' ').0)
-  Identifier {
-    characters: printed_numbers.restore_digits(code.replace("-", "")) + number.characters,
-  }
-}
-
-fn is_sort_code(word: Str) -> Bool {
-  pairs = word.split('-').list()
-  pairs.size == 3 and pairs.all(pair => pair.size == 2) and printed_numbers.has_digit(word)
 }
 
 const capitals = ascii_set_where(byte => byte is 'A'..='Z')
@@ -489,71 +457,6 @@ fn after_bar(found: Found) -> Str? {
   if payees.ends_with_other_party(found.before.trim_chars(cell_edges)) { return none }
   is_named = Line(found.label + found.after.cut('|').0).starts_with(number_labels.full_account)
   if is_named or printed_numbers.read_unbroken(cell.cut(' ').0) is not none { cell } else { none }
-}
-
-// Whether two labels share a value, as "Sort code / Account no" do. Their slash may have been lost.
-fn joins_labels(gap: Str, value: Str) -> Bool {
-  is_slash(gap) or (gap.is_empty() and value.has('/'))
-}
-
-fn is_slash(word: Str) -> Bool {
-  word == "/" or (word.size == 1 and misreads.as_digit(word[0]) == '1')
-}
-
-// A sort code has six digits, and a misread may lose one or add one.
-const min_sort_code_size = 5
-const max_sort_code_size = 7
-const sort_code_gaps = ascii_set(" -./")
-
-// Returns the text from the second number of "20-41-77 / 20417733" on.
-fn after_sort_code(text: Str) -> Str? {
-  var end = 0, size = 0
-  while size < min_sort_code_size {
-    start = text.skip(end, sort_code_gaps)
-    end = text.skip(start, printed_numbers.group_bytes)
-    if end == start { return none }
-    size += end - start
-  }
-
-  if size > max_sort_code_size or end == text.size { return none }
-  rest = text[text.skip(end, sort_code_gaps)..]
-  if rest.cut(' ') is (word, some(tail)) and is_slash(word) { tail.trim_start() } else { rest }
-}
-
-// Returns the value of "Account no / Sort code". In "Current Account / Sort code: 20-41-77", the
-// first half is no label.
-fn after_sort_code_label(found: Found) -> Str? {
-  rest = number_labels.skip_number_word(found.value())
-  gap = if is_slash(rest.first_bytes(1)) { rest.first_bytes(1) } else { "" }
-  value = lines.skip_punctuation(
-    try lines.strip_label(rest[gap.size..].trim_start(), number_labels.sort_code)
-  )
-  own = Line(found.label + found.after[..found.after.size - rest.size])
-  is_label = own.starts_with(number_labels.full_account) or (found.before.is_empty() and gap == "/")
-  if not is_label or own.plain.has(':') or not joins_labels(gap, value) { return none }
-  value.trim_prefix("|").trim_start()
-}
-
-// This leaves room for an IBAN in groups, and a sort code.
-const max_shared_value_bytes = 60
-
-// Returns the first number of "20417733 / 20-41-77". The slash may be misread or lost, and the
-// account may have one of its own.
-fn before_sort_code(value: Str) -> Text {
-  words = value.first_bytes(max_shared_value_bytes).split(' ').list()
-  text = words.map(word => if is_slash(word) { "/" } else { word }).join(" ")
-  for gap in "/ ".bytes {
-    for at, byte in text.bytes {
-      if byte == gap and starts_with_sort_code(text[at + 1..]) { return text[..at] }
-    }
-  }
-
-  text.cut('/').0
-}
-
-fn starts_with_sort_code(text: Str) -> Bool {
-  printed_numbers.read_groups(text.trim_start().cut('/').0) is some(code)
-    and min_sort_code_size <= code.size <= max_sort_code_size
 }
 
 const max_product_words = 3

@@ -12,8 +12,9 @@ fn read_labeled(found: Found, value: Str) -> Identifier? {
 fn read_loose_form(found: Found, value: Str) -> Identifier? {
   // A bar that's still there is one that `after_bar` refused.
   if not number_labels.is_full(found) or value.starts_with("|") { return none }
-  columns =
-    label_rows.split(Line(printed_numbers.close_groups(value.first_bytes(max_shared_value_bytes))))
+  columns = label_rows.split(
+    Line(printed_numbers.close_groups(value.first_bytes(sort_codes.max_shared_value_bytes)))
+  )
   column = (try columns.first()).plain.trim_end_chars(printed_numbers.closing_marks)
   if column.size > number_labels.max_context_bytes or has_other_field(column) { return none }
 
@@ -60,7 +61,7 @@ fn has_other_field(column: Str) -> Bool {
   for at, byte in column.bytes {
     if byte != ' ' { continue }
     rest = column[at + 1..]
-    if printed_numbers.begins_other_field(rest) or is_sort_code(rest) { return true }
+    if printed_numbers.begins_other_field(rest) or sort_codes.is_sort_code(rest) { return true }
   }
 
   false
