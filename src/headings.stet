@@ -1,6 +1,7 @@
 // What the top of a page says about its document.
 import time { Date }
 import unicode
+import ./account_forms
 import ./amounts
 import ./counters
 import ./dates { Range }
@@ -133,7 +134,7 @@ fn has_amount(top: [Line], at: Size) -> Bool {
   sums = top[at].plain.words().filter(word => amounts.read_prefix(word) is not none)
   [only] = sums else return not sums.is_empty()
   field = account_in_table(top, at) else return true
-  not identifiers.is_dotted_form(only, identifiers.find_account([field]))
+  not account_forms.is_dotted_form(only, identifiers.find_account([field]))
 }
 
 // A row of a statement has a date, and may name other people's accounts and invoices.

@@ -1,8 +1,7 @@
 // Account numbers and invoice numbers: finding them in a heading, and comparing two readings.
-part house_numbers, loose_forms
+part house_numbers
 
-import ./amounts
-import ./dates
+import ./account_forms
 import ./label_rows { Cell }
 import ./lines { Found, Line }
 import ./misreads
@@ -208,8 +207,6 @@ pub fn shapes(characters: Str) -> List<u8> {
   characters.bytes.map(character => misreads.as_digit(character) else character)
 }
 
-const min_account_size = 3
-
 // A page belongs to the first account in its heading.
 pub fn find_account(heading: [Line]) -> Identifier? {
   find_labeled_account(heading) else find_fallback(heading, number_labels.stand_in)
@@ -218,7 +215,7 @@ pub fn find_account(heading: [Line]) -> Identifier? {
 // Finds an account that may be a house number, as in "Current Account 120 High Street".
 pub fn find_doubtful_account(heading: [Line]) -> Identifier? {
   find_own(heading, ["account"], found => {
-    if is_title_before_address(found) { read_account(found) } else { none }
+    if is_title_before_address(found) { account_forms.read(found) } else { none }
   })
 }
 
@@ -239,7 +236,7 @@ fn find_labeled_account(heading: [Line]) -> Identifier? {
 }
 
 fn read_unless_address(found: Found) -> Identifier? {
-  if is_title_before_address(found) { none } else { read_account(found) }
+  if is_title_before_address(found) { none } else { account_forms.read(found) }
 }
 
 fn find_fallback(heading: [Line], labels: [Text]) -> Identifier? {
@@ -252,7 +249,9 @@ fn find_fallback(heading: [Line], labels: [Text]) -> Identifier? {
 
 pub fn find_customer(heading: [Line]) -> Identifier? {
   find_own(heading, number_labels.customer, found => {
-    printed_numbers.read(after_bar(found) else number_labels.skip_number_word(found.value()))
+    printed_numbers.read(
+      account_forms.after_bar(found) else number_labels.skip_number_word(found.value())
+    )
   })
 }
 
@@ -264,7 +263,7 @@ pub fn has_customer_first(heading: [Line]) -> Bool {
 }
 
 fn find_own(heading: [Line], labels: [Text], read_value: fn(Found) -> Identifier?) -> Identifier? {
-  find(heading, labels, payees.is_paid_to_or_from, min_account_size, read_value)
+  find(heading, labels, payees.is_paid_to_or_from, account_forms.min_size, read_value)
 }
 
 // A title such as "Business Account" may be followed by a year or the bank's phone number.
@@ -285,9 +284,9 @@ pub fn account_field_below(labels: Line, values: Line) -> Line? {
   if not printed_numbers.has_digit(values.plain) { return none }
   places = labels.find(number_labels.full_account)
   first = try places.first_where(found => not payees.is_debited(found))
-  has_own_value = read_account(first) is some(own)
+  has_own_value = account_forms.read(first) is some(own)
     and (not printed_numbers.is_misread_word(own.characters)
-      or read_name_code(first, own.characters) is not none)
+      or account_forms.read_name_code(first, own.characters) is not none)
   if has_own_value or payees.is_payment_row(labels, values) { return none }
 
   // A line that may be a form's blank field only gives what's right under its label.
@@ -337,10 +336,10 @@ fn account_field_in(cell: Cell) -> Line? {
   has_product = value.words().list() is [name, number]
     and not printed_numbers.has_digit(name)
     and printed_numbers.read_unbroken(number) is not none
-  is_loose = not has_product and read_loose_form(found, value) is not none
-  needs_label = is_shared or is_loose or read_name_code(found, value) is not none
+  is_loose = not has_product and account_forms.read_loose_form(found, value) is not none
+  needs_label = is_shared or is_loose or account_forms.read_name_code(found, value) is not none
   field = Line("{if needs_label { cell.label.text } else { "Account" }}: {cell.value.text}")
-  account = try read_account(try field.find(number_labels.account).first())
+  account = try account_forms.read(try field.find(number_labels.account).first())
 
   // Values may have run together, and left as many columns as there are labels by chance.
   if printed_numbers.only_unbroken(cell.value) is some(number)
@@ -353,7 +352,7 @@ fn account_field_in(cell: Cell) -> Line? {
     and cell.value.plain.cut_last(' ').1 is some(word)
     and word.size > 1
     and not printed_numbers.has_digit(word)
-  if is_address or account.characters.size < min_account_size { none } else { field }
+  if is_address or account.characters.size < account_forms.min_size { none } else { field }
 }
 
 const mentioning_words: List<Text> = [
@@ -407,88 +406,4 @@ fn is_part_of_a_number(label: Str) -> Bool {
 // As in "Statement of Account 2026".
 fn is_year_in_title(found: Found, identifier: Identifier) -> Bool {
   found.follows(["of", "privacy"]) and printed_numbers.is_year(identifier)
-}
-
-// A table's bar, a sort code or a product's name may stand between the label and the number.
-fn read_account(found: Found) -> Identifier? {
-  value = after_bar(found) else number_labels.skip_number_word(found.value())
-  before = Line(found.before.last_bytes(number_labels.max_context_bytes))
-  if before.find(number_labels.sort_code).last() is some(sort_code)
-      and sort_codes.joins_labels(sort_code.after.trim(), value) {
-    if payees.is_paid_to_or_from(sort_code) or payees.is_about_a_payment(sort_code) { return none }
-    return read_labeled(found, sort_codes.account_after(value) else value)
-  }
-
-  if sort_codes.after_shared_label(found) is some(numbers) {
-    return read_labeled(found, sort_codes.account_before(numbers))
-  }
-
-  as_printed = sort_codes.read_with_account(value)
-    else read_labeled(found, value)
-    else read_name_code(found, value)
-  if as_printed?.is_masked == true { as_printed } else { read_after_product(found) else as_printed }
-}
-
-const capitals = ascii_set_where(byte => byte is 'A'..='Z')
-
-// These look like codes if their last letter is misread.
-const column_titles: List<Text> = [
-  "address", "charges", "details", "payments", "savings", "status", "terms", "total",
-]
-
-// Reads a code such as "ACME1" or "OKAFOR-01". After a bare "Account", it may be a misread word.
-fn read_name_code(found: Found, value: Str) -> Identifier? {
-  if not number_labels.starts_one_of(found, number_labels.full_account) { return none }
-  code = value.first_bytes(number_labels.max_context_bytes)
-    .cut(' ').0
-    .trim_chars(printed_numbers.word_edges)
-  name = code[..code.skip(0, capitals)]
-  digits = code[name.size..].trim_prefix("-").trim_prefix("/")
-  if name.is_empty() or digits.parse_digits(10) is none { return none }
-  if name is "PAGE" | "SHEET" or lines.strip_label(code, column_titles) == "" { return none }
-  Identifier { characters: name + digits }
-}
-
-const cell_edges = ascii_set(" |")
-
-// Bars also divide a letterhead, as in "Business Account | 0345 740 4404".
-fn after_bar(found: Found) -> Str? {
-  cell = lines.skip_punctuation(try number_labels.skip_number_word(found.value()).strip_prefix("|"))
-  if payees.ends_with_other_party(found.before.trim_chars(cell_edges)) { return none }
-  is_named = Line(found.label + found.after.cut('|').0).starts_with(number_labels.full_account)
-  if is_named or printed_numbers.read_unbroken(cell.cut(' ').0) is not none { cell } else { none }
-}
-
-const max_product_words = 3
-
-// Reads the number in "Account: Business Current 20417733".
-fn read_after_product(found: Found) -> Identifier? {
-  has_colon = found.after.trim_start().get(0) is some(':' | ';')
-  if not has_colon or lines.strip_label(found.label, ["account"]) != "" { return none }
-  value = found.value()
-  var name_size = 0
-  for _ in 0..max_product_words {
-    start = value.skip(name_size, " ")
-    name_size = start + value[start..].find_or_end(' ')
-    if printed_numbers.read_unbroken(value[name_size..].trim_start().cut(' ').0) is some(number) {
-      return if is_product_name(value[..name_size]) { number } else { none }
-    }
-  }
-
-  none
-}
-
-fn is_product_name(name: Str) -> Bool {
-  line = Line(name)
-  is_prefix = name.size <= 2 and printed_numbers.is_letter_code(name)  // as in "KT 441099"
-  is_first_group = name.words().last()?.parse_digits(10) is not none   // as in "20 417733"
-  is_account = printed_numbers.read(number_labels.skip_number_word(name)) is some(code)
-    and code.characters.size >= min_account_size
-    and not printed_numbers.is_misread_word(code.characters)
-  runs_into_a_field = name.has(':') or name.contains("   ") or line.has(number_labels.sort_code)
-  not (is_prefix
-    or is_first_group
-    or is_account
-    or runs_into_a_field
-    or payees.describes_a_payment(line))
 }

@@ -1,15 +1,10 @@
 // Forms of an account that could also be an amount, a date or other text, and so are only read
 // where their label or their brackets make them plain.
-part of identifiers
-
-// Reads a value that follows an account's label.
-fn read_labeled(found: Found, value: Str) -> Identifier? {
-  read_loose_form(found, value) else printed_numbers.read(value) else read_bracketed(value)
-}
+part of account_forms
 
 // Reads "123.456.78", "OKAFOR 01", "KT4410 A", "4410-a" or "001 - 20417733", if it fills the rest
 // of its column after more than a bare "Account". It's none if the usual reading is enough.
-fn read_loose_form(found: Found, value: Str) -> Identifier? {
+pub fn read_loose_form(found: Found, value: Str) -> Identifier? {
   // A bar that's still there is one that `after_bar` refused.
   if not number_labels.is_full(found) or value.starts_with("|") { return none }
   columns = label_rows.split(

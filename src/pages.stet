@@ -1,5 +1,6 @@
 // A scanned page, and all the clues that can be read from it alone.
 import unicode
+import ./account_forms
 import ./amounts { Balances }
 import ./answers { Answer }
 import ./counters { Counter }
@@ -164,7 +165,7 @@ fn read_content(page: [Line], order: dates.Order) -> Content {
 }
 
 fn is_money(word: Str, heading: Heading) -> Bool {
-  amounts.is_legible(word) and not identifiers.is_dotted_form(word, heading.account)
+  amounts.is_legible(word) and not account_forms.is_dotted_form(word, heading.account)
 }
 
 // A taxi's receipt may have little else.
