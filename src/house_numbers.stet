@@ -1,11 +1,16 @@
-// An address may be printed beside a title, as in "Statement of Account   120 High Street". The
-// title's last word then looks like a label, and the house number like its value.
-part of identifiers
+// Tells house numbers from a heading's own numbers. An address may be printed beside a title, as in
+// "Statement of Account   120 High Street", where the title's last word looks like a label. It may
+// also run into a number, or be printed below a form's blank field.
+import ./identifiers { Identifier }
+import ./lines { Found }
+import ./misreads
+import ./number_labels
+import ./printed_numbers
 
 // A doubtful number is only taken if the heading has no other.
-type Standing = own | doubtful | house_number
+pub type Standing = own | doubtful | house_number
 
-fn standing(found: Found) -> Standing {
+pub fn standing(found: Found) -> Standing {
   if not may_lead_to_address(found) { return :own }
   match (ends_a_title(found), found.after.starts_with("  ")) {
     (true, true) => :house_number
@@ -14,7 +19,7 @@ fn standing(found: Found) -> Standing {
   }
 }
 
-fn is_title_before_address(found: Found) -> Bool {
+pub fn is_title_before_address(found: Found) -> Bool {
   ends_a_title(found) and may_lead_to_address(found)
 }
 
@@ -53,9 +58,17 @@ fn starts_with_word(text: Str) -> Bool {
     and (not printed_numbers.has_digit(word) or printed_numbers.is_misread_word(word))
 }
 
-// Columns often run together, as in "20417733 12 High Street".
-pub fn is_house_number(before: Str, after: Str) -> Bool {
+// Whether the group between these two texts starts an address, as in "20417733 12 High Street".
+pub fn is_run_on_group(before: Str, after: Str) -> Bool {
   is_word_next =
     after.size > 2 and after[0] == ' ' and after[1].is_letter() and after[2].is_letter()
-  is_word_next and before.size >= min_local_number_size and not before.has(' ')
+  is_word_next and before.size >= identifiers.min_local_number_size and not before.has(' ')
+}
+
+// Whether a value below a label is like "123 High Street". `number` is what was read from it.
+pub fn is_address(value: Str, number: Identifier) -> Bool {
+  number.characters.size < printed_numbers.min_unbroken_size
+    and value.cut_last(' ').1 is some(word)
+    and word.size > 1
+    and not printed_numbers.has_digit(word)
 }

@@ -1,7 +1,6 @@
 // Account numbers and invoice numbers: finding them in a heading, and comparing two readings.
-part house_numbers
-
 import ./account_forms
+import ./house_numbers
 import ./label_rows { Cell }
 import ./lines { Found, Line }
 import ./misreads
@@ -29,7 +28,7 @@ pub fn Identifier.as_digits(self) -> List<u8> {
 pub type Likeness = same | maybe_misread | clearly_different
 
 // An IBAN or a number with its branch code ends in an account number at least this long.
-const min_local_number_size = 7
+pub const min_local_number_size = 7
 
 // Two readings are clearly different unless a misread explains the difference: one lost character,
 // or one unreadable or lookalike digit, or two of those in a number of eight or more. The digits
@@ -215,7 +214,7 @@ pub fn find_account(heading: [Line]) -> Identifier? {
 // Finds an account that may be a house number, as in "Current Account 120 High Street".
 pub fn find_doubtful_account(heading: [Line]) -> Identifier? {
   find_own(heading, ["account"], found => {
-    if is_title_before_address(found) { account_forms.read(found) } else { none }
+    if house_numbers.is_title_before_address(found) { account_forms.read(found) } else { none }
   })
 }
 
@@ -236,7 +235,7 @@ fn find_labeled_account(heading: [Line]) -> Identifier? {
 }
 
 fn read_unless_address(found: Found) -> Identifier? {
-  if is_title_before_address(found) { none } else { account_forms.read(found) }
+  if house_numbers.is_title_before_address(found) { none } else { account_forms.read(found) }
 }
 
 fn find_fallback(heading: [Line], labels: [Text]) -> Identifier? {
@@ -347,12 +346,8 @@ fn account_field_in(cell: Cell) -> Line? {
     if not value.contains(" - ") { return none }
   }
 
-  // Below a form's blank field, there may be "123 High Street".
-  is_address = account.characters.size < printed_numbers.min_unbroken_size
-    and cell.value.plain.cut_last(' ').1 is some(word)
-    and word.size > 1
-    and not printed_numbers.has_digit(word)
-  if is_address or account.characters.size < account_forms.min_size { none } else { field }
+  is_too_short = account.characters.size < account_forms.min_size
+  if is_too_short or house_numbers.is_address(value, account) { none } else { field }
 }
 
 const mentioning_words: List<Text> = [
@@ -387,7 +382,7 @@ fn find(
       if is_excluded(found) or payees.is_about_a_payment(found) { continue }
       identifier = read_value(found) else continue
       if identifier.characters.size < min_size or is_year_in_title(found, identifier) { continue }
-      match standing(found) {
+      match house_numbers.standing(found) {
         :own => return identifier
         :doubtful => doubtful = doubtful else identifier
         :house_number => {}

@@ -2,6 +2,7 @@
 // number it is, and which label it has, is decided elsewhere.
 import ./amounts
 import ./dates
+import ./house_numbers
 import ./identifiers { Identifier }
 import ./lines { Line }
 import ./misreads
@@ -58,7 +59,7 @@ pub fn read_groups(text: Str) -> Text? {
     group = text[at..end].trim_chars("|")
     is_spaced = at > 0 and text[at - 1] == ' '
     if (at == 0 or is_spaced) and begins_other_field(text[at..]) { break }
-    if is_spaced and identifiers.is_house_number(before: text[..at - 1], after: text[end..]) {
+    if is_spaced and house_numbers.is_run_on_group(before: text[..at - 1], after: text[end..]) {
       break
     }
 
