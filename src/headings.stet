@@ -2,6 +2,8 @@
 import time { Date }
 import unicode
 import ./account_forms
+import ./account_numbers
+import ./account_rows
 import ./amounts
 import ./counters
 import ./dates { Range }
@@ -11,6 +13,7 @@ import ./lines { Line, is_prose }
 import ./number_labels
 import ./payees
 import ./printed_numbers
+import ./references
 import ./senders { Sender }
 import ./sort_codes
 import ./statement_dates { StatementDate }
@@ -79,11 +82,11 @@ pub fn read(page: [Line], order: dates.Order) -> Heading {
   above_greeting = heading[..(greeting else heading.size)]
   fields = with_stacked_fields(above_greeting, label_rows.split)
   account_fields = with_stacked_fields(without_payees(above_body), line => line.columns())
-  customer = identifiers.find_customer(fields)
-    else identifiers.find_customer(above_body[above_greeting.size..])
-  account = identifiers.find_account(account_fields)
-    else identifiers.find_card_or_policy(fields)
-    else if customer is none { identifiers.find_doubtful_account(account_fields) } else { none }
+  customer = account_numbers.find_customer(fields)
+    else account_numbers.find_customer(above_body[above_greeting.size..])
+  account = account_numbers.find_account(account_fields)
+    else account_numbers.find_card_or_policy(fields)
+    else if customer is none { account_numbers.find_doubtful_account(account_fields) } else { none }
   statement_date = statement_dates.find(:date, above_body, order)
   period_end = statement_dates.find(:period_end, above_body, order)
     else statement_dates.find_titled_period_end(fields, order)
@@ -109,8 +112,8 @@ pub fn read(page: [Line], order: dates.Order) -> Heading {
     period_end,
     account,
     customer,
-    has_customer_first: customer is not none and identifiers.has_customer_first(account_fields),
-    reference: identifiers.find_reference(fields),
+    has_customer_first: customer is not none and account_numbers.has_customer_first(account_fields),
+    reference: references.find(fields),
   }
 }
 
@@ -134,7 +137,7 @@ fn has_amount(top: [Line], at: Size) -> Bool {
   sums = top[at].plain.words().filter(word => amounts.read_prefix(word) is not none)
   [only] = sums else return not sums.is_empty()
   field = account_in_table(top, at) else return true
-  not account_forms.is_dotted_form(only, identifiers.find_account([field]))
+  not account_forms.is_dotted_form(only, account_numbers.find_account([field]))
 }
 
 // A row of a statement has a date, and may name other people's accounts and invoices.
@@ -195,7 +198,7 @@ const label_endings: List<Text> = ["number", "no", "date", "period", "statement 
 
 // The account on one of a heading's lines, if the line above is a row of labels that asks for it.
 fn account_in_table(heading: [Line], at: Size) -> Line? {
-  field = try identifiers.account_field_below(try heading.get(at - 1), try heading.get(at))
+  field = try account_rows.account_field_below(try heading.get(at - 1), try heading.get(at))
   if at >= 2 and payees.introduces_a_payee(heading[at - 2]) { none } else { field }
 }
 
@@ -235,10 +238,10 @@ fn bank_account_at(heading: [Line], at: Size) -> Identifier? {
   // The line above may have its label, unless that's the request or has an account of its own.
   has_label_above = at > 0
     and not payees.asks_for_payment(heading[at - 1])
-    and identifiers.find_bank_account(heading[at - 1..at]) is none
+    and account_numbers.find_bank_account(heading[at - 1..at]) is none
   place = heading[if has_label_above { at - 1 } else { at }..at + 1]
   if place.any(line => line.has(["your account"])) { return none }
-  identifiers.find_bank_account(with_stacked_fields(place, line => line.columns()))
+  account_numbers.find_bank_account(with_stacked_fields(place, line => line.columns()))
 }
 
 // There may be one on each side.

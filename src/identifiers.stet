@@ -1,13 +1,6 @@
-// Account numbers and invoice numbers: finding them in a heading, and comparing two readings.
-import ./account_forms
-import ./house_numbers
-import ./label_rows { Cell }
-import ./lines { Found, Line }
+// An account, customer or invoice number as it was read, and whether two readings may be one
+// number.
 import ./misreads
-import ./number_labels
-import ./payees
-import ./printed_numbers
-import ./sort_codes
 
 pub data Identifier {
   characters: Text,         // digits and capitals, with ? for one that couldn't be read
@@ -204,201 +197,4 @@ fn lacks_one(short: [u8], long: [u8]) -> Bool {
 
 pub fn shapes(characters: Str) -> List<u8> {
   characters.bytes.map(character => misreads.as_digit(character) else character)
-}
-
-// A page belongs to the first account in its heading.
-pub fn find_account(heading: [Line]) -> Identifier? {
-  find_labeled_account(heading) else find_fallback(heading, number_labels.stand_in)
-}
-
-// Finds an account that may be a house number, as in "Current Account 120 High Street".
-pub fn find_doubtful_account(heading: [Line]) -> Identifier? {
-  find_own(heading, ["account"], found => {
-    if house_numbers.is_title_before_address(found) { account_forms.read(found) } else { none }
-  })
-}
-
-// Finds any account but a card or policy number.
-pub fn find_bank_account(heading: [Line]) -> Identifier? {
-  find_labeled_account(heading)
-    else find_fallback(heading, ["iban"])
-    else find_doubtful_account(heading)
-}
-
-pub fn find_card_or_policy(heading: [Line]) -> Identifier? {
-  find_fallback(heading, number_labels.card)
-}
-
-fn find_labeled_account(heading: [Line]) -> Identifier? {
-  find_own(heading, number_labels.account, read_sure_account)
-    else find_own(heading, number_labels.account, read_unless_address)
-}
-
-fn read_unless_address(found: Found) -> Identifier? {
-  if house_numbers.is_title_before_address(found) { none } else { account_forms.read(found) }
-}
-
-fn find_fallback(heading: [Line], labels: [Text]) -> Identifier? {
-  find_own(
-    heading,
-    labels,
-    found => printed_numbers.read(number_labels.skip_number_word(found.value())),
-  )
-}
-
-pub fn find_customer(heading: [Line]) -> Identifier? {
-  find_own(heading, number_labels.customer, found => {
-    printed_numbers.read(
-      account_forms.after_bar(found) else number_labels.skip_number_word(found.value())
-    )
-  })
-}
-
-// Whether the account is just an IBAN, or a card or policy number, below a customer number.
-pub fn has_customer_first(heading: [Line]) -> Bool {
-  fallback = find_fallback(heading, number_labels.stand_in) else return false
-  find_labeled_account(heading) is none
-    and find_fallback(heading, number_labels.stand_in + number_labels.customer) != fallback
-}
-
-fn find_own(heading: [Line], labels: [Text], read_value: fn(Found) -> Identifier?) -> Identifier? {
-  find(heading, labels, payees.is_paid_to_or_from, account_forms.min_size, read_value)
-}
-
-// A title such as "Business Account" may be followed by a year or the bank's phone number.
-fn read_sure_account(found: Found) -> Identifier? {
-  account = try read_unless_address(found)
-  first_word = found.after.trim_start().cut(' ').0
-  is_after_title = found.follows_a_word()
-    and not found.follows(["your", "for"])
-    and misreads.read_number(first_word) is not none
-  is_doubtful =
-    printed_numbers.is_phone_number(account, first_word) or printed_numbers.is_year(account)
-  if is_after_title and is_doubtful { none } else { account }
-}
-
-// Rewrites the account below a row of labels as a line "label: value". It's the number under its
-// own label, or else the only unbroken number.
-pub fn account_field_below(labels: Line, values: Line) -> Line? {
-  if not printed_numbers.has_digit(values.plain) { return none }
-  places = labels.find(number_labels.full_account)
-  first = try places.first_where(found => not payees.is_debited(found))
-  has_own_value = account_forms.read(first) is some(own)
-    and (not printed_numbers.is_misread_word(own.characters)
-      or account_forms.read_name_code(first, own.characters) is not none)
-  if has_own_value or payees.is_payment_row(labels, values) { return none }
-
-  // A line that may be a form's blank field only gives what's right under its label.
-  is_row = label_rows.find(labels, number_labels.account_number) is not none
-  if not is_row and label_rows.has_number(labels) { return none }
-  unbroken = if is_row and not payees.names_debited_account(values) {
-    printed_numbers.only_unbroken(values)
-  } else {
-    none
-  }
-
-  cells = label_rows.cells(labels, values)
-  for cell in cells {
-    // With other words before it, the label may be a linked account's, or two that ran together.
-    // Then its value is only better than a number from a column that's no account's.
-    is_better = places.size == 1
-      and unbroken is not none
-      and printed_numbers.only_unbroken(cell.value) is none
-    is_own =
-      cell.label.starts_with(number_labels.full_account) or sort_codes.is_shared_label(cell.label)
-    if (is_own or is_better) and account_field_in(cell) is some(field) { return field }
-  }
-
-  number = try unbroken
-  is_other_field = cells.any(cell => {
-    (is_reference_label(cell.label) or payees.names_debited_account(cell.label))
-      and printed_numbers.only_unbroken(cell.value) == number
-  })
-
-  if is_other_field { none } else { Line("Account: {number.characters}") }
-}
-
-// As "Invoice No" is, unless the account's label ran into it.
-fn is_reference_label(label: Line) -> Bool {
-  label.find(number_labels.reference + ["inv"])
-      .any(found => number_labels.skip_number_word(found.value()).is_empty())
-    and not label.has(number_labels.full_account)
-}
-
-fn account_field_in(cell: Cell) -> Line? {
-  found = try cell.label.find(number_labels.full_account).first()
-  is_shared = sort_codes.is_shared_label(cell.label)
-  if not is_shared and not found.value().is_empty() { return none }
-
-  // A bare "Account:" allows a product's name, but only a full label allows a code like "ACME1".
-  value = cell.value.plain
-  has_product = value.words().list() is [name, number]
-    and not printed_numbers.has_digit(name)
-    and printed_numbers.read_unbroken(number) is not none
-  is_loose = not has_product and account_forms.read_loose_form(found, value) is not none
-  needs_label = is_shared or is_loose or account_forms.read_name_code(found, value) is not none
-  field = Line("{if needs_label { cell.label.text } else { "Account" }}: {cell.value.text}")
-  account = try account_forms.read(try field.find(number_labels.account).first())
-
-  // Values may have run together, and left as many columns as there are labels by chance.
-  if printed_numbers.only_unbroken(cell.value) is some(number)
-      and sort_codes.adds_a_sort_code(account, number) {
-    if not value.contains(" - ") { return none }
-  }
-
-  is_too_short = account.characters.size < account_forms.min_size
-  if is_too_short or house_numbers.is_address(value, account) { none } else { field }
-}
-
-const mentioning_words: List<Text> = [
-  "our", "your", "the", "of", "for", "to", "on", "previous", "original",
-]
-
-// Finds the number of the invoice, credit note or receipt that a page is part of.
-pub fn find_reference(heading: [Line]) -> Identifier? {
-  find(heading, number_labels.reference, is_mentioned, min_size: 1, read_reference)
-}
-
-fn is_mentioned(found: Found) -> Bool { found.follows(mentioning_words) }
-
-// After a bare "Invoice", a bar may just divide a letterhead.
-fn read_reference(found: Found) -> Identifier? {
-  value = number_labels.skip_number_word(found.value())
-  is_bare = found.after.trim_start().starts_with("|")
-  printed_numbers.read(if is_bare { value } else { value.trim_prefix("| ").trim_start() })
-}
-
-fn find(
-  heading: [Line],
-  labels: [Text],
-  is_excluded: fn(Found) -> Bool,
-  min_size: Int,
-  read_value: fn(Found) -> Identifier?,
-) -> Identifier? {
-  var doubtful: Identifier? = none
-  for line in heading {
-    for found in line.find(labels) {
-      if is_part_of_a_number(found.label) { continue }
-      if is_excluded(found) or payees.is_about_a_payment(found) { continue }
-      identifier = read_value(found) else continue
-      if identifier.characters.size < min_size or is_year_in_title(found, identifier) { continue }
-      match house_numbers.standing(found) {
-        :own => return identifier
-        :doubtful => doubtful = doubtful else identifier
-        :house_number => {}
-      }
-    }
-  }
-
-  doubtful
-}
-
-// "8111" has the shape of "Bill".
-fn is_part_of_a_number(label: Str) -> Bool {
-  label.bytes.count(byte => byte.is_digit()) * 2 > label.size
-}
-
-// As in "Statement of Account 2026".
-fn is_year_in_title(found: Found, identifier: Identifier) -> Bool {
-  found.follows(["of", "privacy"]) and printed_numbers.is_year(identifier)
 }

@@ -1,4 +1,9 @@
-fn account(heading: Str) -> Identifier? { find_account(lines.read(heading)) }
+import ./account_numbers
+import ./lines
+import ./printed_numbers
+import ./references
+
+fn account(heading: Str) -> Identifier? { account_numbers.find_account(lines.read(heading)) }
 
 fn likeness(a: Str, b: Str) -> Likeness {
   compare(
@@ -52,16 +57,16 @@ test "what isn't the page's account" {
 }
 
 test "invoice numbers" {
-  expect find_reference(lines.read(each("Invoice No: A-17", "INVOICE #A17")))
+  expect references.find(lines.read(each("Invoice No: A-17", "INVOICE #A17")))
     == Identifier { characters: "A17" }
-  expect find_reference(lines.read(each("Invoice date 1 May 2026", "Thanks for your invoice 17")))
+  expect references.find(lines.read(each("Invoice date 1 May 2026", "Thanks for your invoice 17")))
     is none
 }
 
 test "digits that look like the word Bill aren't a label" {
   number = each("811100000000", "81l14410", "2041 8111 7733")
-  expect find_reference(lines.read("Account number: {number}")) is none
-  expect find_reference(lines.read("{each("Bill", "8ill", "Bi11", "1nv0ice")} no 17"))
+  expect references.find(lines.read("Account number: {number}")) is none
+  expect references.find(lines.read("{each("Bill", "8ill", "Bi11", "1nv0ice")} no 17"))
     == Identifier { characters: "17" }
 }
 
@@ -91,7 +96,7 @@ test "a comparison is the same both ways round" (a: Identifier, b: Identifier) {
 test "a heading in capitals, with its columns run together" {
   heading = each("ACCOUNT NO 20417733 PAGE 2 OF 3", "ACCOUNT 20417733 SORT CODE 20-11-05")
   expect account(heading) == Identifier { characters: "20417733" }
-  expect find_reference(lines.read(each("INVOICE PAGE 1 OF 2", "BILL TO 12 MILL LANE"))) is none
+  expect references.find(lines.read(each("INVOICE PAGE 1 OF 2", "BILL TO 12 MILL LANE"))) is none
 }
 
 test "a title's month or year doesn't hide the account below it" {
@@ -196,7 +201,8 @@ test "an account that money is paid to or from is left out in every form" {
 test "each number that stands in for an account" {
   expect account("{each("IBAN", "Card no", "Policy number")}: 204~7733")
     == Identifier { characters: "204?7733" }
-  expect find_customer(lines.read("Customer ID: 204~7733")) == Identifier { characters: "204?7733" }
+  expect account_numbers.find_customer(lines.read("Customer ID: 204~7733"))
+    == Identifier { characters: "204?7733" }
 }
 
 type EightDigits = Int where 10_000_000 <= it <= 99_999_999
