@@ -1,81 +1,76 @@
 // Which of a heading's numbers is its page's account.
 import ./account_forms
-import ./candidates
-import ./house_numbers
+import ./candidates { Candidate }
+import ./headings
 import ./identifiers { Identifier }
-import ./lines { Found, Line }
-import ./misreads
+import ./lines { Line }
 import ./number_labels
-import ./payees
 import ./printed_numbers
 
-// A page belongs to the first account in its heading.
-pub fn find_account(heading: [Line]) -> Identifier? {
-  find_labeled_account(heading) else find_fallback(heading, number_labels.stand_in)
+pub data Numbers {
+  account: Identifier?,
+  customer: Identifier?,
+  has_customer_first: Bool = false,  // the account is only a stand-in, below the customer number
 }
 
-// Finds an account that may be a house number, as in "Current Account 120 High Street".
-pub fn find_doubtful_account(heading: [Line]) -> Identifier? {
-  find_own(heading, ["account"], found => {
-    if house_numbers.is_title_before_address(found) { account_forms.read(found) } else { none }
+// A page's account is the first of these that it has:
+// 1. A number with an account's label, the best by `candidates.Standing`.
+// 2. A stand-in, which is an IBAN or a card or policy number.
+// 3. A card or policy number that's only in `fields`.
+// 4. What's likely a house number, unless there's a customer number to go by.
+//
+// `fields` has the lines above any greeting, with their stacked fields, and `greeting` has the rest
+// of the heading.
+pub fn choose(heading: [Line], fields: [Line], greeting: [Line]) -> Numbers {
+  own_fields =
+    headings.with_stacked_fields(headings.without_payees(heading), line => line.columns())
+  customer = find_customer(fields) else find_customer(greeting)
+  labeled = find_labeled(own_fields)
+  if unless_house_number(labeled) is some(account) { return Numbers { account, customer } }
+
+  if find_stand_in(own_fields, number_labels.stand_in) is some(account) {
+    has_customer_first = customer is not none
+      and find_stand_in(own_fields, number_labels.stand_in + number_labels.customer) != account
+    return Numbers { account, customer, has_customer_first }
+  }
+
+  // `own_fields` pairs no columns between bars, since a payee's row may be ruled that way, and
+  // lacks the lines with a payee's account. So a card in such a row or line is still to be found.
+  if find_stand_in(fields, number_labels.card) is some(account) {
+    return Numbers { account, customer }
+  }
+
+  Numbers { account: if customer is none { labeled?.number } else { none }, customer }
+}
+
+// The same order for an account that money may be paid into, which no card or policy number is.
+pub fn find_bank_account(fields: [Line]) -> Identifier? {
+  labeled = find_labeled(fields)
+  unless_house_number(labeled) else find_stand_in(fields, ["iban"]) else labeled?.number
+}
+
+// The first two steps of that order, for a row's account by itself.
+pub fn find_in_row(field: Line) -> Identifier? {
+  unless_house_number(candidates.account_in(field))
+    else find_stand_in([field], number_labels.stand_in)
+}
+
+fn find_labeled(fields: [Line]) -> Candidate? { candidates.best(fields, candidates.account_in) }
+
+fn unless_house_number(labeled: Candidate?) -> Identifier? {
+  if labeled?.standing == :likely_house_number { none } else { labeled?.number }
+}
+
+fn find_stand_in(fields: [Line], labels: [Text]) -> Identifier? {
+  candidates.find(fields, labels, found => {
+    value = number_labels.skip_number_word(found.value())
+    candidates.weigh_own(found, try printed_numbers.read(value))
   })
 }
 
-// Finds any account but a card or policy number.
-pub fn find_bank_account(heading: [Line]) -> Identifier? {
-  find_labeled_account(heading)
-    else find_fallback(heading, ["iban"])
-    else find_doubtful_account(heading)
-}
-
-pub fn find_card_or_policy(heading: [Line]) -> Identifier? {
-  find_fallback(heading, number_labels.card)
-}
-
-fn find_labeled_account(heading: [Line]) -> Identifier? {
-  find_own(heading, number_labels.account, read_sure_account)
-    else find_own(heading, number_labels.account, read_unless_address)
-}
-
-fn read_unless_address(found: Found) -> Identifier? {
-  if house_numbers.is_title_before_address(found) { none } else { account_forms.read(found) }
-}
-
-fn find_fallback(heading: [Line], labels: [Text]) -> Identifier? {
-  find_own(
-    heading,
-    labels,
-    found => printed_numbers.read(number_labels.skip_number_word(found.value())),
-  )
-}
-
-pub fn find_customer(heading: [Line]) -> Identifier? {
-  find_own(heading, number_labels.customer, found => {
-    printed_numbers.read(
-      account_forms.after_bar(found) else number_labels.skip_number_word(found.value())
-    )
+fn find_customer(fields: [Line]) -> Identifier? {
+  candidates.find(fields, number_labels.customer, found => {
+    value = account_forms.after_bar(found) else number_labels.skip_number_word(found.value())
+    candidates.weigh_own(found, try printed_numbers.read(value))
   })
-}
-
-// Whether the account is just an IBAN, or a card or policy number, below a customer number.
-pub fn has_customer_first(heading: [Line]) -> Bool {
-  fallback = find_fallback(heading, number_labels.stand_in) else return false
-  find_labeled_account(heading) is none
-    and find_fallback(heading, number_labels.stand_in + number_labels.customer) != fallback
-}
-
-fn find_own(heading: [Line], labels: [Text], read_value: fn(Found) -> Identifier?) -> Identifier? {
-  candidates.find(heading, labels, payees.is_paid_to_or_from, account_forms.min_size, read_value)
-}
-
-// A title such as "Business Account" may be followed by a year or the bank's phone number.
-fn read_sure_account(found: Found) -> Identifier? {
-  account = try read_unless_address(found)
-  first_word = found.after.trim_start().cut(' ').0
-  is_after_title = found.follows_a_word()
-    and not found.follows(["your", "for"])
-    and misreads.read_number(first_word) is not none
-  is_doubtful =
-    printed_numbers.is_phone_number(account, first_word) or printed_numbers.is_year(account)
-  if is_after_title and is_doubtful { none } else { account }
 }

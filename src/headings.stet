@@ -81,12 +81,7 @@ pub fn read(page: [Line], order: dates.Order) -> Heading {
   above_body = heading.first_items(greeting.map(at => at + 2) else heading.size)
   above_greeting = heading[..(greeting else heading.size)]
   fields = with_stacked_fields(above_greeting, label_rows.split)
-  account_fields = with_stacked_fields(without_payees(above_body), line => line.columns())
-  customer = account_numbers.find_customer(fields)
-    else account_numbers.find_customer(above_body[above_greeting.size..])
-  account = account_numbers.find_account(account_fields)
-    else account_numbers.find_card_or_policy(fields)
-    else if customer is none { account_numbers.find_doubtful_account(account_fields) } else { none }
+  numbers = account_numbers.choose(above_body, fields, greeting: above_body[above_greeting.size..])
   statement_date = statement_dates.find(:date, above_body, order)
   period_end = statement_dates.find(:period_end, above_body, order)
     else statement_dates.find_titled_period_end(fields, order)
@@ -110,9 +105,9 @@ pub fn read(page: [Line], order: dates.Order) -> Heading {
     statement_date,
     period: period_end?.range else whole_months,
     period_end,
-    account,
-    customer,
-    has_customer_first: customer is not none and account_numbers.has_customer_first(account_fields),
+    account: numbers.account,
+    customer: numbers.customer,
+    has_customer_first: numbers.has_customer_first,
     reference: references.find(fields),
   }
 }
@@ -137,7 +132,7 @@ fn has_amount(top: [Line], at: Size) -> Bool {
   sums = top[at].plain.words().filter(word => amounts.read_prefix(word) is not none)
   [only] = sums else return not sums.is_empty()
   field = account_in_table(top, at) else return true
-  not account_forms.is_dotted_form(only, account_numbers.find_account([field]))
+  not account_forms.is_dotted_form(only, account_numbers.find_in_row(field))
 }
 
 // A row of a statement has a date, and may name other people's accounts and invoices.
@@ -206,7 +201,7 @@ const max_payee_lines = 3
 
 // Empties the lines that have a payee's account. That's the one nearest to a sort code, where both
 // are just below a request to pay. It may be printed again further down, as an IBAN.
-fn without_payees(heading: [Line]) -> List<Line> {
+pub fn without_payees(heading: [Line]) -> List<Line> {
   places = List.filled_by(heading.size, at => at)
   codes = places.filter(at => sort_codes.has_sort_code(heading[at]))
   requests = places.filter(at => {
@@ -255,7 +250,7 @@ fn nearest(accounts: [Identifier?], at: Size) -> List<Identifier> {
 }
 
 // Adds a line "label: value" for each label whose value is printed below it.
-fn with_stacked_fields(heading: [Line], split: fn(Line) -> List<Line>) -> List<Line> {
+pub fn with_stacked_fields(heading: [Line], split: fn(Line) -> List<Line>) -> List<Line> {
   var fields = List<Line>()
   for at, line in heading {
     // It goes ahead of its labels, since a page belongs to the first account in its heading.

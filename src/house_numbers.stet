@@ -1,33 +1,36 @@
 // Tells house numbers from a heading's own numbers. An address may be printed beside a title, as in
 // "Statement of Account   120 High Street", where the title's last word looks like a label. It may
 // also run into a number, or be printed below a form's blank field.
+import ./candidates { Standing }
 import ./identifiers { Identifier }
 import ./lines { Found }
 import ./misreads
 import ./number_labels
 import ./printed_numbers
 
-// A doubtful number is only taken if the heading has no other.
-pub type Standing = own | doubtful | house_number
-
-pub fn standing(found: Found) -> Standing {
-  if not may_lead_to_address(found) { return :own }
-  match (ends_a_title(found), found.after.starts_with("  ")) {
-    (true, true) => :house_number
-    (true, false) | (false, true) => :doubtful
-    (false, false) => :own
-  }
+// How sure it is that the number after a label is no house number. It's none if it surely is one.
+pub fn standing(found: Found) -> Standing? {
+  if not may_lead_to_address(found) { return :sure }
+  standing_of_short_number(lead(found), is_in_next_column: found.after.starts_with("  "))
 }
 
-pub fn is_title_before_address(found: Found) -> Bool {
-  ends_a_title(found) and may_lead_to_address(found)
+// What the words before a number are.
+type Lead = label | invoice_title | account_title
+
+table standing_of_short_number(after: Lead, is_in_next_column: Bool) -> Standing? {
+  :label                           | false => :sure
+  :label                           | true  => :maybe_house_number
+  :invoice_title                   | false => :maybe_house_number
+  :account_title                   | false => :likely_house_number
+  :invoice_title or :account_title | true  => none
 }
 
-// Whether it's the "Account" or "Invoice" of a title. By itself, "Account" is likelier a label.
-fn ends_a_title(found: Found) -> Bool {
+// By itself or in a sentence, "Account" is likelier a label than the end of a title.
+fn lead(found: Found) -> Lead {
+  if found.is_one_of(["invoice"]) { return :invoice_title }
   is_in_sentence = found.follows(["for"]) or (found.follows(["your"]) and found.label[0] == 'a')
-  found.is_one_of(["invoice"])
-    or (found.is_one_of(["account"]) and found.follows_a_word() and not is_in_sentence)
+  is_title = found.is_one_of(["account"]) and found.follows_a_word() and not is_in_sentence
+  if is_title { :account_title } else { :label }
 }
 
 const title_endings: List<Text> = number_labels.card + number_labels.reference + ["account"]

@@ -1,9 +1,9 @@
-import ./account_numbers
+import ./headings
 import ./lines
 import ./printed_numbers
 import ./references
 
-fn account(heading: Str) -> Identifier? { account_numbers.find_account(lines.read(heading)) }
+fn account(heading: Str) -> Identifier? { headings.read(lines.read(heading), :day_first).account }
 
 fn likeness(a: Str, b: Str) -> Likeness {
   compare(
@@ -201,7 +201,7 @@ test "an account that money is paid to or from is left out in every form" {
 test "each number that stands in for an account" {
   expect account("{each("IBAN", "Card no", "Policy number")}: 204~7733")
     == Identifier { characters: "204?7733" }
-  expect account_numbers.find_customer(lines.read("Customer ID: 204~7733"))
+  expect headings.read(lines.read("Customer ID: 204~7733"), :day_first).customer
     == Identifier { characters: "204?7733" }
 }
 

@@ -5,15 +5,16 @@ import ./lines { Found, Line }
 import ./number_labels
 import ./printed_numbers
 
+// After one of these, the number is another document's.
 const mentioning_words: List<Text> = [
   "our", "your", "the", "of", "for", "to", "on", "previous", "original",
 ]
 
 pub fn find(heading: [Line]) -> Identifier? {
-  candidates.find(heading, number_labels.reference, is_mentioned, min_size: 1, read)
+  candidates.find(heading, number_labels.reference, found => {
+    if found.follows(mentioning_words) { none } else { candidates.weigh(found, try read(found)) }
+  })
 }
-
-fn is_mentioned(found: Found) -> Bool { found.follows(mentioning_words) }
 
 // After a bare "Invoice", a bar may just divide a letterhead.
 fn read(found: Found) -> Identifier? {
