@@ -1,11 +1,12 @@
 // Which of a heading's numbers is its page's account.
 import ./account_forms
 import ./candidates { Candidate }
-import ./headings
 import ./identifiers { Identifier }
 import ./lines { Line }
 import ./number_labels
+import ./payees
 import ./printed_numbers
+import ./stacked_fields
 
 pub data Numbers {
   account: Identifier?,
@@ -22,8 +23,7 @@ pub data Numbers {
 // `fields` has the lines above any greeting, with their stacked fields, and `greeting` has the rest
 // of the heading.
 pub fn choose(heading: [Line], fields: [Line], greeting: [Line]) -> Numbers {
-  own_fields =
-    headings.with_stacked_fields(headings.without_payees(heading), line => line.columns())
+  own_fields = stacked_fields.add(payees.without_bank_details(heading), line => line.columns())
   customer = find_customer(fields) else find_customer(greeting)
   labeled = find_labeled(own_fields)
   if unless_house_number(labeled) is some(account) { return Numbers { account, customer } }

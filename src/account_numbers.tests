@@ -1,3 +1,5 @@
+import ./headings
+
 // From the most preferred to the least.
 const preferred: List<(Text, Text)> = [
   ("Account no: 20417733", "20417733"),

@@ -80,3 +80,9 @@ fn account_field_in(cell: Cell) -> Line? {
   is_too_short = account.characters.size < account_forms.min_size
   if is_too_short or house_numbers.is_address(value, account) { none } else { field }
 }
+
+// The account on one of a heading's lines, if the line above is a row of labels that asks for it.
+pub fn find(heading: [Line], at: Size) -> Line? {
+  field = try account_field_below(try heading.get(at - 1), try heading.get(at))
+  if at >= 2 and payees.introduces_a_payee(heading[at - 2]) { none } else { field }
+}

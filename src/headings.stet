@@ -11,11 +11,9 @@ import ./identifiers { Identifier }
 import ./label_rows
 import ./lines { Line, is_prose }
 import ./number_labels
-import ./payees
-import ./printed_numbers
 import ./references
 import ./senders { Sender }
-import ./sort_codes
+import ./stacked_fields
 import ./statement_dates { StatementDate }
 
 pub table Kind | title: Str {
@@ -80,7 +78,7 @@ pub fn read(page: [Line], order: dates.Order) -> Heading {
   // A letter's subject line comes just below its greeting. The rest is its body.
   above_body = heading.first_items(greeting.map(at => at + 2) else heading.size)
   above_greeting = heading[..(greeting else heading.size)]
-  fields = with_stacked_fields(above_greeting, label_rows.split)
+  fields = stacked_fields.add(above_greeting, label_rows.split)
   numbers = account_numbers.choose(above_body, fields, greeting: above_body[above_greeting.size..])
   statement_date = statement_dates.find(:date, above_body, order)
   period_end = statement_dates.find(:period_end, above_body, order)
@@ -131,7 +129,7 @@ fn heading_size(top: [Line]) -> Size {
 fn has_amount(top: [Line], at: Size) -> Bool {
   sums = top[at].plain.words().filter(word => amounts.read_prefix(word) is not none)
   [only] = sums else return not sums.is_empty()
-  field = account_in_table(top, at) else return true
+  field = account_rows.find(top, at) else return true
   not account_forms.is_dotted_form(only, account_numbers.find_in_row(field))
 }
 
@@ -189,102 +187,6 @@ pub fn is_sign_off(line: Line) -> Bool {
   lines.strip_label(line.plain, sign_offs) is some(rest) and not is_prose(rest)
 }
 
-const label_endings: List<Text> = ["number", "no", "date", "period", "statement for"]
-
-// The account on one of a heading's lines, if the line above is a row of labels that asks for it.
-fn account_in_table(heading: [Line], at: Size) -> Line? {
-  field = try account_rows.account_field_below(try heading.get(at - 1), try heading.get(at))
-  if at >= 2 and payees.introduces_a_payee(heading[at - 2]) { none } else { field }
-}
-
-const max_payee_lines = 3
-
-// Empties the lines that have a payee's account. That's the one nearest to a sort code, where both
-// are just below a request to pay. It may be printed again further down, as an IBAN.
-pub fn without_payees(heading: [Line]) -> List<Line> {
-  places = List.filled_by(heading.size, at => at)
-  codes = places.filter(at => sort_codes.has_sort_code(heading[at]))
-  requests = places.filter(at => {
-    codes.any(code => at < code <= at + max_payee_lines) and payees.asks_for_payment(heading[at])
-  })
-
-  var kept = copy heading
-  if requests.is_empty() { return kept }
-  accounts = List.filled_by(heading.size, at => bank_account_at(heading, at))
-  for request in requests {
-    start = request + 1
-    details = accounts[start..].first_items(max_payee_lines)
-    payees = codes
-      .filter(code => start <= code < start + details.size)
-      .flat_map(code => nearest(details, code - start))
-    for at in start..heading.size {
-      account = accounts[at] else continue
-      if payees.any(payee => identifiers.compare(payee, account) is not :clearly_different) {
-        kept[at] = Line("")
-      }
-    }
-  }
-
-  kept
-}
-
-// The account whose number is on this line, unless it's called the client's.
-fn bank_account_at(heading: [Line], at: Size) -> Identifier? {
-  // The line above may have its label, unless that's the request or has an account of its own.
-  has_label_above = at > 0
-    and not payees.asks_for_payment(heading[at - 1])
-    and account_numbers.find_bank_account(heading[at - 1..at]) is none
-  place = heading[if has_label_above { at - 1 } else { at }..at + 1]
-  if place.any(line => line.has(["your account"])) { return none }
-  account_numbers.find_bank_account(with_stacked_fields(place, line => line.columns()))
-}
-
-// There may be one on each side.
-fn nearest(accounts: [Identifier?], at: Size) -> List<Identifier> {
-  for distance in 0..accounts.size {
-    found = [at - distance, at + distance].filter_map(other => try accounts.get(other))
-    if not found.is_empty() { return found }
-  }
-
-  []
-}
-
-// Adds a line "label: value" for each label whose value is printed below it.
-pub fn with_stacked_fields(heading: [Line], split: fn(Line) -> List<Line>) -> List<Line> {
-  var fields = List<Line>()
-  for at, line in heading {
-    // It goes ahead of its labels, since a page belongs to the first account in its heading.
-    if account_in_table(heading, at + 1) is some(field) { fields.push(field) }
-    fields.push(line)
-  }
-
-  for at in 1..heading.size {
-    labels = split(heading[at - 1])
-    var values = split(heading[at])
-    if values.size > labels.size and with_closed_groups(heading[at]) is some(closed) {
-      values = split(closed)
-    }
-
-    if labels.size != values.size { continue }
-    for column, label in labels {
-      // Where bars divide both further, the last label isn't the first value's.
-      if label.plain.contains(" | ") and values[column].plain.contains(" | ") { continue }
-      is_label = label.plain.last_bytes(1) is ":" | "#"
-        or label.find(label_endings).any(found => found.value().is_empty())
-      if is_label { fields.push(Line("{label.text}: {values[column].text}")) }
-    }
-  }
-
-  fields
-}
-
-// The groups of "2041  7733" only look like columns. It's none if the line has no such groups.
-fn with_closed_groups(line: Line) -> Line? {
-  parts = line.plain.split_text("   ").map(text => text.trim())
-  if parts.all(text => printed_numbers.close_groups(text) == text) { return none }
-  Line(parts.map(printed_numbers.close_groups).join("   "))
-}
-
 fn read_title(line: Line) -> Kind? {
   for column in line.columns() {
     for kind in Kind.all {
@@ -314,7 +216,7 @@ const name_labels: List<Text> = ["name", "holder", "type"]
 fn find_letterhead(heading: [Line]) -> Text? {
   for at, line in heading.first_items(max_letterhead_lines) {
     if amounts.first_in(line.plain) is not none or is_sign_off(line) { break }
-    if account_in_table(heading, at) is not none and heading[at - 1].has(name_labels) { continue }
+    if account_rows.find(heading, at) is not none and heading[at - 1].has(name_labels) { continue }
     if read_letterhead(line) is some(name) { return name }
     if is_prose(line.plain) { break }
   }

@@ -1,7 +1,11 @@
 // Accounts that money is paid to or from. A heading may print one, but it isn't the page's own.
+import ./account_numbers
+import ./identifiers { Identifier }
 import ./label_rows
 import ./lines { Found, Line }
 import ./number_labels
+import ./sort_codes
+import ./stacked_fields
 
 const payee_words: List<Text> = ["payee", "beneficiary"]
 
@@ -89,4 +93,56 @@ pub fn asks_for_payment(line: Line) -> Bool {
   introduces_a_payee(line)
     or label_rows.split(line)
       .any(column => column.has(requests_to_pay) and not label_rows.has_number(column))
+}
+
+const max_payee_lines = 3
+
+// Empties the lines that have a payee's account. That's the one nearest to a sort code, where both
+// are just below a request to pay. It may be printed again further down, as an IBAN.
+pub fn without_bank_details(heading: [Line]) -> List<Line> {
+  places = List.filled_by(heading.size, at => at)
+  codes = places.filter(at => sort_codes.has_sort_code(heading[at]))
+  requests = places.filter(at => {
+    codes.any(code => at < code <= at + max_payee_lines) and asks_for_payment(heading[at])
+  })
+
+  var kept = copy heading
+  if requests.is_empty() { return kept }
+  accounts = List.filled_by(heading.size, at => bank_account_at(heading, at))
+  for request in requests {
+    start = request + 1
+    details = accounts[start..].first_items(max_payee_lines)
+    payees = codes
+      .filter(code => start <= code < start + details.size)
+      .flat_map(code => nearest(details, code - start))
+    for at in start..heading.size {
+      account = accounts[at] else continue
+      if payees.any(payee => identifiers.compare(payee, account) is not :clearly_different) {
+        kept[at] = Line("")
+      }
+    }
+  }
+
+  kept
+}
+
+// The account whose number is on this line, unless it's called the client's.
+fn bank_account_at(heading: [Line], at: Size) -> Identifier? {
+  // The line above may have its label, unless that's the request or has an account of its own.
+  has_label_above = at > 0
+    and not asks_for_payment(heading[at - 1])
+    and account_numbers.find_bank_account(heading[at - 1..at]) is none
+  place = heading[if has_label_above { at - 1 } else { at }..at + 1]
+  if place.any(line => line.has(["your account"])) { return none }
+  account_numbers.find_bank_account(stacked_fields.add(place, line => line.columns()))
+}
+
+// There may be one on each side.
+fn nearest(accounts: [Identifier?], at: Size) -> List<Identifier> {
+  for distance in 0..accounts.size {
+    found = [at - distance, at + distance].filter_map(other => try accounts.get(other))
+    if not found.is_empty() { return found }
+  }
+
+  []
 }
