@@ -39,6 +39,16 @@ fn read_value(found: Found, value: Str) -> Identifier? {
   read_loose_form(found, value) else printed_numbers.read(value) else read_bracketed(value)
 }
 
+// Whether a value is in a form that's only read after more than a bare "Account", as "ACME1" and
+// "MAR 001" are. "ISA 20417733" looks like one, but starts with a product's name.
+pub fn needs_full_label(found: Found, value: Str) -> Bool {
+  has_product = value.words().list() is [name, number]
+    and not printed_numbers.has_digit(name)
+    and printed_numbers.read_unbroken(number) is not none
+  (not has_product and read_loose_form(found, value) is not none)
+    or read_name_code(found, value) is not none
+}
+
 const capitals = ascii_set_where(byte => byte is 'A'..='Z')
 
 // These look like codes if their last letter is misread.

@@ -1,5 +1,6 @@
 // Which of a heading's numbers is its page's account.
 import ./account_forms
+import ./account_rows { RowAccount }
 import ./candidates { Candidate }
 import ./identifiers { Identifier }
 import ./lines { Line }
@@ -23,14 +24,15 @@ pub data Numbers {
 // `fields` has the lines above any greeting, with their stacked fields, and `greeting` has the rest
 // of the heading.
 pub fn choose(heading: [Line], fields: [Line], greeting: [Line]) -> Numbers {
-  own_fields = stacked_fields.add(payees.without_bank_details(heading), line => line.columns())
+  own_fields = stacked_fields.list(payees.without_bank_details(heading), line => line.columns())
   customer = find_customer(fields) else find_customer(greeting)
   labeled = find_labeled(own_fields)
   if unless_house_number(labeled) is some(account) { return Numbers { account, customer } }
 
-  if find_stand_in(own_fields, number_labels.stand_in) is some(account) {
+  own_lines = stacked_fields.lines_of(own_fields)
+  if find_stand_in(own_lines, number_labels.stand_in) is some(account) {
     has_customer_first = customer is not none
-      and find_stand_in(own_fields, number_labels.stand_in + number_labels.customer) != account
+      and find_stand_in(own_lines, number_labels.stand_in + number_labels.customer) != account
     return Numbers { account, customer, has_customer_first }
   }
 
@@ -44,18 +46,24 @@ pub fn choose(heading: [Line], fields: [Line], greeting: [Line]) -> Numbers {
 }
 
 // The same order for an account that money may be paid into, which no card or policy number is.
-pub fn find_bank_account(fields: [Line]) -> Identifier? {
+pub fn find_bank_account(take fields: List<stacked_fields.Field>) -> Identifier? {
   labeled = find_labeled(fields)
-  unless_house_number(labeled) else find_stand_in(fields, ["iban"]) else labeled?.number
+  unless_house_number(labeled)
+    else find_stand_in(stacked_fields.lines_of(fields), ["iban"])
+    else labeled?.number
 }
 
 // The first two steps of that order, for a row's account by itself.
-pub fn find_in_row(field: Line) -> Identifier? {
-  unless_house_number(candidates.account_in(field))
-    else find_stand_in([field], number_labels.stand_in)
+pub fn find_in_row(row: RowAccount) -> Identifier? {
+  unless_house_number(row.candidate) else find_stand_in([row.field], number_labels.stand_in)
 }
 
-fn find_labeled(fields: [Line]) -> Candidate? { candidates.best(fields, candidates.account_in) }
+fn find_labeled(fields: [stacked_fields.Field]) -> Candidate? {
+  candidates.best(fields, field => match field {
+    :line(line) => candidates.account_in(line)
+    :row_account(row) => row.candidate
+  })
+}
 
 fn unless_house_number(labeled: Candidate?) -> Identifier? {
   if labeled?.standing == :likely_house_number { none } else { labeled?.number }

@@ -78,7 +78,7 @@ pub fn read(page: [Line], order: dates.Order) -> Heading {
   // A letter's subject line comes just below its greeting. The rest is its body.
   above_body = heading.first_items(greeting.map(at => at + 2) else heading.size)
   above_greeting = heading[..(greeting else heading.size)]
-  fields = stacked_fields.add(above_greeting, label_rows.split)
+  fields = stacked_fields.lines_of(stacked_fields.list(above_greeting, label_rows.split))
   numbers = account_numbers.choose(above_body, fields, greeting: above_body[above_greeting.size..])
   statement_date = statement_dates.find(:date, above_body, order)
   period_end = statement_dates.find(:period_end, above_body, order)
@@ -129,8 +129,8 @@ fn heading_size(top: [Line]) -> Size {
 fn has_amount(top: [Line], at: Size) -> Bool {
   sums = top[at].plain.words().filter(word => amounts.read_prefix(word) is not none)
   [only] = sums else return not sums.is_empty()
-  field = account_rows.find(top, at) else return true
-  not account_forms.is_dotted_form(only, account_numbers.find_in_row(field))
+  account = account_rows.find(top, at) else return true
+  not account_forms.is_dotted_form(only, account_numbers.find_in_row(account))
 }
 
 // A row of a statement has a date, and may name other people's accounts and invoices.

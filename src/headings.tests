@@ -818,3 +818,8 @@ test "with no statement date, a closing, review or print date still dates a page
     each("Closing date:", "Review date:", "Print date:", "Next   Closing date", "Open Books  ")
   expect heading("{label} 4 May 2026").date == Date.of(2026, 5, 4)
 }
+
+test "a title and its address in the account's cell don't hide the account" {
+  labels = "| Statement of Account 1-3A High Street Account No | Invoice No |"
+  expect heading("{labels}\n| ACME1 | 100245 |").account == Identifier { characters: "ACME1" }
+}

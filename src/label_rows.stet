@@ -32,6 +32,9 @@ pub fn cells(labels: Line, values: Line) -> List<Cell> {
   List.filled_by(above.size, at => Cell { label: above[at], value: below[at] })
 }
 
+// Sets a value after its label, for the rules that read a field on one line.
+pub fn on_one_line(label: Str, value: Str) -> Line { Line("{label}: {value}") }
+
 fn boxed_columns(line: Line) -> List<Line> { Line(line.text.replace("|", "  ")).columns() }
 
 // Splits a line into columns, also at each bar that stands clear and so isn't a misread 1.

@@ -4,7 +4,7 @@ part of account_forms
 
 // Reads "123.456.78", "OKAFOR 01", "KT4410 A", "4410-a" or "001 - 20417733", if it fills the rest
 // of its column after more than a bare "Account". It's none if the usual reading is enough.
-pub fn read_loose_form(found: Found, value: Str) -> Identifier? {
+fn read_loose_form(found: Found, value: Str) -> Identifier? {
   // A bar that's still there is one that `after_bar` refused.
   if not number_labels.is_full(found) or value.starts_with("|") { return none }
   columns = label_rows.split(

@@ -131,10 +131,10 @@ fn bank_account_at(heading: [Line], at: Size) -> Identifier? {
   // The line above may have its label, unless that's the request or has an account of its own.
   has_label_above = at > 0
     and not asks_for_payment(heading[at - 1])
-    and account_numbers.find_bank_account(heading[at - 1..at]) is none
+    and account_numbers.find_bank_account([:line(heading[at - 1])]) is none
   place = heading[if has_label_above { at - 1 } else { at }..at + 1]
   if place.any(line => line.has(["your account"])) { return none }
-  account_numbers.find_bank_account(stacked_fields.add(place, line => line.columns()))
+  account_numbers.find_bank_account(stacked_fields.list(place, line => line.columns()))
 }
 
 // There may be one on each side.
