@@ -3,6 +3,10 @@ import server/scenarios {
   CommandResult, becomes_true, check_concurrent, main_host, read_file, run_command, start_command,
   write_file,
 }
+import ./papers {
+  bank_page, bill, cafe_slips, dated, dated_page, first_bank, garage_slip, humber_bank,
+  one_page_statement, only_page, period_page, screws_slip, sheet,
+}
 
 const statement = "Northgate Bank\nStatement date 03/04/2026\nPage 1 of 2\n\u{c}\u{c}"
 const invoice = "Acme Ltd\nInvoice 17\nPage 1 of 1\n\u{c}"
@@ -129,10 +133,6 @@ fn expect_listing(texts: [Text], listing: [Text], options: Str = "", stderr: Str
   })
 }
 
-fn bank_page(fields: Str, counter: Str) -> Text {
-  "First Bank\nStatement\n{fields}\n{counter}\n01 Mar  Fee  1.00\n"
-}
-
 const account_reasons = "(for splitting: the account number changes; "
   + "for joining: the counter runs on, the letterhead is the same)"
 
@@ -208,10 +208,6 @@ test "a statement is named for its account, and not for a phone number" with sce
   ])
 }
 
-fn dated_page(date: Str, counter: Str) -> Text {
-  bank_page("Account number 20417733\nStatement date: {date}", counter)
-}
-
 test "two months are two statements, each with a page missing" with scenarios {
   expect_listing(
     [dated_page("31 March 2026", "Page 1 of 2"), "", dated_page("30 April 2026", "Page 2 of 2")],
@@ -231,16 +227,13 @@ test "a statement date that may be misread splits nothing" with scenarios {
   )
 }
 
-fn sheet(number: Int, month: Str, brought: Int, carried: Int) -> Text {
-  "Humber Bank\nStatement\nStatement date: 15 {month} 2026\nAccount number 20417733\n"
-    + "Sheet {number}\nBalance brought forward   {brought}.00\n"
-    + "03 {month.first_bytes(3)}  Paid in  {carried - brought}.00\n"
-    + "Balance carried forward   {carried}.00\n"
-}
-
 test "statements on sheets that are numbered on are whole" with scenarios {
   expect_listing(
-    [sheet(41, "April", 100, 220), sheet(42, "May", 220, 340), sheet(43, "June", 340, 410)],
+    [
+      sheet(dated("15 April"), 41, 100, 220, entry: "03 Apr  Paid in"),
+      sheet(dated("15 May"), 42, 220, 340, entry: "03 May  Paid in"),
+      sheet(dated("15 June"), 43, 340, 410, entry: "03 Jun  Paid in"),
+    ],
     [
       "=== 0001_2026-04-15_humber-bank_statement_acct-7733 (scan page 1)",
       "=== 0002_2026-05-15_humber-bank_statement_acct-7733 (scan page 2)",
@@ -251,7 +244,10 @@ test "statements on sheets that are numbered on are whole" with scenarios {
 
 test "a gap between a statement's sheets is noted" with scenarios {
   expect_listing(
-    [sheet(41, "April", 100, 220), sheet(43, "April", 340, 410)],
+    [
+      sheet(dated("15 April"), 41, 100, 220, entry: "03 Apr  Paid in"),
+      sheet(dated("15 April"), 43, 340, 410, entry: "03 Apr  Paid in"),
+    ],
     [
       "=== 0001_2026-04-15_humber-bank_statement_acct-7733_INCOMPLETE (scan pages 1-2)",
       "    note: page 42 is missing",
@@ -283,10 +279,6 @@ test "a range whose start has no year names its statement" with scenarios {
   )
 }
 
-fn period_page(period: Str, counter: Str) -> Text {
-  bank_page("Account number 20417733\nStatement period: {period}", counter)
-}
-
 test "two periods are two statements, each with a page missing" with scenarios {
   expect_listing(
     [
@@ -303,19 +295,14 @@ test "two periods are two statements, each with a page missing" with scenarios {
   )
 }
 
-// Gives each field a sheet, whose number and balance run on from the one before.
-fn running_sheets(fields: [Text]) -> List<Text> {
-  List.filled_by(fields.size, at => {
-    "Humber Bank\nStatement\n{fields[at]}\nAccount number 20417733\nSheet {41 + at}\n"
-      + "Balance brought forward   {100 + at * 120}.00\nPaid in  120.00\n"
-      + "Balance carried forward   {220 + at * 120}.00\n"
-  })
-}
-
 test "periods divide sheets that are numbered on" with scenarios {
-  periods = ["16 March to 15 April", "16 April to 15 May", "16 May to 15 June"]
   label = each("Statement period:", "Statement for")
-  expect_listing(running_sheets(periods.map(period => "{label} {period} 2026")), [
+  sheets = [
+    sheet("{label} 16 March to 15 April 2026", 41, 100, 220),
+    sheet("{label} 16 April to 15 May 2026", 42, 220, 340),
+    sheet("{label} 16 May to 15 June 2026", 43, 340, 460),
+  ]
+  expect_listing(sheets, [
     "=== 0001_2026-04-15_humber-bank_statement_acct-7733 (scan page 1)",
     "=== 0002_2026-05-15_humber-bank_statement_acct-7733 (scan page 2)",
     "=== 0003_2026-06-15_humber-bank_statement_acct-7733 (scan page 3)",
@@ -342,7 +329,8 @@ test "June isn't filed inside May without a review" with scenarios {
     "Statement period | 16/04/2026 to",
     "Branch Statement date\nLeeds",
   )
-  expect_listing(running_sheets(["{label} 15/05/2026", "{label} 15/06/2026"]), [
+  sheets = [sheet("{label} 15/05/2026", 41, 100, 220), sheet("{label} 15/06/2026", 42, 220, 340)]
+  expect_listing(sheets, [
     "=== 0001_2026-05-15_humber-bank_statement_acct-7733_REVIEW (scan pages 1-2)",
     "    review: scan page 2 may start another document (for splitting: the date differs slightly; for joining: the counter runs on, the account number is the same, the letterhead is the same, the balance carries over)",
   ])
@@ -513,8 +501,10 @@ test "a receipt isn't taken for a statement's lost page" with scenarios {
 
 test "April isn't filed inside March without a review where each is a statement for its month"
     with scenarios {
-  sheets = running_sheets(["Statement for March 2026", "Statement for April 2026"])
-    .map(text => text.replace("Humber Bank\nStatement\n", "First Bank\n"))
+  sheets = [
+    sheet("Statement for March 2026", 41, 100, 220),
+    sheet("Statement for April 2026", 42, 220, 340),
+  ].map(text => text.replace("Humber Bank\nStatement\n", "First Bank\n"))
   expect_listing(sheets, [
     "=== 0001_2026-03-31_first-bank_statement_acct-7733_REVIEW (scan pages 1-2)",
     "    review: scan page 2 may start another document (for splitting: the date changes; for joining: the counter runs on, the account number is the same, the letterhead is the same, the balance carries over)",
@@ -584,27 +574,18 @@ test "whatever fails, a check is whole, comes after the documents, and is saved 
   })
 }
 
-const first_bank = "First Bank\nStatement\nAccount number: 20417733"
-const humber_bank = "Humber Bank\nStatement\nAccount number: 55129046"
-
-fn balanced(top: Str, dates: Str, opening: Str, closing: Str) -> Text {
-  "{top}\n{dates}\nPage 1 of 1\nOpening balance   {opening}\nClosing balance   {closing}\n"
-}
-
-fn dated(day: Str) -> Text { "Statement date: {day} 2026" }
-
 test "periods and ranges cover the months that are wholly inside them" with scenarios {
   late = "{dated("2 April")}\nStatement period: 15 February 2026 to 31 March 2026"
   texts = [
-    balanced(
+    one_page_statement(
       first_bank,
       "Statement period: 15 November 2025 to 14 February 2026",
       "100.00",
       "240.00",
     ),
-    balanced(first_bank, late, "240.00", "310.00"),
-    balanced(humber_bank, "1 November 2025 to 31 January 2026", "20.00", "40.00"),
-    balanced(humber_bank, "Statement for 1 February to 30 April 2026", "40.00", "70.00"),
+    one_page_statement(first_bank, late, "240.00", "310.00"),
+    one_page_statement(humber_bank, "1 November 2025 to 31 January 2026", "20.00", "40.00"),
+    one_page_statement(humber_bank, "Statement for 1 February to 30 April 2026", "40.00", "70.00"),
   ]
   expect_listing(
     texts,
@@ -625,13 +606,13 @@ test "periods and ranges cover the months that are wholly inside them" with scen
 
 test "balances are compared past signs, a lookalike digit and the checked months" with scenarios {
   texts = [
-    balanced(first_bank, dated("31 January"), "100.00", "-230.00"),
-    balanced(first_bank, dated("28 February"), "230.00 DR", "1,340.00"),
+    one_page_statement(first_bank, dated("31 January"), "100.00", "-230.00"),
+    one_page_statement(first_bank, dated("28 February"), "230.00 DR", "1,340.00"),
     "{first_bank}\n{dated("31 March")}\nPage 1 of 1\n"
       + "Opening balance   Money in   Money out   Closing balance\n"
       + "1,840.00   80.00   1,000.00   420.00\n",
-    balanced(first_bank, dated("30 April"), "470.00", "110.00"),
-    balanced(first_bank, dated("31 July"), "250.00", "260.00"),
+    one_page_statement(first_bank, dated("30 April"), "470.00", "110.00"),
+    one_page_statement(first_bank, dated("31 July"), "250.00", "260.00"),
   ]
   expect_listing(
     texts,
@@ -650,22 +631,17 @@ test "balances are compared past signs, a lookalike digit and the checked months
   )
 }
 
-fn humber_sheet(day: Str, number: Int, brought: Str, carried: Str) -> Text {
-  "{humber_bank}\n{dated(day)}\nSheet {number}\n"
-    + "Balance brought forward   {brought}\nBalance carried forward   {carried}\n"
-}
-
 fn card_page(range: Str, balances: Str) -> Text {
   "Prairie Card Services\nAccount number: 77301204\n{range}\nPage 1 of 1\n{balances}\n"
 }
 
 test "sheets and untitled statements are checked by their own kinds of balance" with scenarios {
   texts: List<Text> = [
-    humber_sheet("31 January", 41, "100.00", "240.00"),
+    sheet(dated("31 January"), 41, 100, 240, entry: "", account: "55129046"),
     "",
-    humber_sheet("28 February", 42, "240.00", "310.00"),
+    sheet(dated("28 February"), 42, 240, 310, entry: "", account: "55129046"),
     "",
-    humber_sheet("31 March", 44, "470.00", "520.00"),
+    sheet(dated("31 March"), 44, 470, 520, entry: "", account: "55129046"),
     "",
     card_page(
       "December 15, 2025 through January 14, 2026",
@@ -701,10 +677,10 @@ test "sheets and untitled statements are checked by their own kinds of balance" 
 
 test "a clearly different number or another letterhead starts an account" with scenarios {
   texts = [
-    balanced(first_bank.replace("7733", "7738"), dated("31 January"), "100.00", "240.00"),
-    balanced(first_bank, dated("28 February"), "240.00", "310.00"),
-    balanced(first_bank.replace("7733", "7735"), dated("31 March"), "310.00", "420.00"),
-    balanced(
+    one_page_statement(first_bank.replace("7733", "7738"), dated("31 January"), "100.00", "240.00"),
+    one_page_statement(first_bank, dated("28 February"), "240.00", "310.00"),
+    one_page_statement(first_bank.replace("7733", "7735"), dated("31 March"), "310.00", "420.00"),
+    one_page_statement(
       first_bank.replace("First Bank", "Harbour Timber Ltd"),
       dated("31 March"),
       "310.00",
@@ -733,11 +709,6 @@ test "a clearly different number or another letterhead starts an account" with s
 
 const harbour = "Harbour Timber Ltd\nINVOICE"
 
-fn bill(top: Str, number: Str, day: Int) -> Text {
-  "{top}\nInvoice No: {number}\nDate: {day} April 2026\n"
-    + "Goods   120.00\nTotal due   120.00\nPage 1 of 1\n"
-}
-
 test "only one sender's invoices with one number are copies" with scenarios {
   texts = [
     bill(harbour, "1045", 2),
@@ -765,17 +736,27 @@ test "only one sender's invoices with one number are copies" with scenarios {
 }
 
 test "a box with each kind of finding" with scenarios {
-  february = balanced(first_bank, dated("28 February"), "900.00", "1,250.00")
-  april = balanced(first_bank, dated("30 April"), "410.00", "720.00")
+  february = one_page_statement(first_bank, dated("28 February"), "900.00", "1,250.00")
+  april = one_page_statement(first_bank, dated("30 April"), "410.00", "720.00")
   texts = [
     february,
     "{first_bank}\n{dated("31 January")}\nPage 1 of 1\nClosing balance   900.00\n",
     february,
     april.replace("7733", "7738").replace("1 of 1", "1 of 2"),
-    balanced(humber_bank, "Statement period: 1 January 2026 to 31 March 2026", "100.00", "240.00"),
-    balanced(humber_bank, "Statement period: 1 April 2026 to 30 June 2026", "240.00", "310.00"),
+    one_page_statement(
+      humber_bank,
+      "Statement period: 1 January 2026 to 31 March 2026",
+      "100.00",
+      "240.00",
+    ),
+    one_page_statement(
+      humber_bank,
+      "Statement period: 1 April 2026 to 30 June 2026",
+      "240.00",
+      "310.00",
+    ),
     bill(harbour, "1041", 2),
-    balanced("Metro Fuel\nStatement", dated("31 May"), "10.00", "20.00"),
+    one_page_statement("Metro Fuel\nStatement", dated("31 May"), "10.00", "20.00"),
     bill(harbour, "1041", 2),
   ]
   expect_listing(
@@ -807,15 +788,6 @@ test "a box with each kind of finding" with scenarios {
     check_option,
   )
 }
-
-fn till_slip(shop: Str, total: Str) -> Text {
-  "{shop}\n12 High St\nGoods   {total}\nTOTAL   {total}\nThank you\n"
-}
-
-const cafe_slips: List<Text> =
-  ["4.50", "7.20", "3.10", "9.40"].map(total => till_slip("CORNER CAFE", total))
-
-const garage_slip: Text = till_slip("HILL GARAGE", "40.00")
 
 test "--split parts two receipts, and each keeps its back" with scenarios {
   expect_listing(
@@ -1106,21 +1078,27 @@ test "a house number beside their title doesn't make two invoices copies" with s
   )
 }
 
-fn quiet_month(top: Str, day: Str, balance: Str) -> Text {
-  "{top}\n{dated(day)}\nOpening balance   {balance}\nClosing balance   {balance}\nPage 1 of 1\n"
-}
-
 test "numbers in groups two spaces apart, after N° or below a Direct Debit's are read whole"
     with scenarios {
   card = "First Bank\nStatement\nCard number:"
   debit = "Humber Bank\nStatement\nDirect Debit account: 11224455"
   expect_listing(
     [
-      quiet_month("{card} 4929  1234  5678  7733", "31 January", "0.00"),
-      quiet_month("{card} 4929  8765  4321  9046", "28 February", "0.00"),
-      quiet_month("{card} 4929 1234 5678 7733", "28 February", "0.00"),
-      quiet_month("{debit}\nAccount number: 3188  2450     Branch: Otley", "31 January", "0.00"),
-      quiet_month("Humber Bank\nStatement\nAccount N°: 31882450", "28 February", "0.00"),
+      one_page_statement("{card} 4929  1234  5678  7733", dated("31 January"), "0.00", "0.00"),
+      one_page_statement("{card} 4929  8765  4321  9046", dated("28 February"), "0.00", "0.00"),
+      one_page_statement("{card} 4929 1234 5678 7733", dated("28 February"), "0.00", "0.00"),
+      one_page_statement(
+        "{debit}\nAccount number: 3188  2450     Branch: Otley",
+        dated("31 January"),
+        "0.00",
+        "0.00",
+      ),
+      one_page_statement(
+        "Humber Bank\nStatement\nAccount N°: 31882450",
+        dated("28 February"),
+        "0.00",
+        "0.00",
+      ),
     ],
     [
       "=== 0001_2026-01-31_first-bank_statement_acct-7733 (scan page 1)",
@@ -1145,9 +1123,9 @@ test "firms in one trade share neither an account nor an invoice" with scenarios
   sale = "INVOICE\nInvoice No: 1045\nDate: 3 March 2026\nTotal due   84.00\nPage 1 of 1\n"
   expect_listing(
     [
-      quiet_month("Smith {trade} Ltd\n{account}", "31 January", "100.00"),
-      quiet_month("Jones {trade} Ltd\n{account}", "28 February", "100.00"),
-      quiet_month("Srnith {trade}\n{account}", "31 March", "100.00"),
+      one_page_statement("Smith {trade} Ltd\n{account}", dated("31 January"), "100.00", "100.00"),
+      one_page_statement("Jones {trade} Ltd\n{account}", dated("28 February"), "100.00", "100.00"),
+      one_page_statement("Srnith {trade}\n{account}", dated("31 March"), "100.00", "100.00"),
       "Smith {trade} Ltd\n{sale}",
       "Jones {trade} Ltd\n{sale}",
     ],
@@ -1184,8 +1162,6 @@ test "another bank's page 2 is marked for review, and a misread letterhead isn't
     ],
   )
 }
-
-const screws_slip: Text = "B&Q\nScrews   12.00\nTOTAL   12.00\n"
 
 test "a receipt with a short letterhead isn't taken for a statement's lost page" with scenarios {
   top = "{first_bank}\n{dated("31 March")}"
@@ -1229,19 +1205,27 @@ test "small receipts are documents of their own, and a speck is still a back" wi
   )
 }
 
-fn twice_dated(other: Str, day: Str, opening: Str, closing: Str) -> Text {
-  "{first_bank}\n{other}\n{dated(day)}\n"
-    + "Opening balance   {opening}\nClosing balance   {closing}\nPage 1 of 1\n"
-}
-
 test "other dates and balances aren't taken for a statement's own" with scenarios {
   expect_listing(
     [
-      twice_dated("Print date: 4 May 2026", "31 January", "100.00", "250.00")
-        + "Average closing balance   77.00\n",
-      twice_dated("Next closing date: 31 March 2026", "28 February", "250.00", "420.00")
-        + "Previous closing balance   250.00\n",
-      twice_dated("Maturity date: 4 May 2027", "30 April", "420.00", "90.00"),
+      one_page_statement(
+        "{first_bank}\nPrint date: 4 May 2026",
+        dated("31 January"),
+        "100.00",
+        "250.00",
+      ) + "Average closing balance   77.00\n",
+      one_page_statement(
+        "{first_bank}\nNext closing date: 31 March 2026",
+        dated("28 February"),
+        "250.00",
+        "420.00",
+      ) + "Previous closing balance   250.00\n",
+      one_page_statement(
+        "{first_bank}\nMaturity date: 4 May 2027",
+        dated("30 April"),
+        "420.00",
+        "90.00",
+      ),
       "{humber_bank}\nNext review date: 9 March 2026\n"
         + "Opening balance   1.00\nClosing balance   2.00\nPage 1 of 1\n",
     ],
@@ -1272,8 +1256,6 @@ test "--month-first only decides a date that's valid both ways" with scenarios {
     }
   })
 }
-
-fn only_page(fields: Str) -> Text { "First Bank\nStatement\n{fields}\nPage 1 of 1\n" }
 
 test "a page with several numbers is named for the one that's preferred" with scenarios {
   expect_listing(
