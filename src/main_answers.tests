@@ -4,9 +4,10 @@ import server/scenarios {
 }
 import ./answers
 import ./main {
-  account_reasons, check_option, expect_listing, invoice_scan, statement_cover, statement_name,
-  statement_scan, with_tool,
+  check_option, expect_listing, invoice_scan, statement_cover, statement_name, statement_scan,
+  with_tool,
 }
+import ./main_accounts { account_reasons }
 import ./papers { bank_page, cafe_slips, dated, first_bank, garage_slip, only_page }
 
 test "--split parts two receipts, and each keeps its back" with scenarios {
