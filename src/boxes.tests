@@ -1,6 +1,7 @@
 // Makes up clients' boxes of paper, damages them as a scanner would, and splits them again.
 import random { Rng }
 import ./notes
+import ./picks { pick }
 import ./piles
 
 const months: List<Text> = ["January", "February", "March", "April", "May", "June", "July"]
@@ -20,8 +21,6 @@ fn footer(style: Style, number: Int, total: Int) -> Text {
     else => ""
   }
 }
-
-fn pick(edit rng: Rng, choices: [Text]) -> Text { choices[rng.below(choices.size)] }
 
 fn sum(edit rng: Rng) -> Text {
   "{rng.below(5000).with_commas()}.{rng.below(100).zero_pad(2)}"
@@ -101,7 +100,7 @@ fn scan_a_box(misread_percent: Int, lost_percent: Int) -> Outcome {
   var rng = random.new(1), texts = List<Text>(), starts = Set<Int>(), outcome = Outcome {}
   for _ in 0..300 {
     date = "{1 + rng.below(28)} {pick(edit rng, months)} 2026"
-    (total, style) = (1 + rng.below(4), Style.all[rng.below(4)])
+    (total, style) = (1 + rng.below(4), pick(edit rng, Style.all))
     sheets = match rng.below(3) {
       0 => statement(edit rng, date, total)
       1 => invoice(edit rng, date, total)

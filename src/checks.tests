@@ -3,6 +3,7 @@ import random { Rng }
 import time { Date, YearMonth }
 import ./headings
 import ./identifiers { Identifier }
+import ./picks { pick }
 import ./piles
 
 const checked = Months {
@@ -28,8 +29,6 @@ data Paper {
   is_whole: Bool,
   is_close_call: Bool = false,
 }
-
-fn pick(edit rng: Rng, choices: [Text]) -> Text { choices[rng.below(choices.size)] }
 
 fn pick_day(edit rng: Rng, choices: [Text]) -> Date {
   Date.parse(pick(edit rng, choices)) else panic("no date")

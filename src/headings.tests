@@ -1,4 +1,5 @@
 import random
+import ./picks { pick }
 
 fn heading(page: Str) -> Heading { read(lines.read(page), :day_first) }
 
@@ -71,7 +72,7 @@ type AccountNumber = Int where 100_000 <= it < 1_000_000_000_000
 test "a heading gives the account that's printed in it" (number: AccountNumber, seed: u64) {
   var rng = random.new(seed), page = "Statement\n"
   form = each(Form.all)
-  fields = form.layout.replace("#", "{number}").replace("%", products[rng.below(products.size)])
+  fields = form.layout.replace("#", "{number}").replace("%", pick(edit rng, products))
   (originals, lookalikes, misread_at) = ("01oeS", "Ol0c5", rng.below(fields.size))
   for at, byte in fields.bytes {
     if byte == '_' {
@@ -125,9 +126,9 @@ test "the account is the one under its label, whatever is beside it" (
   var rng = random.new(seed)
   var labels = others.map(other => "{other.label}"), values = others.map(other => "{other.value}")
   (account, at) = (each(Printing.all), rng.below(others.size + 1))
-  labels.insert(at, own_labels[rng.below(own_labels.size)])
+  labels.insert(at, pick(edit rng, own_labels))
   values.insert(at, account.text)
-  gap = column_gaps[rng.below(column_gaps.size)]
+  gap = pick(edit rng, column_gaps)
   expect heading("{labels.join(gap)}\n{values.join(gap)}\nLinked account 99887766").account
     == Identifier { characters: account.characters, is_masked: account.is_masked }
 }
@@ -135,15 +136,15 @@ test "the account is the one under its label, whatever is beside it" (
 test "an account shares its label with a sort code in either order" (seed: u64) {
   var rng = random.new(seed)
   account = each(Printing.all.filter(printing => printing is not :product))
-  code = ["20", "41", "77"].join(["-", " ", ""][rng.below(3)])
-  own = ["Account no", "Acct number", "A/C No."][rng.below(3)]
+  code = ["20", "41", "77"].join(pick(edit rng, ["-", " ", ""]))
+  own = pick(edit rng, ["Account no", "Acct number", "A/C No."])
   var labels: List<Text> = [own, "Sort code"], values: List<Text> = [account.text, code]
   if rng.below(2) == 0 {
     labels.reverse()
     values.reverse()
   }
 
-  (slash, link) = ([" / ", "/"][rng.below(2)], [": ", " ", " | ", "\n"][rng.below(4)])
+  (slash, link) = (pick(edit rng, [" / ", "/"]), pick(edit rng, [": ", " ", " | ", "\n"]))
   expect heading("{labels.join(slash)}{link}{values.join(slash)}").account
     == Identifier { characters: account.characters, is_masked: account.is_masked }
 }
@@ -282,8 +283,8 @@ test "a range gives the same heading whether or not its start has a year" (seed:
   var rng = random.new(seed)
   start = any_day(edit rng)
   end = Date.from_day_number(start.day_number() + rng.below(365))
-  (form, label) = (each(DayForm.all), range_labels[rng.below(range_labels.size)])
-  rest = "{[" to ", " - ", " – ", " through "][rng.below(4)]}{form.in_full(end)}"
+  (form, label) = (each(DayForm.all), pick(edit rng, range_labels))
+  rest = "{pick(edit rng, [" to ", " - ", " – ", " through "])}{form.in_full(end)}"
   short = heading("{label}{form.without_year(start)}{rest}")
   long = heading("{label}{form.in_full(start)}{rest}")
 
@@ -314,9 +315,9 @@ test "a heading gives the last day of its statement period" (seed: u64) {
   var rng = random.new(seed)
   start = any_day(edit rng)
   end = Date.from_day_number(start.day_number() + rng.below(365))
-  form = DayForm.all[rng.below(DayForm.all.size)]
+  form = pick(edit rng, DayForm.all)
   first = if rng.below(2) == 0 { form.in_full(start) } else { form.without_year(start) }
-  range = "{first}{[" to ", " - ", " through "][rng.below(3)]}{form.in_full(end)}"
+  range = "{first}{pick(edit rng, [" to ", " - ", " through "])}{form.in_full(end)}"
   found = heading(each(period_layouts).replace("#", range).replace("%", "1 May to 31 May 2015"))
   expect found.period_end?.day == end and found.statement_date is none
   expect found.period == Range { first: start, last: end }
@@ -592,9 +593,9 @@ test "a statement for a range of days has the heading of one with that period" (
   var rng = random.new(seed)
   start = any_day(edit rng)
   end = Date.from_day_number(start.day_number() + rng.below(365))
-  form = DayForm.all[rng.below(DayForm.all.size)]
+  form = pick(edit rng, DayForm.all)
   first = each(form.in_full(start), form.without_year(start), "81 May")
-  range = "{first}{[" to ", " - ", " through "][rng.below(3)]}{form.in_full(end)}"
+  range = "{first}{pick(edit rng, [" to ", " - ", " through "])}{form.in_full(end)}"
   for layout in ["@ #", "@: #   Page 1", "@\n#", "| @ | # |", "@ #\n4 May 2026"] {
     page = "First Bank\nStatement\n{layout.replace("#", range)}"
     found = heading(page.replace("@", "Statement for"))
@@ -684,8 +685,8 @@ test "an address beside a title changes nothing in a heading that has a number o
   var rng = random.new(seed)
   field = each(number_fields)
   titles = if field.starts_with("Invoice") { invoice_titles } else { account_titles }
-  title = titles[rng.below(titles.size)]
-  address = "{[" ", " - ", "  ", "\t"][rng.below(4)]}{house}{streets[rng.below(streets.size)]}"
+  title = pick(edit rng, titles)
+  address = "{pick(edit rng, [" ", " - ", "  ", "\t"])}{house}{pick(edit rng, streets)}"
   for page in ["Acme\n@\n{field}", "Acme\n{field}\n@"] {
     expect heading(page.replace("@", title + address)) == heading(page.replace("@", title))
   }
@@ -755,7 +756,7 @@ test "a number is read whole whether its groups are one space apart or two" (
   digits = List.filled_by(size, _ => "{rng.below(10)}")
   start = each("", "GB29 NWBK ", "4929 **** ", "XXXX XXXX ")
   number = start + digits.chunks(4).map(group => group.join("")).join(" ")
-  label = ["Account number", "A/C no", "Card number", "Customer no", "Invoice no"][rng.below(5)]
+  label = pick(edit rng, ["Account number", "A/C no", "Card number", "Customer no", "Invoice no"])
   for layout in group_layouts {
     page = "Acme\n{layout.replace("@", label)}"
     found = heading(page.replace("#", number.replace(" ", "  ")))
@@ -795,7 +796,7 @@ const statement_date_layouts: List<Text> = [
 
 test "no other date changes how a page with a statement date is dated" (seed: u64) {
   var rng = random.new(seed)
-  (day, form) = (any_day(edit rng), DayForm.all[rng.below(DayForm.all.size)])
+  (day, form) = (any_day(edit rng), pick(edit rng, DayForm.all))
   (own, other) = (form.in_full(day), form.in_full(any_day(edit rng)))
   field = each(statement_date_layouts).replace("#", own).replace("%", other)
   event = List.filled_by(1 + rng.below(8), _ => "{Char(u8('a' + rng.below(26)))}").join("")

@@ -1,8 +1,9 @@
 import random { Rng }
+import ./picks { pick }
 
 // Changes, drops or adds a character, or masks the start.
 fn damage(edit rng: Rng, number: Identifier) -> Identifier {
-  (text, other) = (number.characters, ["0", "3", "8", "B", "4", "?"][rng.below(6)])
+  (text, other) = (number.characters, pick(edit rng, ["0", "3", "8", "B", "4", "?"]))
   at = rng.below(text.size + 1)
   rest = text[min(at + 1, text.size)..]
   match rng.below(7) {
@@ -16,9 +17,7 @@ fn damage(edit rng: Rng, number: Identifier) -> Identifier {
 test "each number that may be the same is found" (seed: u64) {
   var rng = random.new(seed), index = NumberIndex()
   var numbers = ["80356933", "GB29NWBK60161380356933"].map(characters => Identifier { characters })
-  for _ in 0..40 {
-    numbers.push(damage(edit rng, numbers[rng.below(numbers.size)]))
-  }
+  for _ in 0..40 { numbers.push(damage(edit rng, pick(edit rng, numbers))) }
 
   for place, number in numbers { index.add(number, place) }
   for number in numbers {

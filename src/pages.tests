@@ -1,4 +1,5 @@
 import random
+import ./picks { pick }
 
 fn content(text: Str) -> Content { read(1, text.bytes, :day_first).content }
 
@@ -44,9 +45,13 @@ test "openings, endings and continuations" {
 const scraps = "Statement,Sort code,Page,of,Account,no,Invoice,Date,period,May,to,Dear,c/f,ending,1,2026,5.00,st,"
   + " ,  ,\n,\t,/,-,:,.,*,X,|,é,ß,語,\u{a0},\u{301},\u{3000}"
 
-test "any jumble of labels can be read" (picks: List<u8>, noise: List<u8>) {
+fn jumble(indexes: [u8]) -> Text {
   choices = scraps.split(',').list()
-  bytes = concat([picks.map(pick => choices[pick % choices.size]).join(""), noise])
+  indexes.map(index => choices[index % choices.size]).join("")
+}
+
+test "any jumble of labels can be read" (indexes: List<u8>, noise: List<u8>) {
+  bytes = concat([jumble(indexes), noise])
   expect read(1, bytes, :day_first).bytes == bytes
 }
 
@@ -162,13 +167,16 @@ const footers: List<Text> = [
   "Scanned with Invoice Reader 2.10",
 ]
 
-test "a scanner's footer changes nothing that's read from a page" (picks: List<u8>) {
-  choices = scraps.split(',').list()
-  jumble = picks.map(pick => choices[pick % choices.size]).join("")
+test "a scanner's footer changes nothing that's read from a page" (indexes: List<u8>) {
   filling = "some words\n"
 
   // The third has its counter as far from the bottom as one is read.
-  for page in ["", " . ,", "{filling.repeat(20)}Page 2 of 3\n{filling.repeat(5)}", jumble] {
+  for page in [
+    "",
+    " . ,",
+    "{filling.repeat(20)}Page 2 of 3\n{filling.repeat(5)}",
+    jumble(indexes),
+  ] {
     for footer in footers { expect content("{page}\n{footer}\n\n") == content(page) }
   }
 }
@@ -205,8 +213,8 @@ test "a short first line with a capital is the letterhead of a printed page with
 ) {
   var rng = random.new(seed)
   (capitals, others) = ("BMOQÖ".char_list(), "BPSaeyé023&".char_list())
-  var characters = List.filled_by(each(1..=3), _ => others[rng.below(others.size)])
-  characters.insert(rng.below(characters.size + 1), capitals[rng.below(capitals.size)])
+  var characters = List.filled_by(each(1..=3), _ => pick(edit rng, others))
+  characters.insert(rng.below(characters.size + 1), pick(edit rng, capitals))
   name = characters.map(character => "{character}").join("")
 
   // As in a longer name, an & at either end may be left off.

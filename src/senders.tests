@@ -1,4 +1,5 @@
 import random
+import ./picks { pick }
 
 test "names match when they're misread or shortened" {
   same = each("N0RTHGATE BANK", "Northgale Bank plc", "Northgate")
@@ -16,7 +17,7 @@ fn are_similar_names(a: Str, b: Str) -> Bool {
 test "names match as their sets of pairs do" (seed: u64) {
   var rng = random.new(seed)
   parts = ["a", "Z", "zz", "Bank", "First ", "rn", "m", "é", "Банк", "7", ""]
-  names = List.filled_by(12, _ => List.filled_by(3, _ => parts[rng.below(parts.size)]).join(""))
+  names = List.filled_by(12, _ => List.filled_by(3, _ => pick(edit rng, parts)).join(""))
   for a in names {
     for b in names {
       is_similar = are_similar_names(text_search.fold(a), text_search.fold(b))
