@@ -1,7 +1,8 @@
 import random
 import ./picks { pick }
-
-fn heading(page: Str) -> Heading { read(lines.read(page), :day_first) }
+import ./printings {
+  AccountForm, DayForm, Neighbors, any_day, heading, labeled_forms, months, ruled, rulings,
+}
 
 test "a statement's heading" {
   page = each(
@@ -88,31 +89,6 @@ test "a heading gives the account that's printed in it" (number: AccountNumber, 
     == Heading { kind: :statement, account: Identifier { characters: "{number}" } }
 }
 
-table Printing | text: Str        | characters: Str | is_masked: Bool {
-  unbroken     | "20417733"       | "20417733"      | false
-  in_groups    | "2041 7733"      | "20417733"      | false
-  long_group   | "2041 773301"    | "2041773301"    | false
-  misread      | "2O4l-7733"      | "20417733"      | false
-  code         | "OKA001"         | "OKA001"        | false
-  hyphenated   | "KT-4410-A"      | "KT4410A"       | false
-  prefixed     | "KT 441099"      | "KT441099"      | false
-  product      | "ISA 20417733"   | "20417733"      | false
-  starred      | "****7733"       | "7733"          | true
-  crossed      | "XXXX 417733"    | "417733"        | true
-  ending       | "ending in 7733" | "7733"          | true
-}
-
-table Neighbor | label: Str       | value: Str {
-  routing      | "Routing number" | "021000021"
-  invoice      | "Invoice No"     | "100245"
-  branch       | "Sortcode"       | "401122"
-  sort_code    | "Sort code"      | "40-11-22"
-  holder       | "Account name"   | "Okafor Joinery"
-  date         | "Date"           | "02/04/2026"
-}
-
-type Neighbors = List<Neighbor> where it.size <= 3
-
 const own_labels: List<Text> = [
   "Account number", "ACCOUNT NO.", "Acc0untNurnber:", "Acct #", "A/C no", "Account ID", "Acc ref",
 ]
@@ -125,17 +101,19 @@ test "the account is the one under its label, whatever is beside it" (
 ) {
   var rng = random.new(seed)
   var labels = others.map(other => "{other.label}"), values = others.map(other => "{other.value}")
-  (account, at) = (each(Printing.all), rng.below(others.size + 1))
+  (account, at) = (each(AccountForm.all), rng.below(others.size + 1))
   labels.insert(at, pick(edit rng, own_labels))
   values.insert(at, account.text)
   gap = pick(edit rng, column_gaps)
   expect heading("{labels.join(gap)}\n{values.join(gap)}\nLinked account 99887766").account
-    == Identifier { characters: account.characters, is_masked: account.is_masked }
+    == account.identifier()
 }
 
 test "an account shares its label with a sort code in either order" (seed: u64) {
   var rng = random.new(seed)
-  account = each(Printing.all.filter(printing => printing is not :product))
+
+  // README.md has this among its limits.
+  account = each(labeled_forms.filter(form => form is not :name_code))
   code = ["20", "41", "77"].join(pick(edit rng, ["-", " ", ""]))
   own = pick(edit rng, ["Account no", "Acct number", "A/C No."])
   var labels: List<Text> = [own, "Sort code"], values: List<Text> = [account.text, code]
@@ -145,8 +123,7 @@ test "an account shares its label with a sort code in either order" (seed: u64) 
   }
 
   (slash, link) = (pick(edit rng, [" / ", "/"]), pick(edit rng, [": ", " ", " | ", "\n"]))
-  expect heading("{labels.join(slash)}{link}{values.join(slash)}").account
-    == Identifier { characters: account.characters, is_masked: account.is_masked }
+  expect heading("{labels.join(slash)}{link}{values.join(slash)}").account == account.identifier()
 }
 
 test "a colon after just one label in a row doesn't hide the account" {
@@ -238,34 +215,6 @@ test "a summary that starts with the statement date isn't a transaction" {
   expect found.statement_date?.day == Date.of(2026, 3, 31)
   expect found.account == Identifier { characters: "20417733" }
 }
-
-// Each way to print a day, and what its year adds. @ is the day, % the month's name, & its short
-// name, and # its number.
-table DayForm | layout: Str | before_year: Str {
-  spelled     | "@ %"       | " "
-  month_first | "&. @"      | ", "
-  hyphenated  | "@-&"       | "-"
-  numeric     | "@/#"       | "/"
-}
-
-const months: List<Text> = [
-  "January", "February", "March", "April", "May", "June", "July", "August", "September", "October",
-  "November", "December",
-]
-
-fn DayForm.without_year(self, date: Date) -> Text {
-  month = months[date.month - 1]
-  @layout
-    .replace("@", "{date.day}")
-    .replace("%", month)
-    .replace("&", month.first_bytes(3))
-    .replace("#", "{date.month}")
-}
-
-fn DayForm.in_full(self, date: Date) -> Text { "{@without_year(date)}{@before_year}{date.year}" }
-
-// From 2019 to 2027.
-fn any_day(edit rng: random.Rng) -> Date { Date.from_day_number(18_000 + rng.below(3000)) }
 
 const range_labels: List<Text> = [
   "",
@@ -416,13 +365,6 @@ const tables: List<Text> = [
   "Invoice No_Date_Amount\n10#_#/03/2026_5.00",
   "Type_Invoice date_Details_Amount\nSale_# March 2026_Invoice 10#_5.00",
 ]
-
-// The edge of a row, and the gap between its columns.
-const rulings: List<(Text, Text)> = [("", "   "), ("", "\t"), ("", " | "), ("| ", " | ")]
-
-fn ruled(rows: [Text], ruling: (Text, Text)) -> Text {
-  rows.map(row => "{ruling.0}{row.replace("_", ruling.1)} {ruling.0}").join("\n")
-}
 
 test "a table of transactions gives no account, invoice number or date" {
   (labels, some(row)) = each(tables).cut('\n') else panic("no row")

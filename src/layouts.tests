@@ -5,6 +5,7 @@ import ./dates { Range }
 import ./headings { Heading }
 import ./identifiers { Identifier }
 import ./lines
+import ./printings { AccountForm, OtherField, heading, labeled_forms }
 
 // How two fields are set out. @1 and @2 are their labels, and =1 and =2 their values.
 const layouts: List<Text> = [
@@ -22,36 +23,6 @@ const layouts: List<Text> = [
 
 const boxed_layouts: List<Text> = ["| @1 | =1 |\n| @2 | =2 |", "@1 | @2\n=1 | =2"]
 
-table Field      | label: Str         | value: Str {
-  routing        | "Routing number"   | "021000021"
-  branch         | "Sortcode"         | "401122"
-  sort_code      | "Sort code"        | "40-11-22"
-  iban           | "IBAN"             | "GB29 NWBK 6016 1399 8877 66"
-  card           | "Card number"      | "****1234"
-  customer       | "Customer no"      | "556677"
-  phone          | "Phone"            | "03457404404"
-  tax            | "VAT no"           | "123456789"
-  order          | "Order no"         | "PO-8841"
-  holder         | "Account name"     | "Okafor Joinery"
-  currency       | "Currency"         | "GBP"
-  balance        | "Balance"          | "123456.00"
-  sheet          | "Sheet"            | "41"
-  invoice        | "Invoice No"       | "100245"
-  date           | "Date"             | "31/03/2026"
-  statement_date | "Statement date"   | "31 March 2026"
-  period         | "Statement period" | "1 March to 31 March 2026"
-}
-
-table Account | text: Str    | characters: Str | is_masked: Bool {
-  unbroken    | "20417733"   | "20417733"      | false
-  in_groups   | "2O4l 7733"  | "20417733"      | false
-  code        | "OKA001"     | "OKA001"        | false
-  name_code   | "ACME1"      | "ACME1"         | false
-  long_name   | "OKAFOR-01"  | "OKAFOR01"      | false
-  masked      | "XXXX7733"   | "7733"          | true
-  bracketed   | "(20417733)" | "20417733"      | false
-}
-
 // These are only read after more than a bare "Account", where they end their column.
 const loose_forms: List<(Text, Text)> = [
   ("123.456.78", "12345678"),
@@ -67,10 +38,6 @@ const loose_forms: List<(Text, Text)> = [
   ("40112 - 20417733", "4011220417733"),
 ]
 
-fn Account.identifier(self) -> Identifier {
-  Identifier { characters: @characters, is_masked: @is_masked }
-}
-
 fn set_out(layout: Str, first: (Str, Str), second: (Str, Str)) -> Text {
   layout
     .replace("@1", first.0)
@@ -80,11 +47,11 @@ fn set_out(layout: Str, first: (Str, Str), second: (Str, Str)) -> Text {
 }
 
 // Tries the account both before and after the other field.
-fn expect_both_read(layout: Str, label: Str, account: Account, field: Field) {
+fn expect_both_read(layout: Str, label: Str, account: AccountForm, field: OtherField) {
   expect_read_beside(layout, (label, account.text), account.identifier(), field)
 }
 
-fn expect_read_beside(layout: Str, own: (Str, Str), account: Identifier, field: Field) {
+fn expect_read_beside(layout: Str, own: (Str, Str), account: Identifier, field: OtherField) {
   other = (field.label, field.value)
   day = Date.of(2026, 3, 31)
   period = if field is :period {
@@ -113,22 +80,22 @@ fn expect_read_beside(layout: Str, own: (Str, Str), account: Identifier, field: 
 }
 
 test "an account and the field beside it are both read, in every layout" {
-  expect_both_read(each(layouts), "Account number", each(Account.all), each(Field.all))
+  expect_both_read(each(layouts), "Account number", each(labeled_forms), each(OtherField.all))
 }
 
 test "an account and the field beside it are both read between bars" {
-  expect_both_read(each(boxed_layouts), "Account number", each(Account.all), each(Field.all))
+  expect_both_read(each(boxed_layouts), "Account number", each(labeled_forms), each(OtherField.all))
 }
 
 test "each label that README.md lists is read in every layout" {
   label = "{each("Account", "Acct", "Acc", "A/C")} {each("number", "no.", "#", "ID", "ref")}"
-  expect_both_read(each(layouts + boxed_layouts), label, each(Account.all), :routing)
+  expect_both_read(each(layouts + boxed_layouts), label, each(labeled_forms), :routing)
 }
 
 test "a loose form is read whole in each layout where it ends its column" {
   layout = each((layouts + boxed_layouts).filter(other => not other.contains("=1 @2")))
   (text, characters) = each(loose_forms)
-  for field in Field.all {
+  for field in OtherField.all {
     expect_read_beside(layout, ("Account number", text), Identifier { characters }, field)
   }
 
@@ -155,11 +122,11 @@ test "a loose form may share its label with a sort code" {
   expect headings.read(lines.read(field), :day_first).account == Identifier { characters }
 }
 
-fn heading(page: Str) -> Heading { headings.read(lines.read(page), :day_first) }
-
 test "N° is read like No, in every layout" {
   (layout, name) = (each(layouts + boxed_layouts), each("Account", "Card", "Customer", "Invoice"))
-  for account in Account.all {
+
+  // With a small n, "Invoice no: ending in" is a sentence and no title, however it's spelled.
+  for account in labeled_forms.filter(form => form is not :ending) {
     page = "Acme\n{set_out(layout, ("{name} No", account.text), ("Sortcode", "401122"))}"
     for sign in ["N°", "n°", "Nº"] { expect heading(page.replace("No", sign)) == heading(page) }
   }
@@ -169,7 +136,7 @@ test "a Direct Debit's account is left out, and hides no other, in every layout"
   layout = each(layouts + boxed_layouts)
   label = each("Direct Debit account", "Direct Debit account no", "D1RECTDEBIT A/C NUMBER")
   debit = (label, each("11224455", "1122 4455"))
-  for (value, account) in [("20417733", some(Account.unbroken.identifier())), ("N/A", none)] {
+  for (value, account) in [("20417733", some(AccountForm.unbroken.identifier())), ("N/A", none)] {
     own = ("Account number", value)
     expect heading(set_out(layout, debit, own)).account == account
     expect heading(set_out(layout, own, debit)).account == account
@@ -178,5 +145,5 @@ test "a Direct Debit's account is left out, and hides no other, in every layout"
 
 test "an account beside the way it's paid is still the page's" {
   before = each("Paid by Direct Debit", "Payment: Direct Debit", "Direct Debit |", "Visa Debit")
-  expect heading("{before} Account number: 20417733").account == Account.unbroken.identifier()
+  expect heading("{before} Account number: 20417733").account == AccountForm.unbroken.identifier()
 }
