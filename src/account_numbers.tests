@@ -1,4 +1,4 @@
-import ./headings
+import ./printings { heading }
 
 // From the most preferred to the least.
 const preferred: List<(Text, Text)> = [
@@ -15,7 +15,7 @@ test "of any two numbers, the preferred one is the account, whichever is printed
   for at, (field, characters) in preferred {
     for (other, _) in preferred[at + 1..] {
       for page in ["{field}", "{field}\n{other}", "{other}\n{field}"] {
-        expect headings.read(lines.read(page), :day_first).account?.characters == characters
+        expect heading(page).account?.characters == characters
       }
     }
   }
@@ -24,5 +24,5 @@ test "of any two numbers, the preferred one is the account, whichever is printed
 test "of two numbers that stand alike, the first is the account" {
   (field, characters) = each(preferred)
   page = "{field}\n{field.replace(characters.last_bytes(3), "222")}"
-  expect headings.read(lines.read(page), :day_first).account?.characters == characters
+  expect heading(page).account?.characters == characters
 }

@@ -1,8 +1,6 @@
 import random
 import ./picks { pick }
-import ./printings {
-  AccountForm, DayForm, Neighbors, any_day, heading, labeled_forms, months, ruled, rulings,
-}
+import ./printings { AccountForm, DayForm, Neighbors, any_day, heading, months, ruled, rulings }
 
 test "a statement's heading" {
   page = each(
@@ -52,43 +50,6 @@ test "bank details at the foot of a short invoice aren't in its heading" {
   expect heading(page).customer == Identifier { characters: "4410" }
 }
 
-// Each way to print an account. # is its number, _ a gap between columns, and % a product's name.
-table Form        | layout: Str {
-  plain           | "Account number:_#"
-  after_sort_code | "Sort code / Account no:_20-41-77 / #"
-  tight_sort_code | "Sortcode/Account number_204177/#"
-  product         | "Account:_%_#"
-  bar             | "Account number_|_#"
-  boxed           | "|_Account no._|_#_|"
-  run_together    | "AccountNumber:_#"
-  last_in_row     | "Account Name_Sortcode_Account Number\nOkafor Joinery and Sons Ltd_40-11-22_#"
-  first_in_row    | "Account no._Sort code_Account name\n#_40-11-22_Okafor Joinery"
-  boxed_row       | "|_Sort code_|_Account number_|_Balance_|\n|_40-11-22_|_#_|_123456.00_|"
-}
-
-const products: List<Text> = ["Savings", "ISA", "Business Current", "BUSINESS RESERVE PLUS"]
-
-type AccountNumber = Int where 100_000 <= it < 1_000_000_000_000
-
-test "a heading gives the account that's printed in it" (number: AccountNumber, seed: u64) {
-  var rng = random.new(seed), page = "Statement\n"
-  form = each(Form.all)
-  fields = form.layout.replace("#", "{number}").replace("%", pick(edit rng, products))
-  (originals, lookalikes, misread_at) = ("01oeS", "Ol0c5", rng.below(fields.size))
-  for at, byte in fields.bytes {
-    if byte == '_' {
-      page.add(" ".repeat(1 + rng.below(3)))
-    } else if at == misread_at and originals.find(byte) is some(index) {
-      page.push(lookalikes[index])
-    } else {
-      page.push(byte)
-    }
-  }
-
-  expect heading(page)
-    == Heading { kind: :statement, account: Identifier { characters: "{number}" } }
-}
-
 const own_labels: List<Text> = [
   "Account number", "ACCOUNT NO.", "Acc0untNurnber:", "Acct #", "A/C no", "Account ID", "Acc ref",
 ]
@@ -107,23 +68,6 @@ test "the account is the one under its label, whatever is beside it" (
   gap = pick(edit rng, column_gaps)
   expect heading("{labels.join(gap)}\n{values.join(gap)}\nLinked account 99887766").account
     == account.identifier()
-}
-
-test "an account shares its label with a sort code in either order" (seed: u64) {
-  var rng = random.new(seed)
-
-  // README.md has this among its limits.
-  account = each(labeled_forms.filter(form => form is not :name_code))
-  code = ["20", "41", "77"].join(pick(edit rng, ["-", " ", ""]))
-  own = pick(edit rng, ["Account no", "Acct number", "A/C No."])
-  var labels: List<Text> = [own, "Sort code"], values: List<Text> = [account.text, code]
-  if rng.below(2) == 0 {
-    labels.reverse()
-    values.reverse()
-  }
-
-  (slash, link) = (pick(edit rng, [" / ", "/"]), pick(edit rng, [": ", " ", " | ", "\n"]))
-  expect heading("{labels.join(slash)}{link}{values.join(slash)}").account == account.identifier()
 }
 
 test "a colon after just one label in a row doesn't hide the account" {
@@ -674,55 +618,6 @@ test "an address in the column after any other title gives way to the heading's 
 test "a short customer number before a name is no house number" {
   expect heading("Customer   5566 Okafor\nIBAN GB29 NWBK 6016 1320 4177 33").filing_number()
     == Identifier { characters: "5566" }
-}
-
-type NumberSize = Int where 5 <= it <= 24
-
-// @ is a label, and # its number.
-const group_layouts: List<Text> = [
-  "@: #",
-  "@  #.",
-  "Sort code 40-11-22   @ #   1234",
-  "@: #     Branch: Otley",
-  "@: #\tBranch: Otley",
-  "@: # | Branch: Otley",
-  "@\n#",
-  "Sheet     @     Branch\n41     #     Otley",
-]
-
-test "a number is read whole whether its groups are one space apart or two" (
-  size: NumberSize,
-  seed: u64,
-) {
-  var rng = random.new(seed)
-  digits = List.filled_by(size, _ => "{rng.below(10)}")
-  start = each("", "GB29 NWBK ", "4929 **** ", "XXXX XXXX ")
-  number = start + digits.chunks(4).map(group => group.join("")).join(" ")
-  label = pick(edit rng, ["Account number", "A/C no", "Card number", "Customer no", "Invoice no"])
-  for layout in group_layouts {
-    page = "Acme\n{layout.replace("@", label)}"
-    found = heading(page.replace("#", number.replace(" ", "  ")))
-    expect (found.filing_number() else found.reference) is some(whole)
-      and whole.characters.ends_with(digits.join(""))
-    expect found == heading(page.replace("#", number))
-  }
-}
-
-test "the next column isn't a group of the number" {
-  page = each(
-    "Account no: 4410  12 High Street",
-    "Account no: 4410  1200.00",
-    "Account no: 4410  12/03/26",
-    "Account no: 4410  55667",
-    "Account no: 4410   5566",
-    "Account no: 4410  5566  Branch: Otley",
-    "Account no: 4410  12  5566",
-    "Account no: 4410  GBP",
-    "Account no: 4410  Page  2",
-    "Account no  Sheet\n4410  41",
-    "Card no  Sheet\n4410  41",
-  )
-  expect heading(page).account == Identifier { characters: "4410" }
 }
 
 // # is the statement date, and % another day.

@@ -7,6 +7,8 @@ import ./lines
 
 pub fn heading(page: Str) -> Heading { headings.read(lines.read(page), :day_first) }
 
+pub fn account_of(page: Str) -> Identifier? { heading(page).account }
+
 pub table AccountForm | text: Str        | characters: Str | is_masked: Bool {
   unbroken            | "20417733"       | "20417733"      | false
   in_groups           | "2041 7733"      | "20417733"      | false
