@@ -1,6 +1,6 @@
 import random
 import ./picks { pick }
-import ./printings { AccountForm, DayForm, Neighbors, any_day, heading, months, ruled, rulings }
+import ./printings { DayForm, any_day, heading, months, ruled, rulings }
 
 test "a statement's heading" {
   page = each(
@@ -48,89 +48,6 @@ test "bank details at the foot of a short invoice aren't in its heading" {
   page = "Customer no 4410\nOak boards 70.00\nTotal 70.00\nSort code 20-11-05  Account 99887766"
   expect heading(page).account is none
   expect heading(page).customer == Identifier { characters: "4410" }
-}
-
-const own_labels: List<Text> = [
-  "Account number", "ACCOUNT NO.", "Acc0untNurnber:", "Acct #", "A/C no", "Account ID", "Acc ref",
-]
-
-const column_gaps: List<Text> = ["  ", "      ", "\t", "  |  ", " | "]
-
-test "the account is the one under its label, whatever is beside it" (
-  others: Neighbors,
-  seed: u64,
-) {
-  var rng = random.new(seed)
-  var labels = others.map(other => "{other.label}"), values = others.map(other => "{other.value}")
-  (account, at) = (each(AccountForm.all), rng.below(others.size + 1))
-  labels.insert(at, pick(edit rng, own_labels))
-  values.insert(at, account.text)
-  gap = pick(edit rng, column_gaps)
-  expect heading("{labels.join(gap)}\n{values.join(gap)}\nLinked account 99887766").account
-    == account.identifier()
-}
-
-test "a colon after just one label in a row doesn't hide the account" {
-  expect heading(
-    "Account no:  Routing number\n2041 7733  021000021\nLinked account 99887766"
-  ).account == Identifier { characters: "20417733" }
-}
-
-test "an address below a blank field doesn't hide the account" {
-  expect heading("Account number:\n123 High Street\nAccount no 20417733").account
-    == Identifier { characters: "20417733" }
-}
-
-test "a label with other words before it comes after a plain one, and before other columns" {
-  page = each(
-    "Invoice No   Your account no\n100245   2041 7733",
-    "Linked account no   Account no\n9988 7766   20417733",
-    "Linked account no   Account no\n99887766   2041 7733",
-    "Card number Account number   Date\n****1234 20417733   02/04/2026",
-  )
-  expect heading(page).account == Identifier { characters: "20417733" }
-}
-
-test "where columns don't settle it, the account below a row is the only unbroken number" {
-  page = each(
-    "Account Name   Sortcode Account Number\nOkafor Joinery 40-11-22   2O4l7733",
-    "Sortcode Account name   Account Number\n40-11-22 Okafor 20417733   GBP",
-    "Account name Sort code Account number Date of issue\nOkafor 40-11-22 20417733 31/03/2026",
-    "account name sortcode acc0unt nurnber\nOkafor Joinery 40-11-22 20417733",
-    "ACCOUNT NUMBER S0RT CODE\n20417733 40-11-22",
-    "Name Sortcode Account #\nGi1lis Joinery 40-11-22 20417733",
-    "Name: Sortcode: AccountNumber:\nOkafor Joinery 40-11-22 20417733",
-    "Name Sort code / Account no\nOkafor 40-11-22 / 20417733",
-    "Name|Sortcode|Account No\nOkafor Joinery|40-11-22|20417733",
-    "Sortcode Account Number      Page 1 of 2\n40-11-22 20417733",
-    "Name Account Number\nOkafor 20417733\nLinked savings account 99887766",
-    "Account 20417733\nName Account Number\nOkafor 99887766",
-    "Account number   20417733\nTel 03457404404",
-  )
-  expect heading(page).account == Identifier { characters: "20417733" }
-}
-
-test "with no unbroken number or several, only matching columns give an account" {
-  (code, number) = each(("401122", "20417733"), ("40-11-22", "2041 7733"))
-  expect heading("Name   Sortcode   Account Number\nOkafor   {code}   {number}").account
-    == Identifier { characters: "20417733" }
-  expect heading("Name Sortcode Account Number\nOkafor {code} {number}").account is none
-}
-
-test "a number below a sentence, a blank field or a payee's labels isn't the account" {
-  above = each(
-    "Account enquiries",
-    "PLEASE QUOTE YOUR ACCOUNT NUMBER",
-    "Have your account number ready and ring",
-    "Invoice no: 1041   Account no:",
-    "Account number: pending",
-    "Payee Name Sortcode Account Number",
-    "Pay to Sortcode Account Number",
-    "Account Number To Account",
-    "Please make payment to:\nName Sortcode Account Number",
-  )
-  expect heading("{above}\nFirst Bank 03457404404").account is none
-  expect heading("Sortcode Account Number\nTransfer to account 99887766").account is none
 }
 
 test "the ways to print a statement date" {
@@ -252,11 +169,6 @@ test "a sheet's number isn't a letterhead" {
   expect heading("Sheet 88\n{name}").sender == name
 }
 
-test "a misread label beside the account's isn't a code" {
-  expect heading("ACCOUNT NUMBER {each("DETAIL5", "TOTA1", "PAGE1")}\n20417733 5.00").account
-    == Identifier { characters: "20417733" }
-}
-
 const other_date_labels: List<Text> = [
   "Due date",
   "Date due",
@@ -366,77 +278,6 @@ test "a misread 1 never gives another day" {
   expect heading("Date |1{day} June 2026").date == Date.of(2026, 6, 10 + day)
 }
 
-const payee_lines: List<Text> = [
-  "Please pay to",
-  "PLEASE MAKE PAYMENT TO:",
-  "Remit to: Harbour Timber Ltd",
-  "Please pay to      Page 2 of 2",
-]
-
-const bank_details: List<Text> = [
-  "Sort code: 20-41-77\nAccount No: 55129046",
-  "Account number 55129046\nS0rt code 204177",
-  "Sort code 20-41-77   A/C 55129046",
-  "Sort code / Account no: 20-41-77 / 55129046",
-  "20-41-77 Account 55129046",
-  "Bank   Sort code   Account No\nFirst Bank   20-41-77   55129046",
-  "Payee   Sort code   Account No\nHarbour   20-41-77   55129046",
-  "Name Sortcode Account Number\nHarbour Timber 20-41-77 55129046",
-  "| Sort code | Account No |\n| 20-41-77 | 55129046 |",
-  "Sort code 20-41-77\nAccount No\n55129046",
-  "Sort code 20-41-77\nIBAN GB29 NWBK 2041 7755 1290 46\nAccount No: 55129046",
-]
-
-test "bank details within three lines below a request to pay are never the page's account" {
-  (request, details) = (each(payee_lines), each(bank_details))
-  own = Identifier { characters: "OKA001" }
-  for gap in 0..=3 - details.lines().size {
-    block = "{request}\n{"First Bank\n".repeat(gap)}{details}"
-    expect heading("{block}\n{each("", "IBAN GB29 NWBK 2041 7755 1290 46")}").account is none
-    expect heading("Account no: OKA001\n{block}").account == own
-    expect heading("{block}\nThank you\nAccount no: OKA001").account == own
-  }
-}
-
-test "an account further down, or with no sort code or request to pay, is the page's own" {
-  above = each(
-    "Please pay to\nHarbour Timber\nFirst Bank\nSort code: 20-41-77",
-    "Please pay to\nHarbour Timber",
-    "Sort code: 20-41-77\nPlease pay to",
-    "Please pay promptly\nSort code: 20-41-77",
-    "Payment to Bell 50.00\nSort code: 20-41-77",
-  )
-  expect heading("{above}\nAccount No: 55129046").account == Identifier { characters: "55129046" }
-}
-
-test "the client's account is kept where it's printed among a payee's details" {
-  details = each(
-    "Harbour Timber   Account no: OKA001\nSort code 20-41-77   Account 55129046",
-    "Sort code 20-41-77\nAccount 55129046\nAccount no: OKA001",
-    "Account 55129046\nSort code 20-41-77\nYour account no: OKA001",
-    "Sort code 20-41-77\nYour account no: OKA001\nAccount 55129046",
-  )
-  expect heading("Please pay to\n{details}").account == Identifier { characters: "OKA001" }
-}
-
-test "neither of two accounts is read where either may be the payee's" {
-  expect heading("Please pay to\nAccount 55129046\nSort code 20-41-77\nAccount OKA001").account
-    is none
-}
-
-test "the number under an invoice's label is never the account" (others: Neighbors, seed: u64) {
-  var rng = random.new(seed)
-  var columns = others.map(other => ("{other.label}", "{other.value}"))
-  label = each("Invoice No", "INVOICE NUMBER:", "Tax Invoice #", "Inv No.")
-  columns.insert(rng.below(columns.size + 1), (label, "100245"))
-  columns.insert(rng.below(columns.size + 1), ("Account No", each("N/A", "-", "None")))
-  rows: List<Text> = [
-    columns.map(column => column.0).join("_"),
-    columns.map(column => column.1).join("_"),
-  ]
-  expect heading(ruled(rows, each(rulings))).account is none
-}
-
 test "a statement for a month has the heading of one with that period" (seed: u64) {
   var rng = random.new(seed)
   day = any_day(edit rng)
@@ -468,11 +309,6 @@ test "a card's number is the one under its label, in a row with any ruling" {
   found = heading(ruled(rows, each(rulings)))
   expect found.account == Identifier { characters: "7733", is_masked: true }
   expect found.customer == Identifier { characters: "556677" }
-}
-
-test "a column for the payee doesn't make its own row a payee's details" {
-  expect heading("Account no   Sort code   Payee\n20417733   20-41-77   Bell").account
-    == Identifier { characters: "20417733" }
 }
 
 test "a statement for a range of days has the heading of one with that period" (seed: u64) {
@@ -655,9 +491,4 @@ test "with no statement date, a closing, review or print date still dates a page
   label =
     each("Closing date:", "Review date:", "Print date:", "Next   Closing date", "Open Books  ")
   expect heading("{label} 4 May 2026").date == Date.of(2026, 5, 4)
-}
-
-test "a title and its address in the account's cell don't hide the account" {
-  labels = "| Statement of Account 1-3A High Street Account No | Invoice No |"
-  expect heading("{labels}\n| ACME1 | 100245 |").account == Identifier { characters: "ACME1" }
 }

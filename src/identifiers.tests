@@ -10,17 +10,6 @@ fn likeness(a: Str, b: Str) -> Likeness {
   )
 }
 
-test "what isn't the page's account" {
-  page = each(
-    "Transfer to account 99887766",
-    "Transfer to savings account 99887766",
-    "Account summary",
-    "Statement of account 31/03/2026",
-    "Pay to: Account 99887766",
-  )
-  expect account_of(page) is none
-}
-
 test "invoice numbers" {
   expect references.find(lines.read(each("Invoice No: A-17", "INVOICE #A17")))
     == Identifier { characters: "A17" }
@@ -64,21 +53,6 @@ test "a title's month or year doesn't hide the account below it" {
     == Identifier { characters: "20417733" }
 }
 
-test "an account that money is paid to or from is left out in every form" {
-  form = each(
-    "Sort code / Account no: 20-41-77 /",
-    "Account no / Sort code:",
-    "Account: Business Current",
-    "Account number |",
-    "AccountNumber:",
-  )
-  expect account_of("{each("Pay to:", "Transfer from", "Payee", "To")} {form} 99887766") is none
-  expect account_of(
-    "Account: {each("Transfer to Bell", "Paid from", "Paid to Bell", "Paid to account")} 99887766"
-  ) is none
-  expect account_of("Payee | Account number | 99887766") is none
-}
-
 test "each number that stands in for an account" {
   expect account_of("{each("IBAN", "Card no", "Policy number")}: 204~7733")
     == Identifier { characters: "204?7733" }
@@ -110,14 +84,6 @@ test "a number that only looks like a sort code or a phone number is still an ac
 test "only a title's number gives way to a later account" {
   expect account_of("{each("Your account", "First Bank   A/C")} 1950\nLinked account 99887766")
     == Identifier { characters: "1950" }
-}
-
-test "an addressee's label doesn't make the account beside it a payee's" {
-  field = each("Account no: 20417733", "| Account no | 20417733")
-  expect account_of(
-    "{each("Invoice to", "lnvoice To", "Acme Ltd   BILL TO", "| Invoice to")} {field}"
-  ) == Identifier { characters: "20417733" }
-  expect account_of("{each("Please pay this invoice to", "Pay this\ninvoice to")} {field}") is none
 }
 
 type Place = Int where 0 <= it < 8

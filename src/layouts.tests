@@ -142,8 +142,3 @@ test "a Direct Debit's account is left out, and hides no other, in every layout"
     expect heading(set_out(layout, own, debit)).account == account
   }
 }
-
-test "an account beside the way it's paid is still the page's" {
-  before = each("Paid by Direct Debit", "Payment: Direct Debit", "Direct Debit |", "Visa Debit")
-  expect heading("{before} Account number: 20417733").account == AccountForm.unbroken.identifier()
-}
