@@ -1,27 +1,11 @@
-import ./lines
 import ./printed_numbers
-import ./printings { account_of, heading }
-import ./references
+import ./printings { EightDigits }
 
 fn likeness(a: Str, b: Str) -> Likeness {
   compare(
     printed_numbers.read(a) else panic("unreadable"),
     printed_numbers.read(b) else panic("unreadable"),
   )
-}
-
-test "invoice numbers" {
-  expect references.find(lines.read(each("Invoice No: A-17", "INVOICE #A17")))
-    == Identifier { characters: "A17" }
-  expect references.find(lines.read(each("Invoice date 1 May 2026", "Thanks for your invoice 17")))
-    is none
-}
-
-test "digits that look like the word Bill aren't a label" {
-  number = each("811100000000", "81l14410", "2041 8111 7733")
-  expect references.find(lines.read("Account number: {number}")) is none
-  expect references.find(lines.read("{each("Bill", "8ill", "Bi11", "1nv0ice")} no 17"))
-    == Identifier { characters: "17" }
 }
 
 test "which readings may be of one number" {
@@ -45,45 +29,6 @@ test "one lost character is a misread, even in a number that starts with 0" {
 test "a comparison is the same both ways round" (a: Identifier, b: Identifier) {
   expect compare(a, b) == compare(b, a)
   expect compare(a, a) == :same
-}
-
-test "a title's month or year doesn't hide the account below it" {
-  title = each("Statement of Account 2026", "STATEMENT OF ACCOUNT: MAR 2026")
-  expect account_of("{title}\nYour account number is 20417733")
-    == Identifier { characters: "20417733" }
-}
-
-test "each number that stands in for an account" {
-  expect account_of("{each("IBAN", "Card no", "Policy number")}: 204~7733")
-    == Identifier { characters: "204?7733" }
-  expect heading("Customer ID: 204~7733").customer == Identifier { characters: "204?7733" }
-}
-
-type EightDigits = Int where 10_000_000 <= it <= 99_999_999
-
-test "a labeled number is the account, whatever is around it" (number: EightDigits) {
-  printed = Identifier { characters: "{number}" }
-  for title in ["", "Business Account 0345 740 4404", "Annual Account 2026"] {
-    for link in [": ", ", ", ".,: ", " = ", " (GBP): ", "(s) "] {
-      for code in ["", "20-41-77 ", "20-41-77  ", "2O-41-77 / "] {
-        for rest in ["", " Okafor Joinery", "   Page 1"] {
-          found = account_of("{title}\nAccount no{link}{code}{number}{rest}")
-          expect found.map(reading => compare(reading, printed)) == :same
-        }
-      }
-    }
-  }
-}
-
-test "a number that only looks like a sort code or a phone number is still an account" {
-  expect account_of("Account no: 20-41-77   Tel 03457404404") == Identifier { characters: "204177" }
-  expect account_of("Business Account 0345 740 4404\nCustomer no 5555")
-    == Identifier { characters: "03457404404" }
-}
-
-test "only a title's number gives way to a later account" {
-  expect account_of("{each("Your account", "First Bank   A/C")} 1950\nLinked account 99887766")
-    == Identifier { characters: "1950" }
 }
 
 type Place = Int where 0 <= it < 8

@@ -35,6 +35,8 @@ pub fn AccountForm.identifier(self) -> Identifier {
 // A product's name is only left out below a label, or after a bare "Account:".
 pub const labeled_forms: List<AccountForm> = AccountForm.all.filter(form => form is not :product)
 
+pub type EightDigits = Int where 10_000_000 <= it <= 99_999_999
+
 // What may be printed beside an account.
 pub table OtherField | label: Str         | value: Str {
   routing            | "Routing number"   | "021000021"
