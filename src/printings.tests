@@ -1,6 +1,7 @@
 // The ways that a heading prints its fields, for the tests that read headings.
 import random
 import time { Date }
+import ./dates { Range }
 import ./headings { Heading }
 import ./identifiers { Identifier }
 import ./lines
@@ -100,3 +101,7 @@ pub fn DayForm.in_full(self, date: Date) -> Text {
 
 // From 2019 to 2027.
 pub fn any_day(edit rng: random.Rng) -> Date { Date.from_day_number(18_000 + rng.below(3000)) }
+
+pub fn both_ends(range: Range?) -> Text {
+  range.map(days => "{days.first} {days.last}") else "none"
+}
