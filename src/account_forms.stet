@@ -2,9 +2,9 @@
 part loose_forms, product_names
 
 import ./amounts
+import ./columns
 import ./dates
 import ./identifiers { Identifier }
-import ./label_rows
 import ./lines { Found, Line }
 import ./misreads
 import ./number_labels

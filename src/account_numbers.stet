@@ -2,6 +2,7 @@
 import ./account_forms
 import ./account_rows { RowAccount }
 import ./candidates { Candidate }
+import ./columns
 import ./identifiers { Identifier }
 import ./lines { Line }
 import ./number_labels
@@ -24,7 +25,7 @@ pub data Numbers {
 // `fields` has the lines above any greeting, with their stacked fields, and `greeting` has the rest
 // of the heading.
 pub fn choose(heading: [Line], fields: [Line], greeting: [Line]) -> Numbers {
-  own_fields = stacked_fields.list(payees.without_bank_details(heading), line => line.columns())
+  own_fields = stacked_fields.list(payees.without_bank_details(heading), columns.at_gaps)
   customer = find_customer(fields) else find_customer(greeting)
   labeled = find_labeled(own_fields)
   if unless_house_number(labeled) is some(account) { return Numbers { account, customer } }

@@ -1,5 +1,6 @@
 // Page counters, such as "Page 2 of 5".
 import ./amounts
+import ./columns
 import ./lines { Line }
 import ./misreads
 
@@ -76,7 +77,7 @@ fn is_mention(found: lines.Found, rest: Str) -> Bool {
   // As in "Plywood sheet 2 24.00" and "Mr J Page   12 High Street".
   ends_a_name = found.follows_a_word() and not found.follows(["statement", "invoice"])
   is_quantity = amounts.read_prefix(rest) is not none
-  is_address = found.after.starts_with("  ") and next is some('A'..='Z')
+  is_address = columns.ends_at_label(found) and next is some('A'..='Z')
   ends_a_name and (is_quantity or is_address)
 }
 

@@ -1,5 +1,6 @@
 // The date that a heading gives its document.
 import time { Date, YearMonth }
+import ./columns
 import ./label_rows
 import ./lines { Found, Line }
 import ./misreads
@@ -107,11 +108,10 @@ pub fn after_titles(line: Line) -> List<Str> {
 
 // "Statement for March 2026" may also be part of a sentence.
 fn is_title(found: Found) -> Bool {
-  column = found.before.last_bytes(max_title_bytes)
-  before = column.cut_last_text("  ").1 else column
+  before = columns.before_label(found, max_title_bytes)
   starts_well = found.label[0] is not 'a'..='z'
     or (before.words().count() <= 2 and before.get(0) is not some('a'..='z'))
-  after = found.after.first_bytes(max_title_bytes).cut_text("  ").0
+  after = columns.first(found.after.first_bytes(max_title_bytes))
 
   // The words of "l March to" don't make a sentence.
   rest = skip_range_start(lines.skip_punctuation(after), :day_first) else after
@@ -156,16 +156,16 @@ fn read_month(text: Str) -> YearMonth? {
 }
 
 fn lone_date(heading: [Line], order: Order) -> Dating? {
-  rows = heading.map(label_rows.split)
-  for row, columns in rows {
-    printed = columns.map(column => read_range_end(column.plain, order))
+  rows = heading.map(columns.at_gaps_and_clear_bars)
+  for index, row in rows {
+    printed = row.map(column => read_range_end(column.plain, order))
     is_alone = printed.count(reading => reading is not none) == 1
     for at, reading in printed {
       some((date, "")) = reading else continue
-      is_beside_other = columns.get(at - 1) is some(left)
-        and (left.starts_with(other_events) or is_other_label(left))
-      is_below_other = rows.get(row - 1) is some(above)
-        and if above.size == columns.size {
+      is_beside_other =
+        row.get(at - 1) is some(left) and (left.starts_with(other_events) or is_other_label(left))
+      is_below_other = rows.get(index - 1) is some(above)
+        and if above.size == row.size {
           is_other_label(above[at])
         } else {
           is_alone and asks_only_for_other_dates(above)

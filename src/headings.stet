@@ -5,6 +5,7 @@ import ./account_forms
 import ./account_numbers
 import ./account_rows
 import ./amounts
+import ./columns
 import ./counters
 import ./dates { Range }
 import ./identifiers { Identifier }
@@ -78,7 +79,8 @@ pub fn read(page: [Line], order: dates.Order) -> Heading {
   // A letter's subject line comes just below its greeting. The rest is its body.
   above_body = heading.first_items(greeting.map(at => at + 2) else heading.size)
   above_greeting = heading[..(greeting else heading.size)]
-  fields = stacked_fields.lines_of(stacked_fields.list(above_greeting, label_rows.split))
+  fields =
+    stacked_fields.lines_of(stacked_fields.list(above_greeting, columns.at_gaps_and_clear_bars))
   numbers = account_numbers.choose(above_body, fields, greeting: above_body[above_greeting.size..])
   statement_date = statement_dates.find(:date, above_body, order)
   period_end = statement_dates.find(:period_end, above_body, order)
@@ -188,7 +190,7 @@ pub fn is_sign_off(line: Line) -> Bool {
 }
 
 fn read_title(line: Line) -> Kind? {
-  for column in line.columns() {
+  for column in columns.at_gaps(line) {
     for kind in Kind.all {
       found = column.find([kind.title]).first() else continue
       words = found.before.words().list()
@@ -235,7 +237,7 @@ fn read_short_letterhead(line: Line) -> Text? {
 
 // A letterhead is a short name in capitals or title case, in a line's first column.
 fn read_letterhead(line: Line) -> Text? {
-  column = try line.columns().first()
+  column = try columns.at_gaps(line).first()
   if counters.starts_with_sheet_number(column) { return none }
   size = column.find(field_words).first()?.before.size else column.plain.size
   if column.plain.get(size) is some('a'..='z') { return none }

@@ -2,6 +2,7 @@
 // "Statement of Account   120 High Street", where the title's last word looks like a label. It may
 // also run into a number, or be printed below a form's blank field.
 import ./candidates { Standing }
+import ./columns
 import ./identifiers { Identifier }
 import ./lines { Found }
 import ./misreads
@@ -11,7 +12,7 @@ import ./printed_numbers
 // How sure it is that the number after a label is no house number. It's none if it surely is one.
 pub fn standing(found: Found) -> Standing? {
   if not may_lead_to_address(found) { return :sure }
-  standing_of_short_number(lead(found), is_in_next_column: found.after.starts_with("  "))
+  standing_of_short_number(lead(found), is_in_next_column: columns.ends_at_label(found))
 }
 
 // What the words before a number are.
@@ -40,7 +41,7 @@ const title_gaps = ascii_set(" -")
 // number shows that it's a label's value.
 fn may_lead_to_address(found: Found) -> Bool {
   rest = found.after[found.after.skip(0, title_gaps)..].first_bytes(number_labels.max_context_bytes)
-  (number, some(street)) = rest.cut_text("  ").0.cut(' ') else return false
+  (number, some(street)) = columns.first(rest).cut(' ') else return false
   found.is_one_of(title_endings) and is_short_number(number) and starts_with_word(street)
 }
 

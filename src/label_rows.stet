@@ -1,20 +1,21 @@
 // Rows of labels, such as "Account Name Sortcode Account Number", whose values are on the next
 // line. Recognition often closes the gaps between columns, so a row is told by its words.
+import ./columns
 import ./lines { Found, Line }
 
 // Finds one of the labels in a line, if the line is such a row.
 pub fn find(line: Line, labels: [Text]) -> Found? {
   found = try line.find(labels).first()
-  columns = line.columns()
+  row = columns.at_gaps(line)
 
   // An address or a counter may be printed beside the row, but a blank field in a form is no row.
   has_value = if found.after.trim_start().starts_with(":") {
     has_number(line) or not line.plain.ends_with(":")
   } else {
-    columns.any(column => column.has(labels) and has_number(column))
+    row.any(column => column.has(labels) and has_number(column))
   }
 
-  if has_value or columns.any(is_sentence) { none } else { found }
+  if has_value or row.any(is_sentence) { none } else { found }
 }
 
 pub data Cell { label: Line, value: Line }
@@ -23,9 +24,9 @@ pub data Cell { label: Line, value: Line }
 // row with no bars, a bar is likelier a misread 1 than the edge of a column.
 pub fn cells(labels: Line, values: Line) -> List<Cell> {
   (above, below) = if labels.plain.has('|') {
-    (boxed_columns(labels), boxed_columns(values))
+    (columns.at_gaps_and_all_bars(labels), columns.at_gaps_and_all_bars(values))
   } else {
-    (labels.columns(), values.columns())
+    (columns.at_gaps(labels), columns.at_gaps(values))
   }
 
   if above.size != below.size { return [] }
@@ -34,11 +35,6 @@ pub fn cells(labels: Line, values: Line) -> List<Cell> {
 
 // Sets a value after its label, for the rules that read a field on one line.
 pub fn on_one_line(label: Str, value: Str) -> Line { Line("{label}: {value}") }
-
-fn boxed_columns(line: Line) -> List<Line> { Line(line.text.replace("|", "  ")).columns() }
-
-// Splits a line into columns, also at each bar that stands clear and so isn't a misread 1.
-pub fn split(line: Line) -> List<Line> { Line(" {line.text} ".replace(" | ", "   ")).columns() }
 
 // A lone digit may be a misread letter.
 pub fn has_number(line: Line) -> Bool {

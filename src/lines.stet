@@ -1,5 +1,6 @@
 // A line of recognized text, and the search for labels in it.
 import text_search
+import ./columns
 import ./misreads
 
 pub data Line {
@@ -17,7 +18,8 @@ pub fn read(page: [u8]) -> List<Line> {
 
 pub fn Line.new(printed: Str) -> Line {
   // A tab separates columns, as two spaces do. In a line with both, it's the wider gap.
-  tab = if printed.has('\t') and printed.trim().contains("  ") { "   " } else { "  " }
+  has_both = printed.has('\t') and printed.trim().contains(columns.gap)
+  tab: Str = if has_both { columns.wide_gap } else { columns.gap }
   var text = "", plain = ""
   for character in printed.chars {
     if character == '\t' {
@@ -53,11 +55,6 @@ fn nearest_ascii(character: Char, before: Str) -> Char {
       if folded.size == 1 { Char(folded[0]) } else { '?' }
     }
   }
-}
-
-// Splits a line wherever it has two spaces or more.
-pub fn Line.columns(self) -> List<Line> {
-  @text.split_text("  ").filter(column => not column.is_blank()).map(column => Line(column))
 }
 
 // Drops the bar that a table's row starts with.
@@ -123,8 +120,9 @@ const max_phrase_bytes = 40
 
 // The same for phrases of several words.
 pub fn Found.follows_phrase(self, phrases: [Text]) -> Bool {
-  before = @before.last_bytes(max_phrase_bytes)
-  Line(before.cut_last_text("  ").1 else before).find(phrases).any(found => found.after.is_empty())
+  Line(columns.before_label(self, max_phrase_bytes))
+    .find(phrases)
+    .any(found => found.after.is_empty())
 }
 
 pub fn Found.follows_a_word(self) -> Bool {

@@ -7,10 +7,10 @@ part of account_forms
 fn read_loose_form(found: Found, value: Str) -> Identifier? {
   // A bar that's still there is one that `after_bar` refused.
   if not number_labels.is_full(found) or value.starts_with("|") { return none }
-  columns = label_rows.split(
+  row = columns.at_gaps_and_clear_bars(
     Line(printed_numbers.close_groups(value.first_bytes(sort_codes.max_shared_value_bytes)))
   )
-  column = (try columns.first()).plain.trim_end_chars(printed_numbers.closing_marks)
+  column = (try row.first()).plain.trim_end_chars(printed_numbers.closing_marks)
   if column.size > number_labels.max_context_bytes or has_other_field(column) { return none }
 
   (front, suffix) = split_suffix(column)

@@ -1,5 +1,6 @@
 // Accounts that money is paid to or from. A heading may print one, but it isn't the page's own.
 import ./account_numbers
+import ./columns
 import ./identifiers { Identifier }
 import ./label_rows
 import ./lines { Found, Line }
@@ -30,7 +31,8 @@ const addressee_labels: List<Text> = ["invoice to", "bill to"]
 // "Invoice to" is just the label of an address, unless it's part of a sentence.
 pub fn ends_with_other_party(text: Str) -> Bool {
   lines.ends_with_word(text, other_party_words)
-    and not (label_rows.split(Line(text.last_bytes(number_labels.max_context_bytes))).last()
+    and not (columns.at_gaps_and_clear_bars(Line(text.last_bytes(number_labels.max_context_bytes)))
+          .last()
         is some(column)
       and column.is_label(addressee_labels)
       and column.plain[0] is not 'i' | 'b')
@@ -55,8 +57,7 @@ pub fn is_debited(found: Found) -> Bool {
 
 // As in "Transfer to savings account", where the phrase is earlier in the label's column.
 pub fn is_about_a_payment(found: Found) -> Bool {
-  columns = found.before.last_bytes(number_labels.max_context_bytes).split_text("  ")
-  Line(columns[columns.size - 1]).has(payment_phrases)
+  Line(columns.before_label(found, number_labels.max_context_bytes)).has(payment_phrases)
 }
 
 // Whether a row of labels, or the values below it, speak of a payee or a payment.
@@ -91,7 +92,7 @@ const requests_to_pay: List<Text> = ["pay to", "pay into", "payment to", "payabl
 // The same, where a name or another column may follow. With a number, it's a payment that was made.
 pub fn asks_for_payment(line: Line) -> Bool {
   introduces_a_payee(line)
-    or label_rows.split(line)
+    or columns.at_gaps_and_clear_bars(line)
       .any(column => column.has(requests_to_pay) and not label_rows.has_number(column))
 }
 
@@ -134,7 +135,7 @@ fn bank_account_at(heading: [Line], at: Size) -> Identifier? {
     and account_numbers.find_bank_account([:line(heading[at - 1])]) is none
   place = heading[if has_label_above { at - 1 } else { at }..at + 1]
   if place.any(line => line.has(["your account"])) { return none }
-  account_numbers.find_bank_account(stacked_fields.list(place, line => line.columns()))
+  account_numbers.find_bank_account(stacked_fields.list(place, columns.at_gaps))
 }
 
 // There may be one on each side.

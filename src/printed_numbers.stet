@@ -1,6 +1,7 @@
 // Reads a number as it may be printed: in groups, with letters, behind a mask or unbroken. Whose
 // number it is, and which label it has, is decided elsewhere.
 import ./amounts
+import ./columns
 import ./dates
 import ./house_numbers
 import ./identifiers { Identifier }
@@ -41,7 +42,7 @@ const unmasked_bytes = ascii_set_where(byte => {
 fn split_at_mask(text: Str) -> (Str, Str)? {
   lead = text[..text.skip(0, unmasked_bytes)]
   if not lead.words().all(word => has_digit(word) or word == "-") { return none }
-  (number, _) = text[..text.skip(lead.size, masked_number_bytes)].cut_text("  ")
+  number = columns.first(text[..text.skip(lead.size, masked_number_bytes)])
   last = try number.bytes.find_last_where(byte => mask.has(byte))
   if number[last] != '*' and number.bytes.count(byte => mask.has(byte)) < 2 { return none }
   start = number.skip(last + 1, ascii_set(" -"))
@@ -123,8 +124,8 @@ const spaced_group_bytes = ascii_set_where(byte => group_bytes.has(byte) or mask
 // Rewrites "2041  7733" with single spaces, if it fills the text up to any wider gap or bar.
 pub fn close_groups(text: Str) -> Text {
   if text.get(spaced_group_size + 1) != ' ' { return text }
-  number = text.cut_text("   ").0.cut_text(" | ").0.trim_end_chars(closing_marks)
-  groups = number.split_text("  ")
+  number = columns.first_with_groups(text).trim_end_chars(closing_marks)
+  groups = number.split_text(columns.gap)
   for at, group in groups {
     fits =
       group.size == spaced_group_size or (group.size < spaced_group_size and at == groups.size - 1)
@@ -132,6 +133,13 @@ pub fn close_groups(text: Str) -> Text {
   }
 
   groups.join(" ") + text[number.size..]
+}
+
+// The groups of "2041  7733" only look like columns. It's none if the line has no such groups.
+pub fn with_closed_groups(line: Line) -> Line? {
+  parts = line.plain.split_text(columns.wide_gap).map(text => text.trim())
+  if parts.all(text => close_groups(text) == text) { return none }
+  Line(parts.map(close_groups).join(columns.wide_gap))
 }
 
 pub const min_unbroken_size = 6

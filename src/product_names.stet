@@ -26,7 +26,8 @@ fn is_product_name(name: Str) -> Bool {
   is_account = printed_numbers.read(number_labels.skip_number_word(name)) is some(code)
     and code.characters.size >= min_size
     and not printed_numbers.is_misread_word(code.characters)
-  runs_into_a_field = name.has(':') or name.contains("   ") or line.has(number_labels.sort_code)
+  runs_into_a_field =
+    name.has(':') or name.contains(columns.wide_gap) or line.has(number_labels.sort_code)
   not (is_prefix
     or is_first_group
     or is_account

@@ -1,6 +1,7 @@
 // A stacked field has its value below its label. These are listed along with a heading's lines, so
 // that one search finds a field in either layout.
 import ./account_rows { RowAccount }
+import ./columns
 import ./label_rows
 import ./lines { Line }
 import ./printed_numbers
@@ -39,14 +40,17 @@ pub fn lines_of(take fields: List<Field>) -> List<Line> {
 fn pair_up(above: Line, below: Line, split: fn(Line) -> List<Line>) -> List<Line> {
   labels = split(above)
   var values = split(below), fields = List<Line>()
-  if values.size > labels.size and with_closed_groups(below) is some(closed) {
+  if values.size > labels.size and printed_numbers.with_closed_groups(below) is some(closed) {
     values = split(closed)
   }
 
   if labels.size != values.size { return [] }
   for at, label in labels {
     // Where bars divide both further, the last label isn't the first value's.
-    if label.plain.contains(" | ") and values[at].plain.contains(" | ") { continue }
+    if label.plain.contains(columns.clear_bar) and values[at].plain.contains(columns.clear_bar) {
+      continue
+    }
+
     if ends_in_label(label) {
       fields.push(label_rows.on_one_line(label.text, values[at].text))
     }
@@ -58,13 +62,6 @@ fn pair_up(above: Line, below: Line, split: fn(Line) -> List<Line>) -> List<Line
 const label_endings: List<Text> = ["number", "no", "date", "period", "statement for"]
 
 fn ends_in_label(column: Line) -> Bool {
-  column.plain.last_bytes(1) is ":" | "#"
+  column.plain.last_bytes(1) is ":columns.clear_bar#"
     or column.find(label_endings).any(found => found.value().is_empty())
-}
-
-// The groups of "2041  7733" only look like columns. It's none if the line has no such groups.
-fn with_closed_groups(line: Line) -> Line? {
-  parts = line.plain.split_text("   ").map(text => text.trim())
-  if parts.all(text => printed_numbers.close_groups(text) == text) { return none }
-  Line(parts.map(printed_numbers.close_groups).join("   "))
 }

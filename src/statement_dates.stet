@@ -1,6 +1,7 @@
 // A heading's "Statement date", and the last day of its "Statement period": finding them, and
 // comparing two readings.
 import time { Date }
+import ./columns
 import ./dates { Dating, Order, Range }
 import ./label_rows
 import ./lines { Line }
@@ -81,7 +82,7 @@ pub fn find_whole_months(heading: [Line]) -> Range? {
 }
 
 fn read_in_column(field: Field, row: Line, values: Line, order: Order) -> StatementDate? {
-  (above, below) = (row.columns(), values.columns())
+  (above, below) = (columns.at_gaps(row), columns.at_gaps(values))
   if above.size != below.size { return none }
   match field {
     :date =>
@@ -180,7 +181,7 @@ fn skip_other_link(text: Str, order: Order) -> Str? {
 
 // Reads the end of "81 May 2026 to 30 June 2026", but not of "changes to 30 June 2026".
 fn read_after_lost_start(text: Str, order: Order) -> StatementDate? {
-  column = Line(text.cut_text("  ").0)
+  column = Line(columns.first(text))
   link = try column.find(dates.link_words + ["-"]).first()
   is_start = link.before.is_empty() or text[0].is_digit() or dates.starts_with_month(text)
   if is_start and link.before.words().count() <= 3 { read(link.value(), order) } else { none }
