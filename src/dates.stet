@@ -1,8 +1,8 @@
 // The date that a heading gives its document.
 import time { Date, YearMonth }
 import ./columns
-import ./label_rows
-import ./lines { Found, Line }
+import ./date_labels
+import ./lines { Line }
 import ./misreads
 
 // How to read a date such as 03/04/2026, which is valid both ways.
@@ -14,59 +14,22 @@ pub data Range { first: Date, last: Date }
 // A date, and the range that it was taken from, if both of that one's ends could be read.
 pub data Dating { day: Date, range: Range? }
 
-const date_labels: List<Text> = [
-  "date of issue", "date issued", "date", "issued on", "issued", "as of", "as at",
-]
-
-const period_labels: List<Text> = ["period"]
-
-// These make it the date of something other than the document.
-const other_events: List<Text> = [
-  "due", "payment", "delivery", "ship", "order", "start", "opening", "expiry", "renewal", "birth",
-  "value", "balance", "to", "was", "were",
-]
-
-pub const other_times: List<Text> = ["previous", "prev", "prior", "last", "next"]
-
-// As in "Previous period" and "Next statement date".
-fn is_of_another_time(found: Found) -> Bool {
-  found.follows(other_times)
-    or (found.follows(["statement", "invoice", "bill"])
-      and lines.ends_with_word(found.before.trim_end().cut_last(' ').0, other_times))
-}
-
-// A plain "Closing date" or "Review date" may be the document's own.
-const other_event_phrases: List<Text> = ["maturity", "account open"]
-  + other_times.map(which => "{which} closing")
-  + other_times.map(which => "{which} review")
-
-fn is_of_another_event(found: Found) -> Bool {
-  found.follows(other_events) or found.follows_phrase(other_event_phrases)
-}
-
-// Whether a column holds just the label of some other date, such as "Date due".
-fn is_other_label(column: Line) -> Bool {
-  found = column.find(["date", "period"]).first() else return false
-  if label_rows.has_number(column) { return false }
-  event = Line(lines.strip_label(found.value(), ["of"]) else found.value())
-  is_of_another_event(found)
-    or is_of_another_time(found)
-    or (event.is_label(other_events) and not event.is_label(link_words))
-}
-
 // Prefers a labeled date, then the end of a period, and then a date in a column of its own. A
 // period that prints no day comes last.
 pub fn find(heading: [Line], order: Order) -> Dating? {
-  find_labeled(heading, date_labels, order)
+  find_labeled(heading, date_labels.date, order)
     else period_end(heading, order)
     else lone_date(heading, order)
-    else find_months(heading, period_labels)
+    else find_months(heading, date_labels.period)
 }
 
 pub fn find_labeled(heading: [Line], labels: [Text], order: Order) -> Dating? {
   for line in heading {
     for found in line.find(labels) {
-      if is_of_another_event(found) or is_of_another_time(found) { continue }
+      if date_labels.is_of_another_event(found) or date_labels.is_of_another_time(found) {
+        continue
+      }
+
       (day, _) = read_prefix(found.cell_value(), order) else continue
       return Dating { day, range: read_range(found.cell_value(), order) }
     }
@@ -77,13 +40,14 @@ pub fn find_labeled(heading: [Line], labels: [Text], order: Order) -> Dating? {
 
 fn period_end(heading: [Line], order: Order) -> Dating? {
   for line in heading {
-    for found in line.find(period_labels) {
-      if is_of_another_time(found) { continue }
+    for found in line.find(date_labels.period) {
+      if date_labels.is_of_another_time(found) { continue }
       period = lines.strip_label(found.value(), ["from", "ending", "ended"]) else found.value()
       if read_range_end(lines.skip_punctuation(period), order) is some((date, _)) { return date }
     }
 
-    for period in after_titles(line) {
+    for title in date_labels.find_titles(line) {
+      period = title.cell_value()
       if skip_range_start(period, order) is none { continue }
       if read_range_end(period, order) is some((date, _)) { return date }
     }
@@ -92,39 +56,11 @@ fn period_end(heading: [Line], order: Order) -> Dating? {
   none
 }
 
-const period_titles: List<Text> = [
-  "statement for the month of",
-  "statement for",
-  "statement of account for the month of",
-  "statement of account for",
-]
-
-// What follows each title such as "Statement for" in a line.
-pub fn after_titles(line: Line) -> List<Str> {
-  titles =
-    line.find(period_titles).filter(found => is_title(found) and not is_of_another_time(found))
-  titles.map(found => found.cell_value())
-}
-
-// "Statement for March 2026" may also be part of a sentence.
-fn is_title(found: Found) -> Bool {
-  before = columns.before_label(found, max_title_bytes)
-  starts_well = found.label[0] is not 'a'..='z'
-    or (before.words().count() <= 2 and before.get(0) is not some('a'..='z'))
-  after = columns.first(found.after.first_bytes(max_title_bytes))
-
-  // The words of "l March to" don't make a sentence.
-  rest = skip_range_start(lines.skip_punctuation(after), :day_first) else after
-  starts_well and not lines.is_prose(rest)
-}
-
-const max_title_bytes = 60
-
 // Finds a period of whole months, after one of the labels or in a title.
 pub fn find_months(heading: [Line], labels: [Text]) -> Dating? {
   for line in heading {
-    for found in line.find(labels) + line.find(period_titles).filter(is_title) {
-      if is_of_another_time(found) { continue }
+    for found in line.find(labels) + date_labels.find_titles(line) {
+      if date_labels.is_of_another_time(found) { continue }
       if read_month_end(found.cell_value()) is some(date) { return date }
     }
   }
@@ -162,13 +98,13 @@ fn lone_date(heading: [Line], order: Order) -> Dating? {
     is_alone = printed.count(reading => reading is not none) == 1
     for at, reading in printed {
       some((date, "")) = reading else continue
-      is_beside_other =
-        row.get(at - 1) is some(left) and (left.starts_with(other_events) or is_other_label(left))
+      is_beside_other = row.get(at - 1) is some(left)
+        and (left.starts_with(date_labels.other_events) or date_labels.is_other_label(left))
       is_below_other = rows.get(index - 1) is some(above)
         and if above.size == row.size {
-          is_other_label(above[at])
+          date_labels.is_other_label(above[at])
         } else {
-          is_alone and asks_only_for_other_dates(above)
+          is_alone and date_labels.asks_only_for_other_dates(above)
         }
 
       if not is_beside_other and not is_below_other { return date }
@@ -176,13 +112,6 @@ fn lone_date(heading: [Line], order: Order) -> Dating? {
   }
 
   none
-}
-
-// A row with a number in it may have its own values.
-fn asks_only_for_other_dates(labels: [Line]) -> Bool {
-  if labels.any(label_rows.has_number) { return false }
-  asking = labels.filter(label => label.has(date_labels) or label.has(period_labels))
-  not asking.is_empty() and asking.all(is_other_label)
 }
 
 // Reads a date, or a range such as "1 May 2026 to 31 May 2026" and gives its end.

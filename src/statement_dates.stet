@@ -2,6 +2,7 @@
 // comparing two readings.
 import time { Date }
 import ./columns
+import ./date_labels
 import ./dates { Dating, Order, Range }
 import ./label_rows
 import ./lines { Line }
@@ -31,7 +32,7 @@ pub const labels: List<Text> = Field.all.map(field => "{field.label}")
 
 pub fn find(field: Field, heading: [Line], order: Order) -> StatementDate? {
   for at, line in heading {
-    places = line.find([field.label]).filter(found => not found.follows(dates.other_times))
+    places = line.find([field.label]).filter(found => not found.follows(date_labels.other_times))
     label = places.first() else continue
     below = heading.get(at + 1) else Line("")
     for found in places {
@@ -63,8 +64,8 @@ pub fn dating(found: StatementDate?, fields: [Line], order: Order) -> Dating? {
 // Finds the end of "Statement for 1 March to 31 March 2026". A single date is no period there.
 pub fn find_titled_period_end(heading: [Line], order: Order) -> StatementDate? {
   for at, line in heading {
-    for period in dates.after_titles(line) {
-      text = period.first_bytes(max_range_bytes)
+    for title in date_labels.find_titles(line) {
+      text = title.cell_value().first_bytes(max_range_bytes)
 
       // In "Statement for 20417733 - 31 March 2026", the number is no misread start.
       if text.cut(' ').0.parse_digits(10) is some(number) and number > 99 { continue }
