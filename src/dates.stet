@@ -1,7 +1,5 @@
-// The date that a heading gives its document.
+// Reads a date or a range as it's printed. page_dates.stet chooses the one that dates a page.
 import time { Date, YearMonth }
-import ./columns
-import ./date_labels
 import ./lines { Line }
 import ./misreads
 
@@ -14,62 +12,8 @@ pub data Range { first: Date, last: Date }
 // A date, and the range that it was taken from, if both of that one's ends could be read.
 pub data Dating { day: Date, range: Range? }
 
-// Prefers a labeled date, then the end of a period, and then a date in a column of its own. A
-// period that prints no day comes last.
-pub fn find(heading: [Line], order: Order) -> Dating? {
-  find_labeled(heading, date_labels.date, order)
-    else period_end(heading, order)
-    else lone_date(heading, order)
-    else find_months(heading, date_labels.period)
-}
-
-pub fn find_labeled(heading: [Line], labels: [Text], order: Order) -> Dating? {
-  for line in heading {
-    for found in line.find(labels) {
-      if date_labels.is_of_another_event(found) or date_labels.is_of_another_time(found) {
-        continue
-      }
-
-      (day, _) = read_prefix(found.cell_value(), order) else continue
-      return Dating { day, range: read_range(found.cell_value(), order) }
-    }
-  }
-
-  none
-}
-
-fn period_end(heading: [Line], order: Order) -> Dating? {
-  for line in heading {
-    for found in line.find(date_labels.period) {
-      if date_labels.is_of_another_time(found) { continue }
-      period = lines.strip_label(found.value(), ["from", "ending", "ended"]) else found.value()
-      if read_range_end(lines.skip_punctuation(period), order) is some((date, _)) { return date }
-    }
-
-    for title in date_labels.find_titles(line) {
-      period = title.cell_value()
-      if skip_range_start(period, order) is none { continue }
-      if read_range_end(period, order) is some((date, _)) { return date }
-    }
-  }
-
-  none
-}
-
-// Finds a period of whole months, after one of the labels or in a title.
-pub fn find_months(heading: [Line], labels: [Text]) -> Dating? {
-  for line in heading {
-    for found in line.find(labels) + date_labels.find_titles(line) {
-      if date_labels.is_of_another_time(found) { continue }
-      if read_month_end(found.cell_value()) is some(date) { return date }
-    }
-  }
-
-  none
-}
-
-// Reads the last day of "March 2026" or "January to March 2026".
-pub fn read_month_end(text: Str) -> Dating? {
+// Reads "March 2026" or "January to March 2026" as a range of days, and the last of those.
+pub fn read_whole_months(text: Str) -> Dating? {
   (name, after_name) = take_part(text)
   first_month = try read_month_name(name)
   end = after_link(after_name) else after_link(take_part(after_name.trim_start()).1) else text
@@ -91,31 +35,9 @@ fn read_month(text: Str) -> YearMonth? {
   (try Date.of(try read_year(year), try read_month_name(month), 1)).year_month()
 }
 
-fn lone_date(heading: [Line], order: Order) -> Dating? {
-  rows = heading.map(columns.at_gaps_and_clear_bars)
-  for index, row in rows {
-    printed = row.map(column => read_range_end(column.plain, order))
-    is_alone = printed.count(reading => reading is not none) == 1
-    for at, reading in printed {
-      some((date, "")) = reading else continue
-      is_beside_other = row.get(at - 1) is some(left)
-        and (left.starts_with(date_labels.other_events) or date_labels.is_other_label(left))
-      is_below_other = rows.get(index - 1) is some(above)
-        and if above.size == row.size {
-          date_labels.is_other_label(above[at])
-        } else {
-          is_alone and date_labels.asks_only_for_other_dates(above)
-        }
-
-      if not is_beside_other and not is_below_other { return date }
-    }
-  }
-
-  none
-}
-
-// Reads a date, or a range such as "1 May 2026 to 31 May 2026" and gives its end.
-fn read_range_end(text: Str, order: Order) -> (Dating, Text)? {
+// Reads a date, or a range such as "1 May 2026 to 31 May 2026", whose day is its last. It returns
+// the rest of the text too.
+pub fn read_day_or_range(text: Str, order: Order) -> (Dating, Text)? {
   end = skip_range_start(text, order) else text
   (day, rest) = try read_prefix(end, order)
   (Dating { day, range: read_range(text, order) }, rest)

@@ -1,6 +1,4 @@
-fn date_in(heading: Str, order: Order = :day_first) -> Text {
-  find(lines.read(heading), order).map(dating => "{dating.day}") else "none"
-}
+import ./printings { date_in }
 
 test "the usual ways to print a date, misread or not" {
   text = each(
@@ -28,12 +26,6 @@ test "a date that's valid both ways follows the order given" {
   expect date_in("03/04/2026", :month_first) == "2026-03-04"
 }
 
-test "the document's own date is chosen" {
-  expect date_in("Due date: 1 June 2026   Invoice date: 2 May 2026") == "2026-05-02"
-  expect date_in("Period: 1 May 2026 to 31 May 2026") == "2026-05-31"
-  expect date_in("Acme   05/01/2026 - 05/31/2026") == "2026-05-31"
-}
-
 test "a range's start may leave out what its end says" {
   range = each(
     "1 March to 31 March 2026",
@@ -48,33 +40,4 @@ test "a range's start may leave out what its end says" {
     "Mar-01-26 - Mar-31-26",
   )
   expect date_in("{each("", "Period: ")}{range}") == "2026-03-31"
-}
-
-test "what isn't the document's date" {
-  expect date_in(
-    each("We met on 4 May 2026", "Due date:   1 June 2026", "31/02/2026", "20-11-05", "12 10 2026")
-  ) == "none"
-}
-
-test "each label of a document's date" {
-  label = each("Date", "Date of issue", "Date issued", "Issued on", "Issued", "As of", "As at")
-  expect date_in("{label} 4 May 2026") == "2026-05-04"
-}
-
-test "each label of another event's date" {
-  event = each(
-    "Due",
-    "Payment",
-    "Delivery",
-    "Ship",
-    "Order",
-    "Start",
-    "Opening",
-    "Expiry",
-    "Renewal",
-    "Birth",
-    "Value",
-    "Balance",
-  )
-  expect date_in("{event} date: 1 June 2026\nDate: 4 May 2026") == "2026-05-04"
 }

@@ -12,6 +12,7 @@ import ./identifiers { Identifier }
 import ./label_rows
 import ./lines { Line, is_prose }
 import ./number_labels
+import ./page_dates
 import ./references
 import ./senders { Sender }
 import ./stacked_fields
@@ -82,29 +83,15 @@ pub fn read(page: [Line], order: dates.Order) -> Heading {
   fields =
     stacked_fields.lines_of(stacked_fields.list(above_greeting, columns.at_gaps_and_clear_bars))
   numbers = account_numbers.choose(above_body, fields, greeting: above_body[above_greeting.size..])
-  statement_date = statement_dates.find(:date, above_body, order)
-  period_end = statement_dates.find(:period_end, above_body, order)
-    else statement_dates.find_titled_period_end(fields, order)
-
-  // A letter only mentions a statement's dates.
-  (by_statement_date, period_day) = if greeting is none {
-    (statement_dates.dating(statement_date, fields, order), period_end?.day)
-  } else {
-    (none, none)
-  }
-
-  dating = by_statement_date else dates.find(fields, order)
-
-  // A period of whole months would have dated the page.
-  whole_months = if dating is none { none } else { statement_dates.find_whole_months(fields) }
+  dated = page_dates.choose(above_body, fields, is_letter: greeting is not none, order)
   Heading {
     sender: find_letterhead(above_greeting),
     kind: above_greeting.filter_map(read_title).first() else greeting.map(_ => Kind.letter),
-    date: dating?.day else period_day,
-    date_range: dating?.range,
-    statement_date,
-    period: period_end?.range else whole_months,
-    period_end,
+    date: dated.date,
+    date_range: dated.date_range,
+    statement_date: dated.statement_date,
+    period_end: dated.period_end,
+    period: dated.period,
     account: numbers.account,
     customer: numbers.customer,
     has_customer_first: numbers.has_customer_first,

@@ -52,7 +52,7 @@ fn is_number_group(group: Str) -> Bool {
 fn has_other_field(column: Str) -> Bool {
   if dates.read_prefix(column, :day_first) is not none { return true }
   if amounts.read_prefix(column) is not none and column.count(".") < 2 { return true }
-  if dates.read_month_end(column) is not none { return true }
+  if dates.read_whole_months(column) is not none { return true }
   for at, byte in column.bytes {
     if byte != ' ' { continue }
     rest = column[at + 1..]

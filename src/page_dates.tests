@@ -1,9 +1,7 @@
 import random
-import time { Date }
-import ./dates { Range }
 import ./headings { Heading }
 import ./picks { pick }
-import ./printings { DayForm, any_day, both_ends, heading, months }
+import ./printings { DayForm, any_day, both_ends, date_in, heading, months }
 
 // # is the statement date, and % another day.
 const statement_date_layouts: List<Text> = [
@@ -44,6 +42,41 @@ test "with no statement date, a closing, review or print date still dates a page
   label =
     each("Closing date:", "Review date:", "Print date:", "Next   Closing date", "Open Books  ")
   expect heading("{label} 4 May 2026").date == Date.of(2026, 5, 4)
+}
+
+test "each label of a document's date" {
+  label = each("Date", "Date of issue", "Date issued", "Issued on", "Issued", "As of", "As at")
+  expect date_in("{label} 4 May 2026") == "2026-05-04"
+}
+
+test "each label of another event's date" {
+  event = each(
+    "Due",
+    "Payment",
+    "Delivery",
+    "Ship",
+    "Order",
+    "Start",
+    "Opening",
+    "Expiry",
+    "Renewal",
+    "Birth",
+    "Value",
+    "Balance",
+  )
+  expect date_in("{event} date: 1 June 2026\nDate: 4 May 2026") == "2026-05-04"
+}
+
+test "the document's own date is chosen" {
+  expect date_in("Due date: 1 June 2026   Invoice date: 2 May 2026") == "2026-05-02"
+  expect date_in("Period: 1 May 2026 to 31 May 2026") == "2026-05-31"
+  expect date_in("Acme   05/01/2026 - 05/31/2026") == "2026-05-31"
+}
+
+test "what isn't the document's date" {
+  expect date_in(
+    each("We met on 4 May 2026", "Due date:   1 June 2026", "31/02/2026", "20-11-05", "12 10 2026")
+  ) == "none"
 }
 
 const other_date_labels: List<Text> = [

@@ -105,3 +105,7 @@ pub fn any_day(edit rng: random.Rng) -> Date { Date.from_day_number(18_000 + rng
 pub fn both_ends(range: Range?) -> Text {
   range.map(days => "{days.first} {days.last}") else "none"
 }
+
+pub fn date_in(page: Str, order: dates.Order = :day_first) -> Text {
+  headings.read(lines.read(page), order).date.map(day => "{day}") else "none"
+}

@@ -3,7 +3,7 @@
 import time { Date }
 import ./columns
 import ./date_labels
-import ./dates { Dating, Order, Range }
+import ./dates { Order, Range }
 import ./label_rows
 import ./lines { Line }
 import ./misreads
@@ -53,14 +53,6 @@ pub fn find(field: Field, heading: [Line], order: Order) -> StatementDate? {
   none
 }
 
-// How a statement date dates its page. `found` is what `find` gave, and `fields` has a line
-// "label: value" for each label whose value is below it, which may give a date where that didn't.
-pub fn dating(found: StatementDate?, fields: [Line], order: Order) -> Dating? {
-  labeled = dates.find_labeled(fields, [Field.date.label], order)
-  day = found?.day else return labeled
-  if labeled?.day == day { labeled } else { Dating { day, range: none } }
-}
-
 // Finds the end of "Statement for 1 March to 31 March 2026". A single date is no period there.
 pub fn find_titled_period_end(heading: [Line], order: Order) -> StatementDate? {
   for at, line in heading {
@@ -75,11 +67,6 @@ pub fn find_titled_period_end(heading: [Line], order: Order) -> StatementDate? {
   }
 
   none
-}
-
-// Finds a statement period that prints no day, such as "January to March 2026".
-pub fn find_whole_months(heading: [Line]) -> Range? {
-  dates.find_months(heading, [Field.period_end.label])?.range
 }
 
 fn read_in_column(field: Field, row: Line, values: Line, order: Order) -> StatementDate? {
@@ -132,6 +119,7 @@ fn range_ends(text: Str, order: Order) -> List<StatementDate> {
   ends
 }
 
+// Reads the last day of the range that a text begins with. A single date is no range.
 fn read_range_end(text: Str, order: Order) -> StatementDate? {
   range = text.first_bytes(max_range_bytes)
   end = try read(try dates.skip_range_start(range, order), order)
