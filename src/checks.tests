@@ -1,10 +1,10 @@
 // Makes up boxes of statements, and compares the whole report with a slow model of its rules.
 import random { Rng }
 import time { Date, YearMonth }
-import ./headings
 import ./identifiers { Identifier }
 import ./picks { pick }
 import ./piles
+import ./senders
 
 const checked = Months {
   first: YearMonth { year: 2025, month: 11 },
@@ -66,7 +66,7 @@ fn likeness(a: Paper, b: Paper) -> identifiers.Likeness {
 
 fn clash(a: Paper, b: Paper) -> Bool {
   likeness(a, b) is :clearly_different
-    or (a.sender != "" and b.sender != "" and not headings.are_same_sender(a.sender, b.sender))
+    or (a.sender != "" and b.sender != "" and not senders.are_same(a.sender, b.sender))
 }
 
 fn Paper.covers(self, month: YearMonth) -> Bool {

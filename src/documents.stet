@@ -7,6 +7,7 @@ import ./evidence { Trail }
 import ./headings { Heading }
 import ./identifiers { Identifier }
 import ./pages { Page }
+import ./senders
 import ./statement_dates { StatementDate }
 
 pub type Document {
@@ -139,8 +140,8 @@ pub spec fn is_from_another_sender(page: Page, document_sender: Text?) -> Bool {
     and clues.heading.sender is some(sender)
     and document_sender is some(named)
     and sender != named
-    and headings.are_same_sender(named, sender) returns _
-    and not headings.are_same_sender(named, sender)
+    and senders.are_same(named, sender) returns _
+    and not senders.are_same(named, sender)
 }
 
 // It has another letterhead than its document's, and nothing ties it to the earlier pages.
@@ -151,8 +152,8 @@ pub spec fn is_stranger_to(page: Page, document_sender: Text?, earlier: [Page]) 
     and clues.heading.sender is some(sender)
     and document_sender is some(named)
     and sender != named
-    and headings.are_same_sender(named, sender) returns _
-    and not headings.are_same_sender(named, sender)
+    and senders.are_same(named, sender) returns _
+    and not senders.are_same(named, sender)
     and not earlier.any(other => share_a_number(other, page))
     and not (last_balances(earlier)?.carried_forward is some(carried)
       and clues.balances.brought_forward is some(brought)
@@ -351,7 +352,7 @@ fn Document.has_other_letterhead(self, page: Page) -> Bool {
   if clues.is_small_print or clues.is_filler { return false }
   @heading().sender is some(own)
     and clues.heading.sender is some(other)
-    and not headings.are_same_sender(own, other)
+    and not senders.are_same(own, other)
 }
 
 fn Document.is_tied_to(self, page: Page) -> Bool {

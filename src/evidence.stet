@@ -5,6 +5,7 @@ import ./headings { Heading }
 import ./identifiers { Identifier }
 import ./misreads
 import ./pages { Clues, Content }
+import ./senders
 import ./statement_dates { StatementDate }
 
 // A positive weight speaks for a new document, and a negative one for the same document.
@@ -241,7 +242,7 @@ fn heading_signs(before: Heading, heading: Heading) -> List<Sign> {
   if heading.sender is some(sender) {
     signs.push(match before.sender {
       none => :letterhead_appears
-      some(earlier) if headings.are_same_sender(earlier, sender) => :same_letterhead
+      some(earlier) if senders.are_same(earlier, sender) => :same_letterhead
       some(_) => :letterhead_changes
     })
   }

@@ -14,7 +14,6 @@ import ./lines { Line, is_prose }
 import ./number_labels
 import ./page_dates
 import ./references
-import ./senders { Sender }
 import ./stacked_fields
 import ./statement_dates { StatementDate }
 
@@ -65,8 +64,6 @@ pub fn Heading.completed_by(take self, later: Heading) -> Heading {
     reference: @reference else later.reference,
   }
 }
-
-pub fn are_same_sender(a: Str, b: Str) -> Bool { a == b or Sender(a).may_be(Sender(b)) }
 
 // This leaves room for a letterhead and two addresses.
 const max_heading_lines = 25

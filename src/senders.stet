@@ -1,11 +1,14 @@
-// Senders' names, in a form that's quick to compare with many others.
+// Whether two letterheads are one sender's. The rule is `Sender.may_be`. The check compares each
+// name with many, so it keeps their `Sender`s, while splitting compares a pair at a time by
+// `are_same`.
 import text_search
 import unicode
 import ./misreads
 
 const letter_count = 26
 
-// Its pairs of neighboring letters are kept as bits if they're ASCII.
+// A name in a form that's quick to compare. Its pairs of neighboring letters are kept as bits if
+// they're ASCII.
 pub type Sender {
   name: Text,  // without case or accents
   wordings: List<Wording>,
@@ -44,6 +47,9 @@ pub fn Sender.may_be(self, other: Sender) -> Bool {
   @shares_pairs_with(other)
     and @wordings.any(a => other.wordings.any(b => a.has_start_of(b) or b.has_start_of(a)))
 }
+
+// The same rule, for two letterheads as they were read.
+pub fn are_same(a: Str, b: Str) -> Bool { a == b or Sender(a).may_be(Sender(b)) }
 
 pub spec fn are_told_apart(a: Str, b: Str) -> Bool {
   Sender(a) returns _

@@ -25,7 +25,7 @@ test "names match as their sets of pairs do" (seed: u64) {
 
       // Only their first words can part similar names.
       is_same = Sender(a).may_be(Sender(b))
-      expect is_same == Sender(b).may_be(Sender(a))
+      expect is_same == Sender(b).may_be(Sender(a)) and is_same == are_same(a, b)
       if a.cut(' ').0 == b.cut(' ').0 or not is_similar { expect is_same == is_similar }
     }
   }
