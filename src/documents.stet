@@ -67,9 +67,9 @@ pub type Document {
   claim every date in @dates { @pages.any(page => page.statement_date() == date) }
   claim every end in @period_ends { @pages.any(page => page.period_end() == end) }
 
-  // Another sender's page is never joined without a review or an answer.
+  // What may be another sender's first page is never joined without a review or an answer.
   claim every page in @pages {
-    if is_from_another_sender(page, @trail.heading.sender) {
+    if is_other_senders_start(page, @trail.heading.sender) {
       page.answer == :join or @weak_joins.any(join => join.position == page.position)
     }
   }
@@ -132,7 +132,8 @@ pub type Document {
   claim @trail.heading.statement_date?.day == first_statement_date(@pages)
   claim @trail.heading.period_end?.day == first_period_end(@pages)
 
-pub spec fn is_from_another_sender(page: Page, document_sender: Text?) -> Bool {
+// It has another letterhead than its document's, and is a page 1 or has no counter.
+pub spec fn is_other_senders_start(page: Page, document_sender: Text?) -> Bool {
   page.content is :printed(clues)
     and (clues.counter is none or clues.counter?.number == 1)
     and not clues.is_small_print
@@ -334,13 +335,15 @@ fn fits_all(readings: [StatementDate], reading: StatementDate?) -> Bool {
   readings.all(known => not statement_dates.are_clearly_different(known, date))
 }
 
-// Whether the page has another sender's letterhead, and no counter to show that it belongs here.
-pub fn Document.is_foreign(self, page: Page) -> Bool {
+// Whether the page may be the first of another sender's document, by its letterhead and its
+// counter. Unlike a stranger, it may share a number or a balance with this one.
+pub fn Document.is_other_senders_start(self, page: Page) -> Bool {
   is_later_page = page.counter() is some(counter) and counter.number > 1
   not is_later_page and @has_other_letterhead(page)
 }
 
-// Whether the page has another sender's letterhead, and nothing ties it to the pages so far.
+// Whether the page has another sender's letterhead, and nothing ties it to the pages so far. Its
+// counter makes no difference.
 pub fn Document.is_stranger(self, page: Page) -> Bool {
   claim result == is_stranger_to(page, @trail.heading.sender, earlier: @pages)
 
@@ -409,7 +412,7 @@ pub fn Document.add(edit self, take page: Page, take decision: Decision? = none)
     some(join) => not join.is_cut and join.position == page.position
   }
 
-  proved require if is_from_another_sender(page, @trail.heading.sender) or @is_other_month(page) {
+  proved require if is_other_senders_start(page, @trail.heading.sender) or @is_other_month(page) {
     page.answer == :join or (decision is some(join) and join.is_weak())
   }
 

@@ -116,7 +116,7 @@ test "a sheet whose number was lost or misread isn't counted from 1" {
     == ["1: scan page 2 has no clear counter, and is taken as page 48"]
 }
 
-table Paper | text: Str                               | is_foreign: Bool {
+table Paper | text: Str                               | is_other_senders_start: Bool {
   first     | "First Bank\nA/C 1234\nPage 1 of 2"     | false
   second    | "First Bank\nA/C 1234\nPage 2 of 2"     | false
   uncounted | "First Bank\nb/f 5.00\nc/f 5.00\nContinued overleaf" | false
@@ -134,7 +134,7 @@ test "another sender's page is never filed in a bank's document without a review
     if document.heading().sender != "First Bank" { continue }
     found = about(document)
     for page in document.pages {
-      if not pile[page.position - 1].is_foreign { continue }
+      if not pile[page.position - 1].is_other_senders_start { continue }
       expect found.any(note => note is :weak_join(join) and join.position == page.position)
     }
   }

@@ -186,8 +186,9 @@ fn judge(open: Document, waiting: [Page]) -> Decision? {
     decision.is_cut == (decision.signs.sum(sign => sign.weight) > 0 or clashes(open, waiting[0]))
   }
 
-  // Another sender's page is never joined as if that were sure, except by an answer.
-  claim if documents.is_from_another_sender(waiting[0], open.heading().sender) and not is_settled {
+  // What may be another sender's first page is never joined as if that were sure, except by an
+  // answer.
+  claim if documents.is_other_senders_start(waiting[0], open.heading().sender) and not is_settled {
     result is some(decision) and (decision.is_cut or decision.is_weak())
   }
 
@@ -221,7 +222,8 @@ fn judge(open: Document, waiting: [Page]) -> Decision? {
 
 fn certainty_of(open: Document, page: Page) -> Certainty {
   if not open.admits_date(page) { return :sure }
-  is_doubtful = open.is_foreign(page) or open.is_stranger(page) or open.is_other_month(page)
+  is_doubtful =
+    open.is_other_senders_start(page) or open.is_stranger(page) or open.is_other_month(page)
   if is_doubtful { :doubtful_if_joined } else { :by_signs }
 }
 
