@@ -62,6 +62,6 @@ fn pair_up(above: Line, below: Line, split: fn(Line) -> List<Line>) -> List<Line
 const label_endings: List<Text> = ["number", "no", "date", "period", "statement for"]
 
 fn ends_in_label(column: Line) -> Bool {
-  column.plain.last_bytes(1) is ":columns.clear_bar#"
+  column.plain.last_bytes(1) is ":" | "#"
     or column.find(label_endings).any(found => found.value().is_empty())
 }
