@@ -17,7 +17,7 @@ pub const min_size = 3
 
 // A table's bar, a sort code or a product's name may stand between the label and the number.
 pub fn read(found: Found) -> Identifier? {
-  value = after_bar(found) else number_labels.skip_number_word(found.value())
+  value = value_of(found)
   before = Line(found.before.last_bytes(number_labels.max_context_bytes))
   if before.find(number_labels.sort_code).last() is some(sort_code)
       and sort_codes.joins_labels(sort_code.after.trim(), value) {
@@ -69,10 +69,15 @@ pub fn read_name_code(found: Found, value: Str) -> Identifier? {
   Identifier { characters: name + digits }
 }
 
+// What follows a label, its "No." and a table's bar.
+pub fn value_of(found: Found) -> Str {
+  after_bar(found) else number_labels.skip_number_word(found.value())
+}
+
 const cell_edges = ascii_set(" |")
 
 // Bars also divide a letterhead, as in "Business Account | 0345 740 4404".
-pub fn after_bar(found: Found) -> Str? {
+fn after_bar(found: Found) -> Str? {
   cell = lines.skip_punctuation(try number_labels.skip_number_word(found.value()).strip_prefix("|"))
   if payees.ends_with_other_party(found.before.trim_chars(cell_edges)) { return none }
   is_named = Line(found.label + found.after.cut('|').0).starts_with(number_labels.full_account)

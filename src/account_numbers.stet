@@ -4,7 +4,7 @@ import ./account_rows { RowAccount }
 import ./candidates { Candidate }
 import ./columns
 import ./identifiers { Identifier }
-import ./lines { Line }
+import ./lines { Found, Line }
 import ./number_labels
 import ./payees
 import ./printed_numbers
@@ -71,15 +71,21 @@ fn unless_house_number(labeled: Candidate?) -> Identifier? {
 }
 
 fn find_stand_in(fields: [Line], labels: [Text]) -> Identifier? {
-  candidates.find(fields, labels, found => {
-    value = number_labels.skip_number_word(found.value())
-    candidates.weigh_own(found, try printed_numbers.read(value))
-  })
+  candidates.find(fields, labels, found => candidates.weigh_own(found, read_stand_in))
+}
+
+fn read_stand_in(found: Found) -> Identifier? {
+  printed_numbers.read(number_labels.skip_number_word(found.value()))
 }
 
 fn find_customer(fields: [Line]) -> Identifier? {
-  candidates.find(fields, number_labels.customer, found => {
-    value = account_forms.after_bar(found) else number_labels.skip_number_word(found.value())
-    candidates.weigh_own(found, try printed_numbers.read(value))
-  })
+  candidates.find(
+    fields,
+    number_labels.customer,
+    found => candidates.weigh_own(found, read_customer),
+  )
+}
+
+fn read_customer(found: Found) -> Identifier? {
+  printed_numbers.read(account_forms.value_of(found))
 }

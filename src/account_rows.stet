@@ -83,7 +83,7 @@ fn read_cell(cell: Cell) -> RowAccount? {
   }
 
   // A title and its address may have run into the cell, ahead of the account's own label.
-  first = candidates.weigh_account(label, number)
+  first = candidates.weigh_account(label, _ => number)
   candidate = if first?.standing == :sure { first } else { candidates.account_in(field) }
   RowAccount { candidate, field }
 }

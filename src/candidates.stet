@@ -35,22 +35,25 @@ pub fn find(heading: [Line], labels: [Text], read: fn(Found) -> Candidate?) -> I
   best(heading, line => best(line.find(labels), read))?.number
 }
 
-// Weighs a number of any kind, by the words around its label. It's none if it's never taken.
-pub fn weigh(found: Found, take number: Identifier) -> Candidate? {
-  if is_part_of_a_number(found.label) or is_year_in_title(found, number) { return none }
-  if payees.is_about_a_payment(found) { return none }
+// Reads a label's number of any kind, and weighs it by the words around the label. It's none if
+// there's no number, or one that's never taken.
+pub fn weigh(found: Found, read: fn(Found) -> Identifier?) -> Candidate? {
+  if is_part_of_a_number(found.label) or payees.is_about_a_payment(found) { return none }
+  number = try read(found)
+  if is_year_in_title(found, number) { return none }
   Candidate { number, standing: try house_numbers.standing(found) }
 }
 
 // The same for a number that has to be the client's own, such as a card or customer number.
-pub fn weigh_own(found: Found, take number: Identifier) -> Candidate? {
-  is_too_short = number.characters.size < account_forms.min_size
-  if is_too_short or payees.is_paid_to_or_from(found) { none } else { weigh(found, number) }
+pub fn weigh_own(found: Found, read: fn(Found) -> Identifier?) -> Candidate? {
+  if payees.is_paid_to_or_from(found) { return none }
+  candidate = try weigh(found, read)
+  if candidate.number.characters.size < account_forms.min_size { none } else { candidate }
 }
 
 // The same for a number after an account's label, which may also be the end of a title.
-pub fn weigh_account(found: Found, take number: Identifier) -> Candidate? {
-  var candidate = try weigh_own(found, number)
+pub fn weigh_account(found: Found, read: fn(Found) -> Identifier?) -> Candidate? {
+  var candidate = try weigh_own(found, read)
   if candidate.standing is :sure and may_be_year_or_phone(found, candidate.number) {
     candidate.standing = :maybe_year_or_phone
   }
@@ -60,9 +63,7 @@ pub fn weigh_account(found: Found, take number: Identifier) -> Candidate? {
 
 // The best number after an account's label in a line.
 pub fn account_in(line: Line) -> Candidate? {
-  best(line.find(number_labels.account), found => {
-    weigh_account(found, try account_forms.read(found))
-  })
+  best(line.find(number_labels.account), found => weigh_account(found, account_forms.read))
 }
 
 // "8111" has the shape of "Bill".

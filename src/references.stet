@@ -12,7 +12,7 @@ const mentioning_words: List<Text> = [
 
 pub fn find(heading: [Line]) -> Identifier? {
   candidates.find(heading, number_labels.reference, found => {
-    if found.follows(mentioning_words) { none } else { candidates.weigh(found, try read(found)) }
+    if found.follows(mentioning_words) { none } else { candidates.weigh(found, read) }
   })
 }
 
