@@ -26,16 +26,17 @@ pub fn is_paid_to_or_from(found: Found) -> Bool { is_other_party(found) or is_de
 
 fn is_other_party(found: Found) -> Bool { ends_with_other_party(found.before.trim_suffix(" ")) }
 
+pub fn ends_with_other_party(text: Str) -> Bool {
+  lines.ends_with_word(text, other_party_words) and not ends_with_addressee_label(text)
+}
+
 const addressee_labels: List<Text> = ["invoice to", "bill to"]
 
 // "Invoice to" is just the label of an address, unless it's part of a sentence.
-pub fn ends_with_other_party(text: Str) -> Bool {
-  lines.ends_with_word(text, other_party_words)
-    and not (columns.at_gaps_and_clear_bars(Line(text.last_bytes(number_labels.max_context_bytes)))
-          .last()
-        is some(column)
-      and column.is_label(addressee_labels)
-      and column.plain[0] is not 'i' | 'b')
+fn ends_with_addressee_label(text: Str) -> Bool {
+  row = columns.at_gaps_and_clear_bars(Line(text.last_bytes(number_labels.max_context_bytes)))
+  column = row.last() else return false
+  column.is_label(addressee_labels) and column.plain[0] is not 'i' | 'b'
 }
 
 const direct_debit: List<Text> = ["direct debit"]
