@@ -124,8 +124,8 @@ These are the rules that neither SPEC.md nor README.md gives.
   may be unreadable or read as letters.
 
 ### Dates and periods
-- A statement date is a full date, so one that's misread into no date at all doesn't count. One lookalike digit in
-  either of two printings may explain their difference.
+- A statement date is a full date, so one that's misread into no date at all doesn't count. Nor does a "Last
+  statement date". One lookalike digit in either of two printings may explain their difference.
 - A range whose start has no year is read as if it had the one that puts it at most a year before the end.
   `1 to 31 March 2026` and `March 1 - 31, 2026` are ranges too. A range is never a letterhead.
 - A statement period's last day is the end of its range, even if the start is misread or the range goes on in the next
