@@ -8,6 +8,27 @@ fn clues(text: Str) -> Clues {
   found
 }
 
+const scraps = "Statement,Sort code,Page,of,Account,no,Invoice,Date,period,May,to,Dear,c/f,ending,1,2026,5.00,st,"
+  + " ,  ,\n,\t,/,-,:,.,*,X,|,é,ß,語,\u{a0},\u{301},\u{3000}"
+
+fn jumble(indexes: [u8]) -> Text {
+  choices = scraps.split(',').list()
+  indexes.map(index => choices[index % choices.size]).join("")
+}
+
+test "any jumble of labels can be read" (indexes: List<u8>, noise: List<u8>) {
+  bytes = concat([jumble(indexes), noise])
+  expect read(1, bytes, :day_first).bytes == bytes
+}
+
+test "a counter is read in the first 15 lines or the last 6, and an account in the first 25" {
+  above = each(0..40)
+  found =
+    clues("{"some words\n".repeat(above)}A/C 1234  Page 2\n{"some words\n".repeat(39 - above)}")
+  expect (found.counter is not none) == (above < 15 or above >= 34)
+  expect (found.heading.account is not none) == (above < 25)
+}
+
 test "blank backs" {
   text = each(
     "",
@@ -27,32 +48,35 @@ test "a page with little on it isn't blank" {
     is :printed(_)
 }
 
-test "a blank page under a heading keeps its account" {
-  found = clues("Account 20417733\nThis page intentionally left blank")
-  expect found.is_filler and found.heading.account is not none
+test "a page with 12 characters in words isn't blank" {
+  expect content("PAID TUESDAY") == :blank(none)
+  expect content("PAID THURSDAY") is :printed(_)
 }
 
-test "openings, endings and continuations" {
-  expect clues(each("Dear Sir,", "Opening balance 5.00")).has_opening
-  expect clues(each("Yours faithfully,\nA. Clerk", "Total due: $5.00")).has_ending
-  expect clues("Transactions (continued)\nRent 5.00")
-    is Clues { is_continuation: true, is_continued: false, .. }
-  expect clues("Rent 5.00\nContinued on next page")
-    is Clues { is_continuation: false, is_continued: true, .. }
-  expect not clues("Rent 5.00\nThanks for your continued custom").is_continued
+test "a speck in the shape of an amount is only print if it has two real digits" {
+  characters = "l0oS5".bytes.map(byte => Char(byte))
+  speck = "{each(characters)}{each(".", ",")}{each(characters)}{each(characters)}"
+  is_speck = speck.bytes.count(byte => byte.is_digit()) < 2
+  for rest in ["", "~ l.0o", "This page is blank"] {
+    expect (content("{rest} {speck}") == :blank(none)) == is_speck
+  }
 }
 
-const scraps = "Statement,Sort code,Page,of,Account,no,Invoice,Date,period,May,to,Dear,c/f,ending,1,2026,5.00,st,"
-  + " ,  ,\n,\t,/,-,:,.,*,X,|,é,ß,語,\u{a0},\u{301},\u{3000}"
+type WholeSum = Int where 0 <= it < 1_000_000
 
-fn jumble(indexes: [u8]) -> Text {
-  choices = scraps.split(',').list()
-  indexes.map(index => choices[index % choices.size]).join("")
-}
+test "a date and a whole sum together make a page printed, and neither does alone" (sum: WholeSum) {
+  layout = each("CITY TAXI\n@\n#", "# @", "On:@  Fare:#.", "@\n#\nThis page is blank")
+  for date in ["12/03/26", "2026-03-12", "12 Mar 26"] {
+    for sign in ["£", "$", "€ "] {
+      money = "{sign}{sum.with_commas()}"
+      expect content(layout.replace("@", date).replace("#", money)) is :printed(_)
+      expect content(layout.replace("@", "").replace("#", money)) == :blank(none)
+    }
+  }
 
-test "any jumble of labels can be read" (indexes: List<u8>, noise: List<u8>) {
-  bytes = concat([jumble(indexes), noise])
-  expect read(1, bytes, :day_first).bytes == bytes
+  for no_sum in [sum.with_commas(), "£", "$l", "$5x"] {
+    expect content(layout.replace("@", "12/03/26").replace("#", no_sum)) == :blank(none)
+  }
 }
 
 // The wordings are written out again here, so that one can't be dropped from the code unnoticed.
@@ -64,67 +88,6 @@ test "each way to say that a page is blank" {
     "This is a blank page, as planned",
   )
   expect content(notice) == :blank(none)
-}
-
-test "each opening" {
-  expect clues(
-    each("To whom it may concern", "Previous balance 5.00", "Beginning balance 5.00")
-  ).has_opening
-}
-
-test "each sign-off" {
-  sign_off = each(
-    "Yours sincerely",
-    "Yours truly",
-    "Sincerely",
-    "Regards",
-    "Kind regards",
-    "Best regards",
-    "Best wishes",
-  )
-  expect clues("Rent 5.00\n{sign_off},").has_ending
-}
-
-test "each final total" {
-  label = each(
-    "Closing balance",
-    "Ending balance",
-    "Amount due",
-    "Balance due",
-    "Grand total",
-    "Total payable",
-  )
-  expect clues("{label} 5.00").has_ending
-}
-
-test "each way to say that there's more" {
-  wording = each("Cont'd", "Please turn over", "Continued over", "Continued overleaf")
-  expect clues("Rent 5.00\n{wording}").is_continued
-  expect clues("Continued from page 1\nRent 5.00").is_continuation
-}
-
-test "each title of standard terms, which counts only at the top" {
-  title = each(
-    "Terms and Conditions",
-    "TERMS & CONDITIONS",
-    "Conditions of Sale",
-    "Important information",
-  )
-  expect clues("Acme Ltd\n{title}").is_small_print
-  expect not clues("Acme Ltd\nRent 5.00\n{title}").is_small_print
-}
-
-test "a counter is read in the first 15 lines or the last 6, and an account in the first 25" {
-  above = each(0..40)
-  found =
-    clues("{"some words\n".repeat(above)}A/C 1234  Page 2\n{"some words\n".repeat(39 - above)}")
-  expect (found.counter is not none) == (above < 15 or above >= 34)
-  expect (found.heading.account is not none) == (above < 25)
-}
-
-test "a page with 12 characters in words isn't blank" {
-  expect content("PAID TUESDAY") == :blank(none)
-  expect content("PAID THURSDAY") is :printed(_)
 }
 
 const notices: List<Text> = [
@@ -158,6 +121,15 @@ test "a page that only speaks of a blank one isn't blank" {
     "The signature box is blank\nPage 2",
   )
   expect content(text) is :printed(Clues { is_filler: false, .. })
+}
+
+test "a blank page under a heading keeps its account" {
+  found = clues("Account 20417733\nThis page intentionally left blank")
+  expect found.is_filler and found.heading.account is not none
+}
+
+test "an account that's printed like an amount doesn't hide a notice that a page is blank" {
+  expect clues("Account no: 123.456.78\nThis page intentionally left blank").is_filler
 }
 
 const footers: List<Text> = [
@@ -195,19 +167,6 @@ test "only a last line that begins like a footer is ignored" {
   expect content(text) is :printed(_)
 }
 
-test "a speck in the shape of an amount is only print if it has two real digits" {
-  characters = "l0oS5".bytes.map(byte => Char(byte))
-  speck = "{each(characters)}{each(".", ",")}{each(characters)}{each(characters)}"
-  is_speck = speck.bytes.count(byte => byte.is_digit()) < 2
-  for rest in ["", "~ l.0o", "This page is blank"] {
-    expect (content("{rest} {speck}") == :blank(none)) == is_speck
-  }
-}
-
-test "an account that's printed like an amount doesn't hide a notice that a page is blank" {
-  expect clues("Account no: 123.456.78\nThis page intentionally left blank").is_filler
-}
-
 test "a short first line with a capital is the letterhead of a printed page with no other" (
   seed: u64,
 ) {
@@ -229,25 +188,66 @@ test "no other scrap is a letterhead, and a short line doesn't hide a longer one
   expect clues("Il\nFirst Bank\nFee   12.00").heading.sender == "First Bank"
 }
 
-type WholeSum = Int where 0 <= it < 1_000_000
+test "openings, endings and continuations" {
+  expect clues(each("Dear Sir,", "Opening balance 5.00")).has_opening
+  expect clues(each("Yours faithfully,\nA. Clerk", "Total due: $5.00")).has_ending
+  expect clues("Transactions (continued)\nRent 5.00")
+    is Clues { is_continuation: true, is_continued: false, .. }
+  expect clues("Rent 5.00\nContinued on next page")
+    is Clues { is_continuation: false, is_continued: true, .. }
+  expect not clues("Rent 5.00\nThanks for your continued custom").is_continued
+}
 
-test "a date and a whole sum together make a page printed, and neither does alone" (sum: WholeSum) {
-  layout = each("CITY TAXI\n@\n#", "# @", "On:@  Fare:#.", "@\n#\nThis page is blank")
-  for date in ["12/03/26", "2026-03-12", "12 Mar 26"] {
-    for sign in ["£", "$", "€ "] {
-      money = "{sign}{sum.with_commas()}"
-      expect content(layout.replace("@", date).replace("#", money)) is :printed(_)
-      expect content(layout.replace("@", "").replace("#", money)) == :blank(none)
-    }
-  }
+test "each opening" {
+  expect clues(
+    each("To whom it may concern", "Previous balance 5.00", "Beginning balance 5.00")
+  ).has_opening
+}
 
-  for no_sum in [sum.with_commas(), "£", "$l", "$5x"] {
-    expect content(layout.replace("@", "12/03/26").replace("#", no_sum)) == :blank(none)
-  }
+test "each sign-off" {
+  sign_off = each(
+    "Yours sincerely",
+    "Yours truly",
+    "Sincerely",
+    "Regards",
+    "Kind regards",
+    "Best regards",
+    "Best wishes",
+  )
+  expect clues("Rent 5.00\n{sign_off},").has_ending
+}
+
+test "each final total" {
+  label = each(
+    "Closing balance",
+    "Ending balance",
+    "Amount due",
+    "Balance due",
+    "Grand total",
+    "Total payable",
+  )
+  expect clues("{label} 5.00").has_ending
 }
 
 test "a previous or average closing balance doesn't end a statement" {
   other = "{each("Previous", "Average")} closing balance 7.00"
   expect not clues(other).has_ending
   expect clues("{other}   Closing balance 2.00").has_ending
+}
+
+test "each way to say that there's more" {
+  wording = each("Cont'd", "Please turn over", "Continued over", "Continued overleaf")
+  expect clues("Rent 5.00\n{wording}").is_continued
+  expect clues("Continued from page 1\nRent 5.00").is_continuation
+}
+
+test "each title of standard terms, which counts only at the top" {
+  title = each(
+    "Terms and Conditions",
+    "TERMS & CONDITIONS",
+    "Conditions of Sale",
+    "Important information",
+  )
+  expect clues("Acme Ltd\n{title}").is_small_print
+  expect not clues("Acme Ltd\nRent 5.00\n{title}").is_small_print
 }

@@ -6,49 +6,6 @@ fn positions(texts: [Text], given: Answers = Map()) -> Text {
   "{split(texts, given).map(document => document.pages.map(page => page.position))}"
 }
 
-test "counters divide a pile, and blank backs stay with their fronts" {
-  expect positions(["Page 1 of 2", "", "Page 2 of 2", " . ", "Page 1 of 1", ""])
-    == "[[1, 2, 3, 4], [5, 6]]"
-}
-
-test "blank pages at the start of the scan join the first document" {
-  expect positions(["", "", "Page 1 of 1", "Page 1 of 1"]) == "[[1, 2, 3], [4]]"
-  expect positions(["", ""]) == "[[1, 2]]"
-}
-
-test "another account is cut off against all other signs, and that's a weak cut" {
-  [first, second] = split(["A/C 1111  Page 1 of 2\nc/f 5.00", "A/C 2222  Page 2 of 2\nb/f 5.00"])
-    else panic("expected two documents")
-  expect first.end == second.start and second.start is some(cut) and cut.is_weak()
-}
-
-test "a reading that fits two accounts doesn't join them" {
-  pile: List<Text> = [
-    "A/C ****7733  Page 1",
-    "A/C 20417733  Page 2",
-    "Page 3",
-    "A/C 99227733  Page 4",
-  ]
-  expect positions(pile) == "[[1, 2, 3], [4]]"
-}
-
-test "a page that's left blank under a heading starts nothing" {
-  expect positions(["Page 1 of 1", "Acme Statement\nPage 1\nintentionally left blank"])
-    == "[[1, 2]]"
-}
-
-test "a blank page with a counter is counted" {
-  [document] = split(["Page 1 of 2", "Intentionally blank\nPage 2 of 2"]) else panic("expected one")
-  expect evidence.gather(document.trail, Clues {}, []).has(:count_complete)
-}
-
-test "terms on the back of a last page stay with it" {
-  expect positions(["Total due 5.00\nPage 1 of 1", "Terms and Conditions\nGoods remain ours."])
-    == "[[1, 2]]"
-  expect positions(["Total due 5.00\nPage 1 of 1", "Terms and Conditions\nPage 1 of 6"])
-    == "[[1], [2]]"
-}
-
 table Sample | text: Str                                 | account: Int {
   blank      | ""                                        | 0
   specks     | " ,. ~ l"                                 | 0
@@ -75,6 +32,150 @@ test "the rules hold for any pile" (pile: List<Sample>) {
   }
 }
 
+test "counters divide a pile, and blank backs stay with their fronts" {
+  expect positions(["Page 1 of 2", "", "Page 2 of 2", " . ", "Page 1 of 1", ""])
+    == "[[1, 2, 3, 4], [5, 6]]"
+}
+
+test "a counter doesn't run on past its total" {
+  expect positions(["Acme Ltd\nPage 1 of 1", "Harbor Energy\nPage 2"]) == "[[1], [2]]"
+}
+
+test "a statement that lost its page 2 isn't filed under the receipt before it" {
+  receipt = "HILL GARAGE\nDiesel 40.00"
+  expect positions([receipt, "First Bank\nPage 1 of 3", "First Bank\nPage 3 of 3"])
+    == "[[1], [2, 3]]"
+}
+
+test "whichever pages a document has lost, it isn't joined to a whole one before it" {
+  (size, kept) = (each(1..=4), each(1..32))
+  has_first = kept % 2 == 1
+  (is_counted, total) = (not has_first or each(true, false), each("", " of 5"))
+  var texts = List.filled_by(size, at => {
+    if is_counted { "Acme Ltd\nPage {at + 1} of {size}" } else { "Acme Ltd\nOak 5.00" }
+  })
+
+  for number in 1..=5 {
+    if ((kept >> (number - 1)) & 1) == 1 { texts.push("First Bank\nPage {number}{total}") }
+  }
+
+  expect split(texts).map(document => Int(document.pages[0].position)) == [1, size + 1]
+}
+
+test "blank pages at the start of the scan join the first document" {
+  expect positions(["", "", "Page 1 of 1", "Page 1 of 1"]) == "[[1, 2, 3], [4]]"
+  expect positions(["", ""]) == "[[1, 2]]"
+}
+
+test "a page that's left blank under a heading starts nothing" {
+  expect positions(["Page 1 of 1", "Acme Statement\nPage 1\nintentionally left blank"])
+    == "[[1, 2]]"
+}
+
+test "a blank page with a counter is counted" {
+  [document] = split(["Page 1 of 2", "Intentionally blank\nPage 2 of 2"]) else panic("expected one")
+  expect evidence.gather(document.trail, Clues {}, []).has(:count_complete)
+}
+
+test "a back that says it's blank in two lines, or in other words, starts nothing" {
+  back = each("THIS PAGE INTENTIONALLY\nLEFT BLANK", "This page has been left blank")
+  expect positions(["Page 1 of 1", back]) == "[[1, 2]]"
+}
+
+test "a letter about a blank page isn't filed as a back" {
+  letter = "Bell & Daughters\n9 April 2026\nDear Ms Okafor,\nYour lease has a blank page.\nRegards"
+  expect positions(["First Bank\nPage 1 of 1", letter]) == "[[1], [2]]"
+}
+
+test "terms on the back of a last page stay with it" {
+  expect positions(["Total due 5.00\nPage 1 of 1", "Terms and Conditions\nGoods remain ours."])
+    == "[[1, 2]]"
+  expect positions(["Total due 5.00\nPage 1 of 1", "Terms and Conditions\nPage 1 of 6"])
+    == "[[1], [2]]"
+}
+
+test "another account is cut off against all other signs, and that's a weak cut" {
+  [first, second] = split(["A/C 1111  Page 1 of 2\nc/f 5.00", "A/C 2222  Page 2 of 2\nb/f 5.00"])
+    else panic("expected two documents")
+  expect first.end == second.start and second.start is some(cut) and cut.is_weak()
+}
+
+test "a reading that fits two accounts doesn't join them" {
+  pile: List<Text> = [
+    "A/C ****7733  Page 1",
+    "A/C 20417733  Page 2",
+    "Page 3",
+    "A/C 99227733  Page 4",
+  ]
+  expect positions(pile) == "[[1, 2, 3], [4]]"
+}
+
+test "two accounts whose codes start with a name are kept apart" {
+  (first, second) = each(("ACME1", "BELL5"), ("OKAFOR-01", "BELLS-42"))
+  expect positions(["Account no: {first}\nPage 1 of 2", "Account no: {second}\nPage 2 of 2"])
+    == "[[1], [2]]"
+}
+
+test "two accounts are kept apart where a date and an amount due share their row" {
+  top = "Date   Account No   Amount due\n02/04/2026"
+  expect positions(["{top}   OKA001   84.00\nPage 1 of 2", "{top}   BEL442   84.00\nPage 2 of 2"])
+    == "[[1], [2]]"
+}
+
+test "a statement isn't split by the accounts and invoices in its rows" {
+  labels = "A/C 1234\nInvoice No   Date   Amount"
+  expect positions([
+    "{labels}\n1041   02/03/2026   7.00\n1042   03/03/2026   9.00\nPage 1 of 3",
+    "{labels}\n2252   14/03/2026   7.00\n2253   15/03/2026   9.00\nPage 2 of 3",
+    "| 24 Mar | Standing order account 99887766 | 50.00 |\nPage 3 of 3",
+  ]) == "[[1, 2, 3]]"
+}
+
+test "two invoices whose numbers are between bars are kept apart" {
+  rest = "| Account No | OKA001 |\nDate: 2 May 2026\nOak 12.00"
+  expect positions([
+    "Acme Ltd\n| Invoice No | 1041 |\n{rest}",
+    "Acme Ltd\n| Invoice No | 2252 |\n{rest}",
+  ]) == "[[1], [2]]"
+}
+
+// Which of two numbers a page prints, if any.
+type Printed = absent | one | other
+
+fn Printed.field(self, label: Str) -> Text {
+  match self {
+    :absent => ""
+    :one => "{label}: 20417733\n"
+    :other => "{label}: 55129046\n"
+  }
+}
+
+fn Printed.differs_from(self, other: Printed) -> Bool {
+  self != other and self is not :absent and other is not :absent
+}
+
+data Bill { account: Printed, customer: Printed }
+
+fn Bill.clashes(self, other: Bill) -> Bool {
+  compares_customers = @account is :absent or other.account is :absent
+  @account.differs_from(other.account)
+    or (compares_customers and @customer.differs_from(other.customer))
+}
+
+test "pages that agree in all else are split just where numbers of one kind clash" (
+  pile: List<Bill>,
+) {
+  label = each("Account no", "Card no", "Policy no", "IBAN")
+  var texts = List<Text>(), starts = List<Int>()
+  for at, bill in pile {
+    texts.push("{bill.customer.field("Customer no")}{bill.account.field(label)}Page {at + 1}")
+    so_far = pile[(starts.last() else 1) - 1..at]
+    if at == 0 or so_far.any(earlier => earlier.clashes(bill)) { starts.push(at + 1) }
+  }
+
+  expect split(texts).map(document => Int(document.pages[0].position)) == starts
+}
+
 // Dates are clearly different if their ranks are two or more apart. A 28 may be a 23 or a 29.
 table Dated | field: Str                      | rank: Int? {
   undated   | ""                              | none
@@ -83,6 +184,10 @@ table Dated | field: Str                      | rank: Int? {
   march_29  | "Statement date: 29 Mareh 2O26" | 3
   may       | "Statement date: 15 May 2026"   | 5
   june      | "Statement date\n15 June 2026"  | 7
+}
+
+fn Dated.clashes(self, other: Dated) -> Bool {
+  @rank is some(a) and other.rank is some(b) and (a - b).abs() >= 2
 }
 
 test "pages that agree in all else are split just where statement dates clash, and surely" (
@@ -134,116 +239,11 @@ test "periods split pages as statement dates do, and are only compared with peri
   expect not found.any(document => document.start is some(cut) and cut.is_weak())
 }
 
-fn Dated.clashes(self, other: Dated) -> Bool {
-  @rank is some(a) and other.rank is some(b) and (a - b).abs() >= 2
-}
-
-test "a back that says it's blank in two lines, or in other words, starts nothing" {
-  back = each("THIS PAGE INTENTIONALLY\nLEFT BLANK", "This page has been left blank")
-  expect positions(["Page 1 of 1", back]) == "[[1, 2]]"
-}
-
-test "a letter about a blank page isn't filed as a back" {
-  letter = "Bell & Daughters\n9 April 2026\nDear Ms Okafor,\nYour lease has a blank page.\nRegards"
-  expect positions(["First Bank\nPage 1 of 1", letter]) == "[[1], [2]]"
-}
-
-test "a statement that lost its page 2 isn't filed under the receipt before it" {
-  receipt = "HILL GARAGE\nDiesel 40.00"
-  expect positions([receipt, "First Bank\nPage 1 of 3", "First Bank\nPage 3 of 3"])
-    == "[[1], [2, 3]]"
-}
-
-test "a counter doesn't run on past its total" {
-  expect positions(["Acme Ltd\nPage 1 of 1", "Harbor Energy\nPage 2"]) == "[[1], [2]]"
-}
-
-test "whichever pages a document has lost, it isn't joined to a whole one before it" {
-  (size, kept) = (each(1..=4), each(1..32))
-  has_first = kept % 2 == 1
-  (is_counted, total) = (not has_first or each(true, false), each("", " of 5"))
-  var texts = List.filled_by(size, at => {
-    if is_counted { "Acme Ltd\nPage {at + 1} of {size}" } else { "Acme Ltd\nOak 5.00" }
-  })
-
-  for number in 1..=5 {
-    if ((kept >> (number - 1)) & 1) == 1 { texts.push("First Bank\nPage {number}{total}") }
-  }
-
-  expect split(texts).map(document => Int(document.pages[0].position)) == [1, size + 1]
-}
-
-test "two accounts whose codes start with a name are kept apart" {
-  (first, second) = each(("ACME1", "BELL5"), ("OKAFOR-01", "BELLS-42"))
-  expect positions(["Account no: {first}\nPage 1 of 2", "Account no: {second}\nPage 2 of 2"])
-    == "[[1], [2]]"
-}
-
-test "two accounts are kept apart where a date and an amount due share their row" {
-  top = "Date   Account No   Amount due\n02/04/2026"
-  expect positions(["{top}   OKA001   84.00\nPage 1 of 2", "{top}   BEL442   84.00\nPage 2 of 2"])
-    == "[[1], [2]]"
-}
-
-test "a statement isn't split by the accounts and invoices in its rows" {
-  labels = "A/C 1234\nInvoice No   Date   Amount"
-  expect positions([
-    "{labels}\n1041   02/03/2026   7.00\n1042   03/03/2026   9.00\nPage 1 of 3",
-    "{labels}\n2252   14/03/2026   7.00\n2253   15/03/2026   9.00\nPage 2 of 3",
-    "| 24 Mar | Standing order account 99887766 | 50.00 |\nPage 3 of 3",
-  ]) == "[[1, 2, 3]]"
-}
-
-test "two invoices whose numbers are between bars are kept apart" {
-  rest = "| Account No | OKA001 |\nDate: 2 May 2026\nOak 12.00"
-  expect positions([
-    "Acme Ltd\n| Invoice No | 1041 |\n{rest}",
-    "Acme Ltd\n| Invoice No | 2252 |\n{rest}",
-  ]) == "[[1], [2]]"
-}
-
 test "a 1 that's read as a bar doesn't split a statement" {
   expect positions([
     "Statement date: 15 June 2026\nPage 1 of 2",
     "Statement date: |5 June 2026\nPage 2 of 2",
   ]) == "[[1, 2]]"
-}
-
-// Which of two numbers a page prints, if any.
-type Printed = absent | one | other
-
-fn Printed.field(self, label: Str) -> Text {
-  match self {
-    :absent => ""
-    :one => "{label}: 20417733\n"
-    :other => "{label}: 55129046\n"
-  }
-}
-
-fn Printed.differs_from(self, other: Printed) -> Bool {
-  self != other and self is not :absent and other is not :absent
-}
-
-data Bill { account: Printed, customer: Printed }
-
-fn Bill.clashes(self, other: Bill) -> Bool {
-  compares_customers = @account is :absent or other.account is :absent
-  @account.differs_from(other.account)
-    or (compares_customers and @customer.differs_from(other.customer))
-}
-
-test "pages that agree in all else are split just where numbers of one kind clash" (
-  pile: List<Bill>,
-) {
-  label = each("Account no", "Card no", "Policy no", "IBAN")
-  var texts = List<Text>(), starts = List<Int>()
-  for at, bill in pile {
-    texts.push("{bill.customer.field("Customer no")}{bill.account.field(label)}Page {at + 1}")
-    so_far = pile[(starts.last() else 1) - 1..at]
-    if at == 0 or so_far.any(earlier => earlier.clashes(bill)) { starts.push(at + 1) }
-  }
-
-  expect split(texts).map(document => Int(document.pages[0].position)) == starts
 }
 
 fn answer_at(position: Int, answer: Answer) -> Answers { Map.of_pairs([(position, answer)]) }
