@@ -60,12 +60,21 @@ test "balances show missing pages where there are no counters" {
     ]
 }
 
-test "account numbers that differ a little are never joined silently" {
-  expect messages(["A/C 20417733  Page 1", "A/C 20417738  Page 2"])
-    == ["1: the account number was read as 20417733 and as 20417738"]
+test "a word or an amount after the word page doesn't make pages go missing" {
+  expect messages(["Page 1 of 1", "THIS PAGE IS INTENTIONALLY LEFT BLANK"]) == []
+  expect messages(["Rent 5.00\nTo next page  250.00", "From previous page  250.00"]) == []
+  expect messages(["Invoice 17\nPlywood sheet  12  24.00\nPage 1"]) == []
+}
+
+test "a printed back doesn't hide a lost page" {
+  back = each("Terms and Conditions", "A/C 1234\nintentionally left blank")
+  expect messages(["Page 1 of 3", back, "Page 3 of 3", back]) == ["1: page 2 is missing"]
+  expect messages(["Rent 1.00\nc/f 5.00", back])
+    == ["1: it stops partway through, so later pages may be missing"]
 }
 
 type FirstSheet = Int where 1 <= it <= 9000
+
 type Kept = List<Bool> where it.size <= 12
 
 test "just the sheets that were lost between others are missed" (first: FirstSheet, kept: Kept) {
@@ -116,6 +125,34 @@ test "a sheet whose number was lost or misread isn't counted from 1" {
     == ["1: scan page 2 has no clear counter, and is taken as page 48"]
 }
 
+test "account numbers that differ a little are never joined silently" {
+  expect messages(["A/C 20417733  Page 1", "A/C 20417738  Page 2"])
+    == ["1: the account number was read as 20417733 and as 20417738"]
+}
+
+test "customer numbers that differ a little are noted where they're compared" {
+  first = "A/C 1234\nCustomer no 7710245  Page 1"
+  expect messages([first, "Customer no 7110245  Page 2"])
+    == ["1: the account number was read as 7710245 and as 7110245"]
+  expect messages([first, "A/C 1234\nCustomer no 7110245  Page 2"]) == []
+}
+
+test "a note on a card's readings has its first digits if they differ" {
+  expect messages(["Card 4111 **** 7733  Page 1", "Card 4711 **** 7733  Page 2"])
+    == ["1: the account number was read as 4111****7733 and as 4711****7733"]
+  expect messages([
+    "Card 4111 **** 7733  Page 1",
+    "Card **** 7733  Page 2",
+    "Card 4111 **** 7738  Page 3",
+  ]) == ["1: the account number was read as 7733 and as 7738"]
+}
+
+test "a masked card whose first digits may be a whole one's is joined with a note" {
+  expect messages(["Card 4111 1111 1111 7733  Page 1", "Card 4711 **** 7733  Page 2"])
+    == ["1: the account number was read as 4111111111117733 and as 4711****7733"]
+  expect piles.split(["Card 4111 1111 1111 7733  Page 1", "Card 5500 **** 7733  Page 2"]).size == 2
+}
+
 table Paper | text: Str                               | is_other_senders_start: Bool {
   first     | "First Bank\nA/C 1234\nPage 1 of 2"     | false
   second    | "First Bank\nA/C 1234\nPage 2 of 2"     | false
@@ -148,87 +185,6 @@ test "another letterhead needs no review on a tied page 2, on terms or on a page
     "First Bank\nPage 3 of 3",
   ]) else panic("expected one document")
   expect not about(document).any(note => note.asks_for_review())
-}
-
-// Months are counted from January 2026.
-table Sheet | text: Str                                     | month: Int?   | period: Int? {
-  undated   | "Statement"                                   | none          | none
-  may       | "Statement date: 15/05/2026"                  | 5             | none
-  late_may  | "Date: 29 May 2026"                           | 5             | none
-  june      | "Statement date: 15/06/2026"                  | 6             | none
-  next_may  | "Date: 15 May 2027"                           | 17            | none
-  range     | "1 April to 23 April 2026"                    | 4             | none
-  april_23  | "Statement period: 1 April to 23 April 2026"  | 4             | 23
-  april_28  | "Statement period: 1 April to 28 April 2026"  | 4             | 28
-  both      | "Date: 2 May 2026\nStatement period ending 23 April 2026" | 5 | 23
-  terms     | "Terms and Conditions\nDate: 1 January 2026"  | 1             | none
-  filler    | "Date: 1 July 2026\nintentionally left blank" | 7             | none
-}
-
-test "of pages that agree in all else, just those from another month are marked" (
-  pile: List<Sheet>,
-) {
-  texts = List.filled_by(pile.size, at => "{pile[at].text}\nA/C 20417733\nPage {at + 1}")
-  for document in piles.split(texts) {
-    var month: Int? = none, period: Int? = none, expected = List<Size>()
-    var stated: Int? = none
-    for page in document.pages {
-      sheet = pile[page.position - 1]
-      month = month else sheet.month
-      is_excepted = sheet is :terms | :filler or (period is not none and sheet.period == period)
-      has_statement_date = sheet is :may | :june
-      if has_statement_date { stated = stated else sheet.month }
-      if sheet.month is some(own)
-          and (own != month or (has_statement_date and own != stated))
-          and not is_excepted {
-        expected.push(page.position)
-      }
-
-      period = period else sheet.period
-    }
-
-    marked = about(document)
-      .filter_map(note => if note is :weak_join(join) { join.position } else { none })
-    expect marked == expected
-  }
-}
-
-test "a word or an amount after the word page doesn't make pages go missing" {
-  expect messages(["Page 1 of 1", "THIS PAGE IS INTENTIONALLY LEFT BLANK"]) == []
-  expect messages(["Rent 5.00\nTo next page  250.00", "From previous page  250.00"]) == []
-  expect messages(["Invoice 17\nPlywood sheet  12  24.00\nPage 1"]) == []
-}
-
-test "a printed back doesn't hide a lost page" {
-  back = each("Terms and Conditions", "A/C 1234\nintentionally left blank")
-  expect messages(["Page 1 of 3", back, "Page 3 of 3", back]) == ["1: page 2 is missing"]
-  expect messages(["Rent 1.00\nc/f 5.00", back])
-    == ["1: it stops partway through, so later pages may be missing"]
-}
-
-test "June isn't filed inside May without a review because both have another date too" {
-  label = each("Statement date:", "Statement period: 16/04/2026 to")
-  top = "A/C 1234\nPrint date: 01/07/2026\n{label}"
-  [note] = messages(["{top} 15/05/2026\nSheet 45", "{top} 15/06/2026\nSheet 46"])
-    else panic("expected one note")
-  expect note.starts_with("1: scan page 2 may start another document")
-}
-
-test "a note on a card's readings has its first digits if they differ" {
-  expect messages(["Card 4111 **** 7733  Page 1", "Card 4711 **** 7733  Page 2"])
-    == ["1: the account number was read as 4111****7733 and as 4711****7733"]
-  expect messages([
-    "Card 4111 **** 7733  Page 1",
-    "Card **** 7733  Page 2",
-    "Card 4111 **** 7738  Page 3",
-  ]) == ["1: the account number was read as 7733 and as 7738"]
-}
-
-test "customer numbers that differ a little are noted where they're compared" {
-  first = "A/C 1234\nCustomer no 7710245  Page 1"
-  expect messages([first, "Customer no 7110245  Page 2"])
-    == ["1: the account number was read as 7710245 and as 7110245"]
-  expect messages([first, "A/C 1234\nCustomer no 7110245  Page 2"]) == []
 }
 
 // What a page with another letterhead may have below it, and whether it's a stranger then.
@@ -286,8 +242,53 @@ test "a stranger doesn't hide that a document stops partway" {
     .has(stops)
 }
 
-test "a masked card whose first digits may be a whole one's is joined with a note" {
-  expect messages(["Card 4111 1111 1111 7733  Page 1", "Card 4711 **** 7733  Page 2"])
-    == ["1: the account number was read as 4111111111117733 and as 4711****7733"]
-  expect piles.split(["Card 4111 1111 1111 7733  Page 1", "Card 5500 **** 7733  Page 2"]).size == 2
+// Months are counted from January 2026.
+table Sheet | text: Str                                     | month: Int?   | period: Int? {
+  undated   | "Statement"                                   | none          | none
+  may       | "Statement date: 15/05/2026"                  | 5             | none
+  late_may  | "Date: 29 May 2026"                           | 5             | none
+  june      | "Statement date: 15/06/2026"                  | 6             | none
+  next_may  | "Date: 15 May 2027"                           | 17            | none
+  range     | "1 April to 23 April 2026"                    | 4             | none
+  april_23  | "Statement period: 1 April to 23 April 2026"  | 4             | 23
+  april_28  | "Statement period: 1 April to 28 April 2026"  | 4             | 28
+  both      | "Date: 2 May 2026\nStatement period ending 23 April 2026" | 5 | 23
+  terms     | "Terms and Conditions\nDate: 1 January 2026"  | 1             | none
+  filler    | "Date: 1 July 2026\nintentionally left blank" | 7             | none
+}
+
+test "of pages that agree in all else, just those from another month are marked" (
+  pile: List<Sheet>,
+) {
+  texts = List.filled_by(pile.size, at => "{pile[at].text}\nA/C 20417733\nPage {at + 1}")
+  for document in piles.split(texts) {
+    var month: Int? = none, period: Int? = none, expected = List<Size>()
+    var stated: Int? = none
+    for page in document.pages {
+      sheet = pile[page.position - 1]
+      month = month else sheet.month
+      is_excepted = sheet is :terms | :filler or (period is not none and sheet.period == period)
+      has_statement_date = sheet is :may | :june
+      if has_statement_date { stated = stated else sheet.month }
+      if sheet.month is some(own)
+          and (own != month or (has_statement_date and own != stated))
+          and not is_excepted {
+        expected.push(page.position)
+      }
+
+      period = period else sheet.period
+    }
+
+    marked = about(document)
+      .filter_map(note => if note is :weak_join(join) { join.position } else { none })
+    expect marked == expected
+  }
+}
+
+test "June isn't filed inside May without a review because both have another date too" {
+  label = each("Statement date:", "Statement period: 16/04/2026 to")
+  top = "A/C 1234\nPrint date: 01/07/2026\n{label}"
+  [note] = messages(["{top} 15/05/2026\nSheet 45", "{top} 15/06/2026\nSheet 46"])
+    else panic("expected one note")
+  expect note.starts_with("1: scan page 2 may start another document")
 }
